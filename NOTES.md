@@ -1,0 +1,24 @@
+# Notes
+
+## Open questions
+SPEC.md is a brief, so these were decided here. Each can be changed.
+
+1. **What exactly do the tablets write?** No layout was given, so README.md defines one, with
+   16-bit answers so that years and occupation codes fit. Real tablets have to be checked against it.
+2. **Is a question undecidable if its other deciding answers would settle it?** Yes, since the brief
+   makes no exception. Under `children if sex = 2 and age >= 12`, a man whose age is missing gets
+   `undecidable`, and not `skipped`.
+3. **What sends an interviewer back?** An answer that's still owed: one that was missed, or that
+   isn't among the question's codes. A refusal doesn't, and nor does an answer that shouldn't exist.
+4. **What if a person has two records,** as after a second visit? Each is judged by itself, and the
+   later one doesn't replace the earlier.
+
+## Rules that must always hold
+1. Skipped, missed and refused are never mistaken for one another, or for an answer of zero.
+2. Squeezing an expanded record gives back exactly the bytes that the tablet stored.
+3. When a deciding answer is missing, the questions that depend on it are marked undecidable. Nobody
+   is blamed for missing them, or for asking them.
+4. Every answer lands under its own question, whichever edition of the form it came from.
+5. Every missed question and every answer that shouldn't exist is listed, and a household is sent
+   another visit exactly when someone in it still owes an answer.
+6. A record that can't be read is reported with its place. It's never guessed at or passed over.
