@@ -1,0 +1,224 @@
+// The questions, and the editions of the form that ask them. README.md has the file's syntax.
+import ./answers { Answer, Span, max_answer }
+
+pub data Question { name: Text, codes: List<Span> }
+
+// Passes if the deciding question was properly answered, with a code that's in one of the spans, or
+// if it's negated, in none of them.
+pub data Test { decider: Size, spans: List<Span>, is_negated: Bool = false }
+
+// A question is asked if every test in one of the alternatives passes.
+pub data Rule { alternatives: List<List<Test>> }
+
+// A question's place on a form. Its rule only tests questions that are earlier on that form.
+pub data Item { question: Size, rule: Rule }
+
+pub data Edition { number: u16, items: List<Item> }
+
+// A `question` or a `decider` is an index into `questions`, whose order is that of a full form.
+pub type Questionnaire {
+  pub readonly questions: List<Question>,
+  pub readonly editions: List<Edition>,
+}
+
+pub data Mistake { line_number: Int, message: Text }
+
+// A mistake whose line isn't known yet.
+type Problem { message: Text }
+
+// These are the file's keywords, and the columns that come before the questions in a full form.
+const reserved_names: List<Text> = [
+  "question", "edition", "if", "and", "or", "in", "household", "person",
+]
+
+pub fn parse(text: Str) -> Questionnaire {
+  var parser = Parser {}
+  lines = text.trim_prefix("\u{feff}").lines()
+  for index, line in lines {
+    parser.add_line(line.cut('#').0) catch Problem(problem) {
+      fail Mistake { line_number: index + 1, message: problem.message }
+    }
+  }
+
+  if parser.editions.is_empty() {
+    fail Mistake { line_number: max(lines.size, 1), message: "there's no edition of the form" }
+  }
+
+  Questionnaire { questions: parser.questions, editions: parser.editions }
+}
+
+type Parser {
+  questions: List<Question> = [],
+  editions: List<Edition> = [],
+  indexes: Map<Text, Size> = Map(),
+  on_current_form: Set<Size> = Set(),
+}
+
+fn Parser.add_line(edit self, line: Str) {
+  var tokens = Tokens { rest: line.trim() }
+  if tokens.rest.is_empty() { return }
+  if tokens.accept("question") {
+    @add_question(edit tokens)
+  } else if tokens.accept("edition") {
+    @add_edition(edit tokens)
+  } else {
+    @add_item(edit tokens)
+  }
+
+  if not tokens.rest.is_empty() { fail tokens.expected("the end of the line") }
+}
+
+fn Parser.add_question(edit self, edit tokens: Tokens) {
+  name = tokens.name()
+  if @indexes.has(name) { fail Problem { message: "{name} is declared twice" } }
+  codes = tokens.spans()
+  @indexes[name] = @questions.size
+  @questions.push(Question { name, codes })
+}
+
+fn Parser.add_edition(edit self, edit tokens: Tokens) {
+  number = u16(tokens.number(u16.max_value()))
+  if @editions.any(edition => edition.number == number) {
+    fail Problem { message: "edition {number} is declared twice" }
+  }
+
+  @editions.push(Edition { number, items: [] })
+  @on_current_form.clear()
+}
+
+fn Parser.add_item(edit self, edit tokens: Tokens) {
+  if @editions.is_empty() { fail tokens.expected("'question' or 'edition'") }
+  question = @question(edit tokens)
+  if @on_current_form.has(question) {
+    fail Problem { message: "{@questions[question].name} is already on this form" }
+  }
+
+  rule = if tokens.accept("if") { @rule(edit tokens) } else { Rule { alternatives: [[]] } }
+  @on_current_form.add(question)
+  @editions[@editions.size - 1].items.push(Item { question, rule })
+}
+
+fn Parser.question(self, edit tokens: Tokens) -> Size {
+  name = tokens.name()
+  @indexes.get(name) else fail Problem { message: "{name} hasn't been declared as a question" }
+}
+
+fn Parser.rule(self, edit tokens: Tokens) -> Rule {
+  var alternatives = List<List<Test>>()
+  loop {
+    var tests: List<Test> = [@comparison(edit tokens)]
+    while tokens.accept("and") { tests.push(@comparison(edit tokens)) }
+    alternatives.push(tests)
+    if not tokens.accept("or") { return Rule { alternatives } }
+  }
+}
+
+fn Parser.comparison(self, edit tokens: Tokens) -> Test {
+  decider = @question(edit tokens)
+  question = @questions[decider]
+  if not @on_current_form.has(decider) {
+    fail Problem { message: "{question.name} isn't earlier on this form, so it can't decide" }
+  }
+
+  if tokens.accept("in") {
+    spans = tokens.spans()
+    for span in spans {
+      question.check_code(span.low)
+      question.check_code(span.high)
+    }
+
+    return Test { decider, spans }
+  }
+
+  operator = Operator.all.first_where(operator => operator.symbol == tokens.peek())
+    else fail tokens.expected("=, !=, <, <=, >, >= or 'in'")
+  tokens.advance()
+  answer = tokens.answer()
+  question.check_code(answer)
+  Test { decider, spans: [operator.span(answer)], is_negated: operator.is_negated }
+}
+
+// A rule that names an impossible code is almost surely a slip, and would misjudge a whole
+// district.
+fn Question.check_code(self, answer: Answer) {
+  if not @codes.any(span => span.has(answer)) {
+    fail Problem { message: "{answer} isn't one of the codes of {@name}" }
+  }
+}
+
+table Operator | symbol: Str | is_negated: Bool {
+  equal        | "="         | false
+  not_equal    | "!="        | true
+  at_least     | ">="        | false
+  below        | "<"         | true
+  at_most      | "<="        | false
+  above        | ">"         | true
+}
+
+fn Operator.span(self, answer: Answer) -> Span {
+  match self {
+    :equal | :not_equal => Span { low: answer, high: answer }
+    :at_least | :below => Span { low: answer, high: max_answer }
+    :at_most | :above => Span { low: 0, high: answer }
+  }
+}
+
+// What's left of a line, with no space at its start.
+type Tokens { rest: Str }
+
+const word_characters = ascii_set_where(c => c is 'a'..='z' | 'A'..='Z' | '0'..='9' | '_')
+const operator_characters = ascii_set("<>=!")
+
+// Returns the next token, which is empty at the end of the line.
+fn Tokens.peek(self) -> Str {
+  for set in [word_characters, operator_characters, ascii_set(".")] {
+    end = @rest.skip(0, set)
+    if end > 0 { return @rest[..end] }
+  }
+
+  if @rest.starts_with(",") { @rest[..1] } else { @rest }
+}
+
+fn Tokens.advance(edit self) { @rest = @rest[@peek().size..].trim_start() }
+
+fn Tokens.accept(edit self, token: Str) -> Bool {
+  if @peek() != token { return false }
+  @advance()
+  true
+}
+
+fn Tokens.expected(self, wanted: Str) -> Problem {
+  found = if @rest.is_empty() { "the end of the line" } else { "'{@peek()}'" }
+  Problem { message: "expected {wanted}, but found {found}" }
+}
+
+fn Tokens.name(edit self) -> Text {
+  name: Text = @peek()
+  if name.is_empty() or not name[0].is_letter() or reserved_names.has(name) {
+    fail @expected("a question's name")
+  }
+
+  @advance()
+  name
+}
+
+fn Tokens.number(edit self, largest: Int) -> Int {
+  number =
+    @peek().bytes.parse_digits_max(10, largest) else fail @expected("a number from 0 to {largest}")
+  @advance()
+  number
+}
+
+fn Tokens.answer(edit self) -> Answer { Answer(@number(max_answer)) }
+
+// Reads a list such as `1..5, 9`.
+fn Tokens.spans(edit self) -> List<Span> {
+  var spans = List<Span>()
+  loop {
+    low = @answer()
+    high = if @accept("..") { @answer() } else { low }
+    if low > high { fail Problem { message: "{low}..{high} is backward" } }
+    spans.push(Span { low, high })
+    if not @accept(",") { return spans }
+  }
+}

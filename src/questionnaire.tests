@@ -1,0 +1,89 @@
+const two_questions = "question age 0..120\nquestion job 1..9, 99\n"
+
+fn span(low: Answer, high: Answer) -> Span { Span { low, high } }
+
+fn rule_of_job(rule: Str) -> List<List<Test>> {
+  parse("{two_questions}edition 1\nage\njob {rule}").editions[0].items[1].rule.alternatives
+}
+
+fn mistake_in(text: Str) -> Text {
+  _ = parse(text) catch mistake { return "{mistake.line_number}: {mistake.message}" }
+  "none"
+}
+
+test "each edition has its own questions and order" {
+  parsed =
+    parse("\u{feff}# 2027\r\n{two_questions}\nedition 7 # pilot\n  job\n  age\nedition 0\n\tage")
+  expect parsed.questions == [
+    Question { name: "age", codes: [span(0, 120)] },
+    Question { name: "job", codes: [span(1, 9), span(99, 99)] },
+  ]
+  expect parsed.editions.map(edition => edition.number) == [7, 0]
+  expect parsed.editions[0].items.map(item => item.question) == [1, 0]
+  expect parsed.editions[1].items.map(item => item.question) == [0]
+}
+
+test "a question with no rule has one alternative, which tests nothing" {
+  expect rule_of_job("") == [[]]
+}
+
+test "'and' binds more tightly than 'or'" {
+  expect rule_of_job("if age>=15 and age!=70 or age in 1,3..5") == [
+    [
+      Test { decider: 0, spans: [span(15, 65_533)] },
+      Test { decider: 0, spans: [span(70, 70)], is_negated: true },
+    ],
+    [Test { decider: 0, spans: [span(1, 1), span(3, 5)] }],
+  ]
+}
+
+test "each operator passes the answers that it should" {
+  passing = [
+    ("=", "15"),
+    ("!=", "14 16"),
+    ("<", "14"),
+    ("<=", "14 15"),
+    (">", "16"),
+    (">=", "15 16"),
+  ]
+  for (symbol, expected) in passing {
+    comparison = rule_of_job("if age {symbol} 15")[0][0]
+    ages = [u16(14), 15, 16].filter(age => comparison.spans[0].has(age) != comparison.is_negated)
+    expect ages.map(age => "{age}").join(" ") == expected
+  }
+}
+
+test "mistakes in declarations" {
+  expect mistake_in("") == "1: there's no edition of the form"
+  expect mistake_in("age") == "1: expected 'question' or 'edition', but found 'age'"
+  expect mistake_in("question a 1\nquestion a 2") == "2: a is declared twice"
+  expect mistake_in("edition 1\nedition 1") == "2: edition 1 is declared twice"
+  expect mistake_in("question person 1") == "1: expected a question's name, but found 'person'"
+  expect mistake_in("question âge 1") == "1: expected a question's name, but found 'âge 1'"
+  expect mistake_in("question a 5..1") == "1: 5..1 is backward"
+  expect mistake_in("question a 1 2") == "1: expected the end of the line, but found '2'"
+  expect mistake_in("question a 65534") == "1: expected a number from 0 to 65533, but found '65534'"
+  expect mistake_in("edition 65536") == "1: expected a number from 0 to 65535, but found '65536'"
+}
+
+test "mistakes on a form" {
+  form = "{two_questions}edition 1\nage\n"
+  expect mistake_in("{form}pay") == "5: pay hasn't been declared as a question"
+  expect mistake_in("{form}age") == "5: age is already on this form"
+  expect mistake_in("{form}job if job = 1")
+    == "5: job isn't earlier on this form, so it can't decide"
+  expect mistake_in("{form}edition 2\njob if age = 1")
+    == "6: age isn't earlier on this form, so it can't decide"
+  expect mistake_in("{form}job if age > 150") == "5: 150 isn't one of the codes of age"
+  expect mistake_in("{form}job if age in 5..121") == "5: 121 isn't one of the codes of age"
+  expect mistake_in("{form}job if age => 1")
+    == "5: expected =, !=, <, <=, >, >= or 'in', but found '=>'"
+  expect mistake_in("{form}job if age = 1 and")
+    == "5: expected a question's name, but found the end of the line"
+}
+
+test "no line makes the parser panic" (line: Text) {
+  _ = mistake_in(
+    "{two_questions}edition 1\nage\n{each("", "job if ", "job if age ", "question ")}{line}"
+  )
+}
