@@ -1,0 +1,124 @@
+// A slow, plain model of a census, for other tests to compare with. It's written from README.md, and
+// has to stay independent of the program's code.
+import random { Rng }
+
+pub type Stored = nothing | refusal | number(Int)
+
+pub data Comparison { decider: Int, operator: Text, operand: Int }
+
+// A question with no alternatives is always asked.
+pub data FormLine { question: Int, alternatives: List<List<Comparison>> }
+
+pub data Form { number: Int, lines: List<FormLine> }
+
+// `stored` has an entry for each question, in the order that they're declared.
+pub data Interview { household: Int, person: Int, form: Form, stored: List<Stored> }
+
+// The questions are named q0, q1 and so on.
+pub data Census { question_count: Int, forms: List<Form>, interviews: List<Interview> }
+
+const allowed_codes = [0, 1, 2, 3, 300, 65_533]
+const other_codes = [4, 299, 10_000, 32_768, 65_532]
+
+fn pick(edit rng: Rng, choices: [Int]) -> Int { choices[rng.below(choices.size)] }
+
+// The sizes reach past a group of 8 questions, a word of 64, and a batch of 64 people.
+pub fn any_census(seed: u64) -> Census {
+  var rng = random.new(seed)
+  question_count = pick(edit rng, [1, 2, 3, 5, 7, 8, 9, 16, 17, 30, 70])
+  var forms = List<Form>()
+  for number in [300, 0, 1][..1 + rng.below(3)] {
+    forms.push(any_form(edit rng, number, question_count))
+  }
+
+  var interviews = List<Interview>()
+  for _ in 0..pick(edit rng, [0, 1, 2, 5, 10, 63, 64, 65, 130]) {
+    form = forms[rng.below(forms.size)]
+    var stored = List.filled(question_count, Stored.nothing)
+    for line in form.lines { stored[line.question] = any_stored(edit rng) }
+    interviews.push(Interview {
+      household: if rng.below(4) == 0 { pick(edit rng, [0, 0xffff_ffff]) } else { rng.below(200) },
+      person: pick(edit rng, [0, 1, 2, 0xffff]),
+      form,
+      stored,
+    })
+  }
+
+  Census { question_count, forms, interviews }
+}
+
+fn any_form(edit rng: Rng, number: Int, question_count: Int) -> Form {
+  var order = List.filled_by(question_count, question => Int(question))
+  if rng.below(3) > 0 { rng.shuffle(edit order) }
+  if rng.below(2) == 0 { order.truncate(rng.below(question_count + 1)) }
+
+  var lines = List<FormLine>()
+  for position, question in order {
+    var alternatives = List<List<Comparison>>()
+    for _ in 0..if position == 0 { 0 } else { pick(edit rng, [0, 0, 1, 1, 2]) } {
+      var comparisons = List<Comparison>()
+      for _ in 0..pick(edit rng, [1, 1, 2]) {
+        comparisons.push(Comparison {
+          decider: order[rng.below(position)],
+          operator: ["=", "!=", "<", "<=", ">", ">=", "in 0, 2.."][rng.below(7)],
+          operand: pick(edit rng, allowed_codes[2..]),
+        })
+      }
+
+      alternatives.push(comparisons)
+    }
+
+    lines.push(FormLine { question, alternatives })
+  }
+
+  Form { number, lines }
+}
+
+fn any_stored(edit rng: Rng) -> Stored {
+  match rng.below(12) {
+    0 | 1 => :nothing
+    2 => :refusal
+    3 => :number(pick(edit rng, other_codes))
+    else => :number(pick(edit rng, allowed_codes))
+  }
+}
+
+pub fn Census.questionnaire(self) -> Text {
+  var text = ""
+  for question in 0..@question_count { text.add("question q{question} 0..3, 300, 65533\n") }
+  for form in @forms {
+    text.add("edition {form.number}\n")
+    for line in form.lines {
+      alternatives = line.alternatives.map(comparisons => {
+        comparisons.map(each => "q{each.decider} {each.operator} {each.operand}").join(" and ")
+      })
+      rule = if alternatives.is_empty() { "" } else { " if {alternatives.join(" or ")}" }
+      text.add("  q{line.question}{rule}\n")
+    }
+  }
+
+  text
+}
+
+fn little_endian(number: Int, size: Int) -> List<u8> {
+  List.filled_by(size, at => u8((number >> (8 * at)) % 256))
+}
+
+pub fn Interview.record(self) -> List<u8> {
+  var mask = List.filled((@form.lines.size + 7) / 8, u8(0)), codes = List<u8>()
+  for position, line in @form.lines {
+    code = match @stored[line.question] {
+      :nothing => continue
+      :refusal => 65_535
+      :number(number) => number
+    }
+
+    mask[position / 8] += u8(1 << (position % 8))
+    codes += little_endian(code, 2)
+  }
+
+  little_endian(@household, 4) + little_endian(@person, 2) + little_endian(@form.number, 2) + mask
+    + codes
+}
+
+pub fn Census.records(self) -> List<u8> { @interviews.flat_map(interview => interview.record()) }
