@@ -122,3 +122,43 @@ pub fn Interview.record(self) -> List<u8> {
 }
 
 pub fn Census.records(self) -> List<u8> { @interviews.flat_map(interview => interview.record()) }
+
+// Returns the name of each question's mark.
+pub fn Interview.marks(self) -> List<Text> {
+  var marks: List<Text> = @stored.map(_ => "absent")
+  for line in @form.lines {
+    deciders = line.alternatives.flat_map(comparisons => comparisons.map(each => each.decider))
+    applies = line.alternatives.is_empty() or line.alternatives.any(comparisons => {
+      comparisons.all(each => marks[each.decider] == "answered" and each.passes(@stored[each.decider]))
+    })
+    stored = @stored[line.question]
+    marks[line.question] = if deciders.any(decider => is_missing(marks[decider])) {
+      "undecidable"
+    } else if not applies {
+      if stored is :nothing { "skipped" } else { "unexpected" }
+    } else {
+      match stored {
+        :nothing => "missed"
+        :refusal => "refused"
+        :number(number) => if allowed_codes.has(number) { "answered" } else { "invalid" }
+      }
+    }
+  }
+
+  marks
+}
+
+fn is_missing(mark: Str) -> Bool { mark is "missed" | "refused" | "invalid" | "undecidable" }
+
+fn Comparison.passes(self, stored: Stored) -> Bool {
+  :number(number) = stored else return false
+  match @operator {
+    "=" => number == @operand
+    "!=" => number != @operand
+    "<" => number < @operand
+    "<=" => number <= @operand
+    ">" => number > @operand
+    ">=" => number >= @operand
+    else => number == 0 or 2 <= number <= @operand
+  }
+}

@@ -100,3 +100,28 @@ pub inline fn Alignment.apply(self, source: [Group], edit target: [Group]) {
     target[move.to_group] = shuffle(source[move.from_group], move.picks, target[move.to_group])
   }
 }
+
+// Swaps the rows and columns of a square of codes. Three rounds of interleaving do that, and each
+// `interleave` is one instruction.
+pub inline fn transpose(square: [Group; group_size]) -> [Group; group_size] {
+  interleave_halves(interleave_halves(interleave_halves(square)))
+}
+
+inline fn interleave_halves(square: [Group; group_size]) -> [Group; group_size] {
+  var mixed = [blank_group; group_size]
+  for row in 0..4 {
+    mixed[2 * row] = interleave(square[row], square[row + 4], 0)
+    mixed[2 * row + 1] = interleave(square[row], square[row + 4], 4)
+  }
+
+  mixed
+}
+
+inline fn interleave(even: Group, odd: Group, first_lane: Int) -> Group {
+  var mixed = blank_group
+  for lane in 0..group_size {
+    mixed[lane] = if lane % 2 == 0 { even[first_lane + lane / 2] } else { odd[first_lane + lane / 2] }
+  }
+
+  mixed
+}

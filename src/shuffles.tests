@@ -41,3 +41,10 @@ test "an alignment moves each code to its place, and blanks the rest" (
 test "an edition in the full form's order takes one shuffle for each group" {
   expect Alignment(List.filled_by(100, place => (Size(place), Size(place)))).moves.size == 13
 }
+
+test "transposing swaps rows and columns" (square: [Group; 8]) {
+  swapped = transpose(square)
+  for row in 0..8 {
+    for lane in 0..8 { expect swapped[row][lane] == square[lane][row] }
+  }
+}
