@@ -1,5 +1,5 @@
-// A slow, plain model of a census, for other tests to compare with. It's written from README.md, and
-// has to stay independent of the program's code.
+// A slow, plain model of a census, for other tests to compare with. It's written from README.md,
+// and has to stay independent of the program's code.
 import random { Rng }
 
 pub type Stored = nothing | refusal | number(Int)
@@ -92,6 +92,7 @@ pub fn Census.questionnaire(self) -> Text {
       alternatives = line.alternatives.map(comparisons => {
         comparisons.map(each => "q{each.decider} {each.operator} {each.operand}").join(" and ")
       })
+
       rule = if alternatives.is_empty() { "" } else { " if {alternatives.join(" or ")}" }
       text.add("  q{line.question}{rule}\n")
     }
@@ -117,7 +118,10 @@ pub fn Interview.record(self) -> List<u8> {
     codes += little_endian(code, 2)
   }
 
-  little_endian(@household, 4) + little_endian(@person, 2) + little_endian(@form.number, 2) + mask
+  little_endian(@household, 4)
+    + little_endian(@person, 2)
+    + little_endian(@form.number, 2)
+    + mask
     + codes
 }
 
@@ -129,8 +133,11 @@ pub fn Interview.marks(self) -> List<Text> {
   for line in @form.lines {
     deciders = line.alternatives.flat_map(comparisons => comparisons.map(each => each.decider))
     applies = line.alternatives.is_empty() or line.alternatives.any(comparisons => {
-      comparisons.all(each => marks[each.decider] == "answered" and each.passes(@stored[each.decider]))
+      comparisons.all(
+        each => marks[each.decider] == "answered" and each.passes(@stored[each.decider])
+      )
     })
+
     stored = @stored[line.question]
     marks[line.question] = if deciders.any(decider => is_missing(marks[decider])) {
       "undecidable"
@@ -161,4 +168,23 @@ fn Comparison.passes(self, stored: Stored) -> Bool {
     ">=" => number >= @operand
     else => number == 0 or 2 <= number <= @operand
   }
+}
+
+pub fn Census.full_forms(self) -> Text {
+  var text = "household,person,edition"
+  for question in 0..@question_count { text.add(",q{question}") }
+  for interview in @interviews {
+    text.add("\n{interview.household},{interview.person},{interview.form.number}")
+    for question, mark in interview.marks() {
+      cell = match interview.stored[question] {
+        :nothing => mark
+        :refusal => if mark == "refused" { mark } else { "{mark}:refused" }
+        :number(number) => if mark == "answered" { "{number}" } else { "{mark}:{number}" }
+      }
+
+      text.add(",{cell}")
+    }
+  }
+
+  text + "\n"
 }

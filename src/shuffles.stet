@@ -120,7 +120,11 @@ inline fn interleave_halves(square: [Group; group_size]) -> [Group; group_size] 
 inline fn interleave(even: Group, odd: Group, first_lane: Int) -> Group {
   var mixed = blank_group
   for lane in 0..group_size {
-    mixed[lane] = if lane % 2 == 0 { even[first_lane + lane / 2] } else { odd[first_lane + lane / 2] }
+    mixed[lane] = if lane % 2 == 0 {
+      even[first_lane + lane / 2]
+    } else {
+      odd[first_lane + lane / 2]
+    }
   }
 
   mixed
