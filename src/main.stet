@@ -3,12 +3,13 @@ import cli
 import io
 import system
 import ./batches { Batch, Damaged }
-import ./forms
+import ./forms { BadLine, Squeezer }
 import ./questionnaire { Mistake, Questionnaire }
 
 // Spreads census tablets' records into full forms, telling skipped questions from missed ones.
 type Command =
   | expand(questionnaire: cli.File, records: Inputs)  // print the full forms, as CSV
+  | squeeze(questionnaire: cli.File, forms: Inputs)   // turn full forms back into records
 
 Command is cli.Cli
 
@@ -16,6 +17,8 @@ Command is cli.Cli
 type Inputs = List<cli.FileOrDash>
 
 type Failure = bad_input(Text) | lost_output(Text)
+
+const output_chunk_bytes = 1 << 16
 
 fn main() -> u8 {
   command = cli.read<Command>("skips") catch e { return cli.report(e) }
@@ -34,6 +37,7 @@ fn report_error(exit_code: u8, message: Str) -> u8 {
 fn run(command: Command) -> u8 {
   match command {
     :expand(file, inputs) => expand(load_questionnaire(file), inputs)
+    :squeeze(file, inputs) => squeeze(load_questionnaire(file), inputs)
   }
 }
 
@@ -47,6 +51,31 @@ fn expand(survey: Questionnaire, inputs: Inputs) -> u8 {
   })
 
   0
+}
+
+fn squeeze(survey: Questionnaire, inputs: Inputs) -> u8 {
+  for_each_input(inputs, (name, edit reader) => {
+    var output = List<u8>()
+    squeeze_input(survey, edit reader, edit output) catch BadLine(bad) {
+      print(output)
+      fail Failure.bad_input("{name}: line {bad.line_number}: {bad.message}")
+    }
+
+    print(output)
+  })
+
+  0
+}
+
+// Leaves the last records in `output`, for the caller to print even if a line is bad.
+fn squeeze_input(survey: Questionnaire, edit reader: io.Reader, edit output: List<u8>) {
+  var squeezer = Squeezer(survey)
+  while (reader.read_line() catch e { fail unreadable(e) }) is some(line) {
+    squeezer.add_line(line, edit output)
+    print_if_full(edit output)
+  }
+
+  squeezer.finish()
 }
 
 fn load_questionnaire(file: cli.File) -> Questionnaire {
@@ -81,4 +110,11 @@ fn unreadable(problem: io.Error) -> Failure { :bad_input("{problem.unquoted()}")
 
 fn print(bytes: [u8]) {
   io.write_stdout(bytes) catch e { fail Failure.lost_output("{e.unquoted()}") }
+}
+
+fn print_if_full(edit output: List<u8>) {
+  if output.size >= output_chunk_bytes {
+    print(output)
+    output.clear()
+  }
 }

@@ -1,5 +1,5 @@
 // These tests run the real main on a simulated machine.
-import server/scenarios { CommandResult, run_command, write_file }
+import server/scenarios { CommandResult, run_command, start_command, write_file }
 import ./model
 
 const survey = """
@@ -59,6 +59,13 @@ fn with_tool(scene: fn()) {
   })
 }
 
+// Returns the exit code, the output and the errors of a command whose output isn't text.
+fn run_binary(arguments: Str) -> (Int, List<u8>, Text) {
+  process = start_command(arguments)
+  exit_code = process.wait_for_exit(1m) else panic("the command didn't end")
+  (exit_code, process.stdout_bytes(), process.stderr())
+}
+
 fn refused_input(message: Str, stdout: Str = "") -> CommandResult {
   CommandResult { exit_code: 2, stdout, stderr: "skips: {message}\n" }
 }
@@ -102,11 +109,28 @@ test "input that can't be used is reported with its place" with scenarios {
   })
 }
 
+test "squeeze gives back the records, even after a spreadsheet has saved the forms" with scenarios {
+  with_tool(() => {
+    write_file("forms", each(district_forms, "\u{feff}" + district_forms.replace("\n", "\r\n")))
+    expect run_binary("squeeze survey forms forms") == (0, district() + district(), "")
+  })
+}
+
+test "squeeze stops at a bad line, with the records before it" with scenarios {
+  with_tool(() => {
+    write_file("forms", "{heading}1,1,2,40,1,0\n1,2,2,forty,,\n1,3,2,9,,\n")
+    message = "skips: forms: line 3: age isn't a mark, or an answer from 0 to 65533\n"
+    expect run_binary("squeeze survey forms") == (2, copy district()[..15], message)
+  })
+}
+
 test "the commands agree with the model" (seed: u64) with scenarios {
   census = model.any_census(seed)
   with_tool(() => {
     write_file("survey", census.questionnaire())
     write_file("district", census.records())
     expect run_command("expand survey district") == CommandResult { stdout: census.full_forms() }
+    write_file("forms", census.full_forms())
+    expect run_binary("squeeze survey forms") == (0, census.records(), "")
   })
 }

@@ -21,6 +21,8 @@ printf 'household,person,edition,age,works\n7,1,1,40,missed\n' > forms
 expect_exit 0 "$PROGRAM" expand survey records
 diff forms out
 
+"$PROGRAM" expand survey < records | "$PROGRAM" squeeze survey | cmp - records
+
 expect_exit 2 "$PROGRAM" expand survey missing
 grep -q 'no such file or folder' err
 
