@@ -5,9 +5,11 @@ import system
 import ./batches { Batch, Damaged }
 import ./forms { BadLine, Squeezer }
 import ./questionnaire { Mistake, Questionnaire }
+import ./report { Report }
 
 // Spreads census tablets' records into full forms, telling skipped questions from missed ones.
 type Command =
+  | check(questionnaire: cli.File, records: Inputs)   // list faults, and households to revisit
   | expand(questionnaire: cli.File, records: Inputs)  // print the full forms, as CSV
   | squeeze(questionnaire: cli.File, forms: Inputs)   // turn full forms back into records
 
@@ -36,9 +38,22 @@ fn report_error(exit_code: u8, message: Str) -> u8 {
 
 fn run(command: Command) -> u8 {
   match command {
+    :check(file, inputs) => check(load_questionnaire(file), inputs)
     :expand(file, inputs) => expand(load_questionnaire(file), inputs)
     :squeeze(file, inputs) => squeeze(load_questionnaire(file), inputs)
   }
+}
+
+fn check(survey: Questionnaire, inputs: Inputs) -> u8 {
+  var report = Report(survey), output = List<u8>()
+  for_each_batch(survey, inputs, batch => {
+    report.add(batch, edit output)
+    print(output)
+    output.clear()
+  })
+
+  print(report.ending())
+  if report.has_faults() { 1 } else { 0 }
 }
 
 fn expand(survey: Questionnaire, inputs: Inputs) -> u8 {

@@ -76,6 +76,66 @@ test "expand shows every kind of mark" with scenarios {
   })
 }
 
+test "check lists the findings, and the households to revisit" with scenarios {
+  expected = """
+    missed: household 3, person 1: works
+    undecidable: household 3, person 1: hours
+    unexpected: household 4, person 1: works = 1
+    unexpected: household 4, person 1: hours = refused
+    undecidable: household 5, person 1: works = 1
+    undecidable: household 5, person 1: hours
+    missed: household 3, person 2: age
+    undecidable: household 3, person 2: works
+    undecidable: household 3, person 2: hours = refused
+    invalid: household 2, person 2: hours = 200
+    revisit: household 2: 1 answer owed
+    revisit: household 3: 2 answers owed
+    total: 8 people, 2 missed, 1 invalid, 2 unexpected, 5 undecidable, 2 households to revisit
+
+    """
+  with_tool(() => {
+    expect run_command("check survey district") == CommandResult { exit_code: 1, stdout: expected }
+
+    // Household 3 has a person in each of these files.
+    write_file("first", district()[..48])
+    write_file("rest", district()[48..])
+    expect run_command("check survey first rest").stdout == expected
+  })
+}
+
+test "a refusal is nobody's fault, and sends nobody back" with scenarios {
+  expected = """
+    undecidable: household 1, person 1: works
+    total: 1 person, 0 missed, 0 invalid, 0 unexpected, 1 undecidable, 0 households to revisit
+
+    """
+  with_tool(() => {
+    expect run_command("check survey", input: record(1, 1, 1, 0b1, [refused]))
+      == CommandResult { stdout: expected }
+  })
+}
+
+test "after damage, check gives no list of visits that could pass for the whole" with scenarios {
+  with_tool(() => {
+    expect run_command(
+      "check survey",
+      input: record(1, 1, 1, 0b1, [40]) + record(1, 2, 1, 0b100, []),
+    )
+      == refused_input(
+        "standard input: record 2, at byte 11: the mask has a bit for a question past the end of the form",
+        "missed: household 1, person 1: works\n",
+      )
+  })
+}
+
+test "output that can't be written ends the run with 3" with scenarios {
+  with_tool(() => {
+    process = start_command("{each("check", "expand")} survey district")
+    process.close_output()
+    expect process.wait_for_exit(1m) == 3
+  })
+}
+
 test "records come from several files, or from standard input" with scenarios {
   with_tool(() => {
     write_file("first", district()[..15])
@@ -130,6 +190,9 @@ test "the commands agree with the model" (seed: u64) with scenarios {
     write_file("survey", census.questionnaire())
     write_file("district", census.records())
     expect run_command("expand survey district") == CommandResult { stdout: census.full_forms() }
+    (exit_code, stdout) = census.report()
+    expect run_command("check survey district") == CommandResult { exit_code, stdout }
+
     write_file("forms", census.full_forms())
     expect run_binary("squeeze survey forms") == (0, census.records(), "")
   })

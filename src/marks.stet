@@ -60,6 +60,12 @@ pub inline fn Marks.add(edit self, other: Marks, people: People) {
 // missing: it's known to have no answer, so it fails every test.
 inline fn Marks.missing(self) -> People { @refused | @missed | @invalid | @undecidable }
 
+// The people whose households need another visit for this question.
+pub inline fn Marks.owed(self) -> People { @missed | @invalid }
+
+// The people for whom a report lists this question.
+pub inline fn Marks.to_list(self) -> People { @owed() | @unexpected | @undecidable }
+
 // Who a question applies to. For those who are `undecidable`, `applies` means nothing.
 pub data Route { applies: People, undecidable: People }
 

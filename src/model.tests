@@ -188,3 +188,39 @@ pub fn Census.full_forms(self) -> Text {
 
   text + "\n"
 }
+
+// Returns the exit code and the output of check.
+pub fn Census.report(self) -> (Int, Text) {
+  var text = "", listed = List<Text>(), owing = List<Int>()
+  for interview in @interviews {
+    for question, mark in interview.marks() {
+      if mark is "answered" | "refused" | "skipped" | "absent" { continue }
+      stored = match interview.stored[question] {
+        :nothing => ""
+        :refusal => " = refused"
+        :number(number) => " = {number}"
+      }
+
+      who = "household {interview.household}, person {interview.person}"
+      text.add("{mark}: {who}: q{question}{stored}\n")
+      listed.push(mark)
+      if mark is "missed" | "invalid" { owing.push(interview.household) }
+    }
+  }
+
+  households = Set.of(owing).keys().sorted()
+  for household in households {
+    owed = owing.count(each => each == household)
+    text.add(
+      "revisit: household {household}: {owed} answer{if owed == 1 { "" } else { "s" }} owed\n"
+    )
+  }
+
+  text.add("total: {@interviews.size} {if @interviews.size == 1 { "person" } else { "people" }}, ")
+  for mark in ["missed", "invalid", "unexpected", "undecidable"] {
+    text.add("{listed.count(each => each == mark)} {mark}, ")
+  }
+
+  text.add("{households.size} household{if households.size == 1 { "" } else { "s" }} to revisit\n")
+  (if listed.all(mark => mark == "undecidable") { 0 } else { 1 }, text)
+}

@@ -23,6 +23,9 @@ diff forms out
 
 "$PROGRAM" expand survey < records | "$PROGRAM" squeeze survey | cmp - records
 
+expect_exit 1 "$PROGRAM" check survey records
+grep -qx 'revisit: household 7: 1 answer owed' out
+
 expect_exit 2 "$PROGRAM" expand survey missing
 grep -q 'no such file or folder' err
 
