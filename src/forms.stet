@@ -1,8 +1,9 @@
 // Full forms, as CSV with a line for each person and a column for each question. No name or cell
 // can hold a comma or a quote, so nothing is quoted.
-import ./answers { Code, blank, max_answer, refusal }
+import ./answers { max_answer }
 import ./batches { Batch }
-import ./marks { Mark }
+import ./cells
+import ./marks
 import ./questionnaire { Questionnaire }
 import ./records { BadRecord, Codec, Header }
 import ./shuffles { Group, group_size }
@@ -14,26 +15,21 @@ pub fn heading(survey: Questionnaire) -> Text {
 }
 
 pub fn write_batch(batch: Batch, edit output: List<u8>) {
+  ordinary = batch.marks.map(found => found.answered | found.refused | found.skipped)
   for person, header in batch.headers {
     output.extend("{header.household},{header.person},{header.edition}")
-    for question in 0..batch.marks.size {
-      output.push(',')
-      write_cell(batch.mark(person, question), batch.code(person, question), edit output)
+    for question, people in ordinary {
+      code = batch.code(person, question)
+      if marks.includes(people, person) {
+        cells.write_ordinary(code, edit output)
+      } else {
+        output.push(',')
+        cells.write(batch.mark(person, question), code, edit output)
+      }
     }
 
     output.push('\n')
   }
-}
-
-// Whatever was stored is always shown, even if it's wrong, so that the record can be rebuilt.
-fn write_cell(mark: Mark, code: Code, edit output: List<u8>) {
-  if mark is not :answered | :refused {
-    output.extend(mark.name)
-    if code == blank { return }
-    output.push(':')
-  }
-
-  if code == refusal { output.extend("refused") } else { output.extend("{code}") }
 }
 
 pub data BadLine { line_number: Int, message: Text }
@@ -76,40 +72,37 @@ fn Squeezer.bad_line(self, message: Str) -> BadLine {
 
 // Reads the line's codes into `row`.
 fn Squeezer.read_form(edit self, line: [u8]) -> Header {
-  var cells = line.split(',')
+  var at: Size = 0
   header = Header {
-    household: u32(@read_number(cells.next(), "household", u32.max_value())),
-    person: u16(@read_number(cells.next(), "person", u16.max_value())),
-    edition: u16(@read_number(cells.next(), "edition", u16.max_value())),
+    household: u32(@read_number(line, edit at, "household", u32.max_value())),
+    person: u16(@read_number(line, edit at, "person", u16.max_value())),
+    edition: u16(@read_number(line, edit at, "edition", u16.max_value())),
   }
 
   for index, question in @survey.questions {
-    cell = cells.next() else fail @bad_line("there's no cell for {question.name}")
-    @row[index / group_size][index % group_size] = read_cell(cell)
-      else fail @bad_line("{question.name} isn't a mark, or an answer from 0 to {max_answer}")
+    if line.le64(at) is some(word) and cells.read_ordinary(word) is some((code, size)) {
+      @row[index / group_size][index % group_size] = code
+      at += size + 1
+    } else {
+      @row[index / group_size][index % group_size] = cells.read(
+        @next_cell(line, edit at, question.name)
+      ) else fail @bad_line("{question.name} isn't a mark, or an answer from 0 to {max_answer}")
+    }
   }
 
-  if cells.next() is not none { fail @bad_line("there are more cells than questions") }
+  if at <= line.size { fail @bad_line("there are more cells than questions") }
   header
 }
 
-fn Squeezer.read_number(self, cell: [u8]?, column: Str, largest: Int) -> Int {
-  digits = cell else fail @bad_line("there's no cell for {column}")
-  digits.parse_digits_max(10, largest)
+fn Squeezer.read_number(self, line: [u8], edit at: Size, column: Str, largest: Int) -> Int {
+  @next_cell(line, edit at, column).parse_digits_max(10, largest)
     else fail @bad_line("{column} isn't a number from 0 to {largest}")
 }
 
-// Returns what the tablet stored. A mark needn't be the right one, as it isn't part of a record.
-fn read_cell(cell: [u8]) -> Code? {
-  if read_stored(cell) is some(code) { return code }
-  match cell.cut(':') {
-    ("" | "skipped" | "missed" | "undecidable" | "absent", none) => blank
-    ("invalid" | "unexpected" | "undecidable", some(stored)) => read_stored(stored)
-    else => none
-  }
-}
-
-fn read_stored(text: [u8]) -> Code? {
-  if text == "refused" { return refusal }
-  Code(try text.parse_digits_max(10, max_answer))
+// `at` is where the cell starts. After the last cell, it's one past the end of the line.
+inline fn Squeezer.next_cell(self, line: [u8], edit at: Size, column: Str) -> [u8] {
+  if at > line.size { fail @bad_line("there's no cell for {column}") }
+  cell = line[at..].cut(',').0
+  at += cell.size + 1
+  cell
 }

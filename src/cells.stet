@@ -1,0 +1,74 @@
+// The text of one cell of a full form.
+import ./answers { Code, blank, max_answer, refusal }
+import ./marks { Mark }
+
+// Whatever was stored is always shown, even if it's wrong, so that the record can be rebuilt.
+pub fn write(mark: Mark, code: Code, edit output: List<u8>) {
+  if mark is not :answered | :refused {
+    output.extend(mark.name)
+    if code == blank { return }
+    output.push(':')
+  }
+
+  if code == refusal { output.extend("refused") } else { output.extend("{code}") }
+}
+
+// Returns what the tablet stored. A mark needn't be the right one, as it isn't part of a record.
+pub fn read(cell: [u8]) -> Code? {
+  if read_stored(cell) is some(code) { return code }
+  match cell.cut(':') {
+    ("" | "skipped" | "missed" | "undecidable" | "absent", none) => blank
+    ("invalid" | "unexpected" | "undecidable", some(stored)) => read_stored(stored)
+    else => none
+  }
+}
+
+fn read_stored(text: [u8]) -> Code? {
+  if text == "refused" { return refusal }
+  Code(try text.parse_digits_max(10, max_answer))
+}
+
+// Nearly every cell is an answer, `refused` or `skipped`. With a comma, each of those fits in a
+// 64-bit word, so the rest of this file handles them with no branch on which it is.
+
+// For each code, a comma and then its cell, padded with zero bytes.
+const ordinary_cells = List.filled_by(1 << 16, code => {
+  var text: List<u8> = [',']
+  write(if code == blank { :skipped } else { :answered }, Code(code), edit text)
+  text.load_le64_padded()
+})
+
+// Appends a comma, and the cell of a question that's marked answered, refused or skipped.
+pub inline fn write_ordinary(code: Code, edit output: List<u8>) {
+  word = ordinary_cells[code]
+  output.put_le64(word)
+  output.truncate(output.size - word.leading_zeros() / 8)
+}
+
+const each_byte: u64 = 0x0101_0101_0101_0101
+const high_bits = each_byte * 0x80
+const skipped_word = "skipped,".bytes.load_le64(0)
+const refused_word = "refused,".bytes.load_le64(0)
+
+// If these eight bytes begin with an ordinary cell and a comma, returns its code and its size.
+pub inline fn read_ordinary(word: u64) -> (Code, Size)? {
+  // A comma becomes a zero byte, and the first zero is the first byte to borrow.
+  commas = word ^ (each_byte * ',')
+  size = ((commas -% each_byte) & ~commas & high_bits).trailing_zeros() / 8
+  if not 1 <= size <= 7 { return none }
+
+  // The shift drops what follows the cell, and puts zeros before it to make eight digits.
+  digits = (word ^ (each_byte * '0')) <<% (64 - 8 * size)
+  number = value_of_digits(digits)
+  is_answer = (((digits +% each_byte * 0x76) | digits) & high_bits == 0) & (number <= max_answer)
+  word_code = (blank * u16(word == skipped_word)) | (refusal * u16(word == refused_word))
+  if not (is_answer | (word_code != 0)) { return none }
+  (word_code | (u16.wrap(number) * u16(is_answer)), size)
+}
+
+// Each byte is a digit, and the lowest is the first. Each step joins neighbors in pairs.
+inline fn value_of_digits(digits: u64) -> u64 {
+  pairs = (digits *% 10 +% (digits >> 8)) & 0x00ff_00ff_00ff_00ff
+  fours = (pairs *% 100 +% (pairs >> 16)) & 0x0000_ffff_0000_ffff
+  (fours *% 10_000 +% (fours >> 32)) & 0xffff_ffff
+}

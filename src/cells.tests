@@ -1,0 +1,49 @@
+fn written(mark: Mark, code: Code) -> List<u8> {
+  var text = List<u8>()
+  write(mark, code, edit text)
+  text
+}
+
+fn read_quickly(text: [u8]) -> (Code, Size)? { read_ordinary(text.load_le64(0)) }
+
+test "every code is written and read back, the plain way and the quick way" {
+  set_time_limit(120s)
+  for number in 0..1 << 16 {
+    code = Code(number)
+    (mark, cell): (Mark, Text) = match number {
+      65_534 => (:skipped, "skipped")
+      65_535 => (:refused, "refused")
+      else => (:answered, "{number}")
+    }
+
+    var quick = copy "x".bytes
+    write_ordinary(code, edit quick)
+    expect written(mark, code) == cell.bytes and quick == "x,{cell}".bytes
+    expect read(cell) == code and read_quickly("{cell},1,2,3,4") == (code, cell.size)
+  }
+}
+
+test "a wrong or undecidable answer is read back from behind its mark" (answer: answers.Answer) {
+  code = each(Code(answer), refusal)
+  expect read(written(each(:invalid, :unexpected, :undecidable), code)) == code
+}
+
+test "a blank is read back from each mark that it can have" {
+  expect read(written(each(:skipped, :missed, :undecidable, :absent), blank)) == blank
+}
+
+test "the quick reader never disagrees with the plain one, whichever byte is changed" {
+  for sample in [
+    "7,1,2,3,", "65533,12", "65540,12", "0000012,", "skipped,", "refused,", ",1,2,3,4",
+  ] {
+    for at in 0..8 {
+      for byte in 0..256 {
+        var text = copy sample.bytes
+        text[at] = u8(byte)
+        if read_quickly(text) is some((code, size)) {
+          expect text.find(',') == size and read(text[..size]) == code
+        }
+      }
+    }
+  }
+}
