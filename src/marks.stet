@@ -71,26 +71,74 @@ pub data Route { applies: People, undecidable: People }
 
 // `columns` and `marks` have an entry for each question, and the deciding ones are already marked.
 pub inline fn route(rule: Rule, columns: [Column], marks: [Marks]) -> Route {
+  // A question is undecidable exactly when one of its deciding answers is missing.
+  claim every person in 0..batch_size {
+    includes(result.undecidable, person)
+      == rule.alternatives.any(tests => lacks_an_answer(tests, marks, person))
+  }
+
+  // It applies exactly when all the tests of some alternative pass.
+  claim every person in 0..batch_size {
+    includes(result.applies, person)
+      == rule.alternatives.any(tests => passes_all(tests, columns, marks, person))
+  }
+
   var applies: People = 0, undecidable: People = 0
-  for tests in rule.alternatives {
-    var pass_all = u64.max_value()
-    for each_test in tests {
-      pass_all &= who_passes(each_test, columns[each_test.decider], marks[each_test.decider])
-      undecidable |= marks[each_test.decider].missing()
+  for done, tests in rule.alternatives {
+    invariant every person in 0..batch_size {
+      includes(undecidable, person)
+        == rule.alternatives[..done].any(earlier => lacks_an_answer(earlier, marks, person))
     }
 
-    applies |= pass_all
+    invariant every person in 0..batch_size {
+      includes(applies, person)
+        == rule.alternatives[..done].any(earlier => passes_all(earlier, columns, marks, person))
+    }
+
+    applies |= who_passes_all(tests, columns, marks)
+    undecidable |= who_lacks_an_answer(tests, marks)
   }
 
   Route { applies, undecidable }
 }
 
+inline fn who_lacks_an_answer(tests: [Test], marks: [Marks]) -> People {
+  claim every person in 0..batch_size {
+    includes(result, person) == lacks_an_answer(tests, marks, person)
+  }
+
+  var people: People = 0
+  for each in tests { people |= marks[each.decider].missing() }
+  people
+}
+
+inline fn who_passes_all(tests: [Test], columns: [Column], marks: [Marks]) -> People {
+  claim every person in 0..batch_size {
+    includes(result, person) == passes_all(tests, columns, marks, person)
+  }
+
+  var people = u64.max_value()
+  for each in tests {
+    people &= who_passes(each, columns[each.decider], marks[each.decider])
+  }
+
+  people
+}
+
 inline fn who_passes(comparison: Test, column: Column, marks: Marks) -> People {
+  claim every person in 0..batch_size {
+    includes(result, person) == passes(comparison, column, marks, person)
+  }
+
   inside = who_is_within(comparison.spans, column)
   marks.answered & if comparison.is_negated { ~inside } else { inside }
 }
 
 inline fn who_is_within(spans: [Span], column: Column) -> People {
+  claim every person in 0..batch_size {
+    includes(result, person) == is_within(spans, column[person])
+  }
+
   var people: People = 0
   for span in spans {
     (low, high) = (span.low, span.high)
@@ -102,6 +150,10 @@ inline fn who_is_within(spans: [Span], column: Column) -> People {
 
 // `codes` are the answers that the question allows.
 pub inline fn judge(path: Route, codes: [Span], column: Column) -> Marks {
+  claim every person in 0..batch_size {
+    has_only(result, person, right_mark(path, codes, column[person], person))
+  }
+
   empty = masks.bitmask_x64(person => column[person] == blank)
   refusing = masks.bitmask_x64(person => column[person] == refusal)
   allowed = who_is_within(codes, column)
@@ -115,5 +167,99 @@ pub inline fn judge(path: Route, codes: [Span], column: Column) -> Marks {
     skipped: not_asked & empty,
     unexpected: not_asked & ~empty,
     undecidable: path.undecidable,
+  }
+}
+
+// The rest of this file states the rules for one person at a time, for the claims above.
+
+spec fn lacks_an_answer(tests: [Test], marks: [Marks], person: Lane64) -> Bool {
+  any each in tests {
+    each.decider < marks.size and is_missing(marks[each.decider], person)
+  }
+}
+
+spec fn is_missing(marks: Marks, person: Lane64) -> Bool {
+  includes(marks.refused, person)
+    or includes(marks.missed, person)
+    or includes(marks.invalid, person)
+    or includes(marks.undecidable, person)
+}
+
+spec fn passes_all(tests: [Test], columns: [Column], marks: [Marks], person: Lane64) -> Bool {
+  every each in tests {
+    each.decider < min(columns.size, marks.size)
+      and passes(each, columns[each.decider], marks[each.decider], person)
+  }
+}
+
+spec fn passes(comparison: Test, column: Column, marks: Marks, person: Lane64) -> Bool {
+  includes(marks.answered, person)
+    and is_within(comparison.spans, column[person]) != comparison.is_negated
+}
+
+spec fn is_within(spans: [Span], code: Code) -> Bool {
+  any span in spans { span.low <= code <= span.high }
+}
+
+spec fn right_mark(path: Route, codes: [Span], code: Code, person: Lane64) -> Mark {
+  if includes(path.undecidable, person) { return :undecidable }
+  if not includes(path.applies, person) {
+    return if code == blank { :skipped } else { :unexpected }
+  }
+
+  if code == blank { return :missed }
+  if code == refusal { return :refused }
+  if is_within(codes, code) { :answered } else { :invalid }
+}
+
+// Whether the person has this mark, and no other.
+spec fn has_only(marks: Marks, person: Lane64, mark: Mark) -> Bool {
+  includes(marks.answered, person) == (mark is :answered)
+    and includes(marks.refused, person) == (mark is :refused)
+    and includes(marks.missed, person) == (mark is :missed)
+    and includes(marks.invalid, person) == (mark is :invalid)
+    and includes(marks.skipped, person) == (mark is :skipped)
+    and includes(marks.unexpected, person) == (mark is :unexpected)
+    and includes(marks.undecidable, person) == (mark is :undecidable)
+}
+
+// `of` reports the mark that a person has.
+pub proof fn marks_are_read_back(marks: Marks, person: Lane64, mark: Mark) {
+  require has_only(marks, person, mark)
+
+  claim marks.of(person) == mark
+}
+
+// A report follows up and lists the marks that README.md says it does, and no others.
+pub proof fn the_right_marks_are_reported(marks: Marks, person: Lane64, mark: Mark) {
+  require has_only(marks, person, mark)
+
+  claim includes(marks.owed(), person) == (mark is :missed | :invalid)
+  claim includes(marks.to_list(), person)
+    == (mark is :missed | :invalid | :unexpected | :undecidable)
+}
+
+// The harms that must never happen, whatever the rules are.
+pub proof fn nobody_is_wronged(path: Route, codes: [Span], column: Column, person: Lane64) {
+  spec judged = judge(path, codes, column)
+
+  // No answer, not even a zero, is reported as skipped, missed or refused.
+  claim if column[person] < blank { judged.of(person) is not :skipped | :missed | :refused }
+
+  // A refusal never passes for a blank or an answer, and never sends an interviewer back.
+  claim if column[person] == refusal {
+    judged.of(person) is not :skipped | :missed | :answered and not includes(judged.owed(), person)
+  }
+
+  // A blank never passes for an answer or a refusal, and one that's known to be needed is followed
+  // up.
+  claim if column[person] == blank { judged.of(person) is :skipped | :missed | :undecidable }
+  claim if column[person] == blank and includes(path.applies & ~path.undecidable, person) {
+    includes(judged.owed(), person) and includes(judged.to_list(), person)
+  }
+
+  // Nobody is blamed, or visited again, over a question that may not have applied.
+  claim if includes(path.undecidable, person) {
+    judged.of(person) is :undecidable and not includes(judged.owed(), person)
   }
 }
