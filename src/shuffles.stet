@@ -15,6 +15,10 @@ const no_pick: u16 = group_size
 
 // The lanes that have no pick keep what `others` has.
 inline fn shuffle(source: Group, picks: Picks, others: Group) -> Group {
+  claim every lane in 0..group_size {
+    result[lane] == if picks[lane] < no_pick { source[picks[lane]] } else { others[lane] }
+  }
+
   var shuffled = blank_group
   for lane in 0..group_size {
     shuffled[lane] = if picks[lane] < no_pick { source[picks[lane] & 7] } else { others[lane] }
@@ -44,8 +48,36 @@ fn MaskTables.new() -> MaskTables {
   tables
 }
 
+// The build checks the picks of every mask, so that a proof needn't follow the loop that made them.
+const checked_masks = List.filled_by(256, mask => u8(mask)).filter(mask => has_right_picks(mask))
+
+fn has_right_picks(mask: u8) -> Bool {
+  for lane in 0..group_size {
+    expected = if (mask >> lane) & 1 == 1 { bits_below(mask, lane) } else { no_pick }
+    if mask_tables.spread[mask][lane] != expected { return false }
+
+    pick = mask_tables.pack[mask][lane]
+    is_undone = pick < no_pick and mask_tables.spread[mask][pick] == lane
+    if lane < mask.count_ones() and not is_undone { return false }
+  }
+
+  true
+}
+
+fn bits_below(mask: u8, lane: Int) -> Int { (Int(mask) % (1 << lane)).count_ones() }
+
+proof fn tables_fit(mask: u8) {
+  claim has_right_picks(mask)
+  prove checked_masks.has(mask)
+}
+
 // Moves the first codes of `packed` to the lanes whose bits are set, and leaves the others blank.
 pub inline fn spread(packed: Group, mask: u8) -> Group {
+  claim every lane in 0..group_size {
+    result[lane] == if has_bit(mask, lane) { packed[bits_below(mask, lane)] } else { blank }
+  }
+
+  proof tables_fit(mask)
   shuffle(packed, mask_tables.spread[mask], blank_group)
 }
 
@@ -54,8 +86,19 @@ pub inline fn pack(group: Group, mask: u8) -> Group {
   shuffle(group, mask_tables.pack[mask], blank_group)
 }
 
+// Packing gives back the stored codes that were spread, for every mask.
+pub proof fn packing_undoes_spreading(packed: Group, mask: u8, lane: Size) {
+  require lane < mask.count_ones()
+
+  claim pack(spread(packed, mask), mask)[lane] == packed[lane]
+
+  tables_fit(mask)
+}
+
 // Returns a bit for each lane that isn't blank.
 pub inline fn mask_of(group: Group) -> u8 {
+  claim every lane in 0..group_size { has_bit(result, lane) == (group[lane] != blank) }
+
   var mask = u8(0)
   for lane in 0..group_size {
     mask |= if group[lane] != blank { u8(1) << lane } else { 0 }
