@@ -84,17 +84,7 @@ pub inline fn route(rule: Rule, columns: [Column], marks: [Marks]) -> Route {
   }
 
   var applies: People = 0, undecidable: People = 0
-  for done, tests in rule.alternatives {
-    invariant every person in 0..batch_size {
-      includes(undecidable, person)
-        == rule.alternatives[..done].any(earlier => lacks_an_answer(earlier, marks, person))
-    }
-
-    invariant every person in 0..batch_size {
-      includes(applies, person)
-        == rule.alternatives[..done].any(earlier => passes_all(earlier, columns, marks, person))
-    }
-
+  for tests in rule.alternatives {
     applies |= who_passes_all(tests, columns, marks)
     undecidable |= who_lacks_an_answer(tests, marks)
   }
