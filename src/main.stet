@@ -18,7 +18,7 @@ Command is cli.Cli
 // With no files, standard input is read.
 type Inputs = List<cli.FileOrDash>
 
-type Failure = bad_input(Text) | lost_output(Text)
+type Failure = bad_input(Text) | lost_output(Text) | pipe_closed
 
 const output_chunk_bytes = 1 << 16
 
@@ -28,6 +28,7 @@ fn main() -> u8 {
     match failure {
       :bad_input(message) => report_error(2, message)
       :lost_output(message) => report_error(3, "the output is incomplete: {message}")
+      :pipe_closed => 141  // as other commands end after `| head`
     }
   }
 }
@@ -124,7 +125,9 @@ fn for_each_input(inputs: Inputs, read: fn(Str, edit io.Reader) fails Failure) {
 fn unreadable(problem: io.Error) -> Failure { :bad_input("{problem.unquoted()}") }
 
 fn print(bytes: [u8]) {
-  io.write_stdout(bytes) catch e { fail Failure.lost_output("{e.unquoted()}") }
+  io.write_stdout(bytes) catch e {
+    fail if e.reason is :closed { Failure.pipe_closed } else { :lost_output("{e.unquoted()}") }
+  }
 }
 
 fn print_if_full(edit output: List<u8>) {

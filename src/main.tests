@@ -128,11 +128,11 @@ test "after damage, check gives no list of visits that could pass for the whole"
   })
 }
 
-test "output that can't be written ends the run with 3" with scenarios {
+test "a reader that goes away ends the run quietly" with scenarios {
   with_tool(() => {
     process = start_command("{each("check", "expand")} survey district")
     process.close_output()
-    expect process.wait_for_exit(1m) == 3
+    expect process.wait_for_exit(1m) == 141 and process.stderr() == ""
   })
 }
 

@@ -29,5 +29,10 @@ grep -qx 'revisit: household 7: 1 answer owed' out
 expect_exit 2 "$PROGRAM" expand survey missing
 grep -q 'no such file or folder' err
 
+if [ -w /dev/full ]; then
+  expect_exit 3 sh -c '"$PROGRAM" expand survey records > /dev/full'
+  grep -q 'the output is incomplete' err
+fi
+
 expect_exit 0 "$PROGRAM" --help
 grep -q usage out
