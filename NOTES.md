@@ -22,3 +22,19 @@ SPEC.md is a brief, so these were decided here. Each can be changed.
 5. Every missed question and every answer that shouldn't exist is listed, and a household is sent
    another visit exactly when someone in it still owes an answer.
 6. A record that can't be read is reported with its place. It's never guessed at or passed over.
+
+## Other rules
+- `check` lists findings in the order of the records, and then of the full form. Households to
+  revisit come last, by number. A household's records may be anywhere, in any of the files.
+- The first damaged record or bad line ends the run. Everything before it has been printed, but
+  `check` gives no households or totals, since they'd be incomplete.
+- An empty file of records is a district with nobody in it. An empty file of forms is refused.
+- `squeeze` needs the heading that `expand` writes. It takes an empty cell as nothing stored, passes
+  over empty lines, accepts CR LF, a byte-order mark and a last line with no ending, and refuses quotes.
+- `squeeze` doesn't judge the marks, so a form can be corrected by hand and expanded again. It refuses
+  an answer to a question that the person's edition lacks.
+- A number outside the question's codes is only called invalid if the question is known to apply.
+- A question's name is ASCII letters, digits and `_`, and starts with a letter. It can't be a keyword,
+  `household` or `person`.
+- A rule that names a number outside its deciding question's codes is refused, as a likely slip.
+- If the reader of the output goes away, as with `| head`, the run ends quietly with 141.

@@ -197,3 +197,16 @@ test "the commands agree with the model" (seed: u64) with scenarios {
     expect run_binary("squeeze survey forms") == (0, census.records(), "")
   })
 }
+
+const example_questionnaire: [u8] = embed "../example/questionnaire.txt"
+const example_records: [u8] = embed "../example/district.bin"
+const example_forms: [u8] = embed "../example/district.csv"
+
+test "the example's records and forms match each other" with scenarios {
+  with_tool(() => {
+    write_file("survey", example_questionnaire)
+    write_file("forms", example_forms)
+    expect run_command("expand survey", input: example_records).stdout.bytes == example_forms
+    expect run_binary("squeeze survey forms") == (0, copy example_records, "")
+  })
+}
