@@ -2,43 +2,66 @@
 import masks { Lane64 }
 import ./answers { Code, blank }
 import ./marks { Column, Mark, Marks, People, batch_size }
+import ./pieces { Fault, Place, Sizes }
 import ./questionnaire { Questionnaire }
 import ./records { BadRecord, Codec, Header }
 import ./shuffles { Group, group_size }
 
-// Records are counted from 1, and bytes from 0.
-pub data Damaged { record_number: Int, offset: Int, problem: BadRecord }
+// A piece holds a full batch, even of a very long form.
+pub fn piece_sizes(codec: Codec) -> Sizes {
+  Sizes { piece: max(1 << 17, batch_size * codec.largest_record()), slack: 0 }
+}
 
-// Calls `visit` for each batch, in order. A chunk may end anywhere in a record. If a record is
-// damaged, it visits those before it and then fails, since there's no telling where the next
-// starts.
-pub fn for_each<E>(
-  survey: Questionnaire,
-  next_chunk: fn() -> List<u8>? fails E,
-  visit: fn(Batch) fails E,
-) {
-  var batch = Batch(survey), codec = Codec(survey), pending = List<u8>()
-  var record_number = 1, offset = 0
-  while next_chunk() is some(chunk) {
-    pending.extend(chunk)
-    var used: Size = 0
-    loop {
-      added = batch.add(edit codec, pending[used..]) catch problem {
-        batch.flush(survey, visit)
-        fail Damaged { record_number, offset: offset + used, problem }
-      }
+// Goes through the records of one piece after another.
+pub type Reader {
+  survey: read Questionnaire,
+  codec: read Codec,
+  pub readonly batch: Batch,
+  starts: List<Size> = [],     // of the piece's whole records
+  end: Size = 0,               // of the last of them
+  done: Size = 0,              // how many of them have been in a batch
+  problem: BadRecord? = none,  // with the record at `end`
+}
 
-      used += added else break
-      record_number += 1
-      if batch.headers.size == batch_size { batch.flush(survey, visit) }
-    }
+pub fn Reader.new(survey: Questionnaire, codec: Codec) -> Reader {
+  Reader { survey, codec, batch: Batch(survey) }
+}
 
-    pending.remove_range(0, used)
-    offset += used
+// As `Job.start`. After a damaged record, there's no telling where the next starts.
+pub fn Reader.start(edit self, bytes: [u8], place: Place) -> Size {
+  @starts.clear()
+  @end = @codec.find_records(bytes[..place.size], edit @starts)
+  @done = 0
+  @problem = if place.is_last and @end < place.size { :cut_short } else { none }
+  @batch.headers.clear()
+  _ = @batch.add(@codec, bytes[@end..place.size]) catch problem {
+    @problem = problem
+    none
   }
 
-  batch.flush(survey, visit)
-  if not pending.is_empty() { fail Damaged { record_number, offset, problem: :cut_short } }
+  if @problem is none { @end } else { place.size }
+}
+
+// Fills `batch` with the next records. If there are no more, returns how many the piece had.
+pub fn Reader.next_batch(edit self, bytes: [u8]) -> Int? {
+  @batch.headers.clear()
+  while @done < @starts.size and @batch.headers.size < batch_size {
+    _ = @batch.add(@codec, bytes[@starts[@done]..]) catch problem {
+      (@problem, @end) = (problem, @starts[@done])
+      @starts.truncate(@done)
+      break
+    }
+
+    @done += 1
+  }
+
+  if @batch.headers.is_empty() {
+    problem = @problem else return @done
+    fail Fault { item_number: @done + 1, offset: @end, message: problem.message() }
+  }
+
+  @batch.mark_everyone(@survey)
+  none
 }
 
 // Records arrive as a row for each person. They're turned into a column for each question, so that
@@ -50,6 +73,7 @@ pub type Batch {
   // one after another. Those past the last header are left from earlier batches.
   rows: List<Group>,
   row_size: Size,
+  edition_row: List<Group>,
 }
 
 fn Batch.new(survey: Questionnaire) -> Batch {
@@ -60,6 +84,7 @@ fn Batch.new(survey: Questionnaire) -> Batch {
     columns: List.filled(row_size * group_size, [blank; batch_size]),
     rows: List.filled(row_size * batch_size, shuffles.blank_group),
     row_size,
+    edition_row: shuffles.blank_row(survey.questions.size),
   }
 }
 
@@ -72,19 +97,16 @@ pub inline fn Batch.mark(self, person: Lane64, question: Size) -> Mark {
 }
 
 // Adds the record at the start of `bytes` and returns its size, or none if more bytes are needed.
-fn Batch.add(edit self, edit codec: Codec, bytes: [u8]) -> Size? {
+fn Batch.add(edit self, codec: Codec, bytes: [u8]) -> Size? {
   start = @headers.size * @row_size
-  (header, size) = try codec.expand(bytes, edit @rows[start..start + @row_size])
+  (header, size) = try codec.expand(bytes, edit @edition_row, edit @rows[start..start + @row_size])
   @headers.push(header)
   size
 }
 
-fn Batch.flush<E>(edit self, survey: Questionnaire, visit: fn(Batch) fails E) {
-  if @headers.is_empty() { return }
+fn Batch.mark_everyone(edit self, survey: Questionnaire) {
   rows_to_columns(@rows, @row_size, edit @columns)
   mark_all(survey, @headers, @columns, edit @marks)
-  visit(self)
-  @headers.clear()
 }
 
 simd fn rows_to_columns(rows: [Group], row_size: Size, edit columns: [Column]) {

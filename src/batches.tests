@@ -1,46 +1,60 @@
+import ./driver
 import ./model
+import ./outputs { Output }
+import ./pieces { Job }
 
-// Reads `bytes` in chunks of one size, and adds a line with each person's marks to `seen`.
-fn read_marks(survey: Questionnaire, bytes: [u8], chunk_size: Size, edit seen: List<Text>) {
-  var at: Size = 0
-  for_each(
-    survey,
-    () => {
-      if at == bytes.size { return none }
-      chunk = bytes[at..].first_items(chunk_size)
-      at += chunk.size
-      copy chunk
-    },
-    batch => for person, header in batch.headers {
-      names = List.filled_by(survey.questions.size, question => batch.mark(person, question).name)
-      seen.push("{header.household}: {names.join(" ")}")
-    },
-  )
+// Prints a line with each person's marks.
+type Marker { survey: read Questionnaire, reader: Reader }
+
+Marker is Job {
+  fn start(edit self, bytes: [u8], place: Place, _seen: Size) -> Size {
+    @reader.start(bytes, place)
+  }
+
+  fn step(edit self, edit bytes: [u8], edit output: Output) -> Int? {
+    if @reader.next_batch(bytes) is some(records) { return records }
+    batch = @reader.batch
+    for person, header in batch.headers {
+      names = List.filled_by(@survey.questions.size, question => batch.mark(person, question).name)
+      output.add("{header.household}: {names.join(" ")}\n")
+    }
+
+    none
+  }
 }
 
-test "the marks agree with the model, wherever the chunks end" (seed: u64, chunk_size: u8) {
+fn read_marks(survey: Questionnaire, bytes: [u8], piece: Size) -> (Text, Fault?) {
+  codec = Codec(survey)
+  var marker = Marker { survey, reader: Reader(survey, codec) }
+  (output, fault) = driver.run(edit marker, bytes, Sizes { ..piece_sizes(codec), piece })
+  (output.utf8_lossy(), fault)
+}
+
+test "the marks agree with the model, wherever the pieces end" (seed: u64, piece: u8) {
   census = model.any_census(seed)
-  var seen = List<Text>()
-  read_marks(
-    questionnaire.parse(census.questionnaire()),
-    census.records(),
-    Int(chunk_size) + 1,
-    edit seen,
-  )
-  expect seen == census.interviews.map(each => "{each.household}: {each.marks().join(" ")}")
+  lines = census.interviews.map(each => "{each.household}: {each.marks().join(" ")}\n")
+  expect read_marks(questionnaire.parse(census.questionnaire()), census.records(), Int(piece) + 1)
+    == (lines.join(""), none)
 }
 
 test "the records before a damaged one are all visited, and its place is given" {
   survey = questionnaire.parse("question a 0..9\nedition 1\na")
   good_records = each(0, 1, 63, 64, 65)
-  var bytes = List<u8>()
-  for _ in 0..good_records { bytes.extend([7, 0, 0, 0, 1, 0, 1, 0, 1, 5, 0]) }
-  is_cut = each(false, true)
-  bytes.extend([8, 0, 0, 0, 1, 0, if is_cut { 1 } else { 2 }, 0, 1, 5])
+  good: List<u8> = [7, 0, 0, 0, 1, 0, 1, 0, 1, 5, 0]
+  (damage, problem): (List<u8>, BadRecord) = each(
+    ([1, 0, 1, 5], :cut_short),
+    ([2, 0, 1, 5], :unknown_edition(2)),
+    ([1, 0, 2, 5, 0] + good, :spare_bit_set),
+    ([1, 0, 1, 0xfe, 0xff] + good, :reserved_code),
+  )
 
-  var seen = List<Text>(), reported: Damaged? = none
-  read_marks(survey, bytes, each(1, 25, 4096), edit seen) catch damaged { reported = damaged }
-  problem: BadRecord = if is_cut { :cut_short } else { :unknown_edition(2) }
-  expect reported == Damaged { record_number: good_records + 1, offset: 11 * good_records, problem }
-  expect seen == List.filled(good_records, "7: answered")
+  bytes = concat([good.repeat(good_records), good[..6], damage])
+  fault = Fault {
+    item_number: good_records + 1,
+    offset: 11 * good_records,
+    message: problem.message(),
+  }
+
+  expect read_marks(survey, bytes, each(1, 25, 4096))
+    == ("7: answered\n".repeat(good_records), fault)
 }

@@ -1,9 +1,11 @@
 // Full forms, as CSV with a line for each person and a column for each question. No name or cell
 // can hold a comma or a quote, so nothing is quoted.
 import ./answers { max_answer }
-import ./batches { Batch }
+import ./batches { Batch, Reader }
 import ./cells
 import ./marks
+import ./outputs { Output }
+import ./pieces { Fault, Job, Place, Sizes }
 import ./questionnaire { Questionnaire }
 import ./records { BadRecord, Codec, Header }
 import ./shuffles { Group, group_size }
@@ -14,7 +16,27 @@ pub fn heading(survey: Questionnaire) -> Text {
   text
 }
 
-pub fn write_batch(batch: Batch, edit output: List<u8>) {
+pub type Expander { reader: Reader, text: List<u8> = [] }
+
+pub fn Expander.new(survey: Questionnaire, codec: Codec) -> Expander {
+  Expander { reader: Reader(survey, codec) }
+}
+
+pub Expander is Job {
+  fn start(edit self, bytes: [u8], place: Place, _seen: Size) -> Size {
+    @reader.start(bytes, place)
+  }
+
+  fn step(edit self, edit bytes: [u8], edit output: Output) -> Int? {
+    if @reader.next_batch(bytes) is some(records) { return records }
+    @text.clear()
+    write_batch(@reader.batch, edit @text)
+    output.add(@text)
+    none
+  }
+}
+
+fn write_batch(batch: Batch, edit output: List<u8>) {
   ordinary = batch.marks.map(found => found.answered | found.refused | found.skipped)
   for person, header in batch.headers {
     output.extend("{header.household},{header.person},{header.edition}")
@@ -32,42 +54,74 @@ pub fn write_batch(batch: Batch, edit output: List<u8>) {
   }
 }
 
-pub data BadLine { line_number: Int, message: Text }
+pub fn piece_sizes(survey: Questionnaire) -> Sizes {
+  Sizes { piece: max(1 << 18, 512 * survey.questions.size), slack: 0 }
+}
+
+const byte_order_mark = "\u{feff}"
 
 // Turns the lines of full forms back into records.
 pub type Squeezer {
   survey: read Questionnaire,
-  codec: Codec,
+  codec: read Codec,
   row: List<Group>,
+  edition_row: List<Group>,
+  record: List<u8> = [],
+  end: Size = 0,  // of the piece's whole lines
+  expects_heading: Bool = false,
   line_number: Int = 0,
 }
 
-pub fn Squeezer.new(survey: Questionnaire) -> Squeezer {
-  Squeezer { survey, codec: Codec(survey), row: shuffles.blank_row(survey.questions.size) }
+pub fn Squeezer.new(survey: Questionnaire, codec: Codec) -> Squeezer {
+  row = shuffles.blank_row(survey.questions.size)
+  Squeezer { survey, codec, row, edition_row: row }
 }
 
-// Appends the line's record to `output`, unless it's the heading or is empty.
-pub fn Squeezer.add_line(edit self, line: [u8], edit output: List<u8>) {
-  @line_number += 1
-  if @line_number == 1 {
-    if line != heading(@survey).bytes { fail @wrong_heading() }
-  } else if not line.is_empty() {
-    header = @read_form(line)
-    @codec.squeeze(header, @row, edit output) catch problem { fail @bad_line(problem.message()) }
+pub Squeezer is Job {
+  fn start(edit self, bytes: [u8], place: Place, seen: Size) -> Size {
+    last_break = bytes[seen..place.size].find_last('\n')
+    @end = if place.is_last { place.size } else { last_break.map(at => seen + at + 1) else 0 }
+
+    // Empty input is what a failed expand leaves, and mustn't pass for a district with nobody in
+    // it.
+    @expects_heading = place.offset == 0 and (@end > 0 or place.is_last)
+    @line_number = 0
+    @end
+  }
+
+  fn step(edit self, edit bytes: [u8], edit output: Output) -> Int? {
+    var rest = bytes[..@end]
+    while @expects_heading or not rest.is_empty() {
+      (line, after) = rest.cut('\n')
+      @add_line(if after is none { line } else { line.strip_suffix("\r") else line }, edit output)
+      rest = after else break
+    }
+
+    @line_number
   }
 }
 
-// Empty input is what a failed expand leaves, and mustn't pass for a district with nobody in it.
-pub fn Squeezer.finish(self) {
-  if @line_number == 0 { fail @wrong_heading() }
+// Appends the line's record to `output`, unless it's the heading or is empty.
+fn Squeezer.add_line(edit self, line: [u8], edit output: Output) {
+  @line_number += 1
+  if @expects_heading {
+    @expects_heading = false
+    if (line.strip_prefix(byte_order_mark) else line) != heading(@survey).bytes {
+      fail @bad_line("expected the heading {heading(@survey)}")
+    }
+  } else if not line.is_empty() {
+    header = @read_form(line)
+    @record.clear()
+    @codec.squeeze(header, @row, edit @edition_row, edit @record) catch problem {
+      fail @bad_line(problem.message())
+    }
+
+    output.add(@record)
+  }
 }
 
-fn Squeezer.wrong_heading(self) -> BadLine {
-  BadLine { line_number: 1, message: "expected the heading {heading(@survey)}" }
-}
-
-fn Squeezer.bad_line(self, message: Str) -> BadLine {
-  BadLine { line_number: @line_number, message }
+fn Squeezer.bad_line(self, message: Str) -> Fault {
+  Fault { item_number: @line_number, offset: 0, message }
 }
 
 // Reads the line's codes into `row`.

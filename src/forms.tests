@@ -1,16 +1,14 @@
+import ./driver
+
 const survey_text = "question age 0..120\nquestion job 0..9\nedition 1\nage\njob\nedition 2\nage"
 
 // Returns the records, or the complaint.
 fn squeezed(lines: Str) -> Text {
   survey = questionnaire.parse(survey_text) catch _ { panic("the questionnaire is valid") }
-  var squeezer = Squeezer(survey), output = List<u8>()
-  {
-    for line in lines.lines() { squeezer.add_line(line, edit output) }
-    squeezer.finish()
-  } catch bad {
-    return "{bad.line_number}: {bad.message}"
-  }
-
+  codec = Codec(survey)
+  var squeezer = Squeezer(survey, codec)
+  (output, fault) = driver.run(edit squeezer, lines, Sizes { ..piece_sizes(survey), piece: 50 })
+  if fault is some(bad) { return "{bad.item_number}: {bad.message}" }
   "{output.map(byte => Int(byte))}"
 }
 

@@ -1,11 +1,14 @@
-// The command line. This is the only module that reads or writes anything.
+// The command line. Only this module and the pipeline read or write anything.
 import cli
 import io
 import system
-import ./batches { Batch, Damaged }
-import ./forms { BadLine, Squeezer }
+import ./batches
+import ./forms { Expander, Squeezer }
+import ./pieces { Fault }
+import ./pipeline { Failure, print, unreadable }
 import ./questionnaire { Mistake, Questionnaire }
-import ./report { Report }
+import ./records { Codec }
+import ./report { Checker, Tally }
 
 // Spreads census tablets' records into full forms, telling skipped questions from missed ones.
 type Command =
@@ -17,10 +20,6 @@ Command is cli.Cli
 
 // With no files, standard input is read.
 type Inputs = List<cli.FileOrDash>
-
-type Failure = bad_input(Text) | lost_output(Text) | pipe_closed
-
-const output_chunk_bytes = 1 << 16
 
 fn main() -> u8 {
   command = cli.read<Command>("skips") catch e { return cli.report(e) }
@@ -46,53 +45,50 @@ fn run(command: Command) -> u8 {
 }
 
 fn check(survey: Questionnaire, inputs: Inputs) -> u8 {
-  var report = Report(survey), output = List<u8>()
-  for_each_batch(survey, inputs, batch => {
-    report.add(batch, edit output)
-    print(output)
-    output.clear()
-  })
+  codec = Codec(survey)
+  var total = Tally()
+  for path in paths(inputs) {
+    tallies = pipeline.run(
+      path,
+      batches.piece_sizes(codec),
+      () => Checker(survey, codec),
+      Checker.into_tally,
+      damaged_record,
+    )
 
-  print(report.ending())
-  if report.has_faults() { 1 } else { 0 }
+    for tally in take tallies { total.add(tally) }
+  }
+
+  print(total.ending())
+  if total.has_faults() { 1 } else { 0 }
 }
 
 fn expand(survey: Questionnaire, inputs: Inputs) -> u8 {
   print("{forms.heading(survey)}\n")
-  var output = List<u8>()
-  for_each_batch(survey, inputs, batch => {
-    forms.write_batch(batch, edit output)
-    print(output)
-    output.clear()
-  })
+  codec = Codec(survey)
+  sizes = batches.piece_sizes(codec)
+  for path in paths(inputs) {
+    _ = pipeline.run(path, sizes, () => Expander(survey, codec), _ => true, damaged_record)
+  }
 
   0
 }
 
 fn squeeze(survey: Questionnaire, inputs: Inputs) -> u8 {
-  for_each_input(inputs, (name, edit reader) => {
-    var output = List<u8>()
-    squeeze_input(survey, edit reader, edit output) catch BadLine(bad) {
-      print(output)
-      fail Failure.bad_input("{name}: line {bad.line_number}: {bad.message}")
-    }
-
-    print(output)
-  })
+  codec = Codec(survey)
+  sizes = forms.piece_sizes(survey)
+  for path in paths(inputs) {
+    _ = pipeline.run(path, sizes, () => Squeezer(survey, codec), _ => true, bad_line)
+  }
 
   0
 }
 
-// Leaves the last records in `output`, for the caller to print even if a line is bad.
-fn squeeze_input(survey: Questionnaire, edit reader: io.Reader, edit output: List<u8>) {
-  var squeezer = Squeezer(survey)
-  while (reader.read_line() catch e { fail unreadable(e) }) is some(line) {
-    squeezer.add_line(line, edit output)
-    print_if_full(edit output)
-  }
-
-  squeezer.finish()
+fn damaged_record(fault: Fault) -> Text {
+  "record {fault.item_number}, at byte {fault.offset}: {fault.message}"
 }
+
+fn bad_line(fault: Fault) -> Text { "line {fault.item_number}: {fault.message}" }
 
 fn load_questionnaire(file: cli.File) -> Questionnaire {
   text = io.read_text(file.path()) catch e { fail unreadable(e) }
@@ -101,38 +97,6 @@ fn load_questionnaire(file: cli.File) -> Questionnaire {
   }
 }
 
-fn for_each_batch(survey: Questionnaire, inputs: Inputs, visit: fn(Batch) fails Failure) {
-  for_each_input(inputs, (name, edit reader) => {
-    batches.for_each(
-      survey,
-      () => reader.next() catch e { fail unreadable(e) },
-      visit,
-    ) catch Damaged(damaged) {
-      place = "record {damaged.record_number}, at byte {damaged.offset}"
-      fail Failure.bad_input("{name}: {place}: {damaged.problem.message()}")
-    }
-  })
-}
-
-fn for_each_input(inputs: Inputs, read: fn(Str, edit io.Reader) fails Failure) {
-  paths: List<Path?> = if inputs.is_empty() { [none] } else { inputs.map(input => input.path()) }
-  for path in paths {
-    var reader = io.reader_or_stdin(path) catch e { fail unreadable(e) }
-    read(reader.name, edit reader)
-  }
-}
-
-fn unreadable(problem: io.Error) -> Failure { :bad_input("{problem.unquoted()}") }
-
-fn print(bytes: [u8]) {
-  io.write_stdout(bytes) catch e {
-    fail if e.reason is :closed { Failure.pipe_closed } else { :lost_output("{e.unquoted()}") }
-  }
-}
-
-fn print_if_full(edit output: List<u8>) {
-  if output.size >= output_chunk_bytes {
-    print(output)
-    output.clear()
-  }
+fn paths(inputs: Inputs) -> List<Path?> {
+  if inputs.is_empty() { [none] } else { inputs.map(input => input.path()) }
 }

@@ -61,10 +61,7 @@ fn Layout.new(survey: Questionnaire, edition: Edition) -> Layout {
   }
 }
 
-pub type Codec {
-  layouts: List<Layout?>,    // by the edition's number
-  edition_row: List<Group>,  // scratch space for a record's codes, in its edition's order
-}
+pub type Codec { layouts: List<Layout?> }  // by the edition's number
 
 pub fn Codec.new(survey: Questionnaire) -> Codec {
   var layouts = List<Layout?>()
@@ -73,7 +70,29 @@ pub fn Codec.new(survey: Questionnaire) -> Codec {
     layouts[edition.number] = Layout(survey, edition)
   }
 
-  Codec { layouts, edition_row: shuffles.blank_row(survey.questions.size) }
+  Codec { layouts }
+}
+
+// No record is longer than this.
+pub fn Codec.largest_record(self) -> Size {
+  groups = @layouts.map(layout => layout?.mask_bytes else 0).max() else 0
+  header_bytes + groups * (1 + group_bytes)
+}
+
+// Adds the offset of each record to `starts`, up to one that's incomplete or whose size can't be
+// told, and returns where the last ends.
+pub fn Codec.find_records(self, bytes: [u8], edit starts: List<Size>) -> Size {
+  var at: Size = 0
+  while bytes.le16(at + 6) is some(edition) {
+    layout = find_layout(@layouts, edition) catch _ { break }
+    masks = bytes.slice(at + header_bytes, at + header_bytes + layout.mask_bytes) else break
+    end = at + header_bytes + masks.size + code_bytes * masks.sum(mask => mask.count_ones())
+    if end > bytes.size { break }
+    starts.push(at)
+    at = end
+  }
+
+  at
 }
 
 fn find_layout(layouts: [Layout?], edition: u16) -> read Layout {
@@ -82,8 +101,13 @@ fn find_layout(layouts: [Layout?], edition: u16) -> read Layout {
 }
 
 // Expands the record at the start of `bytes` into `row`, and returns its header and its size.
-// Returns none if more bytes are needed.
-pub simd fn Codec.expand(edit self, bytes: [u8], edit row: [Group]) -> (Header, Size)? {
+// Returns none if more bytes are needed. `edition_row` is scratch space.
+pub simd fn Codec.expand(
+  self,
+  bytes: [u8],
+  edit edition_row: [Group],
+  edit row: [Group],
+) -> (Header, Size)? {
   if bytes.size < header_bytes { return none }
   header = Header {
     household: bytes.load_le32(0),
@@ -103,10 +127,10 @@ pub simd fn Codec.expand(edit self, bytes: [u8], edit row: [Group]) -> (Header, 
 
     // A stored code that looked blank would be lost when the record was squeezed.
     if shuffles.mask_of(group) != mask { fail BadRecord.reserved_code }
-    @edition_row[index] = group
+    edition_row[index] = group
   }
 
-  layout.to_full_form.apply(@edition_row, edit row)
+  layout.to_full_form.apply(edition_row, edit row)
   (header, end)
 }
 
@@ -130,7 +154,13 @@ fn load_short_group(bytes: [u8]) -> Group {
 }
 
 // Appends the record that a tablet would store for this row. If it fails, it appends nothing.
-pub simd fn Codec.squeeze(edit self, header: Header, row: [Group], edit output: List<u8>) {
+pub simd fn Codec.squeeze(
+  self,
+  header: Header,
+  row: [Group],
+  edit edition_row: [Group],
+  edit output: List<u8>,
+) {
   layout = find_layout(@layouts, header.edition)
   for (question, name) in layout.absent {
     if row[question / group_size][question % group_size] != blank {
@@ -138,7 +168,7 @@ pub simd fn Codec.squeeze(edit self, header: Header, row: [Group], edit output: 
     }
   }
 
-  layout.from_full_form.apply(row, edit @edition_row[..layout.mask_bytes])
+  layout.from_full_form.apply(row, edit edition_row[..layout.mask_bytes])
   output.put_le32(header.household)
   output.put_le16(header.person)
   output.put_le16(header.edition)
@@ -147,7 +177,7 @@ pub simd fn Codec.squeeze(edit self, header: Header, row: [Group], edit output: 
   masks_start = output.size
   var end: Size = masks_start + layout.mask_bytes
   output.grow_to(end + layout.mask_bytes * group_bytes, 0)
-  for index, group in @edition_row[..layout.mask_bytes] {
+  for index, group in edition_row[..layout.mask_bytes] {
     mask = shuffles.mask_of(group)
     output[masks_start + index] = mask
     store_group(shuffles.pack(group, mask), edit output[end..end + group_bytes])

@@ -17,16 +17,18 @@ const small_survey = """
 const sample: List<u8> = [1, 2, 3, 4, 5, 0, 2, 1, 0b101, 0, 0, 0xff, 0xff]
 
 fn expand_small(bytes: [u8]) -> (Header, Size, List<u16>)? {
-  var codec = Codec(questionnaire.parse(small_survey)), row = shuffles.blank_row(3)
-  (header, size) = try codec.expand(bytes, edit row)
+  codec = Codec(questionnaire.parse(small_survey))
+  var row = shuffles.blank_row(3), scratch = copy row
+  (header, size) = try codec.expand(bytes, edit scratch, edit row)
   (header, size, copy row[0][..3])
 }
 
 fn squeeze_small(header: Header, codes: [u16]) -> List<u8> {
-  var codec = Codec(questionnaire.parse(small_survey)), row = shuffles.blank_row(3)
+  codec = Codec(questionnaire.parse(small_survey))
+  var row = shuffles.blank_row(3), scratch = copy row
   row[0][..3].copy_from(codes)
   var output = List<u8>()
-  codec.squeeze(header, row, edit output)
+  codec.squeeze(header, row, edit scratch, edit output)
   output
 }
 
@@ -75,11 +77,12 @@ test "whatever expands is squeezed back to the same bytes" (
 
 test "expanding and squeezing agree with the model" (seed: u64) {
   census = model.any_census(seed)
-  var codec = Codec(questionnaire.parse(census.questionnaire()))
-  var row = shuffles.blank_row(census.question_count), squeezed = List<u8>()
+  codec = Codec(questionnaire.parse(census.questionnaire()))
+  var row = shuffles.blank_row(census.question_count), scratch = copy row, squeezed = List<u8>()
   records = census.records()
   for interview in census.interviews {
-    (header, size) = codec.expand(records[squeezed.size..], edit row) else panic("it's complete")
+    (header, size) =
+      codec.expand(records[squeezed.size..], edit scratch, edit row) else panic("it's complete")
     expect size == interview.record().size
     expect header.household == interview.household and header.person == interview.person
     expect header.edition == interview.form.number
@@ -93,7 +96,7 @@ test "expanding and squeezing agree with the model" (seed: u64) {
       expect row[question / 8][question % 8] == expected
     }
 
-    codec.squeeze(header, row, edit squeezed)
+    codec.squeeze(header, row, edit scratch, edit squeezed)
   }
 
   expect squeezed == records

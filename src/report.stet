@@ -2,59 +2,96 @@
 // revisit.
 import masks
 import ./answers { blank, refusal }
-import ./batches { Batch }
+import ./batches { Reader }
 import ./marks { People, batch_size }
+import ./outputs { Output }
+import ./pieces { Job, Place }
 import ./questionnaire { Questionnaire }
+import ./records { Codec }
 
-pub type Report {
-  survey: read Questionnaire,
+// What was found in some of the records.
+pub type Tally {
   people: Int = 0,
   missed: Int = 0,
   invalid: Int = 0,
   unexpected: Int = 0,
   undecidable: Int = 0,
   owed_by_household: Map<u32, Int> = Map(),
+}
+
+pub fn Tally.new() -> Tally { Tally {} }
+
+pub fn Tally.add(edit self, take other: Tally) {
+  @people += other.people
+  @missed += other.missed
+  @invalid += other.invalid
+  @unexpected += other.unexpected
+  @undecidable += other.undecidable
+  for household, owed in other.owed_by_household {
+    @owed_by_household.get_or_insert(household, 0) += owed
+  }
+}
+
+pub type Checker {
+  survey: read Questionnaire,
+  reader: Reader,
+  tally: Tally = Tally {},
   findings: List<List<Size>>,  // scratch space: the questions to list for each person in a batch
 }
 
-pub fn Report.new(survey: Questionnaire) -> Report {
-  Report { survey, findings: List.filled(batch_size, List<Size>()) }
+pub fn Checker.new(survey: Questionnaire, codec: Codec) -> Checker {
+  Checker { survey, reader: Reader(survey, codec), findings: List.filled(batch_size, List<Size>()) }
+}
+
+pub fn Checker.into_tally(take self) -> Tally { take @tally }
+
+pub Checker is Job {
+  fn start(edit self, bytes: [u8], place: Place, _seen: Size) -> Size {
+    @reader.start(bytes, place)
+  }
+
+  fn step(edit self, edit bytes: [u8], edit output: Output) -> Int? {
+    if @reader.next_batch(bytes) is some(records) { return records }
+    @list_findings(edit output)
+    none
+  }
 }
 
 // Counts the batch's findings, and appends a line for each, person by person.
-pub fn Report.add(edit self, batch: Batch, edit output: List<u8>) {
+fn Checker.list_findings(edit self, edit output: Output) {
+  batch = @reader.batch
   var owed = [0; batch_size]
   for edit questions in @findings { questions.clear() }
   for question, found in batch.marks {
-    @missed += found.missed.count_ones()
-    @invalid += found.invalid.count_ones()
-    @unexpected += found.unexpected.count_ones()
-    @undecidable += found.undecidable.count_ones()
+    @tally.missed += found.missed.count_ones()
+    @tally.invalid += found.invalid.count_ones()
+    @tally.unexpected += found.unexpected.count_ones()
+    @tally.undecidable += found.undecidable.count_ones()
     for_each_person(found.to_list(), person => @findings[person].push(question))
     for_each_person(found.owed(), person => { owed[person] += 1 })
   }
 
-  @people += batch.headers.size
+  @tally.people += batch.headers.size
   for person, header in batch.headers {
     if owed[person] > 0 {
-      @owed_by_household.get_or_insert(header.household, 0) += owed[person]
+      @tally.owed_by_household.get_or_insert(header.household, 0) += owed[person]
     }
 
     if @findings[person].is_empty() { continue }
 
     who = ": household {header.household}, person {header.person}: "
     for question in @findings[person] {
-      output.extend(batch.mark(person, question).name)
-      output.extend(who)
-      output.extend(@survey.questions[question].name)
+      output.add(batch.mark(person, question).name)
+      output.add(who)
+      output.add(@survey.questions[question].name)
       code = batch.code(person, question)
       if code == refusal {
-        output.extend(" = refused")
+        output.add(" = refused")
       } else if code != blank {
-        output.extend(" = {code}")
+        output.add(" = {code}")
       }
 
-      output.push('\n')
+      output.add("\n")
     }
   }
 }
@@ -68,7 +105,7 @@ inline fn for_each_person(people: People, visit: fn(Int)) {
 }
 
 // The households to revisit, in order, and then the totals.
-pub fn Report.ending(self) -> Text {
+pub fn Tally.ending(self) -> Text {
   var text = "", revisits = @owed_by_household.entry_list()
   revisits.sort_by_int(entry => Int(entry.key))
   for entry in revisits {
@@ -87,4 +124,4 @@ fn counted(count: Int, singular: Str, plural: Str) -> Text {
 }
 
 // An undecidable question isn't itself a fault, since it may only follow from a refusal.
-pub fn Report.has_faults(self) -> Bool { @missed > 0 or @invalid > 0 or @unexpected > 0 }
+pub fn Tally.has_faults(self) -> Bool { @missed > 0 or @invalid > 0 or @unexpected > 0 }
