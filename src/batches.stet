@@ -1,15 +1,16 @@
 // Reads a stream of records in batches of 64 people, and marks every question for each of them.
 import masks { Lane64 }
+import cpu/simd512
 import ./answers { Code, blank }
 import ./marks { Column, Mark, Marks, People, batch_size }
 import ./pieces { Fault, Place, Sizes }
 import ./questionnaire { Questionnaire }
 import ./records { BadRecord, Codec, Header }
-import ./shuffles { Group, group_size }
+import ./shuffles { group_size, strip_size }
 
 // A piece holds a full batch, even of a very long form.
 pub fn piece_sizes(codec: Codec) -> Sizes {
-  Sizes { piece: max(1 << 17, batch_size * codec.largest_record()), slack: 0 }
+  Sizes { piece: max(1 << 17, batch_size * codec.largest_record), slack: records.slack }
 }
 
 // Goes through the records of one piece after another.
@@ -24,44 +25,42 @@ pub type Reader {
 }
 
 pub fn Reader.new(survey: Questionnaire, codec: Codec) -> Reader {
-  Reader { survey, codec, batch: Batch(survey) }
+  Reader { survey, codec, batch: Batch(survey, codec) }
 }
 
 // As `Job.start`. After a damaged record, there's no telling where the next starts.
 pub fn Reader.start(edit self, bytes: [u8], place: Place) -> Size {
   @starts.clear()
-  @end = @codec.find_records(bytes[..place.size], edit @starts)
+  @end = @codec.find_records(bytes, place.size, edit @starts)
   @done = 0
-  @problem = if place.is_last and @end < place.size { :cut_short } else { none }
-  @batch.headers.clear()
-  _ = @batch.add(@codec, bytes[@end..place.size]) catch problem {
-    @problem = problem
-    none
-  }
-
+  @problem = @codec.problem_with(bytes[@end..place.size])
+  if @problem is none and place.is_last and @end < place.size { @problem = :cut_short }
   if @problem is none { @end } else { place.size }
 }
 
 // Fills `batch` with the next records. If there are no more, returns how many the piece had.
 pub fn Reader.next_batch(edit self, bytes: [u8]) -> Int? {
-  @batch.headers.clear()
-  while @done < @starts.size and @batch.headers.size < batch_size {
-    _ = @batch.add(@codec, bytes[@starts[@done]..]) catch problem {
-      (@problem, @end) = (problem, @starts[@done])
-      @starts.truncate(@done)
-      break
-    }
-
-    @done += 1
-  }
-
-  if @batch.headers.is_empty() {
+  if @done == @starts.size {
     problem = @problem else return @done
     fail Fault { item_number: @done + 1, offset: @end, message: problem.message() }
   }
 
-  @batch.mark_everyone(@survey)
+  if not @batch.expand(@codec, bytes, @starts[@done..].first_items(batch_size)) {
+    @stop_at_first_problem(bytes)
+    return @next_batch(bytes)
+  }
+
+  @done += @batch.headers.size
+  mark_all(@survey, @batch.headers, @batch.columns, edit @batch.marks)
   none
+}
+
+fn Reader.stop_at_first_problem(edit self, bytes: [u8]) {
+  damaged = @starts.find_where(start => @codec.problem_with(bytes[start..]) is not none)
+    else panic("a code is only lost if it's the reserved one")
+  @end = @starts[damaged]
+  @problem = @codec.problem_with(bytes[@end..])
+  @starts.truncate(damaged)
 }
 
 // Records arrive as a row for each person. They're turned into a column for each question, so that
@@ -71,20 +70,17 @@ pub type Batch {
   pub readonly marks: List<Marks>,  // for each question
   columns: List<Column>,
   // one after another. Those past the last header are left from earlier batches.
-  rows: List<Group>,
-  row_size: Size,
-  edition_row: List<Group>,
+  rows: List<Code>,
+  edition_rows: List<Code>,  // scratch space for a few records' codes, in their editions' orders
 }
 
-fn Batch.new(survey: Questionnaire) -> Batch {
-  row_size = shuffles.groups_for(survey.questions.size)
+fn Batch.new(survey: Questionnaire, codec: Codec) -> Batch {
   Batch {
     headers: [],
     marks: List.filled(survey.questions.size, Marks {}),
-    columns: List.filled(row_size * group_size, [blank; batch_size]),
-    rows: List.filled(row_size * batch_size, shuffles.blank_group),
-    row_size,
-    edition_row: shuffles.blank_row(survey.questions.size),
+    columns: List.filled(codec.row_size, [blank; batch_size]),
+    rows: shuffles.blank_rows(batch_size, codec.row_size),
+    edition_rows: shuffles.blank_rows(group_size, codec.row_size),
   }
 }
 
@@ -96,28 +92,58 @@ pub inline fn Batch.mark(self, person: Lane64, question: Size) -> Mark {
   @marks[question].of(person)
 }
 
-// Adds the record at the start of `bytes` and returns its size, or none if more bytes are needed.
-fn Batch.add(edit self, codec: Codec, bytes: [u8]) -> Size? {
-  start = @headers.size * @row_size
-  (header, size) = try codec.expand(bytes, edit @edition_row, edit @rows[start..start + @row_size])
-  @headers.push(header)
-  size
+// Expands the records into `rows` and `columns`. Returns false if one has the reserved code, which
+// shows as fewer codes than were stored.
+simd fn Batch.expand(edit self, codec: Codec, bytes: [u8], starts: [Size]) -> Bool {
+  simd512.enable()
+  row_size = codec.row_size
+  var stored = 0, editions = [u16(0); group_size]
+  @headers.clear()
+  for first in 0..starts.size by group_size {
+    few = starts[first..].first_items(group_size)
+    for index, start in few {
+      header = records.read_header(bytes[start..])
+      @headers.push(header)
+      editions[index] = codec.edition_index(header.edition) else panic("the record was found")
+      stored += codec.spread(
+        editions[index],
+        bytes[start..],
+        edit @edition_rows[index * row_size..],
+      )
+    }
+
+    for index in 0..few.size {
+      edition_row = @edition_rows[index * row_size..]
+      codec.align(editions[index], edition_row, edit @rows[(first + index) * row_size..])
+    }
+  }
+
+  rows_to_columns(@rows, row_size, edit @columns)
+  everyone = u64.max_value() >> (batch_size - starts.size)
+  for column in @columns {
+    stored -= (masks.bitmask_x64(person => column[person] != blank) & everyone).count_ones()
+  }
+
+  stored == 0
 }
 
-fn Batch.mark_everyone(edit self, survey: Questionnaire) {
-  rows_to_columns(@rows, @row_size, edit @columns)
-  mark_all(survey, @headers, @columns, edit @marks)
-}
-
-simd fn rows_to_columns(rows: [Group], row_size: Size, edit columns: [Column]) {
-  for group in 0..row_size {
-    edit targets = columns[group * group_size..(group + 1) * group_size]
+simd fn rows_to_columns(rows: [Code], row_size: Size, edit columns: [Column]) {
+  simd512.enable()
+  for first_question in 0..row_size by strip_size {
+    edit targets = columns[first_question..first_question + strip_size]
     for first_person in 0..batch_size by group_size {
-      var square = [shuffles.blank_group; group_size]
-      for row in 0..group_size { square[row] = rows[(first_person + row) * row_size + group] }
-      swapped = shuffles.transpose(square)
+      var squares = [[blank; strip_size]; group_size]
       for row in 0..group_size {
-        for lane in 0..group_size { targets[row][first_person + lane] = swapped[row][lane] }
+        squares[row] =
+          shuffles.load<strip_size, Code>(rows, (first_person + row) * row_size + first_question)
+      }
+
+      swapped = shuffles.transpose(squares)
+      for row in 0..group_size {
+        for square in 0..strip_size / group_size {
+          group = shuffles.load<group_size, Code>(swapped[row], square * group_size)
+          shuffles.store(group, edit targets[square * group_size + row], first_person)
+        }
       }
     }
   }

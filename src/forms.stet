@@ -1,6 +1,6 @@
 // Full forms, as CSV with a line for each person and a column for each question. No name or cell
 // can hold a comma or a quote, so nothing is quoted.
-import ./answers { max_answer }
+import ./answers { Code, max_answer }
 import ./batches { Batch, Reader }
 import ./cells
 import ./marks
@@ -8,7 +8,7 @@ import ./outputs { Output }
 import ./pieces { Fault, Job, Place, Sizes }
 import ./questionnaire { Questionnaire }
 import ./records { BadRecord, Codec, Header }
-import ./shuffles { Group, group_size }
+import ./shuffles
 
 pub fn heading(survey: Questionnaire) -> Text {
   var text = "household,person,edition"
@@ -64,16 +64,15 @@ const byte_order_mark = "\u{feff}"
 pub type Squeezer {
   survey: read Questionnaire,
   codec: read Codec,
-  row: List<Group>,
-  edition_row: List<Group>,
-  record: List<u8> = [],
+  row: List<Code>,
+  edition_row: List<Code>,
   end: Size = 0,  // of the piece's whole lines
   expects_heading: Bool = false,
   line_number: Int = 0,
 }
 
 pub fn Squeezer.new(survey: Questionnaire, codec: Codec) -> Squeezer {
-  row = shuffles.blank_row(survey.questions.size)
+  row = shuffles.blank_rows(1, codec.row_size)
   Squeezer { survey, codec, row, edition_row: row }
 }
 
@@ -111,12 +110,9 @@ fn Squeezer.add_line(edit self, line: [u8], edit output: Output) {
     }
   } else if not line.is_empty() {
     header = @read_form(line)
-    @record.clear()
-    @codec.squeeze(header, @row, edit @edition_row, edit @record) catch problem {
+    @codec.squeeze(header, @row, edit @edition_row, edit output) catch problem {
       fail @bad_line(problem.message())
     }
-
-    output.add(@record)
   }
 }
 
@@ -135,12 +131,11 @@ fn Squeezer.read_form(edit self, line: [u8]) -> Header {
 
   for index, question in @survey.questions {
     if line.le64(at) is some(word) and cells.read_ordinary(word) is some((code, size)) {
-      @row[index / group_size][index % group_size] = code
+      @row[index] = code
       at += size + 1
     } else {
-      @row[index / group_size][index % group_size] = cells.read(
-        @next_cell(line, edit at, question.name)
-      ) else fail @bad_line("{question.name} isn't a mark, or an answer from 0 to {max_answer}")
+      @row[index] = cells.read(@next_cell(line, edit at, question.name))
+        else fail @bad_line("{question.name} isn't a mark, or an answer from 0 to {max_answer}")
     }
   }
 

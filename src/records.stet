@@ -6,13 +6,14 @@
 //   2 bytes   the edition of the form
 //   the mask  a bit for each question on that edition, lowest first, padded with zeros to a byte
 //   the rest  2 bytes for each bit that's set: an answer, or 65535 for a refusal
-import ./answers { blank }
+import ./answers { Code, blank }
+import ./outputs { Output }
 import ./questionnaire { Edition, Questionnaire }
-import ./shuffles { Alignment, Group, group_size }
+import ./shuffles { Alignment, group_bytes, group_size }
 
 const header_bytes = 8
 const code_bytes = 2
-const group_bytes = group_size * code_bytes
+const word_code_bytes = 8 * group_bytes  // the most that 64 bits of a mask can stand for
 
 // Whose record it is, and which form they were interviewed with.
 pub data Header { household: u32, person: u16, edition: u16 }
@@ -37,158 +38,203 @@ pub fn BadRecord.message(self) -> Text {
 // How one edition's records are laid out.
 type Layout {
   mask_bytes: Size,
-  spare_bits: u8,  // the bits of the mask's last byte that stand for no question
+  words_before_last: Size,  // when the mask is read 64 bits at a time
+  used_bits: u64,           // of that last word
+  spare_bits: u64,          // of that word too: they're in the mask, but stand for no question
   to_full_form: Alignment,
   from_full_form: Alignment,
   absent: List<(Size, Text)>,  // the index and name of each question that the edition lacks
 }
 
 fn Layout.new(survey: Questionnaire, edition: Edition) -> Layout {
-  places = List.filled_by(edition.items.size, at => (Size(at), edition.items[at].question))
-  on_form = Set.of(edition.items.map(item => item.question))
-  var absent = List<(Size, Text)>()
-  for index, question in survey.questions {
-    if not on_form.has(index) { absent.push((index, question.name)) }
+  mask_bytes = shuffles.groups_for(edition.items.size)
+  var on_edition = List<Size?>.filled(survey.questions.size, none)
+  var on_full_form = List<Size?>.filled(mask_bytes * group_size, none)
+  for place, item in edition.items {
+    on_edition[item.question] = place
+    on_full_form[place] = item.question
   }
 
-  used_bits = edition.items.size % 8
+  var absent = List<(Size, Text)>()
+  for index, question in survey.questions {
+    if on_edition[index] is none { absent.push((index, question.name)) }
+  }
+
+  words_before_last = max(mask_bytes - 1, 0) / 8
+  used_bits = low_bits(edition.items.size - 64 * words_before_last)
   Layout {
-    mask_bytes: shuffles.groups_for(edition.items.size),
-    spare_bits: if used_bits == 0 { 0 } else { u8(0xff) <<% used_bits },
-    to_full_form: Alignment(places),
-    from_full_form: Alignment(places.map(((on_edition, on_full)) => (on_full, on_edition))),
+    mask_bytes,
+    words_before_last,
+    used_bits,
+    spare_bits: low_bits(8 * mask_bytes - 64 * words_before_last) & ~used_bits,
+    to_full_form: Alignment(on_edition),
+    from_full_form: Alignment(on_full_form),
     absent,
   }
 }
 
-pub type Codec { layouts: List<Layout?> }  // by the edition's number
+fn low_bits(count: Int) -> u64 {
+  if count == 0 { 0 } else { u64.max_value() >> (64 - count) }
+}
+
+// Records are read a word or a vector at a time, so this many bytes have to follow them.
+pub const slack = word_code_bytes
+
+pub type Codec {
+  layouts: List<Layout>,
+  // By an edition's number, its place in the questionnaire and in `layouts`.
+  edition_indexes: List<u16?>,
+  pub readonly row_size: Size,
+  pub readonly largest_record: Size,
+}
 
 pub fn Codec.new(survey: Questionnaire) -> Codec {
-  var layouts = List<Layout?>()
-  for edition in survey.editions {
-    while layouts.size <= edition.number { layouts.push(none) }
-    layouts[edition.number] = Layout(survey, edition)
+  var edition_indexes = List<u16?>()
+  for index, edition in survey.editions {
+    edition_indexes.grow_to(Int(edition.number) + 1, none)
+    edition_indexes[edition.number] = u16(index)
   }
 
-  Codec { layouts }
+  Codec {
+    layouts: survey.editions.map(edition => Layout(survey, edition)),
+    edition_indexes,
+    row_size: shuffles.row_size(survey.questions.size),
+    largest_record: header_bytes + shuffles.groups_for(survey.questions.size) * (1 + group_bytes),
+  }
 }
 
-// No record is longer than this.
-pub fn Codec.largest_record(self) -> Size {
-  groups = @layouts.map(layout => layout?.mask_bytes else 0).max() else 0
-  header_bytes + groups * (1 + group_bytes)
+pub inline fn Codec.edition_index(self, edition: u16) -> u16? { try @edition_indexes.get(edition) }
+
+inline fn Codec.layout(self, edition: u16) -> read Layout {
+  @layouts[@edition_index(edition) else fail BadRecord.unknown_edition(edition)]
 }
 
-// Adds the offset of each record to `starts`, up to one that's incomplete or whose size can't be
-// told, and returns where the last ends.
-pub fn Codec.find_records(self, bytes: [u8], edit starts: List<Size>) -> Size {
+// Adds the offset of each record in the first `size` bytes to `starts`, and returns where the last
+// ends. It stops at one that's incomplete or has a bad header or mask.
+//
+// No other core can look for records meanwhile, so each waits for as few loads as it can. The inner
+// loop spares a household's later records from waiting for their layout.
+pub simd fn Codec.find_records(self, bytes: [u8], size: Size, edit starts: List<Size>) -> Size {
+  require size + slack <= bytes.size
+
   var at: Size = 0
-  while bytes.le16(at + 6) is some(edition) {
-    layout = find_layout(@layouts, edition) catch _ { break }
-    masks = bytes.slice(at + header_bytes, at + header_bytes + layout.mask_bytes) else break
-    end = at + header_bytes + masks.size + code_bytes * masks.sum(mask => mask.count_ones())
-    if end > bytes.size { break }
-    starts.push(at)
-    at = end
+  while at + header_bytes <= size {
+    edition = bytes.load_le16(at + 6)
+    layout = @layouts[@edition_index(edition) else break]
+    while bytes.load_le16(at + 6) == edition {
+      codes_start = at + header_bytes + layout.mask_bytes
+      if codes_start > size { return at }
+      bytes.prefetch(at + 1024)
+      bytes.prefetch(at + 1088)
+
+      var stored = 0, word_at = at + header_bytes
+      for _ in 0..layout.words_before_last {
+        stored += bytes.load_le64(word_at).count_ones()
+        word_at += 8
+      }
+
+      last = bytes.load_le64(word_at)
+      end = codes_start + code_bytes * (stored + (last & layout.used_bits).count_ones())
+      if end > size or last & layout.spare_bits != 0 { return at }
+      starts.push(at)
+      at = end
+    }
   }
 
   at
 }
 
-fn find_layout(layouts: [Layout?], edition: u16) -> read Layout {
-  if edition < layouts.size and layouts[edition] is some(layout) { return layout }
-  fail BadRecord.unknown_edition(edition)
-}
-
-// Expands the record at the start of `bytes` into `row`, and returns its header and its size.
-// Returns none if more bytes are needed. `edition_row` is scratch space.
-pub simd fn Codec.expand(
-  self,
-  bytes: [u8],
-  edit edition_row: [Group],
-  edit row: [Group],
-) -> (Header, Size)? {
-  if bytes.size < header_bytes { return none }
-  header = Header {
-    household: bytes.load_le32(0),
-    person: bytes.load_le16(4),
-    edition: bytes.load_le16(6),
-  }
-
-  layout = find_layout(@layouts, header.edition)
+// Returns what's wrong with the record at the start of `bytes`, as far as it's there.
+pub fn Codec.problem_with(self, bytes: [u8]) -> BadRecord? {
+  layout = @layout(try bytes.le16(6)) catch problem { return problem }
   masks = try bytes.slice(header_bytes, header_bytes + layout.mask_bytes)
-  if masks.last() is some(last) and last & layout.spare_bits != 0 { fail BadRecord.spare_bit_set }
-
-  var end: Size = header_bytes + masks.size
-  for index, mask in masks {
-    group = shuffles.spread(load_group(bytes[end..]), mask)
-    end += code_bytes * mask.count_ones()
-    if end > bytes.size { return none }
-
-    // A stored code that looked blank would be lost when the record was squeezed.
-    if shuffles.mask_of(group) != mask { fail BadRecord.reserved_code }
-    edition_row[index] = group
+  if masks[8 * layout.words_before_last..].load_le64_padded() & layout.spare_bits != 0 {
+    return :spare_bit_set
   }
 
-  layout.to_full_form.apply(edition_row, edit row)
-  (header, end)
-}
-
-// Loads a whole vector, whose last lanes may come from the next record. `spread` drops those.
-inline fn load_group(bytes: [u8]) -> Group {
-  var group = shuffles.blank_group
-  if bytes.size >= group_bytes {
-    for lane in 0..group_size { group[lane] = bytes.load_le16(code_bytes * lane) }
-    group
-  } else {
-    load_short_group(bytes)
+  // A stored code that looked blank would be lost when the record was squeezed.
+  var at = header_bytes + masks.size
+  for mask in masks {
+    codes = try bytes.slice(at, at + code_bytes * mask.count_ones())
+    if codes.chunks(code_bytes).any(code => code.load_le16(0) == blank) { return :reserved_code }
+    at += codes.size
   }
+
+  none
 }
 
-fn load_short_group(bytes: [u8]) -> Group {
-  require bytes.size < group_bytes
+pub inline fn read_header(record: [u8]) -> Header {
+  word = record.load_le64(0)
+  Header { household: u32.wrap(word), person: u16.wrap(word >> 32), edition: u16(word >> 48) }
+}
 
-  var group = shuffles.blank_group
-  for lane in 0..bytes.size / code_bytes { group[lane] = bytes.load_le16(code_bytes * lane) }
-  group
+// The first half of expanding a record that `find_records` found. Spreads its codes into a row in
+// its edition's order, and returns how many it has. A reserved code is spread like any other.
+pub inline fn Codec.spread(
+  self,
+  edition_index: u16,
+  record: [u8],
+  edit edition_row: [Code],
+) -> Size {
+  layout = @layouts[edition_index]
+  var codes = record[header_bytes + layout.mask_bytes..], stored: Size = 0
+  for word in 0..=layout.words_before_last {
+    // The bytes past the end of the mask only fill places that no question has.
+    masks = record[header_bytes + 8 * word..][..8]
+    source = codes[..word_code_bytes]
+    edit target = edition_row[64 * word..][..64]
+    var taken: Size = 0
+    for index in 0..8 {
+      packed = shuffles.load<group_bytes, u8>(source, code_bytes * taken)
+      shuffles.store(shuffles.spread(packed, masks[index]), edit target, index * group_size)
+      taken += masks[index].count_ones()
+    }
+
+    if word == layout.words_before_last {
+      return stored + (masks.load_le64(0) & layout.used_bits).count_ones()
+    }
+
+    codes = codes[code_bytes * taken..]
+    stored += taken
+  }
+
+  stored
+}
+
+// The second half. It's quicker once the first half's stores have had time to land.
+pub inline fn Codec.align(self, edition_index: u16, edition_row: [Code], edit row: [Code]) {
+  @layouts[edition_index].to_full_form.apply(edition_row, edit row)
 }
 
 // Appends the record that a tablet would store for this row. If it fails, it appends nothing.
 pub simd fn Codec.squeeze(
   self,
   header: Header,
-  row: [Group],
-  edit edition_row: [Group],
-  edit output: List<u8>,
+  row: [Code],
+  edit edition_row: [Code],
+  edit output: Output,
 ) {
-  layout = find_layout(@layouts, header.edition)
+  layout = @layout(header.edition)
   for (question, name) in layout.absent {
-    if row[question / group_size][question % group_size] != blank {
-      fail BadRecord.not_on_form(name)
+    if row[question] != blank { fail BadRecord.not_on_form(name) }
+  }
+
+  layout.from_full_form.apply(row, edit edition_row)
+  output.write(@largest_record, (edit record) => {
+    record.store_le32(0, header.household)
+    record.store_le16(4, header.person)
+    record.store_le16(6, header.edition)
+
+    // Each group is stored as a whole vector, and the next one overwrites its blank lanes.
+    var end: Size = header_bytes + layout.mask_bytes
+    for index in 0..layout.mask_bytes {
+      group = shuffles.load<group_size, Code>(edition_row, index * group_size)
+      mask = shuffles.mask_of(group)
+      record[header_bytes + index] = mask
+      shuffles.store(shuffles.pack(group, mask), edit record, end)
+      end += code_bytes * mask.count_ones()
     }
-  }
 
-  layout.from_full_form.apply(row, edit edition_row[..layout.mask_bytes])
-  output.put_le32(header.household)
-  output.put_le16(header.person)
-  output.put_le16(header.edition)
-
-  // Each group is stored as a whole vector, and the next one overwrites its blank lanes.
-  masks_start = output.size
-  var end: Size = masks_start + layout.mask_bytes
-  output.grow_to(end + layout.mask_bytes * group_bytes, 0)
-  for index, group in edition_row[..layout.mask_bytes] {
-    mask = shuffles.mask_of(group)
-    output[masks_start + index] = mask
-    store_group(shuffles.pack(group, mask), edit output[end..end + group_bytes])
-    end += code_bytes * mask.count_ones()
-  }
-
-  output.truncate(end)
-}
-
-inline fn store_group(group: Group, edit bytes: [u8]) {
-  require bytes.size == group_bytes
-
-  for lane in 0..group_size { bytes.store_le16(code_bytes * lane, group[lane]) }
+    end
+  })
 }

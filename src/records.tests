@@ -16,20 +16,41 @@ const small_survey = """
 // Household 0x04030201, person 5, edition 258, with an age of 0, no sex and a refused job.
 const sample: List<u8> = [1, 2, 3, 4, 5, 0, 2, 1, 0b101, 0, 0, 0xff, 0xff]
 
+// Expands the record at the start of `bytes`, and returns its header, its size and its row. Returns
+// none if more bytes are needed.
+fn expand(codec: Codec, bytes: [u8]) -> (Header, Size, List<Code>)? {
+  padded = concat([bytes, [u8(0xff); slack]])
+  var starts = List<Size>()
+  end = codec.find_records(padded, bytes.size, edit starts)
+  if codec.problem_with(bytes) is some(problem) {
+    expect starts.is_empty() or problem is :reserved_code
+    fail problem
+  }
+
+  if starts.is_empty() { return none }
+  header = read_header(bytes)
+  edition = codec.edition_index(header.edition) else panic("the record was found")
+  var row = shuffles.blank_rows(1, codec.row_size), edition_row = copy row
+  stored = codec.spread(edition, padded, edit edition_row)
+  codec.align(edition, edition_row, edit row)
+  expect stored == row.count(code => code != blank)
+  (header, starts.get(1) else end, row)
+}
+
+fn squeeze(codec: Codec, header: Header, codes: [Code]) -> List<u8> {
+  var row = shuffles.blank_rows(1, codec.row_size), edition_row = copy row, output = Output()
+  row[..codes.size].copy_from(codes)
+  codec.squeeze(header, row, edit edition_row, edit output)
+  copy output.bytes()
+}
+
 fn expand_small(bytes: [u8]) -> (Header, Size, List<u16>)? {
-  codec = Codec(questionnaire.parse(small_survey))
-  var row = shuffles.blank_row(3), scratch = copy row
-  (header, size) = try codec.expand(bytes, edit scratch, edit row)
-  (header, size, copy row[0][..3])
+  (header, size, row) = try expand(Codec(questionnaire.parse(small_survey)), bytes)
+  (header, size, copy row[..3])
 }
 
 fn squeeze_small(header: Header, codes: [u16]) -> List<u8> {
-  codec = Codec(questionnaire.parse(small_survey))
-  var row = shuffles.blank_row(3), scratch = copy row
-  row[0][..3].copy_from(codes)
-  var output = List<u8>()
-  codec.squeeze(header, row, edit scratch, edit output)
-  output
+  squeeze(Codec(questionnaire.parse(small_survey)), header, codes)
 }
 
 test "the format, worked by hand" {
@@ -78,11 +99,10 @@ test "whatever expands is squeezed back to the same bytes" (
 test "expanding and squeezing agree with the model" (seed: u64) {
   census = model.any_census(seed)
   codec = Codec(questionnaire.parse(census.questionnaire()))
-  var row = shuffles.blank_row(census.question_count), scratch = copy row, squeezed = List<u8>()
+  var squeezed = List<u8>()
   records = census.records()
   for interview in census.interviews {
-    (header, size) =
-      codec.expand(records[squeezed.size..], edit scratch, edit row) else panic("it's complete")
+    (header, size, row) = expand(codec, records[squeezed.size..]) else panic("it's complete")
     expect size == interview.record().size
     expect header.household == interview.household and header.person == interview.person
     expect header.edition == interview.form.number
@@ -93,10 +113,10 @@ test "expanding and squeezing agree with the model" (seed: u64) {
         :number(number) => number
       }
 
-      expect row[question / 8][question % 8] == expected
+      expect row[question] == expected
     }
 
-    codec.squeeze(header, row, edit scratch, edit squeezed)
+    squeezed += squeeze(codec, header, row)
   }
 
   expect squeezed == records

@@ -8,39 +8,49 @@ pub type Group = [Code; group_size]
 
 pub const blank_group: Group = [blank; group_size]
 
-// For each lane of a shuffle's result, the lane of its source to take, or `no_pick`.
-type Picks = [u16; group_size]
+// A group as a record stores it.
+pub const group_bytes = 16
+pub type GroupBytes = [u8; group_bytes]
 
-const no_pick: u16 = group_size
+// For each byte of a shuffle's result, the byte of its source to take, or `no_pick` for a zero.
+type Picks = [u8; group_bytes]
 
-// The lanes that have no pick keep what `others` has.
-inline fn shuffle(source: Group, picks: Picks, others: Group) -> Group {
-  claim every lane in 0..group_size {
-    result[lane] == if picks[lane] < no_pick { source[picks[lane]] } else { others[lane] }
-  }
+const no_pick: u8 = 0x80
 
-  var shuffled = blank_group
-  for lane in 0..group_size {
-    shuffled[lane] = if picks[lane] < no_pick { source[picks[lane] & 7] } else { others[lane] }
+inline fn shuffle(source: GroupBytes, picks: Picks) -> GroupBytes {
+  var shuffled = [u8(0); group_bytes]
+  for at in 0..group_bytes {
+    shuffled[at] = if picks[at] < no_pick { source[picks[at] & 15] } else { 0 }
   }
 
   shuffled
 }
 
-// Each has the picks for every mask.
-type MaskTables { spread: [Picks; 256], pack: [Picks; 256] }
+// What spreading does for one mask. `blanks` is zero in the lanes that get a code.
+type Spreading { picks: Picks, blanks: Group }
+
+// Each has an entry for every mask.
+type MaskTables { spread: [Spreading; 256], pack: [Picks; 256] }
 
 const mask_tables = MaskTables.new()
 
 fn MaskTables.new() -> MaskTables {
-  empty = [[no_pick; group_size]; 256]
-  var tables = MaskTables { spread: empty, pack: empty }
+  nothing = [no_pick; group_bytes]
+  var tables = MaskTables {
+    spread: [Spreading { picks: nothing, blanks: blank_group }; 256],
+    pack: [nothing; 256],
+  }
+
   for mask in 0..256 {
-    var stored = u16(0)
+    var stored = 0
     for lane in 0..group_size {
       if (mask >> lane) & 1 == 0 { continue }
-      tables.spread[mask][lane] = stored
-      tables.pack[mask][stored] = u16(lane)
+      tables.spread[mask].blanks[lane] = 0
+      for half in 0..2 {
+        tables.spread[mask].picks[2 * lane + half] = u8(2 * stored + half)
+        tables.pack[mask][2 * stored + half] = u8(2 * lane + half)
+      }
+
       stored += 1
     }
   }
@@ -52,13 +62,16 @@ fn MaskTables.new() -> MaskTables {
 const checked_masks = List.filled_by(256, mask => u8(mask)).filter(mask => has_right_picks(mask))
 
 fn has_right_picks(mask: u8) -> Bool {
-  for lane in 0..group_size {
-    expected = if (mask >> lane) & 1 == 1 { bits_below(mask, lane) } else { no_pick }
-    if mask_tables.spread[mask][lane] != expected { return false }
+  spreading = mask_tables.spread[mask]
+  for at in 0..group_bytes {
+    is_set = (mask >> (at / 2)) & 1 == 1
+    expected = if is_set { 2 * bits_below(mask, at / 2) + at % 2 } else { no_pick }
+    if spreading.picks[at] != expected { return false }
+    if spreading.blanks[at / 2] != (if is_set { 0 } else { blank }) { return false }
 
-    pick = mask_tables.pack[mask][lane]
-    is_undone = pick < no_pick and mask_tables.spread[mask][pick] == lane
-    if lane < mask.count_ones() and not is_undone { return false }
+    pick = mask_tables.pack[mask][at]
+    is_undone = pick < group_bytes and pick % 2 == at % 2 and spreading.picks[pick] == at
+    if at / 2 < mask.count_ones() and not is_undone { return false }
   }
 
   true
@@ -71,26 +84,43 @@ proof fn tables_fit(mask: u8) {
   prove checked_masks.has(mask)
 }
 
-// Moves the first codes of `packed` to the lanes whose bits are set, and leaves the others blank.
-pub inline fn spread(packed: Group, mask: u8) -> Group {
-  claim every lane in 0..group_size {
-    result[lane] == if has_bit(mask, lane) { packed[bits_below(mask, lane)] } else { blank }
-  }
-
-  proof tables_fit(mask)
-  shuffle(packed, mask_tables.spread[mask], blank_group)
+spec fn code_at(packed: GroupBytes, index: Int) -> Int {
+  packed[2 * index] + 256 * Int(packed[2 * index + 1])
 }
 
-// Moves the codes in the lanes whose bits are set to the front, and leaves the rest blank.
-pub inline fn pack(group: Group, mask: u8) -> Group {
-  shuffle(group, mask_tables.pack[mask], blank_group)
+// Moves the first codes of `packed` to the lanes whose bits are set, and leaves the others blank.
+pub inline fn spread(packed: GroupBytes, mask: u8) -> Group {
+  tested claim every lane in 0..group_size {
+    result[lane]
+      == if has_bit(mask, lane) { code_at(packed, bits_below(mask, lane)) } else { blank }
+  }
+
+  bytes = shuffle(packed, mask_tables.spread[mask].picks)
+  var group = blank_group
+  for lane in 0..group_size {
+    group[lane] =
+      u16(bytes[2 * lane]) | (u16(bytes[2 * lane + 1]) << 8) | mask_tables.spread[mask].blanks[lane]
+  }
+
+  group
+}
+
+// Moves the codes in the lanes whose bits are set to the front, and leaves the rest zero.
+pub inline fn pack(group: Group, mask: u8) -> GroupBytes {
+  var bytes = [u8(0); group_bytes]
+  for lane in 0..group_size {
+    bytes[2 * lane] = u8.wrap(group[lane])
+    bytes[2 * lane + 1] = u8(group[lane] >> 8)
+  }
+
+  shuffle(bytes, mask_tables.pack[mask])
 }
 
 // Packing gives back the stored codes that were spread, for every mask.
-pub proof fn packing_undoes_spreading(packed: Group, mask: u8, lane: Size) {
-  require lane < mask.count_ones()
+pub proof fn packing_undoes_spreading(packed: GroupBytes, mask: u8, at: Size) {
+  require at < 2 * mask.count_ones()
 
-  claim pack(spread(packed, mask), mask)[lane] == packed[lane]
+  claim pack(spread(packed, mask), mask)[at] == packed[at]
 
   tables_fit(mask)
 }
@@ -109,65 +139,106 @@ pub inline fn mask_of(group: Group) -> u8 {
 
 pub fn groups_for(codes: Size) -> Size { codes.ceil_div(group_size) }
 
-// A row is a list of codes that's held in groups, and is padded with blanks.
-pub fn blank_row(codes: Size) -> List<Group> { List.filled(groups_for(codes), blank_group) }
+// Reads `n` items as one vector.
+pub inline fn load<n, T: Plain>(items: [T], at: Size) -> [T; n] {
+  source = items[at..at + n]
+  var vector = [source[0]; n]
+  for lane in 0..n { vector[lane] = source[lane] }
+  vector
+}
+
+pub inline fn store<n, T: Plain>(vector: [T; n], edit items: [T], at: Size) {
+  edit target = items[at..at + n]
+  for lane in 0..n { target[lane] = vector[lane] }
+}
+
+pub const strip_size = 32
+
+// A row has a code for each question, and is padded with blanks to a bit for each in whole words.
+pub fn row_size(codes: Size) -> Size { max(codes, 1).round_up(64) }
+
+// Rows that follow one another, and a last strip for a move to run over into.
+pub fn blank_rows(count: Size, size: Size) -> List<Code> {
+  List.filled(count * size + strip_size, blank)
+}
+
+const move_size = 16
 
 // A plan for moving a row's codes to other places in another row, as from the order of one edition
-// to that of the full form. It has one shuffle for each pair of groups that a code moves between.
+// to that of the full form. A section that stays together takes one shuffle, wherever it goes.
 pub type Alignment { moves: List<Move> }
 
-type Move { from_group: Size, to_group: Size, picks: Picks }
+// For each lane, the lane to take from the vector at `from`, or `move_size` for a blank.
+type Move { picks: [u16; move_size], from: u32, to: u32 }
 
-// Each pair is a code's place in the source row, and its place in the target row.
-pub fn Alignment.new(places: [(Size, Size)]) -> Alignment {
-  var moves = Map<(Size, Size), Move>()
-  for (from, to) in places {
-    from_group = from / group_size
-    to_group = to / group_size
-    edit move = moves.get_or_insert((from_group, to_group), Move {
-      from_group,
-      to_group,
-      picks: [no_pick; group_size],
-    })
+// For each place in the target row, `sources` has the place of its code, or none if it's blank.
+pub fn Alignment.new(sources: [Size?]) -> Alignment {
+  var moves = List<Move>(), to: Size = 0
+  while to < sources.size {
+    run = longest_run(sources[to..].first_items(move_size))
+    from = run.filter_map(source => source).min() else 0
+    var picks = [u16(move_size); move_size]
+    for lane, source in run {
+      if source is some(place) { picks[lane] = u16(place - from) }
+    }
 
-    move.picks[to % group_size] = u16(from % group_size)
+    moves.push(Move { picks, from: u32(from), to: u32(to) })
+    to += run.size
   }
 
-  Alignment { moves: moves.values() }
+  Alignment { moves }
 }
 
-// The places that no code moves to are made blank.
-pub inline fn Alignment.apply(self, source: [Group], edit target: [Group]) {
-  for edit group in target { group = blank_group }
+// The most of the first sources that one vector can reach.
+fn longest_run(sources: [Size?]) -> [Size?] {
+  var lowest = Int.max_value(), highest = 0
+  for index, source in sources {
+    place = source else continue
+    (lowest, highest) = (min(lowest, place), max(highest, place))
+    if highest - lowest >= move_size { return sources[..index] }
+  }
+
+  sources
+}
+
+// Each move writes blanks after its own codes, which the next overwrites. So both rows need a strip
+// of slack, and what's in the target's is lost.
+pub inline fn Alignment.apply(self, source: [Code], edit target: [Code]) {
   for move in @moves {
-    target[move.to_group] = shuffle(source[move.from_group], move.picks, target[move.to_group])
+    codes = load<move_size, Code>(source, move.from)
+    var moved = [blank; move_size]
+    for lane in 0..move_size {
+      pick = move.picks[lane]
+      moved[lane] = if pick < move_size { codes[pick & 15] } else { blank }
+    }
+
+    store(moved, edit target, move.to)
   }
 }
 
-// Swaps the rows and columns of a square of codes. Three rounds of interleaving do that, and each
-// `interleave` is one instruction.
-pub inline fn transpose(square: [Group; group_size]) -> [Group; group_size] {
-  interleave_halves(interleave_halves(interleave_halves(square)))
+pub type Strip = [Code; strip_size]
+
+// Eight strips make four squares of codes, side by side. This swaps the rows and columns of each.
+// Three rounds of interleaving do that, and each `interleave` is one instruction.
+pub inline fn transpose(squares: [Strip; group_size]) -> [Strip; group_size] {
+  interleave_halves(interleave_halves(interleave_halves(squares)))
 }
 
-inline fn interleave_halves(square: [Group; group_size]) -> [Group; group_size] {
-  var mixed = [blank_group; group_size]
+inline fn interleave_halves(squares: [Strip; group_size]) -> [Strip; group_size] {
+  var mixed = [[blank; strip_size]; group_size]
   for row in 0..4 {
-    mixed[2 * row] = interleave(square[row], square[row + 4], 0)
-    mixed[2 * row + 1] = interleave(square[row], square[row + 4], 4)
+    mixed[2 * row] = interleave(squares[row], squares[row + 4], 0)
+    mixed[2 * row + 1] = interleave(squares[row], squares[row + 4], 4)
   }
 
   mixed
 }
 
-inline fn interleave(even: Group, odd: Group, first_lane: Int) -> Group {
-  var mixed = blank_group
-  for lane in 0..group_size {
-    mixed[lane] = if lane % 2 == 0 {
-      even[first_lane + lane / 2]
-    } else {
-      odd[first_lane + lane / 2]
-    }
+inline fn interleave(even: Strip, odd: Strip, first_lane: Int) -> Strip {
+  var mixed = [blank; strip_size]
+  for lane in 0..strip_size {
+    from = lane / group_size * group_size + first_lane + lane % group_size / 2
+    mixed[lane] = if lane % 2 == 0 { even[from] } else { odd[from] }
   }
 
   mixed
