@@ -2,11 +2,20 @@
 import masks { Lane64 }
 import cpu/simd512
 import ./answers { Code, blank }
+import ./findings { Findings }
 import ./marks { Column, Mark, Marks, People, batch_size }
 import ./pieces { Fault, Place, Sizes }
 import ./questionnaire { Questionnaire }
 import ./records { BadRecord, Codec, Header }
+import ./schedule { Schedule }
 import ./shuffles { group_size, strip_size }
+
+// All that's worked out from the questionnaire beforehand. Every core reads the same one.
+pub data Plan { survey: Questionnaire, codec: Codec, schedule: Schedule }
+
+pub fn Plan.new(take survey: Questionnaire) -> Plan {
+  Plan { codec: Codec(survey), schedule: Schedule(survey), survey }
+}
 
 // A piece holds a full batch, even of a very long form.
 pub fn piece_sizes(codec: Codec) -> Sizes {
@@ -15,8 +24,8 @@ pub fn piece_sizes(codec: Codec) -> Sizes {
 
 // Goes through the records of one piece after another.
 pub type Reader {
-  survey: read Questionnaire,
   codec: read Codec,
+  schedule: read Schedule,
   pub readonly batch: Batch,
   starts: List<Size> = [],     // of the piece's whole records
   end: Size = 0,               // of the last of them
@@ -24,8 +33,8 @@ pub type Reader {
   problem: BadRecord? = none,  // with the record at `end`
 }
 
-pub fn Reader.new(survey: Questionnaire, codec: Codec) -> Reader {
-  Reader { survey, codec, batch: Batch(survey, codec) }
+pub fn Reader.new(plan: Plan) -> Reader {
+  Reader { codec: plan.codec, schedule: plan.schedule, batch: Batch(plan.survey, plan.codec) }
 }
 
 // As `Job.start`. After a damaged record, there's no telling where the next starts.
@@ -51,7 +60,8 @@ pub fn Reader.next_batch(edit self, bytes: [u8]) -> Int? {
   }
 
   @done += @batch.headers.size
-  mark_all(@survey, @batch.headers, @batch.columns, edit @batch.marks)
+  @schedule.mark_all(@batch.by_edition, @batch.columns, edit @batch.marks)
+  @batch.findings.collect(@batch.marks)
   none
 }
 
@@ -68,6 +78,8 @@ fn Reader.stop_at_first_problem(edit self, bytes: [u8]) {
 pub type Batch {
   pub readonly headers: List<Header>,
   pub readonly marks: List<Marks>,  // for each question
+  pub readonly findings: Findings,
+  by_edition: List<People>,
   columns: List<Column>,
   // one after another. Those past the last header are left from earlier batches.
   rows: List<Code>,
@@ -78,6 +90,8 @@ fn Batch.new(survey: Questionnaire, codec: Codec) -> Batch {
   Batch {
     headers: [],
     marks: List.filled(survey.questions.size, Marks {}),
+    findings: Findings(survey.questions.size),
+    by_edition: List.filled(survey.editions.size, People(0)),
     columns: List.filled(codec.row_size, [blank; batch_size]),
     rows: shuffles.blank_rows(batch_size, codec.row_size),
     edition_rows: shuffles.blank_rows(group_size, codec.row_size),
@@ -99,12 +113,14 @@ simd fn Batch.expand(edit self, codec: Codec, bytes: [u8], starts: [Size]) -> Bo
   row_size = codec.row_size
   var stored = 0, editions = [u16(0); group_size]
   @headers.clear()
+  @by_edition.fill(0)
   for first in 0..starts.size by group_size {
     few = starts[first..].first_items(group_size)
     for index, start in few {
       header = records.read_header(bytes[start..])
       @headers.push(header)
       editions[index] = codec.edition_index(header.edition) else panic("the record was found")
+      @by_edition[editions[index]] |= u64(1) << (first + index)
       stored += codec.spread(
         editions[index],
         bytes[start..],
@@ -145,27 +161,6 @@ simd fn rows_to_columns(rows: [Code], row_size: Size, edit columns: [Column]) {
           shuffles.store(group, edit targets[square * group_size + row], first_person)
         }
       }
-    }
-  }
-}
-
-// Each edition's rules are run on the whole batch, and kept only for the people who had that form.
-simd fn mark_all(
-  survey: Questionnaire,
-  headers: [Header],
-  columns: [Column],
-  edit all_marks: [Marks],
-) {
-  for edit question_marks in all_marks { question_marks = Marks {} }
-  for edition in survey.editions {
-    var people: People = 0
-    for person, header in headers { people |= u64(header.edition == edition.number) << person }
-    if people == 0 { continue }
-
-    for item in edition.items {
-      route = marks.route(item.rule, columns, all_marks)
-      judged = marks.judge(route, survey.questions[item.question].codes, columns[item.question])
-      all_marks[item.question].add(judged, people)
     }
   }
 }

@@ -24,9 +24,9 @@ Marker is Job {
 }
 
 fn read_marks(survey: Questionnaire, bytes: [u8], piece: Size) -> (Text, Fault?) {
-  codec = Codec(survey)
-  var marker = Marker { survey, reader: Reader(survey, codec) }
-  (output, fault) = driver.run(edit marker, bytes, Sizes { ..piece_sizes(codec), piece })
+  plan = Plan(survey)
+  var marker = Marker { survey, reader: Reader(plan) }
+  (output, fault) = driver.run(edit marker, bytes, Sizes { ..piece_sizes(plan.codec), piece })
   (output.utf8_lossy(), fault)
 }
 

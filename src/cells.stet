@@ -45,6 +45,16 @@ pub inline fn write_ordinary(code: Code, edit output: List<u8>) {
   output.truncate(output.size - word.leading_zeros() / 8)
 }
 
+// Writes ` = ` and what was stored at `at`, unless it's a blank, and returns where that ends. It
+// touches ten bytes either way.
+pub inline fn write_stored(code: Code, edit text: [u8], at: Size) -> Size {
+  word = ordinary_cells[code]
+  edit room = text[at..at + 10]
+  room.store_le16(0, " =".bytes.load_le16(0))
+  room.store_le64(2, word ^ u64(u8(',') ^ ' '))
+  at + (10 - word.leading_zeros() / 8) * Int(code != blank)
+}
+
 const each_byte: u64 = 0x0101_0101_0101_0101
 const high_bits = each_byte * 0x80
 const skipped_word = "skipped,".bytes.load_le64(0)

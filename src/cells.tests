@@ -19,6 +19,9 @@ test "every code is written and read back, the plain way and the quick way" {
     var quick = copy "x".bytes
     write_ordinary(code, edit quick)
     expect written(mark, code) == cell.bytes and quick == "x,{cell}".bytes
+    var listed = [u8(0); 10]
+    end = write_stored(code, edit listed, 0)
+    expect listed[..end] == (if code == blank { "" } else { " = {cell}" }).bytes
     expect read(cell) == code and read_quickly("{cell},1,2,3,4") == (code, cell.size)
   }
 }

@@ -1,7 +1,7 @@
 // Full forms, as CSV with a line for each person and a column for each question. No name or cell
 // can hold a comma or a quote, so nothing is quoted.
 import ./answers { Code, max_answer }
-import ./batches { Batch, Reader }
+import ./batches { Batch, Plan, Reader }
 import ./cells
 import ./marks
 import ./outputs { Output }
@@ -18,9 +18,7 @@ pub fn heading(survey: Questionnaire) -> Text {
 
 pub type Expander { reader: Reader, text: List<u8> = [] }
 
-pub fn Expander.new(survey: Questionnaire, codec: Codec) -> Expander {
-  Expander { reader: Reader(survey, codec) }
-}
+pub fn Expander.new(plan: Plan) -> Expander { Expander { reader: Reader(plan) } }
 
 pub Expander is Job {
   fn start(edit self, bytes: [u8], place: Place, _seen: Size) -> Size {

@@ -2,7 +2,7 @@
 import cli
 import io
 import system
-import ./batches
+import ./batches { Plan }
 import ./forms { Expander, Squeezer }
 import ./pieces { Fault }
 import ./pipeline { Failure, print, unreadable }
@@ -38,20 +38,19 @@ fn report_error(exit_code: u8, message: Str) -> u8 {
 
 fn run(command: Command) -> u8 {
   match command {
-    :check(file, inputs) => check(load_questionnaire(file), inputs)
-    :expand(file, inputs) => expand(load_questionnaire(file), inputs)
+    :check(file, inputs) => check(Plan(load_questionnaire(file)), inputs)
+    :expand(file, inputs) => expand(Plan(load_questionnaire(file)), inputs)
     :squeeze(file, inputs) => squeeze(load_questionnaire(file), inputs)
   }
 }
 
-fn check(survey: Questionnaire, inputs: Inputs) -> u8 {
-  codec = Codec(survey)
+fn check(plan: Plan, inputs: Inputs) -> u8 {
   var total = Tally()
   for path in paths(inputs) {
     tallies = pipeline.run(
       path,
-      batches.piece_sizes(codec),
-      () => Checker(survey, codec),
+      batches.piece_sizes(plan.codec),
+      () => Checker(plan),
       Checker.into_tally,
       damaged_record,
     )
@@ -59,16 +58,15 @@ fn check(survey: Questionnaire, inputs: Inputs) -> u8 {
     for tally in take tallies { total.add(tally) }
   }
 
-  print(total.ending())
+  total.print_ending(print)
   if total.has_faults() { 1 } else { 0 }
 }
 
-fn expand(survey: Questionnaire, inputs: Inputs) -> u8 {
-  print("{forms.heading(survey)}\n")
-  codec = Codec(survey)
-  sizes = batches.piece_sizes(codec)
+fn expand(plan: Plan, inputs: Inputs) -> u8 {
+  print("{forms.heading(plan.survey)}\n")
+  sizes = batches.piece_sizes(plan.codec)
   for path in paths(inputs) {
-    _ = pipeline.run(path, sizes, () => Expander(survey, codec), _ => true, damaged_record)
+    _ = pipeline.run(path, sizes, () => Expander(plan), _ => true, damaged_record)
   }
 
   0

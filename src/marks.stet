@@ -66,6 +66,14 @@ pub inline fn Marks.owed(self) -> People { @missed | @invalid }
 // The people for whom a report lists this question.
 pub inline fn Marks.to_list(self) -> People { @owed() | @unexpected | @undecidable }
 
+pub const listed_marks: [Mark; 4] = [:missed, :invalid, :unexpected, :undecidable]
+
+// Which of the `listed_marks` a listed person has. Unlike `of`, this takes no branch.
+pub inline fn Marks.listed_as(self, person: Lane64) -> Size {
+  Int(includes(@invalid | @undecidable, person))
+    + 2 * Int(includes(@unexpected | @undecidable, person))
+}
+
 // Who a question applies to. For those who are `undecidable`, `applies` means nothing.
 pub data Route { applies: People, undecidable: People }
 
@@ -227,6 +235,7 @@ pub proof fn the_right_marks_are_reported(marks: Marks, person: Lane64, mark: Ma
   claim includes(marks.owed(), person) == (mark is :missed | :invalid)
   claim includes(marks.to_list(), person)
     == (mark is :missed | :invalid | :unexpected | :undecidable)
+  claim if includes(marks.to_list(), person) { listed_marks[marks.listed_as(person)] == mark }
 }
 
 // The harms that must never happen, whatever the rules are.

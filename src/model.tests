@@ -28,7 +28,9 @@ pub fn any_census(seed: u64) -> Census {
   question_count = pick(edit rng, [1, 2, 3, 5, 7, 8, 9, 16, 17, 30, 70])
   var forms = List<Form>()
   for number in [300, 0, 1][..1 + rng.below(3)] {
-    forms.push(any_form(edit rng, number, question_count))
+    form = any_form(edit rng, number, question_count)
+    is_revision = not forms.is_empty() and rng.below(2) == 0
+    forms.push(if is_revision { any_revision(edit rng, forms[0], number) } else { form })
   }
 
   var interviews = List<Interview>()
@@ -69,6 +71,21 @@ fn any_form(edit rng: Rng, number: Int, question_count: Int) -> Form {
     }
 
     lines.push(FormLine { question, alternatives })
+  }
+
+  Form { number, lines }
+}
+
+// A later edition that keeps most of the rules. Some questions are moved up, and some lose their
+// rules or get the one of the question before.
+fn any_revision(edit rng: Rng, original: Form, number: Int) -> Form {
+  var lines = List<FormLine>()
+  for line in original.lines {
+    match rng.below(8) {
+      0 => lines.insert(rng.below(lines.size + 1), FormLine { ..line, alternatives: [] })
+      1 => lines.push(FormLine { ..line, alternatives: lines.last()?.alternatives else [] })
+      else => lines.push(line)
+    }
   }
 
   Form { number, lines }

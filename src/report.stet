@@ -1,46 +1,49 @@
 // What a supervisor is told: a line for each finding as it's read, and then the households to
 // revisit.
-import masks
-import ./answers { blank, refusal }
-import ./batches { Reader }
-import ./marks { People, batch_size }
+import ./batches { Batch, Plan, Reader }
+import ./cells
+import ./digits
+import ./findings { for_each_bit }
+import ./households { Ledger }
+import ./marks { Mark, batch_size, listed_marks }
 import ./outputs { Output }
+import ./phrases { Phrase }
 import ./pieces { Job, Place }
-import ./questionnaire { Questionnaire }
-import ./records { Codec }
+import ./records { Header }
 
 // What was found in some of the records.
 pub type Tally {
   people: Int = 0,
-  missed: Int = 0,
-  invalid: Int = 0,
-  unexpected: Int = 0,
-  undecidable: Int = 0,
-  owed_by_household: Map<u32, Int> = Map(),
+  findings: [Int; 4] = [0; 4],  // for each of the `listed_marks`
+  ledger: Ledger = Ledger(),
 }
 
 pub fn Tally.new() -> Tally { Tally {} }
 
 pub fn Tally.add(edit self, take other: Tally) {
   @people += other.people
-  @missed += other.missed
-  @invalid += other.invalid
-  @unexpected += other.unexpected
-  @undecidable += other.undecidable
-  for household, owed in other.owed_by_household {
-    @owed_by_household.get_or_insert(household, 0) += owed
-  }
+  for kind, count in other.findings { @findings[kind] += count }
+  @ledger.add_all(take other.ledger)
 }
 
 pub type Checker {
-  survey: read Questionnaire,
   reader: Reader,
   tally: Tally = Tally {},
-  findings: List<List<Size>>,  // scratch space: the questions to list for each person in a batch
+  names: List<Name>,  // of the questions
+  line_room: Size,
+  whose: [Phrase; batch_size] = [Phrase {}; batch_size],  // scratch space, for each person's lines
 }
 
-pub fn Checker.new(survey: Questionnaire, codec: Codec) -> Checker {
-  Checker { survey, reader: Reader(survey, codec), findings: List.filled(batch_size, List<Size>()) }
+type Name { start: Phrase, rest: List<u8> }
+
+pub fn Checker.new(plan: Plan) -> Checker {
+  names = plan.survey.questions.map(question => {
+    start = question.name.bytes.first_items(phrases.room)
+    Name { start: Phrase(start), rest: question.name.bytes[start.size..] }
+  })
+
+  line_room = 4 * phrases.room + (names.map(name => name.rest.size).max() else 0)
+  Checker { reader: Reader(plan), names, line_room }
 }
 
 pub fn Checker.into_tally(take self) -> Tally { take @tally }
@@ -57,65 +60,93 @@ pub Checker is Job {
   }
 }
 
+const openings = listed_marks.map(mark => Phrase("{mark.name}: household "))
+
 // Counts the batch's findings, and appends a line for each, person by person.
-fn Checker.list_findings(edit self, edit output: Output) {
+simd fn Checker.list_findings(edit self, edit output: Output) {
   batch = @reader.batch
-  var owed = [0; batch_size]
-  for edit questions in @findings { questions.clear() }
-  for question, found in batch.marks {
-    @tally.missed += found.missed.count_ones()
-    @tally.invalid += found.invalid.count_ones()
-    @tally.unexpected += found.unexpected.count_ones()
-    @tally.undecidable += found.undecidable.count_ones()
-    for_each_person(found.to_list(), person => @findings[person].push(question))
-    for_each_person(found.owed(), person => { owed[person] += 1 })
-  }
-
   @tally.people += batch.headers.size
-  for person, header in batch.headers {
-    if owed[person] > 0 {
-      @tally.owed_by_household.get_or_insert(header.household, 0) += owed[person]
-    }
+  for_each_bit(
+    batch.findings.people,
+    person => name_person(batch.headers[person], edit @whose[person]),
+  )
+  for_each_bit(batch.findings.people, person => {
+    var owed: Size = 0
+    output.write(batch.findings.count(person) * @line_room, (edit text) => {
+      var end: Size = 0
+      batch.findings.for_each(person, question => {
+        kind = batch.marks[question].listed_as(person)
+        @tally.findings[kind] += 1
+        owed += Int(marks.includes(batch.marks[question].owed(), person))
+        end = openings[kind].write(edit text, end)
+        end = @whose[person].write(edit text, end)
+        end = @names[question].write(edit text, end)
+        end = cells.write_stored(batch.code(person, question), edit text, end)
+        text[end] = '\n'
+        end += 1
+      })
 
-    if @findings[person].is_empty() { continue }
+      end
+    })
 
-    who = ": household {header.household}, person {header.person}: "
-    for question in @findings[person] {
-      output.add(batch.mark(person, question).name)
-      output.add(who)
-      output.add(@survey.questions[question].name)
-      code = batch.code(person, question)
-      if code == refusal {
-        output.add(" = refused")
-      } else if code != blank {
-        output.add(" = {code}")
-      }
-
-      output.add("\n")
-    }
-  }
+    if owed > 0 { @tally.ledger.add(batch.headers[person].household, owed) }
+  })
 }
 
-inline fn for_each_person(people: People, visit: fn(Int)) {
-  var left = people
-  while left != 0 {
-    visit(masks.first_set_bit(left))
-    left = masks.clear_first_set_bit(left)
-  }
+const person_label = ", person".bytes.load_le64(0)
+
+inline fn name_person(header: Header, edit phrase: Phrase) {
+  var end = digits.write(header.household, edit phrase.bytes, 0)
+  phrase.bytes.store_le64(end, person_label)
+  phrase.bytes[end + 8] = ' '
+  end = digits.write(header.person, edit phrase.bytes, end + 9)
+  phrase.bytes[end] = ':'
+  phrase.bytes[end + 1] = ' '
+  phrase.size = u8(end + 2)
 }
 
-// The households to revisit, in order, and then the totals.
-pub fn Tally.ending(self) -> Text {
-  var text = "", revisits = @owed_by_household.entry_list()
-  revisits.sort_by_int(entry => Int(entry.key))
-  for entry in revisits {
-    text.add("revisit: household {entry.key}: {counted(entry.value, "answer", "answers")} owed\n")
-  }
+inline fn Name.write(self, edit text: [u8], at: Size) -> Size {
+  end = @start.write(edit text, at)
+  if @rest.is_empty() { return end }
+  text[end..end + @rest.size].copy_from(@rest)
+  end + @rest.size
+}
 
-  text.add("total: {counted(@people, "person", "people")}, {@missed} missed, {@invalid} invalid, ")
-  text.add("{@unexpected} unexpected, {@undecidable} undecidable, ")
-  text.add("{counted(revisits.size, "household", "households")} to revisit\n")
-  text
+const revisit = Phrase("revisit: household ")
+const owed_endings = [Phrase(" answer owed\n"), Phrase(" answers owed\n")]
+const ending_chunk_bytes = 1 << 16
+
+// Prints the households to revisit, in order, and then the totals.
+pub simd fn Tally.print_ending<E>(self, print: fn([u8]) fails E) {
+  var output = Output(), revisits = 0
+  @ledger.for_each((household, owed) => {
+    revisits += 1
+    write_revisit(household, owed, edit output)
+    if output.size >= ending_chunk_bytes {
+      print(output.bytes())
+      output.clear()
+    }
+  })
+
+  output.add("total: {counted(@people, "person", "people")}, ")
+  for kind, mark in listed_marks { output.add("{@findings[kind]} {mark.name}, ") }
+  output.add("{counted(revisits, "household", "households")} to revisit\n")
+  print(output.bytes())
+}
+
+inline fn write_revisit(household: u32, owed: Size, edit output: Output) {
+  output.write(3 * phrases.room, (edit text) => {
+    var end = digits.write(household, edit text, revisit.write(edit text, 0))
+    text[end] = ':'
+    text[end + 1] = ' '
+    end = if u32.of(owed) is some(few) {
+      digits.write(few, edit text, end + 2)
+    } else {
+      Phrase("{owed}").write(edit text, end + 2)
+    }
+
+    owed_endings[Int(owed > 1)].write(edit text, end)
+  })
 }
 
 // Unlike `with_noun`, this puts no commas in the number, since they separate the totals.
@@ -124,4 +155,10 @@ fn counted(count: Int, singular: Str, plural: Str) -> Text {
 }
 
 // An undecidable question isn't itself a fault, since it may only follow from a refusal.
-pub fn Tally.has_faults(self) -> Bool { @missed > 0 or @invalid > 0 or @unexpected > 0 }
+pub fn Tally.has_faults(self) -> Bool {
+  for kind, mark in listed_marks {
+    if mark is not :undecidable and @findings[kind] > 0 { return true }
+  }
+
+  false
+}

@@ -1,0 +1,28 @@
+fn listed(ledgers: [Ledger]) -> List<(u32, Int)> {
+  var households = List<(u32, Int)>()
+  var total = Ledger()
+  for ledger in ledgers { total.add_all(ledger) }
+  total.for_each((household, owed) => households.push((household, owed)))
+  households
+}
+
+test "ledgers add up as a map does" (debts: List<(Bool, u8, u16, u16)>) {
+  var ledgers = [Ledger(), Ledger()], sums = Map<u32, Int>()
+  for (is_second, block, low, owed) in debts {
+    household = u32(block % 4) * 1000_000 + low
+    ledgers[Int(is_second)].add(household, Int(owed) + 1)
+    sums.get_or_insert(household, 0) += Int(owed) + 1
+  }
+
+  expect listed(ledgers) == sums.map((household, owed) => (household, owed)).sorted()
+}
+
+test "households that keep coming back take no more room" {
+  var ledger = Ledger()
+  for _ in 0..5000 {
+    for household in [u32.max_value(), 65_535, 0, 7] { ledger.add(household, 3) }
+  }
+
+  expect listed([ledger]) == [(0, 15_000), (7, 15_000), (65_535, 15_000), (u32.max_value(), 15_000)]
+  expect ledger.blocks.all(block => block.entries.size < untidy_bytes + 100)
+}
