@@ -79,10 +79,10 @@ pub type Batch {
   pub readonly headers: List<Header>,
   pub readonly marks: List<Marks>,  // for each question
   pub readonly findings: Findings,
-  by_edition: List<People>,
+  pub readonly by_edition: List<People>,
   columns: List<Column>,
   // one after another. Those past the last header are left from earlier batches.
-  rows: List<Code>,
+  pub readonly rows: List<Code>,
   edition_rows: List<Code>,  // scratch space for a few records' codes, in their editions' orders
 }
 

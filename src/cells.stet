@@ -1,6 +1,7 @@
 // The text of one cell of a full form.
 import ./answers { Code, blank, max_answer, refusal }
-import ./marks { Mark }
+import ./marks { Mark, listed_marks }
+import ./phrases { Phrase }
 
 // Whatever was stored is always shown, even if it's wrong, so that the record can be rebuilt.
 pub fn write(mark: Mark, code: Code, edit output: List<u8>) {
@@ -38,20 +39,40 @@ const ordinary_cells = List.filled_by(1 << 16, code => {
   text.load_le64_padded()
 })
 
-// Appends a comma, and the cell of a question that's marked answered, refused or skipped.
-pub inline fn write_ordinary(code: Code, edit output: List<u8>) {
+// What a cell says before its code: nothing, `absent`, or one of the `listed_marks`.
+pub type Note = u8 where it < 6
+
+pub const no_note: Note = 0
+pub const absent_note: Note = 1
+
+pub inline fn listed_note(kind: Size) -> Note { Note(2 + kind) }
+
+const openings =
+  [Phrase(""), Phrase(",absent")].list() + listed_marks.map(mark => Phrase(",{mark.name}"))
+
+pub const longest = ",undecidable:refused".size
+
+// The most bytes that `write_noted` touches.
+pub const room = phrases.room
+
+// Writes a comma and a cell at the start of `text`, and returns their size.
+pub inline fn write_noted(note: Note, code: Code, edit text: [u8]) -> Size {
+  claim result <= longest
+
+  opened = openings[note].write(edit text, 0)
+  is_noted = note != no_note
   word = ordinary_cells[code]
-  output.put_le64(word)
-  output.truncate(output.size - word.leading_zeros() / 8)
+  text.store_le64(opened, word ^ (u64(u8(',') ^ ':') * u64(is_noted)))
+  opened + (8 - word.leading_zeros() / 8) * Int(not (is_noted & (code == blank)))
 }
 
 // Writes ` = ` and what was stored at `at`, unless it's a blank, and returns where that ends. It
 // touches ten bytes either way.
 pub inline fn write_stored(code: Code, edit text: [u8], at: Size) -> Size {
   word = ordinary_cells[code]
-  edit room = text[at..at + 10]
-  room.store_le16(0, " =".bytes.load_le16(0))
-  room.store_le64(2, word ^ u64(u8(',') ^ ' '))
+  edit target = text[at..at + 10]
+  target.store_le16(0, " =".bytes.load_le16(0))
+  target.store_le64(2, word ^ u64(u8(',') ^ ' '))
   at + (10 - word.leading_zeros() / 8) * Int(code != blank)
 }
 

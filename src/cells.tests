@@ -4,6 +4,21 @@ fn written(mark: Mark, code: Code) -> List<u8> {
   text
 }
 
+fn noted(note: Note, code: Code) -> List<u8> {
+  var text = [u8(0); room]
+  size = write_noted(note, code, edit text)
+  copy text[..size]
+}
+
+test "a noted cell is written the quick way as it is the plain way" (answer: answers.Answer) {
+  code = each(Code(answer), refusal, blank)
+  for kind, mark in listed_marks {
+    expect noted(listed_note(kind), code) == concat([",", written(mark, code)])
+  }
+
+  expect noted(absent_note, blank) == concat([",", written(:absent, blank)])
+}
+
 fn read_quickly(text: [u8]) -> (Code, Size)? { read_ordinary(text.load_le64(0)) }
 
 test "every code is written and read back, the plain way and the quick way" {
@@ -16,9 +31,7 @@ test "every code is written and read back, the plain way and the quick way" {
       else => (:answered, "{number}")
     }
 
-    var quick = copy "x".bytes
-    write_ordinary(code, edit quick)
-    expect written(mark, code) == cell.bytes and quick == "x,{cell}".bytes
+    expect written(mark, code) == cell.bytes and noted(no_note, code) == ",{cell}".bytes
     var listed = [u8(0); 10]
     end = write_stored(code, edit listed, 0)
     expect listed[..end] == (if code == blank { "" } else { " = {cell}" }).bytes

@@ -105,6 +105,11 @@ pub fn Codec.new(survey: Questionnaire) -> Codec {
 
 pub inline fn Codec.edition_index(self, edition: u16) -> u16? { try @edition_indexes.get(edition) }
 
+// The index and name of each question that an edition lacks.
+pub fn Codec.absent_questions(self, edition_index: Size) -> [(Size, Text)] {
+  @layouts[edition_index].absent
+}
+
 inline fn Codec.layout(self, edition: u16) -> read Layout {
   @layouts[@edition_index(edition) else fail BadRecord.unknown_edition(edition)]
 }
