@@ -1,5 +1,6 @@
 // The text of one cell of a full form.
 import ./answers { Code, blank, max_answer, refusal }
+import ./digits
 import ./marks { Mark, listed_marks }
 import ./phrases { Phrase }
 
@@ -76,30 +77,18 @@ pub inline fn write_stored(code: Code, edit text: [u8], at: Size) -> Size {
   at + (10 - word.leading_zeros() / 8) * Int(code != blank)
 }
 
-const each_byte: u64 = 0x0101_0101_0101_0101
-const high_bits = each_byte * 0x80
 const skipped_word = "skipped,".bytes.load_le64(0)
 const refused_word = "refused,".bytes.load_le64(0)
 
 // If these eight bytes begin with an ordinary cell and a comma, returns its code and its size.
 pub inline fn read_ordinary(word: u64) -> (Code, Size)? {
-  // A comma becomes a zero byte, and the first zero is the first byte to borrow.
-  commas = word ^ (each_byte * ',')
-  size = ((commas -% each_byte) & ~commas & high_bits).trailing_zeros() / 8
+  size = digits.bytes_before_comma(word)
   if not 1 <= size <= 7 { return none }
 
-  // The shift drops what follows the cell, and puts zeros before it to make eight digits.
-  digits = (word ^ (each_byte * '0')) <<% (64 - 8 * size)
-  number = value_of_digits(digits)
-  is_answer = (((digits +% each_byte * 0x76) | digits) & high_bits == 0) & (number <= max_answer)
+  values = digits.aligned(word, size)
+  number = digits.value_of(values)
+  is_answer = digits.are_digits(values) & (number <= max_answer)
   word_code = (blank * u16(word == skipped_word)) | (refusal * u16(word == refused_word))
   if not (is_answer | (word_code != 0)) { return none }
   (word_code | (u16.wrap(number) * u16(is_answer)), size)
-}
-
-// Each byte is a digit, and the lowest is the first. Each step joins neighbors in pairs.
-inline fn value_of_digits(digits: u64) -> u64 {
-  pairs = (digits *% 10 +% (digits >> 8)) & 0x00ff_00ff_00ff_00ff
-  fours = (pairs *% 100 +% (pairs >> 16)) & 0x0000_ffff_0000_ffff
-  (fours *% 10_000 +% (fours >> 32)) & 0xffff_ffff
 }

@@ -1,6 +1,7 @@
 // Decimal numbers, eight digits at a time in a 64-bit word whose lowest byte is the first.
 
-pub const each_byte: u64 = 0x0101_0101_0101_0101
+const each_byte: u64 = 0x0101_0101_0101_0101
+const high_bits = each_byte * 0x80
 const zeros = each_byte * '0'
 
 // The most bytes that `write` touches.
@@ -36,4 +37,47 @@ inline fn eight_digits(number: u32) -> u64 {
   pairs = hundreds | ((fours - hundreds * 100) << 16)
   tens = ((pairs * 103) >> 10) & 0x000f_000f_000f_000f
   tens | ((pairs - tens * 10) << 8)
+}
+
+// Reads up to ten digits and a comma, and moves `at` past them. It looks at eleven bytes at most.
+pub inline fn read(text: [u8], edit at: Size) -> Int? {
+  word = text.load_le64(at)
+  size = bytes_before_comma(word)
+  if size == 0 { return none }
+  values = aligned(word, size)
+  if not are_digits(values) { return none }
+  at += size
+  var number = value_of(values)
+  for _ in 0..=2 {
+    at += 1
+    if text[at - 1] == ',' { return number }
+    number = 10 * number + try text[at - 1].to_digit(10)
+  }
+
+  none
+}
+
+// Returns 8 if there's none.
+pub inline fn bytes_before_comma(word: u64) -> Size {
+  // A comma becomes a zero byte, and the first zero is the first byte to borrow.
+  commas = word ^ (each_byte * ',')
+  ((commas -% each_byte) & ~commas & high_bits).trailing_zeros() / 8
+}
+
+// The values of the word's first `size` characters, with zeros before them to make eight.
+pub inline fn aligned(word: u64, size: Size) -> u64 {
+  require 1 <= size <= 8
+
+  (word ^ zeros) <<% (64 - 8 * size)
+}
+
+pub inline fn are_digits(values: u64) -> Bool {
+  ((values +% each_byte * 0x76) | values) & high_bits == 0
+}
+
+// Each step joins neighbors in pairs.
+pub inline fn value_of(values: u64) -> Int {
+  pairs = (values *% 10 +% (values >> 8)) & 0x00ff_00ff_00ff_00ff
+  fours = (pairs *% 100 +% (pairs >> 16)) & 0x0000_ffff_0000_ffff
+  u32.wrap(fours *% 10_000 +% (fours >> 32))
 }

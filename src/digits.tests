@@ -13,3 +13,17 @@ test "so is every group of four digits, in each place" {
     }
   }
 }
+
+fn read_all(text: Str) -> (Int?, Int) {
+  var at: Size = 0
+  number = read(text.pad_end(11, '0'), edit at)
+  (number, at)
+}
+
+test "any number is read back" (number: u32) {
+  expect read_all("{number},") == (Int(number), "{number},".size)
+}
+
+test "anything else is left to the caller" {
+  expect read_all(each(",1,", "1:,", "/1,", "12345678x,", "12345678901,", "")).0 is none
+}

@@ -1,14 +1,13 @@
 // Full forms, as CSV with a line for each person and a column for each question. No name or cell
 // can hold a comma or a quote, so nothing is quoted.
 import cpu/simd512
-import ./answers { Code, max_answer }
 import ./batches { Batch, Plan, Reader }
 import ./cells { Note }
 import ./digits
 import ./findings { for_each_bit }
 import ./marks { batch_size }
 import ./outputs { Output }
-import ./pieces { Fault, Job, Place, Sizes }
+import ./pieces { Job, Place }
 import ./quads
 import ./questionnaire { Questionnaire }
 import ./records { BadRecord, Codec, Header }
@@ -83,106 +82,4 @@ simd fn Expander.write_forms(edit self, edit output: Output) {
       end + 1
     })
   }
-}
-
-pub fn piece_sizes(survey: Questionnaire) -> Sizes {
-  Sizes { piece: max(1 << 18, 512 * survey.questions.size), slack: 0 }
-}
-
-const byte_order_mark = "\u{feff}"
-
-// Turns the lines of full forms back into records.
-pub type Squeezer {
-  survey: read Questionnaire,
-  codec: read Codec,
-  row: List<Code>,
-  edition_row: List<Code>,
-  end: Size = 0,  // of the piece's whole lines
-  expects_heading: Bool = false,
-  line_number: Int = 0,
-}
-
-pub fn Squeezer.new(survey: Questionnaire, codec: Codec) -> Squeezer {
-  row = shuffles.blank_rows(1, codec.row_size)
-  Squeezer { survey, codec, row, edition_row: row }
-}
-
-pub Squeezer is Job {
-  fn start(edit self, bytes: [u8], place: Place, seen: Size) -> Size {
-    last_break = bytes[seen..place.size].find_last('\n')
-    @end = if place.is_last { place.size } else { last_break.map(at => seen + at + 1) else 0 }
-
-    // Empty input is what a failed expand leaves, and mustn't pass for a district with nobody in
-    // it.
-    @expects_heading = place.offset == 0 and (@end > 0 or place.is_last)
-    @line_number = 0
-    @end
-  }
-
-  fn step(edit self, edit bytes: [u8], edit output: Output) -> Int? {
-    var rest = bytes[..@end]
-    while @expects_heading or not rest.is_empty() {
-      (line, after) = rest.cut('\n')
-      @add_line(if after is none { line } else { line.strip_suffix("\r") else line }, edit output)
-      rest = after else break
-    }
-
-    @line_number
-  }
-}
-
-// Appends the line's record to `output`, unless it's the heading or is empty.
-fn Squeezer.add_line(edit self, line: [u8], edit output: Output) {
-  @line_number += 1
-  if @expects_heading {
-    @expects_heading = false
-    if (line.strip_prefix(byte_order_mark) else line) != heading(@survey).bytes {
-      fail @bad_line("expected the heading {heading(@survey)}")
-    }
-  } else if not line.is_empty() {
-    header = @read_form(line)
-    @codec.squeeze(header, @row, edit @edition_row, edit output) catch problem {
-      fail @bad_line(problem.message())
-    }
-  }
-}
-
-fn Squeezer.bad_line(self, message: Str) -> Fault {
-  Fault { item_number: @line_number, offset: 0, message }
-}
-
-// Reads the line's codes into `row`.
-fn Squeezer.read_form(edit self, line: [u8]) -> Header {
-  var at: Size = 0
-  header = Header {
-    household: u32(@read_number(line, edit at, "household", u32.max_value())),
-    person: u16(@read_number(line, edit at, "person", u16.max_value())),
-    edition: u16(@read_number(line, edit at, "edition", u16.max_value())),
-  }
-
-  for index, question in @survey.questions {
-    if line.le64(at) is some(word) and cells.read_ordinary(word) is some((code, size)) {
-      @row[index] = code
-      at += size + 1
-    } else {
-      @row[index] = cells.read(@next_cell(line, edit at, question.name))
-        else fail @bad_line("{question.name} isn't a mark, or an answer from 0 to {max_answer}")
-    }
-  }
-
-  if at <= line.size { fail @bad_line("there are more cells than questions") }
-  header
-}
-
-fn Squeezer.read_number(self, line: [u8], edit at: Size, column: Str, largest: Int) -> Int {
-  @next_cell(line, edit at, column).parse_digits_max(10, largest)
-    else fail @bad_line("{column} isn't a number from 0 to {largest}")
-}
-
-// `at` is where the cell starts. After the last cell, it's one past the end of the line.
-inline fn Squeezer.next_cell(self, line: [u8], edit at: Size, column: Str) -> [u8] {
-  if at > line.size { fail @bad_line("there's no cell for {column}") }
-  cell = line[at..].cut(',').0
-  at += cell.size + 1
-  cell
 }

@@ -3,12 +3,13 @@ import cli
 import io
 import system
 import ./batches { Plan }
-import ./forms { Expander, Squeezer }
+import ./forms { Expander }
 import ./pieces { Fault }
 import ./pipeline { Failure, print, unreadable }
 import ./questionnaire { Mistake, Questionnaire }
 import ./records { Codec }
 import ./report { Checker, Tally }
+import ./squeezer { Squeezer }
 
 // Spreads census tablets' records into full forms, telling skipped questions from missed ones.
 type Command =
@@ -74,7 +75,7 @@ fn expand(plan: Plan, inputs: Inputs) -> u8 {
 
 fn squeeze(survey: Questionnaire, inputs: Inputs) -> u8 {
   codec = Codec(survey)
-  sizes = forms.piece_sizes(survey)
+  sizes = squeezer.piece_sizes(survey)
   for path in paths(inputs) {
     _ = pipeline.run(path, sizes, () => Squeezer(survey, codec), _ => true, bad_line)
   }

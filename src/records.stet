@@ -6,6 +6,7 @@
 //   2 bytes   the edition of the form
 //   the mask  a bit for each question on that edition, lowest first, padded with zeros to a byte
 //   the rest  2 bytes for each bit that's set: an answer, or 65535 for a refusal
+import masks
 import ./answers { Code, blank }
 import ./outputs { Output }
 import ./questionnaire { Edition, Questionnaire }
@@ -49,7 +50,7 @@ type Layout {
 fn Layout.new(survey: Questionnaire, edition: Edition) -> Layout {
   mask_bytes = shuffles.groups_for(edition.items.size)
   var on_edition = List<Size?>.filled(survey.questions.size, none)
-  var on_full_form = List<Size?>.filled(mask_bytes * group_size, none)
+  var on_full_form = List<Size?>.filled(shuffles.row_size(edition.items.size), none)
   for place, item in edition.items {
     on_edition[item.question] = place
     on_full_form[place] = item.question
@@ -152,14 +153,14 @@ pub simd fn Codec.find_records(self, bytes: [u8], size: Size, edit starts: List<
 // Returns what's wrong with the record at the start of `bytes`, as far as it's there.
 pub fn Codec.problem_with(self, bytes: [u8]) -> BadRecord? {
   layout = @layout(try bytes.le16(6)) catch problem { return problem }
-  masks = try bytes.slice(header_bytes, header_bytes + layout.mask_bytes)
-  if masks[8 * layout.words_before_last..].load_le64_padded() & layout.spare_bits != 0 {
+  mask_bytes = try bytes.slice(header_bytes, header_bytes + layout.mask_bytes)
+  if mask_bytes[8 * layout.words_before_last..].load_le64_padded() & layout.spare_bits != 0 {
     return :spare_bit_set
   }
 
   // A stored code that looked blank would be lost when the record was squeezed.
-  var at = header_bytes + masks.size
-  for mask in masks {
+  var at = header_bytes + mask_bytes.size
+  for mask in mask_bytes {
     codes = try bytes.slice(at, at + code_bytes * mask.count_ones())
     if codes.chunks(code_bytes).any(code => code.load_le16(0) == blank) { return :reserved_code }
     at += codes.size
@@ -185,18 +186,18 @@ pub inline fn Codec.spread(
   var codes = record[header_bytes + layout.mask_bytes..], stored: Size = 0
   for word in 0..=layout.words_before_last {
     // The bytes past the end of the mask only fill places that no question has.
-    masks = record[header_bytes + 8 * word..][..8]
+    mask_bytes = record[header_bytes + 8 * word..][..8]
     source = codes[..word_code_bytes]
     edit target = edition_row[64 * word..][..64]
     var taken: Size = 0
     for index in 0..8 {
       packed = shuffles.load<group_bytes, u8>(source, code_bytes * taken)
-      shuffles.store(shuffles.spread(packed, masks[index]), edit target, index * group_size)
-      taken += masks[index].count_ones()
+      shuffles.store(shuffles.spread(packed, mask_bytes[index]), edit target, index * group_size)
+      taken += mask_bytes[index].count_ones()
     }
 
     if word == layout.words_before_last {
-      return stored + (masks.load_le64(0) & layout.used_bits).count_ones()
+      return stored + (mask_bytes.load_le64(0) & layout.used_bits).count_ones()
     }
 
     codes = codes[code_bytes * taken..]
@@ -212,7 +213,7 @@ pub inline fn Codec.align(self, edition_index: u16, edition_row: [Code], edit ro
 }
 
 // Appends the record that a tablet would store for this row. If it fails, it appends nothing.
-pub simd fn Codec.squeeze(
+pub inline fn Codec.squeeze(
   self,
   header: Header,
   row: [Code],
@@ -225,19 +226,36 @@ pub simd fn Codec.squeeze(
   }
 
   layout.from_full_form.apply(row, edit edition_row)
-  output.write(@largest_record, (edit record) => {
+  output.write(@largest_record + word_code_bytes, (edit record) => {
     record.store_le32(0, header.household)
     record.store_le16(4, header.person)
     record.store_le16(6, header.edition)
 
-    // Each group is stored as a whole vector, and the next one overwrites its blank lanes.
+    // Each group is stored as a whole vector, and the next one overwrites its unused lanes.
     var end: Size = header_bytes + layout.mask_bytes
-    for index in 0..layout.mask_bytes {
-      group = shuffles.load<group_size, Code>(edition_row, index * group_size)
-      mask = shuffles.mask_of(group)
-      record[header_bytes + index] = mask
-      shuffles.store(shuffles.pack(group, mask), edit record, end)
-      end += code_bytes * mask.count_ones()
+    for word in 0..=layout.words_before_last {
+      codes = edition_row[64 * word..][..64]
+      bits = masks.bitmask_x64(lane => codes[lane] != blank)
+      edit target = record[end..][..word_code_bytes]
+      var taken: Size = 0
+      for index in 0..8 {
+        mask = u8.wrap(bits >> (8 * index))
+        group = shuffles.load<group_size, Code>(codes, index * group_size)
+        shuffles.store(shuffles.pack(group, mask), edit target, code_bytes * taken)
+        taken += mask.count_ones()
+      }
+
+      end += code_bytes * taken
+
+      // The mask's last word may overlap the first codes, where its bits are all zero.
+      at = header_bytes + 8 * word
+      overlap = if word == layout.words_before_last {
+        ~(layout.used_bits | layout.spare_bits)
+      } else {
+        0
+      }
+
+      record.store_le64(at, bits | (record.load_le64(at) & overlap))
     }
 
     end

@@ -1,4 +1,6 @@
+import random
 import ./driver
+import ./model
 
 const survey_text = "question age 0..120\nquestion job 0..9\nedition 1\nage\njob\nedition 2\nage"
 
@@ -49,4 +51,44 @@ test "a bad cell is refused, and isn't taken for a blank or a refusal" {
     "invalid:",
   )
   expect squeezed_form("7,1,1,40,{cell}") == "2: job isn't a mark, or an answer from 0 to 65533"
+}
+
+// The plain way, with no sheet. Returns the records, and the complaint that ended them.
+fn squeezed_singly(survey: Questionnaire, forms: [u8]) -> (List<u8>, Fault?) {
+  codec = Codec(survey)
+  var squeezer = Squeezer(survey, codec), output = Output()
+  for index, line in forms.lines() {
+    if index == 0 or line.is_empty() { continue }
+    squeezer.line_number = index + 1
+    squeezer.squeeze_singly(line, edit output) catch e {
+      return (
+        copy output.bytes(),
+        match e {
+          Fault(fault) => fault
+          BadRecord(problem) => squeezer.bad_line(problem.message())
+        },
+      )
+    }
+  }
+
+  (copy output.bytes(), none)
+}
+
+test "forms with slips in them are squeezed as they are line by line" (seed: u64, piece: u16) {
+  census = model.any_census(seed)
+  survey = questionnaire.parse(census.questionnaire())
+  var forms = copy census.full_forms().bytes, rng = random.new(seed)
+  first = heading(survey).size + 1
+  slips: List<Text> = ["", ",", "\n", "\r\n", "\r", "0", "000000000000", "9", ":", "skipped", "x"]
+  for _ in 0..rng.below(3) {
+    at = first + rng.below(forms.size - first + 1)
+    slip = slips[rng.below(slips.size)]
+    forms.replace_range(at, min(at + rng.below(3), forms.size), copy slip.bytes)
+  }
+
+  codec = Codec(survey)
+  var squeezer = Squeezer(survey, codec)
+  sizes = Sizes { ..piece_sizes(survey), piece: Int(piece) + 16 }
+  (records, fault) = driver.run(edit squeezer, forms, sizes, filler: each('0', ',', '\n'))
+  expect (records, fault.map(bad => Fault { ..bad, offset: 0 })) == squeezed_singly(survey, forms)
 }

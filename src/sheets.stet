@@ -1,0 +1,230 @@
+// Reads the cells of many lines side by side, with a line in each lane of a vector. Where a cell
+// starts depends on the one before it, so within one line there'd be nothing to do at once.
+import masks
+import cpu/simd
+import cpu/simd512
+import ./answers { Code, blank, refusal }
+import ./cells
+import ./findings { for_each_bit }
+import ./questionnaire { Question }
+import ./shuffles { group_size, strip_size }
+
+pub const most_lines = 128
+
+// Lines have to end before this, so that their offsets fit in a lane.
+pub const reach = 1 << 30
+
+const lanes = 64
+
+pub type Sheet {
+  is_narrow: List<Bool>,  // for each question, whether all its codes have one digit
+  row_size: Size,
+  line_count: Size = 0,
+  cursors: List<u32>,  // where each line's next cell starts
+  ends: List<u32>,
+  is_bad: List<Bool>,
+  columns: List<Code>,  // for a group of questions
+  rows: List<Code>,
+}
+
+pub fn Sheet.new(questions: [Question]) -> Sheet {
+  row_size = shuffles.row_size(questions.size)
+  Sheet {
+    is_narrow: questions.map(question => question.codes.all(span => span.high < 10)),
+    row_size,
+    cursors: List.filled(most_lines, u32(0)),
+    ends: List.filled(most_lines, u32(0)),
+    is_bad: List.filled(most_lines, false),
+    columns: List.filled(group_size * most_lines, blank),
+    rows: shuffles.blank_rows(most_lines, row_size),
+  }
+}
+
+pub fn Sheet.clear(edit self) { @line_count = 0 }
+
+// Adds a line whose cells go from `start` to `end`. The text has to have a comma at `end`.
+pub inline fn Sheet.add_line(edit self, start: Size, end: Size) {
+  require end < reach
+
+  @cursors[@line_count] = u32(start)
+  @ends[@line_count] = u32(end)
+  @is_bad[@line_count] = false
+  @line_count += 1
+}
+
+// Returns a line's codes, unless it has a cell that can't be read, or too many or too few.
+pub inline fn Sheet.row(self, line: Size) -> [Code]? {
+  if @is_bad[line] or @cursors[line] != @ends[line] + 1 { return none }
+  @rows[line * @row_size..]
+}
+
+pub simd fn Sheet.read(edit self, text: [u8]) {
+  require text.size >= 8
+
+  simd512.enable()
+  simd.enable_gathers()
+  lane_count = @line_count.round_up(strip_size)
+  @cursors[@line_count..lane_count].fill(0)
+  for first_question in 0..@is_narrow.size by group_size {
+    count = min(group_size, @is_narrow.size - first_question)
+    for question in 0..count {
+      is_narrow = @is_narrow[first_question + question]
+      edit column = @columns[question * most_lines..][..most_lines]
+
+      // The unusual cells are left until all the vectors are under way.
+      var unusual = [u64(0); most_lines / lanes]
+      for first in 0..lane_count by strip_size {
+        edit cursors = @cursors[first..][..strip_size]
+        edit codes = column[first..][..strip_size]
+        found = if is_narrow {
+          read_usual(text, edit cursors, edit codes, read_digit)
+        } else {
+          read_usual(text, edit cursors, edit codes, read_four_digits)
+        }
+
+        unusual[first / lanes] |= u64(found) << (first % lanes)
+      }
+
+      for index, bits in unusual {
+        for_each_bit(bits & lowest_bits(@line_count - lanes * index), bit => {
+          line = lanes * index + bit
+          if read_unusual(text[..@ends[line] + 1], @cursors[line]) is some((code, next)) {
+            (column[line], @cursors[line]) = (code, u32(next))
+          } else {
+            @is_bad[line] = true
+          }
+        })
+      }
+    }
+
+    @columns[count * most_lines..].fill(blank)
+    columns_to_rows(@columns, lane_count, edit @rows[first_question..], @row_size)
+  }
+}
+
+inline fn lowest_bits(count: Int) -> u64 {
+  if count <= 0 { 0 } else { u64.max_value() >> max(64 - count, 0) }
+}
+
+fn halves(text: Str) -> (u32, u32) {
+  word = text.bytes.load_le64_padded()
+  (u32.wrap(word), u32(word >> 32))
+}
+
+const skipped = halves("skipped,")
+const refused = halves("refused,")
+const absent = halves("absent,")
+const comma = u32(',')
+
+// Reads each line's next cell, if it's `skipped`, `refused`, `absent` or a number that
+// `read_number` takes, and moves its cursor past the comma. Returns a bit for each of the other
+// lines.
+inline fn read_usual(
+  text: [u8],
+  edit cursors: [u32],
+  edit codes: [Code],
+  read_number: fn(u32, u32) -> Number,
+) -> u32 {
+  require cursors.size == strip_size, codes.size == strip_size, text.size >= 8
+
+  // A line with too few cells runs on into the others, and past them it has nothing to read.
+  last_word = u32(min(text.size - 8, reach))
+  var words = [u64(0); strip_size]
+  for lane in 0..strip_size { words[lane] = text.load_le64(min(cursors[lane], last_word)) }
+
+  var steps = [u32(0); strip_size], values = [u32(0); strip_size]
+  for lane in 0..strip_size {
+    (low, high) = (u32.wrap(words[lane]), u32(words[lane] >> 32))
+    number = read_number(low, high)
+    is_skipped = (low == skipped.0) & (high == skipped.1)
+    is_refused = (low == refused.0) & (high == refused.1)
+    is_absent = (low == absent.0) & (high & 0xff_ffff == absent.1)
+    values[lane] = if number.is_one { number.value } else if is_refused { refusal } else { blank }
+    steps[lane] = if number.is_one {
+      number.size
+    } else if is_skipped | is_refused {
+      8
+    } else if is_absent {
+      7
+    } else {
+      0
+    }
+  }
+
+  for lane in 0..strip_size { codes[lane] = u16.wrap(values[lane]) }
+  for lane in 0..strip_size { cursors[lane] +%= steps[lane] }
+  masks.bitmask_x32(lane => steps[lane] == 0)
+}
+
+// What the halves of a word begin with, if `is_one`. The size counts the comma.
+type Number { is_one: Bool, value: u32, size: u32 }
+
+inline fn read_digit(low: u32, _high: u32) -> Number {
+  value = (low & 0xffff) ^ ((comma << 8) | '0')
+  Number { is_one: value < 10, value, size: 2 }
+}
+
+inline fn read_four_digits(low: u32, high: u32) -> Number {
+  // The shift drops the comma and what follows it, and puts zeros before the digits.
+  shift: u32 = if low & 0xff00 == comma << 8 {
+    24
+  } else if low & 0xff_0000 == comma << 16 {
+    16
+  } else if low >> 24 == comma {
+    8
+  } else {
+    0
+  }
+
+  digits = (low ^ 0x3030_3030) <<% Int(shift & 31)
+  has_comma = (shift != 0) | (high & 0xff == comma)
+  pairs = (digits *% 10 +% (digits >> 8)) & 0x00ff_00ff
+  Number {
+    is_one: has_comma & (((digits +% 0x7676_7676) | digits) & 0x8080_8080 == 0),
+    value: (pairs *% (100 * 65_536 + 1)) >> 16,
+    size: 5 - (shift >> 3),
+  }
+}
+
+const undecidable = "undecidable".bytes
+
+// Returns the code of the cell at `at`, and where the next starts. `text` ends with the line's last
+// comma.
+inline fn read_unusual(text: [u8], at: Size) -> (Code, Size)? {
+  if at >= text.size { return none }
+  rest = text[at..]
+  if rest.size >= undecidable.size + 9 and rest.load_le64(0) == undecidable.load_le64(0) {
+    tail = rest.load_le32(8)
+    if tail == "ble,".bytes.load_le32(0) { return (blank, at + 12) }
+    if tail == "ble:".bytes.load_le32(0)
+        and cells.read_ordinary(rest.load_le64(12)) is some((code, size))
+        and code != blank {
+      return (code, at + 13 + size)
+    }
+  }
+
+  cell = rest[..rest.find_or_end(',')]
+  (try cells.read(cell), at + cell.size + 1)
+}
+
+inline fn columns_to_rows(columns: [Code], line_count: Size, edit rows: [Code], row_size: Size) {
+  for first_line in 0..line_count by strip_size {
+    var squares = [[blank; strip_size]; group_size]
+    for column in 0..group_size {
+      squares[column] = shuffles.load<strip_size, Code>(columns, column * most_lines + first_line)
+    }
+
+    swapped = shuffles.transpose(squares)
+    var at = first_line * row_size
+    for square in 0..strip_size / group_size {
+      for row in 0..group_size {
+        shuffles.store(
+          shuffles.load<group_size, Code>(swapped[row], square * group_size),
+          edit rows,
+          at,
+        )
+        at += row_size
+      }
+    }
+  }
+}

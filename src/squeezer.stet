@@ -1,0 +1,184 @@
+// Turns the lines of full forms back into records.
+import masks
+import cpu/simd512
+import ./answers { Code, max_answer }
+import ./cells
+import ./digits
+import ./forms { heading }
+import ./outputs { Output }
+import ./pieces { Fault, Job, Place, Sizes }
+import ./questionnaire { Questionnaire }
+import ./records { BadRecord, Codec, Header }
+import ./sheets { Sheet, most_lines }
+import ./shuffles
+
+// A piece holds dozens of lines, even of a very long form.
+pub fn piece_sizes(survey: Questionnaire) -> Sizes {
+  question_count = survey.questions.size
+  Sizes { piece: max(1 << 18, 256 * question_count), slack: 64 }
+}
+
+const byte_order_mark = "\u{feff}"
+
+// Nearly every line is read on a sheet. The others, which include all the bad ones, are read
+// singly.
+pub type Squeezer {
+  survey: read Questionnaire,
+  codec: read Codec,
+  sheet: Sheet,
+  lines: List<Line> = [],
+  row: List<Code>,
+  edition_row: List<Code>,
+  at: Size = 0,   // where the piece's next line starts
+  end: Size = 0,  // of its whole lines
+  lines_found: Int = 0,
+  line_number: Int = 0,  // of the one that's being squeezed
+  expects_heading: Bool = false,
+}
+
+// It's on the sheet if it has a `header`. Its ending is no part of it.
+type Line { start: Size, end: Size, number: Int, header: Header? }
+
+pub fn Squeezer.new(survey: Questionnaire, codec: Codec) -> Squeezer {
+  row = shuffles.blank_rows(1, codec.row_size)
+  Squeezer { survey, codec, sheet: Sheet(survey.questions), row, edition_row: row }
+}
+
+pub Squeezer is Job {
+  fn start(edit self, bytes: [u8], place: Place, seen: Size) -> Size {
+    last_break = bytes[seen..place.size].find_last('\n')
+    @end = if place.is_last { place.size } else { last_break.map(at => seen + at + 1) else 0 }
+    (@at, @lines_found) = (0, 0)
+
+    // Empty input is what a failed expand leaves, and mustn't pass for a district with no people.
+    @expects_heading = place.offset == 0 and (@end > 0 or place.is_last)
+    @end
+  }
+
+  fn step(edit self, edit bytes: [u8], edit output: Output) -> Int? {
+    if replace(edit @expects_heading, false) { @check_heading(bytes) }
+    if @at == @end { return @lines_found }
+    @find_lines(edit bytes)
+    @sheet.read(bytes)
+    @squeeze_lines(bytes, edit output)
+    none
+  }
+}
+
+fn Squeezer.check_heading(edit self, bytes: [u8]) {
+  line = bytes[..@next_line(bytes)]
+  @line_number = 1
+  if (line.strip_prefix(byte_order_mark) else line) != heading(@survey).bytes {
+    fail @bad_line("expected the heading {heading(@survey)}")
+  }
+}
+
+// Moves past a line, and returns where it ends, without its LF or CR LF.
+inline fn Squeezer.next_line(edit self, bytes: [u8]) -> Size {
+  @lines_found += 1
+  start = @at
+  var at = start
+  while at < @end {
+    block = bytes[at..][..64]
+    breaks = masks.bitmask_x64(index => block[index] == '\n')
+    if breaks != 0 {
+      at += masks.first_set_bit(breaks)
+      break
+    }
+
+    at += 64
+  }
+
+  @at = min(at + 1, @end)
+  if at >= @end { @end } else if at > start and bytes[at - 1] == '\r' { at - 1 } else { at }
+}
+
+simd fn Squeezer.find_lines(edit self, edit bytes: [u8]) {
+  @lines.clear()
+  @sheet.clear()
+  while @at < @end and @lines.size < most_lines {
+    start = @at
+    end = @next_line(bytes)
+    if end == start { continue }
+
+    // The last cell then ends as the others do.
+    bytes[end] = ','
+    var at = start
+    header = if end < sheets.reach { read_header(bytes, edit at) } else { none }
+    if header is not none { @sheet.add_line(at, end) }
+    @lines.push(Line { start, end, number: @lines_found, header })
+  }
+}
+
+inline fn read_header(bytes: [u8], edit at: Size) -> Header? {
+  Header {
+    household: try u32.of(try digits.read(bytes, edit at)),
+    person: try u16.of(try digits.read(bytes, edit at)),
+    edition: try u16.of(try digits.read(bytes, edit at)),
+  }
+}
+
+simd fn Squeezer.squeeze_lines(edit self, bytes: [u8], edit output: Output) {
+  simd512.enable()
+  var on_sheet: Size = 0
+  for index in 0..@lines.size {
+    line = @lines[index]
+    @line_number = line.number
+    {
+      if line.header is some(header) and @sheet.row(on_sheet) is some(row) {
+        @codec.squeeze(header, row, edit @edition_row, edit output)
+      } else {
+        @squeeze_singly(bytes[line.start..line.end], edit output)
+      }
+    } catch BadRecord(problem) {
+      fail @bad_line(problem.message())
+    }
+
+    on_sheet += Int(line.header is not none)
+  }
+}
+
+fn Squeezer.squeeze_singly(edit self, line: [u8], edit output: Output) {
+  header = @read_form(line)
+  @codec.squeeze(header, @row, edit @edition_row, edit output)
+}
+
+fn Squeezer.bad_line(self, message: Str) -> Fault {
+  Fault { item_number: @line_number, offset: 0, message }
+}
+
+// Reads the line's codes into `row`.
+fn Squeezer.read_form(edit self, line: [u8]) -> Header {
+  var at: Size = 0
+  header = Header {
+    household: u32(@read_number(line, edit at, "household", u32.max_value())),
+    person: u16(@read_number(line, edit at, "person", u16.max_value())),
+    edition: u16(@read_number(line, edit at, "edition", u16.max_value())),
+  }
+
+  for index, question in @survey.questions {
+    if line.le64(at) is some(word) and cells.read_ordinary(word) is some((code, size)) {
+      @row[index] = code
+      at += size + 1
+    } else {
+      @row[index] = cells.read(@next_cell(line, edit at, question.name))
+        else fail @bad_line("{question.name} isn't a mark, or an answer from 0 to {max_answer}")
+    }
+  }
+
+  if at <= line.size { fail @bad_line("there are more cells than questions") }
+  header
+}
+
+fn Squeezer.read_number(self, line: [u8], edit at: Size, column: Str, largest: Int) -> Int {
+  @next_cell(line, edit at, column).parse_digits_max(10, largest)
+    else fail @bad_line("{column} isn't a number from 0 to {largest}")
+}
+
+// `at` is where the cell starts. After the last cell, it's one past the end of the line.
+inline fn Squeezer.next_cell(self, line: [u8], edit at: Size, column: Str) -> [u8] {
+  if at > line.size { fail @bad_line("there's no cell for {column}") }
+  cell = line[at..].cut(',').0
+  at += cell.size + 1
+  cell
+}
