@@ -2,6 +2,7 @@
 import masks { Lane64 }
 import cpu/simd512
 import ./answers { Code, blank }
+import ./bits { low_bits }
 import ./findings { Findings }
 import ./marks { Column, Mark, Marks, People, batch_size }
 import ./pieces { Fault, Place, Sizes }
@@ -18,8 +19,8 @@ pub fn Plan.new(take survey: Questionnaire) -> Plan {
 }
 
 // A piece holds a full batch, even of a very long form.
-pub fn piece_sizes(codec: Codec) -> Sizes {
-  Sizes { piece: max(1 << 17, batch_size * codec.largest_record), slack: records.slack }
+pub fn piece_sizes(codec: Codec, usual: Size = 1 << 17) -> Sizes {
+  Sizes { piece: max(usual, batch_size * codec.largest_record), slack: records.slack }
 }
 
 // Goes through the records of one piece after another.
@@ -135,7 +136,7 @@ simd fn Batch.expand(edit self, codec: Codec, bytes: [u8], starts: [Size]) -> Bo
   }
 
   rows_to_columns(@rows, row_size, edit @columns)
-  everyone = u64.max_value() >> (batch_size - starts.size)
+  everyone = low_bits(starts.size)
   for column in @columns {
     stored -= (masks.bitmask_x64(person => column[person] != blank) & everyone).count_ones()
   }

@@ -1,5 +1,6 @@
 // A batch's findings, person by person. Its marks have them question by question.
 import masks { Lane64 }
+import ./bits { for_each_bit }
 import ./marks { Marks, People, batch_size }
 
 // For each person, a bit for each of 64 questions.
@@ -36,21 +37,13 @@ pub inline fn Findings.for_each(self, person: Lane64, visit: fn(Size)) {
   for index, square in @squares { for_each_bit(square[person], bit => visit(64 * index + bit)) }
 }
 
-pub inline fn for_each_bit(bits: u64, visit: fn(Lane64)) {
-  var left = bits
-  while left != 0 {
-    visit(masks.first_set_bit(left))
-    left = masks.clear_first_set_bit(left)
-  }
-}
-
 inline fn transpose(square: Square) -> Square {
-  var bits = swap_corners<32>(square, 0x0000_0000_ffff_ffff)
-  bits = swap_corners<16>(bits, 0x0000_ffff_0000_ffff)
-  bits = swap_corners<8>(bits, 0x00ff_00ff_00ff_00ff)
-  bits = swap_corners<4>(bits, 0x0f0f_0f0f_0f0f_0f0f)
-  bits = swap_corners<2>(bits, 0x3333_3333_3333_3333)
-  swap_corners<1>(bits, 0x5555_5555_5555_5555)
+  var swapped = swap_corners<32>(square, 0x0000_0000_ffff_ffff)
+  swapped = swap_corners<16>(swapped, 0x0000_ffff_0000_ffff)
+  swapped = swap_corners<8>(swapped, 0x00ff_00ff_00ff_00ff)
+  swapped = swap_corners<4>(swapped, 0x0f0f_0f0f_0f0f_0f0f)
+  swapped = swap_corners<2>(swapped, 0x3333_3333_3333_3333)
+  swap_corners<1>(swapped, 0x5555_5555_5555_5555)
 }
 
 // Swaps two opposite quarters of each square of `2 * half` bits. `low` has their left halves.

@@ -2,9 +2,9 @@
 // can hold a comma or a quote, so nothing is quoted.
 import cpu/simd512
 import ./batches { Batch, Plan, Reader }
+import ./bits { for_each_bit }
 import ./cells { Note }
 import ./digits
-import ./findings { for_each_bit }
 import ./marks { batch_size }
 import ./outputs { Output }
 import ./pieces { Job, Place }

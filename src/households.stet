@@ -1,7 +1,7 @@
 // How many answers each household owes. This is the one thing that grows with the input, so it's
 // kept in about two bytes for each household, whatever order they come in.
 import leb128
-import masks
+import ./bits { for_each_bit }
 
 const block_size = 1 << 16
 
@@ -44,9 +44,7 @@ fn Block.append(edit self, take other: Block) {
   leb128.put_zigzag(edit @entries, first - @latest)
   @entries.extend(other.entries[at..])
   @latest = other.latest
-
-  // Every core's share of a district fits before this is worth doing.
-  if @entries.size > 4 * @tidy_at { @tidy() }
+  if @entries.size > @tidy_at { @tidy() }
 }
 
 fn Block.tidy(edit self) {
@@ -57,20 +55,28 @@ fn Block.tidy(edit self) {
   @tidy_at = 2 * @entries.size + untidy_bytes
 }
 
-// Visits each household once, in order, with all that it owes.
-pub inline fn Ledger.for_each<E>(self, visit: fn(u32, Size) fails E) {
-  if @blocks.is_empty() { return }
+// Visits each household in the ledgers once, in order, with all that it owes.
+pub inline fn for_each<E>(ledgers: [Ledger], visit: fn(u32, Size) fails E) {
+  block_count = ledgers.map(ledger => ledger.blocks.size).max() else 0
+  if block_count == 0 { return }
 
   var sums = Sums()
-  for index, block in @blocks {
-    if block.entries.is_empty() { continue }
-    sums.add(block)
+  for index in 0..block_count {
+    for ledger in ledgers {
+      if ledger.blocks.get(index) is some(block) { sums.add(block) }
+    }
+
     sums.drain((household, owed) => visit(u32(index * block_size + household), owed))
   }
 }
 
 // What a block's households owe, with a bit for each that owes anything.
-type Sums { owed: List<Size>, owing: List<u64> }
+type Sums {
+  owed: List<Size>,
+  owing: List<u64>,
+  // a bit for each of `owing`
+  words_in_use: [u64; block_size / 64 / 64] = [0; block_size / 64 / 64],
+}
 
 fn Sums.new() -> Sums {
   Sums { owed: List.filled(block_size, Size(0)), owing: List.filled(block_size / 64, u64(0)) }
@@ -82,6 +88,7 @@ fn Sums.add(edit self, block: Block) {
     household += leb128.from_zigzag(read_number(block.entries, edit at))
     @owed[household] += Int(read_number(block.entries, edit at))
     @owing[household / 64] |= u64(1) << (household % 64)
+    @words_in_use[household / 4096] |= u64(1) << (household / 64 % 64)
   }
 }
 
@@ -90,12 +97,13 @@ inline fn read_number(entries: [u8], edit at: Int) -> u64 {
 }
 
 inline fn Sums.drain<E>(edit self, visit: fn(u16, Size) fails E) {
-  for index in 0..@owing.size {
-    var owing = replace(edit @owing[index], 0)
-    while owing != 0 {
-      household = 64 * index + masks.first_set_bit(owing)
-      visit(u16(household), replace(edit @owed[household], 0))
-      owing = masks.clear_first_set_bit(owing)
-    }
+  for index in 0..@words_in_use.size {
+    for_each_bit(replace(edit @words_in_use[index], 0), word_bit => {
+      word = 64 * index + word_bit
+      for_each_bit(replace(edit @owing[word], 0), bit => {
+        household = 64 * word + bit
+        visit(u16(household), replace(edit @owed[household], 0))
+      })
+    })
   }
 }

@@ -1,8 +1,6 @@
 fn listed(ledgers: [Ledger]) -> List<(u32, Int)> {
   var households = List<(u32, Int)>()
-  var total = Ledger()
-  for ledger in ledgers { total.add_all(ledger) }
-  total.for_each((household, owed) => households.push((household, owed)))
+  for_each(ledgers, (household, owed) => households.push((household, owed)))
   households
 }
 
@@ -14,7 +12,12 @@ test "ledgers add up as a map does" (debts: List<(Bool, u8, u16, u16)>) {
     sums.get_or_insert(household, 0) += Int(owed) + 1
   }
 
-  expect listed(ledgers) == sums.map((household, owed) => (household, owed)).sorted()
+  expected = sums.map((household, owed) => (household, owed)).sorted()
+  expect listed(ledgers) == expected
+
+  var total = Ledger()
+  for ledger in ledgers { total.add_all(ledger) }
+  expect listed([total]) == expected
 }
 
 test "households that keep coming back take no more room" {

@@ -8,7 +8,7 @@ import ./pieces { Fault }
 import ./pipeline { Failure, print, unreadable }
 import ./questionnaire { Mistake, Questionnaire }
 import ./records { Codec }
-import ./report { Checker, Tally }
+import ./report { Checker, Report }
 import ./squeezer { Squeezer }
 
 // Spreads census tablets' records into full forms, telling skipped questions from missed ones.
@@ -46,7 +46,7 @@ fn run(command: Command) -> u8 {
 }
 
 fn check(plan: Plan, inputs: Inputs) -> u8 {
-  var total = Tally()
+  var report = Report()
   for path in paths(inputs) {
     tallies = pipeline.run(
       path,
@@ -56,16 +56,18 @@ fn check(plan: Plan, inputs: Inputs) -> u8 {
       damaged_record,
     )
 
-    for tally in take tallies { total.add(tally) }
+    report.add(tallies)
   }
 
-  total.print_ending(print)
-  if total.has_faults() { 1 } else { 0 }
+  report.print_ending(print)
+  if report.has_faults() { 1 } else { 0 }
 }
 
 fn expand(plan: Plan, inputs: Inputs) -> u8 {
   print("{forms.heading(plan.survey)}\n")
-  sizes = batches.piece_sizes(plan.codec)
+
+  // The forms are several times as long as the records, and each core holds two pieces' worth.
+  sizes = batches.piece_sizes(plan.codec, usual: 1 << 16)
   for path in paths(inputs) {
     _ = pipeline.run(path, sizes, () => Expander(plan), _ => true, damaged_record)
   }

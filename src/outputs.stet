@@ -23,4 +23,10 @@ pub fn Output.add(edit self, bytes: [u8]) {
   })
 }
 
-fn Output.grow(edit self, room: Size) { @storage.grow_to((@size + room).round_up(4096), 0) }
+// Space that's only reserved takes no memory, whereas the smaller lists that growing leaves do.
+const reserved_bytes = 1 << 20
+
+fn Output.grow(edit self, room: Size) {
+  if @storage.is_empty() { @storage.reserve_exact(reserved_bytes) }
+  @storage.grow_to((@size + room).round_up(4096), 0)
+}

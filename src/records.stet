@@ -8,6 +8,7 @@
 //   the rest  2 bytes for each bit that's set: an answer, or 65535 for a refusal
 import masks
 import ./answers { Code, blank }
+import ./bits { low_bits }
 import ./outputs { Output }
 import ./questionnaire { Edition, Questionnaire }
 import ./shuffles { Alignment, group_bytes, group_size }
@@ -72,10 +73,6 @@ fn Layout.new(survey: Questionnaire, edition: Edition) -> Layout {
     from_full_form: Alignment(on_full_form),
     absent,
   }
-}
-
-fn low_bits(count: Int) -> u64 {
-  if count == 0 { 0 } else { u64.max_value() >> (64 - count) }
 }
 
 // Records are read a word or a vector at a time, so this many bytes have to follow them.

@@ -1,9 +1,9 @@
 // What a supervisor is told: a line for each finding as it's read, and then the households to
 // revisit.
 import ./batches { Batch, Plan, Reader }
+import ./bits { for_each_bit }
 import ./cells
 import ./digits
-import ./findings { for_each_bit }
 import ./households { Ledger }
 import ./marks { Mark, batch_size, listed_marks }
 import ./outputs { Output }
@@ -18,12 +18,19 @@ pub type Tally {
   ledger: Ledger = Ledger(),
 }
 
-pub fn Tally.new() -> Tally { Tally {} }
+// What was found in all of them. It keeps a ledger for each core, so that none has to be copied.
+pub type Report { people: Int = 0, findings: [Int; 4] = [0; 4], ledgers: List<Ledger> = [] }
 
-pub fn Tally.add(edit self, take other: Tally) {
-  @people += other.people
-  for kind, count in other.findings { @findings[kind] += count }
-  @ledger.add_all(take other.ledger)
+pub fn Report.new() -> Report { Report {} }
+
+// Adds what the cores found in one input.
+pub fn Report.add(edit self, take tallies: List<Tally>) {
+  @ledgers.grow_to(tallies.size, Ledger())
+  for core, edit tally in tallies {
+    @people += tally.people
+    for kind, count in tally.findings { @findings[kind] += count }
+    @ledgers[core].add_all(replace(edit tally.ledger, Ledger()))
+  }
 }
 
 pub type Checker {
@@ -117,9 +124,9 @@ const owed_endings = [Phrase(" answer owed\n"), Phrase(" answers owed\n")]
 const ending_chunk_bytes = 1 << 16
 
 // Prints the households to revisit, in order, and then the totals.
-pub simd fn Tally.print_ending<E>(self, print: fn([u8]) fails E) {
+pub simd fn Report.print_ending<E>(self, print: fn([u8]) fails E) {
   var output = Output(), revisits = 0
-  @ledger.for_each((household, owed) => {
+  households.for_each(@ledgers, (household, owed) => {
     revisits += 1
     write_revisit(household, owed, edit output)
     if output.size >= ending_chunk_bytes {
@@ -155,7 +162,7 @@ fn counted(count: Int, singular: Str, plural: Str) -> Text {
 }
 
 // An undecidable question isn't itself a fault, since it may only follow from a refusal.
-pub fn Tally.has_faults(self) -> Bool {
+pub fn Report.has_faults(self) -> Bool {
   for kind, mark in listed_marks {
     if mark is not :undecidable and @findings[kind] > 0 { return true }
   }

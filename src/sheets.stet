@@ -4,8 +4,8 @@ import masks
 import cpu/simd
 import cpu/simd512
 import ./answers { Code, blank, refusal }
+import ./bits { for_each_bit, low_bits }
 import ./cells
-import ./findings { for_each_bit }
 import ./questionnaire { Question }
 import ./shuffles { group_size, strip_size }
 
@@ -86,7 +86,7 @@ pub simd fn Sheet.read(edit self, text: [u8]) {
       }
 
       for index, bits in unusual {
-        for_each_bit(bits & lowest_bits(@line_count - lanes * index), bit => {
+        for_each_bit(bits & low_bits(@line_count - lanes * index), bit => {
           line = lanes * index + bit
           if read_unusual(text[..@ends[line] + 1], @cursors[line]) is some((code, next)) {
             (column[line], @cursors[line]) = (code, u32(next))
@@ -100,10 +100,6 @@ pub simd fn Sheet.read(edit self, text: [u8]) {
     @columns[count * most_lines..].fill(blank)
     columns_to_rows(@columns, lane_count, edit @rows[first_question..], @row_size)
   }
-}
-
-inline fn lowest_bits(count: Int) -> u64 {
-  if count <= 0 { 0 } else { u64.max_value() >> max(64 - count, 0) }
 }
 
 fn halves(text: Str) -> (u32, u32) {

@@ -15,7 +15,7 @@ import ./shuffles
 // A piece holds dozens of lines, even of a very long form.
 pub fn piece_sizes(survey: Questionnaire) -> Sizes {
   question_count = survey.questions.size
-  Sizes { piece: max(1 << 18, 256 * question_count), slack: 64 }
+  Sizes { piece: max(1 << 19, 256 * question_count), slack: 64 }
 }
 
 const byte_order_mark = "\u{feff}"
