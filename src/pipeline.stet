@@ -126,11 +126,15 @@ fn SizedFile.read(self, at: Int, edit room: [u8]) -> Fresh {
   Fresh { size, is_last: at + size == @size }
 }
 
+// A stream's piece ends at a pause, so that a fault is reported even if no more input comes.
+const longest_pause = 10ms
+
 fn read_stream(edit stream: io.Reader, edit room: [u8]) -> Fresh {
   var size: Size = 0
   while size < room.size {
-    available = stream.fill(1) catch e {
-      // What came before the failure is used first. The next read fails in the same way.
+    patience = if size == 0 { forever } else { longest_pause }
+    available = tasks.limit_waits(patience, () => stream.fill(1)) catch e {
+      // What has come is used first. After a real failure, the next read fails in the same way.
       if size > 0 { break }
       fail e
     }

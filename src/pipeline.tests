@@ -66,3 +66,13 @@ test "the first fault is the one reported, after all that came before it and not
 
   expect Stdout.out.utf8_lossy() == words.upper_ascii()
 }
+
+test "a fault in a stream is reported though the stream stays open"
+    with Stdin = FakeStdin.new("a bad ") {
+  Stdin.stays_open = true
+  simulate(only: [], () => {
+    expect shout(none, each(2, 1000)).contains("standard input: 2 at 2")
+  })
+
+  expect Stdout.out.utf8_lossy() == "A "
+}

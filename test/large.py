@@ -12,6 +12,7 @@ QUESTIONS = 120
 SECTION_SIZE = 10  # The first question of a section decides whether the others are asked.
 TEMPLATES = 5000
 PEOPLE = 1_000_000
+DAMAGED = 70_001  # the record that's spoiled at the end
 REFUSAL = 0xFFFF
 
 rng = random.Random(2027)
@@ -71,6 +72,31 @@ def try_commands(name, exit_code, totals):
     assert filecmp.cmp(f"{name}.bin", f"{name}.again", shallow=False)
 
 
+def expect_fault(command, data, message, expected):
+    with open("damaged", "wb") as file:
+        file.write(data)
+    for name, operands, piped in [("damaged", ["damaged"], None), ("standard input", [], data)]:
+        arguments = [os.environ["PROGRAM"], command, "district.txt", *operands]
+        result = subprocess.run(arguments, input=piped, capture_output=True)
+        assert result.returncode == 2, result.stderr
+        assert result.stderr.decode() == f"skips: {name}: {message}\n", result.stderr
+        assert result.stdout == expected
+
+
+# The fault is many pieces in, and other cores are already past it when it's found.
+def try_damage(offset, record):
+    with open("district.bin", "rb") as file:
+        before, after = file.read(offset), file.read(3_000_000)
+    with open("district.csv", "rb") as file:
+        lines, later = b"".join(next(file) for _ in range(record)), file.read(3_000_000)
+
+    problem = "the questionnaire has no edition 9"
+    spoiled = before + after[:6] + b"\x09" + after[7:]
+    expect_fault("expand", spoiled, f"record {record}, at byte {offset}: {problem}", lines)
+    problem = "household isn't a number from 0 to 4294967295"
+    expect_fault("squeeze", lines + b"x" + later, f"line {record + 1}: {problem}", before)
+
+
 def large_district():
     forms = [make_form(False, {7, 33, 118}), make_form(True, {52}), make_form(True, set())]
     with open("district.txt", "w") as file:
@@ -87,6 +113,8 @@ def large_district():
     all_missed, all_unexpected, revisits = 0, 0, set()
     with open("district.bin", "wb") as file:
         for index in range(PEOPLE):
+            if index == DAMAGED - 1:
+                damaged_offset = file.tell()
             household, person = divmod(index, 4)
             edition, body, missed, unexpected = rng.choice(templates)
             file.write(struct.pack("<IHH", household, person, edition) + body)
@@ -96,6 +124,7 @@ def large_district():
 
     counts = f"{all_missed} missed, 0 invalid, {all_unexpected} unexpected, 0 undecidable"
     try_commands("district", 1, f"{PEOPLE} people, {counts}, {len(revisits)} households")
+    try_damage(offset=damaged_offset, record=DAMAGED)
 
 
 # Each question depends on the one before, and the form asks them in the reverse of their declared
