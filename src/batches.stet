@@ -103,10 +103,6 @@ pub inline fn Batch.code(self, person: Lane64, question: Size) -> Code {
   @columns[question][person]
 }
 
-pub inline fn Batch.mark(self, person: Lane64, question: Size) -> Mark {
-  @marks[question].of(person)
-}
-
 // Expands the records into `rows` and `columns`. Returns false if one has the reserved code, which
 // shows as fewer codes than were stored.
 simd fn Batch.expand(edit self, codec: Codec, bytes: [u8], starts: [Size]) -> Bool {

@@ -15,7 +15,8 @@ Marker is Job {
     if @reader.next_batch(bytes) is some(records) { return records }
     batch = @reader.batch
     for person, header in batch.headers {
-      names = List.filled_by(@survey.questions.size, question => batch.mark(person, question).name)
+      names =
+        List.filled_by(@survey.questions.size, question => batch.marks[question].of(person).name)
       output.add("{header.household}: {names.join(" ")}\n")
     }
 

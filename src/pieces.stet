@@ -5,7 +5,8 @@ import ./outputs { Output }
 // nothing, and lets a job load whole vectors near the end.
 pub data Place { offset: Int, size: Size, is_last: Bool }
 
-// An item is a record or a line. Here they're counted from 1, and bytes from 0.
+// An item is a record or a line. Here they're counted from 1, and bytes from 0. Only a
+// record's offset is given.
 pub data Fault { item_number: Int, offset: Int, message: Text }
 
 pub data Sizes { piece: Size, slack: Size } where piece > 0

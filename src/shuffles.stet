@@ -18,6 +18,11 @@ type Picks = [u8; group_bytes]
 const no_pick: u8 = 0x80
 
 inline fn shuffle(source: GroupBytes, picks: Picks) -> GroupBytes {
+  claim every at in 0..group_bytes {
+    (picks[at] >= group_bytes or result[at] == source[picks[at]])
+      and (picks[at] < no_pick or result[at] == 0)
+  }
+
   var shuffled = [u8(0); group_bytes]
   for at in 0..group_bytes {
     shuffled[at] = if picks[at] < no_pick { source[picks[at] & 15] } else { 0 }
@@ -59,29 +64,53 @@ fn MaskTables.new() -> MaskTables {
 }
 
 // The build checks the picks of every mask, so that a proof needn't follow the loop that made them.
-const checked_masks = List.filled_by(256, mask => u8(mask)).filter(mask => has_right_picks(mask))
+const all_masks = List.filled_by(256, mask => u8(mask))
+const spread_masks = all_masks.filter(mask => spreads_rightly(mask))
+const packed_masks = all_masks.filter(mask => packs_rightly(mask))
 
-fn has_right_picks(mask: u8) -> Bool {
+fn spreads_rightly(mask: u8) -> Bool {
   spreading = mask_tables.spread[mask]
-  for at in 0..group_bytes {
-    is_set = (mask >> (at / 2)) & 1 == 1
-    expected = if is_set { 2 * bits_below(mask, at / 2) + at % 2 } else { no_pick }
-    if spreading.picks[at] != expected { return false }
-    if spreading.blanks[at / 2] != (if is_set { 0 } else { blank }) { return false }
+  for lane in 0..group_size {
+    low = spreading.picks[2 * lane]
+    high = spreading.picks[2 * lane + 1]
+    is_right = if (mask >> lane) & 1 == 1 {
+      low == 2 * bits_below(mask, lane) and high == low + 1 and spreading.blanks[lane] == 0
+    } else {
+      low == no_pick and high == no_pick and spreading.blanks[lane] == blank
+    }
 
-    pick = mask_tables.pack[mask][at]
-    is_undone = pick < group_bytes and pick % 2 == at % 2 and spreading.picks[pick] == at
-    if at / 2 < mask.count_ones() and not is_undone { return false }
+    if not is_right { return false }
   }
 
   true
 }
 
-fn bits_below(mask: u8, lane: Int) -> Int { (Int(mask) % (1 << lane)).count_ones() }
+fn packs_rightly(mask: u8) -> Bool {
+  for at in 0..group_bytes {
+    pick = mask_tables.pack[mask][at]
+    is_undone = pick < group_bytes and mask_tables.spread[mask].picks[pick] == at
+    if at < 2 * mask.count_ones() and not is_undone { return false }
+  }
 
-proof fn tables_fit(mask: u8) {
-  claim has_right_picks(mask)
-  prove checked_masks.has(mask)
+  true
+}
+
+fn bits_below(mask: u8, lane: Size) -> Int {
+  require lane < group_size
+
+  claim never panics
+
+  (Int(mask) % (1 << lane)).count_ones()
+}
+
+proof fn spread_table_fits(mask: u8) {
+  claim spreads_rightly(mask)
+  prove spread_masks.has(mask)
+}
+
+proof fn pack_table_fits(mask: u8) {
+  claim packs_rightly(mask)
+  prove packed_masks.has(mask)
 }
 
 spec fn code_at(packed: GroupBytes, index: Int) -> Int {
@@ -90,11 +119,12 @@ spec fn code_at(packed: GroupBytes, index: Int) -> Int {
 
 // Moves the first codes of `packed` to the lanes whose bits are set, and leaves the others blank.
 pub inline fn spread(packed: GroupBytes, mask: u8) -> Group {
-  tested claim every lane in 0..group_size {
+  claim every lane in 0..group_size {
     result[lane]
       == if has_bit(mask, lane) { code_at(packed, bits_below(mask, lane)) } else { blank }
   }
 
+  proof spread_table_fits(mask)
   bytes = shuffle(packed, mask_tables.spread[mask].picks)
   var group = blank_group
   for lane in 0..group_size {
@@ -122,19 +152,8 @@ pub proof fn packing_undoes_spreading(packed: GroupBytes, mask: u8, at: Size) {
 
   claim pack(spread(packed, mask), mask)[at] == packed[at]
 
-  tables_fit(mask)
-}
-
-// Returns a bit for each lane that isn't blank.
-pub inline fn mask_of(group: Group) -> u8 {
-  claim every lane in 0..group_size { has_bit(result, lane) == (group[lane] != blank) }
-
-  var mask = u8(0)
-  for lane in 0..group_size {
-    mask |= if group[lane] != blank { u8(1) << lane } else { 0 }
-  }
-
-  mask
+  spread_table_fits(mask)
+  pack_table_fits(mask)
 }
 
 pub fn groups_for(codes: Size) -> Size { codes.ceil_div(group_size) }

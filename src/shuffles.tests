@@ -14,7 +14,6 @@ test "spreading and packing agree with a plain loop, for every mask" {
 
     group = spread(bytes, u8(mask))
     expect group[..] == expected
-    expect mask_of(group) == mask
     expect pack(group, u8(mask))[..] == bytes[..2 * used] + List.filled(16 - 2 * used, u8(0))
   }
 }
