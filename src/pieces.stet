@@ -16,6 +16,7 @@ pub trait Job {
   // piece, whose `seen` says how many they were. The last piece has to be taken whole. Only one
   // core can do this at a time.
   start(edit self, bytes: [u8], place: Place, seen: Size) -> Size
+    require seen <= place.size <= bytes.size
 
   // Does a little more of the piece. Once it's all done, returns the number of items that it had.
   // A fault's place is counted from the start of the piece, and all before it is in `output`.
