@@ -1,7 +1,5 @@
 // Writes a form's cells four at a time. A quad's text is one shuffle of its codes' digits, which is
 // chosen by the shapes of the four cells.
-import arrays
-import hint
 import ./answers { Code, blank, refusal }
 import ./cells { Note, absent_note }
 import ./shuffles { Strip, strip_size }
@@ -15,7 +13,13 @@ const shape_count = 7
 
 // A quad's key has a digit in base 7 for each shape, unless it has a cell with none of them.
 const key_count = 7 * 7 * 7 * 7
-const weights: Strip = arrays.filled_by(lane => u16(shape_count.pow(lane % quad_size)))
+const weights = lane_weights()
+
+fn lane_weights() -> Strip {
+  var powers = [u16(0); strip_size]
+  for lane in 0..strip_size { powers[lane] = u16(shape_count.pow(lane % quad_size)) }
+  powers
+}
 
 const text_bytes = 32
 type TextSize = u8 where it <= text_bytes
@@ -109,7 +113,6 @@ pub inline fn Writer.write_row(
 inline fn write_singly(codes: [Code], notes: [Note], edit text: [u8]) -> Size {
   claim result <= quad_size * cells.longest
 
-  hint.cold_path()
   edit room = text[..quad_size * cells.longest + cells.room]
   var size: Size = 0
   for lane in 0..quad_size {
