@@ -88,16 +88,32 @@ These are proved, for one question at a time:
 - Each person gets just one mark for it, as in the table above. No answer, not even zero, is marked
   skipped, missed or refused, and no refusal is marked skipped, missed or answered.
 - An answer counts as owed exactly when it's missed or invalid, so never if it's refused or
+  undecidable. It's picked as a finding, under its own mark, exactly when it's owed, unexpected or
   undecidable.
 
 It's also proved that, for each byte of a mask, the shuffle puts every stored code in its own place
-and leaves the rest blank, and that packing gives the same codes back.
+and leaves the rest blank, and that packing with the same mask gives the same codes back. Working
+out that mask from a form is only tested.
 
-The rest is only tested: reading the questionnaire, the round trip of whole records, aligning
-editions, going through a form's questions in order, and writing the cells and the report. All three
-commands are compared with a plain model on generated censuses, and the cell of every 16-bit code is
-written and read back. Indexes and sums that aren't proved safe are checked as the program runs.
+So is the rest: reading the questionnaire, finding the records, the round trip of whole records,
+aligning editions, going through a form's questions in order, gathering the findings and each
+household's debts, writing and reading the cells, writing the report, and keeping the cores' output
+in order. All three commands are compared with a plain model on generated censuses, and the cell of
+every 16-bit code is written and read back. test/large.py runs the built program on a million people,
+on damage far into their records, and on a form of 20,000 questions. Indexes and sums that aren't
+proved safe are checked as the program runs.
 
-test/large.py runs a district of a million people and 120 questions, which is 154 MB of records. On
-one core of an AMD EPYC, `check` takes 0.2 s, `expand` 0.4 s and `squeeze` 0.8 s, apart from writing
-the output to disk. Input is streamed, and only the list of households to revisit grows with it.
+## Speed
+An input is cut into pieces, which every core works on. The output is the same however many cores
+there are, and `STET_CORES=1` uses just one. Input is streamed, so only the list of households to
+revisit grows with it. Each core's buffers grow with the length of the form.
+
+slow/region.py makes a region of ten million people and 120 questions, which is 1.1 GB of records
+and 7.3 GB of forms, and times the commands on it. These are from an AMD EPYC with AVX-512, with the
+input cached and the output discarded. Writing it to a file can take far longer than the work.
+
+| Command | Four cores | One core | Memory, on four |
+|-|-|-|-|
+| `check` | 0.3 s | 1.1 s | 10 MB |
+| `expand` | 0.45 s | 1.6 s | 7 MB |
+| `squeeze` | 0.6 s | 2.2 s | 6 MB |
