@@ -122,7 +122,7 @@ fn Worker.read(edit self, index: Int, file: read SizedFile?) -> (Baton, Fresh) {
 fn SizedFile.read(self, at: Int, edit room: [u8]) -> Fresh {
   if at >= @size { return Fresh { size: 0, is_last: true } }
   size = min(room.size, @size - at)
-  if @file.read_at(at, edit room[..size]) < size { fail @file.error(:busy) }
+  if @file.read_at(at, edit room[..size]) < size { fail @file.error(:changed) }
   Fresh { size, is_last: at + size == @size }
 }
 

@@ -28,11 +28,18 @@ Shouter is Job {
 }
 
 // Returns how many words there were, or the complaint.
-fn shout(path: Path?, piece: Size) -> Text {
+// A file is given the `later_size` once it's open, and before any of it is read.
+fn shout(path: Path?, piece: Size, later_size: Size? = none) -> Text {
   counts = run(
     path,
     Sizes { piece, slack: 3 },
-    () => Shouter {},
+    () => {
+      if path is some(named) and later_size is some(size) {
+        io.open_to_write(named).resize(size) catch _ { panic("the disk has no faults") }
+      }
+
+      Shouter {}
+    },
     job => job.all_words,
     fault => "{fault.item_number} at {fault.offset}",
   ) catch failure {
@@ -75,4 +82,69 @@ test "a fault in a stream is reported though the stream stays open"
   })
 
   expect Stdout.out.utf8_lossy() == "A "
+}
+
+test "a pause in a stream isn't its end, even in the middle of a word"
+    with Stdin = FakeStdin.new("one tw") {
+  Stdin.after(1s, "o thr")
+  Stdin.after(1m, "ee ")
+  simulate(only: [], () => { expect shout(none, each(2, 1000)) == "3" })
+  expect Stdout.out.utf8_lossy() == "ONE TWO THREE "
+}
+
+// Gives its input, and then fails instead of ending.
+shared type BrokenStdin { input: List<u8> }
+
+BrokenStdin is Stdin {
+  fn read(edit self, max_bytes: Int) -> Stdin.read {
+    if @input.is_empty() { return :failed(:denied) }
+    rest = @input.split_off(min(max_bytes, @input.size))
+    :ok(replace(edit @input, rest))
+  }
+
+  fn read_into(edit self, edit into: [u8]) -> Stdin.read_into {
+    if @input.is_empty() { return :failed(:denied) }
+    into[0] = @input.remove(0)
+    :ok(1)
+  }
+
+  fn open_file(edit self) -> Stdin.open_file { :stream }
+  fn stat_file(self) -> Stdin.stat_file { :stream }
+}
+
+test "a failed read isn't the end of a stream, and a word that it cuts isn't used"
+    with Stdin = BrokenStdin { input: copy each("one two ", "one two thr").bytes } {
+  simulate(only: [], () => {
+    expect shout(none, each(2, 4, 1000)) == `bad_input("standard input: access is denied")`
+  })
+
+  expect Stdout.out.utf8_lossy() == "ONE TWO "
+}
+
+test "a file that shrinks is refused, after the whole pieces that it still had" {
+  Fs.files["words"] = copy words.bytes
+  kept = each(8, 9, 15)
+  simulate(only: [], () => {
+    expect shout("words", 8, later_size: kept)
+      == `bad_input("words: it has changed since it was read")`
+  })
+
+  expect Stdout.out.utf8_lossy() == "ONE TWO "
+}
+
+test "a file that grows is read as far as it reached when it was opened" {
+  Fs.files["words"] = copy words.bytes
+  simulate(only: [], () => {
+    expect shout("words", each(7, 8), later_size: words.size + 4) == "12"
+  })
+
+  expect Stdout.out.utf8_lossy() == words.upper_ascii()
+}
+
+test "output that's too long to hold is printed in parts, and still in order" {
+  text =
+    ["a", "b", "c", "d", "e", "f"].map(letter => letter.repeat(most_held_bytes / 2) + " ").join("")
+  Fs.files["words"] = copy text.bytes
+  simulate(only: [], () => { expect shout("words", text.size / 2) == "6" })
+  expect Stdout.out == text.upper_ascii().bytes
 }
