@@ -33,7 +33,8 @@ fn read_marks(survey: Questionnaire, bytes: [u8], piece: Size) -> (Text, Fault?)
 
 test "the marks agree with the model, wherever the pieces end" (seed: u64, piece: u8) {
   census = model.any_census(seed)
-  lines = census.interviews.map(each => "{each.household}: {each.marks().join(" ")}\n")
+  lines =
+    census.interviews.map(each => "{each.household}: {each.marks(census.questions).join(" ")}\n")
   expect read_marks(questionnaire.parse(census.questionnaire()), census.records(), Int(piece) + 1)
     == (lines.join(""), none)
 }

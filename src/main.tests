@@ -115,6 +115,15 @@ test "a refusal is nobody's fault, and sends nobody back" with scenarios {
   })
 }
 
+test "a question's name is reported whole, however long it is" with scenarios {
+  name = "abcdefghij".repeat(30).first_bytes(each(31, 32, 33, 300))
+  with_tool(() => {
+    write_file("survey", "question {name} 0..9\nedition 1\n{name}")
+    expect run_command("check survey", input: record(1, 1, 1, 0b1, [10])).stdout
+      .starts_with("invalid: household 1, person 1: {name} = 10\nrevisit: ")
+  })
+}
+
 test "after damage, check gives no list of visits that could pass for the whole" with scenarios {
   with_tool(() => {
     expect run_command(

@@ -4,7 +4,11 @@ import random { Rng }
 
 pub type Stored = nothing | refusal | number(Int)
 
-pub data Comparison { decider: Int, operator: Text, operand: Int }
+// Its codes are ranges, in order, that include both their ends.
+pub data Question { name: Text, codes: List<(Int, Int)> }
+
+// The operator "in" passes `single`, and the numbers from `from` to the operand.
+pub data Comparison { decider: Int, operator: Text, operand: Int, single: Int, from: Int }
 
 // A question with no alternatives is always asked.
 pub data FormLine { question: Int, alternatives: List<List<Comparison>> }
@@ -14,11 +18,24 @@ pub data Form { number: Int, lines: List<FormLine> }
 // `stored` has an entry for each question, in the order that they're declared.
 pub data Interview { household: Int, person: Int, form: Form, stored: List<Stored> }
 
-// The questions are named q0, q1 and so on.
-pub data Census { question_count: Int, forms: List<Form>, interviews: List<Interview> }
+pub data Census { questions: List<Question>, forms: List<Form>, interviews: List<Interview> }
 
-const allowed_codes = [0, 1, 2, 3, 300, 65_533]
-const other_codes = [4, 299, 10_000, 32_768, 65_532]
+// Squeezing has one way to read codes that all have one digit, and another for up to four.
+const kinds_of_codes: List<List<(Int, Int)>> = [
+  [(0, 3), (300, 300), (65_533, 65_533)],
+  [(0, 1)],
+  [(1, 4), (9, 9)],
+  [(0, 10)],
+  [(2, 99), (1000, 9999)],
+]
+
+const numbers = [0, 1, 2, 3, 4, 9, 10, 99, 299, 300, 1000, 9999, 10_000, 32_768, 65_532, 65_533]
+
+fn Question.allows(self, number: Int) -> Bool { @codes.any(((low, high)) => low <= number <= high) }
+
+fn Question.any_code(self, edit rng: Rng) -> Int {
+  pick(edit rng, numbers.filter(number => @allows(number)))
+}
 
 fn pick(edit rng: Rng, choices: [Int]) -> Int { choices[rng.below(choices.size)] }
 
@@ -26,9 +43,10 @@ fn pick(edit rng: Rng, choices: [Int]) -> Int { choices[rng.below(choices.size)]
 pub fn any_census(seed: u64) -> Census {
   var rng = random.new(seed)
   question_count = pick(edit rng, [1, 2, 3, 5, 7, 8, 9, 16, 17, 30, 70])
+  questions = List.filled_by(question_count, index => any_question(edit rng, index))
   var forms = List<Form>()
   for number in [300, 0, 1][..1 + rng.below(3)] {
-    form = any_form(edit rng, number, question_count)
+    form = any_form(edit rng, number, questions)
     is_revision = not forms.is_empty() and rng.below(2) == 0
     forms.push(if is_revision { any_revision(edit rng, forms[0], number) } else { form })
   }
@@ -37,7 +55,10 @@ pub fn any_census(seed: u64) -> Census {
   for _ in 0..pick(edit rng, [0, 1, 2, 5, 10, 63, 64, 65, 130]) {
     form = forms[rng.below(forms.size)]
     var stored = List.filled(question_count, Stored.nothing)
-    for line in form.lines { stored[line.question] = any_stored(edit rng) }
+    for line in form.lines {
+      stored[line.question] = any_stored(edit rng, questions[line.question])
+    }
+
     interviews.push(Interview {
       household: if rng.below(4) == 0 { pick(edit rng, [0, 0xffff_ffff]) } else { rng.below(200) },
       person: pick(edit rng, [0, 1, 2, 0xffff]),
@@ -46,13 +67,21 @@ pub fn any_census(seed: u64) -> Census {
     })
   }
 
-  Census { question_count, forms, interviews }
+  Census { questions, forms, interviews }
 }
 
-fn any_form(edit rng: Rng, number: Int, question_count: Int) -> Form {
-  var order = List.filled_by(question_count, question => Int(question))
+// A report writes the first 32 letters of a name in one way, and the rest in another.
+fn any_question(edit rng: Rng, index: Int) -> Question {
+  Question {
+    name: "q{index}".pad_end(pick(edit rng, [0, 0, 0, 0, 31, 32, 33, 200]), 'x'),
+    codes: kinds_of_codes[rng.below(kinds_of_codes.size)],
+  }
+}
+
+fn any_form(edit rng: Rng, number: Int, questions: [Question]) -> Form {
+  var order = List.filled_by(questions.size, question => Int(question))
   if rng.below(3) > 0 { rng.shuffle(edit order) }
-  if rng.below(2) == 0 { order.truncate(rng.below(question_count + 1)) }
+  if rng.below(2) == 0 { order.truncate(rng.below(questions.size + 1)) }
 
   var lines = List<FormLine>()
   for position, question in order {
@@ -60,10 +89,14 @@ fn any_form(edit rng: Rng, number: Int, question_count: Int) -> Form {
     for _ in 0..if position == 0 { 0 } else { pick(edit rng, [0, 0, 1, 1, 2]) } {
       var comparisons = List<Comparison>()
       for _ in 0..pick(edit rng, [1, 1, 2]) {
+        decider = order[rng.below(position)]
+        operand = questions[decider].any_code(edit rng)
         comparisons.push(Comparison {
-          decider: order[rng.below(position)],
-          operator: ["=", "!=", "<", "<=", ">", ">=", "in 0, 2.."][rng.below(7)],
-          operand: pick(edit rng, allowed_codes[2..]),
+          decider,
+          operator: ["=", "!=", "<", "<=", ">", ">=", "in"][rng.below(7)],
+          operand,
+          single: questions[decider].any_code(edit rng),
+          from: min(operand, questions[decider].any_code(edit rng)),
         })
       }
 
@@ -91,31 +124,39 @@ fn any_revision(edit rng: Rng, original: Form, number: Int) -> Form {
   Form { number, lines }
 }
 
-fn any_stored(edit rng: Rng) -> Stored {
+fn any_stored(edit rng: Rng, question: Question) -> Stored {
   match rng.below(12) {
     0 | 1 => :nothing
     2 => :refusal
-    3 => :number(pick(edit rng, other_codes))
-    else => :number(pick(edit rng, allowed_codes))
+    3 => :number(pick(edit rng, numbers.filter(number => not question.allows(number))))
+    else => :number(question.any_code(edit rng))
   }
 }
 
 pub fn Census.questionnaire(self) -> Text {
   var text = ""
-  for question in 0..@question_count { text.add("question q{question} 0..3, 300, 65533\n") }
+  for question in @questions {
+    codes = question.codes.map(((low, high)) => if low == high { "{low}" } else { "{low}..{high}" })
+    text.add("question {question.name} {codes.join(", ")}\n")
+  }
+
   for form in @forms {
     text.add("edition {form.number}\n")
     for line in form.lines {
       alternatives = line.alternatives.map(comparisons => {
-        comparisons.map(each => "q{each.decider} {each.operator} {each.operand}").join(" and ")
+        comparisons.map(each => "{@questions[each.decider].name} {each.text()}").join(" and ")
       })
 
       rule = if alternatives.is_empty() { "" } else { " if {alternatives.join(" or ")}" }
-      text.add("  q{line.question}{rule}\n")
+      text.add("  {@questions[line.question].name}{rule}\n")
     }
   }
 
   text
+}
+
+fn Comparison.text(self) -> Text {
+  if @operator == "in" { "in {@single}, {@from}..{@operand}" } else { "{@operator} {@operand}" }
 }
 
 fn little_endian(number: Int, size: Int) -> List<u8> {
@@ -145,7 +186,7 @@ pub fn Interview.record(self) -> List<u8> {
 pub fn Census.records(self) -> List<u8> { @interviews.flat_map(interview => interview.record()) }
 
 // Returns the name of each question's mark.
-pub fn Interview.marks(self) -> List<Text> {
+pub fn Interview.marks(self, questions: [Question]) -> List<Text> {
   var marks: List<Text> = @stored.map(_ => "absent")
   for line in @form.lines {
     deciders = line.alternatives.flat_map(comparisons => comparisons.map(each => each.decider))
@@ -164,7 +205,11 @@ pub fn Interview.marks(self) -> List<Text> {
       match stored {
         :nothing => "missed"
         :refusal => "refused"
-        :number(number) => if allowed_codes.has(number) { "answered" } else { "invalid" }
+        :number(number) => if questions[line.question].allows(number) {
+          "answered"
+        } else {
+          "invalid"
+        }
       }
     }
   }
@@ -183,16 +228,16 @@ fn Comparison.passes(self, stored: Stored) -> Bool {
     "<=" => number <= @operand
     ">" => number > @operand
     ">=" => number >= @operand
-    else => number == 0 or 2 <= number <= @operand
+    else => number == @single or @from <= number <= @operand
   }
 }
 
 pub fn Census.full_forms(self) -> Text {
   var text = "household,person,edition"
-  for question in 0..@question_count { text.add(",q{question}") }
+  for question in @questions { text.add(",{question.name}") }
   for interview in @interviews {
     text.add("\n{interview.household},{interview.person},{interview.form.number}")
-    for question, mark in interview.marks() {
+    for question, mark in interview.marks(@questions) {
       cell = match interview.stored[question] {
         :nothing => mark
         :refusal => if mark == "refused" { mark } else { "{mark}:refused" }
@@ -210,7 +255,7 @@ pub fn Census.full_forms(self) -> Text {
 pub fn Census.report(self) -> (Int, Text) {
   var text = "", listed = List<Text>(), owing = List<Int>()
   for interview in @interviews {
-    for question, mark in interview.marks() {
+    for question, mark in interview.marks(@questions) {
       if mark is "answered" | "refused" | "skipped" | "absent" { continue }
       stored = match interview.stored[question] {
         :nothing => ""
@@ -219,7 +264,7 @@ pub fn Census.report(self) -> (Int, Text) {
       }
 
       who = "household {interview.household}, person {interview.person}"
-      text.add("{mark}: {who}: q{question}{stored}\n")
+      text.add("{mark}: {who}: {@questions[question].name}{stored}\n")
       listed.push(mark)
       if mark is "missed" | "invalid" { owing.push(interview.household) }
     }
