@@ -1,7 +1,10 @@
 #!/usr/bin/env python3
 # Runs the built program on a large district, whose interviews are played out here with known slips:
 # a million people and 120 questions, in three editions. It then tries a form of 20,000 questions.
+# Every line of each report and of the forms is compared with what was played out.
+import collections
 import filecmp
+import itertools
 import os
 import random
 import struct
@@ -14,6 +17,11 @@ TEMPLATES = 5000
 PEOPLE = 1_000_000
 DAMAGED = 70_001  # the record that's spoiled at the end
 REFUSAL = 0xFFFF
+OWED = ["missed", "invalid"]
+LISTED = [*OWED, "unexpected", "undecidable"]
+
+# `body` is a record's mask and answers, and `findings` has the mark and the end of each report line.
+Interview = collections.namedtuple("Interview", "edition body cells findings")
 
 rng = random.Random(2027)
 
@@ -35,22 +43,78 @@ def pack(codes):
     return mask.to_bytes((len(codes) + 7) // 8, "little") + struct.pack(f"<{len(stored)}H", *stored)
 
 
-# Returns the mask and answers, and how many questions were missed and wrongly asked.
-def interview(form):
-    codes, missed, unexpected = [], 0, 0
+# `outcomes` has each question's mark and code, in the order of the edition's form. `declared` has
+# the questions in the order of the full form.
+def write_up(edition, outcomes, declared):
+    cells, findings = [], []
+    for question in declared:
+        mark, code = outcomes.get(question, ("absent", None))
+        stored = [] if code is None else ["refused" if code == REFUSAL else str(code)]
+        cells.append(":".join(stored if mark in ["answered", "refused"] else [mark, *stored]))
+        if mark in LISTED:
+            findings.append((mark, " = ".join([f"q{question}", *stored])))
+    body = pack([code for _, code in outcomes.values()])
+    return Interview(edition, body, ",".join(cells), findings)
+
+
+def ask(question):
+    luck = rng.random()
+    if luck < 0.002:
+        return "missed", None
+    if luck < 0.0025:
+        return "invalid", highest_code(question) + 1
+    if luck < 0.0125:
+        return "refused", REFUSAL
+    return "answered", rng.randint(0, highest_code(question))
+
+
+def interview(edition, form):
+    outcomes = {}
     for question in form:
-        code = rng.randint(0, highest_code(question))
-        if question % SECTION_SIZE == 0:
-            applies = code == 1
-        elif rng.random() < 0.002:
-            missed, unexpected = missed + applies, unexpected + (not applies)
-            code = None if applies else code
-        elif not applies:
-            code = None
-        elif rng.random() < 0.01:
-            code = REFUSAL
-        codes.append(code)
-    return pack(codes), missed, unexpected
+        decider = question - question % SECTION_SIZE
+        mark, code = ask(question)
+        if question == decider or outcomes[decider] == ("answered", 1):
+            outcomes[question] = mark, code
+        elif outcomes[decider] != ("answered", 0):
+            outcomes[question] = "undecidable", rng.choice([code, None])
+        elif code is not None and rng.random() < 0.002:
+            outcomes[question] = "unexpected", code
+        else:
+            outcomes[question] = "skipped", None
+    return write_up(edition, outcomes, range(QUESTIONS))
+
+
+# Each of the `people` is a household, a person's number and an interview.
+def records(people):
+    for household, person, each in people:
+        yield struct.pack("<IHH", household, person, each.edition) + each.body
+
+
+def form_lines(declared, people):
+    yield ",".join(["household,person,edition", *(f"q{question}" for question in declared)]) + "\n"
+    for household, person, each in people:
+        yield f"{household},{person},{each.edition},{each.cells}\n"
+
+
+def report_lines(people):
+    counts, debts = collections.Counter(), collections.Counter()
+    for household, person, each in people:
+        for mark, ending in each.findings:
+            yield f"{mark}: household {household}, person {person}: {ending}\n"
+            counts[mark] += 1
+            if mark in OWED:
+                debts[household] += 1
+    for household, owed in sorted(debts.items()):
+        yield f"revisit: household {household}: {owed} answer{'s' * (owed > 1)} owed\n"
+    totals = ", ".join(f"{counts[mark]} {mark}" for mark in LISTED)
+    households = f"{len(debts)} household{'s' * (len(debts) != 1)}"
+    yield f"total: {len(people)} people, {totals}, {households} to revisit\n"
+
+
+def expect_lines(path, expected):
+    with open(path, newline="") as file:
+        for number, (line, wanted) in enumerate(itertools.zip_longest(file, expected), 1):
+            assert line == wanted, f"{path}: line {number} is {line!r}, and not {wanted!r}"
 
 
 def run(output, exit_code, *arguments):
@@ -61,13 +125,14 @@ def run(output, exit_code, *arguments):
     assert result.returncode == exit_code, result
 
 
-def try_commands(name, exit_code, totals):
-    run(f"{name}.report", exit_code, "check", f"{name}.txt", f"{name}.bin")
-    with open(f"{name}.report") as report:
-        last_line = report.readlines()[-1]
-    assert last_line == f"total: {totals} to revisit\n", last_line
+def try_commands(name, declared, people):
+    with open(f"{name}.bin", "wb") as file:
+        file.writelines(records(people))
 
+    run(f"{name}.report", 1, "check", f"{name}.txt", f"{name}.bin")
+    expect_lines(f"{name}.report", report_lines(people))
     run(f"{name}.csv", 0, "expand", f"{name}.txt", f"{name}.bin")
+    expect_lines(f"{name}.csv", form_lines(declared, people))
     run(f"{name}.again", 0, "squeeze", f"{name}.txt", f"{name}.csv")
     assert filecmp.cmp(f"{name}.bin", f"{name}.again", shallow=False)
 
@@ -109,42 +174,36 @@ def large_district():
                 rule = f"if q{decider} = 1" if decider != question else ""
                 print(f"q{question} {rule}", file=file)
 
-    templates = [(n % len(forms), *interview(forms[n % len(forms)])) for n in range(TEMPLATES)]
-    all_missed, all_unexpected, revisits = 0, 0, set()
-    with open("district.bin", "wb") as file:
-        for index in range(PEOPLE):
-            if index == DAMAGED - 1:
-                damaged_offset = file.tell()
-            household, person = divmod(index, 4)
-            edition, body, missed, unexpected = rng.choice(templates)
-            file.write(struct.pack("<IHH", household, person, edition) + body)
-            all_missed, all_unexpected = all_missed + missed, all_unexpected + unexpected
-            if missed:
-                revisits.add(household)
+    editions = [number % len(forms) for number in range(TEMPLATES)]
+    templates = [interview(edition, forms[edition]) for edition in editions]
 
-    counts = f"{all_missed} missed, 0 invalid, {all_unexpected} unexpected, 0 undecidable"
-    try_commands("district", 1, f"{PEOPLE} people, {counts}, {len(revisits)} households")
-    try_damage(offset=damaged_offset, record=DAMAGED)
+    # Some people are far from the rest of their household, so that several cores see parts of it.
+    people = []
+    for index in range(PEOPLE):
+        household, person = divmod(rng.randrange(PEOPLE) if index % 10 == 0 else index, 4)
+        people.append((household, person, rng.choice(templates)))
+
+    try_commands("district", range(QUESTIONS), people)
+    try_damage(offset=sum(map(len, records(people[: DAMAGED - 1]))), record=DAMAGED)
 
 
 # Each question depends on the one before, and the form asks them in the reverse of their declared
 # order. The last person misses the first question, so all of their others are undecidable.
 def long_form(size=20_000, people=200):
+    declared = range(size)[::-1]
     with open("long.txt", "w") as file:
-        for question in reversed(range(size)):
+        for question in declared:
             print(f"question q{question} 0..65533", file=file)
         print("edition 65535\nq0", file=file)
         for question in range(1, size):
             print(f"q{question} if q{question - 1} >= 0", file=file)
 
-    complete, faulty = pack(range(size)), pack([None, *range(1, size)])
-    with open("long.bin", "wb") as file:
-        for household in range(people):
-            file.write(struct.pack("<IHH", household, 1, 65535))
-            file.write(faulty if household == people - 1 else complete)
-
-    counts = f"1 missed, 0 invalid, 0 unexpected, {size - 1} undecidable"
-    try_commands("long", 1, f"{people} people, {counts}, 1 household")
+    answers = {question: ("answered", question) for question in range(size)}
+    doubts = {question: ("undecidable", question) for question in range(1, size)}
+    complete = write_up(65535, answers, declared)
+    faulty = write_up(65535, {0: ("missed", None), **doubts}, declared)
+    interviews = [complete] * (people - 1) + [faulty]
+    try_commands("long", declared, [(number, 1, each) for number, each in enumerate(interviews)])
 
 
 large_district()
