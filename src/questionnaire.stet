@@ -20,6 +20,37 @@ pub type Questionnaire {
   pub readonly questions: List<Question>,
   pub readonly editions: List<Edition>,
 }
+  claim are_well_formed(@editions, @questions.size)
+
+// No two editions have the same number, and each is a form that an interviewer could go through.
+pub spec fn are_well_formed(editions: [Edition], question_count: Int) -> Bool {
+  every index, edition in editions {
+    is_askable(edition.items, question_count)
+      and every earlier in 0..index { editions[earlier].number != edition.number }
+  }
+}
+
+// Each question is declared, is asked once, and depends only on those that are asked before it.
+pub spec fn is_askable(items: [Item], question_count: Int) -> Bool {
+  every place, item in items {
+    item.question < question_count
+      and not asks(items, place, item.question)
+      and every decider: Size {
+        if item.rule.tests(decider) { asks(items, place, decider) }
+      }
+  }
+}
+
+// Whether a question is among the first `count` on a form.
+pub spec fn asks(items: [Item], count: Int, question: Int) -> Bool {
+  any place, item in items { place < count and item.question == question }
+}
+
+pub spec fn Rule.tests(self, question: Int) -> Bool {
+  any tests in @alternatives {
+    any each in tests { each.decider == question }
+  }
+}
 
 pub data Mistake { line_number: Int, message: Text }
 
@@ -53,6 +84,13 @@ type Parser {
   indexes: Map<Text, Size> = Map(),
   on_current_form: Set<Size> = Set(),
 }
+  claim are_well_formed(@editions, @questions.size)
+  claim every _, question in @indexes { question < @questions.size }
+  claim if @editions.last() is some(form) {
+    every question: Size {
+      @on_current_form.has(question) == asks(form.items, form.items.size, question)
+    }
+  }
 
 fn Parser.add_line(edit self, line: Str) {
   var tokens = Tokens { rest: line.trim() }
@@ -104,6 +142,12 @@ fn Parser.question(self, edit tokens: Tokens) -> Size {
 }
 
 fn Parser.rule(self, edit tokens: Tokens) -> Rule {
+  claim if succeeds {
+    every decider: Size {
+      if result.tests(decider) { @on_current_form.has(decider) }
+    }
+  }
+
   var alternatives = List<List<Test>>()
   loop {
     var tests: List<Test> = [@comparison(edit tokens)]
@@ -114,6 +158,8 @@ fn Parser.rule(self, edit tokens: Tokens) -> Rule {
 }
 
 fn Parser.comparison(self, edit tokens: Tokens) -> Test {
+  claim if succeeds { @on_current_form.has(result.decider) }
+
   decider = @question(edit tokens)
   question = @questions[decider]
   if not @on_current_form.has(decider) {
