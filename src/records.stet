@@ -10,7 +10,7 @@ import masks
 import ./answers { Code, blank }
 import ./bits { low_bits }
 import ./outputs { Output }
-import ./questionnaire { Edition, Questionnaire }
+import ./questionnaire { Edition, Item, Questionnaire, asks, is_askable }
 import ./shuffles { Alignment, group_bytes, group_size }
 
 const header_bytes = 8
@@ -48,17 +48,67 @@ type Layout {
   absent: List<(Size, Text)>,  // the index and name of each question that the edition lacks
 }
 
+// Whether it's the layout of a form with these items.
+spec fn Layout.fits(self, items: [Item], question_count: Int) -> Bool {
+  @has_mask_for(items.size)
+    and leads_to_full_form(@to_full_form.sources, items, question_count)
+    and leads_to_edition(@from_full_form.sources, items)
+    and lists_absent(@absent, items, question_count)
+}
+
+spec fn Layout.has_mask_for(self, count: Int) -> Bool {
+  @mask_bytes == (count + 7) / 8
+    and @words_before_last == max(count - 1, 0) / 64
+    and every bit in 0..64 {
+      has_bit(@used_bits, bit) == (64 * @words_before_last + bit < count)
+        and has_bit(@spare_bits, bit) == (count <= 64 * @words_before_last + bit < 8 * @mask_bytes)
+    }
+}
+
+spec fn leads_to_full_form(sources: [Size?], items: [Item], question_count: Int) -> Bool {
+  sources.size == question_count
+    and (every place, item in items {
+      item.question < sources.size and sources[item.question] == place
+    })
+    and every question, source in sources { source is none or asks(items, items.size, question) }
+}
+
+spec fn leads_to_edition(sources: [Size?], items: [Item]) -> Bool {
+  sources.size == (max(items.size - 1, 0) / 64 + 1) * 64 and every place, source in sources {
+    if place < items.size { source == items[place].question } else { source is none }
+  }
+}
+
+spec fn lists_absent(absent: [(Size, Text)], items: [Item], question_count: Int) -> Bool {
+  (every each in absent {
+    each.0 < question_count and not asks(items, items.size, each.0)
+  })
+    and every question in 0..question_count {
+      asks(items, items.size, question) or any each in absent { each.0 == question }
+    }
+}
+
 fn Layout.new(survey: Questionnaire, edition: Edition) -> Layout {
+  proved require is_askable(edition.items, survey.questions.size)
+  claim result.fits(edition.items, survey.questions.size)
+
   mask_bytes = shuffles.groups_for(edition.items.size)
   var on_edition = List<Size?>.filled(survey.questions.size, none)
   var on_full_form = List<Size?>.filled(shuffles.row_size(edition.items.size), none)
   for place, item in edition.items {
+    invariant leads_to_full_form(on_edition, edition.items[..place], survey.questions.size)
+    invariant every at, source in on_full_form {
+      if at < place { source == edition.items[at].question } else { source is none }
+    }
+
     on_edition[item.question] = place
     on_full_form[place] = item.question
   }
 
   var absent = List<(Size, Text)>()
   for index, question in survey.questions {
+    invariant lists_absent(absent, edition.items, index)
+
     if on_edition[index] is none { absent.push((index, question.name)) }
   }
 
@@ -84,11 +134,29 @@ pub type Codec {
   edition_indexes: List<u16?>,
   pub readonly row_size: Size,
   pub readonly largest_record: Size,
+  pub readonly survey: ProofOnly<Questionnaire>,
+}
+  claim @layouts.size == @survey.editions.size and every index, layout in @layouts {
+    layout.fits(@survey.editions[index].items, @survey.questions.size)
+  }
+  claim are_indexed(@survey.editions, @edition_indexes)
+
+spec fn are_indexed(editions: [Edition], indexes: [u16?]) -> Bool {
+  (every index, edition in editions {
+    edition.number < indexes.size and indexes[edition.number] is some(found) and found == index
+  })
+    and every number, found in indexes {
+      if found is some(index) { index < editions.size and editions[index].number == number }
+    }
 }
 
 pub fn Codec.new(survey: Questionnaire) -> Codec {
+  claim result.survey == survey
+
   var edition_indexes = List<u16?>()
   for index, edition in survey.editions {
+    invariant are_indexed(survey.editions[..index], edition_indexes)
+
     edition_indexes.grow_to(Int(edition.number) + 1, none)
     edition_indexes[edition.number] = u16(index)
   }
@@ -98,10 +166,23 @@ pub fn Codec.new(survey: Questionnaire) -> Codec {
     edition_indexes,
     row_size: shuffles.row_size(survey.questions.size),
     largest_record: header_bytes + shuffles.groups_for(survey.questions.size) * (1 + group_bytes),
+    survey: proof_only(survey),
   }
 }
 
 pub inline fn Codec.edition_index(self, edition: u16) -> u16? { try @edition_indexes.get(edition) }
+
+pub spec fn Codec.items(self, edition_index: Int) -> [Item] {
+  @survey.editions.get(edition_index)?.items else []
+}
+
+// Whether a row is blank under every question that the edition lacks.
+pub spec fn Codec.has_only_asked(self, edition_index: Int, row: [Code]) -> Bool {
+  items = @items(edition_index)
+  every question in 0..@survey.questions.size {
+    asks(items, items.size, question) or (question < row.size and row[question] == blank)
+  }
+}
 
 // The index and name of each question that an edition lacks.
 pub fn Codec.absent_questions(self, edition_index: Size) -> [(Size, Text)] {
@@ -206,6 +287,10 @@ pub inline fn Codec.spread(
 
 // The second half. It's quicker once the first half's stores have had time to land.
 pub inline fn Codec.align(self, edition_index: u16, edition_row: [Code], edit row: [Code]) {
+  // Every answer lands under its own question, and the questions that the edition lacks are blank.
+  claim every place, item in @items(edition_index) { row[item.question] == edition_row[place] }
+  claim @has_only_asked(edition_index, row)
+
   @layouts[edition_index].to_full_form.apply(edition_row, edit row)
 }
 

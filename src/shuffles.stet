@@ -185,15 +185,41 @@ const move_size = 16
 
 // A plan for moving a row's codes to other places in another row, as from the order of one edition
 // to that of the full form. A section that stays together takes one shuffle, wherever it goes.
-pub type Alignment { moves: List<Move> }
+pub type Alignment { moves: List<Move>, pub readonly sources: ProofOnly<List<Size?>> }
+  claim fill(@moves, @sources, @sources.size)
 
 // For each lane, the lane to take from the vector at `from`, or `move_size` for a blank.
 type Move { picks: [u16; move_size], from: u32, to: u32 }
 
+// Whether the moves fill the first `size` places, each starting where the one before it stopped.
+spec fn fill(moves: [Move], sources: [Size?], size: Int) -> Bool {
+  start_of(moves, 0, size) == 0
+    and every index, move in moves { fills(move, sources, start_of(moves, index + 1, size)) }
+}
+
+spec fn start_of(moves: [Move], index: Int, size: Int) -> Int {
+  if 0 <= index < moves.size { moves[index].to } else { size }
+}
+
+// Whether a move has the right picks for the places up to `end`, and blanks after them.
+spec fn fills(move: Move, sources: [Size?], end: Int) -> Bool {
+  move.to < end <= min(move.to + move_size, sources.size) and every lane, pick in move.picks {
+    if move.to + lane < end and sources[move.to + lane] is some(place) {
+      pick < move_size and move.from + pick == place
+    } else {
+      pick == move_size
+    }
+  }
+}
+
 // For each place in the target row, `sources` has the place of its code, or none if it's blank.
 pub fn Alignment.new(sources: [Size?]) -> Alignment {
+  claim result.sources == sources
+
   var moves = List<Move>(), to: Size = 0
   while to < sources.size {
+    invariant to <= sources.size and fill(moves, sources, to)
+
     run = longest_run(sources[to..].first_items(move_size))
     from = run.filter_map(source => source).min() else 0
     var picks = [u16(move_size); move_size]
@@ -205,13 +231,25 @@ pub fn Alignment.new(sources: [Size?]) -> Alignment {
     to += run.size
   }
 
-  Alignment { moves }
+  Alignment { moves, sources: proof_only(sources) }
 }
 
 // The most of the first sources that one vector can reach.
 fn longest_run(sources: [Size?]) -> [Size?] {
+  claim min(sources.size, 1) <= result.size <= sources.size and result == sources[..result.size]
+  claim every first in result {
+    every second in result {
+      if first is some(low) and second is some(high) { high - low < move_size }
+    }
+  }
+
   var lowest = Int.max_value(), highest = 0
   for index, source in sources {
+    invariant highest - lowest < move_size
+    invariant every earlier in 0..index {
+      if sources[earlier] is some(place) { lowest <= place <= highest }
+    }
+
     place = source else continue
     (lowest, highest) = (min(lowest, place), max(highest, place))
     if highest - lowest >= move_size { return sources[..index] }
@@ -223,7 +261,13 @@ fn longest_run(sources: [Size?]) -> [Size?] {
 // Each move writes blanks after its own codes, which the next overwrites. So both rows need a strip
 // of slack, and what's in the target's is lost.
 pub inline fn Alignment.apply(self, source: [Code], edit target: [Code]) {
-  for move in @moves {
+  claim is_aligned(@sources, source, target, @sources.size)
+  claim keeps_padding(old target, target, @sources.size)
+
+  for index, move in @moves {
+    invariant is_aligned(@sources, source, target, start_of(@moves, index, @sources.size))
+    invariant keeps_padding(old target, target, @sources.size)
+
     codes = load<move_size, Code>(source, move.from)
     var moved = [blank; move_size]
     for lane in 0..move_size {
@@ -233,6 +277,23 @@ pub inline fn Alignment.apply(self, source: [Code], edit target: [Code]) {
 
     store(moved, edit target, move.to)
   }
+}
+
+// Whether each of the first `count` places has the code from its source, or else a blank.
+pub spec fn is_aligned(sources: [Size?], source: [Code], target: [Code], count: Int) -> Bool {
+  count <= min(sources.size, target.size) and every place in 0..count {
+    if sources[place] is some(from) {
+      from < source.size and target[place] == source[from]
+    } else {
+      target[place] == blank
+    }
+  }
+}
+
+// Whether nothing but blanks was written after the first `count` places.
+pub spec fn keeps_padding(before: [Code], after: [Code], count: Size) -> Bool {
+  after.size == before.size
+    and every place in count..after.size { after[place] == blank or after[place] == before[place] }
 }
 
 pub type Strip = [Code; strip_size]
