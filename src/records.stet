@@ -6,12 +6,16 @@
 //   2 bytes   the edition of the form
 //   the mask  a bit for each question on that edition, lowest first, padded with zeros to a byte
 //   the rest  2 bytes for each bit that's set: an answer, or 65535 for a refusal
+part proofs/records
+
+import lemmas
 import masks
 import ./answers { Code, blank }
 import ./bits { low_bits }
 import ./outputs { Output }
 import ./questionnaire { Edition, Item, Questionnaire, asks, is_askable }
 import ./shuffles { Alignment, group_bytes, group_size }
+import ./tablets { are_records, code_in, has_clean_mask, is_stored, spans, stored_before }
 
 const header_bytes = 8
 const code_bytes = 2
@@ -200,24 +204,45 @@ inline fn Codec.layout(self, edition: u16) -> read Layout {
 // loop spares a household's later records from waiting for their layout.
 pub simd fn Codec.find_records(self, bytes: [u8], size: Size, edit starts: List<Size>) -> Size {
   require size + slack <= bytes.size
+  proved require starts.is_empty()
+  claim result <= size and are_records(@survey.editions, bytes, starts, result)
+
+  // It never stops short of a record that it could have taken.
+  claim every end in 0..size + 1 { not spans(@survey.editions, bytes, result, end) }
 
   var at: Size = 0
   while at + header_bytes <= size {
+    invariant at <= size and are_records(@survey.editions, bytes, starts, at)
+
     edition = bytes.load_le16(at + 6)
     layout = @layouts[@edition_index(edition) else break]
     while bytes.load_le16(at + 6) == edition {
+      invariant at <= size and are_records(@survey.editions, bytes, starts, at)
+
+      spec record = bytes[at..]
+      spec count = @items(@edition_indexes[edition] else 0).size
+      prove every end in 0..size + 1 {
+        spans(@survey.editions, bytes, at, end)
+          == (has_clean_mask(record, count) and end == at + tablets.record_size(record, count))
+      }
+
       codes_start = at + header_bytes + layout.mask_bytes
       if codes_start > size { return at }
       bytes.prefetch(at + 1024)
       bytes.prefetch(at + 1088)
 
       var stored = 0, word_at = at + header_bytes
-      for _ in 0..layout.words_before_last {
+      for word in 0..layout.words_before_last {
+        invariant word_at == at + header_bytes + 8 * word
+          and stored == stored_before(record, 64 * word)
+
+        proof word_is_counted(record, word, 64, u64.max_value())
         stored += bytes.load_le64(word_at).count_ones()
         word_at += 8
       }
 
       last = bytes.load_le64(word_at)
+      proof last_word_is_read(layout, record, count, last)
       end = codes_start + code_bytes * (stored + (last & layout.used_bits).count_ones())
       if end > size or last & layout.spare_bits != 0 { return at }
       starts.push(at)
@@ -260,21 +285,36 @@ pub inline fn Codec.spread(
   record: [u8],
   edit edition_row: [Code],
 ) -> Size {
+  spec count = @items(edition_index).size
+  claim every place in 0..count { edition_row[place] == code_in(record, count, place) }
+  claim result == stored_before(record, count)
+
   layout = @layouts[edition_index]
   var codes = record[header_bytes + layout.mask_bytes..], stored: Size = 0
   for word in 0..=layout.words_before_last {
+    invariant stored == stored_before(record, 64 * word)
+    invariant codes == record[header_bytes + layout.mask_bytes + 2 * stored..]
+    invariant every place in 0..64 * word { edition_row[place] == code_in(record, count, place) }
+
     // The bytes past the end of the mask only fill places that no question has.
     mask_bytes = record[header_bytes + 8 * word..][..8]
     source = codes[..word_code_bytes]
     edit target = edition_row[64 * word..][..64]
     var taken: Size = 0
     for index in 0..8 {
+      invariant stored + taken == stored_before(record, 64 * word + 8 * index)
+      invariant every lane in 0..8 * index {
+        target[lane] == code_in(record, count, 64 * word + lane)
+      }
+
+      proof byte_is_counted(record, 8 * word + index)
       packed = shuffles.load<group_bytes, u8>(source, code_bytes * taken)
       shuffles.store(shuffles.spread(packed, mask_bytes[index]), edit target, index * group_size)
       taken += mask_bytes[index].count_ones()
     }
 
     if word == layout.words_before_last {
+      proof last_word_is_read(layout, record, count, mask_bytes.load_le64(0))
       return stored + (mask_bytes.load_le64(0) & layout.used_bits).count_ones()
     }
 

@@ -95,12 +95,21 @@ fn packs_rightly(mask: u8) -> Bool {
   true
 }
 
-fn bits_below(mask: u8, lane: Size) -> Int {
+pub fn bits_below(mask: u8, lane: Size) -> Int {
   require lane < group_size
 
   claim never panics
 
   (Int(mask) % (1 << lane)).count_ones()
+}
+
+pub proof fn bits_are_counted(mask: u8) {
+  claim bits_below(mask, 0) == 0
+  claim every lane in 0..7 {
+    bits_below(mask, lane + 1) == bits_below(mask, lane) + Int(has_bit(mask, lane))
+  }
+
+  claim mask.count_ones() == bits_below(mask, 7) + Int(has_bit(mask, 7))
 }
 
 proof fn spread_table_fits(mask: u8) {
@@ -113,7 +122,7 @@ proof fn pack_table_fits(mask: u8) {
   prove packed_masks.has(mask)
 }
 
-spec fn code_at(packed: GroupBytes, index: Int) -> Int {
+pub spec fn code_at(packed: GroupBytes, index: Int) -> Int {
   packed[2 * index] + 256 * Int(packed[2 * index + 1])
 }
 

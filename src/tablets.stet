@@ -1,0 +1,60 @@
+// The format of a record, as README.md gives it, a question at a time. It's what the claims in
+// records.stet are about, so it has to stay independent of the code there. A record is that of a
+// form with `count` questions, and may be followed by other bytes.
+import ./answers { Code, blank }
+import ./questionnaire { Edition }
+
+pub spec fn byte_at(record: [u8], at: Int) -> u8 { record.get(at) else 0 }
+
+pub spec fn number_at(record: [u8], at: Int) -> Int {
+  byte_at(record, at) + 256 * Int(byte_at(record, at + 1))
+}
+
+pub spec fn mask_size(count: Int) -> Int { (count + 7) / 8 }
+
+// Whether the mask has the bit for this place on the form.
+pub spec fn is_stored(record: [u8], place: Int) -> Bool {
+  has_bit(byte_at(record, 8 + place / 8), place % 8)
+}
+
+pub spec fn stored_before(record: [u8], place: Int) -> Int {
+  claim 0 <= result <= max(place, 0)
+
+  if place <= 0 {
+    0
+  } else {
+    stored_before(record, place - 1) + Int(is_stored(record, place - 1))
+  }
+}
+
+// Where the code for a place is, if it's stored.
+pub spec fn offset_of(record: [u8], count: Int, place: Int) -> Int {
+  8 + mask_size(count) + 2 * stored_before(record, place)
+}
+
+pub spec fn record_size(record: [u8], count: Int) -> Int { offset_of(record, count, count) }
+
+pub spec fn code_in(record: [u8], count: Int, place: Int) -> Int {
+  if is_stored(record, place) { number_at(record, offset_of(record, count, place)) } else { blank }
+}
+
+// Whether the mask is padded with zeros.
+pub spec fn has_clean_mask(record: [u8], count: Int) -> Bool {
+  every place in count..8 * mask_size(count) { not is_stored(record, place) }
+}
+
+// Whether a record of one of the editions goes from `start` to `end`.
+pub spec fn spans(editions: [Edition], bytes: [u8], start: Int, end: Int) -> Bool {
+  0 <= start <= end <= bytes.size and any edition in editions {
+    edition.number == number_at(bytes[start..], 6)
+      and has_clean_mask(bytes[start..], edition.items.size)
+      and end == start + record_size(bytes[start..], edition.items.size)
+  }
+}
+
+// Whether the bytes up to `end` are records that begin at the `starts`, with nothing between them.
+pub spec fn are_records(editions: [Edition], bytes: [u8], starts: [Size], end: Int) -> Bool {
+  (if starts.is_empty() { end } else { starts[0] }) == 0 and every index, start in starts {
+    spans(editions, bytes, start, if index + 1 < starts.size { starts[index + 1] } else { end })
+  }
+}
