@@ -15,7 +15,9 @@ import ./bits { low_bits }
 import ./outputs { Output }
 import ./questionnaire { Edition, Item, Questionnaire, asks, is_askable }
 import ./shuffles { Alignment, group_bytes, group_size }
-import ./tablets { are_records, code_in, has_clean_mask, is_stored, spans, stored_before }
+import ./tablets {
+  are_records, code_in, has_clean_mask, is_stored, number_at, spans, stored_before,
+}
 
 const header_bytes = 8
 const code_bytes = 2
@@ -342,44 +344,147 @@ pub inline fn Codec.squeeze(
   edit edition_row: [Code],
   edit output: Output,
 ) {
+  claim (old output).bytes().is_prefix_of(output.bytes())
+  claim if fails { output.size == old output.size }
+
+  // It only refuses an unknown edition, or an answer that the edition has no place for.
+  claim succeeds == any index, edition in @survey.editions {
+    edition.number == header.edition and @has_only_asked(index, row)
+  }
+
+  claim every edition in @survey.editions {
+    if succeeds and edition.number == header.edition {
+      is_record_of(output.bytes()[old output.size..], header, edition.items, row)
+    }
+  }
+
   layout = @layout(header.edition)
-  for (question, name) in layout.absent {
+  for index, (question, name) in layout.absent {
+    invariant every earlier in 0..index {
+      layout.absent[earlier].0 < row.size and row[layout.absent[earlier].0] == blank
+    }
+
     if row[question] != blank { fail BadRecord.not_on_form(name) }
   }
 
+  spec items = @items(@edition_indexes[header.edition] else 0)
   layout.from_full_form.apply(row, edit edition_row)
+  prove edition_row[..items.size] == in_form_order(items, row)
+  count: ProofOnly<Size> = proof_only(items.size)
   output.write(@largest_record + word_code_bytes, (edit record) => {
-    record.store_le32(0, header.household)
-    record.store_le16(4, header.person)
-    record.store_le16(6, header.edition)
+    layout.write(header, edition_row, count, edit record)
+  })
+}
 
-    // Each group is stored as a whole vector, and the next one overwrites its unused lanes.
-    var end: Size = header_bytes + layout.mask_bytes
-    for word in 0..=layout.words_before_last {
-      codes = edition_row[64 * word..][..64]
-      bits = masks.bitmask_x64(lane => codes[lane] != blank)
-      edit target = record[end..][..word_code_bytes]
-      var taken: Size = 0
-      for index in 0..8 {
-        mask = u8.wrap(bits >> (8 * index))
-        group = shuffles.load<group_size, Code>(codes, index * group_size)
-        shuffles.store(shuffles.pack(group, mask), edit target, code_bytes * taken)
-        taken += mask.count_ones()
-      }
+pub spec fn is_record_of(record: [u8], header: Header, items: [Item], row: [Code]) -> Bool {
+  tablets.has_header(record, header.household, header.person, header.edition)
+    and tablets.stores(record, in_form_order(items, row))
+}
 
-      end += code_bytes * taken
+spec fn in_form_order(items: [Item], row: [Code]) -> [Code] {
+  items.map(item => row.get(item.question) else blank)
+}
 
-      // The mask's last word may overlap the first codes, where its bits are all zero.
-      at = header_bytes + 8 * word
-      overlap = if word == layout.words_before_last {
-        ~(layout.used_bits | layout.spare_bits)
-      } else {
-        0
-      }
+// Writes the record of a row that has `count` codes and then blanks, and returns its size.
+inline fn Layout.write(
+  self,
+  header: Header,
+  edition_row: [Code],
+  count: ProofOnly<Size>,
+  edit record: [u8],
+) -> Size {
+  proved require @has_mask_for(count) and 64 * (@words_before_last + 1) <= edition_row.size
+  proved require every place in count..64 * (@words_before_last + 1) { edition_row[place] == blank }
+  claim result <= record.size and tablets.stores(record[..result], edition_row[..count])
+  claim tablets.has_header(record[..result], header.household, header.person, header.edition)
 
-      record.store_le64(at, bits | (record.load_le64(at) & overlap))
+  record.store_le32(0, header.household)
+  record.store_le16(4, header.person)
+  record.store_le16(6, header.edition)
+
+  spec start = header_bytes + @mask_bytes
+  var end: Size = header_bytes + @mask_bytes
+  for word in 0..@words_before_last + 1 {
+    invariant tablets.has_header(record, header.household, header.person, header.edition)
+    invariant end == start + 2 * filled_before(edition_row, 64 * word)
+      and (word == 0 or end <= record.size)
+    invariant has_mask(record, edition_row, min(64 * word, 8 * @mask_bytes))
+    invariant has_codes(record, start, edition_row, 64 * word)
+
+    codes = edition_row[64 * word..][..64]
+    bits = mask_of(codes)
+    spec before = record
+    end += code_bytes * pack_word(codes, bits, edit record[end..][..word_code_bytes])
+    proof codes_are_added(before, record, start, edition_row, word)
+
+    // The mask's last word may overlap the first codes, where its bits are all zero.
+    at = header_bytes + 8 * word
+    overlap = if word == @words_before_last { ~(@used_bits | @spare_bits) } else { 0 }
+    spec packed = record
+    spec own = min(8, @mask_bytes - 8 * word)
+    store_mask(bits, overlap, proof_only(own), edit record, at)
+    prove every place in 64 * word..64 * word + 8 * own {
+      is_stored(record, place) == has_bit(bits, place - 64 * word)
     }
 
-    end
-  })
+    prove every place in 0..64 * word { is_stored(record, place) == is_stored(before, place) }
+    proof codes_are_kept(packed, record, start, edition_row, 64 * word + 64)
+  }
+
+  proof record_is_whole(record, edition_row, count, 64 * (@words_before_last + 1), end)
+  end
+}
+
+inline fn mask_of(codes: [Code]) -> u64 {
+  require codes.size == 64
+  claim every lane in 0..64 { has_bit(result, lane) == (codes[lane] != blank) }
+
+  masks.bitmask_x64(lane => codes[lane] != blank)
+}
+
+// Moves the codes that aren't blank to the front of `target`, and returns how many there are. Each
+// group is stored as a whole vector, and the next one overwrites its unused lanes.
+inline fn pack_word(codes: [Code], bits: u64, edit target: [u8]) -> Size {
+  proved require codes.size == 64 and target.size == word_code_bytes
+  proved require every lane in 0..64 { has_bit(bits, lane) == (codes[lane] != blank) }
+  claim result == filled_before(codes, 64) and has_codes(target, 0, codes, 64)
+
+  var taken: Size = 0
+  for index in 0..8 {
+    invariant taken == filled_before(codes, 8 * index) and has_codes(target, 0, codes, 8 * index)
+
+    mask = u8.wrap(bits >> (8 * index))
+    prove every lane in 0..8 { has_bit(mask, lane) == has_bit(bits, 8 * index + lane) }
+    proof group_is_counted(codes, index, mask)
+    proof filled_grows(codes, 8 * index)
+    group = shuffles.load<group_size, Code>(codes, index * group_size)
+    shuffles.store(shuffles.pack(group, mask), edit target, code_bytes * taken)
+    prove every lane in 0..8 {
+      if codes[8 * index + lane] != blank {
+        number_at(target, 2 * filled_before(codes, 8 * index + lane)) == codes[8 * index + lane]
+      }
+    }
+
+    taken += mask.count_ones()
+  }
+
+  taken
+}
+
+// Stores the first `size` bytes of a word of the mask. `overlap` has the bits of the others.
+inline fn store_mask(bits: u64, overlap: u64, size: ProofOnly<Int>, edit record: [u8], at: Size) {
+  proved require 0 <= size <= 8
+  proved require every bit in 0..64 {
+    has_bit(overlap, bit) == (bit >= 8 * size) and (bit < 8 * size or not has_bit(bits, bit))
+  }
+
+  claim at + 8 <= record.size
+    and every bit in 0..8 * size { has_bit(record[at + bit / 8], bit % 8) == has_bit(bits, bit) }
+  claim every other in 0..record.size {
+    at <= other < at + size or record[other] == (old record)[other]
+  }
+
+  proof lemmas.same_bits_are_equal(overlap, ~low_bits(8 * size))
+  proof lemmas.same_bits_are_equal(bits & overlap, 0)
+  record.store_le64(at, bits | (record.load_le64(at) & overlap))
 }

@@ -92,6 +92,13 @@ fn packs_rightly(mask: u8) -> Bool {
     if at < 2 * mask.count_ones() and not is_undone { return false }
   }
 
+  for lane in 0..group_size {
+    if (mask >> lane) & 1 == 0 { continue }
+    at = 2 * bits_below(mask, lane)
+    picks = mask_tables.pack[mask]
+    if picks[at] != 2 * lane or picks[at + 1] != 2 * lane + 1 { return false }
+  }
+
   true
 }
 
@@ -146,6 +153,11 @@ pub inline fn spread(packed: GroupBytes, mask: u8) -> Group {
 
 // Moves the codes in the lanes whose bits are set to the front, and leaves the rest zero.
 pub inline fn pack(group: Group, mask: u8) -> GroupBytes {
+  claim every lane in 0..group_size {
+    if has_bit(mask, lane) { code_at(result, bits_below(mask, lane)) == group[lane] }
+  }
+
+  proof pack_table_fits(mask)
   var bytes = [u8(0); group_bytes]
   for lane in 0..group_size {
     bytes[2 * lane] = u8.wrap(group[lane])

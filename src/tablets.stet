@@ -58,3 +58,19 @@ pub spec fn are_records(editions: [Edition], bytes: [u8], starts: [Size], end: I
     spans(editions, bytes, start, if index + 1 < starts.size { starts[index + 1] } else { end })
   }
 }
+
+pub spec fn has_header(record: [u8], household: u32, person: u16, edition: u16) -> Bool {
+  number_at(record, 0) + 65_536 * number_at(record, 2) == household
+    and number_at(record, 4) == person
+    and number_at(record, 6) == edition
+}
+
+// Whether it's exactly the record of these codes, which are in the order of the form. The mask has
+// a bit for each code that isn't blank, and for nothing else.
+pub spec fn stores(record: [u8], codes: [Code]) -> Bool {
+  record.size == record_size(record, codes.size)
+    and has_clean_mask(record, codes.size)
+    and every place, code in codes {
+      is_stored(record, place) == (code != blank) and code_in(record, codes.size, place) == code
+    }
+}
