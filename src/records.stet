@@ -275,6 +275,8 @@ pub fn Codec.problem_with(self, bytes: [u8]) -> BadRecord? {
 }
 
 pub inline fn read_header(record: [u8]) -> Header {
+  claim tablets.has_header(record, result.household, result.person, result.edition)
+
   word = record.load_le64(0)
   Header { household: u32.wrap(word), person: u16.wrap(word >> 32), edition: u16(word >> 48) }
 }
@@ -383,6 +385,42 @@ pub spec fn is_record_of(record: [u8], header: Header, items: [Item], row: [Code
 
 spec fn in_form_order(items: [Item], row: [Code]) -> [Code] {
   items.map(item => row.get(item.question) else blank)
+}
+
+// Squeezing an expanded record gives back its bytes, whatever was left in the scratch rows. Nothing
+// calls this. It makes the calls that the commands do, so that a claim can be about them all.
+pub fn Codec.round_trip(
+  self,
+  bytes: [u8],
+  start: Size,
+  end: Size,
+  take row: List<Code>,
+  take edition_row: List<Code>,
+) -> List<u8> {
+  proved require spans(@survey.editions, bytes, start, end)  // as `find_records` claims
+  proved require not @has_reserved_code(bytes[start..])
+  claim succeeds and result == bytes[start..end]
+
+  record = bytes[start..]
+  header = read_header(record)
+  index = @edition_index(header.edition) else fail BadRecord.unknown_edition(header.edition)
+  _ = @spread(index, record, edit edition_row)
+  spec codes = edition_row[..@items(index).size]
+  @align(index, edition_row, edit row)
+  var output = Output()
+  @squeeze(header, row, edit edition_row, edit output)
+  prove codes == in_form_order(@items(index), row)
+  proof tablets.is_self_contained(record, codes.size)
+  prove tablets.stores(record[..end - start], codes)
+  prove is_record_of(output.bytes(), header, @items(index), row)
+  proof tablets.records_are_unique(output.bytes(), record[..end - start], codes)
+  copy output.bytes()
+}
+
+pub spec fn Codec.has_reserved_code(self, record: [u8]) -> Bool {
+  any edition in @survey.editions {
+    edition.number == number_at(record, 6) and tablets.has_reserved_code(record, edition.items.size)
+  }
 }
 
 // Writes the record of a row that has `count` codes and then blanks, and returns its size.

@@ -96,6 +96,18 @@ test "whatever expands is squeezed back to the same bytes" (
   }
 }
 
+// Its claim is only about the calls that return.
+test "the proved round trip returns, with junk in its scratch rows" (seed: u64) {
+  census = model.any_census(seed)
+  codec = Codec(questionnaire.parse(census.questionnaire()))
+  junk = List.filled(codec.row_size + shuffles.strip_size, Code(7))
+  for interview in census.interviews.first_items(5) {
+    record = interview.record()
+    padded = concat([record, [u8(0xff); slack]])
+    expect codec.round_trip(padded, 0, record.size, junk, junk) == record
+  }
+}
+
 test "expanding and squeezing agree with the model" (seed: u64) {
   census = model.any_census(seed)
   codec = Codec(questionnaire.parse(census.questionnaire()))

@@ -74,3 +74,76 @@ pub spec fn stores(record: [u8], codes: [Code]) -> Bool {
       is_stored(record, place) == (code != blank) and code_in(record, codes.size, place) == code
     }
 }
+
+pub spec fn has_reserved_code(record: [u8], count: Int) -> Bool {
+  any place in 0..count {
+    is_stored(record, place) and code_in(record, count, place) == blank
+  }
+}
+
+// A record's codes don't depend on what follows it.
+pub proof fn is_self_contained(bytes: [u8], count: Size) {
+  require record_size(bytes, count) <= bytes.size
+
+  spec record = bytes[..record_size(bytes, count)]
+  claim record_size(record, count) == record.size
+  claim every place in 0..8 * mask_size(count) {
+    is_stored(record, place) == is_stored(bytes, place)
+  }
+
+  claim every place in 0..count {
+    code_in(record, count, place) == code_in(bytes, count, place)
+  }
+
+  prove every place in 0..count + 1 { stored_before(record, place) == stored_before(bytes, place) }
+  stored_grows(bytes, count)
+}
+
+proof fn stored_grows(record: [u8], count: Size) {
+  claim every place in 0..count {
+    stored_before(record, place) + Int(is_stored(record, place)) <= stored_before(record, count)
+  }
+
+  if count > 0 { stored_grows(record, count - 1) }
+}
+
+// There's only one way to store a header and some codes.
+pub proof fn records_are_unique(first: [u8], second: [u8], codes: [Code]) {
+  require stores(first, codes), stores(second, codes)
+  require every at in 0..4 { number_at(first, 2 * at) == number_at(second, 2 * at) }
+
+  claim first == second
+
+  start = 8 + mask_size(codes.size)
+  prove every at in 0..8 { first[at] == second[at] } by {
+    prove number_at(first, at / 2 * 2) == number_at(second, at / 2 * 2)
+  }
+
+  prove every at in 8..start { first[at] == second[at] } by {
+    prove every bit in 0..8 {
+      is_stored(first, 8 * (at - 8) + bit) == is_stored(second, 8 * (at - 8) + bit)
+    }
+
+    bytes_are_their_bits(first[at], second[at])
+  }
+
+  prove every place in 0..codes.size + 1 {
+    stored_before(first, place) == stored_before(second, place)
+  }
+
+  prove every place in 0..codes.size + 1 {
+    every at in start..offset_of(first, codes.size, place) {
+      byte_at(first, at) == byte_at(second, at)
+    }
+  } by {
+    if place > 0 {
+      prove code_in(first, codes.size, place - 1) == code_in(second, codes.size, place - 1)
+    }
+  }
+}
+
+proof fn bytes_are_their_bits(first: u8, second: u8) {
+  require every bit in 0..8 { has_bit(first, bit) == has_bit(second, bit) }
+
+  claim first == second
+}
