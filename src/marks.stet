@@ -47,6 +47,8 @@ pub inline fn Marks.of(self, person: Lane64) -> Mark {
 
 // Takes the marks of `people` from `other`. They mustn't have any here yet.
 pub inline fn Marks.add(edit self, other: Marks, people: People) {
+  claim is_added(old self, other, people, self)
+
   @answered |= other.answered & people
   @refused |= other.refused & people
   @missed |= other.missed & people
@@ -176,7 +178,7 @@ spec fn lacks_an_answer(tests: [Test], marks: [Marks], person: Lane64) -> Bool {
   }
 }
 
-spec fn is_missing(marks: Marks, person: Lane64) -> Bool {
+pub spec fn is_missing(marks: Marks, person: Lane64) -> Bool {
   includes(marks.refused, person)
     or includes(marks.missed, person)
     or includes(marks.invalid, person)
@@ -199,9 +201,13 @@ spec fn is_within(spans: [Span], code: Code) -> Bool {
   any span in spans { span.low <= code <= span.high }
 }
 
-spec fn right_mark(path: Route, codes: [Span], code: Code, person: Lane64) -> Mark {
-  if includes(path.undecidable, person) { return :undecidable }
-  if not includes(path.applies, person) {
+pub spec fn right_mark(path: Route, codes: [Span], code: Code, person: Lane64) -> Mark {
+  mark_of(includes(path.undecidable, person), includes(path.applies, person), codes, code)
+}
+
+spec fn mark_of(is_undecidable: Bool, applies: Bool, codes: [Span], code: Code) -> Mark {
+  if is_undecidable { return :undecidable }
+  if not applies {
     return if code == blank { :skipped } else { :unexpected }
   }
 
@@ -210,8 +216,25 @@ spec fn right_mark(path: Route, codes: [Span], code: Code, person: Lane64) -> Ma
   if is_within(codes, code) { :answered } else { :invalid }
 }
 
+// The mark that a person should have for a question, given their marks for its deciding questions.
+pub spec fn ruled_mark(
+  rule: Rule,
+  codes: [Span],
+  code: Code,
+  columns: [Column],
+  marks: [Marks],
+  person: Lane64,
+) -> Mark {
+  mark_of(
+    rule.alternatives.any(tests => lacks_an_answer(tests, marks, person)),
+    rule.alternatives.any(tests => passes_all(tests, columns, marks, person)),
+    codes,
+    code,
+  )
+}
+
 // Whether the person has this mark, and no other.
-spec fn has_only(marks: Marks, person: Lane64, mark: Mark) -> Bool {
+pub spec fn has_only(marks: Marks, person: Lane64, mark: Mark) -> Bool {
   includes(marks.answered, person) == (mark is :answered)
     and includes(marks.refused, person) == (mark is :refused)
     and includes(marks.missed, person) == (mark is :missed)
@@ -219,6 +242,54 @@ spec fn has_only(marks: Marks, person: Lane64, mark: Mark) -> Bool {
     and includes(marks.skipped, person) == (mark is :skipped)
     and includes(marks.unexpected, person) == (mark is :unexpected)
     and includes(marks.undecidable, person) == (mark is :undecidable)
+}
+
+// Whether a person has the same marks in both.
+pub spec fn agree(first: Marks, second: Marks, person: Lane64) -> Bool {
+  includes(first.answered, person) == includes(second.answered, person)
+    and includes(first.refused, person) == includes(second.refused, person)
+    and includes(first.missed, person) == includes(second.missed, person)
+    and includes(first.invalid, person) == includes(second.invalid, person)
+    and includes(first.skipped, person) == includes(second.skipped, person)
+    and includes(first.unexpected, person) == includes(second.unexpected, person)
+    and includes(first.undecidable, person) == includes(second.undecidable, person)
+}
+
+// Whether `people` have taken their marks from `other`, and nobody else's have changed.
+pub spec fn is_added(before: Marks, other: Marks, people: People, after: Marks) -> Bool {
+  every person in 0..batch_size {
+    if not includes(people, person) {
+      agree(after, before, person)
+    } else if has_only(before, person, :absent) {
+      agree(after, other, person)
+    }
+  }
+}
+
+// Only the marks of its deciding questions matter to a rule.
+pub proof fn only_deciders_matter(
+  rule: Rule,
+  codes: [Span],
+  code: Code,
+  columns: [Column],
+  before: [Marks],
+  after: [Marks],
+  person: Lane64,
+) {
+  require after.size == before.size
+  require every question in 0..after.size {
+    if rule.tests(question) { agree(before[question], after[question], person) }
+  }
+
+  claim ruled_mark(rule, codes, code, columns, after, person)
+    == ruled_mark(rule, codes, code, columns, before, person)
+
+  prove every tests in rule.alternatives {
+    lacks_an_answer(tests, after, person) == lacks_an_answer(tests, before, person)
+      and passes_all(tests, columns, after, person) == passes_all(tests, columns, before, person)
+  } by {
+    prove every each in tests { rule.tests(each.decider) }
+  }
 }
 
 // `of` reports the mark that a person has.

@@ -2,7 +2,8 @@
 // marks a question for everyone whose form has the same rule for it.
 part proofs/schedule
 
-import ./marks { Column, Marks, People }
+import masks { Lane64 }
+import ./marks { Column, Marks, People, agree, batch_size, has_only, includes, ruled_mark }
 import ./questionnaire { Item, Questionnaire, Rule, asks }
 import ./answers { Span }
 
@@ -144,14 +145,166 @@ pub simd fn Schedule.mark_all(
   columns: [Column],
   edit all_marks: [Marks],
 ) {
-  by_audience = @audiences.map(editions => editions.sum(edition => by_edition[edition]))
-  for edit question_marks in all_marks { question_marks = Marks {} }
-  for run in @runs {
-    if run.steps.all(step => by_audience[step.audience] == 0) { continue }
+  claim every person in 0..batch_size {
+    every edition, form in @survey.editions {
+      if had(by_edition, person, edition) {
+        is_marked(@survey, form.items, columns, all_marks, person)
+      }
+    }
+  }
+
+  by_audience = @audiences.map(editions => who_had_any(editions, by_edition))
+  for index, edit question_marks in all_marks {
+    invariant every earlier in 0..index { all_marks[earlier] == Marks {} }
+
+    question_marks = Marks {}
+  }
+
+  for index, run in @runs {
+    invariant @has_done(first_of(@runs, index, @drafts.size), by_edition, columns, all_marks)
+
+    if run.steps.all(step => by_audience[step.audience] == 0) {
+      proof idle_run_changes_nothing(self, index, by_edition, by_audience, columns, all_marks)
+      continue
+    }
+
+    spec at_start = all_marks
     route = marks.route(run.rule, columns, all_marks)
-    for step in run.steps {
+    for at, step in run.steps {
+      invariant @has_done(run.first + at, by_edition, columns, all_marks)
+      invariant @keeps_deciders(run.rule, by_edition, at_start, all_marks)
+
+      spec before = all_marks
+      prove run.first + at < @drafts.size
+        and step.follows(@drafts[run.first + at], @audiences, @survey)
+        and @drafts[run.first + at].rule == run.rule
+      prove are_those_with(by_audience[step.audience], @drafts[run.first + at].editions, by_edition)
       judged = marks.judge(route, step.codes, columns[step.question])
+      prove every person in 0..batch_size {
+        has_only(
+          judged,
+          person,
+          ruled_mark(
+            run.rule,
+            step.codes,
+            columns[step.question][person],
+            columns,
+            at_start,
+            person,
+          ),
+        )
+      }
+
       all_marks[step.question].add(judged, by_audience[step.audience])
+      proof batch_takes_step(
+        self,
+        run.first + at,
+        by_edition,
+        by_audience[step.audience],
+        columns,
+        at_start,
+        before,
+        all_marks,
+        judged,
+      )
+    }
+  }
+
+  proof every_step_marks_the_form(self, by_edition, columns, all_marks)
+}
+
+inline fn who_had_any(editions: [Size], by_edition: [People]) -> People {
+  claim are_those_with(result, editions, by_edition)
+
+  var people: People = 0
+  for edition in editions { people |= by_edition[edition] }
+  people
+}
+
+// Whether a person had this edition of the form, and no other.
+pub spec fn had(by_edition: [People], person: Lane64, edition: Int) -> Bool {
+  0 <= edition < by_edition.size
+    and every index, people in by_edition { includes(people, person) == (index == edition) }
+}
+
+// Whether each question on a person's form has the mark that its rule gives, from the marks that
+// its deciding questions end up with, and every other question is absent.
+pub spec fn is_marked(
+  survey: Questionnaire,
+  items: [Item],
+  columns: [Column],
+  all_marks: [Marks],
+  person: Lane64,
+) -> Bool {
+  (every item in items {
+    obeys(survey, item.question, item.rule, columns, all_marks, person)
+  })
+    and every question, each in all_marks {
+      asks(items, items.size, question) or has_only(each, person, :absent)
+    }
+}
+
+spec fn obeys(
+  survey: Questionnaire,
+  question: Size,
+  rule: Rule,
+  columns: [Column],
+  all_marks: [Marks],
+  person: Lane64,
+) -> Bool {
+  if question >= min(survey.questions.size, min(columns.size, all_marks.size)) { return false }
+  (codes, code) = (survey.questions[question].codes, columns[question][person])
+  has_only(all_marks[question], person, ruled_mark(rule, codes, code, columns, all_marks, person))
+}
+
+// The harm that must never happen. Once an answer is missing, every question down a chain of rules
+// is undecidable, however long the chain is, and none of them is owed.
+pub proof fn doubt_passes_down(
+  survey: Questionnaire,
+  items: [Item],
+  columns: [Column],
+  all_marks: [Marks],
+  person: Lane64,
+  first: Size,
+  chain: [Item],
+) {
+  require is_marked(survey, items, columns, all_marks, person)
+  require first < all_marks.size, all_marks[first].of(person) is :missed | :refused | :invalid
+  require every link, item in chain {
+    items.has(item) and item.rule.tests(if link == 0 { first } else { chain[link - 1].question })
+  }
+
+  claim every item in chain {
+    all_marks[item.question].of(person) is :undecidable
+      and not includes(all_marks[item.question].owed(), person)
+  }
+
+  prove every link in 0..chain.size {
+    has_only(all_marks[chain[link].question], person, :undecidable)
+  }
+}
+
+// Nobody is undecidable, and so let off, without a missing answer to show for it.
+pub proof fn doubt_has_a_cause(
+  survey: Questionnaire,
+  items: [Item],
+  columns: [Column],
+  all_marks: [Marks],
+  person: Lane64,
+) {
+  require is_marked(survey, items, columns, all_marks, person),
+    questionnaire.is_askable(items, all_marks.size)
+  require every item in items {
+    all_marks[item.question].of(person) is not :missed | :refused | :invalid
+  }
+
+  claim every item in items { all_marks[item.question].of(person) is not :undecidable }
+
+  prove every place in 0..items.size {
+    not marks.is_missing(all_marks[items[place].question], person)
+  } by {
+    prove every decider in 0..all_marks.size {
+      if items[place].rule.tests(decider) { not marks.is_missing(all_marks[decider], person) }
     }
   }
 }

@@ -134,3 +134,258 @@ spec fn Step.follows(self, draft: Draft, audiences: [List<Size>], survey: Questi
     and @audience < audiences.size
     and audiences[@audience] == draft.editions
 }
+
+// Whether a person's marks are those of the first `count` steps that are for their edition.
+spec fn is_done(
+  survey: Questionnaire,
+  drafts: [Draft],
+  count: Int,
+  edition: Size,
+  columns: [Column],
+  all_marks: [Marks],
+  person: Lane64,
+) -> Bool {
+  opaque
+
+  (every step, draft in drafts {
+    if step < count and draft.editions.has(edition) {
+      obeys(survey, draft.question, draft.rule, columns, all_marks, person)
+    }
+  })
+    and every question, each in all_marks {
+      has_only(each, person, :absent) or any step, draft in drafts {
+        step < count and draft.editions.has(edition) and draft.question == question
+      }
+    }
+}
+
+spec fn Schedule.has_done(
+  self,
+  count: Int,
+  by_edition: [People],
+  columns: [Column],
+  all_marks: [Marks],
+) -> Bool {
+  every person in 0..batch_size {
+    every edition in 0..@survey.editions.size {
+      if had(by_edition, person, edition) {
+        is_done(@survey, @drafts, count, edition, columns, all_marks, person)
+      }
+    }
+  }
+}
+
+spec fn deciders_agree(rule: Rule, before: [Marks], after: [Marks], person: Lane64) -> Bool {
+  after.size == before.size and every question in 0..after.size {
+    if rule.tests(question) { agree(before[question], after[question], person) }
+  }
+}
+
+spec fn Schedule.keeps_deciders(
+  self,
+  rule: Rule,
+  by_edition: [People],
+  before: [Marks],
+  after: [Marks],
+) -> Bool {
+  every person in 0..batch_size {
+    every edition in 0..@survey.editions.size {
+      if had(by_edition, person, edition) { deciders_agree(rule, before, after, person) }
+    }
+  }
+}
+
+spec fn are_those_with(people: People, editions: [Size], by_edition: [People]) -> Bool {
+  every person in 0..batch_size {
+    includes(people, person) == any edition in editions {
+      edition < by_edition.size and includes(by_edition[edition], person)
+    }
+  }
+}
+
+// The step was `judged` by the marks that there were at the start of its run.
+proof fn batch_takes_step(
+  schedule: Schedule,
+  step: Int,
+  by_edition: [People],
+  audience: People,
+  columns: [Column],
+  at_start: [Marks],
+  before: [Marks],
+  after: [Marks],
+  judged: Marks,
+) {
+  require 0 <= step < schedule.drafts.size
+
+  spec question = schedule.drafts[step].question
+  spec rule = schedule.drafts[step].rule
+
+  require question < schedule.survey.questions.size,
+    question < columns.size,
+    question < before.size,
+    after.size == before.size
+
+  spec codes = schedule.survey.questions[question].codes
+
+  require are_those_with(audience, schedule.drafts[step].editions, by_edition)
+  require schedule.has_done(step, by_edition, columns, before)
+  require schedule.keeps_deciders(rule, by_edition, at_start, before)
+  require every person in 0..batch_size {
+    has_only(
+      judged,
+      person,
+      ruled_mark(rule, codes, columns[question][person], columns, at_start, person),
+    )
+  }
+
+  require every other in 0..after.size { other == question or after[other] == before[other] }
+  require marks.is_added(before[question], judged, audience, after[question])
+
+  claim schedule.has_done(step + 1, by_edition, columns, after)
+  claim schedule.keeps_deciders(rule, by_edition, at_start, after)
+
+  prove every person in 0..batch_size {
+    every edition in 0..schedule.survey.editions.size {
+      if had(by_edition, person, edition) {
+        is_done(schedule.survey, schedule.drafts, step + 1, edition, columns, after, person)
+          and deciders_agree(rule, at_start, after, person)
+      }
+    }
+  } by {
+    prove includes(audience, person) == schedule.drafts[step].editions.has(edition)
+    marks.only_deciders_matter(
+      rule,
+      codes,
+      columns[question][person],
+      columns,
+      at_start,
+      before,
+      person,
+    )
+    person_takes_step(
+      schedule.survey, schedule.drafts, step, edition, columns, before, after, judged, person,
+    )
+  }
+}
+
+proof fn person_takes_step(
+  survey: Questionnaire,
+  drafts: [Draft],
+  step: Int,
+  edition: Size,
+  columns: [Column],
+  before: [Marks],
+  after: [Marks],
+  judged: Marks,
+  person: Lane64,
+) {
+  require 0 <= step < drafts.size, edition < survey.editions.size
+  require serves(
+    drafts,
+    edition,
+    survey.editions[edition].items,
+    survey.editions[edition].items.size,
+  )
+  require is_done(survey, drafts, step, edition, columns, before, person)
+
+  spec question = drafts[step].question
+  spec rule = drafts[step].rule
+
+  require question < survey.questions.size,
+    question < columns.size,
+    question < before.size,
+    after.size == before.size
+  require has_only(
+    judged,
+    person,
+    ruled_mark(
+      rule,
+      survey.questions[question].codes,
+      columns[question][person],
+      columns,
+      before,
+      person,
+    ),
+  )
+  require every other in 0..after.size { other == question or after[other] == before[other] }
+  require if not drafts[step].editions.has(edition) {
+    agree(after[question], before[question], person)
+  } else if has_only(before[question], person, :absent) {
+    agree(after[question], judged, person)
+  }
+
+  claim is_done(survey, drafts, step + 1, edition, columns, after, person)
+  claim deciders_agree(rule, before, after, person)
+
+  prove is_ordered(drafts, edition)
+  prove if drafts[step].editions.has(edition) { has_only(before[question], person, :absent) }
+  prove every done in 0..step + 1 {
+    if drafts[done].editions.has(edition) {
+      obeys(survey, drafts[done].question, drafts[done].rule, columns, after, person)
+    }
+  } by {
+    draft = drafts[done]
+    marks.only_deciders_matter(
+      draft.rule,
+      survey.questions[draft.question].codes,
+      columns[draft.question][person],
+      columns,
+      before,
+      after,
+      person,
+    )
+  }
+}
+
+proof fn idle_run_changes_nothing(
+  schedule: Schedule,
+  index: Size,
+  by_edition: [People],
+  by_audience: [People],
+  columns: [Column],
+  all_marks: [Marks],
+) {
+  require index < schedule.runs.size, by_audience.size == schedule.audiences.size
+
+  spec run = schedule.runs[index]
+
+  require every step in run.steps {
+    step.audience < by_audience.size and by_audience[step.audience] == 0
+  }
+
+  require every audience, editions in schedule.audiences {
+    are_those_with(by_audience[audience], editions, by_edition)
+  }
+
+  require schedule.has_done(run.first, by_edition, columns, all_marks)
+
+  claim schedule.has_done(run.first + run.steps.size, by_edition, columns, all_marks)
+
+  prove every person in 0..batch_size {
+    every edition in 0..schedule.survey.editions.size {
+      if had(by_edition, person, edition) {
+        every step in run.first..run.first + run.steps.size {
+          not includes(by_audience[run.steps[step - run.first].audience], person)
+            and not schedule.drafts[step].editions.has(edition)
+        }
+      }
+    }
+  }
+}
+
+proof fn every_step_marks_the_form(
+  schedule: Schedule,
+  by_edition: [People],
+  columns: [Column],
+  all_marks: [Marks],
+) {
+  require schedule.has_done(schedule.drafts.size, by_edition, columns, all_marks)
+
+  claim every person in 0..batch_size {
+    every edition, form in schedule.survey.editions {
+      if had(by_edition, person, edition) {
+        is_marked(schedule.survey, form.items, columns, all_marks, person)
+      }
+    }
+  }
+}
