@@ -3,9 +3,12 @@ import ./answers { Code, blank, max_answer, refusal }
 import ./digits
 import ./marks { Mark, listed_marks }
 import ./phrases { Phrase }
+import ./wording { cell_text, code_of, stored_code, stored_text }
 
 // Whatever was stored is always shown, even if it's wrong, so that the record can be rebuilt.
 pub fn write(mark: Mark, code: Code, edit output: List<u8>) {
+  claim output == old output + cell_text(mark, code)
+
   if mark is not :answered | :refused {
     output.extend(mark.name)
     if code == blank { return }
@@ -17,6 +20,8 @@ pub fn write(mark: Mark, code: Code, edit output: List<u8>) {
 
 // Returns what the tablet stored. A mark needn't be the right one, as it isn't part of a record.
 pub fn read(cell: [u8]) -> Code? {
+  claim result == code_of(cell)
+
   if read_stored(cell) is some(code) { return code }
   match cell.cut(':') {
     ("" | "skipped" | "missed" | "undecidable" | "absent", none) => blank
@@ -26,6 +31,8 @@ pub fn read(cell: [u8]) -> Code? {
 }
 
 fn read_stored(text: [u8]) -> Code? {
+  claim result == stored_code(text)
+
   if text == "refused" { return refusal }
   Code(try text.parse_digits_max(10, max_answer))
 }

@@ -1,0 +1,96 @@
+// What the cells of a full form say, as README.md gives it. It's what the claims about writing and
+// reading cells are about, so it has to stay independent of the code that does that.
+import ./answers { Code, blank, max_answer, refusal }
+import ./marks { Mark }
+
+pub spec fn stored_text(code: Code) -> [u8] {
+  if code == refusal { "refused" } else { decimal(code) }
+}
+
+pub spec fn cell_text(mark: Mark, code: Code) -> [u8] {
+  if mark is :answered | :refused { return stored_text(code) }
+  if code == blank { mark_text(mark) } else { mark_text(mark) + ":" + stored_text(code) }
+}
+
+pub spec fn mark_text(mark: Mark) -> [u8] {
+  match mark {
+    :answered => "answered"
+    :refused => "refused"
+    :missed => "missed"
+    :invalid => "invalid"
+    :skipped => "skipped"
+    :unexpected => "unexpected"
+    :undecidable => "undecidable"
+    :absent => "absent"
+  }
+}
+
+// Whether a question with this code can have this mark.
+pub spec fn suits(mark: Mark, code: Code) -> Bool {
+  match mark {
+    :answered | :invalid => code < blank
+    :refused => code == refusal
+    :missed | :skipped | :absent => code == blank
+    :unexpected => code != blank
+    :undecidable => true
+  }
+}
+
+// The code that a cell stands for, if it's a cell at all.
+pub spec fn code_of(cell: [u8]) -> Int? {
+  if cell == ""
+      or cell == "skipped"
+      or cell == "missed"
+      or cell == "undecidable"
+      or cell == "absent" {
+    return blank
+  }
+
+  if appears_at(cell, "invalid:", 0) { return stored_code(cell[8..]) }
+  if appears_at(cell, "unexpected:", 0) { return stored_code(cell[11..]) }
+  if appears_at(cell, "undecidable:", 0) { return stored_code(cell[12..]) }
+  stored_code(cell)
+}
+
+pub spec fn stored_code(text: [u8]) -> Int? {
+  if text == "refused" { return refusal }
+  if not is_number(text) or value_of_digits(text, 10) > max_answer { return none }
+  value_of_digits(text, 10)
+}
+
+pub spec fn is_number(text: [u8]) -> Bool {
+  text.size > 0 and every byte in text { '0' <= byte <= '9' }
+}
+
+// Whether the text up to its first comma is `size` bytes long, and stands for this code.
+pub spec fn has_cell(text: [u8], size: Int, code: Int) -> Bool {
+  0 <= size < text.size
+    and text[size] == ','
+    and (every at in 0..size { text[at] != ',' })
+    and code_of(text[..size]) == code
+}
+
+// A cell is read as the code that it was written for, and has nothing that would break up its line.
+pub proof fn cells_are_read_back(mark: Mark, code: Code) {
+  require suits(mark, code)
+
+  claim code_of(cell_text(mark, code)) == Int(code)
+  claim every byte in cell_text(mark, code) { byte is not ',' | '"' | '\n' | '\r' }
+
+  number_reads_back(code, 0)
+  decimal_back(code)
+  prove is_number(decimal(code))
+  prove if code != blank { stored_code(stored_text(code)) == Int(code) }
+}
+
+// The harm that must never happen. No two outcomes look the same, so skipped, missed, refused and
+// zero can't be mistaken for one another.
+pub proof fn cells_are_distinct(mark: Mark, code: Code, other_mark: Mark, other_code: Code) {
+  require suits(mark, code), suits(other_mark, other_code)
+
+  claim (cell_text(mark, code) == cell_text(other_mark, other_code))
+    == (mark == other_mark and code == other_code)
+
+  cells_are_read_back(mark, code)
+  cells_are_read_back(other_mark, other_code)
+}
