@@ -3,7 +3,7 @@ import ./answers { Code, blank, max_answer, refusal }
 import ./digits
 import ./marks { Mark, listed_marks }
 import ./phrases { Phrase }
-import ./wording { cell_text, code_of, stored_code, stored_text }
+import ./wording { cell_text, code_of, has_cell, stored_code, stored_text }
 
 // Whatever was stored is always shown, even if it's wrong, so that the record can be rebuilt.
 pub fn write(mark: Mark, code: Code, edit output: List<u8>) {
@@ -87,11 +87,19 @@ pub inline fn write_stored(code: Code, edit text: [u8], at: Size) -> Size {
 const skipped_word = "skipped,".bytes.load_le64(0)
 const refused_word = "refused,".bytes.load_le64(0)
 
-// If these eight bytes begin with an ordinary cell and a comma, returns its code and its size.
-pub inline fn read_ordinary(word: u64) -> (Code, Size)? {
+// If the text's first eight bytes begin with an ordinary cell and a comma, returns its code and its
+// size.
+pub inline fn read_ordinary(text: [u8]) -> (Code, Size)? {
+  require text.size >= 8
+  claim if result is some((code, size)) { has_cell(text, size, code) }
+  claim if result is some((code, size)) and code != blank { stored_code(text[..size]) == Int(code) }
+
+  word = text.load_le64(0)
+  proof loaded_word_has_bytes(text, 0)
   size = digits.bytes_before_comma(word)
   if not 1 <= size <= 7 { return none }
 
+  proof digits.word_reads_as_text(text, size)
   values = digits.aligned(word, size)
   number = digits.value_of(values)
   is_answer = digits.are_digits(values) & (number <= max_answer)

@@ -19,8 +19,6 @@ test "a noted cell is written the quick way as it is the plain way" (answer: ans
   expect noted(absent_note, blank) == concat([",", written(:absent, blank)])
 }
 
-fn read_quickly(text: [u8]) -> (Code, Size)? { read_ordinary(text.load_le64(0)) }
-
 test "every code is written and read back, the plain way and the quick way" {
   set_time_limit(120s)
   for number in 0..1 << 16 {
@@ -35,7 +33,7 @@ test "every code is written and read back, the plain way and the quick way" {
     var listed = [u8(0); 10]
     end = write_stored(code, edit listed, 0)
     expect listed[..end] == (if code == blank { "" } else { " = {cell}" }).bytes
-    expect read(cell) == code and read_quickly("{cell},1,2,3,4") == (code, cell.size)
+    expect read(cell) == code and read_ordinary("{cell},1,2,3,4") == (code, cell.size)
   }
 }
 
@@ -56,7 +54,7 @@ test "the quick reader never disagrees with the plain one, whichever byte is cha
       for byte in 0..256 {
         var text = copy sample.bytes
         text[at] = u8(byte)
-        if read_quickly(text) is some((code, size)) {
+        if read_ordinary(text) is some((code, size)) {
           expect text.find(',') == size and read(text[..size]) == code
         }
       }

@@ -1,4 +1,5 @@
 // Decimal numbers, eight digits at a time in a 64-bit word whose lowest byte is the first.
+import ./wording
 
 const each_byte: u64 = 0x0101_0101_0101_0101
 const high_bits = each_byte * 0x80
@@ -59,6 +60,9 @@ pub inline fn read(text: [u8], edit at: Size) -> Int? {
 
 // Returns 8 if there's none.
 pub inline fn bytes_before_comma(word: u64) -> Size {
+  claim result <= 8 and (result == 8 or byte_of(word, result) == ',')
+  claim every at in 0..8 { at >= result or byte_of(word, at) != ',' }
+
   // A comma becomes a zero byte, and the first zero is the first byte to borrow.
   commas = word ^ (each_byte * ',')
   ((commas -% each_byte) & ~commas & high_bits).trailing_zeros() / 8
@@ -67,17 +71,70 @@ pub inline fn bytes_before_comma(word: u64) -> Size {
 // The values of the word's first `size` characters, with zeros before them to make eight.
 pub inline fn aligned(word: u64, size: Size) -> u64 {
   require 1 <= size <= 8
+  claim every at in 0..8 {
+    byte_of(result, at) == if at < 8 - size { 0 } else { byte_of(word, at - (8 - size)) ^ '0' }
+  } by {
+    cases size
+  }
 
   (word ^ zeros) <<% (64 - 8 * size)
 }
 
 pub inline fn are_digits(values: u64) -> Bool {
+  claim result == every at in 0..8 { byte_of(values, at) < 10 }
+
   ((values +% each_byte * 0x76) | values) & high_bits == 0
 }
 
 // Each step joins neighbors in pairs.
 pub inline fn value_of(values: u64) -> Int {
+  claim if are_digits(values) { result == leading_value(values, 8) }
+
   pairs = (values *% 10 +% (values >> 8)) & 0x00ff_00ff_00ff_00ff
   fours = (pairs *% 100 +% (pairs >> 16)) & 0x0000_ffff_0000_ffff
   u32.wrap(fours *% 10_000 +% (fours >> 32))
+}
+
+// The number that the first `count` of a word's digits make.
+pub spec fn leading_value(values: u64, count: Int) -> Int {
+  if not 1 <= count <= 8 {
+    0
+  } else {
+    10 * leading_value(values, count - 1) + byte_of(values, count - 1)
+  }
+}
+
+// A word reads as the first `size` bytes of the text that it was loaded from.
+pub proof fn word_reads_as_text(text: [u8], size: Size) {
+  require 1 <= size <= 8 <= text.size
+
+  spec values = aligned(text.load_le64(0), size)
+  claim are_digits(values) == wording.is_number(text[..size])
+  claim if are_digits(values) { value_of(values) == value_of_digits(text[..size], 10) }
+
+  loaded_word_has_bytes(text, 0)
+  prove every at in 0..size { byte_of(values, 8 - size + at) == text[at] ^ '0' }
+  prove every at in 0..size {
+    (byte_of(values, 8 - size + at) < 10) == ('0' <= text[at] <= '9')
+  }
+
+  if are_digits(values) {
+    prove every count in 0..9 - size { leading_value(values, count) == 0 }
+    digits_add_up(values, 8 - size, text, size)
+  }
+}
+
+// A word's digits from `first` on, after nothing but zeros, make the same number as the text's.
+pub proof fn digits_add_up(values: u64, first: Size, text: [u8], count: Size) {
+  require first + count <= 8, count <= text.size, leading_value(values, first) == 0
+  require every at in 0..count {
+    '0' <= text[at] <= '9' and byte_of(values, first + at) == text[at] - '0'
+  }
+
+  claim leading_value(values, first + count) == value_of_digits(text[..count], 10)
+
+  if count > 0 {
+    digits_add_up(values, first, text, count - 1)
+    prove text[..count][..count - 1] == text[..count - 1]
+  }
 }

@@ -1,13 +1,17 @@
 // Reads the cells of many lines side by side, with a line in each lane of a vector. Where a cell
 // starts depends on the one before it, so within one line there'd be nothing to do at once.
+part proofs/sheets
+
 import masks
 import cpu/simd
 import cpu/simd512
 import ./answers { Code, blank, refusal }
 import ./bits { for_each_bit, low_bits }
 import ./cells
+import ./digits
 import ./questionnaire { Question }
 import ./shuffles { group_size, strip_size }
+import ./wording { has_cell }
 
 pub const most_lines = 128
 
@@ -122,6 +126,18 @@ inline fn read_usual(
   read_number: fn(u32, u32) -> Number,
 ) -> u32 {
   require cursors.size == strip_size, codes.size == strip_size, text.size >= 8
+  proved require every word: u64 {
+    read_number(u32.wrap(word), u32(word >> 32)).is_right_for(word)
+  }
+
+  claim every lane in 0..strip_size {
+    at = (old cursors)[lane]
+    if has_bit(result, lane) {
+      cursors[lane] == at
+    } else if at <= min(text.size - 8, reach) {
+      has_cell(text[at..], cursors[lane] - at - 1, codes[lane])
+    }
+  }
 
   // A line with too few cells runs on into the others, and past them it has nothing to read.
   last_word = u32(min(text.size - 8, reach))
@@ -130,21 +146,20 @@ inline fn read_usual(
 
   var steps = [u32(0); strip_size], values = [u32(0); strip_size]
   for lane in 0..strip_size {
-    (low, high) = (u32.wrap(words[lane]), u32(words[lane] >> 32))
-    number = read_number(low, high)
-    is_skipped = (low == skipped.0) & (high == skipped.1)
-    is_refused = (low == refused.0) & (high == refused.1)
-    is_absent = (low == absent.0) & (high & 0xff_ffff == absent.1)
-    values[lane] = if number.is_one { number.value } else if is_refused { refusal } else { blank }
-    steps[lane] = if number.is_one {
-      number.size
-    } else if is_skipped | is_refused {
-      8
-    } else if is_absent {
-      7
-    } else {
-      0
+    invariant every done in 0..lane {
+      steps[done] == 0 or starts_with_cell(words[done], steps[done], values[done])
     }
+
+    word = words[lane]
+    (values[lane], steps[lane]) = read_word(word, read_number(u32.wrap(word), u32(word >> 32)))
+  }
+
+  prove every lane in 0..strip_size {
+    if steps[lane] != 0 and cursors[lane] <= last_word {
+      steps[lane] <= 8 and has_cell(text[cursors[lane]..], steps[lane] - 1, u16.wrap(values[lane]))
+    }
+  } by {
+    word_has_cell(text[cursors[lane]..], words[lane], steps[lane], values[lane])
   }
 
   for lane in 0..strip_size { codes[lane] = u16.wrap(values[lane]) }
@@ -152,15 +167,43 @@ inline fn read_usual(
   masks.bitmask_x32(lane => steps[lane] == 0)
 }
 
+// Returns the code of the word's first cell, and its size with the comma, which is 0 if it's
+// unusual.
+inline fn read_word(word: u64, number: Number) -> (u32, u32) {
+  proved require number.is_right_for(word)
+  claim result.1 == 0 or starts_with_cell(word, result.1, result.0)
+
+  (low, high) = (u32.wrap(word), u32(word >> 32))
+  is_skipped = (low == skipped.0) & (high == skipped.1)
+  is_refused = (low == refused.0) & (high == refused.1)
+  is_absent = (low == absent.0) & (high & 0xff_ffff == absent.1)
+  value: u32 = if number.is_one { number.value } else if is_refused { refusal } else { blank }
+  step: u32 = if number.is_one {
+    number.size
+  } else if is_skipped | is_refused {
+    8
+  } else if is_absent {
+    7
+  } else {
+    0
+  }
+
+  (value, step)
+}
+
 // What the halves of a word begin with, if `is_one`. The size counts the comma.
 type Number { is_one: Bool, value: u32, size: u32 }
 
 inline fn read_digit(low: u32, _high: u32) -> Number {
+  claim result.is_right_for(u64(low) | (u64(_high) << 32))
+
   value = (low & 0xffff) ^ ((comma << 8) | '0')
   Number { is_one: value < 10, value, size: 2 }
 }
 
 inline fn read_four_digits(low: u32, high: u32) -> Number {
+  claim result.is_right_for(u64(low) | (u64(high) << 32))
+
   // The shift drops the comma and what follows it, and puts zeros before the digits.
   shift: u32 = if low & 0xff00 == comma << 8 {
     24
@@ -172,14 +215,29 @@ inline fn read_four_digits(low: u32, high: u32) -> Number {
     0
   }
 
-  digits = (low ^ 0x3030_3030) <<% Int(shift & 31)
+  values = (low ^ 0x3030_3030) <<% Int(shift & 31)
   has_comma = (shift != 0) | (high & 0xff == comma)
-  pairs = (digits *% 10 +% (digits >> 8)) & 0x00ff_00ff
-  Number {
-    is_one: has_comma & (((digits +% 0x7676_7676) | digits) & 0x8080_8080 == 0),
-    value: (pairs *% (100 * 65_536 + 1)) >> 16,
-    size: 5 - (shift >> 3),
+  are_digits = ((values +% 0x7676_7676) | values) & 0x8080_8080 == 0
+  size = 5 - (shift >> 3)
+  prove if are_digits {
+    every at in 0..4 { byte_of(values, at) < 10 }
   }
+
+  spec word = u64(low) | (u64(high) << 32)
+  prove if has_comma { byte_of(word, size - 1) == ',' }
+  prove if are_digits {
+    every at in 0..4 { at >= size - 1 or '0' <= byte_of(word, at) <= '9' }
+  }
+
+  proof shifting_keeps_value(word, size - 1, values)
+  Number { is_one: has_comma & are_digits, value: value_of_four(values), size }
+}
+
+inline fn value_of_four(values: u32) -> u32 {
+  claim if every at in 0..4 { byte_of(values, at) < 10 } { result == short_value(values, 4) }
+
+  pairs = (values *% 10 +% (values >> 8)) & 0x00ff_00ff
+  (pairs *% (100 * 65_536 + 1)) >> 16
 }
 
 const undecidable = "undecidable".bytes
@@ -187,13 +245,17 @@ const undecidable = "undecidable".bytes
 // Returns the code of the cell at `at`, and where the next starts. `text` ends with the line's last
 // comma.
 inline fn read_unusual(text: [u8], at: Size) -> (Code, Size)? {
+  claim if result is some((code, next)) and text.last() == ',' {
+    at < text.size and has_cell(text[at..], next - at - 1, code)
+  }
+
   if at >= text.size { return none }
   rest = text[at..]
   if rest.size >= undecidable.size + 9 and rest.load_le64(0) == undecidable.load_le64(0) {
     tail = rest.load_le32(8)
     if tail == "ble,".bytes.load_le32(0) { return (blank, at + 12) }
     if tail == "ble:".bytes.load_le32(0)
-        and cells.read_ordinary(rest.load_le64(12)) is some((code, size))
+        and cells.read_ordinary(rest[12..]) is some((code, size))
         and code != blank {
       return (code, at + 13 + size)
     }

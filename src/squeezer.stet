@@ -157,7 +157,7 @@ fn Squeezer.read_form(edit self, line: [u8]) -> Header {
   }
 
   for index, question in @survey.questions {
-    if line.le64(at) is some(word) and cells.read_ordinary(word) is some((code, size)) {
+    if at + 8 <= line.size and cells.read_ordinary(line[at..]) is some((code, size)) {
       @row[index] = code
       at += size + 1
     } else {

@@ -1,0 +1,67 @@
+// What a lane's word holds, and why that's what the text says.
+part of sheets
+
+spec fn Number.is_right_for(self, word: u64) -> Bool {
+  not @is_one or starts_with_number(word, @size, @value)
+}
+
+// Here a size counts the comma.
+spec fn starts_with_number(word: u64, size: Int, value: Int) -> Bool {
+  2 <= size <= 5
+    and byte_of(word, size - 1) == ','
+    and (every at in 0..4 { at >= size - 1 or '0' <= byte_of(word, at) <= '9' })
+    and value == short_value(word ^ 0x3030_3030, size - 1)
+}
+
+// This is `leading_value` without the recursion, which a proof by bits can't follow.
+spec fn short_value(values: u64, count: Int) -> Int {
+  one = Int(byte_of(values, 0))
+  two = 10 * one + byte_of(values, 1)
+  three = 10 * two + byte_of(values, 2)
+  if count == 1 {
+    one
+  } else if count == 2 {
+    two
+  } else if count == 3 {
+    three
+  } else {
+    10 * three + byte_of(values, 3)
+  }
+}
+
+spec fn starts_with_cell(word: u64, size: Int, code: Int) -> Bool {
+  starts_with_number(word, size, code)
+    or (size == 8 and spells(word, "skipped,") and code == blank)
+    or (size == 8 and spells(word, "refused,") and code == refusal)
+    or (size == 7 and spells(word, "absent,") and code == blank)
+}
+
+spec fn spells(word: u64, text: [u8]) -> Bool {
+  every at in 0..8 { at >= text.size or byte_of(word, at) == text[at] }
+}
+
+proof fn shifting_keeps_value(word: u64, count: Size, values: u32) {
+  require 1 <= count <= 4, values == (u32.wrap(word) ^ 0x3030_3030) <<% (32 - 8 * count)
+
+  claim short_value(values, 4) == short_value(word ^ 0x3030_3030, count) by { cases count }
+
+  prove every at in 0..4 {
+    byte_of(values, at)
+      == if at < 4 - count { 0 } else { byte_of(word ^ 0x3030_3030, at - (4 - count)) }
+  } by {
+    cases count
+  }
+}
+
+proof fn word_has_cell(text: [u8], word: u64, size: u32, code: u32) {
+  require text.size >= 8, word == text.load_le64(0), starts_with_cell(word, size, code)
+
+  claim code <= refusal and has_cell(text, size - 1, code)
+
+  loaded_word_has_bytes(text, 0)
+  if starts_with_number(word, size, code) {
+    digits.digits_add_up(word ^ 0x3030_3030, 0, text, size - 1)
+    prove code == digits.leading_value(word ^ 0x3030_3030, size - 1) by { cases size }
+    prove wording.is_number(text[..size - 1])
+  }
+}
