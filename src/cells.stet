@@ -1,4 +1,6 @@
 // The text of one cell of a full form.
+part proofs/cells
+
 import ./answers { Code, blank, max_answer, refusal }
 import ./digits
 import ./marks { Mark, listed_marks }
@@ -41,11 +43,24 @@ fn read_stored(text: [u8]) -> Code? {
 // 64-bit word, so the rest of this file handles them with no branch on which it is.
 
 // For each code, a comma and then its cell, padded with zero bytes.
-const ordinary_cells = List.filled_by(1 << 16, code => {
+type CellTable { words: List<u64> } where words.size == 1 << 16
+  claim every code, word in @words { is_word_for(word, noted_text(no_note, Code(code))) }
+
+const ordinary_cells = CellTable.new()
+
+fn CellTable.new() -> CellTable {
+  CellTable { words: List.filled_by(1 << 16, code => ordinary_cell(Code(code))) }
+}
+
+fn ordinary_cell(code: Code) -> u64 {
+  claim is_word_for(result, noted_text(no_note, code))
+
   var text: List<u8> = [',']
-  write(if code == blank { :skipped } else { :answered }, Code(code), edit text)
+  write(if code == blank { :skipped } else { :answered }, code, edit text)
+  proof codes_are_short(code)
+  proof word_is_padded(text, text.load_le64_padded())
   text.load_le64_padded()
-})
+}
 
 // What a cell says before its code: nothing, `absent`, or one of the `listed_marks`.
 pub type Note = u8 where it < 6
@@ -54,6 +69,17 @@ pub const no_note: Note = 0
 pub const absent_note: Note = 1
 
 pub inline fn listed_note(kind: Size) -> Note { Note(2 + kind) }
+
+// The mark that a note and a code stand for.
+pub spec fn noted_mark(note: Note, code: Code) -> Mark {
+  if note == absent_note { return :absent }
+  if note != no_note { return listed_marks[note - 2] }
+  if code == blank { :skipped } else if code == refusal { :refused } else { :answered }
+}
+
+pub spec fn noted_text(note: Note, code: Code) -> [u8] {
+  "," + cell_text(noted_mark(note, code), code)
+}
 
 const openings =
   [Phrase(""), Phrase(",absent")].list() + listed_marks.map(mark => Phrase(",{mark.name}"))
@@ -66,18 +92,28 @@ pub const room = phrases.room
 // Writes a comma and a cell at the start of `text`, and returns their size.
 pub inline fn write_noted(note: Note, code: Code, edit text: [u8]) -> Size {
   claim result <= longest
+  claim result <= text.size and text[..result] == noted_text(note, code)
 
+  proof ordinary_cell_fits(code)
+  proof opening_fits(note)
   opened = openings[note].write(edit text, 0)
   is_noted = note != no_note
-  word = ordinary_cells[code]
+  word = ordinary_cells.words[code]
+  prove byte_of(word, 0) == ','
+  prove byte_of(word ^ (u64(u8(',') ^ ':') * u64(is_noted)), 0) == if is_noted { ':' } else { ',' }
   text.store_le64(opened, word ^ (u64(u8(',') ^ ':') * u64(is_noted)))
+  proof noted_cell_is_whole(note, code, text, opened, word)
   opened + (8 - word.leading_zeros() / 8) * Int(not (is_noted & (code == blank)))
 }
 
 // Writes ` = ` and what was stored at `at`, unless it's a blank, and returns where that ends. It
 // touches ten bytes either way.
 pub inline fn write_stored(code: Code, edit text: [u8], at: Size) -> Size {
-  word = ordinary_cells[code]
+  claim at <= result <= text.size and text[..at] == (old text)[..at]
+  claim text[at..result] == if code == blank { "" } else { " = " + stored_text(code) }
+
+  proof ordinary_cell_fits(code)
+  word = ordinary_cells.words[code]
   edit target = text[at..at + 10]
   target.store_le16(0, " =".bytes.load_le16(0))
   target.store_le64(2, word ^ u64(u8(',') ^ ' '))

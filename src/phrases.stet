@@ -7,6 +7,7 @@ pub data Phrase { bytes: [u8; room] = [0; room], size: u8 = 0 }
 
 pub fn Phrase.new(text: [u8]) -> Phrase {
   require text.size <= room
+  claim result.size == text.size and result.bytes[..text.size] == text
 
   var phrase = Phrase { size: u8(text.size) }
   phrase.bytes[..text.size].copy_from(text)
