@@ -1,14 +1,16 @@
 // Writes a form's cells four at a time. A quad's text is one shuffle of its codes' digits, which is
 // chosen by the shapes of the four cells.
+part proofs/quads
+
 import ./answers { Code, blank, refusal }
-import ./cells { Note, absent_note }
+import ./cells { Note, absent_note, no_note, noted_text }
 import ./shuffles { Strip, strip_size }
 
 pub const quad_size = 4
 const quads_in_strip = strip_size / quad_size
 
-// The shapes 0 to 3 are answers of one to four digits, and these are the others.
-const worded_shapes: List<Text> = ["skipped", "refused", "absent"]
+// The shapes 0 to 3 are answers of one to four digits, whose values are added to the zeros.
+const shape_texts: List<Text> = [",0", ",00", ",000", ",0000", ",skipped", ",refused", ",absent"]
 const shape_count = 7
 
 // A quad's key has a digit in base 7 for each shape, unless it has a cell with none of them.
@@ -29,21 +31,41 @@ type Pattern { picks: [u8; text_bytes], letters: [u8; text_bytes] }
 
 const no_pick: u8 = 0x80
 
-const patterns = List.filled_by(key_count, key => pattern_for(key))
-const text_sizes = patterns.map(pattern => TextSize(pattern.letters.count(letter => letter != 0)))
+// Each has an entry for every key.
+type Tables { patterns: List<Pattern>, text_sizes: List<TextSize> }
+  where patterns.size == key_count and text_sizes.size == key_count
+  claim every key, pattern in @patterns {
+    has_shapes(pattern, key, quad_size) and @text_sizes[key] == cell_start(key, quad_size)
+  }
 
-fn pattern_for(key: Int) -> Pattern {
+const tables = Tables.new()
+
+fn Tables.new() -> Tables {
+  Tables {
+    patterns: List.filled_by(key_count, key => pattern_for(key).0),
+    text_sizes: List.filled_by(key_count, key => pattern_for(key).1),
+  }
+}
+
+fn pattern_for(key: Size) -> (Pattern, TextSize) {
+  claim has_shapes(result.0, key, quad_size) and result.1 == cell_start(key, quad_size)
+
   var pattern = Pattern { picks: [no_pick; text_bytes], letters: [0; text_bytes] }, end = 0
   for cell in 0..quad_size {
+    invariant end == cell_start(key, cell) and has_shapes(pattern, key, cell)
+    invariant every at in end..text_bytes { pattern.picks[at] == no_pick }
+
     shape = key / shape_count.pow(cell) % shape_count
-    letters = "," + if shape < 4 { "0".repeat(shape + 1) } else { worded_shapes[shape - 4] }
+    prove shape == shape_at(key, cell) by { cases cell }
+    letters = shape_texts[shape]
+    prove letters.bytes == shape_text(shape) by { cases shape }
     pattern.letters[end..end + letters.size].copy_from(letters)
     end += letters.size
     if shape >= 4 { continue }
     for place in 0..=shape { pattern.picks[end - 1 - place] = u8(4 * cell + 3 - place) }
   }
 
-  pattern
+  (pattern, TextSize(end))
 }
 
 // The most bytes that writing a strip touches.
@@ -54,8 +76,13 @@ pub type Writer {
   digits: List<[u8; 4 * strip_size]>,  // four for each cell
   shares: List<u8>,                    // two bytes for each cell, with its share of its quad's key
 }
+  claim @shares.size == 2 * strip_size * @digits.size
+
+pub spec fn Writer.padded_size(self) -> Int { @digits.size * strip_size }
 
 pub fn Writer.new(question_count: Size) -> Writer {
+  claim result.padded_size() == question_count.round_up(strip_size)
+
   strips = question_count.ceil_div(strip_size)
   Writer {
     digits: List.filled(strips, [u8(0); 4 * strip_size]),
@@ -73,49 +100,123 @@ pub inline fn Writer.write_row(
   edit text: [u8],
   at: Size,
 ) -> Size {
+  claim @padded_size() == (old self).padded_size()
+  claim if at <= text.size and is_padded_row(row, notes, count, @padded_size()) {
+    at <= result <= text.size
+      and text[..result] == (old text)[..at] + cells_text(row, notes, 0, count)
+  }
+
+  spec is_ready = at <= text.size and is_padded_row(row, notes, count, @padded_size())
   for strip, edit digits in @digits {
+    invariant @shares.size == 2 * strip_size * @digits.size
+    invariant if is_ready {
+      every done in 0..strip {
+        is_prepared(@digits[done], @shares, 2 * strip_size * done, row, notes, strip_size * done)
+      }
+    }
+
     codes = shuffles.load<strip_size, Code>(row, strip * strip_size)
     shares = key_shares(codes, shuffles.load<strip_size, Note>(notes, strip * strip_size))
     edit target = @shares[2 * strip_size * strip..][..2 * strip_size]
-    for lane in 0..strip_size { target.store_le16(2 * lane, shares[lane]) }
+    for lane in 0..strip_size {
+      invariant every done in 0..lane { target.load_le16(2 * done) == shares[done] }
+
+      target.store_le16(2 * lane, shares[lane])
+    }
+
     digits = digits_of(codes)
   }
 
   var end = at
   for strip in 0..@digits.size {
-    shares = @shares[2 * strip_size * strip..][..2 * strip_size]
-    edit room = text[end..][..strip_room]
-    var size: Size = 0
-    for quad in 0..quads_in_strip {
-      // The product's top lane is the sum of all four.
-      key = (shares.load_le64(8 * quad) *% 0x0001_0001_0001_0001) >> 48
-      if key < key_count {
-        digits = shuffles.load<16, u8>(@digits[strip], 16 * quad)
-        shuffles.store(quad_text(digits, patterns[key]), edit room, size)
-        size += text_sizes[key]
-      } else {
-        first = strip * strip_size + quad * quad_size
-        size += write_singly(
-          row[first..][..quad_size],
-          notes[first..][..quad_size],
-          edit room[size..],
-        )
-      }
+    invariant if is_ready {
+      end <= text.size
+        and text[..end] == (old text)[..at] + cells_text(row, notes, 0, strip * strip_size)
     }
 
-    end += size
+    shares = @shares[2 * strip_size * strip..][..2 * strip_size]
+    end += write_strip(
+      @digits[strip],
+      shares,
+      row,
+      notes,
+      strip * strip_size,
+      edit text[end..][..strip_room],
+    )
+    proof texts_join(row, notes, 0, strip * strip_size, (strip + 1) * strip_size)
   }
 
   // The blanks that pad the row were written too.
+  proof padding_is_skipped(row, notes, count, @padded_size())
   end - (@digits.size * strip_size - count) * ",skipped".size
+}
+
+// Writes the strip that starts at the question `first`, and returns its size.
+inline fn write_strip(
+  digits: [u8; 4 * strip_size],
+  shares: [u8],
+  row: [Code],
+  notes: [Note],
+  first: Size,
+  edit room: [u8],
+) -> Size {
+  claim if is_prepared(digits, shares, 0, row, notes, first) {
+    result <= room.size and room[..result] == cells_text(row, notes, first, first + strip_size)
+  }
+
+  var size: Size = 0
+  for quad in 0..quads_in_strip {
+    invariant if is_prepared(digits, shares, 0, row, notes, first) {
+      size <= room.size and room[..size] == cells_text(row, notes, first, first + quad * quad_size)
+    }
+
+    spec start = first + quad * quad_size
+    spec before = room[..size]
+
+    // The product's top lane is the sum of all four.
+    key = (shares.load_le64(8 * quad) *% 0x0001_0001_0001_0001) >> 48
+    if key < key_count {
+      quad_digits = shuffles.load<16, u8>(digits, 16 * quad)
+      text = quad_text(quad_digits, tables.patterns[key])
+      prove if is_prepared(digits, shares, 0, row, notes, first) {
+        text[..tables.text_sizes[key]] == cells_text(row, notes, start, start + quad_size)
+      } by {
+        key_has_shapes(digits, shares, row, notes, first, quad, key)
+        cells_are_right(text, tables.patterns[key], quad_digits, key, row, notes, start, quad_size)
+      }
+
+      shuffles.store(text, edit room, size)
+      size += tables.text_sizes[key]
+    } else {
+      question = first + quad * quad_size
+      size += write_singly(
+        row[question..][..quad_size],
+        notes[question..][..quad_size],
+        edit room[size..],
+      )
+      proof text_is_of_its_part(row, notes, question, quad_size, quad_size)
+    }
+
+    prove if is_prepared(digits, shares, 0, row, notes, first) {
+      size <= room.size
+        and room[..size] == before + cells_text(row, notes, start, start + quad_size)
+    }
+
+    proof texts_join(row, notes, first, start, start + quad_size)
+  }
+
+  size
 }
 
 inline fn write_singly(codes: [Code], notes: [Note], edit text: [u8]) -> Size {
   claim result <= quad_size * cells.longest
+  claim result <= text.size and text[..result] == cells_text(codes, notes, 0, quad_size)
 
   edit room = text[..quad_size * cells.longest + cells.room]
   var size: Size = 0
   for lane in 0..quad_size {
+    invariant size <= room.size and room[..size] == cells_text(codes, notes, 0, lane)
+
     size += cells.write_noted(notes[lane], codes[lane], edit room[size..])
   }
 
@@ -123,8 +224,21 @@ inline fn write_singly(codes: [Code], notes: [Note], edit text: [u8]) -> Size {
 }
 
 inline fn key_shares(codes: Strip, notes: [Note; strip_size]) -> Strip {
+  claim every lane in 0..strip_size {
+    if fits(notes[lane], codes[lane]) {
+      result[lane] == share_of(notes[lane], codes[lane], lane % quad_size)
+    }
+  }
+
   var shares = [u16(0); strip_size]
   for lane in 0..strip_size {
+    invariant every done in 0..lane {
+      if fits(notes[done], codes[done]) {
+        shares[done] == share_of(notes[done], codes[done], done % quad_size)
+      }
+    }
+
+    prove weights[lane] == weight_of(lane % quad_size) by { cases lane }
     (code, note) = (codes[lane], u16(notes[lane]))
     digit_shape = u16(code >= 10) + u16(code >= 100) + u16(code >= 1000)
 
@@ -140,9 +254,18 @@ inline fn key_shares(codes: Strip, notes: [Note; strip_size]) -> Strip {
 // Four digits for each code, the first first. Those of a code above 9,999 mean nothing. The
 // multiplications stand for divisions by 100 and by 10.
 inline fn digits_of(codes: Strip) -> [u8; 4 * strip_size] {
+  claim every lane in 0..strip_size { has_digits(result, lane, codes[lane]) }
+
   var first = [u16(0); strip_size], last = [u16(0); strip_size]
   for lane in 0..strip_size {
+    invariant every done in 0..lane {
+      if codes[done] < 10_000 {
+        is_pair(first[done], codes[done] / 100) and is_pair(last[done], codes[done] % 100)
+      }
+    }
+
     hundreds = u16((u32(codes[lane]) * 5243) >> 16) >> 3
+    prove if codes[lane] < 10_000 { hundreds == codes[lane] / 100 }
     first[lane] = digit_pair(hundreds)
     last[lane] = digit_pair(codes[lane] -% hundreds *% 100)
   }
@@ -153,17 +276,28 @@ inline fn digits_of(codes: Strip) -> [u8; 4 * strip_size] {
   }
 
   var digits = [u8(0); 4 * strip_size]
-  for at in 0..2 * strip_size { digits.store_le16(2 * at, pairs[at]) }
+  for at in 0..2 * strip_size {
+    invariant every done in 0..at {
+      digits[2 * done] + 256 * Int(digits[2 * done + 1]) == pairs[done]
+    }
+
+    digits.store_le16(2 * at, pairs[at])
+  }
+
   digits
 }
 
 // The tens in the low byte, and the units in the high one.
 inline fn digit_pair(number: u16) -> u16 {
+  claim if number < 100 { is_pair(result, number) }
+
   tens = u16((u32(number) * 6554) >> 16)
   (number <<% 8) -% tens *% (10 * 256 - 1)
 }
 
 inline fn quad_text(digits: [u8; 16], pattern: Pattern) -> [u8; text_bytes] {
+  claim is_filled_in(result, pattern, digits)
+
   var text = [u8(0); text_bytes]
   for at in 0..text_bytes {
     pick = pattern.picks[at]
@@ -171,4 +305,22 @@ inline fn quad_text(digits: [u8; 16], pattern: Pattern) -> [u8; text_bytes] {
   }
 
   text
+}
+
+// Only a question with nothing stored can be absent.
+pub spec fn fits(note: Note, code: Code) -> Bool { note != absent_note or code == blank }
+
+// Whether there are `count` questions, and then blanks with no note up to `padded_size`.
+pub spec fn is_padded_row(row: [Code], notes: [Note], count: Size, padded_size: Int) -> Bool {
+  count <= padded_size <= min(row.size, notes.size)
+    and (every question in 0..count { fits(notes[question], row[question]) })
+    and every place in count..padded_size { row[place] == blank and notes[place] == no_note }
+}
+
+// A comma and a cell for each question from `first` up to `end`.
+pub spec fn cells_text(codes: [Code], notes: [Note], first: Int, end: Int) -> [u8] {
+  decreases end - first
+
+  if not 0 <= first < end <= min(codes.size, notes.size) { return [] }
+  cells_text(codes, notes, first, end - 1) + noted_text(notes[end - 1], codes[end - 1])
 }
