@@ -10,33 +10,83 @@ pub const room = 10
 
 // Writes a number at `at`, and returns where it ends. It may leave junk after that.
 pub inline fn write(number: u32, edit text: [u8], at: Size) -> Size {
+  claim at < result <= min(at + room, text.size)
+    and text[..result] == (old text)[..at] + decimal(number)
+
   if number < 10 {
     text[at] = '0' + u8(number)
     return at + 1
   }
 
-  if number < 100_000_000 { return write_trimmed(eight_digits(number), edit text, at) }
-  middle = write_trimmed(eight_digits(number / 100_000_000), edit text, at)
-  text.store_le64(middle, eight_digits(number % 100_000_000) | zeros)
+  if number < 100_000_000 { return write_trimmed(number, edit text, at) }
+  middle = write_trimmed(number / 100_000_000, edit text, at)
+  last = eight_digits(number % 100_000_000)
+  text.store_le64(middle, last | zeros)
+  proof zeros_make_characters(last)
+  proof digits_are_spelled(number / 100_000_000, last, text[middle..middle + 8], 8)
+  proof few_digits(number / 100_000_000)
   middle + 8
 }
 
-inline fn write_trimmed(digits: u64, edit text: [u8], at: Size) -> Size {
-  require digits != 0
+inline fn write_trimmed(number: u32, edit text: [u8], at: Size) -> Size {
+  require 0 < number < 100_000_000
+  claim at < result <= min(at + 8, text.size)
+    and text[..result] == (old text)[..at] + decimal(number)
 
+  digits = eight_digits(number)
   leading = digits.trailing_zeros() / 8
   text.store_le64(at, (digits | zeros) >> (8 * leading))
+  proof trimmed_digits_are_spelled(digits, leading, text[at..at + 8])
   at + 8 - leading
 }
 
 // Each step splits every lane in two. The multiplications stand for divisions by 100 and by 10.
 inline fn eight_digits(number: u32) -> u64 {
   require number < 100_000_000
+  claim are_digits(result) and leading_value(result, 8) == number
 
-  fours = u64(number / 10_000) | (u64(number % 10_000) << 32)
+  digits = split_pairs(split_fours(u16(number / 10_000), u16(number % 10_000)))
+  prove leading_value(digits, 8) == number by { unfold leading_value(digits, 8) 9 }
+  digits
+}
+
+// Returns a pair of digits in each 16-bit lane.
+inline fn split_fours(first: u16, second: u16) -> u64 {
+  require first < 10_000, second < 10_000
+  claim every lane in 0..4 { lane_of(result, lane) < 100 }
+  claim 100 * lane_of(result, 0) + lane_of(result, 1) == first
+  claim 100 * lane_of(result, 2) + lane_of(result, 3) == second
+
+  fours = u64(first) | (u64(second) << 32)
   hundreds = ((fours * 10_486) >> 20) & 0x0000_007f_0000_007f
-  pairs = hundreds | ((fours - hundreds * 100) << 16)
+  prove hundreds == first / 100 + ((second / 100) << 32)
+  prove fours - hundreds * 100 == first % 100 + ((second % 100) << 32)
+  proof lanes_interleave(first / 100, first % 100, second / 100, second % 100)
+  hundreds | ((fours - hundreds * 100) << 16)
+}
+
+inline fn split_pairs(pairs: u64) -> u64 {
+  proved require every lane in 0..4 { lane_of(pairs, lane) < 100 }
+  claim every at in 0..8 { byte_of(result, at) < 10 }
+  claim every lane in 0..4 {
+    10 * byte_of(result, 2 * lane) + byte_of(result, 2 * lane + 1) == lane_of(pairs, lane)
+  }
+
   tens = ((pairs * 103) >> 10) & 0x000f_000f_000f_000f
+  prove every lane in 0..4 { lane_of(tens, lane) == lane_of(pairs, lane) / 10 } by {
+    lanes_are_divided(pairs, lane)
+  }
+
+  prove every lane in 0..4 {
+    lane_of(pairs - tens * 10, lane) == lane_of(pairs, lane) % 10
+  } by {
+    lanes_add_up(pairs)
+    lanes_add_up(tens)
+    lanes_add_up(pairs - tens * 10)
+    cases lane
+  }
+
+  proof bytes_interleave(tens, pairs - tens * 10)
   tens | ((pairs - tens * 10) << 8)
 }
 
@@ -136,5 +186,101 @@ pub proof fn digits_add_up(values: u64, first: Size, text: [u8], count: Size) {
   if count > 0 {
     digits_add_up(values, first, text, count - 1)
     prove text[..count][..count - 1] == text[..count - 1]
+  }
+}
+
+proof fn zeros_make_characters(digits: u64) {
+  require are_digits(digits)
+
+  claim every at in 0..8 {
+    byte_of(digits | zeros, at) == '0' + Int(byte_of(digits, at))
+  }
+}
+
+proof fn few_digits(number: Size) {
+  require number < 100
+
+  claim decimal(number).size <= 2
+}
+
+// Eight more digits after a number that isn't zero.
+proof fn digits_are_spelled(first: Size, digits: u64, text: [u8], count: Size) {
+  require first > 0, are_digits(digits), count <= 8, text.size == 8
+  require every at in 0..8 { text[at] == '0' + Int(byte_of(digits, at)) }
+
+  claim leading_value(digits, count) >= 0
+    and decimal(first * 10.power(count) + leading_value(digits, count))
+      == decimal(first) + text[..count]
+
+  if count > 0 { digits_are_spelled(first, digits, text, count - 1) }
+}
+
+proof fn trimmed_digits_are_spelled(digits: u64, leading: Size, text: [u8]) {
+  require are_digits(digits), digits != 0, leading == digits.trailing_zeros() / 8
+  require text.size == 8, text.load_le64(0) == (digits | zeros) >> (8 * leading)
+
+  claim text[..8 - leading] == decimal(leading_value(digits, 8))
+
+  zeros_make_characters(digits)
+  loaded_word_has_bytes(text, 0)
+  prove byte_of(digits, leading) != 0
+    and every at in 0..8 { at >= leading or byte_of(digits, at) == 0 }
+  prove every at in 0..8 {
+    at >= 8 - leading or text[at] == byte_of(digits | zeros, leading + at)
+  } by {
+    cases leading
+  }
+
+  prove every count in 0..leading + 1 { leading_value(digits, count) == 0 }
+  digits_add_up(digits, leading, text, 8 - leading)
+  one_decimal(text[..8 - leading])
+}
+
+pub spec fn lane_of(word: u64, lane: Int) -> Int {
+  require 0 <= lane < 4
+
+  byte_of(word, 2 * lane) + 256 * Int(byte_of(word, 2 * lane + 1))
+}
+
+proof fn lanes_interleave(a: u16, b: u16, c: u16, d: u16) {
+  require a < 100, b < 100, c < 100, d < 100
+
+  spec word = u64(a + (c << 32)) | u64((b + (d << 32)) << 16)
+  claim lane_of(word, 0) == a
+    and lane_of(word, 1) == b
+    and lane_of(word, 2) == c
+    and lane_of(word, 3) == d
+}
+
+proof fn lanes_add_up(word: u64) {
+  claim word
+    == lane_of(word, 0)
+      + (lane_of(word, 1) << 16)
+      + (lane_of(word, 2) << 32)
+      + (lane_of(word, 3) << 48)
+}
+
+proof fn lanes_are_divided(pairs: u64, lane: Size) {
+  require lane < 4, every each in 0..4 { lane_of(pairs, each) < 100 }
+
+  claim lane_of(((pairs *% 103) >> 10) & 0x000f_000f_000f_000f, lane) == lane_of(pairs, lane) / 10
+
+  product = pairs *% 103
+  lanes_add_up(pairs)
+  lanes_add_up(product)
+  prove product == pairs * 103
+  prove lane_of(product, lane) == 103 * lane_of(pairs, lane) by { cases lane }
+  prove lane_of((product >> 10) & 0x000f_000f_000f_000f, lane)
+      == lane_of(product, lane) / 1024 % 16 by {
+    cases lane
+  }
+}
+
+proof fn bytes_interleave(even: u64, odd: u64) {
+  require every lane in 0..4 { lane_of(even, lane) < 256 and lane_of(odd, lane) < 256 }
+
+  claim every lane in 0..4 {
+    byte_of(even | (odd <<% 8), 2 * lane) == lane_of(even, lane)
+      and byte_of(even | (odd <<% 8), 2 * lane + 1) == lane_of(odd, lane)
   }
 }

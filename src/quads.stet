@@ -4,6 +4,7 @@ part proofs/quads
 
 import ./answers { Code, blank, refusal }
 import ./cells { Note, absent_note, no_note, noted_text }
+import ./digits { lane_of }
 import ./shuffles { Strip, strip_size }
 
 pub const quad_size = 4

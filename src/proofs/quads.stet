@@ -207,12 +207,6 @@ proof fn key_has_shapes(
   )
 }
 
-spec fn lane_of(word: u64, lane: Int) -> Int {
-  require 0 <= lane < 4
-
-  byte_of(word, 2 * lane) + 256 * Int(byte_of(word, 2 * lane + 1))
-}
-
 proof fn lanes_are_added(word: u64) {
   require every lane in 0..4 { lane_of(word, lane) <= key_count }
 
