@@ -29,3 +29,15 @@ test "households that keep coming back take no more room" {
   expect listed([ledger]) == [(0, 15_000), (7, 15_000), (65_535, 15_000), (u32.max_value(), 15_000)]
   expect ledger.blocks.all(block => block.entries.size < untidy_bytes + 100)
 }
+
+test "nor do they when ledgers are joined, as those of many files are" {
+  var total = Ledger()
+  for _ in 0..20 {
+    var ledger = Ledger()
+    for household in 0..1000 { ledger.add(u32(household), 2) }
+    total.add_all(ledger)
+  }
+
+  expect listed([total]) == List.filled_by(1000, household => (u32(household), 40))
+  expect total.blocks[0].entries.size < 2 * untidy_bytes
+}
