@@ -13,7 +13,7 @@ test "each person gets the questions that list them, in order" (seed: u64, quest
   findings.collect(all_marks)
   for person in 0..marks.batch_size {
     var visited = List<Int>()
-    findings.for_each(person, question => visited.push(question))
+    for question in findings.questions(person) { visited.push(question) }
     questions = List.filled_by(question_count, question => question)
     expect visited == questions.filter(each => marks.includes(all_marks[each].to_list(), person))
     expect marks.includes(findings.people, person) == not visited.is_empty()

@@ -59,10 +59,12 @@ simd fn take_notes(codec: Codec, batch: Batch, edit notes: [Note]) {
     }
   }
 
-  for_each_bit(batch.findings.people, person => batch.findings.for_each(person, question => {
-    kind = batch.marks[question].listed_as(person)
-    notes[person * codec.row_size + question] = cells.listed_note(kind)
-  }))
+  for_each_bit(batch.findings.people, person => {
+    for question in batch.findings.questions(person) {
+      kind = batch.marks[question].listed_as(person)
+      notes[person * codec.row_size + question] = cells.listed_note(kind)
+    }
+  })
 }
 
 simd fn Expander.write_forms(edit self, edit output: Output) {

@@ -81,7 +81,7 @@ simd fn Checker.list_findings(edit self, edit output: Output) {
     var owed: Size = 0
     output.write(batch.findings.count(person) * @line_room, (edit text) => {
       var end: Size = 0
-      batch.findings.for_each(person, question => {
+      for question in batch.findings.questions(person) {
         kind = batch.marks[question].listed_as(person)
         @tally.findings[kind] += 1
         owed += Int(marks.includes(batch.marks[question].owed(), person))
@@ -91,7 +91,7 @@ simd fn Checker.list_findings(edit self, edit output: Output) {
         end = cells.write_stored(batch.code(person, question), edit text, end)
         text[end] = '\n'
         end += 1
-      })
+      }
 
       end
     })
