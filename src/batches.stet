@@ -86,6 +86,7 @@ pub type Batch {
   pub readonly rows: List<Code>,
   edition_rows: List<Code>,  // scratch space for a few records' codes, in their editions' orders
 }
+  claim @findings.are_of(@marks)
 
 fn Batch.new(survey: Questionnaire, codec: Codec) -> Batch {
   Batch {
@@ -99,7 +100,13 @@ fn Batch.new(survey: Questionnaire, codec: Codec) -> Batch {
   }
 }
 
+pub spec fn Batch.code_at(self, person: Lane64, question: Int) -> Code {
+  if @columns.get(question) is some(column) { column[person] } else { blank }
+}
+
 pub inline fn Batch.code(self, person: Lane64, question: Size) -> Code {
+  claim result == @code_at(person, question)
+
   @columns[question][person]
 }
 

@@ -10,6 +10,27 @@ pub inline fn for_each_bit<E>(bits: u64, visit: fn(Lane64) fails E) {
   }
 }
 
+// The same, for a loop whose proof has to say how far it has got.
+pub data SetBits { left: u64 }
+
+pub SetBits is Iterator {
+  inline fn next(edit self) -> Lane64? {
+    if @left == 0 { return none }
+    bit = masks.first_set_bit(@left)
+    @left = masks.clear_first_set_bit(@left)
+    Lane64(bit)
+  }
+}
+
+// The bit that's next, or 64 if there's none.
+pub spec fn SetBits.position(self) -> Int { masks.first_set_bit(@left) }
+
+pub spec fn SetBits.is_rest_of(self, bits: u64) -> Bool {
+  every bit in 0..64 {
+    has_bit(@left, bit) == (bit >= @position() and has_bit(bits, bit))
+  }
+}
+
 // A word with its lowest `count` bits set, or all of them if that's more than it has.
 pub inline fn low_bits(count: Int) -> u64 {
   claim every bit in 0..64 { has_bit(result, bit) == (bit < count) }

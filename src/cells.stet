@@ -109,8 +109,7 @@ pub inline fn write_noted(note: Note, code: Code, edit text: [u8]) -> Size {
 // Writes ` = ` and what was stored at `at`, unless it's a blank, and returns where that ends. It
 // touches ten bytes either way.
 pub inline fn write_stored(code: Code, edit text: [u8], at: Size) -> Size {
-  claim at <= result <= text.size and text[..at] == (old text)[..at]
-  claim text[at..result] == if code == blank { "" } else { " = " + stored_text(code) }
+  claim result <= text.size and text[..result] == (old text)[..at] + wording.stored_ending(code)
 
   proof ordinary_cell_fits(code)
   word = ordinary_cells.words[code]

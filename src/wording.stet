@@ -1,5 +1,5 @@
-// What the cells of a full form say, as README.md gives it. It's what the claims about writing and
-// reading cells are about, so it has to stay independent of the code that does that.
+// What a form's cells and a report's lines say, as README.md gives them. It's what the claims about
+// writing and reading them are about, so it has to stay independent of the code that does that.
 import ./answers { Code, blank, max_answer, refusal }
 import ./marks { Mark }
 
@@ -23,6 +23,38 @@ pub spec fn mark_text(mark: Mark) -> [u8] {
     :undecidable => "undecidable"
     :absent => "absent"
   }
+}
+
+// What a line of the report ends with.
+pub spec fn stored_ending(code: Code) -> [u8] {
+  if code == blank { "" } else { " = " + stored_text(code) }
+}
+
+pub spec fn person_text(household: u32, person: u16) -> [u8] {
+  decimal(household) + ", person " + decimal(person) + ": "
+}
+
+pub spec fn finding_line(
+  mark: Mark,
+  household: u32,
+  person: u16,
+  question: [u8],
+  code: Code,
+) -> [u8] {
+  mark_text(mark)
+    + ": household "
+    + person_text(household, person)
+    + question
+    + stored_ending(code)
+    + "\n"
+}
+
+pub spec fn revisit_line(household: u32, owed: Size) -> [u8] {
+  "revisit: household "
+    + decimal(household)
+    + ": "
+    + decimal(owed)
+    + if owed > 1 { " answers owed\n" } else { " answer owed\n" }
 }
 
 // Whether a question with this code can have this mark.
