@@ -1,4 +1,6 @@
 // Reads a stream of records in batches of 64 people, and marks every question for each of them.
+part proofs/batches
+
 import masks { Lane64 }
 import cpu/simd512
 import ./answers { Code, blank }
@@ -6,15 +8,19 @@ import ./bits { low_bits }
 import ./findings { Findings }
 import ./marks { Column, Mark, Marks, People, batch_size }
 import ./pieces { Fault, Place, Sizes }
-import ./questionnaire { Questionnaire }
+import ./questionnaire { Item, Questionnaire, asks }
 import ./records { BadRecord, Codec, Header }
-import ./schedule { Schedule }
+import ./schedule { Schedule, had, is_marked }
 import ./shuffles { group_size, strip_size }
+import ./tablets
 
 // All that's worked out from the questionnaire beforehand. Every core reads the same one.
-pub data Plan { survey: Questionnaire, codec: Codec, schedule: Schedule }
+pub type Plan { pub readonly survey: Questionnaire, pub readonly codec: Codec, schedule: Schedule }
+  claim @codec.survey == @survey and @schedule.survey == @survey
 
 pub fn Plan.new(take survey: Questionnaire) -> Plan {
+  claim result.survey == survey
+
   Plan { codec: Codec(survey), schedule: Schedule(survey), survey }
 }
 
@@ -25,7 +31,7 @@ pub fn piece_sizes(codec: Codec, usual: Size = 1 << 17) -> Sizes {
 
 // Goes through the records of one piece after another.
 pub type Reader {
-  codec: read Codec,
+  pub readonly codec: read Codec,
   schedule: read Schedule,
   pub readonly batch: Batch,
   starts: List<Size> = [],     // of the piece's whole records
@@ -33,13 +39,22 @@ pub type Reader {
   done: Size = 0,              // how many of them have been in a batch
   problem: BadRecord? = none,  // with the record at `end`
 }
+  claim @schedule.survey == @codec.survey and @batch.suits(@codec)
 
 pub fn Reader.new(plan: Plan) -> Reader {
+  claim result.codec == plan.codec
+
   Reader { codec: plan.codec, schedule: plan.schedule, batch: Batch(plan.survey, plan.codec) }
 }
 
 // As `Job.start`. After a damaged record, there's no telling where the next starts.
 pub fn Reader.start(edit self, bytes: [u8], place: Place) -> Size {
+  claim @codec == old @codec and @done == 0
+  claim tablets.are_records(@codec.survey.editions, bytes, @starts, @end)
+
+  // No byte of the input is passed over, unless a problem is waiting to be reported.
+  claim @problem is not none or (result == @end and (not place.is_last or @end == place.size))
+
   @starts.clear()
   @end = @codec.find_records(bytes, place.size, edit @starts)
   @done = 0
@@ -50,6 +65,30 @@ pub fn Reader.start(edit self, bytes: [u8], place: Place) -> Size {
 
 // Fills `batch` with the next records. If there are no more, returns how many the piece had.
 pub fn Reader.next_batch(edit self, bytes: [u8]) -> Int? {
+  claim @codec == old @codec
+  claim if succeeds and result is some(count) {
+    count == (old @starts).size and old @done == count and old @problem is none
+  }
+
+  // The batch has the records that come next, and each person has the marks that their form gives.
+  claim if succeeds and result is none {
+    @done == old @done + @batch.headers.size
+      and @done <= @starts.size
+      and @starts.is_prefix_of(old @starts)
+      and every person in 0..@batch.headers.size {
+        record = bytes[@starts[old @done + person]..]
+        @batch.has_record(@codec, person, record)
+          and not @codec.has_reserved_code(record)
+          and is_marked(
+            @codec.survey,
+            @codec.items(@codec.edition_of(record)),
+            @batch.columns,
+            @batch.marks,
+            person,
+          )
+      }
+  }
+
   if @done == @starts.size {
     problem = @problem else return @done
     fail Fault { item_number: @done + 1, offset: @end, message: problem.message() }
@@ -67,6 +106,11 @@ pub fn Reader.next_batch(edit self, bytes: [u8]) -> Int? {
 }
 
 fn Reader.stop_at_first_problem(edit self, bytes: [u8]) {
+  claim @codec == old @codec
+    and @done == old @done
+    and @starts.is_prefix_of(old @starts)
+    and @problem is not none
+
   damaged = @starts.find_where(start => @codec.problem_with(bytes[start..]) is not none)
     else panic("a code is only lost if it's the reserved one")
   @end = @starts[damaged]
@@ -81,14 +125,39 @@ pub type Batch {
   pub readonly marks: List<Marks>,  // for each question
   pub readonly findings: Findings,
   pub readonly by_edition: List<People>,
-  columns: List<Column>,
+  pub readonly columns: List<Column>,
   // one after another. Those past the last header are left from earlier batches.
   pub readonly rows: List<Code>,
   edition_rows: List<Code>,  // scratch space for a few records' codes, in their editions' orders
 }
   claim @findings.are_of(@marks)
 
+// Whether it has the sizes for this questionnaire, and its rows are padded with blanks.
+pub spec fn Batch.suits(self, codec: Codec) -> Bool {
+  @headers.size <= batch_size
+    and @marks.size == codec.survey.questions.size
+    and @by_edition.size == codec.survey.editions.size
+    and @columns.size == codec.row_size
+    and are_padded(@rows, codec)
+}
+
+// Whether a person's header, edition, row and codes in the columns are those of this record.
+pub spec fn Batch.has_record(self, codec: Codec, person: Lane64, record: [u8]) -> Bool {
+  row = row_of(@rows, codec.row_size, person)
+  is_filed(@headers, @by_edition, codec, person, record)
+    and codec.is_row_of(record, row)
+    and every question, code in row { @code_at(person, question) == code }
+}
+
+pub spec fn row_of(rows: [Code], row_size: Int, person: Int) -> [Code] {
+  start = person * row_size
+  if 0 <= start <= start + row_size <= rows.size { rows[start..start + row_size] } else { [] }
+}
+
 fn Batch.new(survey: Questionnaire, codec: Codec) -> Batch {
+  proved require codec.survey == survey
+  claim result.suits(codec)
+
   Batch {
     headers: [],
     marks: List.filled(survey.questions.size, Marks {}),
@@ -113,58 +182,173 @@ pub inline fn Batch.code(self, person: Lane64, question: Size) -> Code {
 // Expands the records into `rows` and `columns`. Returns false if one has the reserved code, which
 // shows as fewer codes than were stored.
 simd fn Batch.expand(edit self, codec: Codec, bytes: [u8], starts: [Size]) -> Bool {
+  proved require @suits(codec) and starts.size <= batch_size
+  claim @suits(codec) and @headers.size == starts.size
+  claim every person, start in starts { @has_record(codec, person, bytes[start..]) }
+  claim result == every start in starts {
+    start <= bytes.size and not codec.has_reserved_code(bytes[start..])
+  }
+
   simd512.enable()
   row_size = codec.row_size
   var stored = 0, editions = [u16(0); group_size]
   @headers.clear()
   @by_edition.fill(0)
-  for first in 0..starts.size by group_size {
+  for group in 0..starts.size.ceil_div(group_size) {
+    invariant @marks == old @marks and @columns == old @columns and @findings == old @findings
+    invariant are_filed(
+      @headers,
+      @by_edition,
+      codec,
+      bytes,
+      starts,
+      min(group * group_size, starts.size),
+    )
+    invariant stored == all_stored(codec, bytes, starts, min(group * group_size, starts.size))
+    invariant are_padded(@rows, codec)
+      and are_rows_of(@rows, codec, bytes, starts, min(group * group_size, starts.size))
+
+    first = group * group_size
     few = starts[first..].first_items(group_size)
     for index, start in few {
+      invariant are_filed(@headers, @by_edition, codec, bytes, starts, first + index)
+      invariant stored == all_stored(codec, bytes, starts, first + index)
+      invariant every earlier in 0..index {
+        is_spread(@edition_rows, earlier, editions[earlier], codec, bytes, few[earlier])
+      }
+
       header = records.read_header(bytes[start..])
       @headers.push(header)
       editions[index] = codec.edition_index(header.edition) else panic("the record was found")
+      proof set_bit_if(@by_edition[editions[index]], first + index, true)
       @by_edition[editions[index]] |= u64(1) << (first + index)
       stored += codec.spread(
         editions[index],
         bytes[start..],
         edit @edition_rows[index * row_size..],
       )
+      prove every earlier in 0..index {
+        is_spread(@edition_rows, earlier, editions[earlier], codec, bytes, few[earlier])
+      } by {
+        rows_are_apart(row_size, earlier, index)
+        forms_fit_in_rows(codec, editions[earlier])
+      }
+
+      proof row_starts_at_its_cell(@edition_rows, row_size, index)
     }
 
     for index in 0..few.size {
+      invariant are_padded(@rows, codec) and are_rows_of(@rows, codec, bytes, starts, first + index)
+
       edition_row = @edition_rows[index * row_size..]
+      spec before = @rows
       codec.align(editions[index], edition_row, edit @rows[(first + index) * row_size..])
+      proof row_starts_at_its_cell(@edition_rows, row_size, index)
+      proof row_starts_at_its_cell(@rows, row_size, first + index)
+      proof row_is_added(before, @rows, codec, bytes, starts, first + index)
     }
   }
 
   rows_to_columns(@rows, row_size, edit @columns)
   everyone = low_bits(starts.size)
-  for column in @columns {
-    stored -= (masks.bitmask_x64(person => column[person] != blank) & everyone).count_ones()
+  for question, column in @columns {
+    invariant stored
+      == all_stored(codec, bytes, starts, starts.size) - all_filled(@columns, starts.size, question)
+
+    filled = masks.bitmask_x64(person => column[person] != blank)
+    proof column_is_counted(column, filled, starts.size)
+    stored -= (filled & everyone).count_ones()
   }
 
+  prove every person, start in starts { @has_record(codec, person, bytes[start..]) } by {
+    rows_are_apart(row_size, person, batch_size)
+  }
+
+  proof reserved_codes_are_noticed(self, codec, bytes, starts, starts.size)
   stored == 0
 }
 
 simd fn rows_to_columns(rows: [Code], row_size: Size, edit columns: [Column]) {
+  proved require row_size % strip_size == 0 and columns.size == row_size
+  claim every question in 0..row_size {
+    has_column(rows, row_size, question, columns[question], batch_size)
+  }
+
   simd512.enable()
-  for first_question in 0..row_size by strip_size {
+  for strip in 0..row_size / strip_size {
+    invariant every question in 0..strip * strip_size {
+      has_column(rows, row_size, question, columns[question], batch_size)
+    }
+
+    first_question = strip * strip_size
     edit targets = columns[first_question..first_question + strip_size]
-    for first_person in 0..batch_size by group_size {
+    for group in 0..batch_size / group_size {
+      invariant every lane in 0..strip_size {
+        has_column(rows, row_size, first_question + lane, targets[lane], group * group_size)
+      }
+
+      first_person = group * group_size
       var squares = [[blank; strip_size]; group_size]
       for row in 0..group_size {
+        invariant every done in 0..row {
+          every lane in 0..strip_size {
+            squares[done][lane]
+              == cell_of(rows, row_size, first_person + done, first_question + lane)
+          }
+        }
+
         squares[row] =
           shuffles.load<strip_size, Code>(rows, (first_person + row) * row_size + first_question)
       }
 
       swapped = shuffles.transpose(squares)
       for row in 0..group_size {
+        invariant every lane in 0..strip_size {
+          has_column(
+            rows,
+            row_size,
+            first_question + lane,
+            targets[lane],
+            first_person + if lane % group_size < row { group_size } else { 0 },
+          )
+        }
+
         for square in 0..strip_size / group_size {
-          group = shuffles.load<group_size, Code>(swapped[row], square * group_size)
-          shuffles.store(group, edit targets[square * group_size + row], first_person)
+          invariant every lane in 0..strip_size {
+            is_done =
+              lane % group_size < row or (lane % group_size == row and lane / group_size < square)
+            has_column(
+              rows,
+              row_size,
+              first_question + lane,
+              targets[lane],
+              first_person + if is_done { group_size } else { 0 },
+            )
+          }
+
+          codes = shuffles.load<group_size, Code>(swapped[row], square * group_size)
+          prove every at in 0..group_size {
+            codes[at] == cell_of(
+              rows,
+              row_size,
+              first_person + at,
+              first_question + square * group_size + row,
+            )
+          }
+
+          shuffles.store(codes, edit targets[square * group_size + row], first_person)
         }
       }
+    }
+
+    prove every question in first_question..first_question + strip_size {
+      has_column(
+        rows,
+        row_size,
+        first_question + (question - first_question),
+        targets[question - first_question],
+        batch_size,
+      )
     }
   }
 }

@@ -82,7 +82,7 @@ pub type Writer {
 pub spec fn Writer.padded_size(self) -> Int { @digits.size * strip_size }
 
 pub fn Writer.new(question_count: Size) -> Writer {
-  claim result.padded_size() == question_count.round_up(strip_size)
+  claim result.padded_size() == (question_count + 31) / 32 * 32
 
   strips = question_count.ceil_div(strip_size)
   Writer {

@@ -146,6 +146,7 @@ pub type Codec {
     layout.fits(@survey.editions[index].items, @survey.questions.size)
   }
   claim are_indexed(@survey.editions, @edition_indexes)
+  claim @row_size == (max(@survey.questions.size, 1) + 63) / 64 * 64
 
 spec fn are_indexed(editions: [Edition], indexes: [u16?]) -> Bool {
   (every index, edition in editions {
@@ -176,7 +177,26 @@ pub fn Codec.new(survey: Questionnaire) -> Codec {
   }
 }
 
-pub inline fn Codec.edition_index(self, edition: u16) -> u16? { try @edition_indexes.get(edition) }
+pub inline fn Codec.edition_index(self, edition: u16) -> u16? {
+  claim result == @survey.editions.find_where(each => each.number == edition)
+
+  try @edition_indexes.get(edition)
+}
+
+// The place of a record's edition in the questionnaire, or -1.
+pub spec fn Codec.edition_of(self, record: [u8]) -> Int {
+  @survey.editions.find_where(each => each.number == number_at(record, 6)) else -1
+}
+
+// Whether a row has each of a record's codes under its own question, and is blank elsewhere.
+pub spec fn Codec.is_row_of(self, record: [u8], row: [Code]) -> Bool {
+  items = @items(@edition_of(record))
+  @edition_of(record) >= 0
+    and (every place, item in items {
+      item.question < row.size and row[item.question] == code_in(record, items.size, place)
+    })
+    and every question, code in row { asks(items, items.size, question) or code == blank }
+}
 
 pub spec fn Codec.items(self, edition_index: Int) -> [Item] {
   @survey.editions.get(edition_index)?.items else []
@@ -290,6 +310,7 @@ pub inline fn Codec.spread(
   edit edition_row: [Code],
 ) -> Size {
   spec count = @items(edition_index).size
+  claim count <= edition_row.size
   claim every place in 0..count { edition_row[place] == code_in(record, count, place) }
   claim result == stored_before(record, count)
 
@@ -334,6 +355,7 @@ pub inline fn Codec.align(self, edition_index: u16, edition_row: [Code], edit ro
   // Every answer lands under its own question, and the questions that the edition lacks are blank.
   claim every place, item in @items(edition_index) { row[item.question] == edition_row[place] }
   claim @has_only_asked(edition_index, row)
+  claim shuffles.keeps_padding(old row, row, @survey.questions.size)
 
   @layouts[edition_index].to_full_form.apply(edition_row, edit row)
 }

@@ -322,10 +322,25 @@ pub type Strip = [Code; strip_size]
 // Eight strips make four squares of codes, side by side. This swaps the rows and columns of each.
 // Three rounds of interleaving do that, and each `interleave` is one instruction.
 pub inline fn transpose(squares: [Strip; group_size]) -> [Strip; group_size] {
+  claim every row in 0..group_size {
+    every lane in 0..strip_size {
+      result[row][lane] == squares[lane % group_size][lane / group_size * group_size + row]
+    }
+  }
+
   interleave_halves(interleave_halves(interleave_halves(squares)))
 }
 
 inline fn interleave_halves(squares: [Strip; group_size]) -> [Strip; group_size] {
+  claim every row in 0..group_size {
+    every lane in 0..strip_size {
+      result[row][lane]
+        == squares[row / 2 + lane % 2 * 4][
+          lane / group_size * group_size + row % 2 * 4 + lane % group_size / 2
+        ]
+    }
+  }
+
   var mixed = [[blank; strip_size]; group_size]
   for row in 0..4 {
     mixed[2 * row] = interleave(squares[row], squares[row + 4], 0)

@@ -44,7 +44,7 @@ proof fn word_has_bits(record: [u8], word: Size) {
   }
 }
 
-proof fn one_more_bit(bits: u64, bit: masks.Lane64) {
+pub proof fn one_more_bit(bits: u64, bit: masks.Lane64) {
   claim (bits & low_bits(bit + 1)).count_ones()
       == (bits & low_bits(bit)).count_ones() + Int(has_bit(bits, bit)) by {
     cases bit
