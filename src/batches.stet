@@ -79,13 +79,7 @@ pub fn Reader.next_batch(edit self, bytes: [u8]) -> Int? {
         record = bytes[@starts[old @done + person]..]
         @batch.has_record(@codec, person, record)
           and not @codec.has_reserved_code(record)
-          and is_marked(
-            @codec.survey,
-            @codec.items(@codec.edition_of(record)),
-            @batch.columns,
-            @batch.marks,
-            person,
-          )
+          and @batch.is_judged(@codec, person, @codec.edition_of(record))
       }
   }
 
@@ -146,6 +140,15 @@ pub spec fn Batch.has_record(self, codec: Codec, person: Lane64, record: [u8]) -
   row = row_of(@rows, codec.row_size, person)
   is_filed(@headers, @by_edition, codec, person, record)
     and codec.is_row_of(record, row)
+    and every question, code in row { @code_at(person, question) == code }
+}
+
+// Whether a person had this edition, and has the marks that its form gives for their row.
+pub spec fn Batch.is_judged(self, codec: Codec, person: Lane64, edition: Int) -> Bool {
+  row = row_of(@rows, codec.row_size, person)
+  had(@by_edition, person, edition)
+    and is_marked(codec.survey, codec.items(edition), @columns, @marks, person)
+    and codec.has_only_asked(edition, row)
     and every question, code in row { @code_at(person, question) == code }
 }
 

@@ -1,16 +1,7 @@
 // Words that are used as sets.
 import masks { Lane64 }
 
-// Visits the bits that are set, lowest first.
-pub inline fn for_each_bit<E>(bits: u64, visit: fn(Lane64) fails E) {
-  var left = bits
-  while left != 0 {
-    visit(masks.first_set_bit(left))
-    left = masks.clear_first_set_bit(left)
-  }
-}
-
-// The same, for a loop whose proof has to say how far it has got.
+// Gives the bits that are set, lowest first.
 pub data SetBits { left: u64 }
 
 pub SetBits is Iterator {

@@ -85,7 +85,7 @@ spec fn leads_to_edition(sources: [Size?], items: [Item]) -> Bool {
   }
 }
 
-spec fn lists_absent(absent: [(Size, Text)], items: [Item], question_count: Int) -> Bool {
+pub spec fn lists_absent(absent: [(Size, Text)], items: [Item], question_count: Int) -> Bool {
   (every each in absent {
     each.0 < question_count and not asks(items, items.size, each.0)
   })
@@ -212,6 +212,8 @@ pub spec fn Codec.has_only_asked(self, edition_index: Int, row: [Code]) -> Bool 
 
 // The index and name of each question that an edition lacks.
 pub fn Codec.absent_questions(self, edition_index: Size) -> [(Size, Text)] {
+  claim lists_absent(result, @items(edition_index), @survey.questions.size)
+
   @layouts[edition_index].absent
 }
 

@@ -6,7 +6,7 @@ import masks
 import cpu/simd
 import cpu/simd512
 import ./answers { Code, blank, refusal }
-import ./bits { for_each_bit, low_bits }
+import ./bits { SetBits, low_bits }
 import ./cells
 import ./digits
 import ./questionnaire { Question }
@@ -90,14 +90,14 @@ pub simd fn Sheet.read(edit self, text: [u8]) {
       }
 
       for index, bits in unusual {
-        for_each_bit(bits & low_bits(@line_count - lanes * index), bit => {
+        for bit in (SetBits { left: bits & low_bits(@line_count - lanes * index) }) {
           line = lanes * index + bit
           if read_unusual(text[..@ends[line] + 1], @cursors[line]) is some((code, next)) {
             (column[line], @cursors[line]) = (code, u32(next))
           } else {
             @is_bad[line] = true
           }
-        })
+        }
       }
     }
 

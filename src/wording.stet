@@ -25,6 +25,10 @@ pub spec fn mark_text(mark: Mark) -> [u8] {
   }
 }
 
+pub spec fn line_start(household: u32, person: u16, edition: u16) -> [u8] {
+  decimal(household) + "," + decimal(person) + "," + decimal(edition)
+}
+
 // What a line of the report ends with.
 pub spec fn stored_ending(code: Code) -> [u8] {
   if code == blank { "" } else { " = " + stored_text(code) }
