@@ -11,7 +11,7 @@ import ./cells
 import ./digits
 import ./questionnaire { Question }
 import ./shuffles { group_size, strip_size }
-import ./wording { has_cell }
+import ./wording { cell_start, has_cell, is_cell_of }
 
 pub const most_lines = 128
 
@@ -30,6 +30,11 @@ pub type Sheet {
   columns: List<Code>,  // for a group of questions
   rows: List<Code>,
 }
+  claim @cursors.size == most_lines and @ends.size == most_lines and @is_bad.size == most_lines
+  claim @columns.size == group_size * most_lines
+    and @row_size % 64 == 0
+    and @is_narrow.size <= @row_size
+  claim @line_count <= most_lines and every line in 0..@line_count { @ends[line] < reach }
 
 pub fn Sheet.new(questions: [Question]) -> Sheet {
   row_size = shuffles.row_size(questions.size)
@@ -58,51 +63,179 @@ pub inline fn Sheet.add_line(edit self, start: Size, end: Size) {
 
 // Returns a line's codes, unless it has a cell that can't be read, or too many or too few.
 pub inline fn Sheet.row(self, line: Size) -> [Code]? {
+  claim (result is not none) == @has_row(line)
+  claim if result is some(row) {
+    every question, code in row { code == code_at(@rows, @row_size, line, question) }
+  }
+
   if @is_bad[line] or @cursors[line] != @ends[line] + 1 { return none }
   @rows[line * @row_size..]
+}
+
+spec fn Sheet.has_row(self, line: Size) -> Bool {
+  line < most_lines and not @is_bad[line] and @cursors[line] == @ends[line] + 1
 }
 
 pub simd fn Sheet.read(edit self, text: [u8]) {
   require text.size >= 8
 
+  // A line that has a row has a cell for each question and no more, and each says what's in the
+  // row.
+  claim every line in 0..@line_count {
+    start = (old @cursors)[line]
+    if is_readable(text, start, @ends[line], @is_narrow.size) and @has_row(line) {
+      cell_start(text, start, @is_narrow.size) == @ends[line] + 1
+        and every question in 0..@is_narrow.size {
+          is_cell_of(text, start, question, code_at(@rows, @row_size, line, question))
+        }
+    }
+  }
+
   simd512.enable()
   simd.enable_gathers()
   lane_count = @line_count.round_up(strip_size)
   @cursors[@line_count..lane_count].fill(0)
-  for first_question in 0..@is_narrow.size by group_size {
-    count = min(group_size, @is_narrow.size - first_question)
-    for question in 0..count {
-      is_narrow = @is_narrow[first_question + question]
-      edit column = @columns[question * most_lines..][..most_lines]
-
-      // The unusual cells are left until all the vectors are under way.
-      var unusual = [u64(0); most_lines / lanes]
-      for first in 0..lane_count by strip_size {
-        edit cursors = @cursors[first..][..strip_size]
-        edit codes = column[first..][..strip_size]
-        found = if is_narrow {
-          read_usual(text, edit cursors, edit codes, read_digit)
-        } else {
-          read_usual(text, edit cursors, edit codes, read_four_digits)
-        }
-
-        unusual[first / lanes] |= u64(found) << (first % lanes)
-      }
-
-      for index, bits in unusual {
-        for bit in (SetBits { left: bits & low_bits(@line_count - lanes * index) }) {
-          line = lanes * index + bit
-          if read_unusual(text[..@ends[line] + 1], @cursors[line]) is some((code, next)) {
-            (column[line], @cursors[line]) = (code, u32(next))
-          } else {
-            @is_bad[line] = true
+  spec starts = @cursors
+  for group in 0..@is_narrow.size.ceil_div(group_size) {
+    invariant @cursors.size == most_lines
+      and @is_bad.size == most_lines
+      and @columns.size == group_size * most_lines
+    invariant every line in 0..@line_count {
+      done = min(group * group_size, @is_narrow.size)
+      if is_readable(text, starts[line], @ends[line], @is_narrow.size) {
+        @cursors[line] <= reach + 8 * done
+          and if not @is_bad[line] and @cursors[line] <= @ends[line] + 1 {
+            @cursors[line] == cell_start(text, starts[line], done) and every question in 0..done {
+              is_cell_of(text, starts[line], question, code_at(@rows, @row_size, line, question))
+            }
           }
-        }
       }
     }
 
+    first_question = group * group_size
+    count = min(group_size, @is_narrow.size - first_question)
+    for question in 0..count {
+      invariant @cursors.size == most_lines
+        and @is_bad.size == most_lines
+        and @columns.size == group_size * most_lines
+      invariant every line in 0..@line_count {
+        if is_readable(text, starts[line], @ends[line], @is_narrow.size) {
+          @cursors[line] <= reach + 8 * (first_question + question)
+            and if not @is_bad[line] and @cursors[line] <= @ends[line] + 1 {
+              @cursors[line] == cell_start(text, starts[line], first_question + question)
+                and (every earlier in 0..first_question {
+                  is_cell_of(text, starts[line], earlier, code_at(@rows, @row_size, line, earlier))
+                })
+                and every earlier in first_question..first_question + question {
+                  is_cell_of(
+                    text,
+                    starts[line],
+                    earlier,
+                    @columns[(earlier - first_question) * most_lines + line],
+                  )
+                }
+            }
+        }
+      }
+
+      edit column = @columns[question * most_lines..][..most_lines]
+      read_column(
+        text,
+        @is_narrow[first_question + question],
+        @ends[..@line_count],
+        edit @cursors,
+        edit @is_bad,
+        edit column,
+      )
+    }
+
     @columns[count * most_lines..].fill(blank)
-    columns_to_rows(@columns, lane_count, edit @rows[first_question..], @row_size)
+    columns_to_rows(@columns, lane_count, edit @rows, @row_size, first_question)
+  }
+}
+
+// Reads the next cell of each line.
+inline fn read_column(
+  text: [u8],
+  is_narrow: Bool,
+  ends: [u32],
+  edit cursors: [u32],
+  edit is_bad: [Bool],
+  edit column: [Code],
+) {
+  require text.size >= 8
+  proved require ends.size <= most_lines
+    and cursors.size == most_lines
+    and is_bad.size == most_lines
+    and column.size == most_lines
+  claim every line, end in ends {
+    (is_bad[line] or not (old is_bad)[line])
+      and is_step(text, end, (old cursors)[line], cursors[line], column[line], is_bad[line])
+  }
+
+  // The unusual cells are left until all the vectors are under way.
+  var unusual = [u64(0); most_lines / lanes]
+  for strip in 0..ends.size.ceil_div(strip_size) {
+    invariant every line in 0..most_lines {
+      if line >= strip * strip_size {
+        cursors[line] == (old cursors)[line] and not has_bit(unusual[line / lanes], line % lanes)
+      } else if has_bit(unusual[line / lanes], line % lanes) {
+        cursors[line] == (old cursors)[line]
+      } else {
+        line >= ends.size
+          or is_step(text, ends[line], (old cursors)[line], cursors[line], column[line], false)
+      }
+    }
+
+    first = strip * strip_size
+    edit own_cursors = cursors[first..][..strip_size]
+    edit codes = column[first..][..strip_size]
+    found = if is_narrow {
+      read_usual(text, edit own_cursors, edit codes, read_digit)
+    } else {
+      read_usual(text, edit own_cursors, edit codes, read_four_digits)
+    }
+
+    proof half_is_added(unusual[first / lanes], found, first % lanes)
+    unusual[first / lanes] |= u64(found) << (first % lanes)
+  }
+
+  for index, bits in unusual {
+    invariant are_stepped(
+      text,
+      ends,
+      old cursors,
+      cursors,
+      column,
+      old is_bad,
+      is_bad,
+      unusual,
+      lanes * index,
+    )
+
+    lines = SetBits { left: bits & low_bits(ends.size - lanes * index) }
+    for bit in lines {
+      invariant _rest.is_rest_of(lines.left)
+      invariant are_stepped(
+        text,
+        ends,
+        old cursors,
+        cursors,
+        column,
+        old is_bad,
+        is_bad,
+        unusual,
+        lanes * index + _rest.position(),
+      )
+
+      line = lanes * index + bit
+      if read_unusual(text[..ends[line] + 1], cursors[line]) is some((code, next)) {
+        proof cell_is_in_whole_text(text, ends[line], cursors[line], next, code)
+        (column[line], cursors[line]) = (code, u32(next))
+      } else {
+        is_bad[line] = true
+      }
+    }
   }
 }
 
@@ -134,8 +267,10 @@ inline fn read_usual(
     at = (old cursors)[lane]
     if has_bit(result, lane) {
       cursors[lane] == at
-    } else if at <= min(text.size - 8, reach) {
-      has_cell(text[at..], cursors[lane] - at - 1, codes[lane])
+    } else {
+      (at > u32.max_value() - 8 or at < cursors[lane] <= at + 8)
+        and (at > min(text.size - 8, reach)
+          or has_cell(text[at..], cursors[lane] - at - 1, codes[lane]))
     }
   }
 
@@ -265,24 +400,77 @@ inline fn read_unusual(text: [u8], at: Size) -> (Code, Size)? {
   (try cells.read(cell), at + cell.size + 1)
 }
 
-inline fn columns_to_rows(columns: [Code], line_count: Size, edit rows: [Code], row_size: Size) {
-  for first_line in 0..line_count by strip_size {
+// Puts a group of questions' codes in their places in the rows.
+inline fn columns_to_rows(
+  columns: [Code],
+  line_count: Size,
+  edit rows: [Code],
+  row_size: Size,
+  first_question: Size,
+) {
+  proved require line_count % strip_size == 0
+    and line_count <= most_lines
+    and first_question + group_size <= row_size
+    and columns.size == group_size * most_lines
+  claim are_placed(columns, old rows, rows, row_size, first_question, line_count)
+
+  for strip in 0..line_count / strip_size {
+    invariant are_placed(columns, old rows, rows, row_size, first_question, strip * strip_size)
+
+    first_line = strip * strip_size
     var squares = [[blank; strip_size]; group_size]
     for column in 0..group_size {
+      invariant every done in 0..column {
+        every lane in 0..strip_size {
+          squares[done][lane] == columns[done * most_lines + first_line + lane]
+        }
+      }
+
       squares[column] = shuffles.load<strip_size, Code>(columns, column * most_lines + first_line)
     }
 
     swapped = shuffles.transpose(squares)
-    var at = first_line * row_size
+    var at = first_line * row_size + first_question
     for square in 0..strip_size / group_size {
+      invariant at == (first_line + square * group_size) * row_size + first_question
+      invariant are_placed(
+        columns,
+        old rows,
+        rows,
+        row_size,
+        first_question,
+        first_line + square * group_size,
+      )
+
       for row in 0..group_size {
-        shuffles.store(
-          shuffles.load<group_size, Code>(swapped[row], square * group_size),
-          edit rows,
-          at,
+        invariant at == (first_line + square * group_size + row) * row_size + first_question
+        invariant are_placed(
+          columns,
+          old rows,
+          rows,
+          row_size,
+          first_question,
+          first_line + square * group_size + row,
         )
+
+        spec line = first_line + square * group_size + row
+        spec before = rows
+        codes = shuffles.load<group_size, Code>(swapped[row], square * group_size)
+        prove every column in 0..group_size { codes[column] == columns[column * most_lines + line] }
+        shuffles.store(codes, edit rows, at)
+        proof line_is_placed(columns, old rows, before, rows, row_size, first_question, line)
         at += row_size
       }
     }
   }
+}
+
+// Whether a line is one that the sheet can read: it ends with a comma, which has slack after it,
+// and its cursor can't wrap around.
+spec fn is_readable(text: [u8], start: Int, end: Int, question_count: Int) -> Bool {
+  start <= end + 1 and is_line_end(text, end) and question_count <= 1 << 28
+}
+
+spec fn is_line_end(text: [u8], end: Int) -> Bool {
+  0 <= end < reach and end + 8 <= text.size and text[end] == ','
 }

@@ -106,6 +106,20 @@ pub spec fn has_cell(text: [u8], size: Int, code: Int) -> Bool {
     and code_of(text[..size]) == code
 }
 
+// Where a cell starts, if `count` others come before it from `start` on.
+pub spec fn cell_start(text: [u8], start: Int, count: Int) -> Int {
+  if count <= 0 { return start }
+  previous = cell_start(text, start, count - 1)
+  if not 0 <= previous <= text.size { return previous }
+  previous + text[previous..].find_or_end(',') + 1
+}
+
+// Whether one of the cells from `start` on stands for this code.
+pub spec fn is_cell_of(text: [u8], start: Int, index: Int, code: Code) -> Bool {
+  at = cell_start(text, start, index)
+  0 <= at <= text.size and has_cell(text[at..], cell_start(text, start, index + 1) - at - 1, code)
+}
+
 // A cell is read as the code that it was written for, and has nothing that would break up its line.
 pub proof fn cells_are_read_back(mark: Mark, code: Code) {
   require suits(mark, code)

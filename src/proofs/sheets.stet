@@ -65,3 +65,115 @@ proof fn word_has_cell(text: [u8], word: u64, size: u32, code: u32) {
     prove wording.is_number(text[..size - 1])
   }
 }
+
+// Whether a line has gone past a cell that says this code, or else is bad or past its end.
+spec fn is_step(text: [u8], end: u32, before: u32, after: u32, code: Code, is_bad: Bool) -> Bool {
+  if not is_line_end(text, end) or before > u32.max_value() - 8 { return true }
+  after <= max(before + 8, reach)
+    and (is_bad
+      or (before < after and (before > end or has_cell(text[before..], after - before - 1, code))))
+}
+
+// Whether every line has taken its step, but for the unusual ones from `next` on.
+spec fn are_stepped(
+  text: [u8],
+  ends: [u32],
+  before: [u32],
+  after: [u32],
+  column: [Code],
+  was_bad: [Bool],
+  is_bad: [Bool],
+  unusual: [u64; 2],
+  next: Int,
+) -> Bool {
+  ends.size <= most_lines
+    and [before.size, after.size, column.size, was_bad.size, is_bad.size] == [most_lines; 5]
+    and every line, end in ends {
+      (is_bad[line] or not was_bad[line])
+        and if line >= next and has_bit(unusual[line / lanes], line % lanes) {
+          after[line] == before[line]
+        } else {
+          is_step(text, end, before[line], after[line], column[line], is_bad[line])
+        }
+    }
+}
+
+proof fn half_is_added(word: u64, half: u32, shift: Size) {
+  require shift is 0 | 32
+
+  claim every bit in 0..64 {
+    has_bit(word | (u64(half) <<% shift), bit)
+      == (has_bit(word, bit) or (shift <= bit < shift + 32 and has_bit(half, bit - shift)))
+  }
+}
+
+proof fn cell_is_in_whole_text(text: [u8], end: u32, at: u32, next: Size, code: Code) {
+  claim if is_line_end(text, end)
+      and at <= end
+      and has_cell(text[..end + 1][at..], next - at - 1, code) {
+    has_cell(text[at..], next - at - 1, code)
+  }
+
+  if is_line_end(text, end) and at < next <= end + 1 {
+    prove text[..end + 1][at..][..next - at - 1] == text[at..][..next - at - 1]
+  }
+}
+
+spec fn code_at(rows: [Code], row_size: Int, line: Int, question: Int) -> Code {
+  rows.get(line * row_size + question) else blank
+}
+
+// Whether the first `count` lines have the group's codes, and no earlier question's have changed.
+spec fn are_placed(
+  columns: [Code],
+  before: [Code],
+  after: [Code],
+  row_size: Int,
+  first_question: Int,
+  count: Int,
+) -> Bool {
+  columns.size == group_size * most_lines and every line in 0..most_lines {
+    every question in 0..first_question + group_size {
+      if question < first_question {
+        code_at(after, row_size, line, question) == code_at(before, row_size, line, question)
+      } else if line < count {
+        code_at(after, row_size, line, question)
+          == columns[(question - first_question) * most_lines + line]
+      }
+    }
+  }
+}
+
+proof fn line_is_placed(
+  columns: [Code],
+  at_start: [Code],
+  before: [Code],
+  after: [Code],
+  row_size: Size,
+  first_question: Size,
+  line: Size,
+) {
+  spec at = line * row_size + first_question
+
+  require line < most_lines,
+    first_question + group_size <= row_size,
+    at + group_size <= after.size,
+    after.size == before.size
+  require are_placed(columns, at_start, before, row_size, first_question, line)
+  require every place in 0..after.size {
+    after[place]
+      == if at <= place < at + group_size {
+        columns[(place - at) * most_lines + line]
+      } else {
+        before[place]
+      }
+  }
+
+  claim are_placed(columns, at_start, after, row_size, first_question, line + 1)
+
+  prove every other in 0..most_lines {
+    other == line
+      or other * row_size + row_size <= line * row_size
+      or line * row_size + row_size <= other * row_size
+  }
+}
