@@ -42,14 +42,23 @@ fn read_stored(text: [u8]) -> Code? {
 // Nearly every cell is an answer, `refused` or `skipped`. With a comma, each of those fits in a
 // 64-bit word, so the rest of this file handles them with no branch on which it is.
 
+const code_count = 1 << 16
+
 // For each code, a comma and then its cell, padded with zero bytes.
-type CellTable { words: List<u64> } where words.size == 1 << 16
+type CellTable { words: [u64; code_count] }
   claim every code, word in @words { is_word_for(word, noted_text(no_note, Code(code))) }
 
 const ordinary_cells = CellTable.new()
 
 fn CellTable.new() -> CellTable {
-  CellTable { words: List.filled_by(1 << 16, code => ordinary_cell(Code(code))) }
+  var words = [u64(0); code_count]
+  for code in 0..code_count {
+    invariant every done in 0..code { is_word_for(words[done], noted_text(no_note, Code(done))) }
+
+    words[code] = ordinary_cell(Code(code))
+  }
+
+  CellTable { words }
 }
 
 fn ordinary_cell(code: Code) -> u64 {

@@ -62,7 +62,7 @@ inline fn split_fours(first: u16, second: u16) -> u64 {
   prove hundreds == first / 100 + ((second / 100) << 32)
   prove fours - hundreds * 100 == first % 100 + ((second % 100) << 32)
   proof lanes_interleave(first / 100, first % 100, second / 100, second % 100)
-  hundreds | ((fours - hundreds * 100) << 16)
+  hundreds | ((fours -% hundreds *% 100) <<% 16)
 }
 
 inline fn split_pairs(pairs: u64) -> u64 {
@@ -72,7 +72,7 @@ inline fn split_pairs(pairs: u64) -> u64 {
     10 * byte_of(result, 2 * lane) + byte_of(result, 2 * lane + 1) == lane_of(pairs, lane)
   }
 
-  tens = ((pairs * 103) >> 10) & 0x000f_000f_000f_000f
+  tens = ((pairs *% 103) >> 10) & 0x000f_000f_000f_000f
   prove every lane in 0..4 { lane_of(tens, lane) == lane_of(pairs, lane) / 10 } by {
     lanes_are_divided(pairs, lane)
   }
@@ -87,7 +87,7 @@ inline fn split_pairs(pairs: u64) -> u64 {
   }
 
   proof bytes_interleave(tens, pairs - tens * 10)
-  tens | ((pairs - tens * 10) << 8)
+  tens | ((pairs -% tens *% 10) <<% 8)
 }
 
 // Reads up to ten digits and a comma, and moves `at` past them. It looks at eleven bytes at most.

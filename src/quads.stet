@@ -33,8 +33,7 @@ type Pattern { picks: [u8; text_bytes], letters: [u8; text_bytes] }
 const no_pick: u8 = 0x80
 
 // Each has an entry for every key.
-type Tables { patterns: List<Pattern>, text_sizes: List<TextSize> }
-  where patterns.size == key_count and text_sizes.size == key_count
+type Tables { patterns: [Pattern; key_count], text_sizes: [TextSize; key_count] }
   claim every key, pattern in @patterns {
     has_shapes(pattern, key, quad_size) and @text_sizes[key] == cell_start(key, quad_size)
   }
@@ -42,10 +41,17 @@ type Tables { patterns: List<Pattern>, text_sizes: List<TextSize> }
 const tables = Tables.new()
 
 fn Tables.new() -> Tables {
-  Tables {
-    patterns: List.filled_by(key_count, key => pattern_for(key).0),
-    text_sizes: List.filled_by(key_count, key => pattern_for(key).1),
+  var patterns = [pattern_for(0).0; key_count], text_sizes = [TextSize(0); key_count]
+  for key in 0..key_count {
+    invariant every done in 0..key {
+      has_shapes(patterns[done], done, quad_size)
+        and text_sizes[done] == cell_start(done, quad_size)
+    }
+
+    (patterns[key], text_sizes[key]) = pattern_for(key)
   }
+
+  Tables { patterns, text_sizes }
 }
 
 fn pattern_for(key: Size) -> (Pattern, TextSize) {
