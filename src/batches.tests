@@ -1,3 +1,4 @@
+import random
 import ./driver
 import ./model
 import ./outputs { Output }
@@ -59,4 +60,29 @@ test "the records before a damaged one are all visited, and its place is given" 
 
   expect read_marks(survey, bytes, each(1, 25, 4096))
     == ("7: answered\n".repeat(good_records), fault)
+}
+
+test "so are those before damage anywhere in a generated census" (seed: u64, piece: u16) {
+  census = model.any_census(seed)
+  if census.interviews.is_empty() { return }
+
+  var rng = random.new(seed), bytes = census.records()
+  good = census.interviews[..rng.below(census.interviews.size)]
+  (damaged, offset) = (census.interviews[good.size], good.sum(each => each.record().size))
+  (size, count) = (damaged.record().size, damaged.form.lines.size)
+  mask_end = 8 + count.ceil_div(8)
+  problem: BadRecord = each(:cut_short, :unknown_edition(2), :spare_bit_set, :reserved_code)
+  match problem {
+    :cut_short => bytes.truncate(offset + 1 + rng.below(size - 1))
+    :unknown_edition(number) => bytes.store_le16(offset + 6, number)
+    :spare_bit_set if count % 8 > 0 =>
+      bytes[offset + mask_end - 1] |= u8(0x80) >> rng.below(8 - count % 8)
+    :reserved_code if size > mask_end =>
+      bytes.store_le16(offset + mask_end + 2 * rng.below((size - mask_end) / 2), 65_534)
+    else => return
+  }
+
+  lines = good.map(each => "{each.household}: {each.marks(census.questions).join(" ")}\n")
+  expect read_marks(questionnaire.parse(census.questionnaire()), bytes, Int(piece) + 1)
+    == (lines.join(""), Fault { item_number: good.size + 1, offset, message: problem.message() })
 }

@@ -76,6 +76,8 @@ test "mistakes on a form" {
     == "6: age isn't earlier on this form, so it can't decide"
   expect mistake_in("{form}job if age > 150") == "5: 150 isn't one of the codes of age"
   expect mistake_in("{form}job if age in 5..121") == "5: 121 isn't one of the codes of age"
+  expect mistake_in("{two_questions}edition 1\njob\nage if job in 0..5")
+    == "5: 0 isn't one of the codes of job"
   expect mistake_in("{form}job if age => 1")
     == "5: expected =, !=, <, <=, >, >= or 'in', but found '=>'"
   expect mistake_in("{form}job if age = 1 and")

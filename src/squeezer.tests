@@ -21,6 +21,11 @@ test "a form can be written by hand, with empty cells and empty lines" {
   expect squeezed_form("") == "[]"
 }
 
+test "a line that's kept off the sheet doesn't give the next ones each other's answers" {
+  expect squeezed_form("000000000007,1,2,10,\n8,1,2,20,\n9,1,2,30,")
+    == "[7, 0, 0, 0, 1, 0, 2, 0, 1, 10, 0, 8, 0, 0, 0, 1, 0, 2, 0, 1, 20, 0, 9, 0, 0, 0, 1, 0, 2, 0, 1, 30, 0]"
+}
+
 test "the heading has to be this questionnaire's" {
   expect squeezed(each("", "household,person,edition,job,age", "7,1,1,40,1"))
     == "1: expected the heading household,person,edition,age,job"
@@ -32,6 +37,7 @@ test "a bad line is refused" {
   expect squeezed_form("7,1,1,40,1,") == "2: there are more cells than questions"
   expect squeezed_form("4294967296,1,1,40,1") == "2: household isn't a number from 0 to 4294967295"
   expect squeezed_form("7,65536,1,40,1") == "2: person isn't a number from 0 to 65535"
+  expect squeezed_form("7,1,65537,40,1") == "2: edition isn't a number from 0 to 65535"
   expect squeezed_form("7,1,3,40,1") == "2: the questionnaire has no edition 3"
   expect squeezed_form("7,1,2,40,0") == "2: job is answered, but isn't on this edition of the form"
 }
@@ -91,4 +97,17 @@ test "forms with slips in them are squeezed as they are line by line" (seed: u64
   sizes = Sizes { ..piece_sizes(survey), piece: Int(piece) + 16 }
   (records, fault) = driver.run(edit squeezer, forms, sizes, filler: each('0', ',', '\n'))
   expect (records, fault.map(bad => Fault { ..bad, offset: 0 })) == squeezed_singly(survey, forms)
+}
+
+// A sheet that gave up on every line would keep its claim, and only be slow.
+test "the lines that expand writes are all read on the sheet" (seed: u64) {
+  census = model.any_census(seed)
+  survey = questionnaire.parse(census.questionnaire())
+  codec = Codec(survey)
+  var squeezer = Squeezer(survey, codec)
+  (records, fault) = driver.run(edit squeezer, census.full_forms(), piece_sizes(survey))
+  expect records == census.records() and fault is none
+  for index, line in squeezer.lines {
+    expect line.header is not none and squeezer.sheet.row(index) is not none
+  }
 }
