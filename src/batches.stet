@@ -279,10 +279,6 @@ simd fn rows_to_columns(rows: [Code], row_size: Size, edit columns: [Column]) {
 
   simd512.enable()
   for strip in 0..row_size / strip_size {
-    invariant every question in 0..strip * strip_size {
-      has_column(rows, row_size, question, columns[question], batch_size)
-    }
-
     first_question = strip * strip_size
     edit targets = columns[first_question..first_question + strip_size]
     for group in 0..batch_size / group_size {
@@ -330,14 +326,6 @@ simd fn rows_to_columns(rows: [Code], row_size: Size, edit columns: [Column]) {
           }
 
           codes = shuffles.load<group_size, Code>(swapped[row], square * group_size)
-          prove every at in 0..group_size {
-            codes[at] == cell_of(
-              rows,
-              row_size,
-              first_person + at,
-              first_question + square * group_size + row,
-            )
-          }
 
           shuffles.store(codes, edit targets[square * group_size + row], first_person)
         }

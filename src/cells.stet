@@ -52,11 +52,7 @@ const ordinary_cells = CellTable.new()
 
 fn CellTable.new() -> CellTable {
   var words = [u64(0); code_count]
-  for code in 0..code_count {
-    invariant every done in 0..code { is_word_for(words[done], noted_text(no_note, Code(done))) }
-
-    words[code] = ordinary_cell(Code(code))
-  }
+  for code in 0..code_count { words[code] = ordinary_cell(Code(code)) }
 
   CellTable { words }
 }
@@ -66,7 +62,6 @@ fn ordinary_cell(code: Code) -> u64 {
 
   var text: List<u8> = [',']
   write(if code == blank { :skipped } else { :answered }, code, edit text)
-  proof codes_are_short(code)
   proof word_is_padded(text, text.load_le64_padded())
   text.load_le64_padded()
 }
@@ -109,7 +104,6 @@ pub inline fn write_noted(note: Note, code: Code, edit text: [u8]) -> Size {
   is_noted = note != no_note
   word = ordinary_cells.words[code]
   prove byte_of(word, 0) == ','
-  prove byte_of(word ^ (u64(u8(',') ^ ':') * u64(is_noted)), 0) == if is_noted { ':' } else { ',' }
   text.store_le64(opened, word ^ (u64(u8(',') ^ ':') * u64(is_noted)))
   proof noted_cell_is_whole(note, code, text, opened, word)
   opened + (8 - word.leading_zeros() / 8) * Int(not (is_noted & (code == blank)))

@@ -1,4 +1,6 @@
 // Decimal numbers, eight digits at a time in a 64-bit word whose lowest byte is the first.
+part proofs/digits
+
 import ./wording
 
 const each_byte: u64 = 0x0101_0101_0101_0101
@@ -24,7 +26,6 @@ pub inline fn write(number: u32, edit text: [u8], at: Size) -> Size {
   text.store_le64(middle, last | zeros)
   proof zeros_make_characters(last)
   proof digits_are_spelled(number / 100_000_000, last, text[middle..middle + 8], 8)
-  proof few_digits(number / 100_000_000)
   middle + 8
 }
 
@@ -45,9 +46,7 @@ inline fn eight_digits(number: u32) -> u64 {
   require number < 100_000_000
   claim are_digits(result) and leading_value(result, 8) == number
 
-  digits = split_pairs(split_fours(u16(number / 10_000), u16(number % 10_000)))
-  prove leading_value(digits, 8) == number by { unfold leading_value(digits, 8) 9 }
-  digits
+  split_pairs(split_fours(u16(number / 10_000), u16(number % 10_000)))
 }
 
 // Returns a pair of digits in each 16-bit lane.
@@ -59,7 +58,6 @@ inline fn split_fours(first: u16, second: u16) -> u64 {
 
   fours = u64(first) | (u64(second) << 32)
   hundreds = ((fours * 10_486) >> 20) & 0x0000_007f_0000_007f
-  prove hundreds == first / 100 + ((second / 100) << 32)
   prove fours - hundreds * 100 == first % 100 + ((second % 100) << 32)
   proof lanes_interleave(first / 100, first % 100, second / 100, second % 100)
   hundreds | ((fours -% hundreds *% 100) <<% 16)
@@ -73,17 +71,13 @@ inline fn split_pairs(pairs: u64) -> u64 {
   }
 
   tens = ((pairs *% 103) >> 10) & 0x000f_000f_000f_000f
-  prove every lane in 0..4 { lane_of(tens, lane) == lane_of(pairs, lane) / 10 } by {
-    lanes_are_divided(pairs, lane)
-  }
+  prove every lane in 0..4 { lane_of(tens, lane) == lane_of(pairs, lane) / 10 }
 
   prove every lane in 0..4 {
     lane_of(pairs - tens * 10, lane) == lane_of(pairs, lane) % 10
   } by {
     lanes_add_up(pairs)
-    lanes_add_up(tens)
     lanes_add_up(pairs - tens * 10)
-    cases lane
   }
 
   proof bytes_interleave(tens, pairs - tens * 10)
@@ -123,8 +117,6 @@ pub inline fn aligned(word: u64, size: Size) -> u64 {
   require 1 <= size <= 8
   claim every at in 0..8 {
     byte_of(result, at) == if at < 8 - size { 0 } else { byte_of(word, at - (8 - size)) ^ '0' }
-  } by {
-    cases size
   }
 
   (word ^ zeros) <<% (64 - 8 * size)
@@ -154,133 +146,9 @@ pub spec fn leading_value(values: u64, count: Int) -> Int {
   }
 }
 
-// A word reads as the first `size` bytes of the text that it was loaded from.
-pub proof fn word_reads_as_text(text: [u8], size: Size) {
-  require 1 <= size <= 8 <= text.size
-
-  spec values = aligned(text.load_le64(0), size)
-  claim are_digits(values) == wording.is_number(text[..size])
-  claim if are_digits(values) { value_of(values) == value_of_digits(text[..size], 10) }
-
-  loaded_word_has_bytes(text, 0)
-  prove every at in 0..size { byte_of(values, 8 - size + at) == text[at] ^ '0' }
-  prove every at in 0..size {
-    (byte_of(values, 8 - size + at) < 10) == ('0' <= text[at] <= '9')
-  }
-
-  if are_digits(values) {
-    prove every count in 0..9 - size { leading_value(values, count) == 0 }
-    digits_add_up(values, 8 - size, text, size)
-  }
-}
-
-// A word's digits from `first` on, after nothing but zeros, make the same number as the text's.
-pub proof fn digits_add_up(values: u64, first: Size, text: [u8], count: Size) {
-  require first + count <= 8, count <= text.size, leading_value(values, first) == 0
-  require every at in 0..count {
-    '0' <= text[at] <= '9' and byte_of(values, first + at) == text[at] - '0'
-  }
-
-  claim leading_value(values, first + count) == value_of_digits(text[..count], 10)
-
-  if count > 0 {
-    digits_add_up(values, first, text, count - 1)
-    prove text[..count][..count - 1] == text[..count - 1]
-  }
-}
-
-proof fn zeros_make_characters(digits: u64) {
-  require are_digits(digits)
-
-  claim every at in 0..8 {
-    byte_of(digits | zeros, at) == '0' + Int(byte_of(digits, at))
-  }
-}
-
-proof fn few_digits(number: Size) {
-  require number < 100
-
-  claim decimal(number).size <= 2
-}
-
-// Eight more digits after a number that isn't zero.
-proof fn digits_are_spelled(first: Size, digits: u64, text: [u8], count: Size) {
-  require first > 0, are_digits(digits), count <= 8, text.size == 8
-  require every at in 0..8 { text[at] == '0' + Int(byte_of(digits, at)) }
-
-  claim leading_value(digits, count) >= 0
-    and decimal(first * 10.power(count) + leading_value(digits, count))
-      == decimal(first) + text[..count]
-
-  if count > 0 { digits_are_spelled(first, digits, text, count - 1) }
-}
-
-proof fn trimmed_digits_are_spelled(digits: u64, leading: Size, text: [u8]) {
-  require are_digits(digits), digits != 0, leading == digits.trailing_zeros() / 8
-  require text.size == 8, text.load_le64(0) == (digits | zeros) >> (8 * leading)
-
-  claim text[..8 - leading] == decimal(leading_value(digits, 8))
-
-  zeros_make_characters(digits)
-  loaded_word_has_bytes(text, 0)
-  prove byte_of(digits, leading) != 0
-    and every at in 0..8 { at >= leading or byte_of(digits, at) == 0 }
-  prove every at in 0..8 {
-    at >= 8 - leading or text[at] == byte_of(digits | zeros, leading + at)
-  } by {
-    cases leading
-  }
-
-  prove every count in 0..leading + 1 { leading_value(digits, count) == 0 }
-  digits_add_up(digits, leading, text, 8 - leading)
-  one_decimal(text[..8 - leading])
-}
-
+// One of a word's four 16-bit lanes.
 pub spec fn lane_of(word: u64, lane: Int) -> Int {
   require 0 <= lane < 4
 
   byte_of(word, 2 * lane) + 256 * Int(byte_of(word, 2 * lane + 1))
-}
-
-proof fn lanes_interleave(a: u16, b: u16, c: u16, d: u16) {
-  require a < 100, b < 100, c < 100, d < 100
-
-  spec word = u64(a + (c << 32)) | u64((b + (d << 32)) << 16)
-  claim lane_of(word, 0) == a
-    and lane_of(word, 1) == b
-    and lane_of(word, 2) == c
-    and lane_of(word, 3) == d
-}
-
-proof fn lanes_add_up(word: u64) {
-  claim word
-    == lane_of(word, 0)
-      + (lane_of(word, 1) << 16)
-      + (lane_of(word, 2) << 32)
-      + (lane_of(word, 3) << 48)
-}
-
-proof fn lanes_are_divided(pairs: u64, lane: Size) {
-  require lane < 4, every each in 0..4 { lane_of(pairs, each) < 100 }
-
-  claim lane_of(((pairs *% 103) >> 10) & 0x000f_000f_000f_000f, lane) == lane_of(pairs, lane) / 10
-
-  product = pairs *% 103
-  lanes_add_up(pairs)
-  lanes_add_up(product)
-  prove product == pairs * 103
-  prove lane_of(product, lane) == 103 * lane_of(pairs, lane) by { cases lane }
-  prove lane_of((product >> 10) & 0x000f_000f_000f_000f, lane)
-      == lane_of(product, lane) / 1024 % 16 by {
-    cases lane
-  }
-}
-
-proof fn bytes_interleave(even: u64, odd: u64) {
-  require every lane in 0..4 { lane_of(even, lane) < 256 and lane_of(odd, lane) < 256 }
-
-  claim every lane in 0..4 {
-    byte_of(even | (odd <<% 8), 2 * lane) == lane_of(even, lane)
-      and byte_of(even | (odd <<% 8), 2 * lane + 1) == lane_of(odd, lane)
-  }
 }

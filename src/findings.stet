@@ -113,18 +113,6 @@ pub Questions is Iterator {
     }
 
     while @left == 0 {
-      invariant @passed == old @passed
-        and @index <= @findings.squares.size
-        and @passed <= 64 * @index
-      invariant if @index == 0 { @left == 0 }
-      invariant every question in @passed..64 * @index {
-        @findings.has(@person, question) == has_bit(@left, question - 64 * (@index - 1))
-      }
-
-      invariant every bit in 0..64 {
-        if has_bit(@left, bit) { 64 * (@index - 1) + bit >= @passed }
-      }
-
       @left = (try @findings.squares.get(@index))[@person]
       @index += 1
     }
@@ -147,6 +135,8 @@ inline fn transpose(square: Square) -> Square {
   by_4 = swap_corners<4>(by_8, 0x0f0f_0f0f_0f0f_0f0f)
   by_2 = swap_corners<2>(by_4, 0x3333_3333_3333_3333)
   by_1 = swap_corners<1>(by_2, 0x5555_5555_5555_5555)
+
+  // Each swap trades one more bit of the row's number and the column's, until all six are traded.
   proof swaps_add_up(square, by_32, by_16, 32, 16)
   proof swaps_add_up(square, by_16, by_8, 48, 8)
   proof swaps_add_up(square, by_8, by_4, 56, 4)
@@ -163,8 +153,6 @@ inline fn swap_corners<half>(square: Square, low: u64) -> Square {
 
   var swapped = [u64(0); 64]
   for row in 0..64 {
-    invariant every done in 0..row { is_row_swapped(square, swapped[done], done, half) }
-
     other = square[row ^ half]
     swapped[row] = if row & half == 0 {
       (square[row] & low) | ((other & low) <<% half)

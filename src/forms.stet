@@ -143,7 +143,6 @@ inline fn note_findings(batch: Batch, person: Lane64, row_size: Size, edit notes
   )
 
   for question in batch.findings.questions(person) {
-    invariant _rest.findings == batch.findings and _rest.person == person
     invariant are_changed(
       old notes,
       notes,
@@ -173,12 +172,6 @@ inline fn set_note(note: Note, person: Lane64, question: Size, row_size: Size, e
     (each, place) => each == person and place == question,
     (_, _) => note,
   )
-
-  prove every other in 0..batch_size {
-    other == person
-      or other * row_size + row_size <= person * row_size
-      or person * row_size + row_size <= other * row_size
-  }
 
   notes[person * row_size + question] = note
 }

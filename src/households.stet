@@ -71,18 +71,7 @@ pub fn Ledger.add_all(edit self, take other: Ledger) {
   }
 
   if @blocks.size < other.blocks.size { swap(edit @blocks, edit other.blocks) }
-  spec mine = @blocks
-  spec theirs = other.blocks
-  for index, edit block in other.blocks {
-    invariant @blocks.size == mine.size and every at in 0..mine.size {
-      every low in 0..block_size {
-        @blocks[at].owed(low)
-          == mine[at].owed(low) + if at < index { theirs[at].owed(low) } else { 0 }
-      }
-    }
-
-    @blocks[index].append(replace(edit block, Block {}))
-  }
+  for index, edit block in other.blocks { @blocks[index].append(replace(edit block, Block {})) }
 }
 
 inline fn Block.add(edit self, debt: Debt) {
@@ -92,7 +81,6 @@ inline fn Block.add(edit self, debt: Debt) {
   leb128.put(edit @entries, u64(debt.owed))
   @latest = debt.household
   @debts = proof_only(@debts + [debt])
-  prove @debts[..@debts.size - 1] == old @debts
 }
 
 // The other block's first step is from household 0, so it's the only one that has to change.
@@ -155,7 +143,6 @@ pub inline fn for_each<E>(ledgers: [Ledger], visit: fn(u32, Size) fails E) {
 
     sums.add_block(ledgers, index)
     sums.drain(edit debts)
-    proof debts_are_whole(debts)
     for at, debt in debts {
       invariant every send(earlier, _, _) returned _ {
         earlier
@@ -210,11 +197,7 @@ fn Sums.add_block(edit self, ledgers: [Ledger], index: Size) {
     owed == (old @owed)[low] + owed_in(ledgers, u32(index * block_size + low))
   }
 
-  for done, ledger in ledgers {
-    invariant every low, owed in @owed {
-      owed == (old @owed)[low] + owed_in(ledgers[..done], u32(index * block_size + low))
-    }
-
+  for ledger in ledgers {
     if ledger.blocks.get(index) is some(block) { @add(block) }
   }
 }
@@ -225,7 +208,6 @@ fn Sums.add(edit self, block: Block) {
   var at = 0, household = 0
   spec var done = 0
   while at < block.entries.size {
-    invariant 0 <= done <= block.debts.size
     invariant at == encoded(block.debts[..done]).size
       and household == latest_of(block.debts[..done])
     invariant every low, owed in @owed {
@@ -248,8 +230,6 @@ inline fn Sums.add_debt(edit self, debt: Debt) {
 
   household = debt.household
   @owed[household] += debt.owed
-  proof set_bit_if(@owing[household / 64], household % 64, true)
-  proof set_bit_if(@words_in_use[household / 4096], household / 64 % 64, true)
   @owing[household / 64] |= u64(1) << (household % 64)
   @words_in_use[household / 4096] |= u64(1) << (household / 64 % 64)
 }
@@ -259,15 +239,6 @@ inline fn read_number(entries: [u8], edit at: Int) -> u64 {
     if has_number(entries, old at, number) {
       result == number and at == old at + leb128.encoding(number).size
     }
-  }
-
-  prove every number: u64 {
-    if has_number(entries, at, number) {
-      leb128.end(entries[at..], 0) == leb128.encoding(number).size
-        and leb128.first(entries[at..]) == number
-    }
-  } by {
-    leb128.reads_back(entries[at..], number)
   }
 
   leb128.read(entries, edit at) else panic("entries are whole")
@@ -295,11 +266,6 @@ fn Sums.drain(edit self, edit debts: List<Debt>) {
       @drain_word(word, edit debts, proof_only(old @owed))
       spec from = masks.first_set_bit(words) + 1
       words = masks.clear_first_set_bit(words)
-    }
-
-    prove @is_drained(old @owed, debts, 4096 * (index + 1))
-    prove every word in 64 * index..64 * index + 64 { @owing[word] == 0 } by {
-      empty_word_is_zero(self, word)
     }
 
     @words_in_use[index] = 0

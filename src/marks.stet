@@ -283,13 +283,6 @@ pub proof fn only_deciders_matter(
 
   claim ruled_mark(rule, codes, code, columns, after, person)
     == ruled_mark(rule, codes, code, columns, before, person)
-
-  prove every tests in rule.alternatives {
-    lacks_an_answer(tests, after, person) == lacks_an_answer(tests, before, person)
-      and passes_all(tests, columns, after, person) == passes_all(tests, columns, before, person)
-  } by {
-    prove every each in tests { rule.tests(each.decider) }
-  }
 }
 
 // `of` reports the mark that a person has.

@@ -42,14 +42,7 @@ const tables = Tables.new()
 
 fn Tables.new() -> Tables {
   var patterns = [pattern_for(0).0; key_count], text_sizes = [TextSize(0); key_count]
-  for key in 0..key_count {
-    invariant every done in 0..key {
-      has_shapes(patterns[done], done, quad_size)
-        and text_sizes[done] == cell_start(done, quad_size)
-    }
-
-    (patterns[key], text_sizes[key]) = pattern_for(key)
-  }
+  for key in 0..key_count { (patterns[key], text_sizes[key]) = pattern_for(key) }
 
   Tables { patterns, text_sizes }
 }
@@ -60,12 +53,9 @@ fn pattern_for(key: Size) -> (Pattern, TextSize) {
   var pattern = Pattern { picks: [no_pick; text_bytes], letters: [0; text_bytes] }, end = 0
   for cell in 0..quad_size {
     invariant end == cell_start(key, cell) and has_shapes(pattern, key, cell)
-    invariant every at in end..text_bytes { pattern.picks[at] == no_pick }
 
     shape = key / shape_count.pow(cell) % shape_count
-    prove shape == shape_at(key, cell) by { cases cell }
     letters = shape_texts[shape]
-    prove letters.bytes == shape_text(shape) by { cases shape }
     pattern.letters[end..end + letters.size].copy_from(letters)
     end += letters.size
     if shape >= 4 { continue }
@@ -115,7 +105,6 @@ pub inline fn Writer.write_row(
 
   spec is_ready = at <= text.size and is_padded_row(row, notes, count, @padded_size())
   for strip, edit digits in @digits {
-    invariant @shares.size == 2 * strip_size * @digits.size
     invariant if is_ready {
       every done in 0..strip {
         is_prepared(@digits[done], @shares, 2 * strip_size * done, row, notes, strip_size * done)
@@ -178,7 +167,6 @@ inline fn write_strip(
     }
 
     spec start = first + quad * quad_size
-    spec before = room[..size]
 
     // The product's top lane is the sum of all four.
     key = (shares.load_le64(8 * quad) *% 0x0001_0001_0001_0001) >> 48
@@ -204,11 +192,6 @@ inline fn write_strip(
       proof text_is_of_its_part(row, notes, question, quad_size, quad_size)
     }
 
-    prove if is_prepared(digits, shares, 0, row, notes, first) {
-      size <= room.size
-        and room[..size] == before + cells_text(row, notes, start, start + quad_size)
-    }
-
     proof texts_join(row, notes, first, start, start + quad_size)
   }
 
@@ -222,8 +205,6 @@ inline fn write_singly(codes: [Code], notes: [Note], edit text: [u8]) -> Size {
   edit room = text[..quad_size * cells.longest + cells.room]
   var size: Size = 0
   for lane in 0..quad_size {
-    invariant size <= room.size and room[..size] == cells_text(codes, notes, 0, lane)
-
     size += cells.write_noted(notes[lane], codes[lane], edit room[size..])
   }
 
@@ -239,13 +220,6 @@ inline fn key_shares(codes: Strip, notes: [Note; strip_size]) -> Strip {
 
   var shares = [u16(0); strip_size]
   for lane in 0..strip_size {
-    invariant every done in 0..lane {
-      if fits(notes[done], codes[done]) {
-        shares[done] == share_of(notes[done], codes[done], done % quad_size)
-      }
-    }
-
-    prove weights[lane] == weight_of(lane % quad_size) by { cases lane }
     (code, note) = (codes[lane], u16(notes[lane]))
     digit_shape = u16(code >= 10) + u16(code >= 100) + u16(code >= 1000)
 
@@ -272,7 +246,6 @@ inline fn digits_of(codes: Strip) -> [u8; 4 * strip_size] {
     }
 
     hundreds = u16((u32(codes[lane]) * 5243) >> 16) >> 3
-    prove if codes[lane] < 10_000 { hundreds == codes[lane] / 100 }
     first[lane] = digit_pair(hundreds)
     last[lane] = digit_pair(codes[lane] -% hundreds *% 100)
   }

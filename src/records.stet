@@ -103,9 +103,6 @@ fn Layout.new(survey: Questionnaire, edition: Edition) -> Layout {
   var on_full_form = List<Size?>.filled(shuffles.row_size(edition.items.size), none)
   for place, item in edition.items {
     invariant leads_to_full_form(on_edition, edition.items[..place], survey.questions.size)
-    invariant every at, source in on_full_form {
-      if at < place { source == edition.items[at].question } else { source is none }
-    }
 
     on_edition[item.question] = place
     on_full_form[place] = item.question
@@ -113,8 +110,6 @@ fn Layout.new(survey: Questionnaire, edition: Edition) -> Layout {
 
   var absent = List<(Size, Text)>()
   for index, question in survey.questions {
-    invariant lists_absent(absent, edition.items, index)
-
     if on_edition[index] is none { absent.push((index, question.name)) }
   }
 
@@ -162,8 +157,6 @@ pub fn Codec.new(survey: Questionnaire) -> Codec {
 
   var edition_indexes = List<u16?>()
   for index, edition in survey.editions {
-    invariant are_indexed(survey.editions[..index], edition_indexes)
-
     edition_indexes.grow_to(Int(edition.number) + 1, none)
     edition_indexes[edition.number] = u16(index)
   }
@@ -241,8 +234,6 @@ pub simd fn Codec.find_records(self, bytes: [u8], size: Size, edit starts: List<
     edition = bytes.load_le16(at + 6)
     layout = @layouts[@edition_index(edition) else break]
     while bytes.load_le16(at + 6) == edition {
-      invariant at <= size and are_records(@survey.editions, bytes, starts, at)
-
       spec record = bytes[at..]
       spec count = @items(@edition_indexes[edition] else 0).size
       prove every end in 0..size + 1 {
@@ -319,6 +310,7 @@ pub inline fn Codec.spread(
   layout = @layouts[edition_index]
   var codes = record[header_bytes + layout.mask_bytes..], stored: Size = 0
   for word in 0..=layout.words_before_last {
+    // The codes of the words that are done have been used up, and are in their places.
     invariant stored == stored_before(record, 64 * word)
     invariant codes == record[header_bytes + layout.mask_bytes + 2 * stored..]
     invariant every place in 0..64 * word { edition_row[place] == code_in(record, count, place) }
@@ -467,9 +459,10 @@ inline fn Layout.write(
   spec start = header_bytes + @mask_bytes
   var end: Size = header_bytes + @mask_bytes
   for word in 0..@words_before_last + 1 {
-    invariant tablets.has_header(record, header.household, header.person, header.edition)
     invariant end == start + 2 * filled_before(edition_row, 64 * word)
       and (word == 0 or end <= record.size)
+
+    // The words that are done have their bits in the mask, and their codes after it.
     invariant has_mask(record, edition_row, min(64 * word, 8 * @mask_bytes))
     invariant has_codes(record, start, edition_row, 64 * word)
 
@@ -482,15 +475,8 @@ inline fn Layout.write(
     // The mask's last word may overlap the first codes, where its bits are all zero.
     at = header_bytes + 8 * word
     overlap = if word == @words_before_last { ~(@used_bits | @spare_bits) } else { 0 }
-    spec packed = record
     spec own = min(8, @mask_bytes - 8 * word)
     store_mask(bits, overlap, proof_only(own), edit record, at)
-    prove every place in 64 * word..64 * word + 8 * own {
-      is_stored(record, place) == has_bit(bits, place - 64 * word)
-    }
-
-    prove every place in 0..64 * word { is_stored(record, place) == is_stored(before, place) }
-    proof codes_are_kept(packed, record, start, edition_row, 64 * word + 64)
   }
 
   proof record_is_whole(record, edition_row, count, 64 * (@words_before_last + 1), end)
@@ -516,7 +502,6 @@ inline fn pack_word(codes: [Code], bits: u64, edit target: [u8]) -> Size {
     invariant taken == filled_before(codes, 8 * index) and has_codes(target, 0, codes, 8 * index)
 
     mask = u8.wrap(bits >> (8 * index))
-    prove every lane in 0..8 { has_bit(mask, lane) == has_bit(bits, 8 * index + lane) }
     proof group_is_counted(codes, index, mask)
     proof filled_grows(codes, 8 * index)
     group = shuffles.load<group_size, Code>(codes, index * group_size)

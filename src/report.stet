@@ -209,9 +209,6 @@ inline fn write_finding(
         + "\n"
 
   var end = openings[kind].write(edit text, at)
-  prove openings[kind].text() == wording.mark_text(listed_marks[kind]) + ": household " by {
-    cases kind
-  }
 
   end = whose.write(edit text, end)
   end = name.write(edit text, end)

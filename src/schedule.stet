@@ -64,15 +64,6 @@ fn draft_steps(survey: Questionnaire) -> List<Draft> {
   var steps_of = List.filled(survey.questions.size, List<Size>())
   var latest_step_of = List.filled(survey.questions.size, Size(0))
   for edition_index, edition in survey.editions {
-    invariant are_listed(steps_of, drafts)
-    invariant every done in 0..edition_index {
-      serves(drafts, done, survey.editions[done].items, survey.editions[done].items.size)
-    }
-
-    invariant every draft in drafts {
-      every each in draft.editions { each < edition_index }
-    }
-
     for place, item in edition.items {
       invariant are_listed(steps_of, drafts)
       invariant every done in 0..edition_index {
@@ -102,7 +93,6 @@ fn draft_steps(survey: Questionnaire) -> List<Draft> {
 
       drafts[step].editions.push(edition_index)
       latest_step_of[item.question] = step
-      prove is_joined(before, drafts, step, edition_index, item)
       proof joining_serves_one_more(
         before, drafts, step, edition_index, edition.items, place, survey.questions.size,
       )
@@ -154,11 +144,7 @@ pub simd fn Schedule.mark_all(
   }
 
   by_audience = @audiences.map(editions => who_had_any(editions, by_edition))
-  for index, edit question_marks in all_marks {
-    invariant every earlier in 0..index { all_marks[earlier] == Marks {} }
-
-    question_marks = Marks {}
-  }
+  for edit question_marks in all_marks { question_marks = Marks {} }
 
   for index, run in @runs {
     invariant @has_done(first_of(@runs, index, @drafts.size), by_edition, columns, all_marks)
@@ -178,7 +164,6 @@ pub simd fn Schedule.mark_all(
       prove run.first + at < @drafts.size
         and step.follows(@drafts[run.first + at], @audiences, @survey)
         and @drafts[run.first + at].rule == run.rule
-      prove are_those_with(by_audience[step.audience], @drafts[run.first + at].editions, by_edition)
       judged = marks.judge(route, step.codes, columns[step.question])
       prove every person in 0..batch_size {
         has_only(

@@ -97,9 +97,6 @@ pub simd fn Sheet.read(edit self, text: [u8]) {
   @cursors[@line_count..lane_count].fill(0)
   spec starts = @cursors
   for group in 0..@is_narrow.size.ceil_div(group_size) {
-    invariant @cursors.size == most_lines
-      and @is_bad.size == most_lines
-      and @columns.size == group_size * most_lines
     invariant every line in 0..@line_count {
       done = min(group * group_size, @is_narrow.size)
       if is_readable(text, starts[line], @ends[line], @is_narrow.size) {
@@ -115,9 +112,6 @@ pub simd fn Sheet.read(edit self, text: [u8]) {
     first_question = group * group_size
     count = min(group_size, @is_narrow.size - first_question)
     for question in 0..count {
-      invariant @cursors.size == most_lines
-        and @is_bad.size == most_lines
-        and @columns.size == group_size * most_lines
       invariant every line in 0..@line_count {
         if is_readable(text, starts[line], @ends[line], @is_narrow.size) {
           @cursors[line] <= reach + 8 * (first_question + question)
@@ -196,7 +190,6 @@ inline fn read_column(
       read_usual(text, edit own_cursors, edit codes, read_four_digits)
     }
 
-    proof half_is_added(unusual[first / lanes], found, first % lanes)
     unusual[first / lanes] |= u64(found) << (first % lanes)
   }
 
@@ -281,10 +274,6 @@ inline fn read_usual(
 
   var steps = [u32(0); strip_size], values = [u32(0); strip_size]
   for lane in 0..strip_size {
-    invariant every done in 0..lane {
-      steps[done] == 0 or starts_with_cell(words[done], steps[done], values[done])
-    }
-
     word = words[lane]
     (values[lane], steps[lane]) = read_word(word, read_number(u32.wrap(word), u32(word >> 32)))
   }
@@ -415,8 +404,6 @@ inline fn columns_to_rows(
   claim are_placed(columns, old rows, rows, row_size, first_question, line_count)
 
   for strip in 0..line_count / strip_size {
-    invariant are_placed(columns, old rows, rows, row_size, first_question, strip * strip_size)
-
     first_line = strip * strip_size
     var squares = [[blank; strip_size]; group_size]
     for column in 0..group_size {
@@ -432,7 +419,6 @@ inline fn columns_to_rows(
     swapped = shuffles.transpose(squares)
     var at = first_line * row_size + first_question
     for square in 0..strip_size / group_size {
-      invariant at == (first_line + square * group_size) * row_size + first_question
       invariant are_placed(
         columns,
         old rows,
@@ -454,11 +440,9 @@ inline fn columns_to_rows(
         )
 
         spec line = first_line + square * group_size + row
-        spec before = rows
         codes = shuffles.load<group_size, Code>(swapped[row], square * group_size)
         prove every column in 0..group_size { codes[column] == columns[column * most_lines + line] }
         shuffles.store(codes, edit rows, at)
-        proof line_is_placed(columns, old rows, before, rows, row_size, first_question, line)
         at += row_size
       }
     }

@@ -174,7 +174,6 @@ pub proof fn packing_undoes_spreading(packed: GroupBytes, mask: u8, at: Size) {
   claim pack(spread(packed, mask), mask)[at] == packed[at]
 
   spread_table_fits(mask)
-  pack_table_fits(mask)
 }
 
 pub fn groups_for(codes: Size) -> Size { codes.ceil_div(group_size) }
@@ -239,8 +238,6 @@ pub fn Alignment.new(sources: [Size?]) -> Alignment {
 
   var moves = List<Move>(), to: Size = 0
   while to < sources.size {
-    invariant to <= sources.size and fill(moves, sources, to)
-
     run = longest_run(sources[to..].first_items(move_size))
     from = run.filter_map(source => source).min() else 0
     var picks = [u16(move_size); move_size]
@@ -266,7 +263,6 @@ fn longest_run(sources: [Size?]) -> [Size?] {
 
   var lowest = Int.max_value(), highest = 0
   for index, source in sources {
-    invariant highest - lowest < move_size
     invariant every earlier in 0..index {
       if sources[earlier] is some(place) { lowest <= place <= highest }
     }
@@ -287,7 +283,6 @@ pub inline fn Alignment.apply(self, source: [Code], edit target: [Code]) {
 
   for index, move in @moves {
     invariant is_aligned(@sources, source, target, start_of(@moves, index, @sources.size))
-    invariant keeps_padding(old target, target, @sources.size)
 
     codes = load<move_size, Code>(source, move.from)
     var moved = [blank; move_size]

@@ -23,7 +23,9 @@ test "a form can be written by hand, with empty cells and empty lines" {
 
 test "a line that's kept off the sheet doesn't give the next ones each other's answers" {
   expect squeezed_form("000000000007,1,2,10,\n8,1,2,20,\n9,1,2,30,")
-    == "[7, 0, 0, 0, 1, 0, 2, 0, 1, 10, 0, 8, 0, 0, 0, 1, 0, 2, 0, 1, 20, 0, 9, 0, 0, 0, 1, 0, 2, 0, 1, 30, 0]"
+    == "[7, 0, 0, 0, 1, 0, 2, 0, 1, 10, 0, "
+      + "8, 0, 0, 0, 1, 0, 2, 0, 1, 20, 0, "
+      + "9, 0, 0, 0, 1, 0, 2, 0, 1, 30, 0]"
 }
 
 test "the heading has to be this questionnaire's" {

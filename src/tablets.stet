@@ -94,17 +94,6 @@ pub proof fn is_self_contained(bytes: [u8], count: Size) {
   claim every place in 0..count {
     code_in(record, count, place) == code_in(bytes, count, place)
   }
-
-  prove every place in 0..count + 1 { stored_before(record, place) == stored_before(bytes, place) }
-  stored_grows(bytes, count)
-}
-
-proof fn stored_grows(record: [u8], count: Size) {
-  claim every place in 0..count {
-    stored_before(record, place) + Int(is_stored(record, place)) <= stored_before(record, count)
-  }
-
-  if count > 0 { stored_grows(record, count - 1) }
 }
 
 // There's only one way to store a header and some codes.

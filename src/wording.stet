@@ -127,9 +127,6 @@ pub proof fn cells_are_read_back(mark: Mark, code: Code) {
   claim code_of(cell_text(mark, code)) == Int(code)
   claim every byte in cell_text(mark, code) { byte is not ',' | '"' | '\n' | '\r' }
 
-  number_reads_back(code, 0)
-  decimal_back(code)
-  prove is_number(decimal(code))
   prove if code != blank { stored_code(stored_text(code)) == Int(code) }
 }
 
@@ -140,7 +137,4 @@ pub proof fn cells_are_distinct(mark: Mark, code: Code, other_mark: Mark, other_
 
   claim (cell_text(mark, code) == cell_text(other_mark, other_code))
     == (mark == other_mark and code == other_code)
-
-  cells_are_read_back(mark, code)
-  cells_are_read_back(other_mark, other_code)
 }

@@ -20,7 +20,7 @@ REFUSAL = 0xFFFF
 OWED = ["missed", "invalid"]
 LISTED = [*OWED, "unexpected", "undecidable"]
 
-# `body` is a record's mask and answers, and `findings` has the mark and the end of each report line.
+# `body` is a record's mask and answers, and `findings` has each report line's mark and ending.
 Interview = collections.namedtuple("Interview", "edition body cells findings")
 
 rng = random.Random(2027)

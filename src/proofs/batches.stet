@@ -123,31 +123,11 @@ proof fn row_is_added(
   claim are_padded(after, codec) and are_rows_of(after, codec, bytes, starts, person + 1)
 
   size = codec.row_size
-  rows_are_apart(size, person, batch_size)
   prove every other in 0..batch_size {
     every place in codec.survey.questions.size..size { cell_of(after, size, other, place) == blank }
   } by {
-    rows_are_apart(size, other, batch_size)
-    if other < person {
-      rows_are_apart(size, other, person)
-    } else if other > person {
-      rows_are_apart(size, person, other)
-    }
-
     prove cell_of(before, size, other, place) == blank
   }
-
-  prove every earlier in 0..person {
-    row_of(after, size, earlier) == row_of(before, size, earlier)
-  } by {
-    rows_are_apart(size, earlier, person)
-  }
-
-  prove every question in 0..size {
-    row_of(after, size, person)[question] == cell_of(after, size, person, question)
-  }
-
-  prove codec.is_row_of(record, row_of(after, size, person))
 }
 
 // How many codes the first `count` records store.
@@ -217,11 +197,7 @@ proof fn form_is_counted(
     tablets.is_stored(record, place) and tablets.code_in(record, items.size, place) == blank
   }
 
-  if count == 0 {
-    prove every questions in 0..columns.size + 1 {
-      asked_and_filled(columns, person, items, 0, questions) == 0
-    }
-  } else {
+  if count > 0 {
     form_is_counted(columns, person, items, record, count - 1)
     last = items[count - 1].question
     prove every questions in 0..columns.size + 1 {
@@ -263,7 +239,6 @@ proof fn reserved_codes_are_noticed(
     }
 
     form_is_counted(columns, person, items, record, items.size)
-    prove codec.has_reserved_code(record) == tablets.has_reserved_code(record, items.size)
     prove every questions in 0..columns.size + 1 {
       all_filled(columns, count, questions)
         == all_filled(columns, person, questions)

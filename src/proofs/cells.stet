@@ -11,23 +11,6 @@ proof fn word_is_padded(text: [u8], word: u64) {
   require 1 <= text.size <= 8, text[text.size - 1] != 0, word == text.load_le64_padded()
 
   claim is_word_for(word, text)
-
-  last_byte_gives_size(word, text.size)
-}
-
-proof fn last_byte_gives_size(word: u64, size: Size) {
-  require 1 <= size <= 8,
-    byte_of(word, size - 1) != 0,
-    every at in 0..8 { at < size or byte_of(word, at) == 0 }
-
-  claim size == 8 - word.leading_zeros() / 8 by { cases size }
-}
-
-proof fn codes_are_short(code: Code) {
-  claim 1 <= decimal(code).size <= 5 and wording.is_number(decimal(code))
-
-  number_reads_back(code, 0)
-  prove decimal(code).size <= 5 by { unfold decimal(code) 5 }
 }
 
 proof fn ordinary_cell_fits(code: Code) {
@@ -36,9 +19,7 @@ proof fn ordinary_cell_fits(code: Code) {
 
 proof fn opening_fits(note: Note) {
   spec text = if note == no_note { "" } else { noted_text(note, blank) }
-  claim openings[note].size == text.size <= 12 and openings[note].bytes[..text.size] == text by {
-    cases note
-  }
+  claim openings[note].size == text.size <= 12 and openings[note].bytes[..text.size] == text
 }
 
 proof fn noted_cell_is_whole(note: Note, code: Code, text: [u8], opened: Size, word: u64) {
@@ -51,12 +32,4 @@ proof fn noted_cell_is_whole(note: Note, code: Code, text: [u8], opened: Size, w
 
   spec size = opened + if note != no_note and code == blank { 0 } else { ordinary.size }
   claim text[..size] == noted_text(note, code)
-
-  if note == no_note {
-    prove text[..size] == ordinary
-  } else if code != blank {
-    prove ordinary == "," + stored_text(code)
-    prove text[opened..size] == ":" + stored_text(code)
-    prove noted_text(note, code) == noted_text(note, blank) + ":" + stored_text(code)
-  }
 }

@@ -54,22 +54,10 @@ proof fn bit_is_moved(own: u64, other: u64, low: u64, half: Lane64, column: Lane
   require is_left_half(low, half)
 
   claim has_bit((own & low) | ((other & low) <<% half), column)
-      == (if column & half == 0 {
-        has_bit(own, column)
-      } else {
-        has_bit(other, column ^ half)
-      }) by {
-    cases half
-  }
+    == (if column & half == 0 { has_bit(own, column) } else { has_bit(other, column ^ half) })
 
   claim has_bit((own & ~low) | ((other >> half) & low), column)
-      == (if column & half != 0 {
-        has_bit(own, column)
-      } else {
-        has_bit(other, column ^ half)
-      }) by {
-    cases half
-  }
+    == (if column & half != 0 { has_bit(own, column) } else { has_bit(other, column ^ half) })
 }
 
 proof fn swaps_add_up(first: Square, second: Square, third: Square, bits: Lane64, more: Lane64) {
@@ -86,7 +74,6 @@ proof fn swaps_add_up(first: Square, second: Square, third: Square, bits: Lane64
     }
   } by {
     trades_add_up(row, column, bits, more)
-    trades_add_up(column, row, bits, more)
   }
 }
 

@@ -113,10 +113,6 @@ pub proof fn marks_suit_codes(
   claim marks.has_only(batch.marks[question], person, mark)
   claim wording.suits(mark, batch.code_at(person, question))
   claim (mark is :absent) == not asks(codec.items(edition), codec.items(edition).size, question)
-
-  batches.rows_are_apart(codec.row_size, person, batch_size)
-  prove batches.row_of(batch.rows, codec.row_size, person)[question]
-    == batch.code_at(person, question)
 }
 
 proof fn row_is_ready(codec: Codec, batch: Batch, notes: [Note], person: Lane64, padded_size: Int) {

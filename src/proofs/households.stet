@@ -23,12 +23,7 @@ proof fn encoding_grows(debts: [Debt], count: Int) {
 
   claim encoded(debts[..count]).is_prefix_of(encoded(debts))
 
-  if count < debts.size {
-    encoding_grows(debts[..debts.size - 1], count)
-    prove debts[..debts.size - 1][..count] == debts[..count]
-  } else {
-    prove debts[..count] == debts
-  }
+  if count < debts.size { encoding_grows(debts[..debts.size - 1], count) }
 }
 
 proof fn entry_is_read(debts: [Debt], index: Int) {
@@ -42,9 +37,6 @@ proof fn entry_is_read(debts: [Debt], index: Int) {
   claim encoded(debts[..index + 1]).size == middle + leb128.encoding(debts[index].owed).size
 
   encoding_grows(debts, index + 1)
-  prove debts[..index + 1][..index] == debts[..index]
-  prove encoded(debts[..index + 1])
-    == encoded(debts[..index]) + leb128.encoding(step) + leb128.encoding(debts[index].owed)
 }
 
 proof fn encodings_join(first: [Debt], second: [Debt]) {
@@ -82,33 +74,4 @@ spec fn is_moved(at_start: [Size], owed: [Size], debts: [Debt], end: Int) -> Boo
 
 spec fn Sums.is_drained(self, at_start: [Size], debts: [Debt], end: Int) -> Bool {
   is_moved(at_start, @owed, debts, end)
-}
-
-proof fn empty_word_is_zero(sums: Sums, word: Size) {
-  require word < block_size / 64, every low in 64 * word..64 * word + 64 { sums.owed[low] == 0 }
-
-  claim sums.owing[word] == 0
-
-  bits = sums.owing[word]
-  prove if bits != 0 {
-    has_bit(bits, masks.first_set_bit(bits))
-      and sums.owed[64 * word + masks.first_set_bit(bits)] == 0
-  }
-}
-
-// In order, each household has at most one debt, which is all that it owes.
-proof fn debts_are_whole(debts: [Debt]) {
-  require are_in_order(debts, block_size)
-  decreases debts.size
-
-  claim every debt in debts { owed_by(debts, debt.household) == debt.owed }
-  claim every low in 0..block_size {
-    owed_by(debts, low) == 0 or any debt in debts { debt.household == low }
-  }
-
-  if debts.last() is some(last) {
-    earlier = debts[..debts.size - 1]
-    debts_are_whole(earlier)
-    prove debts == earlier + [last]
-  }
 }

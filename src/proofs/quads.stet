@@ -113,24 +113,7 @@ proof fn cell_is_right(
   if shape < 4 {
     number_is_spelled(code)
     prove noted_text(note, code) == "," + decimal(code)
-    prove text[start] == ','
-    prove every at in 1..shape + 2 {
-      text[start + at] == '0' + Int(digits[4 * cell + 2 - shape + at])
-    } by {
-      prove shape_text(shape)[at] == '0' and digits[4 * cell + 2 - shape + at] < 10
-      digit_is_added(digits[4 * cell + 2 - shape + at])
-    }
-
-    prove text[start + 1..start + shape + 2] == decimal(code) by { cases shape }
-  } else {
-    prove noted_text(note, code) == shape_text(shape)
   }
-}
-
-proof fn digit_is_added(digit: u8) {
-  require digit < 10
-
-  claim u8('0') | digit == '0' + Int(digit)
 }
 
 proof fn number_is_spelled(code: Code) {
@@ -143,11 +126,7 @@ proof fn number_is_spelled(code: Code) {
     u8('0' + code % 10),
   ]
   claim decimal(code)
-      == four[
-        if code < 10 { 3 } else if code < 100 { 2 } else if code < 1000 { 1 } else { 0 }..
-      ] by {
-    unfold decimal(code) 4
-  }
+    == four[if code < 10 { 3 } else if code < 100 { 2 } else if code < 1000 { 1 } else { 0 }..]
 }
 
 // Whether a strip's digits, and its shares from `at` on, are those of the questions from `first`.
@@ -190,11 +169,6 @@ proof fn key_has_shapes(
   loaded_word_has_bytes(shares, 8 * quad)
   prove every cell in 0..quad_size {
     lane_of(word, cell) == share_of(notes[start + cell], row[start + cell], cell)
-  } by {
-    prove (quad * quad_size + cell) % quad_size == cell
-    prove lane_of(word, cell)
-      == shares[2 * (quad * quad_size + cell)]
-        + 256 * Int(shares[2 * (quad * quad_size + cell) + 1])
   }
 
   lanes_are_added(word)

@@ -11,9 +11,6 @@ proof fn byte_is_counted(record: [u8], byte: Size) {
   claim stored_before(record, 8 * byte + 8) == before + mask.count_ones()
 
   shuffles.bits_are_counted(mask)
-  prove every lane in 0..8 {
-    stored_before(record, 8 * byte + lane) == before + shuffles.bits_below(mask, lane)
-  }
 }
 
 proof fn word_is_counted(record: [u8], word: Size, count: Int, used: u64) {
@@ -46,9 +43,7 @@ proof fn word_has_bits(record: [u8], word: Size) {
 
 pub proof fn one_more_bit(bits: u64, bit: masks.Lane64) {
   claim (bits & low_bits(bit + 1)).count_ones()
-      == (bits & low_bits(bit)).count_ones() + Int(has_bit(bits, bit)) by {
-    cases bit
-  }
+    == (bits & low_bits(bit)).count_ones() + Int(has_bit(bits, bit))
 }
 
 proof fn last_word_is_read(layout: Layout, record: [u8], count: Size, last: u64) {
@@ -64,11 +59,7 @@ proof fn last_word_is_read(layout: Layout, record: [u8], count: Size, last: u64)
   word_is_counted(record, word, count - 64 * word, layout.used_bits)
   word_has_bits(record, word)
   spare = last & layout.spare_bits
-  prove every bit in 0..64 {
-    has_bit(spare, bit) == (has_bit(last, bit) and has_bit(layout.spare_bits, bit))
-  }
 
-  prove if spare != 0 { has_bit(spare, masks.first_set_bit(spare)) }
   prove every place in count..8 * tablets.mask_size(count) {
     is_stored(record, place) == has_bit(spare, place - 64 * word)
   }
@@ -119,20 +110,6 @@ proof fn group_is_counted(codes: [Code], group: Size, mask: u8) {
   claim filled_before(codes, 8 * group + 8) == before + mask.count_ones()
 
   shuffles.bits_are_counted(mask)
-  prove every lane in 0..8 {
-    filled_before(codes, 8 * group + lane) == before + shuffles.bits_below(mask, lane)
-  }
-}
-
-proof fn codes_are_kept(before: [u8], after: [u8], start: Size, codes: [Code], count: Size) {
-  require has_codes(before, start, codes, count), after.size == before.size
-  require every at in start..min(start + 2 * filled_before(codes, count), after.size) {
-    after[at] == before[at]
-  }
-
-  claim has_codes(after, start, codes, count)
-
-  filled_grows(codes, count)
 }
 
 proof fn codes_are_added(before: [u8], after: [u8], start: Size, codes: [Code], word: Size) {
@@ -149,16 +126,9 @@ proof fn codes_are_added(before: [u8], after: [u8], start: Size, codes: [Code], 
   claim filled_before(codes, 64 * word + 64)
     == filled_before(codes, 64 * word) + filled_before(added, 64)
 
-  codes_are_kept(before, after, start, codes, 64 * word)
   prove every lane in 0..65 {
     filled_before(codes, 64 * word + lane)
       == filled_before(codes, 64 * word) + filled_before(added, lane)
-  }
-
-  prove every place in 64 * word..64 * word + 64 {
-    filled_before(codes, place)
-        == filled_before(codes, 64 * word) + filled_before(added, place - 64 * word)
-      and codes[place] == added[place - 64 * word]
   }
 }
 
@@ -175,7 +145,6 @@ proof fn record_is_whole(bytes: [u8], codes: [Code], count: Size, padded: Size, 
 
   record = bytes[..end]
   filled_grows(codes, padded)
-  prove has_mask(record, codes, 8 * tablets.mask_size(count))
   prove every place in 0..count + 1 { stored_before(record, place) == filled_before(codes, place) }
   prove every place in count..padded + 1 {
     filled_before(codes, place) == filled_before(codes, count)

@@ -28,10 +28,7 @@ proof fn unlisted_add_nothing(
   claim person_lines(batch, questions, person, to) == person_lines(batch, questions, person, from)
   claim person_debt(batch, person, to) == person_debt(batch, person, from)
 
-  if from < to {
-    unlisted_add_nothing(batch, questions, person, from, to - 1)
-    prove not is_listed(batch.marks, person, to - 1)
-  }
+  if from < to { unlisted_add_nothing(batch, questions, person, from, to - 1) }
 }
 
 proof fn others_add_nothing(batch: Batch, questions: [Question], from: Int, to: Int) {

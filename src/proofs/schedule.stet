@@ -71,16 +71,6 @@ proof fn joining_serves_one_more(
   claim every draft in before {
     if draft.editions.has(edition) { draft.question != items[place].question }
   }
-
-  item = items[place]
-  prove not item.rule.tests(item.question)
-  prove every draft in before {
-    if draft.editions.has(edition) {
-      draft.question != item.question and not draft.rule.tests(item.question)
-    }
-  }
-
-  prove is_ordered(after, edition)
 }
 
 proof fn joining_leaves_others(
@@ -97,12 +87,6 @@ proof fn joining_leaves_others(
     is_joined(before, after, step, edition, item)
 
   claim serves(after, other, items, items.size)
-
-  prove every at, draft in before {
-    after[at].question == draft.question
-      and after[at].rule == draft.rule
-      and after[at].editions.has(other) == draft.editions.has(other)
-  }
 }
 
 // Whether the runs have a step for each of the first `count` drafts, in order.
@@ -252,7 +236,6 @@ proof fn batch_takes_step(
       }
     }
   } by {
-    prove includes(audience, person) == schedule.drafts[step].editions.has(edition)
     marks.only_deciders_matter(
       rule,
       codes,

@@ -43,13 +43,11 @@ spec fn spells(word: u64, text: [u8]) -> Bool {
 proof fn shifting_keeps_value(word: u64, count: Size, values: u32) {
   require 1 <= count <= 4, values == (u32.wrap(word) ^ 0x3030_3030) <<% (32 - 8 * count)
 
-  claim short_value(values, 4) == short_value(word ^ 0x3030_3030, count) by { cases count }
+  claim short_value(values, 4) == short_value(word ^ 0x3030_3030, count)
 
   prove every at in 0..4 {
     byte_of(values, at)
       == if at < 4 - count { 0 } else { byte_of(word ^ 0x3030_3030, at - (4 - count)) }
-  } by {
-    cases count
   }
 }
 
@@ -61,8 +59,7 @@ proof fn word_has_cell(text: [u8], word: u64, size: u32, code: u32) {
   loaded_word_has_bytes(text, 0)
   if starts_with_number(word, size, code) {
     digits.digits_add_up(word ^ 0x3030_3030, 0, text, size - 1)
-    prove code == digits.leading_value(word ^ 0x3030_3030, size - 1) by { cases size }
-    prove wording.is_number(text[..size - 1])
+    prove code == digits.leading_value(word ^ 0x3030_3030, size - 1)
   }
 }
 
@@ -98,24 +95,11 @@ spec fn are_stepped(
     }
 }
 
-proof fn half_is_added(word: u64, half: u32, shift: Size) {
-  require shift is 0 | 32
-
-  claim every bit in 0..64 {
-    has_bit(word | (u64(half) <<% shift), bit)
-      == (has_bit(word, bit) or (shift <= bit < shift + 32 and has_bit(half, bit - shift)))
-  }
-}
-
 proof fn cell_is_in_whole_text(text: [u8], end: u32, at: u32, next: Size, code: Code) {
   claim if is_line_end(text, end)
       and at <= end
       and has_cell(text[..end + 1][at..], next - at - 1, code) {
     has_cell(text[at..], next - at - 1, code)
-  }
-
-  if is_line_end(text, end) and at < next <= end + 1 {
-    prove text[..end + 1][at..][..next - at - 1] == text[at..][..next - at - 1]
   }
 }
 
@@ -141,39 +125,5 @@ spec fn are_placed(
           == columns[(question - first_question) * most_lines + line]
       }
     }
-  }
-}
-
-proof fn line_is_placed(
-  columns: [Code],
-  at_start: [Code],
-  before: [Code],
-  after: [Code],
-  row_size: Size,
-  first_question: Size,
-  line: Size,
-) {
-  spec at = line * row_size + first_question
-
-  require line < most_lines,
-    first_question + group_size <= row_size,
-    at + group_size <= after.size,
-    after.size == before.size
-  require are_placed(columns, at_start, before, row_size, first_question, line)
-  require every place in 0..after.size {
-    after[place]
-      == if at <= place < at + group_size {
-        columns[(place - at) * most_lines + line]
-      } else {
-        before[place]
-      }
-  }
-
-  claim are_placed(columns, at_start, after, row_size, first_question, line + 1)
-
-  prove every other in 0..most_lines {
-    other == line
-      or other * row_size + row_size <= line * row_size
-      or line * row_size + row_size <= other * row_size
   }
 }
