@@ -8,7 +8,6 @@
 //   the rest  2 bytes for each bit that's set: an answer, or 65535 for a refusal
 part proofs/records
 
-import lemmas
 import masks
 import ./answers { Code, blank }
 import ./bits { low_bits }
@@ -531,7 +530,7 @@ inline fn store_mask(bits: u64, overlap: u64, size: ProofOnly<Int>, edit record:
     at <= other < at + size or record[other] == (old record)[other]
   }
 
-  proof lemmas.same_bits_are_equal(overlap, ~low_bits(8 * size))
-  proof lemmas.same_bits_are_equal(bits & overlap, 0)
+  proof words_are_their_bits(overlap, ~low_bits(8 * size))
+  proof words_are_their_bits(bits & overlap, 0)
   record.store_le64(at, bits | (record.load_le64(at) & overlap))
 }

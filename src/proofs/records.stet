@@ -30,7 +30,13 @@ proof fn word_is_counted(record: [u8], word: Size, count: Int, used: u64) {
     if bit > 0 { one_more_bit(bits, bit - 1) }
   }
 
-  lemmas.same_bits_are_equal(used, low_bits(count))
+  words_are_their_bits(used, low_bits(count))
+}
+
+proof fn words_are_their_bits(first: u64, second: u64) {
+  require every bit in 0..64 { has_bit(first, bit) == has_bit(second, bit) }
+
+  claim first == second
 }
 
 proof fn word_has_bits(record: [u8], word: Size) {
