@@ -91,6 +91,14 @@ pub Checker is Job {
   }
 
   fn step(edit self, edit bytes: [u8], edit output: Output) -> Int? {
+    // Every batch that's read has its findings listed and its debts noted, and nothing else does.
+    spec people = if succeeds and result is none { batch_size } else { 0 }
+    claim output.bytes() == (old output).bytes() + batch_lines(@reader.batch, @questions, people)
+    claim every household: u32 {
+      @tally.ledger.owed(household)
+        == (old @tally).ledger.owed(household) + batch_debt(@reader.batch, household, people)
+    }
+
     if @reader.next_batch(bytes) is some(records) { return records }
     @list_findings(edit output)
     none
