@@ -29,7 +29,8 @@ SPEC.md is a brief, so these were decided here. Each can be changed.
 - The first damaged record or bad line ends the run. Everything before it has been printed, but
   `check` gives no households or totals, since they'd be incomplete.
 - A large file is read as far as it reached when it was opened, and one that shrinks meanwhile is
-  refused. Piped input is worked on a piece at a time, or as soon as it pauses for 10 ms.
+  refused. Piped input is worked on a piece at a time, or as soon as it pauses for 10 ms. Neither a
+  pause nor a failed read is taken for its end.
 - An empty file of records is a district with nobody in it. An empty file of forms is refused.
 - `squeeze` needs the heading that `expand` writes. It takes an empty cell as nothing stored, passes
   over empty lines, accepts CR LF, a byte-order mark and a last line with no ending, and refuses quotes.

@@ -82,26 +82,69 @@ A file is a series of records, with nothing between them. Numbers are little-end
 There's no checksum, so damage that leaves a possible record isn't noticed.
 
 ## What's proved, and what's tested
-These are proved, for one question at a time:
-- Given the marks of its deciding questions, it's undecidable exactly when one of those answers is
-  missing. Otherwise it applies exactly when its rule passes.
-- Each person gets just one mark for it, as in the table above. No answer, not even zero, is marked
-  skipped, missed or refused, and no refusal is marked skipped, missed or answered.
-- An answer counts as owed exactly when it's missed or invalid, so never if it's refused or
-  undecidable. It's picked as a finding, under its own mark, exactly when it's owed, unexpected or
-  undecidable.
+The proofs are of the tuned code that the commands run. They're about a batch of records or a sheet
+of lines at a time, and hold for every call that returns. src/tablets.stet and src/wording.stet have
+the plain statements of the formats that they use.
 
-It's also proved that, for each byte of a mask, the shuffle puts every stored code in its own place
-and leaves the rest blank, and that packing with the same mask gives the same codes back. Working
-out that mask from a form is only tested.
+**Records.** These are proved:
+- The records that are found in a piece of input follow one another, with nothing passed over. Each
+  has a known edition and no spare bit set, and one with the reserved code never gets into a batch.
+- Expanding puts each stored code under its own question, whatever the edition, and leaves every
+  other question blank.
+- Squeezing a row writes exactly its record. The mask has a bit for each code that's stored, and no
+  others. It refuses a row only for an unknown edition, or an answer that the edition has no place
+  for.
+- Squeezing the row of an expanded record gives back the record's bytes.
 
-So is the rest: reading the questionnaire, finding the records, the round trip of whole records,
-aligning editions, going through a form's questions in order, gathering the findings and each
-household's debts, writing and reading the cells, writing the report, and keeping the cores' output
-in order. All three commands are compared with a plain model on generated censuses, and the cell of
-every 16-bit code is written and read back. test/large.py runs the built program on a million people,
-on damage far into their records, and on a form of 20,000 questions. Indexes and sums that aren't
-proved safe are checked as the program runs.
+Which record is blamed for damage, with what place and message, is only tested. So is that sound
+input is never called damaged.
+
+**Marks.** These are proved, for whole forms, and however editions share their rules:
+- A question is undecidable exactly when one of its deciding answers is missing. Otherwise it
+  applies exactly when its rule passes. Each person gets just one mark for it, as in the table
+  above.
+- Once an answer is missing, every question down a chain of rules is undecidable, and none of them
+  is owed. Nobody has an undecidable question without a missed, refused or invalid one.
+- No answer, not even zero, is marked skipped, missed or refused, and no refusal is marked skipped,
+  missed or answered.
+- A questionnaire that's accepted asks each question at most once on a form, after its deciders.
+
+That the rules and codes are the ones that the questionnaire's text gives is only tested.
+
+**Forms.** These are proved:
+- `expand` writes a line for each person in a batch, with their numbers and the cell for each
+  question's mark and code.
+- No two outcomes have the same cell, so skipped, missed, refused and zero are always apart, and
+  each cell stands for the code that it was written for.
+- Each of `squeeze`'s ways of reading a cell gives the code that the cell stands for, or gives up. A
+  line that's read on a sheet has a cell for each question and no more, and each cell's code is put
+  under its own question. That assumes that the line was handed over with a comma at its end and
+  slack after it, and that there are at most 2^28 questions.
+
+The heading is only tested. So are cutting the text into lines, reading a line's first three
+numbers, pairing them with its row, and going through the cells of a line that the sheet gives up
+on. The round trip through a file of forms is therefore proved in its parts, and only tested as a
+whole.
+
+**The report.** These are proved:
+- A batch's missed, invalid, unexpected and undecidable questions each get their line, in order, and
+  nothing else gets one.
+- An answer is owed exactly when it's missed or invalid, and each is added to its own household's
+  debt. No debt changes as the ledgers are tidied, or joined across files.
+- Going through the ledgers gives exactly the households that owe something, each once, in order and
+  with all that it owes. The line for a household has that number and that debt.
+
+Handing each core's ledger to the report, and printing those lines, is only tested. So are the
+totals and the exit codes.
+
+**The rest is only tested:** the command line, reading files and streams, cutting them into pieces,
+and keeping the cores' output in order. Those tests include streams that pause or fail, and files
+that shrink or grow. All three commands are compared with a plain model on generated censuses.
+test/large.py runs the built program on a million people and on a form of 20,000 questions, and
+compares every line of the reports and forms. It also tries damage far into the records.
+
+It isn't proved that the program never panics or always ends. Indexes and sums that aren't proved
+safe are checked as it runs.
 
 ## Speed
 An input is cut into pieces, which every core works on. The output is the same however many cores
