@@ -82,9 +82,9 @@ A file is a series of records, with nothing between them. Numbers are little-end
 There's no checksum, so damage that leaves a possible record isn't noticed.
 
 ## What's proved, and what's tested
-The proofs are of the tuned code that the commands run. They're about a batch of records or a sheet
-of lines at a time, and hold for every call that returns. src/tablets.stet and src/wording.stet have
-the plain statements of the formats that they use.
+The proofs are of the tuned code that the commands run, and hold for every call that returns. Each
+is about a batch of up to 64 records, or a sheet of up to 128 lines that are read side by side.
+src/tablets.stet and src/wording.stet have the plain statements of the formats that they use.
 
 **Records.** These are proved:
 - The records that are found in a piece of input follow one another, with nothing passed over. Each

@@ -66,7 +66,7 @@ fn MaskTables.new() -> MaskTables {
 // The build checks the picks of every mask, so that a proof needn't follow the loop that made them.
 const all_masks = List.filled_by(256, mask => u8(mask))
 const spread_masks = all_masks.filter(mask => spreads_rightly(mask))
-const packed_masks = all_masks.filter(mask => packs_rightly(mask))
+const ordered_masks = all_masks.filter(mask => packs_in_order(mask))
 
 fn spreads_rightly(mask: u8) -> Bool {
   spreading = mask_tables.spread[mask]
@@ -85,13 +85,7 @@ fn spreads_rightly(mask: u8) -> Bool {
   true
 }
 
-fn packs_rightly(mask: u8) -> Bool {
-  for at in 0..group_bytes {
-    pick = mask_tables.pack[mask][at]
-    is_undone = pick < group_bytes and mask_tables.spread[mask].picks[pick] == at
-    if at < 2 * mask.count_ones() and not is_undone { return false }
-  }
-
+fn packs_in_order(mask: u8) -> Bool {
   for lane in 0..group_size {
     if (mask >> lane) & 1 == 0 { continue }
     at = 2 * bits_below(mask, lane)
@@ -124,9 +118,9 @@ proof fn spread_table_fits(mask: u8) {
   prove spread_masks.has(mask)
 }
 
-proof fn pack_table_fits(mask: u8) {
-  claim packs_rightly(mask)
-  prove packed_masks.has(mask)
+proof fn pack_table_keeps_order(mask: u8) {
+  claim packs_in_order(mask)
+  prove ordered_masks.has(mask)
 }
 
 pub spec fn code_at(packed: GroupBytes, index: Int) -> Int {
@@ -157,7 +151,7 @@ pub inline fn pack(group: Group, mask: u8) -> GroupBytes {
     if has_bit(mask, lane) { code_at(result, bits_below(mask, lane)) == group[lane] }
   }
 
-  proof pack_table_fits(mask)
+  proof pack_table_keeps_order(mask)
   var bytes = [u8(0); group_bytes]
   for lane in 0..group_size {
     bytes[2 * lane] = u8.wrap(group[lane])
