@@ -1,4 +1,5 @@
 import random
+import tasks
 import ./driver
 import ./model
 
@@ -59,6 +60,18 @@ test "a bad cell is refused, and isn't taken for a blank or a refusal" {
     "invalid:",
   )
   expect squeezed_form("7,1,1,40,{cell}") == "2: job isn't a mark, or an answer from 0 to 65533"
+}
+
+test "forms whose lines end with CR alone are refused without being held in memory" {
+  forms = "household,person,edition,age,job\r" + "7,1,1,40,1\r".repeat(1_000_000)
+  survey = questionnaire.parse(survey_text)
+  codec = Codec(survey)
+  (_, fault) = tasks.isolated(limits: tasks.Limits { memory: 5 << 20 }, () => {
+    var squeezer = Squeezer(survey, codec)
+    driver.run(edit squeezer, forms, piece_sizes(survey))
+  })
+
+  expect fault?.message == "expected the heading household,person,edition,age,job"
 }
 
 // The plain way, with no sheet. Returns the records, and the complaint that ended them.
