@@ -46,6 +46,9 @@ pub fn Squeezer.new(survey: Questionnaire, codec: Codec) -> Squeezer {
 
 pub Squeezer is Job {
   fn start(edit self, bytes: [u8], place: Place, seen: Size) -> Size {
+    // Input never piles up, however long it goes without a line break.
+    claim place.size - result <= piece_sizes(@survey).piece
+
     last_break = bytes[seen..place.size].find_last('\n')
     @end = if place.is_last { place.size } else { last_break.map(at => seen + at + 1) else 0 }
     (@at, @lines_found) = (0, 0)
