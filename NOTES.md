@@ -34,6 +34,8 @@ SPEC.md is a brief, so these were decided here. Each can be changed.
 - An empty file of records is a district with nobody in it. An empty file of forms is refused.
 - `squeeze` needs the heading that `expand` writes. It takes an empty cell as nothing stored, passes
   over empty lines, accepts CR LF, a byte-order mark and a last line with no ending, and refuses quotes.
+- `squeeze` refuses a line that reaches 512 KB, without waiting for its end. For a very long form,
+  the limit is the heading's length and 256 bytes for each question, where `expand` needs at most 20.
 - `squeeze` doesn't judge the marks, so a form can be corrected by hand and expanded again. It refuses
   an answer to a question that the person's edition lacks.
 - A number outside the question's codes is only called invalid if the question is known to apply.

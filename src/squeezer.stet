@@ -12,10 +12,9 @@ import ./records { BadRecord, Codec, Header }
 import ./sheets { Sheet, most_lines }
 import ./shuffles
 
-// A piece holds dozens of lines, even of a very long form.
+// A piece holds the heading and dozens of lines, even of a very long form.
 pub fn piece_sizes(survey: Questionnaire) -> Sizes {
-  question_count = survey.questions.size
-  Sizes { piece: max(1 << 19, 256 * question_count), slack: 64 }
+  Sizes { piece: max(1 << 19, heading(survey).size + 256 * survey.questions.size), slack: 64 }
 }
 
 const byte_order_mark = "\u{feff}"
@@ -25,6 +24,7 @@ const byte_order_mark = "\u{feff}"
 pub type Squeezer {
   survey: read Questionnaire,
   codec: read Codec,
+  line_limit: Size,  // A line that's this long is refused.
   sheet: Sheet,
   lines: List<Line> = [],
   row: List<Code>,
@@ -41,17 +41,21 @@ type Line { start: Size, end: Size, number: Int, header: Header? }
 
 pub fn Squeezer.new(survey: Questionnaire, codec: Codec) -> Squeezer {
   row = shuffles.blank_rows(1, codec.row_size)
-  Squeezer { survey, codec, sheet: Sheet(survey.questions), row, edition_row: row }
+  line_limit = piece_sizes(survey).piece
+  Squeezer { survey, codec, line_limit, sheet: Sheet(survey.questions), row, edition_row: row }
 }
 
 pub Squeezer is Job {
   fn start(edit self, bytes: [u8], place: Place, seen: Size) -> Size {
     // Input never piles up, however long it goes without a line break.
-    claim place.size - result <= piece_sizes(@survey).piece
+    claim place.size - result <= @line_limit
 
     last_break = bytes[seen..place.size].find_last('\n')
     @end = if place.is_last { place.size } else { last_break.map(at => seen + at + 1) else 0 }
     (@at, @lines_found) = (0, 0)
+
+    // A line that's already too long, even if its last byte is a CR, is taken now to be refused.
+    if place.size - @end > @line_limit { @end = place.size }
 
     // Empty input is what a failed expand leaves, and mustn't pass for a district with no people.
     @expects_heading = place.offset == 0 and (@end > 0 or place.is_last)
@@ -107,7 +111,8 @@ simd fn Squeezer.find_lines(edit self, edit bytes: [u8]) {
     // The last cell then ends as the others do.
     bytes[end] = ','
     var at = start
-    header = if end < sheets.reach { read_header(bytes, edit at) } else { none }
+    fits_sheet = end - start < @line_limit and end < sheets.reach
+    header = if fits_sheet { read_header(bytes, edit at) } else { none }
     if header is not none { @sheet.add_line(at, end) }
     @lines.push(Line { start, end, number: @lines_found, header })
   }
@@ -152,6 +157,8 @@ fn Squeezer.bad_line(self, message: Str) -> Fault {
 
 // Reads the line's codes into `row`.
 fn Squeezer.read_form(edit self, line: [u8]) -> Header {
+  if line.size >= @line_limit { fail @bad_line("it's too long to be one person's form") }
+
   var at: Size = 0
   header = Header {
     household: u32(@read_number(line, edit at, "household", u32.max_value())),

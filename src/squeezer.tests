@@ -74,6 +74,32 @@ test "forms whose lines end with CR alone are refused without being held in memo
   expect fault?.message == "expected the heading household,person,edition,age,job"
 }
 
+test "a line is refused once it reaches the limit, wherever the pieces end" {
+  survey = questionnaire.parse(survey_text)
+  codec = Codec(survey)
+  var squeezer = Squeezer { ..Squeezer(survey, codec), line_limit: 40 }
+  line = "7,1,2," + "9,".pad_start(each(39, 40, 41, 42, 100) - 6, '0')
+  forms = "{heading(survey)}\n7,1,2,9,\n{line}" + each("", "\n", "\r\n")
+  record: List<u8> = [7, 0, 0, 0, 1, 0, 2, 0, 1, 9, 0]
+  (records, fault) =
+    driver.run(edit squeezer, forms, Sizes { ..piece_sizes(survey), piece: each(1, 7, 40, 1000) })
+  if line.size < 40 {
+    expect records == record + record and fault is none
+  } else {
+    expect records == record and fault?.item_number == 3
+    expect fault?.message == "it's too long to be one person's form"
+  }
+}
+
+test "the longest heading and line that expand writes are within the limit" {
+  (count, name_size) = each((1, 600_000), (30_000, 0))
+  names = List.filled_by(count, index => "q{index}".pad_end(name_size, 'x'))
+  survey = questionnaire.parse(names.map(name => "question {name} 1\n").join("") + "edition 1")
+  limit = Squeezer(survey, Codec(survey)).line_limit
+  expect "\u{feff}{heading(survey)}".size < limit
+  expect "4294967295,65535,65535".size + count * ",undecidable:refused".size < limit
+}
+
 // The plain way, with no sheet. Returns the records, and the complaint that ended them.
 fn squeezed_singly(survey: Questionnaire, forms: [u8]) -> (List<u8>, Fault?) {
   codec = Codec(survey)
