@@ -1,3 +1,4 @@
+import random
 import tasks
 import ./driver
 import ./questionnaire
@@ -19,4 +20,11 @@ fn count_findings(name_sizes: [Int]) -> Int {
 
 test "one long name doesn't take room in every other question's line" {
   expect count_findings([20_000] + List.filled(2000, 0)) == 2000
+}
+
+test "nor does any mix of names take memory out of proportion" (seed: u64) {
+  var rng = random.new(seed)
+  var name_sizes = List.filled_by(1 + rng.below(1000), _ => Int(rng.below(64)))
+  for _ in 0..rng.below(5) { name_sizes[rng.below(name_sizes.size)] = rng.below(50_000) }
+  expect count_findings(name_sizes) == name_sizes.size - 1
 }
