@@ -59,7 +59,7 @@ pub type Checker {
   reader: Reader,
   tally: Tally = Tally {},
   names: List<Name>,  // of the questions
-  line_room: Size,
+  rests_size: Size,  // of all the names together, since a person's lines have each at most once
   whose: [Phrase; batch_size] = [Phrase {}; batch_size],  // scratch space, for each person's lines
   questions: ProofOnly<List<Question>>,
 }
@@ -79,8 +79,8 @@ pub fn Checker.new(plan: Plan) -> Checker {
     Name { start: Phrase(start), rest: question.name.bytes[start.size..] }
   })
 
-  line_room = 4 * phrases.room + (names.map(name => name.rest.size).max() else 0)
-  Checker { reader: Reader(plan), names, line_room, questions: proof_only(plan.survey.questions) }
+  rests_size = names.sum(name => name.rest.size)
+  Checker { reader: Reader(plan), names, rests_size, questions: proof_only(plan.survey.questions) }
 }
 
 pub fn Checker.into_tally(take self) -> Tally { take @tally }
@@ -106,6 +106,9 @@ pub Checker is Job {
 }
 
 const openings = listed_marks.map(mark => Phrase("{mark.name}: household "))
+
+// The most bytes that writing a line touches, apart from the `rest` of its question's name.
+const line_room = 4 * phrases.room
 
 // Counts the batch's findings, and appends a line for each, person by person.
 simd fn Checker.list_findings(edit self, edit output: Output) {
@@ -135,7 +138,7 @@ simd fn Checker.list_findings(edit self, edit output: Output) {
     }
 
     var owed: Size = 0
-    output.write(batch.findings.count(person) * @line_room, (edit text) => {
+    output.write(batch.findings.count(person) * line_room + @rests_size, (edit text) => {
       (size, debt) = list_person(
         batch,
         person,
