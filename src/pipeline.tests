@@ -132,6 +132,13 @@ test "a file that shrinks is refused, after the whole pieces that it still had" 
   expect Stdout.out.utf8_lossy() == "ONE TWO "
 }
 
+test "so is a small one, which is read as a stream" {
+  Fs.files["words"] = copy words.repeat(100).bytes
+  simulate(only: [], () => {
+    expect shout("words", 100_000, later_size: each(0, 8, 5000)) == `bad_input("words: it's busy")`
+  })
+}
+
 test "a file that grows is read as far as it reached when it was opened" {
   Fs.files["words"] = copy words.bytes
   simulate(only: [], () => {

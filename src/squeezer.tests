@@ -30,8 +30,15 @@ test "a line that's kept off the sheet doesn't give the next ones each other's a
 }
 
 test "the heading has to be this questionnaire's" {
-  expect squeezed(each("", "household,person,edition,job,age", "7,1,1,40,1"))
-    == "1: expected the heading household,person,edition,age,job"
+  first_line = each(
+    "",
+    "household,person,edition,job,age",
+    "household,person,edition,age",
+    "household,person,edition,age,job_before",
+    "household,person,edition,age,job,pay",
+    "7,1,1,40,1",
+  )
+  expect squeezed(first_line) == "1: expected the heading household,person,edition,age,job"
 }
 
 test "a bad line is refused" {

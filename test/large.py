@@ -1,7 +1,7 @@
 #!/usr/bin/env python3
 # Runs the built program on a large district, whose interviews are played out here with known slips:
-# a million people and 120 questions, in three editions. It then tries a form of 20,000 questions.
-# Every line of each report and of the forms is compared with what was played out.
+# a million people and 120 questions, in three editions. It then tries a form of 20,000 questions,
+# and a short form. Every line of each report and of the forms is compared with what was played out.
 import collections
 import filecmp
 import itertools
@@ -206,5 +206,18 @@ def long_form(size=20_000, people=200):
     try_commands("long", declared, [(number, 1, each) for number, each in enumerate(interviews)])
 
 
+# Everyone is asked just one of the questions, so a piece has thousands of records, and its forms are
+# too long to be held until it ends.
+def short_form(size=40, people=50_000):
+    with open("short.txt", "w") as file:
+        for question in range(size):
+            print(f"question q{question} 0..{highest_code(question)}", file=file)
+        print("edition 1\nq3", file=file)
+
+    interviews = [write_up(1, {3: ask(3)}, range(size)) for _ in range(people)]
+    try_commands("short", range(size), [(number, 1, each) for number, each in enumerate(interviews)])
+
+
 large_district()
 long_form()
+short_form()
