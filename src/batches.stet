@@ -66,9 +66,7 @@ pub fn Reader.start(edit self, bytes: [u8], place: Place) -> Size {
 // Fills `batch` with the next records. If there are no more, returns how many the piece had.
 pub fn Reader.next_batch(edit self, bytes: [u8]) -> Int? {
   claim @codec == old @codec
-  claim if succeeds and result is some(count) {
-    count == (old @starts).size and old @done == count and old @problem is none
-  }
+  claim if succeeds { @follows(old self, result) }
 
   // The batch has the records that come next, and each person has the marks that their form gives.
   claim if succeeds and result is none {
@@ -97,6 +95,18 @@ pub fn Reader.next_batch(edit self, bytes: [u8]) -> Int? {
   @schedule.mark_all(@batch.by_edition, @batch.columns, edit @batch.marks)
   @batch.findings.collect(@batch.marks)
   none
+}
+
+// Whether one step from `before` lost no record and no problem. It either took the next batch, or
+// gave the `count` of a piece that was all done and had nothing to report.
+pub spec fn Reader.follows(self, before: Reader, count: Int?) -> Bool {
+  if count is some(all) {
+    return all == before.starts.size and before.done == all and before.problem is none
+  }
+
+  @batch.headers.size > 0
+    and @done == before.done + @batch.headers.size
+    and (@problem is not none or (@starts == before.starts and before.problem is none))
 }
 
 fn Reader.stop_at_first_problem(edit self, bytes: [u8]) {

@@ -49,6 +49,8 @@ pub Expander is Job {
   }
 
   fn step(edit self, edit bytes: [u8], edit output: Output) -> Int? {
+    claim if succeeds { @reader.follows(old @reader, result) }
+
     // Each person in the batch gets a line, with the cell of their mark and code for each question.
     claim output.bytes()
       == (old output).bytes()

@@ -91,6 +91,8 @@ pub Checker is Job {
   }
 
   fn step(edit self, edit bytes: [u8], edit output: Output) -> Int? {
+    claim if succeeds { @reader.follows(old @reader, result) }
+
     // Every batch that's read has its findings listed and its debts noted, and nothing else does.
     spec people = if succeeds and result is none { batch_size } else { 0 }
     claim output.bytes() == (old output).bytes() + batch_lines(@reader.batch, @questions, people)
