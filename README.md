@@ -89,6 +89,8 @@ src/tablets.stet and src/wording.stet have the plain statements of the formats t
 **Records.** These are proved:
 - The records that are found in a piece of input follow one another, with nothing passed over. Each
   has a known edition and no spare bit set, and one with the reserved code never gets into a batch.
+- `check` and `expand` take those records a batch at a time. They call a piece done only once every
+  one has been in a batch, and never if damage was found after them.
 - Expanding puts each stored code under its own question, whatever the edition, and leaves every
   other question blank.
 - Squeezing a row writes exactly its record. The mask has a bit for each code that's stored, and no
@@ -97,7 +99,8 @@ src/tablets.stet and src/wording.stet have the plain statements of the formats t
 - Squeezing the row of an expanded record gives back the record's bytes.
 
 Which record is blamed for damage, with what place and message, is only tested. So is that sound
-input is never called damaged.
+input is never called damaged, and that the codes for a refusal and for nothing are 65535 and 65534,
+since the claims take those from the code.
 
 **Marks.** These are proved, for whole forms, and however editions share their rules:
 - A question is undecidable exactly when one of its deciding answers is missing. Otherwise it
@@ -134,14 +137,18 @@ whole.
 - Going through the ledgers gives exactly the households that owe something, each once, in order and
   with all that it owes. The line for a household has that number and that debt.
 
-Handing each core's ledger to the report, and printing those lines, is only tested. So are the
-totals and the exit codes.
+Handing each core's ledger to the report, handing each household on to its line, and printing those
+lines are only tested. So are the totals and the exit codes.
 
 **The rest is only tested:** the command line, reading files and streams, cutting them into pieces,
 and keeping the cores' output in order. Those tests include streams that pause or fail, and files
 that shrink or grow. All three commands are compared with a plain model on generated censuses.
-test/large.py runs the built program on a million people and on a form of 20,000 questions, and
-compares every line of the reports and forms. It also tries damage far into the records.
+test/large.py runs the built program on a million people, on a form of 20,000 questions and on one of
+a single question, and compares every line of the reports and forms. It also tries damage far into
+the records.
+
+It's proved that `squeeze` never keeps more of an unfinished line than its limit on a line's length.
+All else about memory is only tested or measured.
 
 It isn't proved that the program never panics or always ends. Indexes and sums that aren't proved
 safe are checked as it runs.
@@ -149,7 +156,8 @@ safe are checked as it runs.
 ## Speed
 An input is cut into pieces, which every core works on. The output is the same however many cores
 there are, and `STET_CORES=1` uses just one. Input is streamed, so only the list of households to
-revisit grows with it. Each core's buffers grow with the length of the form.
+revisit grows with it. Each core's buffers grow with the length of the form. Every edition has a table
+of all the questions, so 2,000 editions of 2,000 questions take 200 MB.
 
 slow/region.py makes a region of ten million people and 120 questions, which is 1.1 GB of records
 and 7.3 GB of forms, and times the commands on it. These are from an AMD EPYC with AVX-512, with the

@@ -402,8 +402,8 @@ spec fn in_form_order(items: [Item], row: [Code]) -> [Code] {
   items.map(item => row.get(item.question) else blank)
 }
 
-// Squeezing an expanded record gives back its bytes, whatever was left in the scratch rows. Nothing
-// calls this. It makes the calls that the commands do, so that a claim can be about them all.
+// Squeezing an expanded record gives back its bytes, whatever was left in the scratch rows. Only a
+// test calls this. It makes the calls that the commands do, so that a claim can be about them all.
 pub fn Codec.round_trip(
   self,
   bytes: [u8],
