@@ -168,3 +168,6 @@ input cached and the output discarded. Writing it to a file can take far longer 
 | `check` | 0.3 s | 1.1 s | 10 MB |
 | `expand` | 0.45 s | 1.6 s | 7 MB |
 | `squeeze` | 0.6 s | 2.2 s | 6 MB |
+
+The cores wake one another for every piece. Where waking is slow, as on some virtual machines, four
+can take twice as long as one. Try `STET_CORES=2` there.
