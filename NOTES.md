@@ -3,22 +3,10 @@
 ## Open questions
 SPEC.md is a brief, so these were decided here. Each can be changed.
 
-1. **What exactly do the tablets write?** No layout was given, so README.md defines one, with
-   16-bit answers so that years and occupation codes fit. Real tablets have to be checked against it.
-   It has no checksum, so most flipped bits go unnoticed.
-2. **Is a question undecidable if its other deciding answers would settle it?** Yes, since the brief
-   makes no exception. Under `children if sex = 2 and age >= 12`, a man whose age is missing gets
-   `undecidable`, and not `skipped`. If he refused his age, an answer to `children` isn't a fault
-   either, and `check` exits with 0. The same goes for an undecidable number that isn't a code.
-3. **What sends an interviewer back?** An answer that's still owed: one that was missed, or that
-   isn't among the question's codes. A refusal doesn't, and nor does an answer that shouldn't exist.
-4. **What if a person has two records,** as after a second visit? Each is judged by itself, and the
-   later one doesn't replace the earlier. So the household is still listed for a visit, and a file
-   that's given twice doubles its debts.
-5. **Should `squeeze` refuse a last line with no ending?** No, since some editors and spreadsheets
+1. **Should `squeeze` refuse a last line with no ending?** No, since some editors and spreadsheets
    save one. But forms that were cut off in a line's last cell then pass for whole, and a `12` is
    stored as `1` or as nothing. Requiring the ending would catch that.
-6. **Should a questionnaire's `0..50,000` be refused?** No. Commas separate codes, so it means 0 to
+2. **Should a questionnaire's `0..50,000` be refused?** No. Commas separate codes, so it means 0 to
    50, and 0 again. Refusing leading zeros or overlapping codes would catch most such slips.
 
 ## Rules that must always hold
@@ -34,6 +22,8 @@ SPEC.md is a brief, so these were decided here. Each can be changed.
 ## Other rules
 - `check` lists findings in the order of the records, and then of the full form. Households to
   revisit come last, by number. A household's records may be anywhere, in any of the files.
+- Each record is judged by itself, even if its person has another, as after a second visit. So the
+  household is still listed for a visit, and a file that's given twice doubles its debts.
 - The first damaged record or bad line ends the run. Everything before it has been printed, but
   `check` gives no households or totals, since they'd be incomplete.
 - A large file is read as far as it reached when it was opened, and one that shrinks meanwhile is

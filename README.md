@@ -48,6 +48,8 @@ Build it with `stet build -o tmp/skips`. Then:
 | `undecidable`, `undecidable:0` | a deciding answer is missing | anything | |
 | `absent` | it isn't on this edition | nothing | |
 
+Only a missed or invalid answer sends an interviewer back.
+
 ## The questionnaire
 Declare each question with its codes, from 0 to 65533. Then list each edition's questions in the
 order that it asks them. A full form has every question, in the order that they were declared.
@@ -65,8 +67,13 @@ A rule tests questions that are earlier on the same form, with `=`, `!=`, `<`, `
 `in`. Tests are joined by `and` and `or`, and `and` binds more tightly.
 
 - A deciding answer is *missing* if it's missed, refused, invalid or undecidable. Any question whose
-  rule tests it is then undecidable.
+  rule tests it is then undecidable, even if its other deciders would settle it, or its number isn't
+  one of its codes.
 - A deciding question that doesn't apply fails every test, even `!=`, and even if it was answered.
+
+**`check` can exit with 0 while it lists undecidable answers,** even ones that can't be right. Under
+`children if sex = 2 and age >= 12`, a man who refused his age and has `children = 3` is only
+undecidable. So is `hours = 5000` after `works` was refused. Read the list as well as the exit code.
 
 ## The records
 A file is a series of records, with nothing between them. Numbers are little-endian.

@@ -115,6 +115,34 @@ test "a refusal is nobody's fault, and sends nobody back" with scenarios {
   })
 }
 
+test "an undecidable answer is no fault, even one that can't be right" with scenarios {
+  expected = """
+    undecidable: household 1, person 1: hours = 5000
+    total: 1 person, 0 missed, 0 invalid, 0 unexpected, 1 undecidable, 0 households to revisit
+
+    """
+  with_tool(() => {
+    // The age alone rules the question out, and 5000 isn't one of its codes.
+    write_file("survey", survey.replace("works = 1", "works = 1 and age >= 15"))
+    expect run_command("check survey", input: record(1, 1, 2, 0b111, [13, refused, 5000]))
+      == CommandResult { stdout: expected }
+  })
+}
+
+test "a person's second record doesn't clear what the first one owes" with scenarios {
+  expected = """
+    missed: household 1, person 1: works
+    revisit: household 1: 1 answer owed
+    total: 2 people, 1 missed, 0 invalid, 0 unexpected, 0 undecidable, 1 household to revisit
+
+    """
+  with_tool(() => {
+    records = record(1, 1, 1, 0b01, [40]) + record(1, 1, 1, 0b11, [40, 1])
+    expect run_command("check survey", input: records)
+      == CommandResult { exit_code: 1, stdout: expected }
+  })
+}
+
 test "a question's name is reported whole, however long it is" with scenarios {
   name = "abcdefghij".repeat(30).first_bytes(each(31, 32, 33, 300))
   with_tool(() => {
