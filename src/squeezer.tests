@@ -15,11 +15,12 @@ fn squeezed(lines: Str) -> Text {
   "{output.map(byte => Int(byte))}"
 }
 
-fn squeezed_form(line: Str) -> Text { squeezed("household,person,edition,age,job\n{line}") }
+fn squeezed_form(line: Str) -> Text { squeezed("household,person,edition,age,job\n{line}\n") }
 
 test "a form can be written by hand, with empty cells and empty lines" {
   expect squeezed_form("\n7,1,1,,0\n\n") == "[7, 0, 0, 0, 1, 0, 1, 0, 2, 0, 0]"
   expect squeezed_form("") == "[]"
+  expect squeezed("household,person,edition,age,job\n") == "[]"
 }
 
 test "a line that's kept off the sheet doesn't give the next ones each other's answers" {
@@ -38,7 +39,11 @@ test "the heading has to be this questionnaire's" {
     "household,person,edition,age,job,pay",
     "7,1,1,40,1",
   )
-  expect squeezed(first_line) == "1: expected the heading household,person,edition,age,job"
+  expect squeezed("{first_line}\n") == "1: expected the heading household,person,edition,age,job"
+}
+
+test "an empty file is refused for lacking the heading" {
+  expect squeezed("") == "1: expected the heading household,person,edition,age,job"
 }
 
 test "a bad line is refused" {
