@@ -50,6 +50,9 @@ pub Squeezer is Job {
     // Input never piles up, however long it goes without a line break.
     claim place.size - result <= @line_limit
 
+    // The text that's read as lines stops just after a line's ending.
+    claim @end == 0 or bytes[@end - 1] == '\n'
+
     last_break = bytes[seen..place.size].find_last('\n')
     @end = if place.is_last { place.size } else { last_break.map(at => seen + at + 1) else 0 }
     (@at, @lines_found) = (0, 0)

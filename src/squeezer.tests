@@ -152,6 +152,34 @@ test "forms with slips in them are squeezed as they are line by line" (seed: u64
   expect (records, fault.map(bad => Fault { ..bad, offset: 0 })) == squeezed_singly(survey, forms)
 }
 
+test "wherever forms are cut off, just their whole lines are squeezed" (seed: u64, piece: u16) {
+  census = model.any_census(seed)
+  survey = questionnaire.parse(census.questionnaire())
+  codec = Codec(survey)
+  sizes = Sizes { ..piece_sizes(survey), piece: Int(piece) + 16 }
+  lines = census.full_forms().lines().map(line => "{line}")
+  ending = each("\n", "\r\n")
+
+  // The cuts are all through the end of one line, and anywhere in the rest of it.
+  var rng = random.new(seed)
+  whole_lines = rng.below(lines.size)
+  before = lines[..whole_lines].map(line => line + ending).join("")
+  cut_line = lines[whole_lines] + ending
+  people_before = census.interviews[..max(whole_lines - 1, 0)]
+  for lost in [0, 1, 2, 3, 4, rng.below(cut_line.size)] {
+    var squeezer = Squeezer(survey, codec)
+    forms = before + cut_line[..cut_line.size - lost]
+    (records, fault) = driver.run(edit squeezer, forms, sizes, filler: '\n')
+    if lost == 0 {
+      expect fault is none
+      expect records == census.interviews[..whole_lines].flat_map(person => person.record())
+    } else {
+      expect records == people_before.flat_map(person => person.record())
+      expect fault?.item_number == whole_lines + 1
+    }
+  }
+}
+
 // A sheet that gave up on every line would keep its claim, and only be slow.
 test "the lines that expand writes are all read on the sheet" (seed: u64) {
   census = model.any_census(seed)
