@@ -3,10 +3,7 @@
 ## Open questions
 SPEC.md is a brief, so these were decided here. Each can be changed.
 
-1. **Should `squeeze` refuse a last line with no ending?** No, since some editors and spreadsheets
-   save one. But forms that were cut off in a line's last cell then pass for whole, and a `12` is
-   stored as `1` or as nothing. Requiring the ending would catch that.
-2. **Should a questionnaire's `0..50,000` be refused?** No. Commas separate codes, so it means 0 to
+1. **Should a questionnaire's `0..50,000` be refused?** No. Commas separate codes, so it means 0 to
    50, and 0 again. Refusing leading zeros or overlapping codes would catch most such slips.
 
 ## Rules that must always hold
@@ -18,6 +15,8 @@ SPEC.md is a brief, so these were decided here. Each can be changed.
 5. Every missed question and every answer that shouldn't exist is listed, and a household is sent
    another visit exactly when someone in it still owes an answer.
 6. A record that can't be read is reported with its place. It's never guessed at or passed over.
+7. Wherever a file of forms is cut off, every record that `squeeze` writes is one that the whole file
+   gives, in the same order, and a cut inside a line is refused.
 
 ## Other rules
 - `check` lists findings in the order of the records, and then of the full form. Households to
@@ -31,9 +30,10 @@ SPEC.md is a brief, so these were decided here. Each can be changed.
   pause nor a failed read is taken for its end.
 - An empty file of records is a district with nobody in it. An empty file of forms is refused.
 - `squeeze` needs the heading that `expand` writes. It takes an empty cell as nothing stored, passes
-  over empty lines, accepts CR LF, a byte-order mark and a last line with no ending, and refuses quotes.
+  over empty lines, accepts a byte-order mark, and refuses quotes.
 - `squeeze` refuses a line that reaches 512 KB, without waiting for its end. For a very long form,
   the limit is the heading's length and 256 bytes for each question, where `expand` needs at most 20.
+  Such a line is called too long, or not the heading if it's the first, whether or not it has an ending.
 - `squeeze` doesn't judge the marks, so a form can be corrected by hand and expanded again. It refuses
   an answer to a question that the person's edition lacks.
 - A number outside the question's codes is only called invalid if the question is known to apply.

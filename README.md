@@ -88,6 +88,15 @@ A file is a series of records, with nothing between them. Numbers are little-end
 
 There's no checksum, so damage that leaves a possible record isn't noticed.
 
+## The forms
+Every line of forms, the heading too, has to end with LF or CR LF. A CR alone is no ending. `squeeze`
+refuses a last line that has none, since the file may be cut off, and writes only the records before
+it. That goes for standard input, and for each file by itself. Some spreadsheets leave the last ending
+out, so if the file is whole, add one.
+
+A file that's cut exactly between two lines can't be told from a whole one. `squeeze` then exits with
+0, and the people after the cut are left out.
+
 ## What's proved, and what's tested
 The proofs are of the tuned code that the commands run, and hold for every call that returns. Each
 is about a batch of up to 64 records, or a sheet of up to 128 lines that are read side by side.
@@ -130,8 +139,10 @@ That the rules and codes are the ones that the questionnaire's text gives is onl
   line that's read on a sheet has a cell for each question and no more, and each cell's code is put
   under its own question. That assumes that the line was handed over with a comma at its end and
   slack after it, and that there are at most 2^28 questions.
+- The text that `squeeze` cuts into lines stops just after an LF. If the input's last piece has
+  anything after that, the piece is never called done.
 
-The heading is only tested. So are cutting the text into lines, reading a line's first three
+The heading is only tested. So are cutting that text into lines, reading a line's first three
 numbers, pairing them with its row, and going through the cells of a line that the sheet gives up
 on. The round trip through a file of forms is therefore proved in its parts, and only tested as a
 whole.

@@ -29,8 +29,9 @@ pub type Squeezer {
   lines: List<Line> = [],
   row: List<Code>,
   edition_row: List<Code>,
-  at: Size = 0,   // where the piece's next line starts
-  end: Size = 0,  // of its whole lines
+  at: Size = 0,       // where the piece's next line starts
+  end: Size = 0,      // of its whole lines
+  unended: Size = 0,  // the size of a line after them that has no ending, and is to be refused
   lines_found: Int = 0,
   line_number: Int = 0,  // of the one that's being squeezed
   expects_heading: Bool = false,
@@ -53,21 +54,34 @@ pub Squeezer is Job {
     // The text that's read as lines stops just after a line's ending.
     claim @end == 0 or bytes[@end - 1] == '\n'
 
+    // All else that's taken is marked to be refused, and the last piece is taken whole.
+    claim result == @end + @unended and if place.is_last { result == place.size }
+
     last_break = bytes[seen..place.size].find_last('\n')
-    @end = if place.is_last { place.size } else { last_break.map(at => seen + at + 1) else 0 }
+    @end = last_break.map(at => seen + at + 1) else 0
     (@at, @lines_found) = (0, 0)
 
-    // A line that's already too long, even if its last byte is a CR, is taken now to be refused.
-    if place.size - @end > @line_limit { @end = place.size }
+    // A line that's already too long, even if its last byte is a CR, doesn't wait for its ending.
+    rest = place.size - @end
+    @unended = if place.is_last or rest > @line_limit { rest } else { 0 }
+    taken = @end + @unended
 
     // Empty input is what a failed expand leaves, and mustn't pass for a district with no people.
-    @expects_heading = place.offset == 0 and (@end > 0 or place.is_last)
-    @end
+    @expects_heading = place.offset == 0 and (taken > 0 or place.is_last)
+    taken
   }
 
   fn step(edit self, edit bytes: [u8], edit output: Output) -> Int? {
+    // A piece that has a line with no ending is never called done.
+    claim @unended == old @unended
+    claim if succeeds and result is not none { @unended == 0 }
+
+    if @at == @end {
+      @check_end()
+      return @lines_found
+    }
+
     if replace(edit @expects_heading, false) { @check_heading(bytes) }
-    if @at == @end { return @lines_found }
     @find_lines(edit bytes)
     @sheet.read(bytes)
     @squeeze_lines(bytes, edit output)
@@ -78,17 +92,27 @@ pub Squeezer is Job {
 fn Squeezer.check_heading(edit self, bytes: [u8]) {
   line = bytes[..@next_line(bytes)]
   @line_number = 1
-  if (line.strip_prefix(byte_order_mark) else line) != heading(@survey).bytes {
-    fail @bad_line("expected the heading {heading(@survey)}")
-  }
+  if (line.strip_prefix(byte_order_mark) else line) != heading(@survey).bytes { fail @no_heading() }
 }
 
-// Moves past a line, and returns where it ends, without its LF or CR LF.
+// Judges what's left once the piece's whole lines are done.
+fn Squeezer.check_end(edit self) {
+  @line_number = @lines_found + 1
+  if 0 < @unended < @line_limit {
+    fail @bad_line("it has no line ending, so the file may be cut off. If it's whole, add one")
+  }
+
+  // The input is empty, or its first line is too long.
+  if @expects_heading { fail @no_heading() }
+  if @unended > 0 { fail @too_long() }
+}
+
+// Moves past one of the whole lines, and returns where it ends, without its LF or CR LF.
 inline fn Squeezer.next_line(edit self, bytes: [u8]) -> Size {
   @lines_found += 1
   start = @at
   var at = start
-  while at < @end {
+  loop {
     block = bytes[at..][..64]
     breaks = masks.bitmask_x64(index => block[index] == '\n')
     if breaks != 0 {
@@ -99,8 +123,8 @@ inline fn Squeezer.next_line(edit self, bytes: [u8]) -> Size {
     at += 64
   }
 
-  @at = min(at + 1, @end)
-  if at >= @end { @end } else if at > start and bytes[at - 1] == '\r' { at - 1 } else { at }
+  @at = at + 1
+  if at > start and bytes[at - 1] == '\r' { at - 1 } else { at }
 }
 
 simd fn Squeezer.find_lines(edit self, edit bytes: [u8]) {
@@ -158,9 +182,13 @@ fn Squeezer.bad_line(self, message: Str) -> Fault {
   Fault { item_number: @line_number, offset: 0, message }
 }
 
+fn Squeezer.no_heading(self) -> Fault { @bad_line("expected the heading {heading(@survey)}") }
+
+fn Squeezer.too_long(self) -> Fault { @bad_line("it's too long to be one person's form") }
+
 // Reads the line's codes into `row`.
 fn Squeezer.read_form(edit self, line: [u8]) -> Header {
-  if line.size >= @line_limit { fail @bad_line("it's too long to be one person's form") }
+  if line.size >= @line_limit { fail @too_long() }
 
   var at: Size = 0
   header = Header {

@@ -5,6 +5,8 @@ import ./model
 
 const survey_text = "question age 0..120\nquestion job 0..9\nedition 1\nage\njob\nedition 2\nage"
 
+const no_ending = "it has no line ending, so the file may be cut off. If it's whole, add one"
+
 // Returns the records, or the complaint.
 fn squeezed(lines: Str) -> Text {
   survey = questionnaire.parse(survey_text) catch _ { panic("the questionnaire is valid") }
@@ -91,15 +93,17 @@ test "a line is refused once it reaches the limit, wherever the pieces end" {
   codec = Codec(survey)
   var squeezer = Squeezer { ..Squeezer(survey, codec), line_limit: 40 }
   line = "7,1,2," + "9,".pad_start(each(39, 40, 41, 42, 100) - 6, '0')
-  forms = "{heading(survey)}\n7,1,2,9,\n{line}" + each("", "\n", "\r\n")
+  ending = each("", "\n", "\r\n")
+  forms = "{heading(survey)}\n7,1,2,9,\n{line}{ending}"
   record: List<u8> = [7, 0, 0, 0, 1, 0, 2, 0, 1, 9, 0]
   (records, fault) =
     driver.run(edit squeezer, forms, Sizes { ..piece_sizes(survey), piece: each(1, 7, 40, 1000) })
-  if line.size < 40 {
+  if line.size < 40 and ending != "" {
     expect records == record + record and fault is none
   } else {
     expect records == record and fault?.item_number == 3
-    expect fault?.message == "it's too long to be one person's form"
+    expect fault?.message
+      == if line.size < 40 { no_ending } else { "it's too long to be one person's form" }
   }
 }
 
@@ -116,9 +120,14 @@ test "the longest heading and line that expand writes are within the limit" {
 fn squeezed_singly(survey: Questionnaire, forms: [u8]) -> (List<u8>, Fault?) {
   codec = Codec(survey)
   var squeezer = Squeezer(survey, codec), output = Output()
-  for index, line in forms.lines() {
-    if index == 0 or line.is_empty() { continue }
+  lines = forms.lines()
+  for index, line in lines {
     squeezer.line_number = index + 1
+    if index == lines.size - 1 and not forms.ends_with("\n") {
+      return (copy output.bytes(), squeezer.bad_line(no_ending))
+    }
+
+    if index == 0 or line.is_empty() { continue }
     squeezer.squeeze_singly(line, edit output) catch e {
       return (
         copy output.bytes(),

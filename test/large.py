@@ -160,6 +160,9 @@ def try_damage(offset, record):
     expect_fault("expand", spoiled, f"record {record}, at byte {offset}: {problem}", lines)
     problem = "household isn't a number from 0 to 4294967295"
     expect_fault("squeeze", lines + b"x" + later, f"line {record + 1}: {problem}", before)
+    problem = "it has no line ending, so the file may be cut off. If it's whole, add one"
+    cut = lines + later[: later.index(b"\n")]
+    expect_fault("squeeze", cut, f"line {record + 1}: {problem}", before)
 
 
 def large_district():
