@@ -214,6 +214,50 @@ test "input that can't be used is reported with its place" with scenarios {
   })
 }
 
+test "every command refuses a questionnaire with a comma in a number" with scenarios {
+  (text, line_number) = each(
+    (
+      "question income 0..60000\nquestion benefit 0..1\n"
+        + "edition 1\n  income\n  benefit if income in 0..12,500\n",
+      5,
+    ),
+    ("question income 0..50,000\nedition 1\n  income\n", 1),
+    ("question hours 0..168,999\nedition 1\n  hours\n", 1),
+  )
+  message = "a number can't have a comma in it. Between two codes, put a space after the comma"
+  with_tool(() => {
+    write_file("survey", text)
+    command = each("check", "expand", "squeeze")
+    expect run_command("{command} survey", input: record(1, 1, 1, 0b1, [9000]))
+      == refused_input("survey: line {line_number}: {message}")
+  })
+}
+
+test "other commas separate codes, which may have leading zeros" with scenarios {
+  text = """
+    question relation 1,2,9
+    question month 01..12,99
+    question job 1,1000..9629  # about 1,500 trades
+    question hours 0..168, 999
+    edition 1
+      relation
+      month
+      job if relation in 1,2
+      hours if job in 1,1000..9629
+    """
+  expected = """
+    household,person,edition,relation,month,job,hours
+    7,1,1,2,99,1100,missed
+    7,2,1,9,invalid:14,skipped,skipped
+
+    """
+  with_tool(() => {
+    write_file("survey", text)
+    records = record(7, 1, 1, 0b111, [2, 99, 1100]) + record(7, 2, 1, 0b011, [9, 14])
+    expect run_command("expand survey", input: records) == CommandResult { stdout: expected }
+  })
+}
+
 test "squeeze gives back the records, even after a spreadsheet has saved the forms" with scenarios {
   with_tool(() => {
     write_file("forms", each(district_forms, "\u{feff}" + district_forms.replace("\n", "\r\n")))
