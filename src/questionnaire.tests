@@ -89,3 +89,54 @@ test "no line makes the parser panic" (line: Text) {
     "{two_questions}edition 1\nage\n{each("", "job if ", "job if age ", "question ")}{line}"
   )
 }
+
+const comma_in_number =
+  "a number can't have a comma in it. Between two codes, put a space after the comma"
+
+test "a number with thousands commas is refused, wherever it's written" (drawn: u32, digits: u8) {
+  number = (1000 + Int(drawn) % 10.pow(3 + digits % 7)).with_commas()
+  codes = each(number, "0..{number}", "{number}..65533", "7, {number}, 9", "7,{number},9")
+  line = each(
+    "question pay {codes}",
+    "benefit if income in {codes}",
+    "benefit if income = 0 or income in {codes} and income > 0",
+    "benefit if income >= {number}",
+    "edition {number}",
+  )
+  form = "question income 0..65533\nquestion benefit 0..1\nedition 1\nincome\n"
+  expect mistake_in(form + line + each("", "\r\n", "# a year's")) == "5: {comma_in_number}"
+}
+
+// A span, with the widths that its ends are padded to, and what comes between it and the one
+// before.
+type WrittenSpan { ends: [Answer; 2], widths: [Width; 2], comma: Comma }
+type Width = u8 where it <= 6
+
+table Comma    | text: Str {
+  bare         | ","
+  space_after  | ", "
+  tab_after    | ",\t"
+  space_before | " ,"
+}
+
+test "a list means the codes that it gives, unless a comma could be a number's" (
+  first: Answer,
+  rest: List<WrittenSpan>,
+) {
+  var list = "{first}", spans: List<Span> = [span(first, first)], is_ambiguous = false
+  for written in rest {
+    (low, high) = (min(written.ends[0], written.ends[1]), max(written.ends[0], written.ends[1]))
+    low_digits = Int(low).zero_pad(written.widths[0])
+    list.add(written.comma.text + low_digits)
+    if high > low { list.add("..{Int(high).zero_pad(written.widths[1])}") }
+    spans.push(span(low, high))
+    if written.comma is :bare and low_digits.size == 3 { is_ambiguous = true }
+  }
+
+  text = "question code {list}  # about 1,500 of them\nedition 1"
+  if is_ambiguous {
+    expect mistake_in(text) == "1: {comma_in_number}"
+  } else {
+    expect parse(text).questions[0].codes == spans
+  }
+}
