@@ -1,10 +1,9 @@
 # Notes
 
 ## Open questions
-SPEC.md is a brief, so these were decided here. Each can be changed.
-
-1. **Should a questionnaire's `0..50,000` be refused?** No. Commas separate codes, so it means 0 to
-   50, and 0 again. Refusing leading zeros or overlapping codes would catch most such slips.
+1. **Should a questionnaire's last line need an ending too?** It doesn't now, since the owner asked
+   that only of forms, and questionnaires that were saved without one would stop loading. But a copy
+   that loses its last two bytes can turn `age >= 15` into `age >= 1`, with no warning.
 
 ## Rules that must always hold
 1. Skipped, missed and refused are never mistaken for one another, or for an answer of zero.
@@ -17,6 +16,7 @@ SPEC.md is a brief, so these were decided here. Each can be changed.
 6. A record that can't be read is reported with its place. It's never guessed at or passed over.
 7. Wherever a file of forms is cut off, every record that `squeeze` writes is one that the whole file
    gives, in the same order, and a cut inside a line is refused.
+8. A number that's written with a thousands comma is never taken for two codes.
 
 ## Other rules
 - `check` lists findings in the order of the records, and then of the full form. Households to

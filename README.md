@@ -63,6 +63,11 @@ order that it asks them. A full form has every question, in the order that they 
       works if age >= 15
       hours if works = 1 and age in 15..64, 70
 
+Commas separate codes, so a number can't have one in it. Outside a comment, a comma with a digit
+directly before it and exactly three digits directly after it is refused, as in `0..12,500`. If two
+codes are meant, put a space after the comma: `0..168, 999`. Lists such as `1,2,9`, `1,99` and `1,1000`
+need no spaces. Codes may overlap, and may have leading zeros, as in `01..12`.
+
 A rule tests questions that are earlier on the same form, with `=`, `!=`, `<`, `<=`, `>`, `>=` or
 `in`. Tests are joined by `and` and `or`, and `and` binds more tightly.
 
@@ -128,7 +133,8 @@ since the claims take those from the code.
   missed or answered.
 - A questionnaire that's accepted asks each question at most once on a form, after its deciders.
 
-That the rules and codes are the ones that the questionnaire's text gives is only tested.
+That the rules and codes are the ones that the questionnaire's text gives is only tested. So is
+refusing a number with a comma in it.
 
 **Forms.** These are proved:
 - `expand` writes a line for each person in a batch, with their numbers and the cell for each
@@ -145,7 +151,7 @@ That the rules and codes are the ones that the questionnaire's text gives is onl
 The heading is only tested. So are cutting that text into lines, reading a line's first three
 numbers, pairing them with its row, and going through the cells of a line that the sheet gives up
 on. The round trip through a file of forms is therefore proved in its parts, and only tested as a
-whole.
+whole. So is the rule that a cut in the forms changes no record, on generated forms and cuts.
 
 **The report.** These are proved:
 - A batch's missed, invalid, unexpected and undecidable questions each get their line, in order, and

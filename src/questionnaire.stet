@@ -93,6 +93,12 @@ type Parser {
   }
 
 fn Parser.add_line(edit self, line: Str) {
+  if has_thousands_comma(line) {
+    fail Problem {
+      message: "a number can't have a comma in it. Between two codes, put a space after the comma",
+    }
+  }
+
   var tokens = Tokens { rest: line.trim() }
   if tokens.rest.is_empty() { return }
   if tokens.accept("question") {
@@ -104,6 +110,19 @@ fn Parser.add_line(edit self, line: Str) {
   }
 
   if not tokens.rest.is_empty() { fail tokens.expected("the end of the line") }
+}
+
+const digits = ascii_set("0123456789")
+
+// Commas separate codes, so `0..12,500` would otherwise be read as 0 to 12, and 500.
+fn has_thousands_comma(line: Str) -> Bool {
+  for at in 1..line.size {
+    if line[at] == ',' and digits.has(line[at - 1]) and line.skip(at + 1, digits) == at + 4 {
+      return true
+    }
+  }
+
+  false
 }
 
 fn Parser.add_question(edit self, edit tokens: Tokens) {

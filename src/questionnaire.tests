@@ -93,6 +93,11 @@ test "no line makes the parser panic" (line: Text) {
 const comma_in_number =
   "a number can't have a comma in it. Between two codes, put a space after the comma"
 
+test "a comma is only a number's between a digit and exactly three more" {
+  codes = each("1,2,9", "1,99", "1,1000", "01..12", "1..5,3..7", "1, 500", "1 ,500", "1 # 1,500")
+  expect mistake_in("question a {codes}\nedition 1") == "none"
+}
+
 test "a number with thousands commas is refused, wherever it's written" (drawn: u32, digits: u8) {
   number = (1000 + Int(drawn) % 10.pow(3 + digits % 7)).with_commas()
   codes = each(number, "0..{number}", "{number}..65533", "7, {number}, 9", "7,{number},9")
