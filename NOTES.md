@@ -33,7 +33,7 @@
   over empty lines, accepts a byte-order mark, and refuses quotes.
 - `squeeze` refuses a line that reaches 512 KB, without waiting for its end. For a very long form,
   the limit is the heading's length and 256 bytes for each question, where `expand` needs at most 20.
-  Such a line is called too long, or not the heading if it's the first, whether or not it has an ending.
+  With or without an ending, such a line is called too long, or not the heading if it's the first.
 - `squeeze` doesn't judge the marks, so a form can be corrected by hand and expanded again. It refuses
   an answer to a question that the person's edition lacks.
 - A number outside the question's codes is only called invalid if the question is known to apply.

@@ -145,13 +145,14 @@ refusing a number with a comma in it.
   line that's read on a sheet has a cell for each question and no more, and each cell's code is put
   under its own question. That assumes that the line was handed over with a comma at its end and
   slack after it, and that there are at most 2^28 questions.
-- The text that `squeeze` cuts into lines stops just after an LF. If the input's last piece has
-  anything after that, the piece is never called done.
+- The text that `squeeze` marks as a piece's whole lines stops just after an LF. If the input's last
+  piece has anything after that, the piece is never called done.
 
-The heading is only tested. So are cutting that text into lines, reading a line's first three
+The heading is only tested. So are cutting just that text into lines, reading a line's first three
 numbers, pairing them with its row, and going through the cells of a line that the sheet gives up
 on. The round trip through a file of forms is therefore proved in its parts, and only tested as a
-whole. So is the rule that a cut in the forms changes no record, on generated forms and cuts.
+whole. That a cut in the forms changes no record, and that whole forms are never called cut off, are
+tested on generated forms and cuts.
 
 **The report.** These are proved:
 - A batch's missed, invalid, unexpected and undecidable questions each get their line, in order, and
