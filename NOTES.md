@@ -1,9 +1,10 @@
 # Notes
 
 ## Open questions
-1. **Should a questionnaire's last line need an ending too?** It doesn't now, since the owner asked
-   that only of forms, and questionnaires that were saved without one would stop loading. But a copy
-   that loses its last two bytes can turn `age >= 15` into `age >= 1`, with no warning.
+1. **How should a person whose editions can't be merged be cleared?** `merge` leaves their records
+   apart, as the owner asked, and each is judged by itself. So what one of them owes is listed again
+   after every visit, until they have a record on an edition with a place for all their answers, or
+   their forms are corrected by hand.
 
 ## Rules that must always hold
 1. Skipped, missed and refused are never mistaken for one another, or for an answer of zero.
@@ -17,14 +18,25 @@
 7. Wherever a file of forms is cut off, every record that `squeeze` writes is one that the whole file
    gives, in the same order, and a cut inside a line is refused.
 8. A number that's written with a thousands comma is never taken for two codes.
+9. Merging loses no person and invents no answer. A question that held one of its codes in any of a
+   person's records still does.
+10. One visit is enough. If a person's second record, on the same edition, holds just a valid code or
+    a refusal for each listed question that turns out to apply, they owe nothing once merged.
+11. Merging what `merge` wrote, or records with nobody repeated, gives back the same bytes.
+12. If any input is unusable, `visits` and `merge` write nothing on standard output.
 
 ## Other rules
 - `check` lists findings in the order of the records, and then of the full form. Households to
   revisit come last, by number. A household's records may be anywhere, in any of the files.
-- Each record is judged by itself, even if its person has another, as after a second visit. So the
-  household is still listed for a visit, and a file that's given twice doubles its debts.
-- The first damaged record or bad line ends the run. Everything before it has been printed, but
-  `check` gives no households or totals, since they'd be incomplete.
+- Each record is judged by itself, even if its person has another, as after a second visit. So until
+  they're merged, `check` and `visits` still list the household, and a file that's given twice doubles
+  its debts.
+- The first damaged record or bad line ends the run. `check`, `expand` and `squeeze` have printed
+  everything before it, but `check` gives no households or totals, since they'd be incomplete.
+- An undecidable question that holds a refusal isn't marked `refused`, so it can be open. `visits`
+  leaves it out, but still lists the open questions that depend on it.
+- `merge` names the people that it couldn't merge once all its output is written. If output is lost,
+  it reports only that.
 - A large file is read as far as it reached when it was opened, and one that shrinks meanwhile is
   refused. Piped input is worked on a piece at a time, or as soon as it pauses for 10 ms. Neither a
   pause nor a failed read is taken for its end.

@@ -63,6 +63,10 @@ order that it asks them. A full form has every question, in the order that they 
       works if age >= 15
       hours if works = 1 and age in 15..64, 70
 
+The last line needs no ending, so **a questionnaire that was cut off can go unnoticed.** Losing two
+bytes turns a last `age >= 15` into `age >= 1`, with no warning. Look at the end of a copy before you
+use it.
+
 Commas separate codes, so a number can't have one in it. Outside a comment, a comma with a digit
 directly before it and exactly three digits directly after it is refused, as in `0..12,500`. If two
 codes are meant, put a space after the comma: `0..168, 999`. Lists such as `1,2,9`, `1,99` and `1,1000`
