@@ -13,7 +13,8 @@ pub data Rule { alternatives: List<List<Test>> }
 // A question's place on a form. Its rule only tests questions that are earlier on that form.
 pub data Item { question: Size, rule: Rule }
 
-pub data Edition { number: u16, items: List<Item> }
+// `rule_texts` has each item's rule as it's written, if `parse` was told to keep them.
+pub data Edition { number: u16, items: List<Item>, rule_texts: List<Text> = [] }
 
 // A `question` or a `decider` is an index into `questions`, whose order is that of a full form.
 pub type Questionnaire {
@@ -62,8 +63,10 @@ const reserved_names: List<Text> = [
   "question", "edition", "if", "and", "or", "in", "household", "person",
 ]
 
-pub fn parse(text: Str) -> Questionnaire {
-  var parser = Parser {}
+// The rules' texts add a fifth to a large questionnaire's memory, and most commands don't print
+// them.
+pub fn parse(text: Str, keeps_rule_texts: Bool = false) -> Questionnaire {
+  var parser = Parser { keeps_rule_texts }
   lines = text.trim_prefix("\u{feff}").lines()
   for index, line in lines {
     parser.add_line(line.cut('#').0) catch Problem(problem) {
@@ -79,6 +82,7 @@ pub fn parse(text: Str) -> Questionnaire {
 }
 
 type Parser {
+  keeps_rule_texts: Bool,
   questions: List<Question> = [],
   editions: List<Edition> = [],
   indexes: Map<Text, Size> = Map(),
@@ -150,9 +154,13 @@ fn Parser.add_item(edit self, edit tokens: Tokens) {
     fail Problem { message: "{@questions[question].name} is already on this form" }
   }
 
-  rule = if tokens.accept("if") { @rule(edit tokens) } else { Rule { alternatives: [[]] } }
+  has_rule = tokens.accept("if")
+  rule_text = tokens.rest
+  rule = if has_rule { @rule(edit tokens) } else { Rule { alternatives: [[]] } }
   @on_current_form.add(question)
-  @editions[@editions.size - 1].items.push(Item { question, rule })
+  edit edition = @editions[@editions.size - 1]
+  edition.items.push(Item { question, rule })
+  if @keeps_rule_texts { edition.rule_texts.push(rule_text) }
 }
 
 fn Parser.question(self, edit tokens: Tokens) -> Size {

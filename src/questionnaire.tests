@@ -37,6 +37,15 @@ test "'and' binds more tightly than 'or'" {
   ]
 }
 
+test "a rule's text is kept as its edition has it, without a comment or the space around it" {
+  text = two_questions
+    + "edition 1\nage # if known\njob \tif \t age>=015  or\tage in 1,2 \t# if = ?\r\n"
+    + "edition 2\njob\nage if job = 1 \r\n"
+  expect parse(text, keeps_rule_texts: true).editions.map(edition => edition.rule_texts)
+    == [["", "age>=015  or\tage in 1,2"], ["", "job = 1"]]
+  expect parse(text).editions.all(edition => edition.rule_texts.is_empty())
+}
+
 test "each operator passes the answers that it should" {
   passing = [
     ("=", "15"),
