@@ -97,6 +97,15 @@ pub fn Reader.next_batch(edit self, bytes: [u8]) -> Int? {
   none
 }
 
+// The record of a person in the batch. `bytes` are those that it was filled from.
+pub fn Reader.record(self, bytes: [u8], person: Lane64) -> [u8] {
+  from bytes
+  require person < @batch.headers.size
+
+  index = @done - @batch.headers.size + person
+  bytes[@starts[index]..if index + 1 < @starts.size { @starts[index + 1] } else { @end }]
+}
+
 // Whether one step from `before` lost no record and no problem. It either took the next batch, or
 // gave the `count` of a piece that was all done and had nothing to report.
 pub spec fn Reader.follows(self, before: Reader, count: Int?) -> Bool {
