@@ -4,9 +4,16 @@ import ./bits { SetBits, low_bits }
 import ./marks { People }
 import ./outputs { Output }
 import ./pieces { Job, Place }
+import ./records
 
 // A record's bytes, as they were read. It's known to be sound.
 pub type Record = [u8]
+
+// Tells people apart, and orders them by household and then by their number in it.
+pub fn person_key(record: Record) -> Int {
+  header = records.read_header(record)
+  Int(header.household) * 65_536 + header.person
+}
 
 // Which records to hold.
 pub type Selection = every_record | owing

@@ -3,7 +3,6 @@ import ./driver
 import ./model
 import ./pieces { Sizes }
 import ./questionnaire
-import ./records
 
 test "records come back in the order of the input, whichever cores had them" (seed: u64) {
   census = model.any_census(seed)

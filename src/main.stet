@@ -2,6 +2,7 @@
 import cli
 import io
 import system
+import ./archives { Archive, Collector, Selection }
 import ./batches { Plan }
 import ./forms { Expander }
 import ./pieces { Fault }
@@ -10,12 +11,14 @@ import ./questionnaire { Mistake, Questionnaire }
 import ./records { Codec }
 import ./report { Checker, Report }
 import ./squeezer { Squeezer }
+import ./visits
 
 // Spreads census tablets' records into full forms, telling skipped questions from missed ones.
 type Command =
   | check(questionnaire: cli.File, records: Inputs)   // list faults, and households to revisit
   | expand(questionnaire: cli.File, records: Inputs)  // print the full forms, as CSV
   | squeeze(questionnaire: cli.File, forms: Inputs)   // turn full forms back into records
+  | visits(questionnaire: cli.File, records: Inputs)  // list what a second visit has to ask
 
 Command is cli.Cli
 
@@ -42,6 +45,9 @@ fn run(command: Command) -> u8 {
     :check(file, inputs) => check(Plan(load_questionnaire(file)), inputs)
     :expand(file, inputs) => expand(Plan(load_questionnaire(file)), inputs)
     :squeeze(file, inputs) => squeeze(load_questionnaire(file), inputs)
+    :visits(file, inputs) => {
+      list_visits(Plan(load_questionnaire(file, keeps_rule_texts: true)), inputs)
+    }
   }
 }
 
@@ -85,15 +91,38 @@ fn squeeze(survey: Questionnaire, inputs: Inputs) -> u8 {
   0
 }
 
+fn list_visits(plan: Plan, inputs: Inputs) -> u8 {
+  archive = load_records(plan, inputs, :owing)
+  visits.print_list(plan, archive.records(), print)
+  0
+}
+
+fn load_records(plan: Plan, inputs: Inputs, selection: Selection) -> Archive {
+  var archive = Archive()
+  for path in paths(inputs) {
+    by_core = pipeline.run(
+      path,
+      batches.piece_sizes(plan.codec),
+      () => Collector(plan, selection),
+      Collector.into_bundles,
+      damaged_record,
+    )
+
+    archive.add(by_core)
+  }
+
+  archive
+}
+
 fn damaged_record(fault: Fault) -> Text {
   "record {fault.item_number}, at byte {fault.offset}: {fault.message}"
 }
 
 fn bad_line(fault: Fault) -> Text { "line {fault.item_number}: {fault.message}" }
 
-fn load_questionnaire(file: cli.File) -> Questionnaire {
+fn load_questionnaire(file: cli.File, keeps_rule_texts: Bool = false) -> Questionnaire {
   text = io.read_text(file.path()) catch e { fail unreadable(e) }
-  questionnaire.parse(text) catch Mistake(mistake) {
+  questionnaire.parse(text, keeps_rule_texts) catch Mistake(mistake) {
     fail Failure.bad_input("{file.text()}: line {mistake.line_number}: {mistake.message}")
   }
 }

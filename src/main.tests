@@ -175,7 +175,7 @@ test "after damage, check gives no list of visits that could pass for the whole"
 
 test "a reader that goes away ends the run quietly" with scenarios {
   with_tool(() => {
-    process = start_command("{each("check", "expand")} survey district")
+    process = start_command("{each("check", "expand", "visits")} survey district")
     process.close_output()
     expect process.wait_for_exit(1m) == 141 and process.stderr() == ""
   })
@@ -227,7 +227,7 @@ test "every command refuses a questionnaire with a comma in a number" with scena
   message = "a number can't have a comma in it. Between two codes, put a space after the comma"
   with_tool(() => {
     write_file("survey", text)
-    command = each("check", "expand", "squeeze")
+    command = each("check", "expand", "squeeze", "visits")
     expect run_command("{command} survey", input: record(1, 1, 1, 0b1, [9000]))
       == refused_input("survey: line {line_number}: {message}")
   })
@@ -323,6 +323,101 @@ test "a pause in the forms is no end, even in a cell or a line's ending" with sc
   })
 }
 
+const family_survey = """
+  question age 0..120
+  question sex 1..2
+  question works 0..1
+  question hours 0..99
+  question children 0..30
+  edition 1
+    sex
+    age
+    works if age >= 15
+    hours if works = 1
+  edition 2
+    age
+    sex
+    children  if  sex = 2 and age>=12   # mothers
+    works if age >= 16
+    hours if works = 1
+  """
+
+test "visits goes by household and person, with each edition's own order and rules" with scenarios {
+  expected = """
+    household 9: 1 answer owed
+      person 1, edition 1
+        ask works
+        maybe hours if works = 1
+    household 10: 3 answers owed
+      person 1, edition 1
+        ask sex
+        ask hours, was 120
+      person 2, edition 2
+        ask age
+        maybe children if sex = 2 and age>=12
+        maybe works if age >= 16
+        maybe hours if works = 1
+
+    """
+  north =
+    record(10, 2, 2, 0b10, [2]) + record(8, 1, 1, 0b111, [1, 6, 1]) + record(9, 1, 1, 0b11, [1, 51])
+  with_tool(() => {
+    write_file("survey", family_survey)
+    write_file("north", north)
+    expect run_command("visits survey north -", input: record(10, 1, 1, 0b1110, [30, 1, 120]))
+      == CommandResult { stdout: expected }
+  })
+}
+
+test "visits lists a person's records in order, and no undecidable code that's valid"
+    with scenarios {
+  expected = """
+    household 7: 2 answers owed
+      person 1, edition 2
+        ask age, was 125
+        maybe hours if works = 1
+      person 1, edition 1
+        ask sex
+
+    """
+  works = each(1, refused)
+  records = record(7, 1, 2, 0b11111, [125, 2, 0, works, 120]) + record(7, 1, 1, 0b10, [4])
+  with_tool(() => {
+    write_file("survey", family_survey)
+    expect run_command("visits survey", input: records) == CommandResult { stdout: expected }
+  })
+}
+
+test "visits leaves out what a refusal keeps undecidable" with scenarios {
+  with_tool(() => {
+    write_file("survey", family_survey)
+    expect run_command("visits survey", input: record(7, 1, 2, 0b01, [refused])) == CommandResult {
+      stdout: "household 7: 1 answer owed\n  person 1, edition 2\n    ask sex\n",
+    }
+
+    expect run_command("visits survey", input: record(7, 1, 2, 0b11, [refused, 2]))
+      == CommandResult {}
+    expect run_command("visits survey") == CommandResult {}
+  })
+}
+
+test "unusable input is reported as check does it, and nothing is written" with scenarios {
+  command = "visits"
+  second: List<u8>? = each(
+    none,
+    copy district()[..20],
+    district() + record(1, 1, 3, 0, []),
+    district() + record(1, 1, 1, 0b100, []),
+    district() + record(1, 1, 1, 0b1, [0xfffe]) + district(),
+  )
+  with_tool(() => {
+    if second is some(bytes) { write_file("second", bytes) }
+    stderr = run_command("check survey district second").stderr
+    expect stderr.starts_with("skips: second: ")
+    expect run_command("{command} survey district second") == CommandResult { exit_code: 2, stderr }
+  })
+}
+
 test "the commands agree with the model" (seed: u64) with scenarios {
   census = model.any_census(seed)
   with_tool(() => {
@@ -331,6 +426,7 @@ test "the commands agree with the model" (seed: u64) with scenarios {
     expect run_command("expand survey district") == CommandResult { stdout: census.full_forms() }
     (exit_code, stdout) = census.report()
     expect run_command("check survey district") == CommandResult { exit_code, stdout }
+    expect run_command("visits survey district") == CommandResult { stdout: census.visits() }
 
     write_file("forms", census.full_forms())
     expect run_binary("squeeze survey forms") == (0, census.records(), "")

@@ -60,7 +60,7 @@ pub inline fn Marks.add(edit self, other: Marks, people: People) {
 
 // The people whose answer can't decide a later question. One that was properly skipped isn't
 // missing: it's known to have no answer, so it fails every test.
-inline fn Marks.missing(self) -> People { @refused | @missed | @invalid | @undecidable }
+pub inline fn Marks.missing(self) -> People { @refused | @missed | @invalid | @undecidable }
 
 // The people whose households need another visit for this question.
 pub inline fn Marks.owed(self) -> People { @missed | @invalid }

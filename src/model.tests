@@ -143,16 +143,24 @@ pub fn Census.questionnaire(self) -> Text {
   for form in @forms {
     text.add("edition {form.number}\n")
     for line in form.lines {
-      alternatives = line.alternatives.map(comparisons => {
-        comparisons.map(each => "{@questions[each.decider].name} {each.text()}").join(" and ")
-      })
-
-      rule = if alternatives.is_empty() { "" } else { " if {alternatives.join(" or ")}" }
+      rule = if line.alternatives.is_empty() { "" } else { " if {line.rule(@questions)}" }
       text.add("  {@questions[line.question].name}{rule}\n")
     }
   }
 
   text
+}
+
+fn FormLine.rule(self, questions: [Question]) -> Text {
+  alternatives = @alternatives.map(comparisons => {
+    comparisons.map(each => "{questions[each.decider].name} {each.text()}").join(" and ")
+  })
+
+  alternatives.join(" or ")
+}
+
+fn FormLine.deciders(self) -> List<Int> {
+  @alternatives.flat_map(comparisons => comparisons.map(each => each.decider))
 }
 
 fn Comparison.text(self) -> Text {
@@ -189,7 +197,7 @@ pub fn Census.records(self) -> List<u8> { @interviews.flat_map(interview => inte
 pub fn Interview.marks(self, questions: [Question]) -> List<Text> {
   var marks: List<Text> = @stored.map(_ => "absent")
   for line in @form.lines {
-    deciders = line.alternatives.flat_map(comparisons => comparisons.map(each => each.decider))
+    deciders = line.deciders()
     applies = line.alternatives.is_empty() or line.alternatives.any(comparisons => {
       comparisons.all(
         each => marks[each.decider] == "answered" and each.passes(@stored[each.decider])
@@ -285,4 +293,45 @@ pub fn Census.report(self) -> (Int, Text) {
 
   text.add("{households.size} household{if households.size == 1 { "" } else { "s" }} to revisit\n")
   (if listed.all(mark => mark == "undecidable") { 0 } else { 1 }, text)
+}
+
+fn is_owed(mark: Str) -> Bool { mark is "missed" | "invalid" }
+
+// Returns each question that the interviewers' list has for this record, with its line.
+fn Interview.to_ask(self, questions: [Question]) -> List<(Int, Text)> {
+  marks = @marks(questions)
+  var open = Set<Int>(), lines = List<(Int, Text)>()
+  for line in @form.lines {
+    (question, stored) = (questions[line.question], @stored[line.question])
+    missing = line.deciders().filter(decider => is_missing(marks[decider]))
+    if is_owed(marks[line.question]) {
+      open.add(line.question)
+      was = if stored is :number(number) { ", was {number}" } else { "" }
+      lines.push((line.question, "ask {question.name}{was}"))
+    } else if marks[line.question] == "undecidable" and missing.all(decider => open.has(decider)) {
+      open.add(line.question)
+      if stored is :refusal or (stored is :number(number) and question.allows(number)) { continue }
+      lines.push((line.question, "maybe {question.name} if {line.rule(questions)}"))
+    }
+  }
+
+  lines
+}
+
+// Returns the output of visits.
+pub fn Census.visits(self) -> Text {
+  var text = ""
+  for household in Set.of(@interviews.map(each => each.household)).keys().sorted() {
+    members = @interviews.filter(each => each.household == household)
+    owed = members.sum(each => each.marks(@questions).count(mark => is_owed(mark)))
+    if owed == 0 { continue }
+    text.add("household {household}: {owed} answer{if owed == 1 { "" } else { "s" }} owed\n")
+    for interview in members.sorted_by(each => each.person) {
+      if not interview.marks(@questions).any(mark => is_owed(mark)) { continue }
+      text.add("  person {interview.person}, edition {interview.form.number}\n")
+      for (_, line) in interview.to_ask(@questions) { text.add("    {line}\n") }
+    }
+  }
+
+  text
 }

@@ -293,7 +293,7 @@ inline fn write_revisit(household: u32, owed: Size, edit output: Output) {
 }
 
 // Unlike `with_noun`, this puts no commas in the number, since they separate the totals.
-fn counted(count: Int, singular: Str, plural: Str) -> Text {
+pub fn counted(count: Int, singular: Str, plural: Str) -> Text {
   "{count} {if count == 1 { singular } else { plural }}"
 }
 

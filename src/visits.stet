@@ -1,0 +1,84 @@
+// The interviewers' list: each household to revisit, and what to ask the people in it.
+import masks { Lane64 }
+import ./answers { blank }
+import ./archives { Record }
+import ./batches { Batch, Plan, Reader }
+import ./marks { batch_size, includes }
+import ./pieces { Place }
+import ./records
+import ./report { counted }
+import ./requests
+
+const chunk_bytes = 1 << 16
+
+// `owing` has the records that owe an answer, in the order of the input. The plan's questionnaire
+// needs its rules' texts.
+pub fn print_list<E>(plan: Plan, take owing: List<Record>, print: fn([u8]) fails E) {
+  // The debts are added up beforehand, so that no household's lines have to be held.
+  debts = add_up_debts(plan, owing)
+  owing.sort_by_int(archives.person_key)
+
+  var text = "", latest: u32? = none, open = List.filled(plan.survey.questions.size, false)
+  for_each_marked(plan, owing, (batch, person) => {
+    household = batch.headers[person].household
+    if latest != household {
+      owed = debts.get(household) else panic("every record's debt was added")
+      text.add("household {household}: {counted(owed, "answer", "answers")} owed\n")
+      latest = household
+    }
+
+    list_person(plan, batch, person, edit open, edit text)
+    if text.size >= chunk_bytes {
+      print(text)
+      text.clear()
+    }
+  })
+
+  print(text)
+}
+
+fn add_up_debts(plan: Plan, owing: [Record]) -> Map<u32, Int> {
+  var debts = Map<u32, Int>()
+  for_each_marked(plan, owing, (batch, person) => {
+    owed = batch.marks.count(each => includes(each.owed(), person))
+    debts.get_or_insert(batch.headers[person].household, 0) += owed
+  })
+
+  debts
+}
+
+// Marks the records a batch at a time, and visits each in order.
+fn for_each_marked<E>(plan: Plan, all: [Record], visit: fn(Batch, Lane64) fails E) {
+  var reader = Reader(plan), bytes = List<u8>()
+  for few in all.chunks(batch_size) {
+    bytes.clear()
+    for record in few { bytes.extend(record) }
+    place = Place { offset: 0, size: bytes.size, is_last: true }
+    bytes.grow_by(records.slack, 0)
+
+    _ = reader.start(bytes, place)
+    _ = reader.next_batch(bytes) catch _ { panic("an archive's records are sound") }
+    for person in 0..few.size { visit(reader.batch, person) }
+  }
+}
+
+// `open` is scratch space.
+fn list_person(plan: Plan, batch: Batch, person: Lane64, edit open: [Bool], edit text: Text) {
+  header = batch.headers[person]
+  index = plan.codec.edition_index(header.edition) else panic("the record was marked")
+  edition = plan.survey.editions[index]
+  text.add("  person {header.person}, edition {header.edition}\n")
+
+  requests.find_open(edition.items, batch.marks, person, edit open)
+  for place, item in edition.items {
+    question = plan.survey.questions[item.question]
+    code = batch.code(person, item.question)
+    own = batch.marks[item.question]
+    request = requests.request(own, person, open[item.question], question.codes, code) else continue
+    match request {
+      :ask if code == blank => text.add("    ask {question.name}\n")
+      :ask => text.add("    ask {question.name}, was {code}\n")
+      :maybe => text.add("    maybe {question.name} if {edition.rule_texts[place]}\n")
+    }
+  }
+}
