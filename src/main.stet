@@ -5,6 +5,7 @@ import system
 import ./archives { Archive, Collector, Selection }
 import ./batches { Plan }
 import ./forms { Expander }
+import ./merger
 import ./pieces { Fault }
 import ./pipeline { Failure, print, unreadable }
 import ./questionnaire { Mistake, Questionnaire }
@@ -19,6 +20,7 @@ type Command =
   | expand(questionnaire: cli.File, records: Inputs)  // print the full forms, as CSV
   | squeeze(questionnaire: cli.File, forms: Inputs)   // turn full forms back into records
   | visits(questionnaire: cli.File, records: Inputs)  // list what a second visit has to ask
+  | merge(questionnaire: cli.File, records: Inputs)   // merge each person's records into one
 
 Command is cli.Cli
 
@@ -48,6 +50,7 @@ fn run(command: Command) -> u8 {
     :visits(file, inputs) => {
       list_visits(Plan(load_questionnaire(file, keeps_rule_texts: true)), inputs)
     }
+    :merge(file, inputs) => merge(Plan(load_questionnaire(file)), inputs)
   }
 }
 
@@ -95,6 +98,17 @@ fn list_visits(plan: Plan, inputs: Inputs) -> u8 {
   archive = load_records(plan, inputs, :owing)
   visits.print_list(plan, archive.records(), print)
   0
+}
+
+fn merge(plan: Plan, inputs: Inputs) -> u8 {
+  archive = load_records(plan, inputs, :every_record)
+  unmerged = merger.print_merged(plan, archive.records(), print)
+  for header in unmerged {
+    who = "household {header.household}, person {header.person}"
+    io.print_error("skips: {who}: none of their editions has a place for every answer")
+  }
+
+  if unmerged.is_empty() { 0 } else { 1 }
 }
 
 fn load_records(plan: Plan, inputs: Inputs, selection: Selection) -> Archive {

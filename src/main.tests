@@ -1,4 +1,5 @@
 // These tests run the real main on a simulated machine.
+import random
 import tasks
 import server/scenarios { CommandResult, run_command, start_command, write_file }
 import ./model
@@ -175,7 +176,7 @@ test "after damage, check gives no list of visits that could pass for the whole"
 
 test "a reader that goes away ends the run quietly" with scenarios {
   with_tool(() => {
-    process = start_command("{each("check", "expand", "visits")} survey district")
+    process = start_command("{each("check", "expand", "visits", "merge")} survey district")
     process.close_output()
     expect process.wait_for_exit(1m) == 141 and process.stderr() == ""
   })
@@ -227,7 +228,7 @@ test "every command refuses a questionnaire with a comma in a number" with scena
   message = "a number can't have a comma in it. Between two codes, put a space after the comma"
   with_tool(() => {
     write_file("survey", text)
-    command = each("check", "expand", "squeeze", "visits")
+    command = each("check", "expand", "squeeze", "visits", "merge")
     expect run_command("{command} survey", input: record(1, 1, 1, 0b1, [9000]))
       == refused_input("survey: line {line_number}: {message}")
   })
@@ -401,8 +402,110 @@ test "visits leaves out what a refusal keeps undecidable" with scenarios {
   })
 }
 
+fn expect_merge(text: Str, first: [u8], second: [u8], merged: List<u8>, errors: Text = "") {
+  with_tool(() => {
+    write_file("survey", text)
+    write_file("first", first)
+    write_file("second", second)
+    expect run_binary("merge survey first second") == (Int(errors != ""), merged, errors)
+  })
+}
+
+test "merge writes people in the order that they first appear" with scenarios {
+  (child, newcomer) = (record(7, 1, 2, 0b11, [4, 1]), record(8, 1, 1, 0b11, [2, 3]))
+  expect_merge(
+    family_survey,
+    record(9, 1, 1, 0b11, [1, 51]) + child + record(9, 2, 2, 0b11111, [29, 2, 1, 1, 120]),
+    record(9, 2, 2, 0b10000, [0]) + newcomer + record(9, 1, 1, 0b1100, [1, 40]),
+    record(9, 1, 1, 0b1111, [1, 51, 1, 40])
+      + child
+      + record(9, 2, 2, 0b11111, [29, 2, 1, 1, 0])
+      + newcomer,
+  )
+}
+
+test "merge keeps an answer that a corrected age rules out" with scenarios {
+  expect_merge(
+    family_survey,
+    record(7, 1, 1, 0b1111, [1, 41, 1, 120]) + record(7, 1, 1, 0b1010, [14, 110]),
+    record(7, 1, 1, 0b11, [0, 127]),
+    record(7, 1, 1, 0b1111, [1, 14, 1, 110]),
+  )
+}
+
+test "a refusal is worse than a code, and better than any other number" with scenarios {
+  (earlier, later, kept) =
+    each((38, refused, 38), (refused, 0, 0), (400, refused, refused), (refused, 400, refused))
+  expect_merge(
+    survey,
+    record(7, 1, 2, 0b100, [earlier]),
+    record(7, 1, 2, 0b100, [later]),
+    record(7, 1, 2, 0b100, [kept]),
+  )
+}
+
+test "a merged record has the earliest edition with a place for everything" with scenarios {
+  expect_merge(
+    family_survey,
+    record(7, 1, 1, 0b11, [2, 30]) + record(7, 2, 1, 0b11, [2, 33]),
+    record(7, 1, 2, 0b1001, [31, 0]) + record(7, 2, 2, 0b1100, [2, 0]),
+    record(7, 1, 1, 0b111, [2, 31, 0]) + record(7, 2, 2, 0b1111, [33, 2, 2, 0]),
+  )
+}
+
+test "if none of a person's own editions has, their records are left as they are" with scenarios {
+  text = "question age 0..120\nquestion radio 0..1\nquestion phone 0..1\n"
+    + "edition 1\nage\nradio\nedition 2\nphone\nage\nedition 3\nage\nradio\nphone\n"
+  (radio, phone) = (record(7, 1, 1, 0b11, [40, 1]), record(7, 1, 2, 0b11, [0, 41]))
+  expect_merge(
+    text,
+    radio + record(7, 2, 1, 0b10, [0]),
+    record(7, 2, 2, 0b10, [9]) + phone,
+    radio + phone + record(7, 2, 1, 0b11, [9, 0]),
+    "skips: household 7, person 1: none of their editions has a place for every answer\n",
+  )
+}
+
+test "merging changes nothing that's merged already, or has nobody repeated" (seed: u64)
+    with scenarios {
+  census = model.any_census(seed)
+  with_tool(() => {
+    write_file("survey", census.questionnaire())
+    write_file("district", census.records())
+    once = run_binary("merge survey district")
+    write_file("merged", once.1)
+    expect run_binary("merge survey merged") == once
+
+    records = census.without_repeats().records()
+    write_file("district", records)
+    expect run_binary("merge survey district") == (0, records, "")
+    expect run_binary("merge survey district district") == (0, records, "")
+  })
+}
+
+test "one visit is enough" (seed: u64) with scenarios {
+  census = model.any_census(seed).without_repeats()
+  var rng = random.new(seed), second = List<u8>()
+  for interview in reverse census.interviews {
+    second += interview.second_visit(census.questions, edit rng).record()
+  }
+
+  with_tool(() => {
+    write_file("survey", census.questionnaire())
+    write_file("first", census.records())
+    expect run_command("visits survey first").stdout == census.visits()
+
+    write_file("second", second)
+    (exit_code, merged, _) = run_binary("merge survey first second")
+    expect exit_code == 0 and run_command("visits survey", input: merged) == CommandResult {}
+    report = run_command("check survey", input: merged).stdout
+    expect report.contains("total: {census.interviews.size} p")
+    expect report.ends_with(", 0 households to revisit\n")
+  })
+}
+
 test "unusable input is reported as check does it, and nothing is written" with scenarios {
-  command = "visits"
+  command = each("visits", "merge")
   second: List<u8>? = each(
     none,
     copy district()[..20],
@@ -427,6 +530,7 @@ test "the commands agree with the model" (seed: u64) with scenarios {
     (exit_code, stdout) = census.report()
     expect run_command("check survey district") == CommandResult { exit_code, stdout }
     expect run_command("visits survey district") == CommandResult { stdout: census.visits() }
+    expect run_binary("merge survey district") == census.merged()
 
     write_file("forms", census.full_forms())
     expect run_binary("squeeze survey forms") == (0, census.records(), "")

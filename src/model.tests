@@ -335,3 +335,61 @@ pub fn Census.visits(self) -> Text {
 
   text
 }
+
+// Returns the exit code, the output and the errors of merge.
+pub fn Census.merged(self) -> (Int, List<u8>, Text) {
+  var output = List<u8>(), errors = ""
+  for (household, person) in Set.of(@interviews.map(each => (each.household, each.person))) {
+    own = @interviews.filter(each => each.household == household and each.person == person)
+    stored = List.filled_by(@questions.size, question => {
+      @questions[question].best_of(own.map(each => each.stored[question]))
+    })
+
+    kept = stored.count(each => each is not :nothing)
+    earliest = own.first_where(each => {
+      each.form.lines.count(line => stored[line.question] is not :nothing) == kept
+    })
+
+    if earliest is some(interview) {
+      output += Interview { ..interview, stored }.record()
+    } else {
+      output += own.flat_map(each => each.record())
+      errors.add("skips: household {household}, person {person}: ")
+      errors.add("none of their editions has a place for every answer\n")
+    }
+  }
+
+  (if errors.is_empty() { 0 } else { 1 }, output, errors)
+}
+
+fn Question.best_of(self, stored: [Stored]) -> Stored {
+  stored.filter(each => each is :number(number) and @allows(number)).last()
+    else stored.filter(each => each is :refusal).last()
+    else stored.filter(each => each is :number(_)).last()
+    else :nothing
+}
+
+// Leaves out each record whose person has an earlier one.
+pub fn Census.without_repeats(self) -> Census {
+  by_person = @interviews.group_by(each => (each.household, each.person))
+  Census { ..self, interviews: by_person.map((_, own) => own[0]) }
+}
+
+// The record of an interviewer who goes down this one's list, and gets a valid code or a refusal
+// for each question that turns out to apply.
+pub fn Interview.second_visit(self, questions: [Question], edit rng: Rng) -> Interview {
+  var known = copy self, second = Interview { ..self, stored: @stored.map(_ => Stored.nothing) }
+  for (question, _) in @to_ask(questions) {
+    if known.marks(questions)[question] is "skipped" | "unexpected" | "undecidable" { continue }
+    answer: Stored = if rng.below(5) == 0 {
+      :refusal
+    } else {
+      :number(questions[question].any_code(edit rng))
+    }
+
+    known.stored[question] = answer
+    second.stored[question] = answer
+  }
+
+  second
+}
