@@ -1,9 +1,10 @@
 #!/usr/bin/env python3
-# Times the three commands on a region's census, and checks that the records come back unchanged.
+# Times the commands on a region's census, and checks that the records come back unchanged. A tenth of
+# the people have a second visit, in no order.
 #
 #     PROGRAM=tmp/skips slow/region.py FOLDER [PEOPLE]
 #
-# The census is made in FOLDER unless it's already there. Ten million people need about 11 GB.
+# The census is made in FOLDER unless it's already there. Ten million people need about 14 GB.
 import filecmp
 import os
 import random
@@ -89,7 +90,7 @@ def make_census(people):
                 print(f"  item_{question}" + (f" if {rule}" if rule else ""), file=file)
 
     bodies = [[interview(form, codes, rules) for _ in range(DISTINCT_INTERVIEWS)] for form in forms]
-    latest = 10_000_000
+    latest, revisits = 10_000_000, []
     with open("region.bin", "wb") as file:
         while people > 0:
             latest += rng.randint(1, 9)
@@ -97,29 +98,47 @@ def make_census(people):
             edition, size = rng.randrange(3), min(rng.choice([1, 2, 2, 3, 3, 4, 4, 5, 6, 7]), people)
             for person, body in enumerate(rng.choices(bodies[edition], k=size), 1):
                 file.write(struct.pack("<IHH", household, person, edition + 1) + body)
+                if (people - person) % 10 == 0:
+                    revisits.append((household, person, edition))
             people -= size
 
+    rng.shuffle(revisits)
+    with open("second.bin", "wb") as file:
+        for household, person, edition in revisits:
+            body = rng.choice(bodies[edition])
+            file.write(struct.pack("<IHH", household, person, edition + 1) + body)
 
-def run(command, source, target):
+
+def run(command, sources, target):
     with open(target, "wb") as output:
         start = time.monotonic()
-        result = subprocess.run([program, command, "region.txt", source], stdout=output)
+        arguments = [program, command, "region.txt", *sources]
+        result = subprocess.run(arguments, stdout=output, stderr=subprocess.PIPE, text=True)
         print(f"{command} > {target}: {time.monotonic() - start:.2f} s")
-    assert result.returncode == (1 if command == "check" else 0), result
+
+    # A few households draw the same number, so some people have editions that can't be merged.
+    unmerged = result.stderr.splitlines()
+    assert all(line.endswith("has a place for every answer") for line in unmerged), result
+    assert result.returncode == (1 if command == "check" or unmerged else 0), result
 
 
 program = os.path.abspath(os.environ["PROGRAM"])
 folder = sys.argv[1]
 os.makedirs(folder, exist_ok=True)
 os.chdir(folder)
-if not os.path.exists("region.bin"):
+if not os.path.exists("second.bin"):
     make_census(int(sys.argv[2]) if len(sys.argv) > 2 else 10_000_000)
 
-for command, source, target in [
-    ("check", "region.bin", "region.report"),
-    ("expand", "region.bin", "region.csv"),
-    ("squeeze", "region.csv", "region.again"),
+for command, sources, target in [
+    ("check", ["region.bin"], "region.report"),
+    ("expand", ["region.bin"], "region.csv"),
+    ("squeeze", ["region.csv"], "region.again"),
+    ("visits", ["region.bin", "second.bin"], "region.visits"),
+    ("merge", ["region.bin", "second.bin"], "region.merged"),
 ]:
-    run(command, source, target)
-    run(command, source, os.devnull)
+    run(command, sources, target)
+    run(command, sources, os.devnull)
 assert filecmp.cmp("region.bin", "region.again", shallow=False)
+
+run("merge", ["region.merged"], "region.again")
+assert filecmp.cmp("region.merged", "region.again", shallow=False)
