@@ -285,6 +285,33 @@ pub proof fn only_deciders_matter(
     == ruled_mark(rule, codes, code, columns, before, person)
 }
 
+// Two people, in any two batches, get the same mark from a rule if their deciding answers are
+// alike.
+pub proof fn like_deciders_give_like_marks(
+  rule: Rule,
+  codes: [Span],
+  code: Code,
+  columns: [Column],
+  marks: [Marks],
+  person: Lane64,
+  other_columns: [Column],
+  other_marks: [Marks],
+  other: Lane64,
+) {
+  require every question: Size {
+    if rule.tests(question) {
+      question < min(min(columns.size, marks.size), min(other_columns.size, other_marks.size))
+        and columns[question][person] == other_columns[question][other]
+        and is_missing(marks[question], person) == is_missing(other_marks[question], other)
+        and includes(marks[question].answered, person)
+          == includes(other_marks[question].answered, other)
+    }
+  }
+
+  claim ruled_mark(rule, codes, code, columns, marks, person)
+    == ruled_mark(rule, codes, code, other_columns, other_marks, other)
+}
+
 // `of` reports the mark that a person has.
 pub proof fn marks_are_read_back(marks: Marks, person: Lane64, mark: Mark) {
   require has_only(marks, person, mark)

@@ -80,7 +80,7 @@ inline fn Merger.expand(edit self, record: Record) {
 }
 
 // `codes` are the answers that the question allows.
-inline fn better(codes: [Span], earlier: Code, later: Code) -> Code {
+pub inline fn better(codes: [Span], earlier: Code, later: Code) -> Code {
   if worth(codes, later) >= worth(codes, earlier) { later } else { earlier }
 }
 

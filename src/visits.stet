@@ -64,6 +64,8 @@ fn for_each_marked<E>(plan: Plan, all: [Record], visit: fn(Batch, Lane64) fails 
 
 // `open` is scratch space.
 fn list_person(plan: Plan, batch: Batch, person: Lane64, edit open: [Bool], edit text: Text) {
+  require open.size == plan.survey.questions.size
+
   header = batch.headers[person]
   index = plan.codec.edition_index(header.edition) else panic("the record was marked")
   edition = plan.survey.editions[index]
