@@ -15,6 +15,14 @@ pub fn person_key(record: Record) -> Int {
   Int(header.household) * 65_536 + header.person
 }
 
+pub proof fn keys_keep_people_apart(first: Record, second: Record) {
+  require first.size >= 8, second.size >= 8
+
+  spec (one, other) = (records.read_header(first), records.read_header(second))
+  claim (person_key(first) == person_key(second))
+    == (one.household == other.household and one.person == other.person)
+}
+
 // Which records to hold.
 pub type Selection = every_record | owing
 

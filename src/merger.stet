@@ -1,26 +1,42 @@
 // Merges each person's records into one, which has the best that they stored for each question.
 import ./answers { Code, Span, blank, refusal }
-import ./archives { Record }
+import ./archives { Record, person_key }
 import ./batches { Plan }
 import ./outputs { Output }
 import ./questionnaire { Question }
-import ./records { Codec, Header }
+import ./records { Codec, Header, is_record_of }
 import ./shuffles
+import ./tablets { byte_at, code_in, stored_before }
 
 const chunk_bytes = 1 << 16
 
 // Prints the people in the order that they first appear. Returns the first header of each one whose
 // records had to be left as they were.
 pub fn print_merged<E>(plan: Plan, all: [Record], print: fn([u8]) fails E) -> List<Header> {
+  // Everyone is written once, from all their records in order, and from nobody else's.
+  claim before Merger.write_person(_, own, _) {
+    own.size > 0 and own == records_of(all, person_key(own[0]))
+  }
+
+  claim before Merger.write_person(_, own, _) { Merger.write_person(own: own) never called }
+  claim if succeeds {
+    every record in all {
+      Merger.write_person(own: records_of(all, person_key(record))) called
+    }
+  }
+
   var merger = Merger(plan), output = Output(), unmerged = List<Header>()
-  for _, own in all.group_by(archives.person_key) {
-    if own.size == 1 {
-      output.add(own[0])
-    } else if not merger.merge(own, edit output) {
-      for record in own { output.add(record) }
-      unmerged.push(records.read_header(own[0]))
+  by_person = all.group_by(person_key)
+  prove every record in all {
+    by_person.get(person_key(record)) is some(own) and own == records_of(all, person_key(record))
+  }
+
+  for _, own in by_person {
+    invariant every key, done in by_person {
+      _rest.has(key) or Merger.write_person(own: done) called
     }
 
+    if not merger.write_person(own, edit output) { unmerged.push(records.read_header(own[0])) }
     if output.size >= chunk_bytes {
       print(output.bytes())
       output.clear()
@@ -40,23 +56,61 @@ type Merger {
   edition_row: List<Code>,
   padded: List<u8> = [],  // a record, and then the slack that the codec needs
 }
+  claim @questions == @codec.survey.questions and @questions.size <= @kept.size
 
 fn Merger.new(plan: Plan) -> Merger {
   row = shuffles.blank_rows(1, plan.codec.row_size)
   Merger { codec: plan.codec, questions: plan.survey.questions, kept: row, row, edition_row: row }
 }
 
+// Appends all that's written for one person. Returns false if their records had to be left apart.
+fn Merger.write_person(edit self, own: [Record], edit output: Output) -> Bool {
+  claim @codec == old @codec and (old output).bytes().is_prefix_of(output.bytes())
+  claim if own.size == 1 { result and output.bytes() == (old output).bytes() + own[0] }
+  claim if own.size > 1 {
+    has_best(@codec, own, own.size, @kept)
+      and result == (any record in own { can_hold(@codec, record, @kept) })
+      and (not result or is_merged(@codec, own, @kept, output.bytes()[old output.size..]))
+  }
+
+  claim if not result {
+    output.bytes() == (old output).bytes() + own.flat_map(record => record)
+  }
+
+  if own.size > 1 and @merge(own, edit output) { return true }
+  for record in own { output.add(record) }
+  own.size == 1
+}
+
 // Appends the merged record of one person. Returns false if none of their editions can hold it.
 simd fn Merger.merge(edit self, own: [Record], edit output: Output) -> Bool {
+  claim @codec == old @codec and has_best(@codec, own, own.size, @kept)
+  claim (old output).bytes().is_prefix_of(output.bytes())
+  claim result == any record in own { can_hold(@codec, record, @kept) }
+  claim if result {
+    is_merged(@codec, own, @kept, output.bytes()[old output.size..])
+  } else {
+    output.size == old output.size
+  }
+
   @kept.fill(blank)
-  for record in own {
+  for done, record in own {
+    invariant @codec == old @codec and has_best(@codec, own, done, @kept)
+
     @expand(record)
     for index, question in @questions {
+      invariant every other in 0..@questions.size {
+        @kept[other] == best(@codec, own, done + Int(other < index), other)
+      }
+
       @kept[index] = better(question.codes, @kept[index], @row[index])
     }
   }
 
-  for record in own {
+  for index, record in own {
+    invariant output.bytes() == (old output).bytes()
+    invariant every earlier in 0..index { not can_hold(@codec, own[earlier], @kept) }
+
     // Squeezing only fails if the edition has no place for something that was kept.
     @codec.squeeze(records.read_header(record), @kept, edit @edition_row, edit output) catch _ {
       continue
@@ -70,11 +124,17 @@ simd fn Merger.merge(edit self, own: [Record], edit output: Output) -> Bool {
 
 // Fills `row` with a record's codes.
 inline fn Merger.expand(edit self, record: Record) {
+  claim @codec == old @codec and @kept == old @kept
+  claim every question in 0..@questions.size {
+    @row[question] == stored_in(@codec, record, question)
+  }
+
   index = @codec.edition_index(records.read_header(record).edition)
     else panic("an archive's records are sound")
   @padded.clear()
   @padded.extend(record)
   @padded.grow_by(records.slack, 0)
+  proof padding_changes_no_code(record, @padded, @codec.items(index).size)
   _ = @codec.spread(index, @padded, edit @edition_row)
   @codec.align(index, @edition_row, edit @row)
 }
@@ -88,4 +148,79 @@ inline fn worth(codes: [Span], code: Code) -> Int {
   if code == blank { return 0 }
   if code == refusal { return 2 }
   if codes.any(span => span.has(code)) { 3 } else { 1 }
+}
+
+// The rest of this file says what's kept, for the claims above.
+
+spec fn records_of(all: [Record], key: Int) -> [Record] {
+  all.filter(record => person_key(record) == key)
+}
+
+spec fn stored_in(codec: Codec, record: Record, question: Int) -> Int {
+  items = codec.items(codec.edition_of(record))
+  place = items.find_where(item => item.question == question) else return blank
+  code_in(record, items.size, place)
+}
+
+spec fn is_valid(codec: Codec, question: Int, code: Int) -> Bool {
+  codes = codec.survey.questions.get(question)?.codes else return false
+  any span in codes { span.low <= code <= span.high }
+}
+
+// The best that the first `count` records stored. One of the question's codes is best, then a
+// refusal, then any other number, then nothing. Among equals, the latest wins.
+spec fn best(codec: Codec, own: [Record], count: Int, question: Int) -> Int {
+  if not 0 < count <= own.size { return blank }
+  earlier = best(codec, own, count - 1, question)
+  later = stored_in(codec, own[count - 1], question)
+  if is_valid(codec, question, later) { return later }
+  if is_valid(codec, question, earlier) or earlier == refusal or later == blank {
+    earlier
+  } else {
+    later
+  }
+}
+
+spec fn has_best(codec: Codec, own: [Record], count: Int, row: [Code]) -> Bool {
+  every question in 0..codec.survey.questions.size {
+    question < row.size and row[question] == best(codec, own, count, question)
+  }
+}
+
+// Whether a record's edition has a place for everything in a row.
+spec fn can_hold(codec: Codec, record: Record, row: [Code]) -> Bool {
+  codec.edition_of(record) >= 0 and codec.has_only_asked(codec.edition_of(record), row)
+}
+
+// Whether it's the record of a row, with the header of the earliest record that can hold that.
+spec fn is_merged(codec: Codec, own: [Record], row: [Code], merged: [u8]) -> Bool {
+  any index, record in own {
+    items = codec.items(codec.edition_of(record))
+    can_hold(codec, record, row)
+      and (every earlier in 0..index { not can_hold(codec, own[earlier], row) })
+      and is_record_of(merged, records.read_header(record), items, row)
+  }
+}
+
+// The harms that must never happen.
+pub proof fn nothing_is_invented_or_lost(codec: Codec, own: [Record], count: Size, question: Size) {
+  require count <= own.size
+
+  spec kept = best(codec, own, count, question)
+  claim kept == blank or any index in 0..count { stored_in(codec, own[index], question) == kept }
+  claim every index in 0..count {
+    stored = stored_in(codec, own[index], question)
+    (stored == blank or kept != blank)
+      and (is_valid(codec, question, kept) or not is_valid(codec, question, stored))
+  }
+}
+
+proof fn padding_changes_no_code(record: [u8], padded: [u8], count: Size) {
+  require every at: Int { byte_at(padded, at) == byte_at(record, at) }
+
+  claim every place in 0..count {
+    code_in(padded, count, place) == code_in(record, count, place)
+  }
+
+  prove every place in 0..count { stored_before(padded, place) == stored_before(record, place) }
 }
