@@ -2,6 +2,7 @@
 # Runs the built program on a large district, whose interviews are played out here with known slips:
 # a million people and 120 questions, in three editions. It then tries a form of 20,000 questions,
 # and a short form. Every line of each report and of the forms is compared with what was played out.
+# So are the interviewers' list and the merged records.
 import collections
 import filecmp
 import itertools
@@ -21,7 +22,8 @@ OWED = ["missed", "invalid"]
 LISTED = [*OWED, "unexpected", "undecidable"]
 
 # `body` is a record's mask and answers, and `findings` has each report line's mark and ending.
-Interview = collections.namedtuple("Interview", "edition body cells findings")
+# `requests` has its lines on the interviewers' list, and `codes` has what it stored, by question.
+Interview = collections.namedtuple("Interview", "edition body cells findings requests codes")
 
 rng = random.Random(2027)
 
@@ -43,6 +45,23 @@ def pack(codes):
     return mask.to_bytes((len(codes) + 7) // 8, "little") + struct.pack(f"<{len(stored)}H", *stored)
 
 
+def requests(outcomes):
+    still_open = set()
+    for question, (mark, code) in outcomes.items():
+        decider = question - question % SECTION_SIZE
+        if mark in OWED:
+            still_open.add(question)
+            yield f"    ask q{question}" + ("\n" if code is None else f", was {code}\n")
+        elif mark == "undecidable" and decider in still_open:
+            still_open.add(question)
+            if worth(question, code) < worth(question, REFUSAL):
+                yield f"    maybe q{question} if q{decider} = 1\n"
+
+
+def worth(question, code):
+    return 0 if code is None else 2 if code == REFUSAL else 3 if code <= highest_code(question) else 1
+
+
 # `outcomes` has each question's mark and code, in the order of the edition's form. `declared` has
 # the questions in the order of the full form.
 def write_up(edition, outcomes, declared):
@@ -53,8 +72,9 @@ def write_up(edition, outcomes, declared):
         cells.append(":".join(stored if mark in ["answered", "refused"] else [mark, *stored]))
         if mark in LISTED:
             findings.append((mark, " = ".join([f"q{question}", *stored])))
-    body = pack([code for _, code in outcomes.values()])
-    return Interview(edition, body, ",".join(cells), findings)
+    codes = {question: code for question, (_, code) in outcomes.items()}
+    body = pack(codes.values())
+    return Interview(edition, body, ",".join(cells), findings, list(requests(outcomes)), codes)
 
 
 def ask(question):
@@ -111,6 +131,51 @@ def report_lines(people):
     yield f"total: {len(people)} people, {totals}, {households} to revisit\n"
 
 
+def visit_lines(people):
+    owing = sorted((each for each in people if each[2].requests), key=lambda each: each[:2])
+    for household, members in itertools.groupby(owing, key=lambda each: each[0]):
+        members = list(members)
+        owed = sum(mark in OWED for _, _, each in members for mark, _ in each.findings)
+        yield f"household {household}: {owed} answer{'s' * (owed > 1)} owed\n"
+        for _, person, each in members:
+            yield f"  person {person}, edition {each.edition}\n"
+            yield from each.requests
+
+
+# Returns what's written for one person's interviews.
+def merge(own):
+    if len(own) == 1:
+        return own
+    kept = {}
+    for each in own:
+        for question, code in each.codes.items():
+            if code is not None and worth(question, code) >= worth(question, kept.get(question)):
+                kept[question] = code
+    for each in own:
+        if kept.keys() <= each.codes.keys():
+            return [each._replace(body=pack([kept.get(question) for question in each.codes]))]
+    return own
+
+
+def try_merge(name, people):
+    by_person, merged, errors = collections.defaultdict(list), [], []
+    for household, person, each in people:
+        by_person[household, person].append(each)
+    for (household, person), own in by_person.items():
+        written = merge(own)
+        merged += [(household, person, each) for each in written]
+        if len(written) > 1:
+            problem = "none of their editions has a place for every answer"
+            errors.append(f"skips: household {household}, person {person}: {problem}\n")
+
+    expected = b"".join(records(merged))
+    for operand, piped in [(f"{name}.bin", None), ("-", expected)]:
+        arguments = [os.environ["PROGRAM"], "merge", f"{name}.txt", operand]
+        result = subprocess.run(arguments, input=piped, capture_output=True)
+        assert (result.returncode, result.stderr.decode()) == (1 if errors else 0, "".join(errors))
+        assert result.stdout == expected
+
+
 def expect_lines(path, expected):
     with open(path, newline="") as file:
         for number, (line, wanted) in enumerate(itertools.zip_longest(file, expected), 1):
@@ -135,6 +200,9 @@ def try_commands(name, declared, people):
     expect_lines(f"{name}.csv", form_lines(declared, people))
     run(f"{name}.again", 0, "squeeze", f"{name}.txt", f"{name}.csv")
     assert filecmp.cmp(f"{name}.bin", f"{name}.again", shallow=False)
+    run(f"{name}.visits", 0, "visits", f"{name}.txt", f"{name}.bin")
+    expect_lines(f"{name}.visits", visit_lines(people))
+    try_merge(name, people)
 
 
 def expect_fault(command, data, message, expected):
@@ -157,7 +225,8 @@ def try_damage(offset, record):
 
     problem = "the questionnaire has no edition 9"
     spoiled = before + after[:6] + b"\x09" + after[7:]
-    expect_fault("expand", spoiled, f"record {record}, at byte {offset}: {problem}", lines)
+    for command, printed in [("expand", lines), ("visits", b""), ("merge", b"")]:
+        expect_fault(command, spoiled, f"record {record}, at byte {offset}: {problem}", printed)
     problem = "household isn't a number from 0 to 4294967295"
     expect_fault("squeeze", lines + b"x" + later, f"line {record + 1}: {problem}", before)
     problem = "it has no line ending, so the file may be cut off. If it's whole, add one"
@@ -205,6 +274,7 @@ def long_form(size=20_000, people=200):
     doubts = {question: ("undecidable", question) for question in range(1, size)}
     complete = write_up(65535, answers, declared)
     faulty = write_up(65535, {0: ("missed", None), **doubts}, declared)
+    faulty = faulty._replace(requests=["    ask q0\n"])  # On this form, every number is a valid code.
     interviews = [complete] * (people - 1) + [faulty]
     try_commands("long", declared, [(number, 1, each) for number, each in enumerate(interviews)])
 

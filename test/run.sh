@@ -30,8 +30,10 @@ expect_exit 2 "$PROGRAM" expand survey missing
 grep -q 'no such file or folder' err
 
 if [ -w /dev/full ]; then
-  expect_exit 3 sh -c '"$PROGRAM" expand survey records > /dev/full'
-  grep -q 'the output is incomplete' err
+  for command in expand visits merge; do
+    expect_exit 3 sh -c '"$PROGRAM" "$0" survey records > /dev/full' "$command"
+    grep -q 'the output is incomplete' err
+  done
 fi
 
 expect_exit 0 "$PROGRAM" --help
