@@ -7,9 +7,12 @@ form, and tells the questions that were properly skipped from those that an inte
     skips check   QUESTIONNAIRE [RECORDS...]   list faults, and households to revisit
     skips expand  QUESTIONNAIRE [RECORDS...]   print the full forms, as CSV
     skips squeeze QUESTIONNAIRE [FORMS...]     turn full forms back into records
+    skips visits  QUESTIONNAIRE [RECORDS...]   list what a second visit has to ask
+    skips merge   QUESTIONNAIRE [RECORDS...]   merge each person's records into one
 
 Each reads standard input if it's given no files, or `-`. The exit code is 1 if `check` finds a
-missed, invalid or unexpected answer, 2 for input that can't be used, and 3 if output was lost.
+missed, invalid or unexpected answer, or if `merge` can't merge someone. It's 2 for input that can't
+be used, and then `visits` and `merge` write nothing on standard output. It's 3 if output was lost.
 
 ## Try it
 Build it with `stet build -o tmp/skips`. Then:
@@ -49,6 +52,51 @@ Build it with `stet build -o tmp/skips`. Then:
 | `absent` | it isn't on this edition | nothing | |
 
 Only a missed or invalid answer sends an interviewer back.
+
+## Second visits
+`visits` prints the interviewers' list. It has the households and counts of `check`'s revisit lines.
+Under each is every record that owes an answer, by person number and then in the order of the input,
+with its questions in its edition's order.
+
+    $ tmp/skips visits example/questionnaire.txt example/district.bin
+    household 102: 1 answer owed
+      person 1, edition 1
+        ask works
+        maybe hours if works = 1
+    household 104: 1 answer owed
+      person 1, edition 2
+        ask hours, was 400
+
+`ask` is for a missed or invalid answer. A question is *open* if it's owed, or if it's undecidable and
+all its missing deciders are open. `maybe` is for an open, undecidable question that doesn't already
+hold one of its codes or a refusal. Ask it if its rule turns out to pass.
+
+The second visit's records need only the new answers. Here they're made from a file of forms. The
+other commands judge each record by itself, so merge before you check again:
+
+    $ cat example/second.csv
+    household,person,edition,age,sex,works,hours,children
+    102,1,1,,,1,40,
+    104,1,2,,,,40,
+    $ tmp/skips squeeze example/questionnaire.txt example/second.csv > tmp/second.bin
+    $ tmp/skips merge example/questionnaire.txt example/district.bin tmp/second.bin > tmp/merged.bin
+    $ tmp/skips check example/questionnaire.txt tmp/merged.bin
+    unexpected: household 102, person 2: works = 1
+    undecidable: household 103, person 1: works = 0
+    undecidable: household 103, person 1: hours
+    undecidable: household 103, person 1: children
+    total: 6 people, 0 missed, 0 invalid, 1 unexpected, 3 undecidable, 0 households to revisit
+
+`merge` writes one record for each household and person number, in the order that they first appear.
+Later in the input means a later visit, so give the files in that order. Send the output to a new
+file, since the shell empties it before anything is read.
+
+- For each question, it keeps the best that the person's records stored: one of its codes, then a
+  refusal, then any other number, then nothing. Among equals, the latest wins.
+- Skip rules play no part. An answer that a corrected age rules out stays, and is then unexpected.
+- The record has the edition of the person's earliest record that has a place for everything kept.
+  If none has, all their records are written there unchanged, the person is named on standard error,
+  and the exit code is 1.
 
 ## The questionnaire
 Declare each question with its codes, from 0 to 65533. Then list each edition's questions in the
@@ -108,8 +156,9 @@ A file that's cut exactly between two lines can't be told from a whole one. `squ
 
 ## What's proved, and what's tested
 The proofs are of the tuned code that the commands run, and hold for every call that returns. Each
-is about a batch of up to 64 records, or a sheet of up to 128 lines that are read side by side.
-src/tablets.stet and src/wording.stet have the plain statements of the formats that they use.
+is about a batch of up to 64 records, a sheet of up to 128 lines that are read side by side, or the
+records that `merge` holds. src/tablets.stet and src/wording.stet have the plain statements of the
+formats that they use.
 
 **Records.** These are proved:
 - The records that are found in a piece of input follow one another, with nothing passed over. Each
@@ -169,12 +218,26 @@ tested on generated forms and cuts.
 Handing each core's ledger to the report, handing each household on to its line, and printing those
 lines are only tested. So are the totals and the exit codes.
 
+**Second visits.** These are proved:
+- Which questions on a person's form are open, and which of those get `ask` or `maybe`, is as above.
+- `merge` takes each person once, with all the records that it holds for them, in order, and nobody
+  else's. A lone record keeps its bytes, and so do records that can't be merged.
+- A merged record has the best code for each question, on the earliest of the person's editions that
+  can hold them all. Records are only left apart if there's no such edition.
+- Merging invents no answer and blanks none. A question that held one of its codes still does.
+- One visit is enough. If a second visit on the same edition stores just a valid code or a refusal for
+  each listed question that turns out to apply, the merged codes leave nothing owed.
+
+That last proof is about codes and marks, and the round through the commands is only tested. So are
+holding the records that were read, the list's wording, order and counts, the order of the merged
+people, printing them, naming those who are left apart, and that merging twice changes nothing.
+
 **The rest is only tested:** the command line, reading files and streams, cutting them into pieces,
 and keeping the cores' output in order. Those tests include streams that pause or fail, and files
-that shrink or grow. All three commands are compared with a plain model on generated censuses.
+that shrink or grow. All five commands are compared with a plain model on generated censuses.
 test/large.py runs the built program on a million people, on a form of 20,000 questions and on one of
-a single question, and compares every line of the reports and forms. It also tries damage far into
-the records.
+a single question, and compares every line of the reports, forms and lists, and the merged records.
+It also tries damage far into the records.
 
 It's proved that `squeeze` never keeps more of an unfinished line than its limit on a line's length.
 All else about memory is only tested or measured.
@@ -184,9 +247,9 @@ safe are checked as it runs.
 
 ## Speed
 An input is cut into pieces, which every core works on. The output is the same however many cores
-there are, and `STET_CORES=1` uses just one. Input is streamed, so only the list of households to
-revisit grows with it. Each core's buffers grow with the length of the form. Every edition has a table
-of all the questions, so 2,000 editions of 2,000 questions take 200 MB.
+there are, and `STET_CORES=1` uses just one. `check`, `expand` and `squeeze` stream their input, so
+only the list of households to revisit grows with it. Each core's buffers grow with the length of the
+form. Every edition has a table of all the questions, so 2,000 editions of 2,000 questions take 200 MB.
 
 slow/region.py makes a region of ten million people and 120 questions, which is 1.1 GB of records
 and 7.3 GB of forms, and times the commands on it. These are from an AMD EPYC with AVX-512, with the
@@ -200,3 +263,15 @@ input cached and the output discarded. Writing it to a file can take far longer 
 
 The cores wake one another for every piece. Where waking is slow, as on some virtual machines, four
 can take twice as long as one. Try `STET_CORES=2` there.
+
+`visits` and `merge` read on every core, and then write on one. These are for the same region with a
+million second visits, 1.25 GB in all, of which about a tenth owes an answer.
+
+| Command | Four cores | One core | Four cores, all records shuffled | Memory |
+|-|-|-|-|-|
+| `visits` | 1.6 s | 2.3 s | 2.6 s | 270 MB |
+| `merge` | 4 s | 7 s | 7 s | 2.8 GB |
+
+`visits` holds the records that owe an answer. `merge` holds every record, and about 150 bytes more for
+each person. If all eleven million records are empty, so that every question is listed, `visits` takes
+24 s and 1 GB.

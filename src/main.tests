@@ -549,3 +549,30 @@ test "the example's records and forms match each other" with scenarios {
     expect run_binary("squeeze survey forms") == (0, copy example_records, "")
   })
 }
+
+const example_second_visits: [u8] = embed "../example/second.csv"
+
+test "the example's round of visits closes its households" with scenarios {
+  list = """
+    household 102: 1 answer owed
+      person 1, edition 1
+        ask works
+        maybe hours if works = 1
+    household 104: 1 answer owed
+      person 1, edition 2
+        ask hours, was 400
+
+    """
+  total =
+    "total: 6 people, 0 missed, 0 invalid, 1 unexpected, 3 undecidable, 0 households to revisit\n"
+  with_tool(() => {
+    write_file("survey", example_questionnaire)
+    write_file("district", example_records)
+    expect run_command("visits survey district") == CommandResult { stdout: list }
+
+    write_file("forms", example_second_visits)
+    write_file("second", run_binary("squeeze survey forms").1)
+    merged = run_binary("merge survey district second").1
+    expect run_command("check survey", input: merged).stdout.ends_with(total)
+  })
+}
