@@ -6,7 +6,7 @@ import ./outputs { Output }
 import ./questionnaire { Question }
 import ./records { Codec, Header, is_record_of }
 import ./shuffles
-import ./tablets { byte_at, code_in, stored_before }
+import ./tablets { byte_at, code_in }
 
 const chunk_bytes = 1 << 16
 
@@ -31,7 +31,12 @@ pub fn print_merged<E>(plan: Plan, all: [Record], print: fn([u8]) fails E) -> Li
     by_person.get(person_key(record)) is some(own) and own == records_of(all, person_key(record))
   }
 
+  prove every key, own in by_person { own.size > 0 and person_key(own[0]) == key }
   for _, own in by_person {
+    invariant every Merger.write_person(_, done, _) returned _ {
+      done.size > 0 and not _rest.has(person_key(done[0]))
+    }
+
     invariant every key, done in by_person {
       _rest.has(key) or Merger.write_person(own: done) called
     }
@@ -95,6 +100,7 @@ simd fn Merger.merge(edit self, own: [Record], edit output: Output) -> Bool {
 
   @kept.fill(blank)
   for done, record in own {
+    // `kept` has the best of the records that are done, and takes in the next a question at a time.
     invariant @codec == old @codec and has_best(@codec, own, done, @kept)
 
     @expand(record)
@@ -221,6 +227,4 @@ proof fn padding_changes_no_code(record: [u8], padded: [u8], count: Size) {
   claim every place in 0..count {
     code_in(padded, count, place) == code_in(record, count, place)
   }
-
-  prove every place in 0..count { stored_before(padded, place) == stored_before(record, place) }
 }

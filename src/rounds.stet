@@ -131,10 +131,6 @@ proof fn closed_question_stays(round: Round, item: Item) {
         decider < merged.marks.size and marks.is_missing(merged.marks[decider], merged.person)
       }
     }
-
-    prove any decider in 0..merged.marks.size {
-      item.rule.tests(decider) and marks.is_missing(merged.marks[decider], merged.person)
-    }
   } else {
     prove every decider: Size {
       if item.rule.tests(decider) { not round.is_open(decider) }
