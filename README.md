@@ -265,7 +265,8 @@ The cores wake one another for every piece. Where waking is slow, as on some vir
 can take twice as long as one. Try `STET_CORES=2` there.
 
 `visits` and `merge` read on every core, and then write on one. These are for the same region with a
-million second visits, 1.25 GB in all, of which about a tenth owes an answer.
+million second visits, 1.25 GB in all, of which about a tenth owes an answer. They're from an Intel
+Xeon, where `check` takes 0.45 s on four cores.
 
 | Command | Four cores | One core | Four cores, all records shuffled | Memory |
 |-|-|-|-|-|
