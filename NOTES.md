@@ -1,14 +1,21 @@
 # Notes
 
 ## Open questions
-1. **How should a person whose editions can't be merged be cleared?** `merge` leaves their records
-   apart, as the owner asked, and each is judged by itself. So what one of them owes is listed again
-   after every visit, until they have a record on an edition with a place for all their answers, or
-   their forms are corrected by hand.
+1. **May `--codes` use a number that's also an answer, or one number for two words?** The ticket
+   doesn't rule either out, but with `missed=99` and `hours 0..99`, `squeeze` would erase a real 99.
+   Rules 1 and 2 come first, so `expand` and `squeeze` both refuse the lists that would break them:
+   - A number that's one of the codes of a question on any edition, even if no record holds it.
+   - One number for two of `skipped`, `missed` and `refused`, or for `refused` and any other word.
+     Other words may share one, as in `skipped=-1,absent=-1`.
+   - Zero for `skipped`, `missed` or `refused`, even if no question has that code, since SPEC.md says
+     that they always stay distinct from zero.
+
+   An office whose numbers are answers to some of its questions would need a list for each question.
 
 ## Rules that must always hold
 1. Skipped, missed and refused are never mistaken for one another, or for an answer of zero.
-2. Squeezing an expanded record gives back exactly the bytes that the tablet stored.
+2. Squeezing an expanded record gives back exactly the bytes that the tablet stored, if both commands
+   have the same `--codes` or neither has any.
 3. When a deciding answer is missing, the questions that depend on it are marked undecidable. Nobody
    is blamed for missing them, or for asking them.
 4. Every answer lands under its own question, whichever edition of the form it came from.
@@ -24,6 +31,8 @@
     a refusal for each listed question that turns out to apply, they owe nothing once merged.
 11. Merging what `merge` wrote, or records with nobody repeated, gives back the same bytes.
 12. If any input is unusable, `visits` and `merge` write nothing on standard output.
+13. `expand --codes` changes only the cells that were just a listed word. The heading, the lines and
+    their order stay. The option never applies to the household, person or edition.
 
 ## Other rules
 - `check` lists findings in the order of the records, and then of the full form. Households to
@@ -48,6 +57,10 @@
   With or without an ending, such a line is called too long, or not the heading if it's the first.
 - `squeeze` doesn't judge the marks, so a form can be corrected by hand and expanded again. It refuses
   an answer to a question that the person's edition lacks.
+- `--codes` can be given only once, and `-0` is a bad number. The list is judged after the
+  questionnaire is read, so if both are wrong, it's the questionnaire that's reported.
+- `squeeze --codes` goes by a cell's exact text. With `missed=998`, both `0998` and `invalid:998` are
+  still the number 998.
 - A number outside the question's codes is only called invalid if the question is known to apply.
 - A question's name is ASCII letters, digits and `_`, and starts with a letter. It can't be a keyword,
   `household` or `person`.
