@@ -96,7 +96,8 @@ file, since the shell empties it before anything is read.
 - Skip rules play no part. An answer that a corrected age rules out stays, and is then unexpected.
 - The record has the edition of the person's earliest record that has a place for everything kept.
   If none has, all their records are written there unchanged, the person is named on standard error,
-  and the exit code is 1.
+  and the exit code is 1. Such a person stays apart until their forms are corrected by hand. Until then
+  each of their records is judged by itself, so what one owes is listed again after every visit.
 
 ## The questionnaire
 Declare each question with its codes, from 0 to 65533. Then list each edition's questions in the
