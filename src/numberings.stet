@@ -1,0 +1,86 @@
+// An office's own numbers for the cells that would be just a word, as `--codes` lists them.
+import ./answers { Code, blank, refusal }
+import ./marks { Mark }
+import ./questionnaire { Questionnaire }
+
+const words: [Mark; 5] = [:skipped, :missed, :refused, :undecidable, :absent]
+
+const largest = 99_999
+pub type Number = Int where -largest <= it <= largest
+
+pub type Entry { pub readonly word: Mark, pub readonly number: Number, pub readonly text: Text }
+
+// What the tablet stored for a cell that's this word.
+pub inline fn Entry.code(self) -> Code {
+  if @word is :refused { refusal } else { blank }
+}
+
+pub type Numbering { pub readonly entries: List<Entry> = [] }
+
+// With no list, every word stays.
+pub fn Numbering.new() -> Numbering { Numbering {} }
+
+pub data BadList { message: Text }
+
+// Reads a list such as `skipped=-1,missed=998`. It's refused if this questionnaire's forms would
+// then confuse skipped, missed, refused and zero, or couldn't be squeezed back.
+pub fn parse(list: Str, survey: Questionnaire) -> Numbering {
+  var entries = List<Entry>()
+  for text in list.split(',') {
+    entry = parse_entry(text)
+    for earlier in entries { check_pair(earlier, entry) }
+    check_against_answers(entry, survey)
+    entries.push(entry)
+  }
+
+  Numbering { entries }
+}
+
+fn parse_entry(text: Str) -> Entry {
+  (name, some(written)) = text.cut('=')
+    else fail BadList { message: "expected WORD=NUMBER, but found '{text}'" }
+  word = words.first_where(word => word.name == name) else fail BadList {
+    message: "expected skipped, missed, refused, undecidable or absent, but found '{name}'",
+  }
+
+  if written.to_int() is some(whole)
+      and Number.of(whole) is some(number)
+      and written == "{number}" {
+    return Entry { word, number, text: written }
+  }
+
+  fail BadList {
+    message: "{name} needs a whole number from {-largest} to {largest}, "
+      + "with no plus sign or leading zeros, but has '{written}'",
+  }
+}
+
+fn check_pair(first: Entry, second: Entry) {
+  if first.word == second.word { fail BadList { message: "{first.word.name} is given twice" } }
+  if first.number != second.number { return }
+  if first.code() != second.code() or (stays_distinct(first.word) and stays_distinct(second.word)) {
+    fail BadList {
+      message: "{first.word.name} and {second.word.name} can't both be {first.number}, "
+        + "since they have to be told apart",
+    }
+  }
+}
+
+fn check_against_answers(entry: Entry, survey: Questionnaire) {
+  for edition in survey.editions {
+    for item in edition.items {
+      question = survey.questions[item.question]
+      if question.codes.any(span => span.low <= entry.number <= span.high) {
+        fail entry.looks_like("one of the codes of {question.name}")
+      }
+    }
+  }
+
+  if entry.number == 0 and stays_distinct(entry.word) { fail entry.looks_like("an answer of zero") }
+}
+
+fn Entry.looks_like(self, answer: Str) -> BadList {
+  BadList { message: "{@word.name} can't be {@number}, since it would look like {answer}" }
+}
+
+fn stays_distinct(word: Mark) -> Bool { word is :skipped | :missed | :refused }
