@@ -4,8 +4,9 @@ part proofs/cells
 import ./answers { Code, blank, max_answer, refusal }
 import ./digits
 import ./marks { Mark, listed_marks }
+import ./numberings { Numbering }
 import ./phrases { Phrase }
-import ./wording { cell_text, code_of, has_cell, stored_code, stored_text }
+import ./wording { cell_text, code_of, has_cell, numbered_text, stored_code, stored_text }
 
 // Whatever was stored is always shown, even if it's wrong, so that the record can be rebuilt.
 pub fn write(mark: Mark, code: Code, edit output: List<u8>) {
@@ -46,7 +47,7 @@ const code_count = 1 << 16
 
 // For each code, a comma and then its cell, padded with zero bytes.
 type CellTable { words: [u64; code_count] }
-  claim every code, word in @words { is_word_for(word, noted_text(no_note, Code(code))) }
+  claim every code, word in @words { is_word_for(word, ordinary_text(Code(code))) }
 
 const ordinary_cells = CellTable.new()
 
@@ -58,7 +59,7 @@ fn CellTable.new() -> CellTable {
 }
 
 fn ordinary_cell(code: Code) -> u64 {
-  claim is_word_for(result, noted_text(no_note, code))
+  claim is_word_for(result, ordinary_text(code))
 
   var text: List<u8> = [',']
   write(if code == blank { :skipped } else { :answered }, code, edit text)
@@ -67,7 +68,9 @@ fn ordinary_cell(code: Code) -> u64 {
 }
 
 // What a cell says before its code: nothing, `absent`, or one of the `listed_marks`.
-pub type Note = u8 where it < 6
+pub type Note = u8 where it < note_count
+
+const note_count = 6
 
 pub const no_note: Note = 0
 pub const absent_note: Note = 1
@@ -81,12 +84,42 @@ pub spec fn noted_mark(note: Note, code: Code) -> Mark {
   if code == blank { :skipped } else if code == refusal { :refused } else { :answered }
 }
 
-pub spec fn noted_text(note: Note, code: Code) -> [u8] {
-  "," + cell_text(noted_mark(note, code), code)
+pub spec fn noted_text(numbering: Numbering, note: Note, code: Code) -> [u8] {
+  "," + numbered_text(numbering, noted_mark(note, code), code)
 }
 
-const openings =
-  [Phrase(""), Phrase(",absent")].list() + listed_marks.map(mark => Phrase(",{mark.name}"))
+// How a cell starts. If it's just a word or its number, the phrase is all of it, and `size_mask` is
+// zero. Otherwise its code's ordinary cell follows, and `flip` can turn that comma into a colon.
+type Opening { phrase: Phrase = Phrase {}, flip: u8 = 0, size_mask: u8 = 0xff }
+
+// Each note has an opening for an answer, a blank and a refusal.
+pub type Openings { pub readonly numbering: Numbering, all: [Opening; 3 * note_count] }
+
+pub fn Openings.new(numbering: Numbering) -> Openings {
+  var all = [Opening {}; 3 * note_count]
+  for at in 0..3 * note_count {
+    all[at] = Opening(numbering, Note(at / 3), Code(max_answer + at % 3))
+  }
+
+  Openings { numbering, all }
+}
+
+fn Opening.new(numbering: Numbering, note: Note, code: Code) -> Opening {
+  if note == no_note and code < blank { return Opening {} }
+  mark: Mark = if note == no_note {
+    if code == blank { :skipped } else { :refused }
+  } else if note == absent_note {
+    :absent
+  } else {
+    listed_marks[note - 2]
+  }
+
+  if note == no_note or code == blank {
+    Opening { phrase: Phrase(",{numbering.text_of(mark)}"), size_mask: 0 }
+  } else {
+    Opening { phrase: Phrase(",{mark.name}"), flip: u8(',') ^ ':' }
+  }
+}
 
 pub const longest = ",undecidable:refused".size
 
@@ -94,19 +127,18 @@ pub const longest = ",undecidable:refused".size
 pub const room = phrases.room
 
 // Writes a comma and a cell at the start of `text`, and returns their size.
-pub inline fn write_noted(note: Note, code: Code, edit text: [u8]) -> Size {
+pub inline fn Openings.write_noted(self, note: Note, code: Code, edit text: [u8]) -> Size {
   claim result <= longest
-  claim result <= text.size and text[..result] == noted_text(note, code)
+  claim result <= text.size and text[..result] == noted_text(@numbering, note, code)
 
   proof ordinary_cell_fits(code)
-  proof opening_fits(note)
-  opened = openings[note].write(edit text, 0)
-  is_noted = note != no_note
+  opening = @all[3 * Int(note) + max(code, max_answer) - max_answer]
+  opened = opening.phrase.write(edit text, 0)
   word = ordinary_cells.words[code]
   prove byte_of(word, 0) == ','
-  text.store_le64(opened, word ^ (u64(u8(',') ^ ':') * u64(is_noted)))
-  proof noted_cell_is_whole(note, code, text, opened, word)
-  opened + (8 - word.leading_zeros() / 8) * Int(not (is_noted & (code == blank)))
+  text.store_le64(opened, word ^ u64(opening.flip))
+  proof noted_cell_is_whole(@numbering, note, code, text, opened, word)
+  opened + ((8 - word.leading_zeros() / 8) & Int(opening.size_mask))
 }
 
 // Writes ` = ` and what was stored at `at`, unless it's a blank, and returns where that ends. It

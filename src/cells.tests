@@ -4,9 +4,11 @@ fn written(mark: Mark, code: Code) -> List<u8> {
   text
 }
 
+const plain_openings = Openings(Numbering())
+
 fn noted(note: Note, code: Code) -> List<u8> {
   var text = [u8(0); room]
-  size = write_noted(note, code, edit text)
+  size = plain_openings.write_noted(note, code, edit text)
   copy text[..size]
 }
 

@@ -11,6 +11,7 @@ import ./cells { Note }
 import ./digits
 import ./findings { is_listed }
 import ./marks { batch_size, includes }
+import ./numberings { Numbering }
 import ./outputs { Output }
 import ./pieces { Job, Place }
 import ./quads
@@ -27,6 +28,7 @@ pub fn heading(survey: Questionnaire) -> Text {
 
 pub type Expander {
   plan: read Plan,
+  tables: read quads.Tables,
   reader: Reader,
   notes: List<Note>,  // for each cell in the batch's rows
   writer: quads.Writer,
@@ -34,9 +36,10 @@ pub type Expander {
   claim @reader.codec == @plan.codec and @notes.size == batch_size * @plan.codec.row_size
   claim @writer.padded_size() == (@plan.survey.questions.size + 31) / 32 * 32
 
-pub fn Expander.new(plan: Plan) -> Expander {
+pub fn Expander.new(plan: Plan, tables: quads.Tables) -> Expander {
   Expander {
     plan,
+    tables,
     reader: Reader(plan),
     notes: List.filled(batch_size * plan.codec.row_size, cells.no_note),
     writer: quads.Writer(plan.survey.questions.size),
@@ -55,7 +58,7 @@ pub Expander is Job {
     claim output.bytes()
       == (old output).bytes()
         + if succeeds and result is none {
-          form_lines(@reader.batch, @reader.batch.headers.size)
+          form_lines(@tables.numbering(), @reader.batch, @reader.batch.headers.size)
         } else {
           []
         }
@@ -184,21 +187,30 @@ simd fn Expander.write_forms(edit self, edit output: Output) {
   }
 
   claim output.bytes()
-    == (old output).bytes() + form_lines(@reader.batch, @reader.batch.headers.size)
+    == (old output).bytes()
+      + form_lines(@tables.numbering(), @reader.batch, @reader.batch.headers.size)
   claim @reader == old @reader
 
   simd512.enable()
   (row_size, question_count) = (@plan.codec.row_size, @plan.survey.questions.size)
   line_room = 3 * (digits.room + 1) + row_size / shuffles.strip_size * quads.strip_room
   for person, header in @reader.batch.headers {
-    invariant output.bytes() == (old output).bytes() + form_lines(@reader.batch, person)
+    invariant output.bytes()
+      == (old output).bytes() + form_lines(@tables.numbering(), @reader.batch, person)
     invariant @writer.padded_size() == (old @writer).padded_size()
 
-    proof row_is_ready(@plan.codec, @reader.batch, @notes, person, @writer.padded_size())
+    proof row_is_ready(
+      @tables.numbering(),
+      @plan.codec,
+      @reader.batch,
+      @notes,
+      person,
+      @writer.padded_size(),
+    )
     output.write(line_room, (edit text) => {
       var end = write_header(header, edit text)
       (row, notes) = (@reader.batch.rows[person * row_size..], @notes[person * row_size..])
-      end = @writer.write_row(row, notes, question_count, edit text, end)
+      end = @writer.write_row(@tables, row, notes, question_count, edit text, end)
       text[end] = '\n'
       end + 1
     })
@@ -217,18 +229,22 @@ inline fn write_header(header: Header, edit text: [u8]) -> Size {
 }
 
 // The lines of a batch's first `count` people.
-spec fn form_lines(batch: Batch, count: Int) -> [u8] {
+spec fn form_lines(numbering: Numbering, batch: Batch, count: Int) -> [u8] {
   if not 0 < count <= min(batch.headers.size, batch_size) { return [] }
   header = batch.headers[count - 1]
-  form_lines(batch, count - 1)
+  form_lines(numbering, batch, count - 1)
     + wording.line_start(header.household, header.person, header.edition)
-    + form_cells(batch, count - 1, batch.marks.size)
+    + form_cells(numbering, batch, count - 1, batch.marks.size)
     + "\n"
 }
 
 // A comma and a cell for each of a person's first `count` questions.
-spec fn form_cells(batch: Batch, person: Lane64, count: Int) -> [u8] {
+spec fn form_cells(numbering: Numbering, batch: Batch, person: Lane64, count: Int) -> [u8] {
   if not 0 < count <= batch.marks.size { return [] }
-  cell = wording.cell_text(batch.marks[count - 1].of(person), batch.code_at(person, count - 1))
-  form_cells(batch, person, count - 1) + "," + cell
+  cell = wording.numbered_text(
+    numbering,
+    batch.marks[count - 1].of(person),
+    batch.code_at(person, count - 1),
+  )
+  form_cells(numbering, batch, person, count - 1) + "," + cell
 }

@@ -6,8 +6,10 @@ import ./archives { Archive, Collector, Selection }
 import ./batches { Plan }
 import ./forms { Expander }
 import ./merger
+import ./numberings { Numbering }
 import ./pieces { Fault }
 import ./pipeline { Failure, print, unreadable }
+import ./quads
 import ./questionnaire { Mistake, Questionnaire }
 import ./records { Codec }
 import ./report { Checker, Report }
@@ -16,19 +18,25 @@ import ./visits
 
 // Spreads census tablets' records into full forms, telling skipped questions from missed ones.
 type Command =
-  | check(questionnaire: cli.File, records: Inputs)   // list faults, and households to revisit
-  | expand(questionnaire: cli.File, records: Inputs)  // print the full forms, as CSV
-  | squeeze(questionnaire: cli.File, forms: Inputs)   // turn full forms back into records
+  | check(questionnaire: cli.File, records: Inputs)  // list faults, and households to revisit
+  | expand(questionnaire: cli.File, records: Inputs, FormOptions)  // print the full forms, as CSV
+  | squeeze(questionnaire: cli.File, forms: Inputs)  // turn full forms back into records
   | visits(questionnaire: cli.File, records: Inputs)  // list what a second visit has to ask
-  | merge(questionnaire: cli.File, records: Inputs)   // merge each person's records into one
+  | merge(questionnaire: cli.File, records: Inputs)  // merge each person's records into one
 
 Command is cli.Cli
 
 // With no files, standard input is read.
 type Inputs = List<cli.FileOrDash>
 
+data FormOptions {
+  codes: Text?,  // numbers for the words skipped, missed, refused, undecidable and absent
+}
+
+FormOptions is cli.Cli { codes as "--codes WORD=NUMBER,..." }
+
 fn main() -> u8 {
-  command = cli.read<Command>("skips") catch e { return cli.report(e) }
+  command = cli.read<Command>("skips", reject_repeats: true) catch e { return cli.report(e) }
   run(command) catch failure {
     match failure {
       :bad_input(message) => report_error(2, message)
@@ -45,7 +53,7 @@ fn report_error(exit_code: u8, message: Str) -> u8 {
 fn run(command: Command) -> u8 {
   match command {
     :check(file, inputs) => check(Plan(load_questionnaire(file)), inputs)
-    :expand(file, inputs) => expand(Plan(load_questionnaire(file)), inputs)
+    :expand(file, inputs, options) => expand(Plan(load_questionnaire(file)), inputs, options)
     :squeeze(file, inputs) => squeeze(load_questionnaire(file), inputs)
     :visits(file, inputs) => {
       list_visits(Plan(load_questionnaire(file, keeps_rule_texts: true)), inputs)
@@ -72,13 +80,14 @@ fn check(plan: Plan, inputs: Inputs) -> u8 {
   if report.has_faults() { 1 } else { 0 }
 }
 
-fn expand(plan: Plan, inputs: Inputs) -> u8 {
+fn expand(plan: Plan, inputs: Inputs, options: FormOptions) -> u8 {
+  tables = quads.Tables(options.numbering(plan.survey))
   print("{forms.heading(plan.survey)}\n")
 
   // The forms are several times as long as the records, and each core holds two pieces' worth.
   sizes = batches.piece_sizes(plan.codec, usual: 1 << 16)
   for path in paths(inputs) {
-    _ = pipeline.run(path, sizes, () => Expander(plan), _ => true, damaged_record)
+    _ = pipeline.run(path, sizes, () => Expander(plan, tables), _ => true, damaged_record)
   }
 
   0
@@ -139,6 +148,11 @@ fn load_questionnaire(file: cli.File, keeps_rule_texts: Bool = false) -> Questio
   questionnaire.parse(text, keeps_rule_texts) catch Mistake(mistake) {
     fail Failure.bad_input("{file.text()}: line {mistake.line_number}: {mistake.message}")
   }
+}
+
+fn FormOptions.numbering(self, survey: Questionnaire) -> Numbering {
+  list = @codes else return Numbering()
+  numberings.parse(list, survey) catch e { fail Failure.bad_input("--codes: {e.message}") }
 }
 
 fn paths(inputs: Inputs) -> List<Path?> {

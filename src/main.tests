@@ -537,6 +537,109 @@ test "the commands agree with the model" (seed: u64) with scenarios {
   })
 }
 
+const family_heading = "household,person,edition,age,sex,works,hours,children\n"
+const all_codes = "absent=-99999,skipped=-1,missed=998,refused=999,undecidable=99999"
+
+fn family() -> List<u8> {
+  concat([
+    record(1, 1, 2, 0b11111, [34, 2, 0, 1, 38]),
+    record(1, 2, 2, 0b11, [4, 1]),
+    record(2, 1, 1, 0b11, [1, 51]),
+  ])
+}
+
+const numbered_family = family_heading + """
+  1,1,2,34,2,1,38,0
+  1,2,2,4,1,-1,-1,-1
+  2,1,1,51,1,998,99999,-99999
+
+  """
+
+test "expand writes the office's numbers, for every input" with scenarios {
+  with_tool(() => {
+    write_file("survey", family_survey)
+    write_file("north", family()[..32])
+    expect run_command("expand --codes {all_codes} survey north -", input: family()[32..])
+      == CommandResult { stdout: numbered_family }
+  })
+}
+
+test "unlisted words stay, and so do cells with a colon" with scenarios {
+  records = concat([
+    record(2, 2, 1, 0b111, [2, 6, 1]),
+    record(3, 1, 2, 0b1010, [2, 0]),
+    record(4, 1, 2, 0b11011, [29, 1, 1, 120]),
+    record(5, 1, 1, 0b1111, [refused, 6, refused, 999]),
+    record(6, 1, 1, 0b111, [1, refused, refused]),
+  ])
+  expected = family_heading + """
+    2,2,1,6,2,unexpected:1,-1,absent
+    3,1,2,missed,2,undecidable:0,-3,-3
+    4,1,2,29,1,1,invalid:120,-1
+    5,1,1,6,999,unexpected:refused,unexpected:999,absent
+    6,1,1,999,1,undecidable:refused,-3,absent
+
+    """
+  with_tool(() => {
+    write_file("survey", family_survey)
+    expect run_command(
+      "expand --codes undecidable=-3,skipped=-1,refused=999 survey",
+      input: records,
+    ) == CommandResult { stdout: expected }
+  })
+}
+
+test "a question that's named after a word keeps its name in the heading" with scenarios {
+  with_tool(() => {
+    write_file("survey", "question missed 0..1\nedition 1\nmissed")
+    expect run_command("expand --codes missed=7 survey", input: record(7, 7, 1, 0, []))
+      == CommandResult { stdout: "household,person,edition,missed\n7,7,1,7\n" }
+  })
+}
+
+test "a list that can't be used is refused before anything is written" with scenarios {
+  (list, message) = each(
+    (
+      "skipped=-1,invalid=-2",
+      "expected skipped, missed, refused, undecidable or absent, but found 'invalid'",
+    ),
+    ("skipped=-1,missed=-2,skipped=-3", "skipped is given twice"),
+    (
+      "missed=100000",
+      "missed needs a whole number from -99999 to 99999, with no plus sign or leading zeros, but has '100000'",
+    ),
+    ("", "expected WORD=NUMBER, but found ''"),
+    ("missed=168", "missed can't be 168, since it would look like one of the codes of hours"),
+    (
+      "missed=-1,refused=-1",
+      "missed and refused can't both be -1, since they have to be told apart",
+    ),
+  )
+  with_tool(() => {
+    expect run_command("expand --codes={list} survey district")
+      == refused_input("--codes: {message}")
+  })
+}
+
+test "a second list is refused, and so is one for a command that has no forms" with scenarios {
+  command = each("check", "visits", "merge", "expand --codes missed=-2")
+  with_tool(() => {
+    outcome = run_command("{command} --codes skipped=-1 survey district")
+    expect outcome.exit_code == 2 and outcome.stdout == "" and outcome.stderr.contains("--codes")
+  })
+}
+
+test "forms with the office's numbers agree with the model" (seed: u64) with scenarios {
+  census = model.any_census(seed)
+  codes = census.any_codes(seed)
+  forms = codes.recode(census.full_forms())
+  with_tool(() => {
+    write_file("survey", census.questionnaire())
+    expect run_command("expand --codes {codes.list()} survey", input: census.records())
+      == CommandResult { stdout: forms }
+  })
+}
+
 const example_questionnaire: [u8] = embed "../example/questionnaire.txt"
 const example_records: [u8] = embed "../example/district.bin"
 const example_forms: [u8] = embed "../example/district.csv"

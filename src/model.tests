@@ -259,6 +259,35 @@ pub fn Census.full_forms(self) -> Text {
   text + "\n"
 }
 
+// What `--codes` is given: some of the words, each with its number.
+pub data Codes { numbers: Map<Text, Int> }
+
+// No number is used twice, or is one of a question's codes. Many are stored as invalid answers.
+pub fn Census.any_codes(self, seed: u64) -> Codes {
+  var rng = random.new(seed)
+  var words: List<Text> = ["skipped", "missed", "refused", "undecidable", "absent"]
+  var free = [
+    -99_999, -11, -1, 4, 5, 10, 299, 10_000, 32_768, 65_534, 65_535, 65_537, 99_999,
+  ].filter(number => not @questions.any(question => question.allows(number)))
+  rng.shuffle(edit words)
+  rng.shuffle(edit free)
+  Codes { numbers: Map.of_pairs(List.filled_by(1 + rng.below(5), at => (words[at], free[at]))) }
+}
+
+pub fn Codes.list(self) -> Text { @numbers.map((word, number) => "{word}={number}").join(",") }
+
+// Puts its number in each cell that's just a listed word. The model names no question after one.
+pub fn Codes.recode(self, forms: Str) -> Text {
+  var text = ""
+  for line in forms.lines() {
+    cells = line.split(',')
+      .map(cell => if @numbers.get(cell) is some(number) { "{number}" } else { "{cell}" })
+    text.add("{cells.join(",")}\n")
+  }
+
+  text
+}
+
 // Returns the exit code and the output of check.
 pub fn Census.report(self) -> (Int, Text) {
   var text = "", listed = List<Text>(), owing = List<Int>()

@@ -2,6 +2,7 @@
 import ./answers { Code, blank, refusal }
 import ./marks { Mark }
 import ./questionnaire { Questionnaire }
+import ./wording
 
 const words: [Mark; 5] = [:skipped, :missed, :refused, :undecidable, :absent]
 
@@ -19,6 +20,17 @@ pub type Numbering { pub readonly entries: List<Entry> = [] }
 
 // With no list, every word stays.
 pub fn Numbering.new() -> Numbering { Numbering {} }
+
+// Returns what's written for a cell that would be just this word.
+pub fn Numbering.text_of(self, word: Mark) -> Str {
+  claim result.bytes == wording.word_text(self, word)
+
+  if @entries.first_where(entry => entry.word == word) is some(entry) {
+    entry.text
+  } else {
+    word.name
+  }
+}
 
 pub data BadList { message: Text }
 

@@ -2,6 +2,8 @@ import random
 import ./batches { Plan }
 import ./forms { Expander }
 import ./model
+import ./numberings { Numbering }
+import ./quads
 import ./questionnaire
 import ./report { Checker }
 import ./squeezer { Squeezer }
@@ -23,7 +25,8 @@ test "no job leaves more than a piece over, whatever it's given" (seed: u64, jun
 
   for_records = batches.piece_sizes(plan.codec)
   expect left_over(Checker(plan), for_records, records, junk) <= for_records.piece
-  expect left_over(Expander(plan), for_records, records, junk) <= for_records.piece
+  tables = quads.Tables(Numbering())
+  expect left_over(Expander(plan, tables), for_records, records, junk) <= for_records.piece
   for_lines = squeezer.piece_sizes(plan.survey)
   expect left_over(Squeezer(plan.survey, plan.codec), for_lines, lines, junk) <= for_lines.piece
 }

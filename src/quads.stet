@@ -3,15 +3,27 @@
 part proofs/quads
 
 import ./answers { Code, blank, refusal }
-import ./cells { Note, absent_note, no_note, noted_text }
+import ./cells { Note, Openings, absent_note, no_note, noted_text }
 import ./digits { lane_of }
+import ./numberings { Numbering }
 import ./shuffles { Strip, strip_size }
+import ./wording { word_text }
 
 pub const quad_size = 4
 const quads_in_strip = strip_size / quad_size
 
 // The shapes 0 to 3 are answers of one to four digits, whose values are added to the zeros.
-const shape_texts: List<Text> = [",0", ",00", ",000", ",0000", ",skipped", ",refused", ",absent"]
+fn shape_letters(numbering: Numbering, shape: Size) -> List<u8> {
+  letters: Str = match shape {
+    0..=3 => "0000"[..shape + 1]
+    4 => numbering.text_of(:skipped)
+    5 => numbering.text_of(:refused)
+    else => numbering.text_of(:absent)
+  }
+
+  concat([",", letters])
+}
+
 const shape_count = 7
 
 // A quad's key has a digit in base 7 for each shape, unless it has a cell with none of them.
@@ -32,30 +44,50 @@ type Pattern { picks: [u8; text_bytes], letters: [u8; text_bytes] }
 
 const no_pick: u8 = 0x80
 
-// Each has an entry for every key.
-type Tables { patterns: [Pattern; key_count], text_sizes: [TextSize; key_count] }
+// What the cores share, to write with one numbering. There's a pattern and a size for every key.
+pub type Tables {
+  patterns: [Pattern; key_count],
+  text_sizes: [TextSize; key_count],
+  skipped_size: TextSize,
+  openings: Openings,
+}
   claim every key, pattern in @patterns {
-    has_shapes(pattern, key, quad_size) and @text_sizes[key] == cell_start(key, quad_size)
+    has_shapes(@numbering(), pattern, key, quad_size)
+      and @text_sizes[key] == cell_start(@numbering(), key, quad_size)
   }
 
-const tables = Tables.new()
+pub spec fn Tables.numbering(self) -> Numbering { @openings.numbering }
 
-fn Tables.new() -> Tables {
-  var patterns = [pattern_for(0).0; key_count], text_sizes = [TextSize(0); key_count]
-  for key in 0..key_count { (patterns[key], text_sizes[key]) = pattern_for(key) }
+pub fn Tables.new(numbering: Numbering) -> Tables {
+  shapes = Shapes {
+    numbering,
+    letters: List.filled_by(shape_count, shape => shape_letters(numbering, shape)),
+  }
 
-  Tables { patterns, text_sizes }
+  var patterns = [shapes.pattern_for(0).0; key_count], text_sizes = [TextSize(0); key_count]
+  for key in 0..key_count { (patterns[key], text_sizes[key]) = shapes.pattern_for(key) }
+
+  Tables {
+    patterns,
+    text_sizes,
+    skipped_size: TextSize(shapes.letters[4].size),
+    openings: Openings(numbering),
+  }
 }
 
-fn pattern_for(key: Size) -> (Pattern, TextSize) {
-  claim has_shapes(result.0, key, quad_size) and result.1 == cell_start(key, quad_size)
+type Shapes { numbering: read Numbering, letters: List<List<u8>> }
+
+fn Shapes.pattern_for(self, key: Size) -> (Pattern, TextSize) {
+  claim has_shapes(@numbering, result.0, key, quad_size)
+    and result.1 == cell_start(@numbering, key, quad_size)
 
   var pattern = Pattern { picks: [no_pick; text_bytes], letters: [0; text_bytes] }, end = 0
   for cell in 0..quad_size {
-    invariant end == cell_start(key, cell) and has_shapes(pattern, key, cell)
+    invariant end == cell_start(@numbering, key, cell)
+      and has_shapes(@numbering, pattern, key, cell)
 
     shape = key / shape_count.pow(cell) % shape_count
-    letters = shape_texts[shape]
+    letters = @letters[shape]
     pattern.letters[end..end + letters.size].copy_from(letters)
     end += letters.size
     if shape >= 4 { continue }
@@ -91,16 +123,18 @@ pub fn Writer.new(question_count: Size) -> Writer {
 // end. `text` needs `strip_room` for each strip.
 pub inline fn Writer.write_row(
   edit self,
+  tables: Tables,
   row: [Code],
   notes: [Note],
   count: Size,
   edit text: [u8],
   at: Size,
 ) -> Size {
+  spec numbering = tables.numbering()
   claim @padded_size() == (old self).padded_size()
   claim if at <= text.size and is_padded_row(row, notes, count, @padded_size()) {
     at <= result <= text.size
-      and text[..result] == (old text)[..at] + cells_text(row, notes, 0, count)
+      and text[..result] == (old text)[..at] + cells_text(numbering, row, notes, 0, count)
   }
 
   spec is_ready = at <= text.size and is_padded_row(row, notes, count, @padded_size())
@@ -127,11 +161,13 @@ pub inline fn Writer.write_row(
   for strip in 0..@digits.size {
     invariant if is_ready {
       end <= text.size
-        and text[..end] == (old text)[..at] + cells_text(row, notes, 0, strip * strip_size)
+        and text[..end]
+          == (old text)[..at] + cells_text(numbering, row, notes, 0, strip * strip_size)
     }
 
     shares = @shares[2 * strip_size * strip..][..2 * strip_size]
     end += write_strip(
+      tables,
       @digits[strip],
       shares,
       row,
@@ -139,16 +175,17 @@ pub inline fn Writer.write_row(
       strip * strip_size,
       edit text[end..][..strip_room],
     )
-    proof texts_join(row, notes, 0, strip * strip_size, (strip + 1) * strip_size)
+    proof texts_join(numbering, row, notes, 0, strip * strip_size, (strip + 1) * strip_size)
   }
 
   // The blanks that pad the row were written too.
-  proof padding_is_skipped(row, notes, count, @padded_size())
-  end - (@digits.size * strip_size - count) * ",skipped".size
+  proof padding_is_skipped(numbering, row, notes, count, @padded_size())
+  end - (@digits.size * strip_size - count) * tables.skipped_size
 }
 
 // Writes the strip that starts at the question `first`, and returns its size.
 inline fn write_strip(
+  tables: Tables,
   digits: [u8; 4 * strip_size],
   shares: [u8],
   row: [Code],
@@ -156,14 +193,17 @@ inline fn write_strip(
   first: Size,
   edit room: [u8],
 ) -> Size {
+  spec numbering = tables.numbering()
   claim if is_prepared(digits, shares, 0, row, notes, first) {
-    result <= room.size and room[..result] == cells_text(row, notes, first, first + strip_size)
+    result <= room.size
+      and room[..result] == cells_text(numbering, row, notes, first, first + strip_size)
   }
 
   var size: Size = 0
   for quad in 0..quads_in_strip {
     invariant if is_prepared(digits, shares, 0, row, notes, first) {
-      size <= room.size and room[..size] == cells_text(row, notes, first, first + quad * quad_size)
+      size <= room.size
+        and room[..size] == cells_text(numbering, row, notes, first, first + quad * quad_size)
     }
 
     spec start = first + quad * quad_size
@@ -174,10 +214,21 @@ inline fn write_strip(
       quad_digits = shuffles.load<16, u8>(digits, 16 * quad)
       text = quad_text(quad_digits, tables.patterns[key])
       prove if is_prepared(digits, shares, 0, row, notes, first) {
-        text[..tables.text_sizes[key]] == cells_text(row, notes, start, start + quad_size)
+        text[..tables.text_sizes[key]]
+          == cells_text(numbering, row, notes, start, start + quad_size)
       } by {
         key_has_shapes(digits, shares, row, notes, first, quad, key)
-        cells_are_right(text, tables.patterns[key], quad_digits, key, row, notes, start, quad_size)
+        cells_are_right(
+          numbering,
+          text,
+          tables.patterns[key],
+          quad_digits,
+          key,
+          row,
+          notes,
+          start,
+          quad_size,
+        )
       }
 
       shuffles.store(text, edit room, size)
@@ -185,27 +236,29 @@ inline fn write_strip(
     } else {
       question = first + quad * quad_size
       size += write_singly(
+        tables.openings,
         row[question..][..quad_size],
         notes[question..][..quad_size],
         edit room[size..],
       )
-      proof text_is_of_its_part(row, notes, question, quad_size, quad_size)
+      proof text_is_of_its_part(numbering, row, notes, question, quad_size, quad_size)
     }
 
-    proof texts_join(row, notes, first, start, start + quad_size)
+    proof texts_join(numbering, row, notes, first, start, start + quad_size)
   }
 
   size
 }
 
-inline fn write_singly(codes: [Code], notes: [Note], edit text: [u8]) -> Size {
+inline fn write_singly(openings: Openings, codes: [Code], notes: [Note], edit text: [u8]) -> Size {
+  spec numbering = openings.numbering
   claim result <= quad_size * cells.longest
-  claim result <= text.size and text[..result] == cells_text(codes, notes, 0, quad_size)
+  claim result <= text.size and text[..result] == cells_text(numbering, codes, notes, 0, quad_size)
 
   edit room = text[..quad_size * cells.longest + cells.room]
   var size: Size = 0
   for lane in 0..quad_size {
-    size += cells.write_noted(notes[lane], codes[lane], edit room[size..])
+    size += openings.write_noted(notes[lane], codes[lane], edit room[size..])
   }
 
   size
@@ -298,9 +351,16 @@ pub spec fn is_padded_row(row: [Code], notes: [Note], count: Size, padded_size: 
 }
 
 // A comma and a cell for each question from `first` up to `end`.
-pub spec fn cells_text(codes: [Code], notes: [Note], first: Int, end: Int) -> [u8] {
+pub spec fn cells_text(
+  numbering: Numbering,
+  codes: [Code],
+  notes: [Note],
+  first: Int,
+  end: Int,
+) -> [u8] {
   decreases end - first
 
   if not 0 <= first < end <= min(codes.size, notes.size) { return [] }
-  cells_text(codes, notes, first, end - 1) + noted_text(notes[end - 1], codes[end - 1])
+  cells_text(numbering, codes, notes, first, end - 1)
+    + noted_text(numbering, notes[end - 1], codes[end - 1])
 }

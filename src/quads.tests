@@ -1,18 +1,34 @@
 import random
+import ./questionnaire
 
-fn written(codes: [Code], notes: [Note]) -> List<u8> {
+// With no list, and with the shortest and longest numbers.
+const lists: List<Text> = ["", "skipped=7,refused=-99999,missed=-1", "skipped=-99999,absent=0"]
+
+fn tables_for(list: Str) -> Tables {
+  if list == "" { return Tables(Numbering()) }
+  Tables(numberings.parse(list, questionnaire.parse("edition 1")))
+}
+
+fn written(tables: Tables, codes: [Code], notes: [Note]) -> List<u8> {
   padding = codes.size.round_up(strip_size) - codes.size
   var text = List.filled(1 + (codes.size + padding) / strip_size * strip_room, u8('x'))
   var writer = Writer(codes.size)
   row = codes + List.filled(padding, blank)
-  end = writer.write_row(row, notes + List.filled(padding, cells.no_note), codes.size, edit text, 1)
+  end = writer.write_row(
+    tables,
+    row,
+    notes + List.filled(padding, cells.no_note),
+    codes.size,
+    edit text,
+    1,
+  )
   copy text[1..end]
 }
 
-fn written_singly(codes: [Code], notes: [Note]) -> List<u8> {
+fn written_singly(tables: Tables, codes: [Code], notes: [Note]) -> List<u8> {
   var text = List<u8>(), cell = [u8(0); cells.room]
   for index, code in codes {
-    size = cells.write_noted(notes[index], code, edit cell)
+    size = tables.openings.write_noted(notes[index], code, edit cell)
     text.extend(cell[..size])
   }
 
@@ -23,7 +39,8 @@ test "every code is written as it is singly" {
   set_time_limit(120s)
   codes = List.filled_by(1 << 16, code => Code(code))
   notes = List.filled(codes.size, cells.no_note)
-  expect written(codes, notes) == written_singly(codes, notes)
+  tables = tables_for(each(lists))
+  expect written(tables, codes, notes) == written_singly(tables, codes, notes)
 }
 
 test "so is every mix of shapes" {
@@ -32,7 +49,8 @@ test "so is every mix of shapes" {
     List.filled_by(quad_size * key_count, at => at / 4 / shape_count.pow(at % 4) % shape_count)
   codes = shapes.map(shape => samples[shape])
   notes = shapes.map(shape => if shape == 6 { absent_note } else { cells.no_note })
-  expect written(codes, notes) == written_singly(codes, notes)
+  tables = tables_for(each(lists))
+  expect written(tables, codes, notes) == written_singly(tables, codes, notes)
 }
 
 test "so is a row of any length, with findings" (seed: u64, count: u8, is_longest: Bool) {
@@ -44,5 +62,6 @@ test "so is a row of any length, with findings" (seed: u64, count: u8, is_longes
     if rng.below(8) == 0 { cells.listed_note(rng.below(4)) } else { cells.no_note }
   })
 
-  expect written(codes, notes) == written_singly(codes, notes)
+  tables = tables_for(each(lists))
+  expect written(tables, codes, notes) == written_singly(tables, codes, notes)
 }

@@ -2,6 +2,7 @@
 // writing and reading them are about, so it has to stay independent of the code that does that.
 import ./answers { Code, blank, max_answer, refusal }
 import ./marks { Mark }
+import ./numberings { Numbering }
 
 pub spec fn stored_text(code: Code) -> [u8] {
   if code == refusal { "refused" } else { decimal(code) }
@@ -10,6 +11,22 @@ pub spec fn stored_text(code: Code) -> [u8] {
 pub spec fn cell_text(mark: Mark, code: Code) -> [u8] {
   if mark is :answered | :refused { return stored_text(code) }
   if code == blank { mark_text(mark) } else { mark_text(mark) + ":" + stored_text(code) }
+}
+
+// A cell as it's written with `--codes`.
+pub spec fn numbered_text(numbering: Numbering, mark: Mark, code: Code) -> [u8] {
+  is_just_a_word = if mark is :refused {
+    code == refusal
+  } else {
+    mark is not :answered and code == blank
+  }
+
+  if is_just_a_word { word_text(numbering, mark) } else { cell_text(mark, code) }
+}
+
+pub spec fn word_text(numbering: Numbering, word: Mark) -> [u8] {
+  at = numbering.entries.find_where(entry => entry.word == word) else return mark_text(word)
+  signed_decimal(numbering.entries[at].number)
 }
 
 pub spec fn mark_text(mark: Mark) -> [u8] {

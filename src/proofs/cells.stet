@@ -13,23 +13,36 @@ proof fn word_is_padded(text: [u8], word: u64) {
   claim is_word_for(word, text)
 }
 
+spec fn ordinary_text(code: Code) -> [u8] { "," + cell_text(noted_mark(no_note, code), code) }
+
 proof fn ordinary_cell_fits(code: Code) {
-  claim is_word_for(ordinary_cells.words[code], noted_text(no_note, code))
+  claim is_word_for(ordinary_cells.words[code], ordinary_text(code))
 }
 
-proof fn opening_fits(note: Note) {
-  spec text = if note == no_note { "" } else { noted_text(note, blank) }
-  claim openings[note].size == text.size <= 12 and openings[note].bytes[..text.size] == text
+spec fn is_just_a_word(note: Note, code: Code) -> Bool {
+  code == blank or (code == refusal and note == no_note)
 }
 
-proof fn noted_cell_is_whole(note: Note, code: Code, text: [u8], opened: Size, word: u64) {
-  spec ordinary = noted_text(no_note, code)
+spec fn opening_text(numbering: Numbering, note: Note, code: Code) -> [u8] {
+  if is_just_a_word(note, code) { return noted_text(numbering, note, code) }
+  if note == no_note { "" } else { "," + wording.mark_text(noted_mark(note, code)) }
+}
+
+proof fn noted_cell_is_whole(
+  numbering: Numbering,
+  note: Note,
+  code: Code,
+  text: [u8],
+  opened: Size,
+  word: u64,
+) {
+  spec ordinary = ordinary_text(code)
 
   require is_word_for(word, ordinary), opened + 8 <= text.size
-  require text[..opened] == if note == no_note { "" } else { noted_text(note, blank) }
+  require text[..opened] == opening_text(numbering, note, code)
   require text[opened] == if note == no_note { ',' } else { ':' }
   require every at in 1..8 { text[opened + at] == byte_of(word, at) }
 
-  spec size = opened + if note != no_note and code == blank { 0 } else { ordinary.size }
-  claim text[..size] == noted_text(note, code)
+  spec size = opened + if is_just_a_word(note, code) { 0 } else { ordinary.size }
+  claim text[..size] == noted_text(numbering, note, code)
 }

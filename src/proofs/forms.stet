@@ -115,7 +115,14 @@ pub proof fn marks_suit_codes(
   claim (mark is :absent) == not asks(codec.items(edition), codec.items(edition).size, question)
 }
 
-proof fn row_is_ready(codec: Codec, batch: Batch, notes: [Note], person: Lane64, padded_size: Int) {
+proof fn row_is_ready(
+  numbering: Numbering,
+  codec: Codec,
+  batch: Batch,
+  notes: [Note],
+  person: Lane64,
+  padded_size: Int,
+) {
   require batch.suits(codec),
     is_noted(codec, batch, notes, person),
     batch.marks.size <= padded_size <= codec.row_size
@@ -123,10 +130,11 @@ proof fn row_is_ready(codec: Codec, batch: Batch, notes: [Note], person: Lane64,
   spec row = batch.rows[person * codec.row_size..]
   spec own_notes = notes[person * codec.row_size..]
   claim quads.is_padded_row(row, own_notes, batch.marks.size, padded_size)
-  claim quads.cells_text(row, own_notes, 0, batch.marks.size)
-    == form_cells(batch, person, batch.marks.size)
+  claim quads.cells_text(numbering, row, own_notes, 0, batch.marks.size)
+    == form_cells(numbering, batch, person, batch.marks.size)
 
   prove every count in 0..batch.marks.size + 1 {
-    quads.cells_text(row, own_notes, 0, count) == form_cells(batch, person, count)
+    quads.cells_text(numbering, row, own_notes, 0, count)
+      == form_cells(numbering, batch, person, count)
   }
 }

@@ -32,7 +32,7 @@ spec fn shape_at(key: Int, cell: Int) -> Int {
   }
 }
 
-spec fn shape_text(shape: Int) -> [u8] {
+spec fn shape_text(numbering: Numbering, shape: Int) -> [u8] {
   claim 2 <= result.size <= 8
 
   match shape {
@@ -40,34 +40,40 @@ spec fn shape_text(shape: Int) -> [u8] {
     1 => ",00"
     2 => ",000"
     3 => ",0000"
-    4 => ",skipped"
-    5 => ",refused"
-    else => ",absent"
+    4 => "," + word_text(numbering, :skipped)
+    5 => "," + word_text(numbering, :refused)
+    else => "," + word_text(numbering, :absent)
   }
 }
 
-spec fn cell_start(key: Int, cell: Int) -> Int {
+spec fn cell_start(numbering: Numbering, key: Int, cell: Int) -> Int {
   claim 0 <= result <= 8 * max(cell, 0)
 
   if cell <= 0 {
     0
   } else {
-    cell_start(key, cell - 1) + shape_text(shape_at(key, cell - 1)).size
+    cell_start(numbering, key, cell - 1) + shape_text(numbering, shape_at(key, cell - 1)).size
   }
 }
 
 // Whether a pattern has the shapes of the key's first `count` cells.
-spec fn has_shapes(pattern: Pattern, key: Int, count: Int) -> Bool {
+spec fn has_shapes(numbering: Numbering, pattern: Pattern, key: Int, count: Int) -> Bool {
   every cell in 0..count {
-    cell_start(key, cell + 1) <= cell_start(key, count)
-      and has_shape(pattern, cell_start(key, cell), cell, shape_at(key, cell))
+    cell_start(numbering, key, cell + 1) <= cell_start(numbering, key, count)
+      and has_shape(numbering, pattern, cell_start(numbering, key, cell), cell, shape_at(key, cell))
   }
 }
 
-spec fn has_shape(pattern: Pattern, start: Int, cell: Int, shape: Int) -> Bool {
-  0 <= start <= text_bytes - shape_text(shape).size
-    and every at in start..start + shape_text(shape).size {
-      pattern.letters[at] == shape_text(shape)[at - start]
+spec fn has_shape(
+  numbering: Numbering,
+  pattern: Pattern,
+  start: Int,
+  cell: Int,
+  shape: Int,
+) -> Bool {
+  0 <= start <= text_bytes - shape_text(numbering, shape).size
+    and every at in start..start + shape_text(numbering, shape).size {
+      pattern.letters[at] == shape_text(numbering, shape)[at - start]
         and pattern.picks[at]
           == if shape < 4 and at > start { 4 * cell + 2 - shape + at - start } else { no_pick }
     }
@@ -94,6 +100,7 @@ spec fn has_digits(digits: [u8], cell: Int, code: Code) -> Bool {
 }
 
 proof fn cell_is_right(
+  numbering: Numbering,
   text: [u8; text_bytes],
   pattern: Pattern,
   digits: [u8; 16],
@@ -105,14 +112,14 @@ proof fn cell_is_right(
 ) {
   require cell < quad_size, fits(note, code), shape_of(note, code) == shape
   require is_filled_in(text, pattern, digits),
-    has_shape(pattern, start, cell, shape),
+    has_shape(numbering, pattern, start, cell, shape),
     has_digits(digits, cell, code)
 
-  claim text[start..start + shape_text(shape).size] == noted_text(note, code)
+  claim text[start..start + shape_text(numbering, shape).size] == noted_text(numbering, note, code)
 
   if shape < 4 {
     number_is_spelled(code)
-    prove noted_text(note, code) == "," + decimal(code)
+    prove noted_text(numbering, note, code) == "," + decimal(code)
   }
 }
 
@@ -200,6 +207,7 @@ proof fn shapes_are_found(key: Int, a: Int?, b: Int?, c: Int?, d: Int?) {
 }
 
 proof fn cells_are_right(
+  numbering: Numbering,
   text: [u8; text_bytes],
   pattern: Pattern,
   digits: [u8; 16],
@@ -210,23 +218,25 @@ proof fn cells_are_right(
   count: Size,
 ) {
   require count <= quad_size, 0 <= first <= min(row.size, notes.size) - quad_size
-  require is_filled_in(text, pattern, digits), has_shapes(pattern, key, quad_size)
+  require is_filled_in(text, pattern, digits), has_shapes(numbering, pattern, key, quad_size)
   require every cell in 0..quad_size {
     fits(notes[first + cell], row[first + cell])
       and has_digits(digits, cell, row[first + cell])
       and shape_of(notes[first + cell], row[first + cell]) == shape_at(key, cell)
   }
 
-  claim text[..cell_start(key, count)] == cells_text(row, notes, first, first + count)
+  claim text[..cell_start(numbering, key, count)]
+    == cells_text(numbering, row, notes, first, first + count)
 
   if count > 0 {
     cell = count - 1
-    cells_are_right(text, pattern, digits, key, row, notes, first, cell)
+    cells_are_right(numbering, text, pattern, digits, key, row, notes, first, cell)
     cell_is_right(
+      numbering,
       text,
       pattern,
       digits,
-      cell_start(key, cell),
+      cell_start(numbering, key, cell),
       cell,
       notes[first + cell],
       row[first + cell],
@@ -235,32 +245,59 @@ proof fn cells_are_right(
   }
 }
 
-proof fn texts_join(row: [Code], notes: [Note], first: Int, middle: Int, end: Int) {
+proof fn texts_join(
+  numbering: Numbering,
+  row: [Code],
+  notes: [Note],
+  first: Int,
+  middle: Int,
+  end: Int,
+) {
   decreases end - middle
   claim if 0 <= first <= middle <= end <= min(row.size, notes.size) {
-    cells_text(row, notes, first, end)
-      == cells_text(row, notes, first, middle) + cells_text(row, notes, middle, end)
+    cells_text(numbering, row, notes, first, end)
+      == cells_text(numbering, row, notes, first, middle)
+        + cells_text(numbering, row, notes, middle, end)
   }
 
-  if middle < end { texts_join(row, notes, first, middle, end - 1) }
+  if middle < end { texts_join(numbering, row, notes, first, middle, end - 1) }
 }
 
-proof fn text_is_of_its_part(row: [Code], notes: [Note], first: Size, size: Size, count: Size) {
+proof fn text_is_of_its_part(
+  numbering: Numbering,
+  row: [Code],
+  notes: [Note],
+  first: Size,
+  size: Size,
+  count: Size,
+) {
   require count <= size, first + size <= min(row.size, notes.size)
 
-  claim cells_text(row[first..][..size], notes[first..][..size], 0, count)
-    == cells_text(row, notes, first, first + count)
+  claim cells_text(numbering, row[first..][..size], notes[first..][..size], 0, count)
+    == cells_text(numbering, row, notes, first, first + count)
 
-  if count > 0 { text_is_of_its_part(row, notes, first, size, count - 1) }
+  if count > 0 {
+    text_is_of_its_part(numbering, row, notes, first, size, count - 1)
+  }
 }
 
-proof fn padding_is_skipped(row: [Code], notes: [Note], count: Size, padded_size: Int) {
+proof fn padding_is_skipped(
+  numbering: Numbering,
+  row: [Code],
+  notes: [Note],
+  count: Size,
+  padded_size: Int,
+) {
   decreases padded_size - count
   claim if is_padded_row(row, notes, count, padded_size) {
-    cells_text(row, notes, 0, padded_size).size
-        == cells_text(row, notes, 0, count).size + 8 * (padded_size - count)
-      and cells_text(row, notes, 0, count).is_prefix_of(cells_text(row, notes, 0, padded_size))
+    cells_text(numbering, row, notes, 0, padded_size).size
+        == cells_text(numbering, row, notes, 0, count).size
+          + shape_text(numbering, 4).size * (padded_size - count)
+      and cells_text(numbering, row, notes, 0, count)
+        .is_prefix_of(cells_text(numbering, row, notes, 0, padded_size))
   }
 
-  if count < padded_size { padding_is_skipped(row, notes, count, padded_size - 1) }
+  if count < padded_size {
+    padding_is_skipped(numbering, row, notes, count, padded_size - 1)
+  }
 }
