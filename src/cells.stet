@@ -6,7 +6,7 @@ import ./digits
 import ./marks { Mark, listed_marks }
 import ./numberings { Numbering }
 import ./phrases { Phrase }
-import ./wording { cell_text, code_of, has_cell, numbered_text, stored_code, stored_text }
+import ./wording { cell_text, code_of, is_first_comma, numbered_text, stored_code, stored_text }
 
 // Whatever was stored is always shown, even if it's wrong, so that the record can be rebuilt.
 pub fn write(mark: Mark, code: Code, edit output: List<u8>) {
@@ -31,6 +31,16 @@ pub fn read(cell: [u8]) -> Code? {
     ("invalid" | "unexpected" | "undecidable", some(stored)) => read_stored(stored)
     else => none
   }
+}
+
+pub inline fn read_numbered(numbering: Numbering, cell: [u8]) -> Code? {
+  claim result == wording.numbered_code_of(numbering, cell)
+
+  for entry in numbering.entries {
+    if cell == entry.text.bytes { return entry.code() }
+  }
+
+  read(cell)
 }
 
 fn read_stored(text: [u8]) -> Code? {
@@ -161,7 +171,10 @@ const refused_word = "refused,".bytes.load_le64(0)
 // size.
 pub inline fn read_ordinary(text: [u8]) -> (Code, Size)? {
   require text.size >= 8
-  claim if result is some((code, size)) { has_cell(text, size, code) }
+  claim if result is some((code, size)) {
+    is_first_comma(text, size) and code_of(text[..size]) == Int(code)
+  }
+
   claim if result is some((code, size)) and code != blank { stored_code(text[..size]) == Int(code) }
 
   word = text.load_le64(0)

@@ -19,8 +19,8 @@ import ./visits
 // Spreads census tablets' records into full forms, telling skipped questions from missed ones.
 type Command =
   | check(questionnaire: cli.File, records: Inputs)  // list faults, and households to revisit
-  | expand(questionnaire: cli.File, records: Inputs, FormOptions)  // print the full forms, as CSV
-  | squeeze(questionnaire: cli.File, forms: Inputs)  // turn full forms back into records
+  | expand(questionnaire: cli.File, records: Inputs, Options)  // print the full forms, as CSV
+  | squeeze(questionnaire: cli.File, forms: Inputs, Options)  // turn full forms back into records
   | visits(questionnaire: cli.File, records: Inputs)  // list what a second visit has to ask
   | merge(questionnaire: cli.File, records: Inputs)  // merge each person's records into one
 
@@ -29,11 +29,11 @@ Command is cli.Cli
 // With no files, standard input is read.
 type Inputs = List<cli.FileOrDash>
 
-data FormOptions {
+data Options {
   codes: Text?,  // numbers for the words skipped, missed, refused, undecidable and absent
 }
 
-FormOptions is cli.Cli { codes as "--codes WORD=NUMBER,..." }
+Options is cli.Cli { codes as "--codes WORD=NUMBER,..." }
 
 fn main() -> u8 {
   command = cli.read<Command>("skips", reject_repeats: true) catch e { return cli.report(e) }
@@ -54,7 +54,7 @@ fn run(command: Command) -> u8 {
   match command {
     :check(file, inputs) => check(Plan(load_questionnaire(file)), inputs)
     :expand(file, inputs, options) => expand(Plan(load_questionnaire(file)), inputs, options)
-    :squeeze(file, inputs) => squeeze(load_questionnaire(file), inputs)
+    :squeeze(file, inputs, options) => squeeze(load_questionnaire(file), inputs, options)
     :visits(file, inputs) => {
       list_visits(Plan(load_questionnaire(file, keeps_rule_texts: true)), inputs)
     }
@@ -80,7 +80,7 @@ fn check(plan: Plan, inputs: Inputs) -> u8 {
   if report.has_faults() { 1 } else { 0 }
 }
 
-fn expand(plan: Plan, inputs: Inputs, options: FormOptions) -> u8 {
+fn expand(plan: Plan, inputs: Inputs, options: Options) -> u8 {
   tables = quads.Tables(options.numbering(plan.survey))
   print("{forms.heading(plan.survey)}\n")
 
@@ -93,11 +93,12 @@ fn expand(plan: Plan, inputs: Inputs, options: FormOptions) -> u8 {
   0
 }
 
-fn squeeze(survey: Questionnaire, inputs: Inputs) -> u8 {
+fn squeeze(survey: Questionnaire, inputs: Inputs, options: Options) -> u8 {
+  numbering = options.numbering(survey)
   codec = Codec(survey)
   sizes = squeezer.piece_sizes(survey)
   for path in paths(inputs) {
-    _ = pipeline.run(path, sizes, () => Squeezer(survey, codec), _ => true, bad_line)
+    _ = pipeline.run(path, sizes, () => Squeezer(survey, codec, numbering), _ => true, bad_line)
   }
 
   0
@@ -150,7 +151,7 @@ fn load_questionnaire(file: cli.File, keeps_rule_texts: Bool = false) -> Questio
   }
 }
 
-fn FormOptions.numbering(self, survey: Questionnaire) -> Numbering {
+fn Options.numbering(self, survey: Questionnaire) -> Numbering {
   list = @codes else return Numbering()
   numberings.parse(list, survey) catch e { fail Failure.bad_input("--codes: {e.message}") }
 }

@@ -597,6 +597,49 @@ test "a question that's named after a word keeps its name in the heading" with s
   })
 }
 
+test "squeeze reads the office's numbers back" with scenarios {
+  with_tool(() => {
+    write_file("survey", family_survey)
+    expect run_binary("squeeze --codes {all_codes} survey", [numbered_family]) == (0, family(), "")
+  })
+}
+
+test "squeeze reads other cells as before, and a person's own numbers too" with scenarios {
+  forms = family_heading
+    + "777,777,2,4,1,777,skipped,\r\n5,1,2,40,1,1,-8,777\r\n5,2,2,41,1,1,7770,777\r\n"
+  var records = concat([
+    record(9, 9, 2, 0b11, [4, 1]),
+    record(5, 1, 2, 0b1011, [40, 1, 1]),
+    record(5, 2, 2, 0b11011, [41, 1, 1, 7770]),
+  ])
+  records.store_le16(0, 777)
+  records.store_le16(4, 777)
+  with_tool(() => {
+    write_file("survey", family_survey)
+    expect run_binary("squeeze --codes skipped=777,missed=-8 survey", [forms]) == (0, records, "")
+
+    // The zeros keep the second line off the sheet.
+    write_file("survey", "question age 0..3\nquestion hours 0..3\nedition 7\nage\nhours")
+    lines = "{short_heading}\n7,7,7,7,invalid:7\n000000000007,7,7,7,invalid:7\n"
+    expected = record(7, 7, 7, 0b11, [refused, 7])
+    expect run_binary("squeeze --codes refused=7 survey", [lines]) == (0, expected + expected, "")
+  })
+}
+
+test "squeeze refuses an unlisted negative number, and a refusal with no place" with scenarios {
+  (line, message) = each(
+    ("1,3,2,2,1,-1,-11,-1", "hours isn't a mark, or an answer from 0 to 65533"),
+    ("1,3,1,2,1,-1,-1,-9", "children is answered, but isn't on this edition of the form"),
+    ("-1,3,2,2,1,-1,-1,-1", "household isn't a number from 0 to 4294967295"),
+  )
+  forms = "{family_heading}1,2,2,4,1,-1,-1,-1\n{line}\n"
+  with_tool(() => {
+    write_file("survey", family_survey)
+    expect run_binary("squeeze --codes skipped=-1,refused=-9 survey", [forms])
+      == (2, record(1, 2, 2, 0b11, [4, 1]), "skips: standard input: line 3: {message}\n")
+  })
+}
+
 test "a list that can't be used is refused before anything is written" with scenarios {
   (list, message) = each(
     (
@@ -616,13 +659,14 @@ test "a list that can't be used is refused before anything is written" with scen
     ),
   )
   with_tool(() => {
-    expect run_command("expand --codes={list} survey district")
+    expect run_command("{each("expand", "squeeze")} --codes={list} survey district")
       == refused_input("--codes: {message}")
   })
 }
 
 test "a second list is refused, and so is one for a command that has no forms" with scenarios {
-  command = each("check", "visits", "merge", "expand --codes missed=-2")
+  command =
+    each("check", "visits", "merge", "expand --codes missed=-2", "squeeze --codes missed=-2")
   with_tool(() => {
     outcome = run_command("{command} --codes skipped=-1 survey district")
     expect outcome.exit_code == 2 and outcome.stdout == "" and outcome.stderr.contains("--codes")
@@ -637,6 +681,7 @@ test "forms with the office's numbers agree with the model" (seed: u64) with sce
     write_file("survey", census.questionnaire())
     expect run_command("expand --codes {codes.list()} survey", input: census.records())
       == CommandResult { stdout: forms }
+    expect run_binary("squeeze --codes {codes.list()} survey", [forms]) == (0, census.records(), "")
   })
 }
 

@@ -9,7 +9,22 @@ const words: [Mark; 5] = [:skipped, :missed, :refused, :undecidable, :absent]
 const largest = 99_999
 pub type Number = Int where -largest <= it <= largest
 
-pub type Entry { pub readonly word: Mark, pub readonly number: Number, pub readonly text: Text }
+pub type Entry {
+  pub readonly word: Mark,
+  pub readonly number: Number,
+  pub readonly text: Text,
+  packed: u64,  // the text and a comma, from the lowest byte up
+  mask: u64,    // of those bytes
+}
+
+fn Entry.new(word: Mark, number: Number) -> Entry {
+  cell = "{number},"
+  packed = cell.bytes.load_le64_padded()
+  Entry { word, number, text: "{number}", packed, mask: (u64(1) << (8 * cell.size)) - 1 }
+}
+
+// Whether eight bytes begin with just this number and a comma.
+pub inline fn Entry.starts(self, bytes: u64) -> Bool { bytes & @mask == @packed }
 
 // What the tablet stored for a cell that's this word.
 pub inline fn Entry.code(self) -> Code {
@@ -58,7 +73,7 @@ fn parse_entry(text: Str) -> Entry {
   if written.to_int() is some(whole)
       and Number.of(whole) is some(number)
       and written == "{number}" {
-    return Entry { word, number, text: written }
+    return Entry(word, number)
   }
 
   fail BadList {

@@ -28,5 +28,6 @@ test "no job leaves more than a piece over, whatever it's given" (seed: u64, jun
   tables = quads.Tables(Numbering())
   expect left_over(Expander(plan, tables), for_records, records, junk) <= for_records.piece
   for_lines = squeezer.piece_sizes(plan.survey)
-  expect left_over(Squeezer(plan.survey, plan.codec), for_lines, lines, junk) <= for_lines.piece
+  expect left_over(Squeezer(plan.survey, plan.codec, Numbering()), for_lines, lines, junk)
+    <= for_lines.piece
 }

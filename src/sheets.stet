@@ -9,6 +9,7 @@ import ./answers { Code, blank, refusal }
 import ./bits { SetBits, low_bits }
 import ./cells
 import ./digits
+import ./numberings { Numbering }
 import ./questionnaire { Question }
 import ./shuffles { group_size, strip_size }
 import ./wording { cell_start, has_cell, is_cell_of }
@@ -76,7 +77,7 @@ spec fn Sheet.has_row(self, line: Size) -> Bool {
   line < most_lines and not @is_bad[line] and @cursors[line] == @ends[line] + 1
 }
 
-pub simd fn Sheet.read(edit self, text: [u8]) {
+pub simd fn Sheet.read(edit self, numbering: Numbering, text: [u8]) {
   require text.size >= 8
 
   // A line that has a row has a cell for each question and no more, and each says what's in the
@@ -86,7 +87,7 @@ pub simd fn Sheet.read(edit self, text: [u8]) {
     if is_readable(text, start, @ends[line], @is_narrow.size) and @has_row(line) {
       cell_start(text, start, @is_narrow.size) == @ends[line] + 1
         and every question in 0..@is_narrow.size {
-          is_cell_of(text, start, question, code_at(@rows, @row_size, line, question))
+          is_cell_of(numbering, text, start, question, code_at(@rows, @row_size, line, question))
         }
     }
   }
@@ -103,7 +104,13 @@ pub simd fn Sheet.read(edit self, text: [u8]) {
         @cursors[line] <= reach + 8 * done
           and if not @is_bad[line] and @cursors[line] <= @ends[line] + 1 {
             @cursors[line] == cell_start(text, starts[line], done) and every question in 0..done {
-              is_cell_of(text, starts[line], question, code_at(@rows, @row_size, line, question))
+              is_cell_of(
+                numbering,
+                text,
+                starts[line],
+                question,
+                code_at(@rows, @row_size, line, question),
+              )
             }
           }
       }
@@ -118,10 +125,17 @@ pub simd fn Sheet.read(edit self, text: [u8]) {
             and if not @is_bad[line] and @cursors[line] <= @ends[line] + 1 {
               @cursors[line] == cell_start(text, starts[line], first_question + question)
                 and (every earlier in 0..first_question {
-                  is_cell_of(text, starts[line], earlier, code_at(@rows, @row_size, line, earlier))
+                  is_cell_of(
+                    numbering,
+                    text,
+                    starts[line],
+                    earlier,
+                    code_at(@rows, @row_size, line, earlier),
+                  )
                 })
                 and every earlier in first_question..first_question + question {
                   is_cell_of(
+                    numbering,
                     text,
                     starts[line],
                     earlier,
@@ -134,6 +148,7 @@ pub simd fn Sheet.read(edit self, text: [u8]) {
 
       edit column = @columns[question * most_lines..][..most_lines]
       read_column(
+        numbering,
         text,
         @is_narrow[first_question + question],
         @ends[..@line_count],
@@ -150,6 +165,7 @@ pub simd fn Sheet.read(edit self, text: [u8]) {
 
 // Reads the next cell of each line.
 inline fn read_column(
+  numbering: Numbering,
   text: [u8],
   is_narrow: Bool,
   ends: [u32],
@@ -164,7 +180,15 @@ inline fn read_column(
     and column.size == most_lines
   claim every line, end in ends {
     (is_bad[line] or not (old is_bad)[line])
-      and is_step(text, end, (old cursors)[line], cursors[line], column[line], is_bad[line])
+      and is_step(
+        numbering,
+        text,
+        end,
+        (old cursors)[line],
+        cursors[line],
+        column[line],
+        is_bad[line],
+      )
   }
 
   // The unusual cells are left until all the vectors are under way.
@@ -177,7 +201,15 @@ inline fn read_column(
         cursors[line] == (old cursors)[line]
       } else {
         line >= ends.size
-          or is_step(text, ends[line], (old cursors)[line], cursors[line], column[line], false)
+          or is_step(
+            numbering,
+            text,
+            ends[line],
+            (old cursors)[line],
+            cursors[line],
+            column[line],
+            false,
+          )
       }
     }
 
@@ -185,9 +217,9 @@ inline fn read_column(
     edit own_cursors = cursors[first..][..strip_size]
     edit codes = column[first..][..strip_size]
     found = if is_narrow {
-      read_usual(text, edit own_cursors, edit codes, read_digit)
+      read_usual(numbering, text, edit own_cursors, edit codes, read_digit)
     } else {
-      read_usual(text, edit own_cursors, edit codes, read_four_digits)
+      read_usual(numbering, text, edit own_cursors, edit codes, read_four_digits)
     }
 
     unusual[first / lanes] |= u64(found) << (first % lanes)
@@ -195,6 +227,7 @@ inline fn read_column(
 
   for index, bits in unusual {
     invariant are_stepped(
+      numbering,
       text,
       ends,
       old cursors,
@@ -210,6 +243,7 @@ inline fn read_column(
     for bit in lines {
       invariant _rest.is_rest_of(lines.left)
       invariant are_stepped(
+        numbering,
         text,
         ends,
         old cursors,
@@ -222,8 +256,8 @@ inline fn read_column(
       )
 
       line = lanes * index + bit
-      if read_unusual(text[..ends[line] + 1], cursors[line]) is some((code, next)) {
-        proof cell_is_in_whole_text(text, ends[line], cursors[line], next, code)
+      if read_unusual(numbering, text[..ends[line] + 1], cursors[line]) is some((code, next)) {
+        proof cell_is_in_whole_text(numbering, text, ends[line], cursors[line], next, code)
         (column[line], cursors[line]) = (code, u32(next))
       } else {
         is_bad[line] = true
@@ -242,10 +276,11 @@ const refused = halves("refused,")
 const absent = halves("absent,")
 const comma = u32(',')
 
-// Reads each line's next cell, if it's `skipped`, `refused`, `absent` or a number that
+// Reads each line's next cell, if it's `skipped`, `refused`, `absent`, a listed number or one that
 // `read_number` takes, and moves its cursor past the comma. Returns a bit for each of the other
 // lines.
 inline fn read_usual(
+  numbering: Numbering,
   text: [u8],
   edit cursors: [u32],
   edit codes: [Code],
@@ -263,7 +298,7 @@ inline fn read_usual(
     } else {
       (at > u32.max_value() - 8 or at < cursors[lane] <= at + 8)
         and (at > min(text.size - 8, reach)
-          or has_cell(text[at..], cursors[lane] - at - 1, codes[lane]))
+          or has_cell(numbering, text[at..], cursors[lane] - at - 1, codes[lane]))
     }
   }
 
@@ -278,12 +313,22 @@ inline fn read_usual(
     (values[lane], steps[lane]) = read_word(word, read_number(u32.wrap(word), u32(word >> 32)))
   }
 
+  for entry in numbering.entries {
+    (code, step) = (u32(entry.code()), u32(entry.text.size + 1))
+    for lane in 0..strip_size {
+      is_listed = entry.starts(words[lane])
+      values[lane] = if is_listed { code } else { values[lane] }
+      steps[lane] = if is_listed { step } else { steps[lane] }
+    }
+  }
+
   prove every lane in 0..strip_size {
     if steps[lane] != 0 and cursors[lane] <= last_word {
-      steps[lane] <= 8 and has_cell(text[cursors[lane]..], steps[lane] - 1, u16.wrap(values[lane]))
+      steps[lane] <= 8
+        and has_cell(numbering, text[cursors[lane]..], steps[lane] - 1, u16.wrap(values[lane]))
     }
   } by {
-    word_has_cell(text[cursors[lane]..], words[lane], steps[lane], values[lane])
+    word_has_cell(numbering, text[cursors[lane]..], words[lane], steps[lane], values[lane])
   }
 
   for lane in 0..strip_size { codes[lane] = u16.wrap(values[lane]) }
@@ -368,9 +413,9 @@ const undecidable = "undecidable".bytes
 
 // Returns the code of the cell at `at`, and where the next starts. `text` ends with the line's last
 // comma.
-inline fn read_unusual(text: [u8], at: Size) -> (Code, Size)? {
+inline fn read_unusual(numbering: Numbering, text: [u8], at: Size) -> (Code, Size)? {
   claim if result is some((code, next)) and text.last() == ',' {
-    at < text.size and has_cell(text[at..], next - at - 1, code)
+    at < text.size and has_cell(numbering, text[at..], next - at - 1, code)
   }
 
   if at >= text.size { return none }
@@ -386,7 +431,7 @@ inline fn read_unusual(text: [u8], at: Size) -> (Code, Size)? {
   }
 
   cell = rest[..rest.find_or_end(',')]
-  (try cells.read(cell), at + cell.size + 1)
+  (try cells.read_numbered(numbering, cell), at + cell.size + 1)
 }
 
 // Puts a group of questions' codes in their places in the rows.

@@ -5,6 +5,7 @@ import ./answers { Code, max_answer }
 import ./cells
 import ./digits
 import ./forms { heading }
+import ./numberings { Numbering }
 import ./outputs { Output }
 import ./pieces { Fault, Job, Place, Sizes }
 import ./questionnaire { Questionnaire }
@@ -24,6 +25,7 @@ const byte_order_mark = "\u{feff}"
 pub type Squeezer {
   survey: read Questionnaire,
   codec: read Codec,
+  numbering: read Numbering,
   line_limit: Size,  // A line that's this long is refused.
   sheet: Sheet,
   lines: List<Line> = [],
@@ -40,10 +42,18 @@ pub type Squeezer {
 // It's on the sheet if it has a `header`. Its ending is no part of it.
 type Line { start: Size, end: Size, number: Int, header: Header? }
 
-pub fn Squeezer.new(survey: Questionnaire, codec: Codec) -> Squeezer {
+pub fn Squeezer.new(survey: Questionnaire, codec: Codec, numbering: Numbering) -> Squeezer {
   row = shuffles.blank_rows(1, codec.row_size)
   line_limit = piece_sizes(survey).piece
-  Squeezer { survey, codec, line_limit, sheet: Sheet(survey.questions), row, edition_row: row }
+  Squeezer {
+    survey,
+    codec,
+    numbering,
+    line_limit,
+    sheet: Sheet(survey.questions),
+    row,
+    edition_row: row,
+  }
 }
 
 pub Squeezer is Job {
@@ -83,7 +93,7 @@ pub Squeezer is Job {
 
     if replace(edit @expects_heading, false) { @check_heading(bytes) }
     @find_lines(edit bytes)
-    @sheet.read(bytes)
+    @sheet.read(@numbering, bytes)
     @squeeze_lines(bytes, edit output)
     none
   }
@@ -197,12 +207,16 @@ fn Squeezer.read_form(edit self, line: [u8]) -> Header {
     edition: u16(@read_number(line, edit at, "edition", u16.max_value())),
   }
 
+  // The quick way would take a listed number for an answer.
+  has_no_list = @numbering.entries.is_empty()
   for index, question in @survey.questions {
-    if at + 8 <= line.size and cells.read_ordinary(line[at..]) is some((code, size)) {
+    if has_no_list
+        and at + 8 <= line.size
+        and cells.read_ordinary(line[at..]) is some((code, size)) {
       @row[index] = code
       at += size + 1
     } else {
-      @row[index] = cells.read(@next_cell(line, edit at, question.name))
+      @row[index] = cells.read_numbered(@numbering, @next_cell(line, edit at, question.name))
         else fail @bad_line("{question.name} isn't a mark, or an answer from 0 to {max_answer}")
     }
   }

@@ -7,11 +7,13 @@ const survey_text = "question age 0..120\nquestion job 0..9\nedition 1\nage\njob
 
 const no_ending = "it has no line ending, so the file may be cut off. If it's whole, add one"
 
+const no_list = Numbering()
+
 // Returns the records, or the complaint.
 fn squeezed(lines: Str) -> Text {
   survey = questionnaire.parse(survey_text) catch _ { panic("the questionnaire is valid") }
   codec = Codec(survey)
-  var squeezer = Squeezer(survey, codec)
+  var squeezer = Squeezer(survey, codec, no_list)
   (output, fault) = driver.run(edit squeezer, lines, Sizes { ..piece_sizes(survey), piece: 50 })
   if fault is some(bad) { return "{bad.item_number}: {bad.message}" }
   "{output.map(byte => Int(byte))}"
@@ -81,7 +83,7 @@ test "forms whose lines end with CR alone are refused without being held in memo
   survey = questionnaire.parse(survey_text)
   codec = Codec(survey)
   (_, fault) = tasks.isolated(limits: tasks.Limits { memory: 5 << 20 }, () => {
-    var squeezer = Squeezer(survey, codec)
+    var squeezer = Squeezer(survey, codec, no_list)
     driver.run(edit squeezer, forms, piece_sizes(survey))
   })
 
@@ -91,7 +93,7 @@ test "forms whose lines end with CR alone are refused without being held in memo
 test "a line is refused once it reaches the limit, wherever the pieces end" {
   survey = questionnaire.parse(survey_text)
   codec = Codec(survey)
-  var squeezer = Squeezer { ..Squeezer(survey, codec), line_limit: 40 }
+  var squeezer = Squeezer { ..Squeezer(survey, codec, no_list), line_limit: 40 }
   line = "7,1,2," + "9,".pad_start(each(39, 40, 41, 42, 100) - 6, '0')
   ending = each("", "\n", "\r\n")
   forms = "{heading(survey)}\n7,1,2,9,\n{line}{ending}"
@@ -111,15 +113,15 @@ test "the longest heading and line that expand writes are within the limit" {
   (count, name_size) = each((1, 600_000), (30_000, 0))
   names = List.filled_by(count, index => "q{index}".pad_end(name_size, 'x'))
   survey = questionnaire.parse(names.map(name => "question {name} 1\n").join("") + "edition 1")
-  limit = Squeezer(survey, Codec(survey)).line_limit
+  limit = Squeezer(survey, Codec(survey), no_list).line_limit
   expect "\u{feff}{heading(survey)}".size < limit
   expect "4294967295,65535,65535".size + count * ",undecidable:refused".size < limit
 }
 
 // The plain way, with no sheet. Returns the records, and the complaint that ended them.
-fn squeezed_singly(survey: Questionnaire, forms: [u8]) -> (List<u8>, Fault?) {
+fn squeezed_singly(survey: Questionnaire, numbering: Numbering, forms: [u8]) -> (List<u8>, Fault?) {
   codec = Codec(survey)
-  var squeezer = Squeezer(survey, codec), output = Output()
+  var squeezer = Squeezer(survey, codec, numbering), output = Output()
   lines = forms.lines()
   for index, line in lines {
     squeezer.line_number = index + 1
@@ -142,10 +144,18 @@ fn squeezed_singly(survey: Questionnaire, forms: [u8]) -> (List<u8>, Fault?) {
   (copy output.bytes(), none)
 }
 
+// Returns a census's forms with the list that they were written with, once with none.
+fn each_numbering(census: model.Census, survey: Questionnaire, seed: u64) -> (Numbering, Text) {
+  if each(true, false) { return (no_list, census.full_forms()) }
+  codes = census.any_codes(seed)
+  (numberings.parse(codes.list(), survey), codes.recode(census.full_forms()))
+}
+
 test "forms with slips in them are squeezed as they are line by line" (seed: u64, piece: u16) {
   census = model.any_census(seed)
   survey = questionnaire.parse(census.questionnaire())
-  var forms = copy census.full_forms().bytes, rng = random.new(seed)
+  (numbering, whole) = each_numbering(census, survey, seed)
+  var forms = copy whole.bytes, rng = random.new(seed)
   first = heading(survey).size + 1
   slips: List<Text> = ["", ",", "\n", "\r\n", "\r", "0", "000000000000", "9", ":", "skipped", "x"]
   for _ in 0..rng.below(3) {
@@ -155,10 +165,11 @@ test "forms with slips in them are squeezed as they are line by line" (seed: u64
   }
 
   codec = Codec(survey)
-  var squeezer = Squeezer(survey, codec)
+  var squeezer = Squeezer(survey, codec, numbering)
   sizes = Sizes { ..piece_sizes(survey), piece: Int(piece) + 16 }
   (records, fault) = driver.run(edit squeezer, forms, sizes, filler: each('0', ',', '\n'))
-  expect (records, fault.map(bad => Fault { ..bad, offset: 0 })) == squeezed_singly(survey, forms)
+  expect (records, fault.map(bad => Fault { ..bad, offset: 0 }))
+    == squeezed_singly(survey, numbering, forms)
 }
 
 test "wherever forms are cut off, just their whole lines are squeezed" (seed: u64, piece: u16) {
@@ -176,7 +187,7 @@ test "wherever forms are cut off, just their whole lines are squeezed" (seed: u6
   cut_line = lines[whole_lines] + ending
   people_before = census.interviews[..max(whole_lines - 1, 0)]
   for lost in [0, 1, 2, 3, 4, rng.below(cut_line.size)] {
-    var squeezer = Squeezer(survey, codec)
+    var squeezer = Squeezer(survey, codec, no_list)
     forms = before + cut_line[..cut_line.size - lost]
     (records, fault) = driver.run(edit squeezer, forms, sizes, filler: '\n')
     if lost == 0 {
@@ -194,8 +205,9 @@ test "the lines that expand writes are all read on the sheet" (seed: u64) {
   census = model.any_census(seed)
   survey = questionnaire.parse(census.questionnaire())
   codec = Codec(survey)
-  var squeezer = Squeezer(survey, codec)
-  (records, fault) = driver.run(edit squeezer, census.full_forms(), piece_sizes(survey))
+  (numbering, forms) = each_numbering(census, survey, seed)
+  var squeezer = Squeezer(survey, codec, numbering)
+  (records, fault) = driver.run(edit squeezer, forms, piece_sizes(survey))
   expect records == census.records() and fault is none
   for index, line in squeezer.lines {
     expect line.header is not none and squeezer.sheet.row(index) is not none

@@ -105,6 +105,13 @@ pub spec fn code_of(cell: [u8]) -> Int? {
   stored_code(cell)
 }
 
+// The same with `--codes`. A cell that's exactly a listed number is read as its word would be.
+pub spec fn numbered_code_of(numbering: Numbering, cell: [u8]) -> Int? {
+  at = numbering.entries.find_where(entry => signed_decimal(entry.number) == cell)
+    else return code_of(cell)
+  code_of(mark_text(numbering.entries[at].word))
+}
+
 pub spec fn stored_code(text: [u8]) -> Int? {
   if text == "refused" { return refusal }
   if not is_number(text) or value_of_digits(text, 10) > max_answer { return none }
@@ -116,11 +123,12 @@ pub spec fn is_number(text: [u8]) -> Bool {
 }
 
 // Whether the text up to its first comma is `size` bytes long, and stands for this code.
-pub spec fn has_cell(text: [u8], size: Int, code: Int) -> Bool {
-  0 <= size < text.size
-    and text[size] == ','
-    and (every at in 0..size { text[at] != ',' })
-    and code_of(text[..size]) == code
+pub spec fn has_cell(numbering: Numbering, text: [u8], size: Int, code: Int) -> Bool {
+  is_first_comma(text, size) and numbered_code_of(numbering, text[..size]) == code
+}
+
+pub spec fn is_first_comma(text: [u8], at: Int) -> Bool {
+  0 <= at < text.size and text[at] == ',' and every earlier in 0..at { text[earlier] != ',' }
 }
 
 // Where a cell starts, if `count` others come before it from `start` on.
@@ -132,9 +140,16 @@ pub spec fn cell_start(text: [u8], start: Int, count: Int) -> Int {
 }
 
 // Whether one of the cells from `start` on stands for this code.
-pub spec fn is_cell_of(text: [u8], start: Int, index: Int, code: Code) -> Bool {
+pub spec fn is_cell_of(
+  numbering: Numbering,
+  text: [u8],
+  start: Int,
+  index: Int,
+  code: Code,
+) -> Bool {
   at = cell_start(text, start, index)
-  0 <= at <= text.size and has_cell(text[at..], cell_start(text, start, index + 1) - at - 1, code)
+  0 <= at <= text.size
+    and has_cell(numbering, text[at..], cell_start(text, start, index + 1) - at - 1, code)
 }
 
 // A cell is read as the code that it was written for, and has nothing that would break up its line.

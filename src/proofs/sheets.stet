@@ -51,10 +51,10 @@ proof fn shifting_keeps_value(word: u64, count: Size, values: u32) {
   }
 }
 
-proof fn word_has_cell(text: [u8], word: u64, size: u32, code: u32) {
+proof fn word_has_cell(numbering: Numbering, text: [u8], word: u64, size: u32, code: u32) {
   require text.size >= 8, word == text.load_le64(0), starts_with_cell(word, size, code)
 
-  claim code <= refusal and has_cell(text, size - 1, code)
+  claim code <= refusal and has_cell(numbering, text, size - 1, code)
 
   loaded_word_has_bytes(text, 0)
   if starts_with_number(word, size, code) {
@@ -64,15 +64,25 @@ proof fn word_has_cell(text: [u8], word: u64, size: u32, code: u32) {
 }
 
 // Whether a line has gone past a cell that says this code, or else is bad or past its end.
-spec fn is_step(text: [u8], end: u32, before: u32, after: u32, code: Code, is_bad: Bool) -> Bool {
+spec fn is_step(
+  numbering: Numbering,
+  text: [u8],
+  end: u32,
+  before: u32,
+  after: u32,
+  code: Code,
+  is_bad: Bool,
+) -> Bool {
   if not is_line_end(text, end) or before > u32.max_value() - 8 { return true }
   after <= max(before + 8, reach)
     and (is_bad
-      or (before < after and (before > end or has_cell(text[before..], after - before - 1, code))))
+      or (before < after
+        and (before > end or has_cell(numbering, text[before..], after - before - 1, code))))
 }
 
 // Whether every line has taken its step, but for the unusual ones from `next` on.
 spec fn are_stepped(
+  numbering: Numbering,
   text: [u8],
   ends: [u32],
   before: [u32],
@@ -90,16 +100,23 @@ spec fn are_stepped(
         and if line >= next and has_bit(unusual[line / lanes], line % lanes) {
           after[line] == before[line]
         } else {
-          is_step(text, end, before[line], after[line], column[line], is_bad[line])
+          is_step(numbering, text, end, before[line], after[line], column[line], is_bad[line])
         }
     }
 }
 
-proof fn cell_is_in_whole_text(text: [u8], end: u32, at: u32, next: Size, code: Code) {
+proof fn cell_is_in_whole_text(
+  numbering: Numbering,
+  text: [u8],
+  end: u32,
+  at: u32,
+  next: Size,
+  code: Code,
+) {
   claim if is_line_end(text, end)
       and at <= end
-      and has_cell(text[..end + 1][at..], next - at - 1, code) {
-    has_cell(text[at..], next - at - 1, code)
+      and has_cell(numbering, text[..end + 1][at..], next - at - 1, code) {
+    has_cell(numbering, text[at..], next - at - 1, code)
   }
 }
 
