@@ -104,8 +104,13 @@ type Opening { phrase: Phrase = Phrase {}, flip: u8 = 0, size_mask: u8 = 0xff }
 
 // Each note has an opening for an answer, a blank and a refusal.
 pub type Openings { pub readonly numbering: Numbering, all: [Opening; 3 * note_count] }
+  claim every at, opening in @all {
+    opening.is_for(@numbering, Note(at / 3), Code(max_answer + at % 3))
+  }
 
 pub fn Openings.new(numbering: Numbering) -> Openings {
+  claim result.numbering == numbering
+
   var all = [Opening {}; 3 * note_count]
   for at in 0..3 * note_count {
     all[at] = Opening(numbering, Note(at / 3), Code(max_answer + at % 3))
@@ -115,6 +120,8 @@ pub fn Openings.new(numbering: Numbering) -> Openings {
 }
 
 fn Opening.new(numbering: Numbering, note: Note, code: Code) -> Opening {
+  claim result.is_for(numbering, note, code)
+
   if note == no_note and code < blank { return Opening {} }
   mark: Mark = if note == no_note {
     if code == blank { :skipped } else { :refused }
@@ -188,5 +195,8 @@ pub inline fn read_ordinary(text: [u8]) -> (Code, Size)? {
   is_answer = digits.are_digits(values) & (number <= max_answer)
   word_code = (blank * u16(word == skipped_word)) | (refusal * u16(word == refused_word))
   if not (is_answer | (word_code != 0)) { return none }
+  prove if word == skipped_word { text[..size] == "skipped" }
+  prove if word == refused_word { text[..size] == "refused" }
+  prove if is_answer { code_of(text[..size]) == number }
   (word_code | (u16.wrap(number) * u16(is_answer)), size)
 }

@@ -14,6 +14,8 @@ const quads_in_strip = strip_size / quad_size
 
 // The shapes 0 to 3 are answers of one to four digits, whose values are added to the zeros.
 fn shape_letters(numbering: Numbering, shape: Size) -> List<u8> {
+  claim result == shape_text(numbering, shape)
+
   letters: Str = match shape {
     0..=3 => "0000"[..shape + 1]
     4 => numbering.text_of(:skipped)
@@ -52,13 +54,16 @@ pub type Tables {
   openings: Openings,
 }
   claim every key, pattern in @patterns {
-    has_shapes(@numbering(), pattern, key, quad_size)
-      and @text_sizes[key] == cell_start(@numbering(), key, quad_size)
+    has_shapes(@openings.numbering, pattern, key, quad_size)
+      and @text_sizes[key] == cell_start(@openings.numbering, key, quad_size)
   }
+  claim @skipped_size == shape_text(@openings.numbering, 4).size
 
 pub spec fn Tables.numbering(self) -> Numbering { @openings.numbering }
 
 pub fn Tables.new(numbering: Numbering) -> Tables {
+  claim result.numbering() == numbering
+
   shapes = Shapes {
     numbering,
     letters: List.filled_by(shape_count, shape => shape_letters(numbering, shape)),
@@ -76,6 +81,7 @@ pub fn Tables.new(numbering: Numbering) -> Tables {
 }
 
 type Shapes { numbering: read Numbering, letters: List<List<u8>> }
+  claim every shape, letters in @letters { letters == shape_text(@numbering, shape) }
 
 fn Shapes.pattern_for(self, key: Size) -> (Pattern, TextSize) {
   claim has_shapes(@numbering, result.0, key, quad_size)
@@ -85,13 +91,22 @@ fn Shapes.pattern_for(self, key: Size) -> (Pattern, TextSize) {
   for cell in 0..quad_size {
     invariant end == cell_start(@numbering, key, cell)
       and has_shapes(@numbering, pattern, key, cell)
+    invariant every at in end..text_bytes { pattern.picks[at] == no_pick }
 
     shape = key / shape_count.pow(cell) % shape_count
     letters = @letters[shape]
     pattern.letters[end..end + letters.size].copy_from(letters)
     end += letters.size
     if shape >= 4 { continue }
-    for place in 0..=shape { pattern.picks[end - 1 - place] = u8(4 * cell + 3 - place) }
+    spec before = pattern.picks
+    for place in 0..shape + 1 {
+      invariant every at in 0..text_bytes {
+        pattern.picks[at]
+          == if end - place <= at < end { 4 * cell + 4 + at - end } else { before[at] }
+      }
+
+      pattern.picks[end - 1 - place] = u8(4 * cell + 3 - place)
+    }
   }
 
   (pattern, TextSize(end))

@@ -9,10 +9,10 @@ import ./answers { Code, blank, refusal }
 import ./bits { SetBits, low_bits }
 import ./cells
 import ./digits
-import ./numberings { Numbering }
+import ./numberings { Entry, Numbering }
 import ./questionnaire { Question }
 import ./shuffles { group_size, strip_size }
-import ./wording { cell_start, has_cell, is_cell_of }
+import ./wording { cell_start, has_cell, is_cell_of, is_first_comma }
 
 pub const most_lines = 128
 
@@ -313,13 +313,12 @@ inline fn read_usual(
     (values[lane], steps[lane]) = read_word(word, read_number(u32.wrap(word), u32(word >> 32)))
   }
 
-  for entry in numbering.entries {
-    (code, step) = (u32(entry.code()), u32(entry.text.size + 1))
-    for lane in 0..strip_size {
-      is_listed = entry.starts(words[lane])
-      values[lane] = if is_listed { code } else { values[lane] }
-      steps[lane] = if is_listed { step } else { steps[lane] }
+  for index, entry in numbering.entries {
+    invariant every lane in 0..strip_size {
+      is_read(numbering, index, words[lane], steps[lane], values[lane])
     }
+
+    read_listed(entry, words, edit values, edit steps)
   }
 
   prove every lane in 0..strip_size {
@@ -334,6 +333,29 @@ inline fn read_usual(
   for lane in 0..strip_size { codes[lane] = u16.wrap(values[lane]) }
   for lane in 0..strip_size { cursors[lane] +%= steps[lane] }
   masks.bitmask_x32(lane => steps[lane] == 0)
+}
+
+// Gives the lanes that have this entry's number its word's code, whatever they'd been read as.
+inline fn read_listed(
+  entry: Entry,
+  words: [u64; strip_size],
+  edit values: [u32; strip_size],
+  edit steps: [u32; strip_size],
+) {
+  claim every lane in 0..strip_size {
+    if entry.starts(words[lane]) {
+      values[lane] == entry.code() and steps[lane] == entry.text.size + 1
+    } else {
+      values[lane] == (old values)[lane] and steps[lane] == (old steps)[lane]
+    }
+  }
+
+  (code, step) = (u32(entry.code()), u32(entry.text.size + 1))
+  for lane in 0..strip_size {
+    is_listed = entry.starts(words[lane])
+    values[lane] = if is_listed { code } else { values[lane] }
+    steps[lane] = if is_listed { step } else { steps[lane] }
+  }
 }
 
 // Returns the code of the word's first cell, and its size with the comma, which is 0 if it's

@@ -3,6 +3,7 @@
 import ./answers { Code, blank, max_answer, refusal }
 import ./marks { Mark }
 import ./numberings { Numbering }
+import ./questionnaire { Questionnaire }
 
 pub spec fn stored_text(code: Code) -> [u8] {
   if code == refusal { "refused" } else { decimal(code) }
@@ -169,4 +170,91 @@ pub proof fn cells_are_distinct(mark: Mark, code: Code, other_mark: Mark, other_
 
   claim (cell_text(mark, code) == cell_text(other_mark, other_code))
     == (mark == other_mark and code == other_code)
+}
+
+pub spec fn is_word(mark: Mark) -> Bool {
+  mark is :skipped | :missed | :refused | :undecidable | :absent
+}
+
+// Whether two different words can have the same number.
+pub spec fn may_share(first: Mark, second: Mark) -> Bool {
+  first is not :refused
+    and second is not :refused
+    and (first is :undecidable | :absent or second is :undecidable | :absent)
+}
+
+// Whether a number is one of the codes of a question that some edition asks.
+pub spec fn is_an_answer(survey: Questionnaire, number: Int) -> Bool {
+  any edition in survey.editions {
+    any item in edition.items {
+      item.question < survey.questions.size
+        and any span in survey.questions[item.question].codes { span.low <= number <= span.high }
+    }
+  }
+}
+
+pub spec fn avoids_answers(numbering: Numbering, survey: Questionnaire) -> Bool {
+  every entry in numbering.entries { not is_an_answer(survey, entry.number) }
+}
+
+// Whether a form of this questionnaire can have a cell for this mark and code.
+pub spec fn can_occur(survey: Questionnaire, mark: Mark, code: Code) -> Bool {
+  suits(mark, code) and (mark is not :answered or is_an_answer(survey, code))
+}
+
+// A cell that would be just a listed word is its number, and any other is as it was.
+pub proof fn only_listed_words_change(numbering: Numbering, mark: Mark, code: Code) {
+  require suits(mark, code)
+
+  spec plain = cell_text(mark, code)
+  spec cell = numbered_text(numbering, mark, code)
+  claim every entry in numbering.entries {
+    if plain == mark_text(entry.word) { cell == signed_decimal(entry.number) }
+  }
+
+  claim cell == plain or any entry in numbering.entries { plain == mark_text(entry.word) }
+}
+
+// Words that share a number are read alike, so it doesn't matter which of them comes first.
+pub proof fn listed_number_is_read(numbering: Numbering, index: Size) {
+  require index < numbering.entries.size
+
+  spec entry = numbering.entries[index]
+  claim numbered_code_of(numbering, signed_decimal(entry.number)) == Int(entry.code())
+}
+
+// The harms that a list must never do. It loses no answer, and breaks up no line.
+pub proof fn numbered_cells_are_read_back(
+  numbering: Numbering,
+  survey: Questionnaire,
+  mark: Mark,
+  code: Code,
+) {
+  require avoids_answers(numbering, survey), can_occur(survey, mark, code)
+
+  spec cell = numbered_text(numbering, mark, code)
+  claim numbered_code_of(numbering, cell) == Int(code)
+  claim every byte in cell { byte is not ',' | '"' | '\n' | '\r' }
+
+  cells_are_read_back(mark, code)
+}
+
+// Nor does it make skipped, missed or refused look like one another, like an answer or like zero.
+pub proof fn numbered_cells_are_distinct(
+  numbering: Numbering,
+  survey: Questionnaire,
+  mark: Mark,
+  code: Code,
+  other_mark: Mark,
+  other_code: Code,
+) {
+  require avoids_answers(numbering, survey),
+    can_occur(survey, mark, code),
+    can_occur(survey, other_mark, other_code)
+  require mark is :skipped | :missed | :refused,
+    other_mark != mark,
+    other_mark is :skipped | :missed | :refused | :answered
+
+  spec cell = numbered_text(numbering, mark, code)
+  claim cell != numbered_text(numbering, other_mark, other_code) and cell != "0"
 }

@@ -28,6 +28,16 @@ spec fn opening_text(numbering: Numbering, note: Note, code: Code) -> [u8] {
   if note == no_note { "" } else { "," + wording.mark_text(noted_mark(note, code)) }
 }
 
+spec fn Opening.is_for(self, numbering: Numbering, note: Note, code: Code) -> Bool {
+  @phrase.text() == opening_text(numbering, note, code)
+    and @phrase.size <= 12
+    and if is_just_a_word(note, code) {
+      @size_mask == 0
+    } else {
+      @size_mask == 0xff and @flip == if note == no_note { 0 } else { u8(',') ^ ':' }
+    }
+}
+
 proof fn noted_cell_is_whole(
   numbering: Numbering,
   note: Note,
@@ -40,7 +50,7 @@ proof fn noted_cell_is_whole(
 
   require is_word_for(word, ordinary), opened + 8 <= text.size
   require text[..opened] == opening_text(numbering, note, code)
-  require text[opened] == if note == no_note { ',' } else { ':' }
+  require is_just_a_word(note, code) or text[opened] == if note == no_note { ',' } else { ':' }
   require every at in 1..8 { text[opened + at] == byte_of(word, at) }
 
   spec size = opened + if is_just_a_word(note, code) { 0 } else { ordinary.size }

@@ -115,6 +115,25 @@ pub proof fn marks_suit_codes(
   claim (mark is :absent) == not asks(codec.items(edition), codec.items(edition).size, question)
 }
 
+// So the claims about the office's numbers cover every cell of a form, too.
+pub proof fn cells_can_occur(
+  codec: Codec,
+  batch: Batch,
+  person: Lane64,
+  edition: Size,
+  question: Size,
+) {
+  require batch.suits(codec), batch.is_judged(codec, person, edition), question < batch.marks.size
+
+  claim wording.can_occur(
+    codec.survey,
+    batch.marks[question].of(person),
+    batch.code_at(person, question),
+  )
+
+  marks_suit_codes(codec, batch, person, edition, question)
+}
+
 proof fn row_is_ready(
   numbering: Numbering,
   codec: Codec,

@@ -51,10 +51,53 @@ proof fn shifting_keeps_value(word: u64, count: Size, values: u32) {
   }
 }
 
+// Whether a lane has its cell's size and code, or has given up, after the first `count` entries.
+spec fn is_read(numbering: Numbering, count: Int, word: u64, size: Int, code: Int) -> Bool {
+  (any index, entry in numbering.entries {
+    index < count and entry.starts(word) and size == entry.text.size + 1 and code == entry.code()
+  })
+    or ((size == 0 or starts_with_cell(word, size, code))
+      and every index, entry in numbering.entries { index >= count or not entry.starts(word) })
+}
+
 proof fn word_has_cell(numbering: Numbering, text: [u8], word: u64, size: u32, code: u32) {
+  require text.size >= 8, word == text.load_le64(0)
+  require size != 0, is_read(numbering, numbering.entries.size, word, size, code)
+
+  claim size <= 8 and code <= refusal and has_cell(numbering, text, size - 1, code)
+
+  prove every entry in numbering.entries { entry.starts(word) == has_number(text, entry) } by {
+    entry_is_found(entry, text, word)
+  }
+
+  if numbering.entries.find_where(
+    entry => entry.starts(word) and size == entry.text.size + 1 and code == entry.code()
+  ) is some(index) {
+    wording.listed_number_is_read(numbering, index)
+  } else {
+    word_has_plain_cell(text, word, size, code)
+    prove every entry in numbering.entries { signed_decimal(entry.number) != text[..size - 1] }
+  }
+}
+
+spec fn has_number(text: [u8], entry: Entry) -> Bool {
+  is_first_comma(text, entry.text.size) and text[..entry.text.size] == entry.text.bytes
+}
+
+proof fn entry_is_found(entry: Entry, text: [u8], word: u64) {
+  require text.size >= 8, word == text.load_le64(0)
+
+  claim entry.starts(word) == has_number(text, entry)
+
+  loaded_word_has_bytes(text, 0)
+}
+
+proof fn word_has_plain_cell(text: [u8], word: u64, size: u32, code: u32) {
   require text.size >= 8, word == text.load_le64(0), starts_with_cell(word, size, code)
 
-  claim code <= refusal and has_cell(numbering, text, size - 1, code)
+  claim code <= refusal
+    and is_first_comma(text, size - 1)
+    and wording.code_of(text[..size - 1]) == Int(code)
 
   loaded_word_has_bytes(text, 0)
   if starts_with_number(word, size, code) {
