@@ -130,8 +130,6 @@ pub proof fn cells_can_occur(
     batch.marks[question].of(person),
     batch.code_at(person, question),
   )
-
-  marks_suit_codes(codec, batch, person, edition, question)
 }
 
 proof fn row_is_ready(
