@@ -4,7 +4,7 @@
 #
 #     PROGRAM=tmp/skips slow/region.py FOLDER [PEOPLE]
 #
-# The census is made in FOLDER unless it's already there. Ten million people need about 14 GB.
+# The census is made in FOLDER unless it's already there. Ten million people need about 18 GB.
 import filecmp
 import os
 import random
@@ -15,6 +15,7 @@ import time
 
 QUESTIONS = 120
 REFUSAL = 0xFFFF
+CODES = "--codes=skipped=-1,missed=-2,refused=-3,undecidable=-4,absent=-5"
 DISTINCT_INTERVIEWS = 60_000  # for each edition: far more than a branch predictor can learn
 # yes or no, short lists, ages, hours and occupations
 KINDS = [(0, 1)] * 8 + [(1, 4), (1, 5), (1, 6), (1, 9), (1, 12)] * 2
@@ -112,7 +113,7 @@ def make_census(people):
 def run(command, sources, target):
     with open(target, "wb") as output:
         start = time.monotonic()
-        arguments = [program, command, "region.txt", *sources]
+        arguments = [program, *command.split(), "region.txt", *sources]
         result = subprocess.run(arguments, stdout=output, stderr=subprocess.PIPE, text=True)
         print(f"{command} > {target}: {time.monotonic() - start:.2f} s")
 
@@ -138,6 +139,14 @@ for command, sources, target in [
 ]:
     run(command, sources, target)
     run(command, sources, os.devnull)
+assert filecmp.cmp("region.bin", "region.again", shallow=False)
+
+for command, source, target in [
+    ("expand", "region.bin", "region.numbered"),
+    ("squeeze", "region.numbered", "region.again"),
+]:
+    run(f"{command} {CODES}", [source], target)
+    run(f"{command} {CODES}", [source], os.devnull)
 assert filecmp.cmp("region.bin", "region.again", shallow=False)
 
 run("merge", ["region.merged"], "region.again")

@@ -2,7 +2,7 @@
 # Runs the built program on a large district, whose interviews are played out here with known slips:
 # a million people and 120 questions, in three editions. It then tries a form of 20,000 questions,
 # and a short form. Every line of each report and of the forms is compared with what was played out.
-# So are the interviewers' list and the merged records.
+# So are the forms with an office's own numbers, the interviewers' list and the merged records.
 import collections
 import filecmp
 import itertools
@@ -20,6 +20,7 @@ DAMAGED = 70_001  # the record that's spoiled at the end
 REFUSAL = 0xFFFF
 OWED = ["missed", "invalid"]
 LISTED = [*OWED, "unexpected", "undecidable"]
+NUMBERS = {"skipped": "-1", "missed": "65534", "refused": "99999", "undecidable": "-99999", "absent": "-1"}
 
 # `body` is a record's mask and answers, and `findings` has each report line's mark and ending.
 # `requests` has its lines on the interviewers' list, and `codes` has what it stored, by question.
@@ -190,6 +191,19 @@ def run(output, exit_code, *arguments):
     assert result.returncode == exit_code, result
 
 
+def try_numbers(name, declared, people):
+    recoded = {
+        cells: ",".join(NUMBERS.get(cell, cell) for cell in cells.split(","))
+        for cells in {each.cells for _, _, each in people}
+    }
+    numbered = ((*who, each._replace(cells=recoded[each.cells])) for *who, each in people)
+    codes = ",".join(f"{word}={number}" for word, number in NUMBERS.items())
+    run(f"{name}.numbered", 0, "expand", "--codes", codes, f"{name}.txt", f"{name}.bin")
+    expect_lines(f"{name}.numbered", form_lines(declared, numbered))
+    run(f"{name}.again", 0, "squeeze", "--codes", codes, f"{name}.txt", f"{name}.numbered")
+    assert filecmp.cmp(f"{name}.bin", f"{name}.again", shallow=False)
+
+
 def try_commands(name, declared, people):
     with open(f"{name}.bin", "wb") as file:
         file.writelines(records(people))
@@ -200,6 +214,7 @@ def try_commands(name, declared, people):
     expect_lines(f"{name}.csv", form_lines(declared, people))
     run(f"{name}.again", 0, "squeeze", f"{name}.txt", f"{name}.csv")
     assert filecmp.cmp(f"{name}.bin", f"{name}.again", shallow=False)
+    try_numbers(name, declared, people)
     run(f"{name}.visits", 0, "visits", f"{name}.txt", f"{name}.bin")
     expect_lines(f"{name}.visits", visit_lines(people))
     try_merge(name, people)
