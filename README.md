@@ -10,6 +10,8 @@ form, and tells the questions that were properly skipped from those that an inte
     skips visits  QUESTIONNAIRE [RECORDS...]   list what a second visit has to ask
     skips merge   QUESTIONNAIRE [RECORDS...]   merge each person's records into one
 
+`expand` and `squeeze` also take `--codes`, for [an office's own numbers](#an-offices-own-numbers).
+
 Each reads standard input if it's given no files, or `-`. The exit code is 1 if `check` finds a
 missed, invalid or unexpected answer, or if `merge` can't merge someone. It's 2 for input that can't
 be used, and then `visits` and `merge` write nothing on standard output. It's 3 if output was lost.
@@ -52,6 +54,38 @@ Build it with `stet build -o tmp/skips`. Then:
 | `absent` | it isn't on this edition | nothing | |
 
 Only a missed or invalid answer sends an interviewer back.
+
+## An office's own numbers
+For a statistics package, `--codes` puts numbers in place of the words:
+
+    $ codes=skipped=-1,missed=998,refused=999
+    $ tmp/skips expand --codes $codes example/questionnaire.txt example/district.bin | tee tmp/forms.csv
+    household,person,edition,age,sex,works,hours,children
+    101,1,2,34,2,1,38,0
+    101,2,2,4,1,-1,-1,-1
+    102,1,1,51,1,998,undecidable,absent
+    102,2,1,6,2,unexpected:1,-1,absent
+    103,1,2,999,2,undecidable:0,undecidable,undecidable
+    104,1,2,29,2,1,invalid:400,999
+
+    $ tmp/skips squeeze --codes $codes example/questionnaire.txt tmp/forms.csv | cmp - example/district.bin
+
+The list has one or more `WORD=NUMBER`, in any order, with commas between and no spaces. The words are
+`skipped`, `missed`, `refused`, `undecidable` and `absent`, each at most once. A number is whole, from
+-99999 to 99999, with no plus sign or leading zeros. Words that aren't listed stay, and so do cells
+with a colon. `squeeze` reads a question's cell that's exactly a listed number as it would the word,
+and all other cells as usual. The option never applies to the household, person or edition.
+
+The forms don't record the list, so **give `squeeze` the one that `expand` had.** Without it, a 998
+that meant `missed` is stored as an answer of 998, with no warning.
+
+A list that can't be used is refused before anything is written, with the exit code 2. So is one that
+could lose an answer, or confuse skipped, missed, refused and zero:
+- A number can't be one of the codes of any question that an edition asks. In the example, `missed=99`
+  is refused, since somebody may be 99 years old.
+- `refused` can't share its number with any word, nor `skipped` with `missed`. Others can, as in
+  `skipped=-1,absent=-1`.
+- `skipped`, `missed` and `refused` can't be 0.
 
 ## Second visits
 `visits` prints the interviewers' list. It has the households and counts of `check`'s revisit lines.
@@ -190,11 +224,13 @@ since the claims take those from the code.
 That the rules and codes are the ones that the questionnaire's text gives is only tested. So is
 refusing a number with a comma in it.
 
-**Forms.** These are proved:
+**Forms.** These are proved, with or without `--codes` unless they say otherwise:
 - `expand` writes a line for each person in a batch, with their numbers and the cell for each
   question's mark and code.
-- No two outcomes have the same cell, so skipped, missed, refused and zero are always apart, and
-  each cell stands for the code that it was written for.
+- Each cell stands for the code that it was written for. Skipped, missed and refused never look like
+  one another, like an answer or like zero. Without `--codes`, no two outcomes have the same cell.
+- With a list that's accepted, a cell that would be just a listed word is its number, and no other
+  cell changes.
 - Each of `squeeze`'s ways of reading a cell gives the code that the cell stands for, or gives up. A
   line that's read on a sheet has a cell for each question and no more, and each cell's code is put
   under its own question. That assumes that the line was handed over with a comma at its end and
@@ -207,6 +243,9 @@ numbers, pairing them with its row, and going through the cells of a line that t
 on. The round trip through a file of forms is therefore proved in its parts, and only tested as a
 whole. That a cut in the forms changes no record, and that whole forms are never called cut off, are
 tested on generated forms and cuts.
+
+That a list's words and numbers are the ones that were typed is only tested. So are handing the list
+to the commands, and that a sound one is never refused.
 
 **The report.** These are proved:
 - A batch's missed, invalid, unexpected and undecidable questions each get their line, in order, and
@@ -261,6 +300,10 @@ input cached and the output discarded. Writing it to a file can take far longer 
 | `check` | 0.3 s | 1.1 s | 10 MB |
 | `expand` | 0.45 s | 1.6 s | 7 MB |
 | `squeeze` | 0.6 s | 2.2 s | 6 MB |
+| `expand --codes` | 0.45 s | 1.5 s | 6 MB |
+| `squeeze --codes` | 0.55 s | 2.0 s | 7 MB |
+
+The last two have -1 to -5 for the five words, which brings the forms down to 3.5 GB.
 
 The cores wake one another for every piece. Where waking is slow, as on some virtual machines, four
 can take twice as long as one. Try `STET_CORES=2` there.

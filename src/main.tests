@@ -698,6 +698,24 @@ test "the example's records and forms match each other" with scenarios {
   })
 }
 
+test "so do its records and its forms with the office's numbers" with scenarios {
+  codes = "--codes skipped=-1,missed=998,refused=999"
+  forms = family_heading + """
+    101,1,2,34,2,1,38,0
+    101,2,2,4,1,-1,-1,-1
+    102,1,1,51,1,998,undecidable,absent
+    102,2,1,6,2,unexpected:1,-1,absent
+    103,1,2,999,2,undecidable:0,undecidable,undecidable
+    104,1,2,29,2,1,invalid:400,999
+
+    """
+  with_tool(() => {
+    write_file("survey", example_questionnaire)
+    expect run_command("expand {codes} survey", input: example_records).stdout == forms
+    expect run_binary("squeeze {codes} survey", [forms]) == (0, copy example_records, "")
+  })
+}
+
 const example_second_visits: [u8] = embed "../example/second.csv"
 
 test "the example's round of visits closes its households" with scenarios {

@@ -50,7 +50,7 @@ const no_pick: u8 = 0x80
 pub type Tables {
   patterns: [Pattern; key_count],
   text_sizes: [TextSize; key_count],
-  skipped_size: TextSize,
+  skipped_size: TextSize,  // with its comma
   openings: Openings,
 }
   claim every key, pattern in @patterns {
@@ -80,6 +80,7 @@ pub fn Tables.new(numbering: Numbering) -> Tables {
   }
 }
 
+// The letters of each shape.
 type Shapes { numbering: read Numbering, letters: List<List<u8>> }
   claim every shape, letters in @letters { letters == shape_text(@numbering, shape) }
 

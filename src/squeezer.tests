@@ -144,7 +144,7 @@ fn squeezed_singly(survey: Questionnaire, numbering: Numbering, forms: [u8]) -> 
   (copy output.bytes(), none)
 }
 
-// Returns a census's forms with the list that they were written with, once with none.
+// Returns a list and the census's forms under it. The test is also run with no list.
 fn each_numbering(census: model.Census, survey: Questionnaire, seed: u64) -> (Numbering, Text) {
   if each(true, false) { return (no_list, census.full_forms()) }
   codes = census.any_codes(seed)
