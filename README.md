@@ -190,22 +190,23 @@ A file that's cut exactly between two lines can't be told from a whole one. `squ
 0, and the people after the cut are left out.
 
 ## What's proved, and what's tested
-The proofs are of the tuned code that the commands run, and hold for every call that returns. Each
-is about a batch of up to 64 records, a sheet of up to 128 lines that are read side by side, or the
-records that `merge` holds. src/tablets.stet and src/wording.stet have the plain statements of the
-formats that they use.
+The proofs are of the tuned code that the commands run, but each covers one step, and none covers a
+whole command. A step works on a *piece* of the input, on a *batch* of up to 64 records from a piece,
+on a *sheet* of up to 128 lines of forms that are read side by side, or on the records that `merge`
+holds. src/tablets.stet and src/wording.stet state the formats that the proofs use.
 
 **Records.** These are proved:
 - The records that are found in a piece of input follow one another, with nothing passed over. Each
-  has a known edition and no spare bit set, and one with the reserved code never gets into a batch.
+  has a known edition and a mask that's padded with zeros. One that stores the code for nothing never
+  gets into a batch.
 - `check` and `expand` take those records a batch at a time. They call a piece done only once every
   one has been in a batch, and never if damage was found after them.
 - Expanding puts each stored code under its own question, whatever the edition, and leaves every
   other question blank.
-- Squeezing a row writes exactly its record. The mask has a bit for each code that's stored, and no
-  others. It refuses a row only for an unknown edition, or an answer that the edition has no place
-  for.
-- Squeezing the row of an expanded record gives back the record's bytes.
+- Squeezing a person's codes writes exactly their record. The mask has a bit for each code that's
+  stored, and no others. It refuses only an unknown edition, or an answer that the edition has no
+  place for.
+- Squeezing the codes of an expanded record gives back the record's bytes.
 
 Which record is blamed for damage, with what place and message, is only tested. So is that sound
 input is never called damaged, and that the codes for a refusal and for nothing are 65535 and 65534,
@@ -231,18 +232,18 @@ refusing a number with a comma in it.
   one another, like an answer or like zero. Without `--codes`, no two outcomes have the same cell.
 - With a list that's accepted, a cell that would be just a listed word is its number, and no other
   cell changes.
-- Each of `squeeze`'s ways of reading a cell gives the code that the cell stands for, or gives up. A
-  line that's read on a sheet has a cell for each question and no more, and each cell's code is put
-  under its own question. That assumes that the line was handed over with a comma at its end and
-  slack after it, and that there are at most 2^28 questions.
-- The text that `squeeze` marks as a piece's whole lines stops just after an LF. If the input's last
-  piece has anything after that, the piece is never called done.
+- If `squeeze` accepts a line on a sheet, the line has just one cell for each question, and each
+  question gets the code that its cell stands for. That holds for up to 2^28 questions.
+- `squeeze` takes text as whole lines only up to an LF. If any is left over at the end of the input,
+  it never calls the last piece done.
 
-The heading is only tested. So are cutting just that text into lines, reading a line's first three
-numbers, pairing them with its row, and going through the cells of a line that the sheet gives up
-on. The round trip through a file of forms is therefore proved in its parts, and only tested as a
-whole. That a cut in the forms changes no record, and that whole forms are never called cut off, are
-tested on generated forms and cuts.
+The round trip through a file of forms is proved only in those parts, and is tested as a whole. These
+are only tested:
+- The heading, cutting the text into lines, and handing them to the sheet as its proof assumes.
+- Reading a line's household, person and edition, and pairing them with its answers.
+- Reading a line that the sheet doesn't take, such as one whose household is padded to eleven digits.
+  That includes telling a listed number from an answer there.
+- That a sound line is never refused, and that a cut in the forms changes no record.
 
 That a list's words and numbers are the ones that were typed is only tested. So are handing the list
 to the commands, and that a sound one is never refused.
@@ -250,13 +251,13 @@ to the commands, and that a sound one is never refused.
 **The report.** These are proved:
 - A batch's missed, invalid, unexpected and undecidable questions each get their line, in order, and
   nothing else gets one.
-- An answer is owed exactly when it's missed or invalid, and each is added to its own household's
-  debt. No debt changes as the ledgers are tidied, or joined across files.
-- Going through the ledgers gives exactly the households that owe something, each once, in order and
-  with all that it owes. The line for a household has that number and that debt.
+- An answer is owed exactly when it's missed or invalid, and each is counted for its own household.
+  None is lost or counted twice when the counts from several cores or files are joined.
+- Those counts give exactly the households that owe something, each once, in order and with all that
+  it owes. A revisit line has the household and the count that it was given.
 
-Handing each core's ledger to the report, handing each household on to its line, and printing those
-lines are only tested. So are the totals and the exit codes.
+Passing the counts from each of those steps to the next, and printing the lines, are only tested. So
+are the totals and the exit codes.
 
 **Second visits.** These are proved:
 - Which questions on a person's form are open, and which of those get `ask` or `maybe`, is as above.
@@ -265,12 +266,16 @@ lines are only tested. So are the totals and the exit codes.
 - A merged record has the best code for each question, on the earliest of the person's editions that
   can hold them all. Records are only left apart if there's no such edition.
 - Merging invents no answer and blanks none. A question that held one of its codes still does.
-- One visit is enough. If a second visit on the same edition stores just a valid code or a refusal for
-  each listed question that turns out to apply, the merged codes leave nothing owed.
+- One visit is enough for a person with one record so far. Once merged, they owe nothing if the visit
+  used the same edition, and stored a valid code or a refusal for each listed question that turns out
+  to apply, and nothing else.
 
-That last proof is about codes and marks, and the round through the commands is only tested. So are
-holding the records that were read, the list's wording, order and counts, the order of the merged
-people, printing them, naming those who are left apart, and that merging twice changes nothing.
+These are only tested:
+- That `visits` lists everyone who owes an answer, with a line for each `ask` and `maybe`. So are the
+  list's wording, order and counts.
+- That `merge` holds every record that was read, and prints the people in order. So are naming those
+  who are left apart, and that merging twice changes nothing.
+- A whole round of `visits`, `merge` and `check`.
 
 **The rest is only tested:** the command line, reading files and streams, cutting them into pieces,
 and keeping the cores' output in order. Those tests include streams that pause or fail, and files
@@ -279,8 +284,8 @@ test/large.py runs the built program on a million people, on a form of 20,000 qu
 a single question, and compares every line of the reports, forms and lists, and the merged records.
 It also tries damage far into the records.
 
-It's proved that `squeeze` never keeps more of an unfinished line than its limit on a line's length.
-All else about memory is only tested or measured.
+It's proved that `squeeze` never carries more of an unfinished line into the next piece than its limit
+on a line's length. The size of that limit, and all else about memory, is only tested or measured.
 
 It isn't proved that the program never panics or always ends. Indexes and sums that aren't proved
 safe are checked as it runs.
