@@ -1,16 +1,7 @@
 # Notes
 
 ## Open questions
-1. **May `--codes` use a number that's also an answer, or one number for two words?** The ticket
-   doesn't rule either out, but with `missed=99` and `hours 0..99`, `squeeze` would erase a real 99.
-   Rules 1 and 2 come first, so `expand` and `squeeze` both refuse the lists that would break them:
-   - A number that's one of the codes of a question on any edition, even if no record holds it.
-   - One number for two of `skipped`, `missed` and `refused`, or for `refused` and any other word.
-     Other words may share one, as in `skipped=-1,absent=-1`.
-   - Zero for `skipped`, `missed` or `refused`, even if no question has that code, since SPEC.md says
-     that they always stay distinct from zero.
-
-   An office whose numbers are answers to some of its questions would need a list for each question.
+None.
 
 ## Rules that must always hold
 1. Skipped, missed and refused are never mistaken for one another, or for an answer of zero.
@@ -59,6 +50,8 @@
   an answer to a question that the person's edition lacks.
 - `--codes` can be given only once, and `-0` is a bad number. The list is judged after the
   questionnaire is read, so if both are wrong, it's the questionnaire that's reported.
+- `--codes` refuses the three kinds of list that README.md gives, whatever the records hold. Zero is
+  refused for `skipped`, `missed` and `refused` even if no question has that code.
 - `squeeze --codes` goes by a cell's exact text. With `missed=998`, both `0998` and `invalid:998` are
   still the number 998.
 - A number outside the question's codes is only called invalid if the question is known to apply.
