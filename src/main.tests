@@ -430,6 +430,7 @@ test "merge keeps an answer that a corrected age rules out" with scenarios {
     record(7, 1, 1, 0b1111, [1, 41, 1, 120]) + record(7, 1, 1, 0b1010, [14, 110]),
     record(7, 1, 1, 0b11, [0, 127]),
     record(7, 1, 1, 0b1111, [1, 14, 1, 110]),
+    "skips: household 7, person 1: changed age from 41 to 14\n",
   )
 }
 
@@ -450,6 +451,7 @@ test "a merged record has the earliest edition with a place for everything" with
     record(7, 1, 1, 0b11, [2, 30]) + record(7, 2, 1, 0b11, [2, 33]),
     record(7, 1, 2, 0b1001, [31, 0]) + record(7, 2, 2, 0b1100, [2, 0]),
     record(7, 1, 1, 0b111, [2, 31, 0]) + record(7, 2, 2, 0b1111, [33, 2, 2, 0]),
+    "skips: household 7, person 1: changed age from 30 to 31\n",
   )
 }
 
@@ -463,6 +465,39 @@ test "if none of a person's own editions has, their records are left as they are
     record(7, 2, 2, 0b10, [9]) + phone,
     radio + phone + record(7, 2, 1, 0b11, [9, 0]),
     "skips: household 7, person 1: none of their editions has a place for every answer\n",
+  )
+}
+
+test "merge names a person whose answer a mistyped visit changed" with scenarios {
+  neighbor = record(102, 1, 1, 0b11, [1, 51])
+  expect_merge(
+    family_survey,
+    record(101, 1, 2, 0b11111, [34, 2, 0, 1, 38]) + neighbor,
+    record(101, 1, 1, 0b1100, [1, 40]),
+    record(101, 1, 2, 0b11111, [34, 2, 0, 1, 40]) + neighbor,
+    "skips: household 101, person 1: changed hours from 38 to 40\n",
+  )
+}
+
+test "a person's changes share a line, in the full form's order" with scenarios {
+  expect_merge(
+    family_survey,
+    record(7, 1, 1, 0b1111, [2, 125, 0, 38]) + record(7, 1, 2, 0b10001, [34, 40]),
+    record(7, 1, 1, 0b10, [35]) + record(7, 1, 2, 0b11011, [71, 1, 1, 38]),
+    record(7, 1, 1, 0b1111, [1, 71, 1, 38]),
+    "skips: household 7, person 1: changed age from 34 to 71, sex from 2 to 1, "
+      + "works from 0 to 1, hours from 40 to 38\n",
+  )
+}
+
+test "a repeated code is no change, and nor is replacing nothing or an invalid number"
+    with scenarios {
+  woman = record(101, 1, 2, 0b11111, [34, 2, 0, 1, 38])
+  expect_merge(
+    family_survey,
+    woman + record(7, 1, 1, 0b1011, [1, 51, 120]),
+    woman + record(7, 1, 1, 0b1111, [1, 125, 1, 40]),
+    woman + record(7, 1, 1, 0b1111, [1, 51, 1, 40]),
   )
 }
 
