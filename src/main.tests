@@ -507,14 +507,42 @@ test "merging changes nothing that's merged already, or has nobody repeated" (se
   with_tool(() => {
     write_file("survey", census.questionnaire())
     write_file("district", census.records())
-    once = run_binary("merge survey district")
-    write_file("merged", once.1)
-    expect run_binary("merge survey merged") == once
+    (_, merged, errors) = run_binary("merge survey district")
+    apart = errors.lines().filter(line => line.ends_with("every answer")).map(line => "{line}\n")
+    write_file("merged", merged)
+    expect run_binary("merge survey merged") == (Int(apart.size > 0), merged, apart.join(""))
 
     records = census.without_repeats().records()
     write_file("district", records)
     expect run_binary("merge survey district") == (0, records, "")
     expect run_binary("merge survey district district") == (0, records, "")
+  })
+}
+
+test "a valid answer is still there after merging, or else the user is told" (seed: u64)
+    with scenarios {
+  census = model.any_census(seed)
+  with_tool(() => {
+    write_file("survey", census.questionnaire())
+    write_file("district", census.records())
+    (exit_code, merged, errors) = run_binary("merge survey district")
+    expect exit_code == Int(errors != "")
+
+    forms = run_command("expand survey", input: merged).stdout
+    (form_lines, error_lines) = (forms.lines(), errors.lines())
+    for each in census.interviews {
+      rows = form_lines
+        .filter(line => line.starts_with("{each.household},{each.person},"))
+        .map(line => line.split(',').list())
+      who = "skips: household {each.household}, person {each.person}: changed "
+      told = error_lines.filter(line => line.starts_with(who))
+      for index, question in census.questions {
+        :number(code) = each.stored[index] else continue
+        if not question.allows(code) { continue }
+        is_kept = rows.any(cells => ":{cells[3 + index]}".ends_with(":{code}"))
+        expect is_kept or told.any(line => line.contains(" {question.name} from "))
+      }
+    }
   })
 }
 

@@ -31,7 +31,9 @@ const kinds_of_codes: List<List<(Int, Int)>> = [
 
 const numbers = [0, 1, 2, 3, 4, 9, 10, 99, 299, 300, 1000, 9999, 10_000, 32_768, 65_532, 65_533]
 
-fn Question.allows(self, number: Int) -> Bool { @codes.any(((low, high)) => low <= number <= high) }
+pub fn Question.allows(self, number: Int) -> Bool {
+  @codes.any(((low, high)) => low <= number <= high)
+}
 
 fn Question.any_code(self, edit rng: Rng) -> Int {
   pick(edit rng, numbers.filter(number => @allows(number)))
@@ -381,6 +383,14 @@ pub fn Census.merged(self) -> (Int, List<u8>, Text) {
 
     if earliest is some(interview) {
       output += Interview { ..interview, stored }.record()
+      var changes = List<Text>()
+      for index, question in @questions {
+        change = question.change_in(own.map(each => each.stored[index])) else continue
+        changes.push(change)
+      }
+
+      if changes.is_empty() { continue }
+      errors.add("skips: household {household}, person {person}: changed {changes.join(", ")}\n")
     } else {
       output += own.flat_map(each => each.record())
       errors.add("skips: household {household}, person {person}: ")
@@ -396,6 +406,17 @@ fn Question.best_of(self, stored: [Stored]) -> Stored {
     else stored.filter(each => each is :refusal).last()
     else stored.filter(each => each is :number(_)).last()
     else :nothing
+}
+
+fn Question.change_in(self, stored: [Stored]) -> Text? {
+  valid = stored.filter_map(each => if each is :number(number) and @allows(number) {
+    number
+  } else {
+    none
+  })
+
+  kept = try valid.last()
+  "{@name} from {try valid.first_where(code => code != kept)} to {kept}"
 }
 
 // Leaves out each record whose person has an earlier one.

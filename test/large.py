@@ -158,19 +158,30 @@ def merge(own):
     return own
 
 
-def try_merge(name, people):
-    by_person, merged, errors = collections.defaultdict(list), [], []
+def changes(declared, own):
+    for question in declared:
+        stored = [each.codes.get(question) for each in own]
+        valid = [code for code in stored if code is not None and code <= highest_code(question)]
+        if replaced := [code for code in valid if code != valid[-1]]:
+            yield f"q{question} from {replaced[0]} to {valid[-1]}"
+
+
+def try_merge(name, declared, people):
+    by_person, merged, notices, apart = collections.defaultdict(list), [], [], []
     for household, person, each in people:
         by_person[household, person].append(each)
     for (household, person), own in by_person.items():
         written = merge(own)
         merged += [(household, person, each) for each in written]
+        who = f"skips: household {household}, person {person}"
         if len(written) > 1:
-            problem = "none of their editions has a place for every answer"
-            errors.append(f"skips: household {household}, person {person}: {problem}\n")
+            apart.append(f"{who}: none of their editions has a place for every answer\n")
+            notices.append(apart[-1])
+        elif len(own) > 1 and (changed := ", ".join(changes(declared, own))):
+            notices.append(f"{who}: changed {changed}\n")
 
     expected = b"".join(records(merged))
-    for operand, piped in [(f"{name}.bin", None), ("-", expected)]:
+    for operand, piped, errors in [(f"{name}.bin", None, notices), ("-", expected, apart)]:
         arguments = [os.environ["PROGRAM"], "merge", f"{name}.txt", operand]
         result = subprocess.run(arguments, input=piped, capture_output=True)
         assert (result.returncode, result.stderr.decode()) == (1 if errors else 0, "".join(errors))
@@ -217,7 +228,7 @@ def try_commands(name, declared, people):
     try_numbers(name, declared, people)
     run(f"{name}.visits", 0, "visits", f"{name}.txt", f"{name}.bin")
     expect_lines(f"{name}.visits", visit_lines(people))
-    try_merge(name, people)
+    try_merge(name, declared, people)
 
 
 def expect_fault(command, data, message, expected):
