@@ -24,6 +24,7 @@ None.
 12. If any input is unusable, `visits` and `merge` write nothing on standard output.
 13. `expand --codes` changes only the cells that were just a listed word. The heading, the lines and
     their order stay. The option never applies to the household, person or edition.
+14. `merge` never replaces a valid answer with a different one without saying so.
 
 ## Other rules
 - `check` lists findings in the order of the records, and then of the full form. Households to
@@ -35,8 +36,8 @@ None.
   everything before it, but `check` gives no households or totals, since they'd be incomplete.
 - An undecidable question that holds a refusal isn't marked `refused`, so it can be open. `visits`
   leaves it out, but still lists the open questions that depend on it.
-- `merge` names the people that it couldn't merge once all its output is written. If output is lost,
-  it reports only that.
+- If any of `merge`'s output is lost, it reports only that, and names nobody.
+- For `merge`, a code is valid if it's one of its question's, whether or not the question applies.
 - A large file is read as far as it reached when it was opened, and one that shrinks meanwhile is
   refused. Piped input is worked on a piece at a time, or as soon as it pauses for 10 ms. Neither a
   pause nor a failed read is taken for its end.

@@ -13,8 +13,9 @@ form, and tells the questions that were properly skipped from those that an inte
 `expand` and `squeeze` also take `--codes`, for [an office's own numbers](#an-offices-own-numbers).
 
 Each reads standard input if it's given no files, or `-`. The exit code is 1 if `check` finds a
-missed, invalid or unexpected answer, or if `merge` can't merge someone. It's 2 for input that can't
-be used, and then `visits` and `merge` write nothing on standard output. It's 3 if output was lost.
+missed, invalid or unexpected answer, or if `merge` changes a valid answer or can't merge someone. It's
+2 for input that can't be used, and then `visits` and `merge` write nothing on standard output. It's 3
+if output was lost.
 
 ## Try it
 Build it with `stet build -o tmp/skips`. Then:
@@ -132,6 +133,17 @@ file, since the shell empties it before anything is read.
   If none has, all their records are written there unchanged, the person is named on standard error,
   and the exit code is 1. Such a person stays apart until their forms are corrected by hand. Until then
   each of their records is judged by itself, so what one owes is listed again after every visit.
+
+A merged person whose records hold different valid codes for a question is named on standard error
+too, and the exit code is 1. It may be a correction, or somebody else's record under their numbers:
+
+    skips: household 101, person 1: changed age from 34 to 71, sex from 2 to 1, works from 1 to 0
+
+Questions come in the full form's order. `to` is the code that's kept, and `from` is the earliest valid
+code that differs from it. Both kinds of line come together, in the people's order, once all the
+records are written. A repeated code is no change, and nor is replacing nothing, a refusal or an invalid
+number. So **a slip that only fills gaps goes unnoticed,** as when a visit is typed under the number of
+a neighbor who has no answers to those questions.
 
 ## The questionnaire
 Declare each question with its codes, from 0 to 65533. Then list each edition's questions in the

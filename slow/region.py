@@ -111,16 +111,18 @@ def make_census(people):
 
 
 def run(command, sources, target):
-    with open(target, "wb") as output:
+    with open(target, "wb") as output, open("errors", "wb") as errors:
         start = time.monotonic()
         arguments = [program, *command.split(), "region.txt", *sources]
-        result = subprocess.run(arguments, stdout=output, stderr=subprocess.PIPE, text=True)
+        result = subprocess.run(arguments, stdout=output, stderr=errors)
         print(f"{command} > {target}: {time.monotonic() - start:.2f} s")
 
-    # A few households draw the same number, so some people have editions that can't be merged.
-    unmerged = result.stderr.splitlines()
-    assert all(line.endswith("has a place for every answer") for line in unmerged), result
-    assert result.returncode == (1 if command == "check" or unmerged else 0), result
+    # Every second visit is a whole new interview, so it changes answers. A few households draw the
+    # same number, so some people have editions that can't be merged.
+    with open("errors") as errors:
+        for line in errors:
+            assert ": changed " in line or line.endswith("has a place for every answer\n"), line
+    assert result.returncode == (1 if command == "check" or os.path.getsize("errors") else 0), result
 
 
 program = os.path.abspath(os.environ["PROGRAM"])

@@ -6,6 +6,7 @@ import ./archives { Archive, Collector, Selection }
 import ./batches { Plan }
 import ./forms { Expander }
 import ./merger
+import ./notices
 import ./numberings { Numbering }
 import ./pieces { Fault }
 import ./pipeline { Failure, print, unreadable }
@@ -112,13 +113,11 @@ fn list_visits(plan: Plan, inputs: Inputs) -> u8 {
 
 fn merge(plan: Plan, inputs: Inputs) -> u8 {
   archive = load_records(plan, inputs, :every_record)
-  unmerged = merger.print_merged(plan, archive.records(), print)
-  for header in unmerged {
-    who = "household {header.household}, person {header.person}"
-    io.print_error("skips: {who}: none of their editions has a place for every answer")
-  }
+  to_tell = merger.print_merged(plan, archive.records(), print)
 
-  if unmerged.is_empty() { 0 } else { 1 }
+  // If standard error fails, only the exit code is left to tell.
+  notices.print_all(to_tell, plan.survey.questions, lines => { _ = Stderr.write(lines) })
+  if to_tell.is_empty() { 0 } else { 1 }
 }
 
 fn load_records(plan: Plan, inputs: Inputs, selection: Selection) -> Archive {

@@ -2,6 +2,7 @@
 import ./answers { Code, Span, blank, refusal }
 import ./archives { Record, person_key }
 import ./batches { Plan }
+import ./notices { Change, Notice, Outcome }
 import ./outputs { Output }
 import ./questionnaire { Question }
 import ./records { Codec, Header, is_record_of }
@@ -10,9 +11,9 @@ import ./tablets { byte_at, code_in }
 
 const chunk_bytes = 1 << 16
 
-// Prints the people in the order that they first appear. Returns the first header of each one whose
-// records had to be left as they were.
-pub fn print_merged<E>(plan: Plan, all: [Record], print: fn([u8]) fails E) -> List<Header> {
+// Prints the people in the order that they first appear. Returns a notice for each one whose
+// answers were changed, or whose records had to be left as they were.
+pub fn print_merged<E>(plan: Plan, all: [Record], print: fn([u8]) fails E) -> List<Notice> {
   // Everyone is written once, from all their records in order, and from nobody else's.
   claim before Merger.write_person(_, own, _) {
     own.size > 0 and own == records_of(all, person_key(own[0]))
@@ -25,7 +26,7 @@ pub fn print_merged<E>(plan: Plan, all: [Record], print: fn([u8]) fails E) -> Li
     }
   }
 
-  var merger = Merger(plan), output = Output(), unmerged = List<Header>()
+  var merger = Merger(plan), output = Output(), to_tell = List<Notice>()
   by_person = all.group_by(person_key)
   prove every record in all {
     by_person.get(person_key(record)) is some(own) and own == records_of(all, person_key(record))
@@ -41,7 +42,11 @@ pub fn print_merged<E>(plan: Plan, all: [Record], print: fn([u8]) fails E) -> Li
       _rest.has(key) or Merger.write_person(own: done) called
     }
 
-    if not merger.write_person(own, edit output) { unmerged.push(records.read_header(own[0])) }
+    outcome = merger.write_person(own, edit output)
+    if outcome.needs_notice() {
+      to_tell.push(Notice { header: records.read_header(own[0]), outcome })
+    }
+
     if output.size >= chunk_bytes {
       print(output.bytes())
       output.clear()
@@ -49,7 +54,7 @@ pub fn print_merged<E>(plan: Plan, all: [Record], print: fn([u8]) fails E) -> Li
   }
 
   print(output.bytes())
-  unmerged
+  to_tell
 }
 
 // Its lists are scratch space.
@@ -57,6 +62,7 @@ type Merger {
   codec: read Codec,
   questions: [Question],
   kept: List<Code>,
+  replaced: List<Code>,
   row: List<Code>,
   edition_row: List<Code>,
   padded: List<u8> = [],  // a record, and then the slack that the codec needs
@@ -65,26 +71,37 @@ type Merger {
 
 fn Merger.new(plan: Plan) -> Merger {
   row = shuffles.blank_rows(1, plan.codec.row_size)
-  Merger { codec: plan.codec, questions: plan.survey.questions, kept: row, row, edition_row: row }
+  Merger {
+    codec: plan.codec,
+    questions: plan.survey.questions,
+    kept: row,
+    replaced: row,
+    row,
+    edition_row: row,
+  }
 }
 
-// Appends all that's written for one person. Returns false if their records had to be left apart.
-fn Merger.write_person(edit self, own: [Record], edit output: Output) -> Bool {
+// Appends all that's written for one person.
+fn Merger.write_person(edit self, own: [Record], edit output: Output) -> Outcome {
   claim @codec == old @codec and (old output).bytes().is_prefix_of(output.bytes())
-  claim if own.size == 1 { result and output.bytes() == (old output).bytes() + own[0] }
-  claim if own.size > 1 {
-    has_best(@codec, own, own.size, @kept)
-      and result == (any record in own { can_hold(@codec, record, @kept) })
-      and (not result or is_merged(@codec, own, @kept, output.bytes()[old output.size..]))
+  claim if own.size == 1 {
+    result is :merged([]) and output.bytes() == (old output).bytes() + own[0]
   }
 
-  claim if not result {
+  claim if own.size > 1 {
+    has_best(@codec, own, own.size, @kept)
+      and (result is :merged(_)) == (any record in own { can_hold(@codec, record, @kept) })
+      and (result is :left_apart
+        or is_merged(@codec, own, @kept, output.bytes()[old output.size..]))
+  }
+
+  claim if result is :left_apart {
     output.bytes() == (old output).bytes() + own.flat_map(record => record)
   }
 
-  if own.size > 1 and @merge(own, edit output) { return true }
+  if own.size > 1 and @merge(own, edit output) { return :merged(@changes(own)) }
   for record in own { output.add(record) }
-  own.size == 1
+  if own.size == 1 { :merged([]) } else { :left_apart }
 }
 
 // Appends the merged record of one person. Returns false if none of their editions can hold it.
@@ -128,6 +145,28 @@ simd fn Merger.merge(edit self, own: [Record], edit output: Output) -> Bool {
   false
 }
 
+// Compares a person's records with what was `kept` of them.
+simd fn Merger.changes(edit self, own: [Record]) -> List<Change> {
+  @replaced.fill(blank)
+  for record in own {
+    @expand(record)
+    for index, question in @questions {
+      code = @row[index]
+      if code != @kept[index] and @replaced[index] == blank and allows(question.codes, code) {
+        @replaced[index] = code
+      }
+    }
+  }
+
+  var changes = List<Change>()
+  for question in 0..@questions.size {
+    from = @replaced[question]
+    if from != blank { changes.push(Change { question, from, to: @kept[question] }) }
+  }
+
+  changes
+}
+
 // Fills `row` with a record's codes.
 inline fn Merger.expand(edit self, record: Record) {
   claim @codec == old @codec and @kept == old @kept
@@ -153,7 +192,12 @@ pub inline fn better(codes: [Span], earlier: Code, later: Code) -> Code {
 inline fn worth(codes: [Span], code: Code) -> Int {
   if code == blank { return 0 }
   if code == refusal { return 2 }
-  if codes.any(span => span.has(code)) { 3 } else { 1 }
+  if allows(codes, code) { 3 } else { 1 }
+}
+
+// A second visit leaves most questions blank, and a list of codes can be long.
+inline fn allows(codes: [Span], code: Code) -> Bool {
+  code != blank and codes.any(span => span.has(code))
 }
 
 // The rest of this file says what's kept, for the claims above.
