@@ -278,6 +278,9 @@ are the totals and the exit codes.
 - A merged record has the best code for each question, on the earliest of the person's editions that
   can hold them all. Records are only left apart if there's no such edition.
 - Merging invents no answer and blanks none. A question that held one of its codes still does.
+- Whenever merging replaces a valid code with a different one, that person is put on the list of those
+  to name. Their entry has just the questions that changed, in order, each with its `from` and `to`.
+  Everyone who's left apart is put on the list too.
 - One visit is enough for a person with one record so far. Once merged, they owe nothing if the visit
   used the same edition, and stored a valid code or a refusal for each listed question that turns out
   to apply, and nothing else.
@@ -285,8 +288,9 @@ are the totals and the exit codes.
 These are only tested:
 - That `visits` lists everyone who owes an answer, with a line for each `ask` and `maybe`. So are the
   list's wording, order and counts.
-- That `merge` holds every record that was read, and prints the people in order. So are naming those
-  who are left apart, and that merging twice changes nothing.
+- That `merge` holds every record that was read, and prints the people in order. So is that merging
+  twice changes nothing.
+- That nobody else is on the list of those to name. So are its order, printing it and the exit code.
 - A whole round of `visits`, `merge` and `check`.
 
 **The rest is only tested:** the command line, reading files and streams, cutting them into pieces,

@@ -26,6 +26,11 @@ pub fn print_merged<E>(plan: Plan, all: [Record], print: fn([u8]) fails E) -> Li
     }
   }
 
+  // Nobody who needs a notice goes without one.
+  claim if succeeds {
+    every Merger.write_person(_, own, _) returned outcome { is_told(result, own, outcome) }
+  }
+
   var merger = Merger(plan), output = Output(), to_tell = List<Notice>()
   by_person = all.group_by(person_key)
   prove every record in all {
@@ -40,6 +45,10 @@ pub fn print_merged<E>(plan: Plan, all: [Record], print: fn([u8]) fails E) -> Li
 
     invariant every key, done in by_person {
       _rest.has(key) or Merger.write_person(own: done) called
+    }
+
+    invariant every Merger.write_person(_, done, _) returned earlier {
+      is_told(to_tell, done, earlier)
     }
 
     outcome = merger.write_person(own, edit output)
@@ -68,6 +77,7 @@ type Merger {
   padded: List<u8> = [],  // a record, and then the slack that the codec needs
 }
   claim @questions == @codec.survey.questions and @questions.size <= @kept.size
+  claim @questions.size <= @replaced.size
 
 fn Merger.new(plan: Plan) -> Merger {
   row = shuffles.blank_rows(1, plan.codec.row_size)
@@ -95,6 +105,7 @@ fn Merger.write_person(edit self, own: [Record], edit output: Output) -> Outcome
         or is_merged(@codec, own, @kept, output.bytes()[old output.size..]))
   }
 
+  claim if own.size > 1 and result is :merged(changes) { are_changes(@codec, own, changes) }
   claim if result is :left_apart {
     output.bytes() == (old output).bytes() + own.flat_map(record => record)
   }
@@ -147,10 +158,22 @@ simd fn Merger.merge(edit self, own: [Record], edit output: Output) -> Bool {
 
 // Compares a person's records with what was `kept` of them.
 simd fn Merger.changes(edit self, own: [Record]) -> List<Change> {
+  proved require has_best(@codec, own, own.size, @kept)
+  claim @codec == old @codec and @kept == old @kept and are_changes(@codec, own, result)
+
   @replaced.fill(blank)
-  for record in own {
+  for done, record in own {
+    invariant @codec == old @codec and @kept == old @kept
+    invariant every other in 0..@questions.size {
+      @replaced[other] == first_replaced(@codec, own, done, other)
+    }
+
     @expand(record)
     for index, question in @questions {
+      invariant every other in 0..@questions.size {
+        @replaced[other] == first_replaced(@codec, own, done + Int(other < index), other)
+      }
+
       code = @row[index]
       if code != @kept[index] and @replaced[index] == blank and allows(question.codes, code) {
         @replaced[index] = code
@@ -169,7 +192,7 @@ simd fn Merger.changes(edit self, own: [Record]) -> List<Change> {
 
 // Fills `row` with a record's codes.
 inline fn Merger.expand(edit self, record: Record) {
-  claim @codec == old @codec and @kept == old @kept
+  claim @codec == old @codec and @kept == old @kept and @replaced == old @replaced
   claim every question in 0..@questions.size {
     @row[question] == stored_in(@codec, record, question)
   }
@@ -252,6 +275,34 @@ spec fn is_merged(codec: Codec, own: [Record], row: [Code], merged: [u8]) -> Boo
   }
 }
 
+// The earliest valid code in the first `count` records that isn't the one that's kept, or blank.
+spec fn first_replaced(codec: Codec, own: [Record], count: Int, question: Int) -> Int {
+  if not 0 < count <= own.size { return blank }
+  earlier = first_replaced(codec, own, count - 1, question)
+  code = stored_in(codec, own[count - 1], question)
+  is_replaced = is_valid(codec, question, code) and code != best(codec, own, own.size, question)
+  if earlier == blank and is_replaced { code } else { earlier }
+}
+
+// Whether they're the changes to just the questions that had a valid code replaced, in order.
+spec fn are_changes(codec: Codec, own: [Record], changes: [Change]) -> Bool {
+  (every at, change in changes {
+    change.from != blank
+      and change.from == first_replaced(codec, own, own.size, change.question)
+      and change.to == best(codec, own, own.size, change.question)
+      and every earlier in 0..at { changes[earlier].question < change.question }
+  })
+    and every question in 0..codec.survey.questions.size {
+      first_replaced(codec, own, own.size, question) == blank
+        or any change in changes { change.question == question }
+    }
+}
+
+spec fn is_told(to_tell: [Notice], own: [Record], outcome: Outcome) -> Bool {
+  first = own.first() else return false
+  outcome is :merged([]) or to_tell.has(Notice { header: records.read_header(first), outcome })
+}
+
 // The harms that must never happen.
 pub proof fn nothing_is_invented_or_lost(codec: Codec, own: [Record], count: Size, question: Size) {
   require count <= own.size
@@ -262,6 +313,38 @@ pub proof fn nothing_is_invented_or_lost(codec: Codec, own: [Record], count: Siz
     stored = stored_in(codec, own[index], question)
     (stored == blank or kept != blank)
       and (is_valid(codec, question, kept) or not is_valid(codec, question, stored))
+  }
+}
+
+pub proof fn no_answer_changes_unlisted(
+  codec: Codec,
+  own: [Record],
+  changes: [Change],
+  index: Size,
+  question: Size,
+) {
+  require are_changes(codec, own, changes), index < own.size
+
+  spec stored = stored_in(codec, own[index], question)
+  claim if is_valid(codec, question, stored) and stored != best(codec, own, own.size, question) {
+    any change in changes { change.question == question }
+  }
+
+  replaced_code_is_found(codec, own, own.size, index, question)
+}
+
+proof fn replaced_code_is_found(
+  codec: Codec,
+  own: [Record],
+  count: Size,
+  index: Size,
+  question: Size,
+) {
+  require index < count <= own.size
+
+  spec stored = stored_in(codec, own[index], question)
+  claim if is_valid(codec, question, stored) and stored != best(codec, own, own.size, question) {
+    first_replaced(codec, own, count, question) != blank
   }
 }
 
