@@ -36,5 +36,10 @@ if [ -w /dev/full ]; then
   done
 fi
 
+cp records district
+expect_exit 2 sh -c '"$PROGRAM" merge survey district records > district'
+grep -q "^skips: district: it's also the output" err
+test ! -s district
+
 expect_exit 0 "$PROGRAM" --help
 grep -q usage out
