@@ -25,6 +25,7 @@ None.
 13. `expand --codes` changes only the cells that were just a listed word. The heading, the lines and
     their order stay. The option never applies to the household, person or edition.
 14. `merge` never replaces a valid answer with a different one without saying so.
+15. No command writes its output to a file that it reads.
 
 ## Other rules
 - `check` lists findings in the order of the records, and then of the full form. Households to
@@ -41,6 +42,9 @@ None.
 - A large file is read as far as it reached when it was opened, and one that shrinks meanwhile is
   refused. Piped input is worked on a piece at a time, or as soon as it pauses for 10 ms. Neither a
   pause nor a failed read is taken for its end.
+- An input that's also the output is reported before any other trouble with the files. If several are,
+  the first on the command line is named. Standard input counts if it's to be read, as in
+  `< district.bin > district.bin`. Nothing is noticed on a system where /dev/stdout can't be looked up.
 - An empty file of records is a district with nobody in it. An empty file of forms is refused.
 - `squeeze` needs the heading that `expand` writes. It takes an empty cell as nothing stored, passes
   over empty lines, accepts a byte-order mark, and refuses quotes.

@@ -17,6 +17,10 @@ missed, invalid or unexpected answer, or if `merge` changes a valid answer or ca
 2 for input that can't be used, and then `visits` and `merge` write nothing on standard output. It's 3
 if output was lost.
 
+Send the output to a new file. If it's a regular file that's also an input or the questionnaire, under
+any name, every command writes nothing there and exits with 2, even after `>>`. **That refusal can't
+bring the data back,** since with `>` the shell empties the file before `skips` starts.
+
 ## Try it
 Build it with `stet build -o tmp/skips`. Then:
 
@@ -123,8 +127,7 @@ other commands judge each record by itself, so merge before you check again:
     total: 6 people, 0 missed, 0 invalid, 1 unexpected, 3 undecidable, 0 households to revisit
 
 `merge` writes one record for each household and person number, in the order that they first appear.
-Later in the input means a later visit, so give the files in that order. Send the output to a new
-file, since the shell empties it before anything is read.
+Later in the input means a later visit, so give the files in that order.
 
 - For each question, it keeps the best that the person's records stored: one of its codes, then a
   refusal, then any other number, then nothing. Among equals, the latest wins.

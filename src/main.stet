@@ -52,6 +52,7 @@ fn report_error(exit_code: u8, message: Str) -> u8 {
 }
 
 fn run(command: Command) -> u8 {
+  pipeline.refuse_output_among(command.paths_read())
   match command {
     :check(file, inputs) => check(Plan(load_questionnaire(file)), inputs)
     :expand(file, inputs, options) => expand(Plan(load_questionnaire(file)), inputs, options)
@@ -153,6 +154,16 @@ fn load_questionnaire(file: cli.File, keeps_rule_texts: Bool = false) -> Questio
 fn Options.numbering(self, survey: Questionnaire) -> Numbering {
   list = @codes else return Numbering()
   numberings.parse(list, survey) catch e { fail Failure.bad_input("--codes: {e.message}") }
+}
+
+fn Command.paths_read(self) -> List<Path?> {
+  match self {
+    :check(file, inputs)
+      | :expand(file, inputs, _)
+      | :squeeze(file, inputs, _)
+      | :visits(file, inputs)
+      | :merge(file, inputs) => [some(file.path())] + paths(inputs)
+  }
 }
 
 fn paths(inputs: Inputs) -> List<Path?> {

@@ -19,6 +19,28 @@ pub fn print(bytes: [u8]) {
   }
 }
 
+// Fails if standard output is a regular file that one of the paths leads to. A path that's none is
+// standard input.
+pub fn refuse_output_among(paths: [Path?]) {
+  output = regular_file("/dev/stdout") else return
+  for path in paths {
+    input = regular_file(path else "/dev/stdin") else continue
+    if input.is_same_file(output) {
+      name = path?.display() else "standard input"
+      fail Failure.bad_input(
+        "{name}: it's also the output, so it may have been emptied. Write to a new file"
+      )
+    }
+  }
+}
+
+// Returns none for a path that can't be looked up, too. A named input's trouble is reported when
+// it's opened, and the standard streams still work on a system that has no paths for them.
+fn regular_file(path: Path) -> io.Stat? {
+  stat = try (io.stat(path) catch _ { none })
+  if stat.kind is :file { stat } else { none }
+}
+
 // A piece with more output than this waits for its turn, and prints it in parts.
 const most_held_bytes = 1 << 20
 
