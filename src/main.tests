@@ -234,6 +234,30 @@ test "every command refuses a questionnaire with a comma in a number" with scena
   })
 }
 
+const radio_questions = "question age 0..120\nquestion works 0..1\nquestion radio 0..1\n"
+
+test "every command refuses a questionnaire with a CR alone" with scenarios {
+  (text, line_number) = each(
+    ("{radio_questions}edition 1\n  age # years\r  works if age >= 15\n  radio\n", 5),
+    ("{radio_questions}edition 1\n  age\n".replace("\n", "\r"), 1),
+  )
+  with_tool(() => {
+    write_file("survey", text)
+    command = each("check", "expand", "squeeze", "visits", "merge")
+    expect run_command("{command} survey", input: record(7, 1, 1, 0b11, [40, 1]))
+      == refused_input("survey: line {line_number}: a CR alone doesn't end a line. Use LF or CR LF")
+  })
+}
+
+test "a questionnaire can mix LF with CR LF" with scenarios {
+  text = "{radio_questions}edition 1\r\n  age # years\r\n\r\n  works if age >= 15\n  radio"
+  with_tool(() => {
+    write_file("survey", text)
+    expect run_command("expand survey", input: record(7, 1, 1, 0b11, [40, 1]))
+      == CommandResult { stdout: "household,person,edition,age,works,radio\n7,1,1,40,1,missed\n" }
+  })
+}
+
 test "other commas separate codes, which may have leading zeros" with scenarios {
   text = """
     question relation 1,2,9
