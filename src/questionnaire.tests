@@ -154,3 +154,25 @@ test "a list means the codes that it gives, unless a comma could be a number's" 
     expect parse(text).questions[0].codes == spans
   }
 }
+
+const lone_cr = "a CR alone doesn't end a line. Use LF or CR LF"
+
+test "wherever CRs are put, they're refused or they change nothing" (places: List<u8>) {
+  sound = "# 2027\n{two_questions}\nedition 1\n  age # years\n  job if age >= 15 \n# the end"
+  var text = copy sound
+  for place in places.first_items(3) { text.insert(place % (text.size + 1), "\r") }
+  text.insert(each(0..=text.size), "\r")
+
+  plain = text.replace("\r\n", "\n")
+  if plain.find('\r') is some(at) {
+    expect mistake_in(text) == "{1 + plain[..at].count("\n")}: {lone_cr}"
+  } else {
+    expect parse(text, keeps_rule_texts: true) == parse(sound, keeps_rule_texts: true)
+  }
+}
+
+test "a CR alone outranks the other mistakes on its line, but not an earlier line's" {
+  line = each("\r", "age\r\r\n", "question a 1,000 # \r.", "question a 5..1\r")
+  expect mistake_in(line) == "1: {lone_cr}"
+  expect mistake_in("question a 5..1\n{line}") == "1: 5..1 is backward"
+}
