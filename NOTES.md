@@ -60,6 +60,8 @@ None.
 - `squeeze --codes` goes by a cell's exact text. With `missed=998`, both `0998` and `invalid:998` are
   still the number 998.
 - A number outside the question's codes is only called invalid if the question is known to apply.
+- A questionnaire's first bad line is the one reported, counted by LFs. On that line, a CR alone
+  outranks other mistakes. A file that isn't UTF-8 is refused as a whole, before any line is judged.
 - A question's name is ASCII letters, digits and `_`, and starts with a letter. It can't be a keyword,
   `household` or `person`.
 - A rule that names a number outside its deciding question's codes is refused, as a likely slip.

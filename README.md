@@ -161,6 +161,9 @@ order that it asks them. A full form has every question, in the order that they 
       works if age >= 15
       hours if works = 1 and age in 15..64, 70
 
+Lines end with LF or CR LF. A CR that isn't directly followed by LF is refused, even in a comment or
+at the very end.
+
 The last line needs no ending, so **a questionnaire that was cut off can go unnoticed.** Losing two
 bytes turns a last `age >= 15` into `age >= 1`, with no warning. Look at the end of a copy before you
 use it.

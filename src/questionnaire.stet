@@ -69,7 +69,7 @@ pub fn parse(text: Str, keeps_rule_texts: Bool = false) -> Questionnaire {
   var parser = Parser { keeps_rule_texts }
   lines = text.trim_prefix("\u{feff}").lines()
   for index, line in lines {
-    parser.add_line(line.cut('#').0) catch Problem(problem) {
+    parser.add_line(line) catch Problem(problem) {
       fail Mistake { line_number: index + 1, message: problem.message }
     }
   }
@@ -96,7 +96,13 @@ type Parser {
     }
   }
 
-fn Parser.add_line(edit self, line: Str) {
+fn Parser.add_line(edit self, with_comment: Str) {
+  // An editor may show a new line there, which a comment would swallow.
+  if with_comment.has('\r') {
+    fail Problem { message: "a CR alone doesn't end a line. Use LF or CR LF" }
+  }
+
+  line = with_comment.cut('#').0
   if has_thousands_comma(line) {
     fail Problem {
       message: "a number can't have a comma in it. Between two codes, put a space after the comma",
