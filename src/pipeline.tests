@@ -1,4 +1,5 @@
 // Pieces are a few bytes long here, so that several cores race for the baton and the turn to print.
+import file_details
 import sim
 import system { FakeDisk, FakeStdin, FakeStdout }
 
@@ -27,15 +28,26 @@ Shouter is Job {
   }
 }
 
+// Its time is in nanoseconds.
+type Version { text: Text, modified: Int = 0 }
+
+fn Version.write_over(self, path: Path) {
+  file = io.open_to_write(path)
+  file.write_at(0, @text)
+  file.resize(@text.size)
+  time = system.FileTime.from_nanos(@modified)
+  file_details.set_times(path, time, time)
+}
+
 // Returns how many words there were, or the complaint.
-// A file is given the `later_size` once it's open, and before any of it is read.
-fn shout(path: Path?, piece: Size, later_size: Size? = none) -> Text {
+// A file is written over with its `later` version once it's open, and before any of it is read.
+fn shout(path: Path?, piece: Size, later: Version? = none) -> Text {
   counts = run(
     path,
     Sizes { piece, slack: 3 },
     () => {
-      if path is some(named) and later_size is some(size) {
-        io.open_to_write(named).resize(size) catch _ { panic("the disk has no faults") }
+      if path is some(named) and later is some(version) {
+        version.write_over(named) catch _ { panic("the disk has no faults") }
       }
 
       Shouter {}
@@ -125,7 +137,7 @@ test "a file that shrinks is refused, after the whole pieces that it still had" 
   Fs.files["words"] = copy words.bytes
   kept = each(8, 9, 15)
   simulate(only: [], () => {
-    expect shout("words", 8, later_size: kept)
+    expect shout("words", 8, later: Version { text: words[..kept] })
       == `bad_input("words: it has changed since it was read")`
   })
 
@@ -135,17 +147,27 @@ test "a file that shrinks is refused, after the whole pieces that it still had" 
 test "so is a small one, which is read as a stream" {
   Fs.files["words"] = copy words.repeat(100).bytes
   simulate(only: [], () => {
-    expect shout("words", 100_000, later_size: each(0, 8, 5000)) == `bad_input("words: it's busy")`
+    expect shout("words", 100_000, later: Version { text: words.repeat(100)[..each(0, 8, 5000)] })
+      == `bad_input("words: it's busy")`
   })
 }
 
 test "a file that grows is read as far as it reached when it was opened" {
   Fs.files["words"] = copy words.bytes
   simulate(only: [], () => {
-    expect shout("words", each(7, 8), later_size: words.size + 4) == "12"
+    expect shout("words", each(7, 8), later: Version { text: "{words}nine" }) == "12"
   })
 
   expect Stdout.out.utf8_lossy() == words.upper_ascii()
+}
+
+const changed = `bad_input("words: it changed while it was being read")`
+
+test "a file that's copied over is refused" {
+  Fs.files["words"] = copy words.bytes
+  simulate(only: [], () => {
+    expect shout("words", 8, later: Version { text: "zero {words}" }) == changed
+  })
 }
 
 test "output that's too long to hold is printed in parts, and still in order" {
