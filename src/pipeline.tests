@@ -133,12 +133,13 @@ test "a failed read isn't the end of a stream, and a word that it cuts isn't use
   expect Stdout.out.utf8_lossy() == "ONE TWO "
 }
 
+const changed = `bad_input("words: it changed while it was being read")`
+
 test "a file that shrinks is refused, after the whole pieces that it still had" {
   Fs.files["words"] = copy words.bytes
   kept = each(8, 9, 15)
   simulate(only: [], () => {
-    expect shout("words", 8, later: Version { text: words[..kept] })
-      == `bad_input("words: it has changed since it was read")`
+    expect shout("words", 8, later: Version { text: words[..kept] }) == changed
   })
 
   expect Stdout.out.utf8_lossy() == "ONE TWO "
@@ -148,25 +149,39 @@ test "so is a small one, which is read as a stream" {
   Fs.files["words"] = copy words.repeat(100).bytes
   simulate(only: [], () => {
     expect shout("words", 100_000, later: Version { text: words.repeat(100)[..each(0, 8, 5000)] })
-      == `bad_input("words: it's busy")`
+      == changed
   })
 }
 
-test "a file that grows is read as far as it reached when it was opened" {
+test "a file that grows is refused, after what it had when it was opened" {
   Fs.files["words"] = copy words.bytes
   simulate(only: [], () => {
-    expect shout("words", each(7, 8), later: Version { text: "{words}nine" }) == "12"
+    expect shout("words", each(7, 8), later: Version { text: "{words}nine" }) == changed
   })
 
   expect Stdout.out.utf8_lossy() == words.upper_ascii()
 }
 
-const changed = `bad_input("words: it changed while it was being read")`
-
 test "a file that's copied over is refused" {
   Fs.files["words"] = copy words.bytes
   simulate(only: [], () => {
     expect shout("words", 8, later: Version { text: "zero {words}" }) == changed
+  })
+}
+
+// Each text has from 0 to 255 words, so it can be smaller or larger than a piece.
+test "a file is refused just if its size or its time changes" (first: u8, second: u8, piece: u8) {
+  (text, other) = ("a ".repeat(first), each("b ", "bad ").repeat(second))
+  original = Version { text, modified: 1 }
+  later = each(
+    original,
+    Version { text, modified: each(0, 2) },
+    Version { text: other, modified: if other.size == text.size { 2 } else { 1 } },
+  )
+  original.write_over("words")
+  simulate(only: [], () => {
+    outcome = shout("words", 1 + Int(piece), later)
+    expect outcome == if later == original { "{first}" } else { changed }
   })
 }
 
