@@ -26,6 +26,8 @@ None.
     their order stay. The option never applies to the household, person or edition.
 14. `merge` never replaces a valid answer with a different one without saying so.
 15. No command writes its output to a file that it reads.
+16. A regular file of records or forms whose size or modification time changes while it's being read
+    is refused, whether it's named or is standard input.
 
 ## Other rules
 - `check` lists findings in the order of the records, and then of the full form. Households to
@@ -39,9 +41,10 @@ None.
   leaves it out, but still lists the open questions that depend on it.
 - If any of `merge`'s output is lost, it reports only that, and names nobody.
 - For `merge`, a code is valid if it's one of its question's, whether or not the question applies.
-- A large file is read as far as it reached when it was opened, and one that shrinks meanwhile is
-  refused. Piped input is worked on a piece at a time, or as soon as it pauses for 10 ms. Neither a
-  pause nor a failed read is taken for its end.
+- A file counts as being read from when it's opened, in its turn, until all its records or lines have
+  been dealt with. If a change in that time also looks like damage, it's the change that's reported.
+- Piped input is worked on a piece at a time, or as soon as it pauses for 10 ms. Neither a pause nor a
+  failed read is taken for its end.
 - An input that's also the output is reported before any other trouble with the files. If several are,
   the first on the command line is named. Standard input counts if it's to be read, as in
   `< district.bin > district.bin`. Nothing is noticed on a system where /dev/stdout can't be looked up.

@@ -21,6 +21,11 @@ Send the output to a new file. If it's a regular file that's also an input or th
 any name, every command writes nothing there and exits with 2, even after `>>`. **That refusal can't
 bring the data back,** since with `>` the shell empties the file before `skips` starts.
 
+A regular file of records or forms is refused too if its size or modification time changes while it's
+being read, even if it only grows. **Discard what was printed,** since it may mix two versions. A change
+that keeps both the size and the time goes unnoticed. A file that's replaced by `mv` is read to its end
+as it was, and pipes aren't checked.
+
 ## Try it
 Build it with `stet build -o tmp/skips`. Then:
 

@@ -45,7 +45,8 @@ fn regular_file(path: Path) -> io.Stat? {
 const most_held_bytes = 1 << 20
 
 // Reads standard input if there's no path. Returns what each core's job comes to, or fails at the
-// input's first fault, once all that came before it is printed.
+// input's first fault, once all that came before it is printed. It also fails if the input is a
+// regular file that has changed by then.
 pub fn run<J: Job, R: Copy + Owned>(
   path: Path?,
   sizes: Sizes,
@@ -53,46 +54,85 @@ pub fn run<J: Job, R: Copy + Owned>(
   outcome: concurrent fn(take J) -> R,
   describe: fn(Fault) -> Text,
 ) -> List<R> {
-  input = open(path, sizes) catch e { fail unreadable(e) }
-  Input { name, file, stream, core_count } = take input
-  with Turns = Relay(stream, core_count) {
-    cores.map(List.filled_by(core_count, core => Size(core)), core => {
+  var input = open(path, sizes) catch e { fail unreadable(e) }
+  with Turns = Relay(input.stream.take(), input.core_count) {
+    outcomes = cores.map(List.filled_by(input.core_count, core => Size(core)), core => {
       var job = new_job(), worker = Worker(core, sizes)
-      worker.run(file, edit job) catch Stopped(_) {}
+      worker.run(input.sized_file(), edit job) catch Stopped(_) {}
       outcome(job)
-    }) catch Fault(fault) {
-      fail Failure.bad_input("{name}: {describe(fault)}")
+    }) catch e {
+      match e {
+        Failure(failure) => fail failure
+        io.Error(problem) => fail input.failed_read(problem)
+        Fault(fault) => {
+          input.refuse_if_changed()
+          fail Failure.bad_input("{input.name}: {describe(fault)}")
+        }
+      }
     }
+
+    input.refuse_if_changed()
+    outcomes
   }
 }
 
-// A file that cores can read side by side. What's added to it after it's opened isn't read.
-type SizedFile { file: io.File, size: Size }
-
-// It has either a `file` or a `stream`.
-type Input { name: Text, file: SizedFile? = none, stream: io.Reader? = none, core_count: Size }
+// It has either a `size`, so that cores can read its file side by side, or a `stream`.
+type Input {
+  name: Text,
+  file: io.File?,      // none for a standard input that can only be read in order
+  at_start: io.Stat?,  // none unless it's a regular file
+  size: Size? = none,
+  stream: io.Reader? = none,
+  core_count: Size,
+}
 
 fn open(path: Path?, sizes: Sizes) -> Input {
   opened: io.File? = if path is some(named) { io.open(named) } else { io.open_stdin() }
+  at_start = stat_if_regular(opened)
   file = take opened else {
     stream = io.stdin()
-    return Input { name: stream.name, stream, core_count: cores.count() }
+    return Input { name: stream.name, file: none, at_start, stream, core_count: cores.count() }
   }
 
   // A small file is read in order too, since those in /proc and /sys don't know their sizes.
   name = copy file.name
-  size = file.reader().size()
+  stream = file.reader()
+  size = stream.size()
   if size is some(known) and known > sizes.piece {
-    core_count = min(cores.count(), known / sizes.piece)
-    return Input { name, file: SizedFile { file, size: known }, core_count }
+    return Input { name, file, at_start, size, core_count: min(cores.count(), known / sizes.piece) }
   }
 
-  Input {
-    name,
-    stream: file.into_reader(),
-    core_count: if size is none { cores.count() } else { 1 },
+  Input { name, file, at_start, stream, core_count: if size is none { cores.count() } else { 1 } }
+}
+
+// This goes by the open file and not its name, which `mv` may give to another. Standard input is a
+// regular file with no `io.File` if it was partly read, or is open for writing too.
+fn stat_if_regular(file: read io.File?) -> io.Stat? {
+  stat = (file else return regular_file("/dev/stdin")).stat()
+  if stat.kind is :file { stat } else { none }
+}
+
+fn Input.refuse_if_changed(self) {
+  earlier = @at_start else return
+  now = stat_if_regular(@file) catch e { fail unreadable(e) }
+  if now?.size != earlier.size or now?.modified != earlier.modified { fail @changed() }
+}
+
+// A reader calls a regular file busy if it has shrunk.
+fn Input.failed_read(self, problem: io.Error) -> Failure {
+  if @at_start is not none and problem.reason is :changed | :busy {
+    @changed()
+  } else {
+    unreadable(problem)
   }
 }
+
+fn Input.changed(self) -> Failure { :bad_input("{@name}: it changed while it was being read") }
+
+// What's added to it after it's opened isn't read.
+type SizedFile { file: read io.File, size: Size }
+
+fn Input.sized_file(self) -> SizedFile? { SizedFile { file: try @file, size: try @size } }
 
 // Another core has failed.
 type Stopped {}
@@ -112,7 +152,7 @@ fn Worker.run<J: Job>(edit self, file: read SizedFile?, edit job: J) {
     index = Turns.next_index()
     (baton, fresh) = @read(index, file) catch io.Error(e) {
       wait_for_turn(index)
-      fail unreadable(e)
+      fail e
     }
 
     if baton.is_over {
