@@ -1,3 +1,5 @@
+import tasks
+
 fn listed(ledgers: [Ledger]) -> List<(u32, Int)> {
   var households = List<(u32, Int)>()
   for_each(ledgers, (household, owed) => households.push((household, owed)))
@@ -40,4 +42,27 @@ test "nor do they when ledgers are joined, as those of many files are" {
 
   expect listed([total]) == List.filled_by(1000, household => (u32(household), 40))
   expect total.blocks[0].entries.size < 2 * untidy_bytes
+}
+
+// Every file has ledgers of its own, so whatever they set up is paid for again and again.
+test "a ledger's size goes by its debts, and not by their households' numbers" (
+  debtors: List<u32>,
+) {
+  households = debtors + [each(0, u32.max_value())]
+  total = tasks.isolated(
+    limits: tasks.Limits { memory: (1 << 16) + 1000 * households.size },
+    () => {
+      var joined = Ledger()
+      for some_households in households.chunks(3) {
+        var ledger = Ledger()
+        for household in some_households { ledger.add(household, 1) }
+        joined.add_all(ledger)
+      }
+
+      joined
+    },
+  )
+
+  expect listed([total]).flat_map(((household, owed)) => List.filled(owed, household))
+    == households.sorted()
 }

@@ -21,8 +21,10 @@ const survey = """
 
 const refused = 0xffff
 
-fn record(household: u8, person: u8, edition: u8, mask: u8, codes: [Int]) -> List<u8> {
-  var bytes: List<u8> = [household, 0, 0, 0, person, 0, edition, 0, mask]
+fn record(household: u32, person: u8, edition: u8, mask: u8, codes: [Int]) -> List<u8> {
+  var bytes = List<u8>()
+  bytes.put_le32(household)
+  bytes.extend([person, 0, edition, 0, mask])
   for code in codes { bytes.put_le16(u16(code)) }
   bytes
 }
@@ -109,6 +111,28 @@ test "check lists the findings, and the households to revisit" with scenarios {
     write_file("first", district()[..48])
     write_file("rest", district()[48..])
     expect run_command("check survey first rest").stdout == expected
+  })
+}
+
+test "a household's debts are joined across files, however large its number is" with scenarios {
+  expected = """
+    missed: household 2139062143, person 1: hours
+    missed: household 0, person 1: sex
+    invalid: household 1073741824, person 1: sex = 3
+    missed: household 2139062143, person 2: sex
+    revisit: household 0: 1 answer owed
+    revisit: household 1073741824: 1 answer owed
+    revisit: household 2139062143: 2 answers owed
+    total: 5 people, 3 missed, 1 invalid, 0 unexpected, 0 undecidable, 3 households to revisit
+
+    """
+  with_tool(() => {
+    write_file("survey", family_survey)
+    write_file("a", record(0x7f7f_7f7f, 1, 1, 0b111, [1, 40, 1]) + record(0, 1, 1, 0b10, [4]))
+    write_file("b", record(0x4000_0000, 1, 1, 0b11, [3, 4]))
+    write_file("c", "")
+    write_file("d", record(0x7f7f_7f7f, 2, 1, 0b10, [9]) + record(0x4000_0001, 1, 1, 0b11, [1, 4]))
+    expect run_command("check survey a b c d") == CommandResult { exit_code: 1, stdout: expected }
   })
 }
 
