@@ -7,12 +7,12 @@ import masks
 
 const block_size = 1 << 16
 
-// Its blocks go by the upper half of a household's number.
-pub type Ledger { blocks: List<Block> = [] }
-  claim @blocks.size <= 1 << 16
+// Its blocks go by the upper half of a household's number. Every file gets new ledgers, so a block
+// isn't made until it has a debt.
+pub type Ledger { blocks: Map<u16, Block> = Map() }
 
 pub spec fn Ledger.owed(self, household: u32) -> Int {
-  if @blocks.get(household / block_size) is some(block) {
+  if @blocks.get(u16(household / block_size)) is some(block) {
     block.owed(household % block_size)
   } else {
     0
@@ -58,9 +58,7 @@ pub fn Ledger.add(edit self, household: u32, owed: Size) {
     @owed(each) == (old self).owed(each) + if each == household { owed } else { 0 }
   }
 
-  index = household / block_size
-  if index >= @blocks.size { @blocks.grow_to(index + 1, Block {}) }
-  edit block = @blocks[index]
+  edit block = @blocks.get_or_insert(u16(household / block_size), Block {})
   block.add(Debt { household: u16(household % block_size), owed })
   if block.entries.size > block.tidy_at { block.tidy() }
 }
@@ -71,7 +69,24 @@ pub fn Ledger.add_all(edit self, take other: Ledger) {
   }
 
   if @blocks.size < other.blocks.size { swap(edit @blocks, edit other.blocks) }
-  for index, edit block in other.blocks { @blocks[index].append(replace(edit block, Block {})) }
+  spec larger = self
+  for index, block in other.blocks {
+    invariant every each: u32 {
+      @owed(each)
+        == larger.owed(each) + if _rest.has(u16(each / block_size)) { 0 } else { other.owed(each) }
+    }
+
+    @blocks.get_or_insert(index, Block {}).append(block)
+  }
+}
+
+// One more than its highest block's index.
+fn Ledger.end_of_blocks(self) -> Size {
+  claim result <= 1 << 16 and every index, _ in @blocks { index < result }
+
+  var end: Size = 0
+  for index, _ in @blocks { end = max(end, Size(index) + 1) }
+  end
 }
 
 inline fn Block.add(edit self, debt: Debt) {
@@ -84,7 +99,7 @@ inline fn Block.add(edit self, debt: Debt) {
 }
 
 // The other block's first step is from household 0, so it's the only one that has to change.
-fn Block.append(edit self, take other: Block) {
+fn Block.append(edit self, other: Block) {
   claim every low in 0..block_size { @owed(low) == (old self).owed(low) + other.owed(low) }
 
   if other.entries.is_empty() { return }
@@ -128,7 +143,7 @@ pub inline fn for_each<E>(ledgers: [Ledger], visit: fn(u32, Size) fails E) {
     }
   }
 
-  block_count = ledgers.map(ledger => ledger.blocks.size).max() else 0
+  block_count = ledgers.map(ledger => ledger.end_of_blocks()).max() else 0
   if block_count == 0 { return }
 
   var sums = Sums(), debts = List<Debt>()
@@ -198,7 +213,7 @@ fn Sums.add_block(edit self, ledgers: [Ledger], index: Size) {
   }
 
   for ledger in ledgers {
-    if ledger.blocks.get(index) is some(block) { @add(block) }
+    if ledger.blocks.get(u16(index)) is some(block) { @add(block) }
   }
 }
 

@@ -29,7 +29,7 @@ test "households that keep coming back take no more room" {
   }
 
   expect listed([ledger]) == [(0, 15_000), (7, 15_000), (65_535, 15_000), (u32.max_value(), 15_000)]
-  expect ledger.blocks.all(block => block.entries.size < untidy_bytes + 100)
+  expect ledger.blocks.all((_, block) => block.entries.size < untidy_bytes + 100)
 }
 
 test "nor do they when ledgers are joined, as those of many files are" {
