@@ -246,7 +246,7 @@ since the claims take those from the code.
 - A questionnaire that's accepted asks each question at most once on a form, after its deciders.
 
 That the rules and codes are the ones that the questionnaire's text gives is only tested. So is
-refusing a number with a comma in it.
+refusing a number with a comma in it, or a CR alone.
 
 **Forms.** These are proved, with or without `--codes` unless they say otherwise:
 - `expand` writes a line for each person in a batch, with their numbers and the cell for each
@@ -305,11 +305,12 @@ These are only tested:
 - A whole round of `visits`, `merge` and `check`.
 
 **The rest is only tested:** the command line, reading files and streams, cutting them into pieces,
-and keeping the cores' output in order. Those tests include streams that pause or fail, and files
-that shrink or grow. All five commands are compared with a plain model on generated censuses.
+and keeping the cores' output in order. Those tests include streams that pause or fail, files that
+change while they're read, and an output that's also an input. All five commands are compared with a
+plain model on generated censuses.
 test/large.py runs the built program on a million people, on a form of 20,000 questions and on one of
 a single question, and compares every line of the reports, forms and lists, and the merged records.
-It also tries damage far into the records.
+It also tries damage far into the records. test/many_files.py times `check` on 100,000 inputs.
 
 It's proved that `squeeze` never carries more of an unfinished line into the next piece than its limit
 on a line's length. The size of that limit, and all else about memory, is only tested or measured.
@@ -321,7 +322,8 @@ safe are checked as it runs.
 An input is cut into pieces, which every core works on. The output is the same however many cores
 there are, and `STET_CORES=1` uses just one. `check`, `expand` and `squeeze` stream their input, so
 only the list of households to revisit grows with it. Each core's buffers grow with the length of the
-form. Every edition has a table of all the questions, so 2,000 editions of 2,000 questions take 200 MB.
+form. Every edition has a table of all the questions, so 2,000 editions of 2,000 questions take 200 MB,
+or 400 MB if each asks them all.
 
 slow/region.py makes a region of ten million people and 120 questions, which is 1.1 GB of records
 and 7.3 GB of forms, and times the commands on it. These are from an AMD EPYC with AVX-512, with the
@@ -337,12 +339,15 @@ input cached and the output discarded. Writing it to a file can take far longer 
 
 The last two have -1 to -5 for the five words, which brings the forms down to 3.5 GB.
 
+Ten million people on a short form, in 100,000 files, take `check` about 1.5 s, however their
+households are numbered.
+
 The cores wake one another for every piece. Where waking is slow, as on some virtual machines, four
 can take twice as long as one. Try `STET_CORES=2` there.
 
 `visits` and `merge` read on every core, and then write on one. These are for the same region with a
 million second visits, 1.25 GB in all, of which about a tenth owes an answer. They're from an Intel
-Xeon, where `check` takes 0.45 s on four cores.
+Xeon, where `check` takes 0.45 s on four cores, and don't include finding and naming changed answers.
 
 | Command | Four cores | One core | Four cores, all records shuffled | Memory |
 |-|-|-|-|-|
@@ -352,3 +357,6 @@ Xeon, where `check` takes 0.45 s on four cores.
 `visits` holds the records that owe an answer. `merge` holds every record, and about 150 bytes more for
 each person. If all eleven million records are empty, so that every question is listed, `visits` takes
 24 s and 1 GB.
+
+`merge` also holds each change until its output is written. Every second visit in this region changes
+answers, which makes 500 MB of lines on standard error. On the EPYC, that adds 1.2 s and 360 MB.
