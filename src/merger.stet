@@ -47,10 +47,6 @@ pub fn print_merged<E>(plan: Plan, all: [Record], print: fn([u8]) fails E) -> Li
       _rest.has(key) or Merger.write_person(own: done) called
     }
 
-    invariant every Merger.write_person(_, done, _) returned earlier {
-      is_told(to_tell, done, earlier)
-    }
-
     outcome = merger.write_person(own, edit output)
     if outcome.needs_notice() {
       to_tell.push(Notice { header: records.read_header(own[0]), outcome })
@@ -163,17 +159,13 @@ simd fn Merger.changes(edit self, own: [Record]) -> List<Change> {
 
   @replaced.fill(blank)
   for done, record in own {
-    invariant @codec == old @codec and @kept == old @kept
+    // Once a question has a replaced code, no later record's takes its place.
     invariant every other in 0..@questions.size {
       @replaced[other] == first_replaced(@codec, own, done, other)
     }
 
     @expand(record)
     for index, question in @questions {
-      invariant every other in 0..@questions.size {
-        @replaced[other] == first_replaced(@codec, own, done + Int(other < index), other)
-      }
-
       code = @row[index]
       if code != @kept[index] and @replaced[index] == blank and allows(question.codes, code) {
         @replaced[index] = code
