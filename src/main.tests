@@ -2,65 +2,15 @@
 import random
 import tasks
 import server/scenarios { CommandResult, run_command, start_command, write_file }
+import ./commands/samples {
+  district, district_forms, family_heading, family_survey, radio_questions, record, refused,
+  short_heading, short_survey, work_heading, work_survey,
+}
 import ./model
 
-const survey = """
-  question age 0..120
-  question works 0..1
-  question hours 0..168
-
-  edition 1
-    age
-    works if age >= 15
-
-  edition 2
-    age
-    works if age >= 12
-    hours if works = 1
-  """
-
-const refused = 0xffff
-
-fn record(household: u32, person: u8, edition: u8, mask: u8, codes: [Int]) -> List<u8> {
-  var bytes = List<u8>()
-  bytes.put_le32(household)
-  bytes.extend([person, 0, edition, 0, mask])
-  for code in codes { bytes.put_le16(u16(code)) }
-  bytes
-}
-
-fn district() -> List<u8> {
-  concat([
-    record(1, 1, 2, 0b111, [40, 1, 0]),
-    record(1, 2, 2, 0b001, [0]),
-    record(2, 1, 1, 0b001, [13]),
-    record(3, 1, 2, 0b001, [13]),
-    record(4, 1, 2, 0b111, [5, 1, refused]),
-    record(5, 1, 2, 0b011, [refused, 1]),
-    record(3, 2, 2, 0b100, [refused]),
-    record(2, 2, 2, 0b111, [30, 1, 200]),
-  ])
-}
-
-const heading = "household,person,edition,age,works,hours\n"
-
-const district_forms = heading + """
-  1,1,2,40,1,0
-  1,2,2,0,skipped,skipped
-  2,1,1,13,skipped,absent
-  3,1,2,13,missed,undecidable
-  4,1,2,5,unexpected:1,unexpected:refused
-  5,1,2,refused,undecidable:1,undecidable
-  3,2,2,missed,undecidable,undecidable:refused
-  2,2,2,30,1,invalid:200
-
-  """
-
-fn with_tool(scene: fn()) {
-  scenarios.run(main, autostart: false, files: [("survey", survey)], () => {
-    write_file("district", district())
-    scene()
-  })
+// The machine starts with just the questionnaire, in the file `survey`.
+fn with_tool(survey: [u8], scene: fn()) {
+  scenarios.run(main, autostart: false, files: [("survey", survey)], scene)
 }
 
 // Returns the exit code, the output and the errors of a command whose output isn't text. There's a
@@ -82,7 +32,8 @@ fn refused_input(message: Str, stdout: Str = "") -> CommandResult {
 }
 
 test "expand shows every kind of mark" with scenarios {
-  with_tool(() => {
+  with_tool(work_survey, () => {
+    write_file("district", district())
     expect run_command("expand survey district") == CommandResult { stdout: district_forms }
   })
 }
@@ -104,7 +55,8 @@ test "check lists the findings, and the households to revisit" with scenarios {
     total: 8 people, 2 missed, 1 invalid, 2 unexpected, 5 undecidable, 2 households to revisit
 
     """
-  with_tool(() => {
+  with_tool(work_survey, () => {
+    write_file("district", district())
     expect run_command("check survey district") == CommandResult { exit_code: 1, stdout: expected }
 
     // Household 3 has a person in each of these files.
@@ -126,8 +78,7 @@ test "a household's debts are joined across files, however large its number is" 
     total: 5 people, 3 missed, 1 invalid, 0 unexpected, 0 undecidable, 3 households to revisit
 
     """
-  with_tool(() => {
-    write_file("survey", family_survey)
+  with_tool(family_survey, () => {
     write_file("a", record(0x7f7f_7f7f, 1, 1, 0b111, [1, 40, 1]) + record(0, 1, 1, 0b10, [4]))
     write_file("b", record(0x4000_0000, 1, 1, 0b11, [3, 4]))
     write_file("c", "")
@@ -142,7 +93,7 @@ test "a refusal is nobody's fault, and sends nobody back" with scenarios {
     total: 1 person, 0 missed, 0 invalid, 0 unexpected, 1 undecidable, 0 households to revisit
 
     """
-  with_tool(() => {
+  with_tool(work_survey, () => {
     expect run_command("check survey", input: record(1, 1, 1, 0b1, [refused]))
       == CommandResult { stdout: expected }
   })
@@ -154,9 +105,10 @@ test "an undecidable answer is no fault, even one that can't be right" with scen
     total: 1 person, 0 missed, 0 invalid, 0 unexpected, 1 undecidable, 0 households to revisit
 
     """
-  with_tool(() => {
-    // The age alone rules the question out, and 5000 isn't one of its codes.
-    write_file("survey", survey.replace("works = 1", "works = 1 and age >= 15"))
+
+  // The age alone rules the question out, and 5000 isn't one of its codes.
+  survey = work_survey.replace("works = 1", "works = 1 and age >= 15")
+  with_tool(survey, () => {
     expect run_command("check survey", input: record(1, 1, 2, 0b111, [13, refused, 5000]))
       == CommandResult { stdout: expected }
   })
@@ -169,7 +121,7 @@ test "a person's second record doesn't clear what the first one owes" with scena
     total: 2 people, 1 missed, 0 invalid, 0 unexpected, 0 undecidable, 1 household to revisit
 
     """
-  with_tool(() => {
+  with_tool(work_survey, () => {
     records = record(1, 1, 1, 0b01, [40]) + record(1, 1, 1, 0b11, [40, 1])
     expect run_command("check survey", input: records)
       == CommandResult { exit_code: 1, stdout: expected }
@@ -178,15 +130,14 @@ test "a person's second record doesn't clear what the first one owes" with scena
 
 test "a question's name is reported whole, however long it is" with scenarios {
   name = "abcdefghij".repeat(30).first_bytes(each(31, 32, 33, 300))
-  with_tool(() => {
-    write_file("survey", "question {name} 0..9\nedition 1\n{name}")
+  with_tool("question {name} 0..9\nedition 1\n{name}", () => {
     expect run_command("check survey", input: record(1, 1, 1, 0b1, [10])).stdout
       .starts_with("invalid: household 1, person 1: {name} = 10\nrevisit: ")
   })
 }
 
 test "after damage, check gives no list of visits that could pass for the whole" with scenarios {
-  with_tool(() => {
+  with_tool(work_survey, () => {
     expect run_command(
       "check survey",
       input: record(1, 1, 1, 0b1, [40]) + record(1, 2, 1, 0b100, []),
@@ -199,7 +150,8 @@ test "after damage, check gives no list of visits that could pass for the whole"
 }
 
 test "a reader that goes away ends the run quietly" with scenarios {
-  with_tool(() => {
+  with_tool(work_survey, () => {
+    write_file("district", district())
     process = start_command("{each("check", "expand", "visits", "merge")} survey district")
     process.close_output()
     expect process.wait_for_exit(1m) == 141 and process.stderr() == ""
@@ -207,21 +159,22 @@ test "a reader that goes away ends the run quietly" with scenarios {
 }
 
 test "records come from several files, or from standard input" with scenarios {
-  with_tool(() => {
+  with_tool(work_survey, () => {
     write_file("first", district()[..15])
     write_file("rest", district()[15..])
     expect run_command("expand survey first rest") == CommandResult { stdout: district_forms }
     expect run_command("expand survey", input: district()).stdout == district_forms
     expect run_command("expand survey - rest", input: district()[..15]).stdout == district_forms
-    expect run_command("expand survey") == CommandResult { stdout: heading }
+    expect run_command("expand survey") == CommandResult { stdout: work_heading }
   })
 }
 
 test "input that can't be used is reported with its place" with scenarios {
-  with_tool(() => {
+  with_tool(work_survey, () => {
+    write_file("district", district())
     expect run_command("expand nowhere") == refused_input("nowhere: no such file or folder")
     expect run_command("expand survey nowhere")
-      == refused_input("nowhere: no such file or folder", heading)
+      == refused_input("nowhere: no such file or folder", work_heading)
 
     write_file("typo", "question age 0..120\nedition 1\nsex")
     expect run_command("expand typo")
@@ -230,11 +183,11 @@ test "input that can't be used is reported with its place" with scenarios {
     write_file("cut", district()[..20])
     expect run_command("expand survey cut district") == refused_input(
       "cut: record 2, at byte 15: the input ends in the middle of the record",
-      "{heading}1,1,2,40,1,0\n",
+      "{work_heading}1,1,2,40,1,0\n",
     )
     expect run_command("expand survey", input: record(1, 1, 3, 0, [])) == refused_input(
       "standard input: record 1, at byte 0: the questionnaire has no edition 3",
-      heading,
+      work_heading,
     )
   })
 }
@@ -250,23 +203,19 @@ test "every command refuses a questionnaire with a comma in a number" with scena
     ("question hours 0..168,999\nedition 1\n  hours\n", 1),
   )
   message = "a number can't have a comma in it. Between two codes, put a space after the comma"
-  with_tool(() => {
-    write_file("survey", text)
+  with_tool(text, () => {
     command = each("check", "expand", "squeeze", "visits", "merge")
     expect run_command("{command} survey", input: record(1, 1, 1, 0b1, [9000]))
       == refused_input("survey: line {line_number}: {message}")
   })
 }
 
-const radio_questions = "question age 0..120\nquestion works 0..1\nquestion radio 0..1\n"
-
 test "every command refuses a questionnaire with a CR alone" with scenarios {
   (text, line_number) = each(
     ("{radio_questions}edition 1\n  age # years\r  works if age >= 15\n  radio\n", 5),
     ("{radio_questions}edition 1\n  age\n".replace("\n", "\r"), 1),
   )
-  with_tool(() => {
-    write_file("survey", text)
+  with_tool(text, () => {
     command = each("check", "expand", "squeeze", "visits", "merge")
     expect run_command("{command} survey", input: record(7, 1, 1, 0b11, [40, 1]))
       == refused_input("survey: line {line_number}: a CR alone doesn't end a line. Use LF or CR LF")
@@ -275,8 +224,7 @@ test "every command refuses a questionnaire with a CR alone" with scenarios {
 
 test "a questionnaire can mix LF with CR LF" with scenarios {
   text = "{radio_questions}edition 1\r\n  age # years\r\n\r\n  works if age >= 15\n  radio"
-  with_tool(() => {
-    write_file("survey", text)
+  with_tool(text, () => {
     expect run_command("expand survey", input: record(7, 1, 1, 0b11, [40, 1]))
       == CommandResult { stdout: "household,person,edition,age,works,radio\n7,1,1,40,1,missed\n" }
   })
@@ -300,23 +248,22 @@ test "other commas separate codes, which may have leading zeros" with scenarios 
     7,2,1,9,invalid:14,skipped,skipped
 
     """
-  with_tool(() => {
-    write_file("survey", text)
+  with_tool(text, () => {
     records = record(7, 1, 1, 0b111, [2, 99, 1100]) + record(7, 2, 1, 0b011, [9, 14])
     expect run_command("expand survey", input: records) == CommandResult { stdout: expected }
   })
 }
 
 test "squeeze gives back the records, even after a spreadsheet has saved the forms" with scenarios {
-  with_tool(() => {
+  with_tool(work_survey, () => {
     write_file("forms", each(district_forms, "\u{feff}" + district_forms.replace("\n", "\r\n")))
     expect run_binary("squeeze survey forms forms") == (0, district() + district(), "")
   })
 }
 
 test "squeeze stops at a bad line, with the records before it" with scenarios {
-  with_tool(() => {
-    write_file("forms", "{heading}1,1,2,40,1,0\n1,2,2,forty,,\n1,3,2,9,,\n")
+  with_tool(work_survey, () => {
+    write_file("forms", "{work_heading}1,1,2,40,1,0\n1,2,2,forty,,\n1,3,2,9,,\n")
     message = "skips: forms: line 3: age isn't a mark, or an answer from 0 to 65533\n"
     expect run_binary("squeeze survey forms") == (2, copy district()[..15], message)
   })
@@ -326,11 +273,6 @@ fn cut_off(name: Str, line_number: Int) -> Text {
   "skips: {name}: line {line_number}: it has no line ending, so the file may be cut off. "
     + "If it's whole, add one\n"
 }
-
-const short_survey =
-  "question age 0..120\nquestion hours 0..168\nedition 1\n  age\n  hours if age >= 15\n"
-
-const short_heading = "household,person,edition,age,hours"
 
 test "squeeze refuses a last line with no ending, after the records before it" with scenarios {
   (ending, last_line) = each(
@@ -342,8 +284,7 @@ test "squeeze refuses a last line with no ending, after the records before it" w
   )
   forms = [short_heading, "7,1,1,40,38", last_line].join(ending)
   first = record(7, 1, 1, 0b11, [40, 38])
-  with_tool(() => {
-    write_file("survey", short_survey)
+  with_tool(short_survey, () => {
     expect run_binary("squeeze survey", [forms]) == (2, first, cut_off("standard input", 3))
 
     // The next file doesn't complete the line, even if it has just what's missing.
@@ -356,8 +297,7 @@ test "squeeze refuses a last line with no ending, after the records before it" w
 test "the heading needs an ending too, whatever it holds" with scenarios {
   forms =
     each(short_heading, "{short_heading}\r", "house", "\u{feff}", "{short_heading}\r7,1,1,4,\r")
-  with_tool(() => {
-    write_file("survey", short_survey)
+  with_tool(short_survey, () => {
     expect run_binary("squeeze survey", [forms]) == (2, [], cut_off("standard input", 1))
   })
 }
@@ -365,31 +305,11 @@ test "the heading needs an ending too, whatever it holds" with scenarios {
 test "a pause in the forms is no end, even in a cell or a line's ending" with scenarios {
   parts: List<Text> = ["\u{feff}{short_heading}", "\r\n7,1,1,40,3", "8\r", "\n7,2,1,4,", "\r\n\r\n"]
   records = record(7, 1, 1, 0b11, [40, 38]) + record(7, 2, 1, 0b01, [4])
-  with_tool(() => {
-    write_file("survey", short_survey)
+  with_tool(short_survey, () => {
     expect run_binary("squeeze survey", parts) == (0, records, "")
     expect run_binary("squeeze survey", [parts.join("")]) == (0, records, "")
   })
 }
-
-const family_survey = """
-  question age 0..120
-  question sex 1..2
-  question works 0..1
-  question hours 0..99
-  question children 0..30
-  edition 1
-    sex
-    age
-    works if age >= 15
-    hours if works = 1
-  edition 2
-    age
-    sex
-    children  if  sex = 2 and age>=12   # mothers
-    works if age >= 16
-    hours if works = 1
-  """
 
 test "visits goes by household and person, with each edition's own order and rules" with scenarios {
   expected = """
@@ -410,8 +330,7 @@ test "visits goes by household and person, with each edition's own order and rul
     """
   north =
     record(10, 2, 2, 0b10, [2]) + record(8, 1, 1, 0b111, [1, 6, 1]) + record(9, 1, 1, 0b11, [1, 51])
-  with_tool(() => {
-    write_file("survey", family_survey)
+  with_tool(family_survey, () => {
     write_file("north", north)
     expect run_command("visits survey north -", input: record(10, 1, 1, 0b1110, [30, 1, 120]))
       == CommandResult { stdout: expected }
@@ -431,15 +350,13 @@ test "visits lists a person's records in order, and no undecidable code that's v
     """
   works = each(1, refused)
   records = record(7, 1, 2, 0b11111, [125, 2, 0, works, 120]) + record(7, 1, 1, 0b10, [4])
-  with_tool(() => {
-    write_file("survey", family_survey)
+  with_tool(family_survey, () => {
     expect run_command("visits survey", input: records) == CommandResult { stdout: expected }
   })
 }
 
 test "visits leaves out what a refusal keeps undecidable" with scenarios {
-  with_tool(() => {
-    write_file("survey", family_survey)
+  with_tool(family_survey, () => {
     expect run_command("visits survey", input: record(7, 1, 2, 0b01, [refused])) == CommandResult {
       stdout: "household 7: 1 answer owed\n  person 1, edition 2\n    ask sex\n",
     }
@@ -450,9 +367,8 @@ test "visits leaves out what a refusal keeps undecidable" with scenarios {
   })
 }
 
-fn expect_merge(text: Str, first: [u8], second: [u8], merged: List<u8>, errors: Text = "") {
-  with_tool(() => {
-    write_file("survey", text)
+fn expect_merge(survey: Str, first: [u8], second: [u8], merged: List<u8>, errors: Text = "") {
+  with_tool(survey, () => {
     write_file("first", first)
     write_file("second", second)
     expect run_binary("merge survey first second") == (Int(errors != ""), merged, errors)
@@ -486,7 +402,7 @@ test "a refusal is worse than a code, and better than any other number" with sce
   (earlier, later, kept) =
     each((38, refused, 38), (refused, 0, 0), (400, refused, refused), (refused, 400, refused))
   expect_merge(
-    survey,
+    work_survey,
     record(7, 1, 2, 0b100, [earlier]),
     record(7, 1, 2, 0b100, [later]),
     record(7, 1, 2, 0b100, [kept]),
@@ -552,8 +468,7 @@ test "a repeated code is no change, and nor is replacing nothing or an invalid n
 test "merging changes nothing that's merged already, or has nobody repeated" (seed: u64)
     with scenarios {
   census = model.any_census(seed)
-  with_tool(() => {
-    write_file("survey", census.questionnaire())
+  with_tool(census.questionnaire(), () => {
     write_file("district", census.records())
     (_, merged, errors) = run_binary("merge survey district")
     apart = errors.lines().filter(line => line.ends_with("every answer")).map(line => "{line}\n")
@@ -570,8 +485,7 @@ test "merging changes nothing that's merged already, or has nobody repeated" (se
 test "a valid answer is still there after merging, or else the user is told" (seed: u64)
     with scenarios {
   census = model.any_census(seed)
-  with_tool(() => {
-    write_file("survey", census.questionnaire())
+  with_tool(census.questionnaire(), () => {
     write_file("district", census.records())
     (exit_code, merged, errors) = run_binary("merge survey district")
     expect exit_code == Int(errors != "")
@@ -601,8 +515,7 @@ test "one visit is enough" (seed: u64) with scenarios {
     second += interview.second_visit(census.questions, edit rng).record()
   }
 
-  with_tool(() => {
-    write_file("survey", census.questionnaire())
+  with_tool(census.questionnaire(), () => {
     write_file("first", census.records())
     expect run_command("visits survey first").stdout == census.visits()
 
@@ -624,7 +537,8 @@ test "unusable input is reported as check does it, and nothing is written" with 
     district() + record(1, 1, 1, 0b100, []),
     district() + record(1, 1, 1, 0b1, [0xfffe]) + district(),
   )
-  with_tool(() => {
+  with_tool(work_survey, () => {
+    write_file("district", district())
     if second is some(bytes) { write_file("second", bytes) }
     stderr = run_command("check survey district second").stderr
     expect stderr.starts_with("skips: second: ")
@@ -634,8 +548,7 @@ test "unusable input is reported as check does it, and nothing is written" with 
 
 test "the commands agree with the model" (seed: u64) with scenarios {
   census = model.any_census(seed)
-  with_tool(() => {
-    write_file("survey", census.questionnaire())
+  with_tool(census.questionnaire(), () => {
     write_file("district", census.records())
     expect run_command("expand survey district") == CommandResult { stdout: census.full_forms() }
     (exit_code, stdout) = census.report()
@@ -648,7 +561,6 @@ test "the commands agree with the model" (seed: u64) with scenarios {
   })
 }
 
-const family_heading = "household,person,edition,age,sex,works,hours,children\n"
 const all_codes = "absent=-99999,skipped=-1,missed=998,refused=999,undecidable=99999"
 
 fn family() -> List<u8> {
@@ -667,8 +579,7 @@ const numbered_family = family_heading + """
   """
 
 test "expand writes the office's numbers, for every input" with scenarios {
-  with_tool(() => {
-    write_file("survey", family_survey)
+  with_tool(family_survey, () => {
     write_file("north", family()[..32])
     expect run_command("expand --codes {all_codes} survey north -", input: family()[32..])
       == CommandResult { stdout: numbered_family }
@@ -691,8 +602,7 @@ test "unlisted words stay, and so do cells with a colon" with scenarios {
     6,1,1,999,1,undecidable:refused,-3,absent
 
     """
-  with_tool(() => {
-    write_file("survey", family_survey)
+  with_tool(family_survey, () => {
     expect run_command(
       "expand --codes undecidable=-3,skipped=-1,refused=999 survey",
       input: records,
@@ -701,16 +611,14 @@ test "unlisted words stay, and so do cells with a colon" with scenarios {
 }
 
 test "a question that's named after a word keeps its name in the heading" with scenarios {
-  with_tool(() => {
-    write_file("survey", "question missed 0..1\nedition 1\nmissed")
+  with_tool("question missed 0..1\nedition 1\nmissed", () => {
     expect run_command("expand --codes missed=7 survey", input: record(7, 7, 1, 0, []))
       == CommandResult { stdout: "household,person,edition,missed\n7,7,1,7\n" }
   })
 }
 
 test "squeeze reads the office's numbers back" with scenarios {
-  with_tool(() => {
-    write_file("survey", family_survey)
+  with_tool(family_survey, () => {
     expect run_binary("squeeze --codes {all_codes} survey", [numbered_family]) == (0, family(), "")
   })
 }
@@ -718,19 +626,20 @@ test "squeeze reads the office's numbers back" with scenarios {
 test "squeeze reads other cells as before, and a person's own numbers too" with scenarios {
   forms = family_heading
     + "777,777,2,4,1,777,skipped,\r\n5,1,2,40,1,1,-8,777\r\n5,2,2,41,1,1,7770,777\r\n"
-  var records = concat([
-    record(9, 9, 2, 0b11, [4, 1]),
+  records = concat([
+    record(777, 777, 2, 0b11, [4, 1]),
     record(5, 1, 2, 0b1011, [40, 1, 1]),
     record(5, 2, 2, 0b11011, [41, 1, 1, 7770]),
   ])
-  records.store_le16(0, 777)
-  records.store_le16(4, 777)
-  with_tool(() => {
-    write_file("survey", family_survey)
+  with_tool(family_survey, () => {
     expect run_binary("squeeze --codes skipped=777,missed=-8 survey", [forms]) == (0, records, "")
+  })
+}
 
+test "squeeze takes a listed number for a word only in a question's cell, on any line"
+    with scenarios {
+  with_tool("question age 0..3\nquestion hours 0..3\nedition 7\nage\nhours", () => {
     // The zeros keep the second line off the sheet.
-    write_file("survey", "question age 0..3\nquestion hours 0..3\nedition 7\nage\nhours")
     lines = "{short_heading}\n7,7,7,7,invalid:7\n000000000007,7,7,7,invalid:7\n"
     expected = record(7, 7, 7, 0b11, [refused, 7])
     expect run_binary("squeeze --codes refused=7 survey", [lines]) == (0, expected + expected, "")
@@ -744,8 +653,7 @@ test "squeeze refuses an unlisted negative number, and a refusal with no place" 
     ("-1,3,2,2,1,-1,-1,-1", "household isn't a number from 0 to 4294967295"),
   )
   forms = "{family_heading}1,2,2,4,1,-1,-1,-1\n{line}\n"
-  with_tool(() => {
-    write_file("survey", family_survey)
+  with_tool(family_survey, () => {
     expect run_binary("squeeze --codes skipped=-1,refused=-9 survey", [forms])
       == (2, record(1, 2, 2, 0b11, [4, 1]), "skips: standard input: line 3: {message}\n")
   })
@@ -769,7 +677,8 @@ test "a list that can't be used is refused before anything is written" with scen
       "missed and refused can't both be -1, since they have to be told apart",
     ),
   )
-  with_tool(() => {
+  with_tool(work_survey, () => {
+    write_file("district", district())
     expect run_command("{each("expand", "squeeze")} --codes={list} survey district")
       == refused_input("--codes: {message}")
   })
@@ -778,7 +687,8 @@ test "a list that can't be used is refused before anything is written" with scen
 test "a second list is refused, and so is one for a command that has no forms" with scenarios {
   command =
     each("check", "visits", "merge", "expand --codes missed=-2", "squeeze --codes missed=-2")
-  with_tool(() => {
+  with_tool(work_survey, () => {
+    write_file("district", district())
     outcome = run_command("{command} --codes skipped=-1 survey district")
     expect outcome.exit_code == 2 and outcome.stdout == "" and outcome.stderr.contains("--codes")
   })
@@ -788,8 +698,7 @@ test "forms with the office's numbers agree with the model" (seed: u64) with sce
   census = model.any_census(seed)
   codes = census.any_codes(seed)
   forms = codes.recode(census.full_forms())
-  with_tool(() => {
-    write_file("survey", census.questionnaire())
+  with_tool(census.questionnaire(), () => {
     expect run_command("expand --codes {codes.list()} survey", input: census.records())
       == CommandResult { stdout: forms }
     expect run_binary("squeeze --codes {codes.list()} survey", [forms]) == (0, census.records(), "")
@@ -801,8 +710,7 @@ const example_records: [u8] = embed "../example/district.bin"
 const example_forms: [u8] = embed "../example/district.csv"
 
 test "the example's records and forms match each other" with scenarios {
-  with_tool(() => {
-    write_file("survey", example_questionnaire)
+  with_tool(example_questionnaire, () => {
     write_file("forms", example_forms)
     expect run_command("expand survey", input: example_records).stdout.bytes == example_forms
     expect run_binary("squeeze survey forms") == (0, copy example_records, "")
@@ -820,8 +728,7 @@ test "so do its records and its forms with the office's numbers" with scenarios 
     104,1,2,29,2,1,invalid:400,999
 
     """
-  with_tool(() => {
-    write_file("survey", example_questionnaire)
+  with_tool(example_questionnaire, () => {
     expect run_command("expand {codes} survey", input: example_records).stdout == forms
     expect run_binary("squeeze {codes} survey", [forms]) == (0, copy example_records, "")
   })
@@ -842,8 +749,7 @@ test "the example's round of visits closes its households" with scenarios {
     """
   total =
     "total: 6 people, 0 missed, 0 invalid, 1 unexpected, 3 undecidable, 0 households to revisit\n"
-  with_tool(() => {
-    write_file("survey", example_questionnaire)
+  with_tool(example_questionnaire, () => {
     write_file("district", example_records)
     expect run_command("visits survey district") == CommandResult { stdout: list }
 
