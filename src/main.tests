@@ -3,19 +3,19 @@ import random
 import tasks
 import server/scenarios { CommandResult, run_command, start_command, write_file }
 import ./commands/samples {
-  district, district_forms, family_heading, family_survey, radio_questions, record, refused,
-  short_heading, short_survey, work_heading, work_survey,
+  district, family_heading, family_survey, radio_questions, record, refused, work_heading,
+  work_survey,
 }
 import ./model
 
 // The machine starts with just the questionnaire, in the file `survey`.
-fn with_tool(survey: [u8], scene: fn()) {
+pub fn with_tool(survey: [u8], scene: fn()) {
   scenarios.run(main, autostart: false, files: [("survey", survey)], scene)
 }
 
 // Returns the exit code, the output and the errors of a command whose output isn't text. There's a
 // pause after each part of the input.
-fn run_binary(arguments: Str, input: List<Text> = []) -> (Int, List<u8>, Text) {
+pub fn run_binary(arguments: Str, input: List<Text> = []) -> (Int, List<u8>, Text) {
   process = start_command(arguments)
   for part in input {
     process.type_text(part)
@@ -27,126 +27,8 @@ fn run_binary(arguments: Str, input: List<Text> = []) -> (Int, List<u8>, Text) {
   (exit_code, process.stdout_bytes(), process.stderr())
 }
 
-fn refused_input(message: Str, stdout: Str = "") -> CommandResult {
+pub fn refused_input(message: Str, stdout: Str = "") -> CommandResult {
   CommandResult { exit_code: 2, stdout, stderr: "skips: {message}\n" }
-}
-
-test "expand shows every kind of mark" with scenarios {
-  with_tool(work_survey, () => {
-    write_file("district", district())
-    expect run_command("expand survey district") == CommandResult { stdout: district_forms }
-  })
-}
-
-test "check lists the findings, and the households to revisit" with scenarios {
-  expected = """
-    missed: household 3, person 1: works
-    undecidable: household 3, person 1: hours
-    unexpected: household 4, person 1: works = 1
-    unexpected: household 4, person 1: hours = refused
-    undecidable: household 5, person 1: works = 1
-    undecidable: household 5, person 1: hours
-    missed: household 3, person 2: age
-    undecidable: household 3, person 2: works
-    undecidable: household 3, person 2: hours = refused
-    invalid: household 2, person 2: hours = 200
-    revisit: household 2: 1 answer owed
-    revisit: household 3: 2 answers owed
-    total: 8 people, 2 missed, 1 invalid, 2 unexpected, 5 undecidable, 2 households to revisit
-
-    """
-  with_tool(work_survey, () => {
-    write_file("district", district())
-    expect run_command("check survey district") == CommandResult { exit_code: 1, stdout: expected }
-
-    // Household 3 has a person in each of these files.
-    write_file("first", district()[..48])
-    write_file("rest", district()[48..])
-    expect run_command("check survey first rest").stdout == expected
-  })
-}
-
-test "a household's debts are joined across files, however large its number is" with scenarios {
-  expected = """
-    missed: household 2139062143, person 1: hours
-    missed: household 0, person 1: sex
-    invalid: household 1073741824, person 1: sex = 3
-    missed: household 2139062143, person 2: sex
-    revisit: household 0: 1 answer owed
-    revisit: household 1073741824: 1 answer owed
-    revisit: household 2139062143: 2 answers owed
-    total: 5 people, 3 missed, 1 invalid, 0 unexpected, 0 undecidable, 3 households to revisit
-
-    """
-  with_tool(family_survey, () => {
-    write_file("a", record(0x7f7f_7f7f, 1, 1, 0b111, [1, 40, 1]) + record(0, 1, 1, 0b10, [4]))
-    write_file("b", record(0x4000_0000, 1, 1, 0b11, [3, 4]))
-    write_file("c", "")
-    write_file("d", record(0x7f7f_7f7f, 2, 1, 0b10, [9]) + record(0x4000_0001, 1, 1, 0b11, [1, 4]))
-    expect run_command("check survey a b c d") == CommandResult { exit_code: 1, stdout: expected }
-  })
-}
-
-test "a refusal is nobody's fault, and sends nobody back" with scenarios {
-  expected = """
-    undecidable: household 1, person 1: works
-    total: 1 person, 0 missed, 0 invalid, 0 unexpected, 1 undecidable, 0 households to revisit
-
-    """
-  with_tool(work_survey, () => {
-    expect run_command("check survey", input: record(1, 1, 1, 0b1, [refused]))
-      == CommandResult { stdout: expected }
-  })
-}
-
-test "an undecidable answer is no fault, even one that can't be right" with scenarios {
-  expected = """
-    undecidable: household 1, person 1: hours = 5000
-    total: 1 person, 0 missed, 0 invalid, 0 unexpected, 1 undecidable, 0 households to revisit
-
-    """
-
-  // The age alone rules the question out, and 5000 isn't one of its codes.
-  survey = work_survey.replace("works = 1", "works = 1 and age >= 15")
-  with_tool(survey, () => {
-    expect run_command("check survey", input: record(1, 1, 2, 0b111, [13, refused, 5000]))
-      == CommandResult { stdout: expected }
-  })
-}
-
-test "a person's second record doesn't clear what the first one owes" with scenarios {
-  expected = """
-    missed: household 1, person 1: works
-    revisit: household 1: 1 answer owed
-    total: 2 people, 1 missed, 0 invalid, 0 unexpected, 0 undecidable, 1 household to revisit
-
-    """
-  with_tool(work_survey, () => {
-    records = record(1, 1, 1, 0b01, [40]) + record(1, 1, 1, 0b11, [40, 1])
-    expect run_command("check survey", input: records)
-      == CommandResult { exit_code: 1, stdout: expected }
-  })
-}
-
-test "a question's name is reported whole, however long it is" with scenarios {
-  name = "abcdefghij".repeat(30).first_bytes(each(31, 32, 33, 300))
-  with_tool("question {name} 0..9\nedition 1\n{name}", () => {
-    expect run_command("check survey", input: record(1, 1, 1, 0b1, [10])).stdout
-      .starts_with("invalid: household 1, person 1: {name} = 10\nrevisit: ")
-  })
-}
-
-test "after damage, check gives no list of visits that could pass for the whole" with scenarios {
-  with_tool(work_survey, () => {
-    expect run_command(
-      "check survey",
-      input: record(1, 1, 1, 0b1, [40]) + record(1, 2, 1, 0b100, []),
-    )
-      == refused_input(
-        "standard input: record 2, at byte 11: the mask has a bit for a question past the end of the form",
-        "missed: household 1, person 1: works\n",
-      )
-  })
 }
 
 test "a reader that goes away ends the run quietly" with scenarios {
@@ -155,17 +37,6 @@ test "a reader that goes away ends the run quietly" with scenarios {
     process = start_command("{each("check", "expand", "visits", "merge")} survey district")
     process.close_output()
     expect process.wait_for_exit(1m) == 141 and process.stderr() == ""
-  })
-}
-
-test "records come from several files, or from standard input" with scenarios {
-  with_tool(work_survey, () => {
-    write_file("first", district()[..15])
-    write_file("rest", district()[15..])
-    expect run_command("expand survey first rest") == CommandResult { stdout: district_forms }
-    expect run_command("expand survey", input: district()).stdout == district_forms
-    expect run_command("expand survey - rest", input: district()[..15]).stdout == district_forms
-    expect run_command("expand survey") == CommandResult { stdout: work_heading }
   })
 }
 
@@ -251,63 +122,6 @@ test "other commas separate codes, which may have leading zeros" with scenarios 
   with_tool(text, () => {
     records = record(7, 1, 1, 0b111, [2, 99, 1100]) + record(7, 2, 1, 0b011, [9, 14])
     expect run_command("expand survey", input: records) == CommandResult { stdout: expected }
-  })
-}
-
-test "squeeze gives back the records, even after a spreadsheet has saved the forms" with scenarios {
-  with_tool(work_survey, () => {
-    write_file("forms", each(district_forms, "\u{feff}" + district_forms.replace("\n", "\r\n")))
-    expect run_binary("squeeze survey forms forms") == (0, district() + district(), "")
-  })
-}
-
-test "squeeze stops at a bad line, with the records before it" with scenarios {
-  with_tool(work_survey, () => {
-    write_file("forms", "{work_heading}1,1,2,40,1,0\n1,2,2,forty,,\n1,3,2,9,,\n")
-    message = "skips: forms: line 3: age isn't a mark, or an answer from 0 to 65533\n"
-    expect run_binary("squeeze survey forms") == (2, copy district()[..15], message)
-  })
-}
-
-fn cut_off(name: Str, line_number: Int) -> Text {
-  "skips: {name}: line {line_number}: it has no line ending, so the file may be cut off. "
-    + "If it's whole, add one\n"
-}
-
-test "squeeze refuses a last line with no ending, after the records before it" with scenarios {
-  (ending, last_line) = each(
-    ("\n", "7,2,1,35,1"),
-    ("\n", "7,2,1,35,"),
-    ("\n", "7,2"),
-    ("\r\n", "7,2,1,35,12\r"),
-    ("\r\n", "\r"),
-  )
-  forms = [short_heading, "7,1,1,40,38", last_line].join(ending)
-  first = record(7, 1, 1, 0b11, [40, 38])
-  with_tool(short_survey, () => {
-    expect run_binary("squeeze survey", [forms]) == (2, first, cut_off("standard input", 3))
-
-    // The next file doesn't complete the line, even if it has just what's missing.
-    write_file("north", forms)
-    write_file("south", each("{short_heading}\n8,1,1,50,20\n", "\n"))
-    expect run_binary("squeeze survey north south") == (2, first, cut_off("north", 3))
-  })
-}
-
-test "the heading needs an ending too, whatever it holds" with scenarios {
-  forms =
-    each(short_heading, "{short_heading}\r", "house", "\u{feff}", "{short_heading}\r7,1,1,4,\r")
-  with_tool(short_survey, () => {
-    expect run_binary("squeeze survey", [forms]) == (2, [], cut_off("standard input", 1))
-  })
-}
-
-test "a pause in the forms is no end, even in a cell or a line's ending" with scenarios {
-  parts: List<Text> = ["\u{feff}{short_heading}", "\r\n7,1,1,40,3", "8\r", "\n7,2,1,4,", "\r\n\r\n"]
-  records = record(7, 1, 1, 0b11, [40, 38]) + record(7, 2, 1, 0b01, [4])
-  with_tool(short_survey, () => {
-    expect run_binary("squeeze survey", parts) == (0, records, "")
-    expect run_binary("squeeze survey", [parts.join("")]) == (0, records, "")
   })
 }
 
@@ -558,150 +372,6 @@ test "the commands agree with the model" (seed: u64) with scenarios {
 
     write_file("forms", census.full_forms())
     expect run_binary("squeeze survey forms") == (0, census.records(), "")
-  })
-}
-
-const all_codes = "absent=-99999,skipped=-1,missed=998,refused=999,undecidable=99999"
-
-fn family() -> List<u8> {
-  concat([
-    record(1, 1, 2, 0b11111, [34, 2, 0, 1, 38]),
-    record(1, 2, 2, 0b11, [4, 1]),
-    record(2, 1, 1, 0b11, [1, 51]),
-  ])
-}
-
-const numbered_family = family_heading + """
-  1,1,2,34,2,1,38,0
-  1,2,2,4,1,-1,-1,-1
-  2,1,1,51,1,998,99999,-99999
-
-  """
-
-test "expand writes the office's numbers, for every input" with scenarios {
-  with_tool(family_survey, () => {
-    write_file("north", family()[..32])
-    expect run_command("expand --codes {all_codes} survey north -", input: family()[32..])
-      == CommandResult { stdout: numbered_family }
-  })
-}
-
-test "unlisted words stay, and so do cells with a colon" with scenarios {
-  records = concat([
-    record(2, 2, 1, 0b111, [2, 6, 1]),
-    record(3, 1, 2, 0b1010, [2, 0]),
-    record(4, 1, 2, 0b11011, [29, 1, 1, 120]),
-    record(5, 1, 1, 0b1111, [refused, 6, refused, 999]),
-    record(6, 1, 1, 0b111, [1, refused, refused]),
-  ])
-  expected = family_heading + """
-    2,2,1,6,2,unexpected:1,-1,absent
-    3,1,2,missed,2,undecidable:0,-3,-3
-    4,1,2,29,1,1,invalid:120,-1
-    5,1,1,6,999,unexpected:refused,unexpected:999,absent
-    6,1,1,999,1,undecidable:refused,-3,absent
-
-    """
-  with_tool(family_survey, () => {
-    expect run_command(
-      "expand --codes undecidable=-3,skipped=-1,refused=999 survey",
-      input: records,
-    ) == CommandResult { stdout: expected }
-  })
-}
-
-test "a question that's named after a word keeps its name in the heading" with scenarios {
-  with_tool("question missed 0..1\nedition 1\nmissed", () => {
-    expect run_command("expand --codes missed=7 survey", input: record(7, 7, 1, 0, []))
-      == CommandResult { stdout: "household,person,edition,missed\n7,7,1,7\n" }
-  })
-}
-
-test "squeeze reads the office's numbers back" with scenarios {
-  with_tool(family_survey, () => {
-    expect run_binary("squeeze --codes {all_codes} survey", [numbered_family]) == (0, family(), "")
-  })
-}
-
-test "squeeze reads other cells as before, and a person's own numbers too" with scenarios {
-  forms = family_heading
-    + "777,777,2,4,1,777,skipped,\r\n5,1,2,40,1,1,-8,777\r\n5,2,2,41,1,1,7770,777\r\n"
-  records = concat([
-    record(777, 777, 2, 0b11, [4, 1]),
-    record(5, 1, 2, 0b1011, [40, 1, 1]),
-    record(5, 2, 2, 0b11011, [41, 1, 1, 7770]),
-  ])
-  with_tool(family_survey, () => {
-    expect run_binary("squeeze --codes skipped=777,missed=-8 survey", [forms]) == (0, records, "")
-  })
-}
-
-test "squeeze takes a listed number for a word only in a question's cell, on any line"
-    with scenarios {
-  with_tool("question age 0..3\nquestion hours 0..3\nedition 7\nage\nhours", () => {
-    // The zeros keep the second line off the sheet.
-    lines = "{short_heading}\n7,7,7,7,invalid:7\n000000000007,7,7,7,invalid:7\n"
-    expected = record(7, 7, 7, 0b11, [refused, 7])
-    expect run_binary("squeeze --codes refused=7 survey", [lines]) == (0, expected + expected, "")
-  })
-}
-
-test "squeeze refuses an unlisted negative number, and a refusal with no place" with scenarios {
-  (line, message) = each(
-    ("1,3,2,2,1,-1,-11,-1", "hours isn't a mark, or an answer from 0 to 65533"),
-    ("1,3,1,2,1,-1,-1,-9", "children is answered, but isn't on this edition of the form"),
-    ("-1,3,2,2,1,-1,-1,-1", "household isn't a number from 0 to 4294967295"),
-  )
-  forms = "{family_heading}1,2,2,4,1,-1,-1,-1\n{line}\n"
-  with_tool(family_survey, () => {
-    expect run_binary("squeeze --codes skipped=-1,refused=-9 survey", [forms])
-      == (2, record(1, 2, 2, 0b11, [4, 1]), "skips: standard input: line 3: {message}\n")
-  })
-}
-
-test "a list that can't be used is refused before anything is written" with scenarios {
-  (list, message) = each(
-    (
-      "skipped=-1,invalid=-2",
-      "expected skipped, missed, refused, undecidable or absent, but found 'invalid'",
-    ),
-    ("skipped=-1,missed=-2,skipped=-3", "skipped is given twice"),
-    (
-      "missed=100000",
-      "missed needs a whole number from -99999 to 99999, with no plus sign or leading zeros, but has '100000'",
-    ),
-    ("", "expected WORD=NUMBER, but found ''"),
-    ("missed=168", "missed can't be 168, since it would look like one of the codes of hours"),
-    (
-      "missed=-1,refused=-1",
-      "missed and refused can't both be -1, since they have to be told apart",
-    ),
-  )
-  with_tool(work_survey, () => {
-    write_file("district", district())
-    expect run_command("{each("expand", "squeeze")} --codes={list} survey district")
-      == refused_input("--codes: {message}")
-  })
-}
-
-test "a second list is refused, and so is one for a command that has no forms" with scenarios {
-  command =
-    each("check", "visits", "merge", "expand --codes missed=-2", "squeeze --codes missed=-2")
-  with_tool(work_survey, () => {
-    write_file("district", district())
-    outcome = run_command("{command} --codes skipped=-1 survey district")
-    expect outcome.exit_code == 2 and outcome.stdout == "" and outcome.stderr.contains("--codes")
-  })
-}
-
-test "forms with the office's numbers agree with the model" (seed: u64) with scenarios {
-  census = model.any_census(seed)
-  codes = census.any_codes(seed)
-  forms = codes.recode(census.full_forms())
-  with_tool(census.questionnaire(), () => {
-    expect run_command("expand --codes {codes.list()} survey", input: census.records())
-      == CommandResult { stdout: forms }
-    expect run_binary("squeeze --codes {codes.list()} survey", [forms]) == (0, census.records(), "")
   })
 }
 
