@@ -79,6 +79,30 @@ test "an undecidable answer is no fault, even one that can't be right" with scen
   })
 }
 
+test "a decider that doesn't apply fails even !=, and even if it was answered" with scenarios {
+  survey = """
+    question age 0..120
+    question works 0..1
+    question seeking 0..1
+    edition 1
+      age
+      works if age >= 15
+      seeking if works != 1
+    """
+  expected = """
+    unexpected: household 7, person 1: works = 0
+    unexpected: household 7, person 2: works = 0
+    unexpected: household 7, person 2: seeking = 1
+    total: 2 people, 0 missed, 0 invalid, 3 unexpected, 0 undecidable, 0 households to revisit
+
+    """
+  with_tool(survey, () => {
+    records = record(7, 1, 1, 0b11, [6, 0]) + record(7, 2, 1, 0b111, [9, 0, 1])
+    expect run_command("check survey", input: records)
+      == CommandResult { exit_code: 1, stdout: expected }
+  })
+}
+
 test "a person's second record doesn't clear what the first one owes" with scenarios {
   expected = """
     missed: household 1, person 1: works
@@ -111,5 +135,25 @@ test "after damage, check gives no list of visits that could pass for the whole"
         "standard input: record 2, at byte 11: the mask has a bit for a question past the end of the form",
         "missed: household 1, person 1: works\n",
       )
+  })
+}
+
+test "the findings before a file's damage are listed, and none after it" with scenarios {
+  records = record(7, 1, 1, 0b11, [1, 51]) + record(7, 2, 1, 0b10000, [1]) + record(8, 1, 1, 0, [])
+  with_tool(family_survey, () => {
+    write_file("district", records)
+    expect run_command("check survey district") == refused_input(
+      "district: record 2, at byte 13: the mask has a bit for a question past the end of the form",
+      "missed: household 7, person 1: works\nundecidable: household 7, person 1: hours\n",
+    )
+  })
+}
+
+test "an empty file is a district with nobody in it" with scenarios {
+  total =
+    "total: 0 people, 0 missed, 0 invalid, 0 unexpected, 0 undecidable, 0 households to revisit\n"
+  with_tool(family_survey, () => {
+    write_file("empty", "")
+    expect run_command("check survey empty") == CommandResult { stdout: total }
   })
 }

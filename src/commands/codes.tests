@@ -91,6 +91,17 @@ test "squeeze takes a listed number for a word only in a question's cell, on any
   })
 }
 
+test "a listed number is still a number behind a zero or a mark" with scenarios {
+  cells = "0300,1,300,invalid:300,absent"
+
+  // The zeros keep the second line off the sheet.
+  forms = "{family_heading}7,1,1,{cells}\n000000000007,2,1,{cells}\n"
+  records = record(7, 1, 1, 0b1011, [1, 300, 300]) + record(7, 2, 1, 0b1011, [1, 300, 300])
+  with_tool(family_survey, () => {
+    expect run_binary("squeeze --codes missed=300 survey", [forms]) == (0, records, "")
+  })
+}
+
 test "squeeze refuses an unlisted negative number, and a refusal with no place" with scenarios {
   (line, message) = each(
     ("1,3,2,2,1,-1,-11,-1", "hours isn't a mark, or an answer from 0 to 65533"),

@@ -35,6 +35,17 @@ test "merge keeps an answer that a corrected age rules out" with scenarios {
   )
 }
 
+test "a second visit fills gaps from another edition, and can't take an answer back"
+    with scenarios {
+  child = record(1, 2, 1, 0b111, [2, 6, 1])
+  expect_merge(
+    family_survey,
+    record(1, 1, 1, 0b1, [2]) + child,
+    record(1, 2, 1, 0b11, [2, 6]) + record(1, 1, 2, 0b1011, [40, 2, 0]),
+    record(1, 1, 1, 0b111, [2, 40, 0]) + child,
+  )
+}
+
 test "a refusal is worse than a code, and better than any other number" with scenarios {
   (earlier, later, kept) =
     each((38, refused, 38), (refused, 0, 0), (400, refused, refused), (refused, 400, refused))
@@ -88,6 +99,25 @@ test "a person's changes share a line, in the full form's order" with scenarios 
     record(7, 1, 1, 0b1111, [1, 71, 1, 38]),
     "skips: household 7, person 1: changed age from 34 to 71, sex from 2 to 1, "
       + "works from 0 to 1, hours from 40 to 38\n",
+  )
+}
+
+test "people who are changed or left apart are named together, in their order" with scenarios {
+  survey = "question age 0..120\nquestion radio 0..1\nquestion phone 0..1\n"
+    + "edition 1\nage\nradio\nedition 2\nphone\nage\n"
+  (radio, phone) = (record(7, 1, 1, 0b11, [40, 1]), record(7, 1, 2, 0b11, [0, 41]))
+  errors = """
+    skips: household 9, person 1: changed age from 30 to 31
+    skips: household 7, person 1: none of their editions has a place for every answer
+    skips: household 8, person 1: changed radio from 0 to 1
+
+    """
+  expect_merge(
+    survey,
+    record(9, 1, 1, 0b1, [30]) + radio + record(8, 1, 1, 0b11, [50, 0]),
+    record(8, 1, 1, 0b10, [1]) + phone + record(9, 1, 2, 0b11, [1, 31]),
+    record(9, 1, 2, 0b11, [1, 31]) + radio + phone + record(8, 1, 1, 0b11, [50, 1]),
+    errors,
   )
 }
 

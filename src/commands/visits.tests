@@ -61,6 +61,25 @@ test "visits leaves out what a refusal keeps undecidable" with scenarios {
   })
 }
 
+test "a file that's given twice doubles its debts" with scenarios {
+  expected = """
+    household 7: 4 answers owed
+      person 1, edition 2
+        ask hours, was 120
+      person 1, edition 2
+        ask hours, was 120
+      person 2, edition 1
+        ask sex
+      person 2, edition 1
+        ask sex
+
+    """
+  with_tool(family_survey, () => {
+    write_file("district", record(7, 2, 1, 0b10, [4]) + record(7, 1, 2, 0b11011, [40, 1, 1, 120]))
+    expect run_command("visits survey district district") == CommandResult { stdout: expected }
+  })
+}
+
 test "one visit is enough" (seed: u64) with scenarios {
   census = model.any_census(seed).without_repeats()
   var rng = random.new(seed), second = List<u8>()
