@@ -3,18 +3,36 @@ import tasks
 import ./driver
 import ./model
 
-const survey_text = "question age 0..120\nquestion job 0..9\nedition 1\nage\njob\nedition 2\nage"
+// What a squeezer borrows.
+type Setup { survey: Questionnaire, codec: Codec, numbering: Numbering }
+
+fn Setup.new(survey_text: Str, list: Text? = none) -> Setup {
+  survey = questionnaire.parse(survey_text)
+  numbering = if list is some(codes) { numberings.parse(codes, survey) } else { Numbering() }
+  Setup { codec: Codec(survey), numbering, survey }
+}
+
+fn Setup.squeezer(self) -> Squeezer { Squeezer(@survey, @codec, @numbering) }
+
+// Without a `piece`, they're the sizes that the command uses.
+fn Setup.sizes(self, piece: Size? = none) -> Sizes {
+  usual = piece_sizes(@survey)
+  Sizes { ..usual, piece: piece else usual.piece }
+}
+
+// Returns the records, and the fault that ended them.
+fn Setup.squeeze(self, forms: [u8], piece: Size? = none, filler: u8 = 0xff) -> (List<u8>, Fault?) {
+  var squeezer = @squeezer()
+  driver.run(edit squeezer, forms, @sizes(piece), filler)
+}
+
+const job_survey = "question age 0..120\nquestion job 0..9\nedition 1\nage\njob\nedition 2\nage"
 
 const no_ending = "it has no line ending, so the file may be cut off. If it's whole, add one"
 
-const no_list = Numbering()
-
 // Returns the records, or the complaint.
 fn squeezed(lines: Str) -> Text {
-  survey = questionnaire.parse(survey_text) catch _ { panic("the questionnaire is valid") }
-  codec = Codec(survey)
-  var squeezer = Squeezer(survey, codec, no_list)
-  (output, fault) = driver.run(edit squeezer, lines, Sizes { ..piece_sizes(survey), piece: 50 })
+  (output, fault) = Setup(job_survey).squeeze(lines, piece: 50)
   if fault is some(bad) { return "{bad.item_number}: {bad.message}" }
   "{output.map(byte => Int(byte))}"
 }
@@ -80,26 +98,19 @@ test "a bad cell is refused, and isn't taken for a blank or a refusal" {
 
 test "forms whose lines end with CR alone are refused without being held in memory" {
   forms = "household,person,edition,age,job\r" + "7,1,1,40,1\r".repeat(1_000_000)
-  survey = questionnaire.parse(survey_text)
-  codec = Codec(survey)
-  (_, fault) = tasks.isolated(limits: tasks.Limits { memory: 5 << 20 }, () => {
-    var squeezer = Squeezer(survey, codec, no_list)
-    driver.run(edit squeezer, forms, piece_sizes(survey))
-  })
-
+  setup = Setup(job_survey)
+  (_, fault) = tasks.isolated(limits: tasks.Limits { memory: 5 << 20 }, () => setup.squeeze(forms))
   expect fault?.message == "expected the heading household,person,edition,age,job"
 }
 
 test "a line is refused once it reaches the limit, wherever the pieces end" {
-  survey = questionnaire.parse(survey_text)
-  codec = Codec(survey)
-  var squeezer = Squeezer { ..Squeezer(survey, codec, no_list), line_limit: 40 }
+  setup = Setup(job_survey)
+  var squeezer = Squeezer { ..setup.squeezer(), line_limit: 40 }
   line = "7,1,2," + "9,".pad_start(each(39, 40, 41, 42, 100) - 6, '0')
   ending = each("", "\n", "\r\n")
-  forms = "{heading(survey)}\n7,1,2,9,\n{line}{ending}"
+  forms = "{heading(setup.survey)}\n7,1,2,9,\n{line}{ending}"
   record: List<u8> = [7, 0, 0, 0, 1, 0, 2, 0, 1, 9, 0]
-  (records, fault) =
-    driver.run(edit squeezer, forms, Sizes { ..piece_sizes(survey), piece: each(1, 7, 40, 1000) })
+  (records, fault) = driver.run(edit squeezer, forms, setup.sizes(piece: each(1, 7, 40, 1000)))
   if line.size < 40 and ending != "" {
     expect records == record + record and fault is none
   } else {
@@ -112,16 +123,15 @@ test "a line is refused once it reaches the limit, wherever the pieces end" {
 test "the longest heading and line that expand writes are within the limit" {
   (count, name_size) = each((1, 600_000), (30_000, 0))
   names = List.filled_by(count, index => "q{index}".pad_end(name_size, 'x'))
-  survey = questionnaire.parse(names.map(name => "question {name} 1\n").join("") + "edition 1")
-  limit = Squeezer(survey, Codec(survey), no_list).line_limit
-  expect "\u{feff}{heading(survey)}".size < limit
+  setup = Setup(names.map(name => "question {name} 1\n").join("") + "edition 1")
+  limit = setup.squeezer().line_limit
+  expect "\u{feff}{heading(setup.survey)}".size < limit
   expect "4294967295,65535,65535".size + count * ",undecidable:refused".size < limit
 }
 
 // The plain way, with no sheet. Returns the records, and the complaint that ended them.
-fn squeezed_singly(survey: Questionnaire, numbering: Numbering, forms: [u8]) -> (List<u8>, Fault?) {
-  codec = Codec(survey)
-  var squeezer = Squeezer(survey, codec, numbering), output = Output()
+fn Setup.squeeze_line_by_line(self, forms: [u8]) -> (List<u8>, Fault?) {
+  var squeezer = @squeezer(), output = Output()
   lines = forms.lines()
   for index, line in lines {
     squeezer.line_number = index + 1
@@ -144,19 +154,18 @@ fn squeezed_singly(survey: Questionnaire, numbering: Numbering, forms: [u8]) -> 
   (copy output.bytes(), none)
 }
 
-// Returns a list and the census's forms under it. The test is also run with no list.
-fn each_numbering(census: model.Census, survey: Questionnaire, seed: u64) -> (Numbering, Text) {
-  if each(true, false) { return (no_list, census.full_forms()) }
+// Returns a census's setup with a list, and its forms under that. The test is also run with no
+// list.
+fn each_numbering(census: model.Census, seed: u64) -> (Setup, Text) {
+  if each(true, false) { return (Setup(census.questionnaire()), census.full_forms()) }
   codes = census.any_codes(seed)
-  (numberings.parse(codes.list(), survey), codes.recode(census.full_forms()))
+  (Setup(census.questionnaire(), codes.list()), codes.recode(census.full_forms()))
 }
 
 test "forms with slips in them are squeezed as they are line by line" (seed: u64, piece: u16) {
-  census = model.any_census(seed)
-  survey = questionnaire.parse(census.questionnaire())
-  (numbering, whole) = each_numbering(census, survey, seed)
+  (setup, whole) = each_numbering(model.any_census(seed), seed)
   var forms = copy whole.bytes, rng = random.new(seed)
-  first = heading(survey).size + 1
+  first = heading(setup.survey).size + 1
   slips: List<Text> = ["", ",", "\n", "\r\n", "\r", "0", "000000000000", "9", ":", "skipped", "x"]
   for _ in 0..rng.below(3) {
     at = first + rng.below(forms.size - first + 1)
@@ -164,19 +173,14 @@ test "forms with slips in them are squeezed as they are line by line" (seed: u64
     forms.replace_range(at, min(at + rng.below(3), forms.size), copy slip.bytes)
   }
 
-  codec = Codec(survey)
-  var squeezer = Squeezer(survey, codec, numbering)
-  sizes = Sizes { ..piece_sizes(survey), piece: Int(piece) + 16 }
-  (records, fault) = driver.run(edit squeezer, forms, sizes, filler: each('0', ',', '\n'))
+  (records, fault) = setup.squeeze(forms, Int(piece) + 16, filler: each('0', ',', '\n'))
   expect (records, fault.map(bad => Fault { ..bad, offset: 0 }))
-    == squeezed_singly(survey, numbering, forms)
+    == setup.squeeze_line_by_line(forms)
 }
 
 test "wherever forms are cut off, just their whole lines are squeezed" (seed: u64, piece: u16) {
   census = model.any_census(seed)
-  survey = questionnaire.parse(census.questionnaire())
-  codec = Codec(survey)
-  sizes = Sizes { ..piece_sizes(survey), piece: Int(piece) + 16 }
+  setup = Setup(census.questionnaire())
   lines = census.full_forms().lines().map(line => "{line}")
   ending = each("\n", "\r\n")
 
@@ -187,9 +191,8 @@ test "wherever forms are cut off, just their whole lines are squeezed" (seed: u6
   cut_line = lines[whole_lines] + ending
   people_before = census.interviews[..max(whole_lines - 1, 0)]
   for lost in [0, 1, 2, 3, 4, rng.below(cut_line.size)] {
-    var squeezer = Squeezer(survey, codec, no_list)
     forms = before + cut_line[..cut_line.size - lost]
-    (records, fault) = driver.run(edit squeezer, forms, sizes, filler: '\n')
+    (records, fault) = setup.squeeze(forms, Int(piece) + 16, filler: '\n')
     if lost == 0 {
       expect fault is none
       expect records == census.interviews[..whole_lines].flat_map(person => person.record())
@@ -203,11 +206,9 @@ test "wherever forms are cut off, just their whole lines are squeezed" (seed: u6
 // A sheet that gave up on every line would keep its claim, and only be slow.
 test "the lines that expand writes are all read on the sheet" (seed: u64) {
   census = model.any_census(seed)
-  survey = questionnaire.parse(census.questionnaire())
-  codec = Codec(survey)
-  (numbering, forms) = each_numbering(census, survey, seed)
-  var squeezer = Squeezer(survey, codec, numbering)
-  (records, fault) = driver.run(edit squeezer, forms, piece_sizes(survey))
+  (setup, forms) = each_numbering(census, seed)
+  var squeezer = setup.squeezer()
+  (records, fault) = driver.run(edit squeezer, forms, setup.sizes())
   expect records == census.records() and fault is none
   for index, line in squeezer.lines {
     expect line.header is not none and squeezer.sheet.row(index) is not none
