@@ -1,15 +1,17 @@
-// The command line. Only this module and the pipeline read or write anything.
+// The command line. Only this module, the inputs and the pipeline read or write anything.
 import cli
 import io
 import system
 import ./archives { Archive, Collector, Selection }
 import ./batches { Plan }
+import ./failures { Failure, unreadable }
 import ./forms { Expander }
+import ./inputs { Source, refuse_output_among }
 import ./merger
 import ./notices
 import ./numberings { Numbering }
 import ./pieces { Fault }
-import ./pipeline { Failure, print, unreadable }
+import ./pipeline { print }
 import ./quads
 import ./questionnaire { Mistake, Questionnaire }
 import ./records { Codec }
@@ -52,7 +54,7 @@ fn report_error(exit_code: u8, message: Str) -> u8 {
 }
 
 fn run(command: Command) -> u8 {
-  pipeline.refuse_output_among(command.paths_read())
+  refuse_output_among(command.sources_read())
   match command {
     :check(file, inputs) => check(Plan(load_questionnaire(file)), inputs)
     :expand(file, inputs, options) => expand(Plan(load_questionnaire(file)), inputs, options)
@@ -66,9 +68,9 @@ fn run(command: Command) -> u8 {
 
 fn check(plan: Plan, inputs: Inputs) -> u8 {
   var report = Report()
-  for path in paths(inputs) {
+  for source in sources(inputs) {
     tallies = pipeline.run(
-      path,
+      source,
       batches.piece_sizes(plan.codec),
       () => Checker(plan),
       Checker.into_tally,
@@ -88,8 +90,8 @@ fn expand(plan: Plan, inputs: Inputs, options: Options) -> u8 {
 
   // The forms are several times as long as the records, and each core holds two pieces' worth.
   sizes = batches.piece_sizes(plan.codec, usual: 1 << 16)
-  for path in paths(inputs) {
-    _ = pipeline.run(path, sizes, () => Expander(plan, tables), _ => true, damaged_record)
+  for source in sources(inputs) {
+    _ = pipeline.run(source, sizes, () => Expander(plan, tables), _ => true, damaged_record)
   }
 
   0
@@ -99,8 +101,8 @@ fn squeeze(survey: Questionnaire, inputs: Inputs, options: Options) -> u8 {
   numbering = options.numbering(survey)
   codec = Codec(survey)
   sizes = squeezer.piece_sizes(survey)
-  for path in paths(inputs) {
-    _ = pipeline.run(path, sizes, () => Squeezer(survey, codec, numbering), _ => true, bad_line)
+  for source in sources(inputs) {
+    _ = pipeline.run(source, sizes, () => Squeezer(survey, codec, numbering), _ => true, bad_line)
   }
 
   0
@@ -123,9 +125,9 @@ fn merge(plan: Plan, inputs: Inputs) -> u8 {
 
 fn load_records(plan: Plan, inputs: Inputs, selection: Selection) -> Archive {
   var archive = Archive()
-  for path in paths(inputs) {
+  for source in sources(inputs) {
     by_core = pipeline.run(
-      path,
+      source,
       batches.piece_sizes(plan.codec),
       () => Collector(plan, selection),
       Collector.into_bundles,
@@ -156,16 +158,17 @@ fn Options.numbering(self, survey: Questionnaire) -> Numbering {
   numberings.parse(list, survey) catch e { fail Failure.bad_input("--codes: {e.message}") }
 }
 
-fn Command.paths_read(self) -> List<Path?> {
+fn Command.sources_read(self) -> List<Source> {
   match self {
     :check(file, inputs)
       | :expand(file, inputs, _)
       | :squeeze(file, inputs, _)
       | :visits(file, inputs)
-      | :merge(file, inputs) => [some(file.path())] + paths(inputs)
+      | :merge(file, inputs) => [Source.named(file.path())] + sources(inputs)
   }
 }
 
-fn paths(inputs: Inputs) -> List<Path?> {
-  if inputs.is_empty() { [none] } else { inputs.map(input => input.path()) }
+fn sources(inputs: Inputs) -> List<Source> {
+  if inputs.is_empty() { return [:standard_input] }
+  inputs.map(input => if input.path() is some(path) { :named(path) } else { :standard_input })
 }

@@ -6,59 +6,33 @@
 import cores
 import io
 import tasks
+import ./failures { Failure, unreadable, unwritable }
+import ./inputs { Fresh, Input, Source, Stream }
 import ./outputs { Output }
 import ./pieces { Fault, Job, Place, Sizes }
 
-pub type Failure = bad_input(Text) | lost_output(Text) | pipe_closed
-
-pub fn unreadable(problem: io.Error) -> Failure { :bad_input("{problem.unquoted()}") }
-
 pub fn print(bytes: [u8]) {
-  io.write_stdout(bytes) catch e {
-    fail if e.reason is :closed { Failure.pipe_closed } else { :lost_output("{e.unquoted()}") }
-  }
-}
-
-// Fails if standard output is a regular file that one of the paths leads to. A path that's none is
-// standard input.
-pub fn refuse_output_among(paths: [Path?]) {
-  output = regular_file("/dev/stdout") else return
-  for path in paths {
-    input = regular_file(path else "/dev/stdin") else continue
-    if input.is_same_file(output) {
-      name = path?.display() else "standard input"
-      fail Failure.bad_input(
-        "{name}: it's also the output, so it may have been emptied. Write to a new file"
-      )
-    }
-  }
-}
-
-// Returns none for a path that can't be looked up, too. A named input's trouble is reported when
-// it's opened, and the standard streams still work on a system that has no paths for them.
-fn regular_file(path: Path) -> io.Stat? {
-  stat = try (io.stat(path) catch _ { none })
-  if stat.kind is :file { stat } else { none }
+  io.write_stdout(bytes) catch e { fail unwritable(e) }
 }
 
 // A piece with more output than this waits for its turn, and prints it in parts.
 const most_held_bytes = 1 << 20
 
-// Reads standard input if there's no path. Returns what each core's job comes to, or fails at the
-// input's first fault, once all that came before it is printed. It also fails if the input is a
-// regular file that has changed by then.
+// Returns what each core's job comes to, or fails at the input's first fault, once all that came
+// before it is printed. It also fails if the input is a regular file that has changed by then.
 pub fn run<J: Job, R: Copy + Owned>(
-  path: Path?,
+  source: Source,
   sizes: Sizes,
   new_job: concurrent fn() -> J,
   outcome: concurrent fn(take J) -> R,
   describe: fn(Fault) -> Text,
 ) -> List<R> {
-  var input = open(path, sizes) catch e { fail unreadable(e) }
-  with Turns = Relay(input.stream.take(), input.core_count) {
-    outcomes = cores.map(List.filled_by(input.core_count, core => Size(core)), core => {
+  (input, stream) = source.open(sizes.piece) catch e { fail unreadable(e) }
+  core_count = input.core_count(sizes.piece)
+  with Turns = Relay(stream, core_count) {
+    outcomes = cores.map(List.filled_by(core_count, core => Size(core)), core => {
       var job = new_job(), worker = Worker(core, sizes)
-      worker.run(input.sized_file(), edit job) catch Stopped(_) {}
+      worker.run(input, edit job) catch Stopped(_) {}
       outcome(job)
     }) catch e {
       match e {
@@ -76,64 +50,6 @@ pub fn run<J: Job, R: Copy + Owned>(
   }
 }
 
-// It has either a `size`, so that cores can read its file side by side, or a `stream`.
-type Input {
-  name: Text,
-  file: io.File?,      // none for a standard input that can only be read in order
-  at_start: io.Stat?,  // none unless it's a regular file
-  size: Size? = none,
-  stream: io.Reader? = none,
-  core_count: Size,
-}
-
-fn open(path: Path?, sizes: Sizes) -> Input {
-  opened: io.File? = if path is some(named) { io.open(named) } else { io.open_stdin() }
-  at_start = stat_if_regular(opened)
-  file = take opened else {
-    stream = io.stdin()
-    return Input { name: stream.name, file: none, at_start, stream, core_count: cores.count() }
-  }
-
-  // A small file is read in order too, since those in /proc and /sys don't know their sizes.
-  name = copy file.name
-  stream = file.reader()
-  size = stream.size()
-  if size is some(known) and known > sizes.piece {
-    return Input { name, file, at_start, size, core_count: min(cores.count(), known / sizes.piece) }
-  }
-
-  Input { name, file, at_start, stream, core_count: if size is none { cores.count() } else { 1 } }
-}
-
-// This goes by the open file and not its name, which `mv` may give to another. Standard input is a
-// regular file with no `io.File` if it was partly read, or is open for writing too.
-fn stat_if_regular(file: read io.File?) -> io.Stat? {
-  stat = (file else return regular_file("/dev/stdin")).stat()
-  if stat.kind is :file { stat } else { none }
-}
-
-fn Input.refuse_if_changed(self) {
-  earlier = @at_start else return
-  now = stat_if_regular(@file) catch e { fail unreadable(e) }
-  if now?.size != earlier.size or now?.modified != earlier.modified { fail @changed() }
-}
-
-// A reader calls a regular file busy if it has shrunk.
-fn Input.failed_read(self, problem: io.Error) -> Failure {
-  if @at_start is not none and problem.reason is :changed | :busy {
-    @changed()
-  } else {
-    unreadable(problem)
-  }
-}
-
-fn Input.changed(self) -> Failure { :bad_input("{@name}: it changed while it was being read") }
-
-// What's added to it after it's opened isn't read.
-type SizedFile { file: read io.File, size: Size }
-
-fn Input.sized_file(self) -> SizedFile? { SizedFile { file: try @file, size: try @size } }
-
 // Another core has failed.
 type Stopped {}
 
@@ -147,10 +63,10 @@ fn Worker.new(core: Size, sizes: Sizes) -> Worker {
 
 fn headroom(sizes: Sizes) -> Size { (sizes.piece / 32).round_up(64) }
 
-fn Worker.run<J: Job>(edit self, file: read SizedFile?, edit job: J) {
+fn Worker.run<J: Job>(edit self, input: Input, edit job: J) {
   loop {
     index = Turns.next_index()
-    (baton, fresh) = @read(index, file) catch io.Error(e) {
+    (baton, fresh) = @read(index, input) catch io.Error(e) {
       wait_for_turn(index)
       fail e
     }
@@ -164,51 +80,15 @@ fn Worker.run<J: Job>(edit self, file: read SizedFile?, edit job: J) {
   }
 }
 
-// How many bytes were read, and whether the input ends with them.
-type Fresh { size: Size, is_last: Bool }
-
-fn Worker.read(edit self, index: Int, file: read SizedFile?) -> (Baton, Fresh) {
+// A large file's piece is read before the baton comes. Any other has to wait for its stream.
+fn Worker.read(edit self, index: Int, input: Input) -> (Baton, Fresh) {
   edit room = @buffer[headroom(@sizes)..][..@sizes.piece]
-  if file is some(sized) {
-    fresh = sized.read(index * room.size, edit room)
-    return (take_baton(index), fresh)
-  }
+  if input.read_piece(index, edit room) is some(fresh) { return (take_baton(index), fresh) }
 
   var baton = take_baton(index)
   if baton.is_over { return (baton, Fresh { size: 0, is_last: true }) }
-  edit stream = baton.stream else panic("an input is a file or a stream")
-  fresh = read_stream(edit stream, edit room)
+  fresh = baton.stream.read_piece(edit room)
   (baton, fresh)
-}
-
-fn SizedFile.read(self, at: Int, edit room: [u8]) -> Fresh {
-  if at >= @size { return Fresh { size: 0, is_last: true } }
-  size = min(room.size, @size - at)
-  if @file.read_at(at, edit room[..size]) < size { fail @file.error(:changed) }
-  Fresh { size, is_last: at + size == @size }
-}
-
-// A stream's piece ends at a pause, so that a fault is reported even if no more input comes.
-const longest_pause = 10ms
-
-fn read_stream(edit stream: io.Reader, edit room: [u8]) -> Fresh {
-  var size: Size = 0
-  while size < room.size {
-    patience = if size == 0 { forever } else { longest_pause }
-    available = tasks.limit_waits(patience, () => stream.fill(1)) catch e {
-      // What has come is used first. After a real failure, the next read fails in the same way.
-      if size > 0 { break }
-      fail e
-    }
-
-    if available == 0 { return Fresh { size, is_last: true } }
-    taken = min(available, room.size - size)
-    room[size..size + taken].copy_from(stream.buffered()[..taken])
-    stream.skip(taken)
-    size += taken
-  }
-
-  Fresh { size, is_last: false }
 }
 
 fn Worker.work<J: Job>(edit self, take baton: Baton, fresh: Fresh, edit job: J) {
@@ -299,7 +179,7 @@ type Baton {
   offset: Int = 0,
   rest: List<u8> = [],
   is_over: Bool = false,
-  stream: io.Reader?,
+  stream: Stream,
 }
 
 type Parked { core: Size, index: Int, items: Int, output: Output }
@@ -315,7 +195,7 @@ port type Relay {
   spares: List<Output?>,  // Each core has a second buffer, which is here unless it's parked.
 }
 
-fn Relay.new(take stream: io.Reader?, core_count: Size) -> Relay {
+fn Relay.new(take stream: Stream, core_count: Size) -> Relay {
   Relay { baton: Baton { stream }, spares: List.filled_by(core_count, _ => some(Output())) }
 }
 

@@ -41,13 +41,13 @@ fn Version.write_over(self, path: Path) {
 
 // Returns how many words there were, or the complaint.
 // A file is written over with its `later` version once it's open, and before any of it is read.
-fn shout(path: Path?, piece: Size, later: Version? = none) -> Text {
+fn shout(source: Source, piece: Size, later: Version? = none) -> Text {
   counts = run(
-    path,
+    source,
     Sizes { piece, slack: 3 },
     () => {
-      if path is some(named) and later is some(version) {
-        version.write_over(named) catch _ { panic("the disk has no faults") }
+      if source is :named(path) and later is some(version) {
+        version.write_over(path) catch _ { panic("the disk has no faults") }
       }
 
       Shouter {}
@@ -68,19 +68,19 @@ with Stdout, Console = FakeStdout.new()
 
 test "a file's output is in order, however the cores take turns" {
   Fs.files["words"] = copy "{words}end".bytes
-  simulate(only: [], () => { expect shout("words", 1 + Sim.below(70)) == "13" })
+  simulate(only: [], () => { expect shout(:named("words"), 1 + Sim.below(70)) == "13" })
   expect Stdout.out.utf8_lossy() == "{words.upper_ascii()}END"
 }
 
 test "so is a stream's" with Stdin = FakeStdin.new(words) {
-  simulate(only: [], () => { expect shout(none, 1 + Sim.below(70)) == "12" })
+  simulate(only: [], () => { expect shout(:standard_input, 1 + Sim.below(70)) == "12" })
   expect Stdout.out.utf8_lossy() == words.upper_ascii()
 }
 
 test "the first fault is the one reported, after all that came before it and nothing else" {
   Fs.files["words"] = copy "{words}bad bad {words}".bytes
   simulate(only: [], () => {
-    expect shout("words", 1 + Sim.below(70)).contains("words: 13 at {words.size}")
+    expect shout(:named("words"), 1 + Sim.below(70)).contains("words: 13 at {words.size}")
   })
 
   expect Stdout.out.utf8_lossy() == words.upper_ascii()
@@ -90,7 +90,7 @@ test "a fault in a stream is reported though the stream stays open"
     with Stdin = FakeStdin.new("a bad ") {
   Stdin.stays_open = true
   simulate(only: [], () => {
-    expect shout(none, each(2, 1000)).contains("standard input: 2 at 2")
+    expect shout(:standard_input, each(2, 1000)).contains("standard input: 2 at 2")
   })
 
   expect Stdout.out.utf8_lossy() == "A "
@@ -100,7 +100,7 @@ test "a pause in a stream isn't its end, even in the middle of a word"
     with Stdin = FakeStdin.new("one tw") {
   Stdin.after(1s, "o thr")
   Stdin.after(1m, "ee ")
-  simulate(only: [], () => { expect shout(none, each(2, 1000)) == "3" })
+  simulate(only: [], () => { expect shout(:standard_input, each(2, 1000)) == "3" })
   expect Stdout.out.utf8_lossy() == "ONE TWO THREE "
 }
 
@@ -127,7 +127,8 @@ BrokenStdin is Stdin {
 test "a failed read isn't the end of a stream, and a word that it cuts isn't used"
     with Stdin = BrokenStdin { input: copy each("one two ", "one two thr").bytes } {
   simulate(only: [], () => {
-    expect shout(none, each(2, 4, 1000)) == `bad_input("standard input: access is denied")`
+    expect shout(:standard_input, each(2, 4, 1000))
+      == `bad_input("standard input: access is denied")`
   })
 
   expect Stdout.out.utf8_lossy() == "ONE TWO "
@@ -139,7 +140,7 @@ test "a file that shrinks is refused, after the whole pieces that it still had" 
   Fs.files["words"] = copy words.bytes
   kept = each(8, 9, 15)
   simulate(only: [], () => {
-    expect shout("words", 8, later: Version { text: words[..kept] }) == changed
+    expect shout(:named("words"), 8, later: Version { text: words[..kept] }) == changed
   })
 
   expect Stdout.out.utf8_lossy() == "ONE TWO "
@@ -148,15 +149,16 @@ test "a file that shrinks is refused, after the whole pieces that it still had" 
 test "so is a small one, which is read as a stream" {
   Fs.files["words"] = copy words.repeat(100).bytes
   simulate(only: [], () => {
-    expect shout("words", 100_000, later: Version { text: words.repeat(100)[..each(0, 8, 5000)] })
-      == changed
+    expect shout(:named("words"), 100_000, later: Version {
+      text: words.repeat(100)[..each(0, 8, 5000)],
+    }) == changed
   })
 }
 
 test "a file that grows is refused, after what it had when it was opened" {
   Fs.files["words"] = copy words.bytes
   simulate(only: [], () => {
-    expect shout("words", each(7, 8), later: Version { text: "{words}nine" }) == changed
+    expect shout(:named("words"), each(7, 8), later: Version { text: "{words}nine" }) == changed
   })
 
   expect Stdout.out.utf8_lossy() == words.upper_ascii()
@@ -165,7 +167,7 @@ test "a file that grows is refused, after what it had when it was opened" {
 test "a file that's copied over is refused" {
   Fs.files["words"] = copy words.bytes
   simulate(only: [], () => {
-    expect shout("words", 8, later: Version { text: "zero {words}" }) == changed
+    expect shout(:named("words"), 8, later: Version { text: "zero {words}" }) == changed
   })
 }
 
@@ -180,7 +182,7 @@ test "a file is refused just if its size or its time changes" (first: u8, second
   )
   original.write_over("words")
   simulate(only: [], () => {
-    outcome = shout("words", 1 + Int(piece), later)
+    outcome = shout(:named("words"), 1 + Int(piece), later)
     expect outcome == if later == original { "{first}" } else { changed }
   })
 }
@@ -189,6 +191,6 @@ test "output that's too long to hold is printed in parts, and still in order" {
   text =
     ["a", "b", "c", "d", "e", "f"].map(letter => letter.repeat(most_held_bytes / 2) + " ").join("")
   Fs.files["words"] = copy text.bytes
-  simulate(only: [], () => { expect shout("words", text.size / 2) == "6" })
+  simulate(only: [], () => { expect shout(:named("words"), text.size / 2) == "6" })
   expect Stdout.out == text.upper_ascii().bytes
 }
