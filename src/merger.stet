@@ -6,8 +6,8 @@ import ./notices { Change, Notice, Outcome }
 import ./outputs { Output }
 import ./questionnaire { Question }
 import ./records { Codec, Header, is_record_of }
+import ./rereading { RowReader, stored_in }
 import ./shuffles
-import ./tablets { byte_at, code_in }
 
 const chunk_bytes = 1 << 16
 
@@ -68,12 +68,11 @@ type Merger {
   questions: [Question],
   kept: List<Code>,
   replaced: List<Code>,
-  row: List<Code>,
+  reader: RowReader,
   edition_row: List<Code>,
-  padded: List<u8> = [],  // a record, and then the slack that the codec needs
 }
   claim @questions == @codec.survey.questions and @questions.size <= @kept.size
-  claim @questions.size <= @replaced.size
+  claim @questions.size <= @replaced.size and @reader.codec == @codec
 
 fn Merger.new(plan: Plan) -> Merger {
   row = shuffles.blank_rows(1, plan.codec.row_size)
@@ -82,7 +81,7 @@ fn Merger.new(plan: Plan) -> Merger {
     questions: plan.survey.questions,
     kept: row,
     replaced: row,
-    row,
+    reader: RowReader(plan.codec),
     edition_row: row,
   }
 }
@@ -127,13 +126,13 @@ simd fn Merger.merge(edit self, own: [Record], edit output: Output) -> Bool {
     // `kept` has the best of the records that are done, and takes in the next a question at a time.
     invariant @codec == old @codec and has_best(@codec, own, done, @kept)
 
-    @expand(record)
+    @reader.expand(record)
     for index, question in @questions {
       invariant every other in 0..@questions.size {
         @kept[other] == best(@codec, own, done + Int(other < index), other)
       }
 
-      @kept[index] = better(question.codes, @kept[index], @row[index])
+      @kept[index] = better(question.codes, @kept[index], @reader.row[index])
     }
   }
 
@@ -164,9 +163,9 @@ simd fn Merger.changes(edit self, own: [Record]) -> List<Change> {
       @replaced[other] == first_replaced(@codec, own, done, other)
     }
 
-    @expand(record)
+    @reader.expand(record)
     for index, question in @questions {
-      code = @row[index]
+      code = @reader.row[index]
       if code != @kept[index] and @replaced[index] == blank and allows(question.codes, code) {
         @replaced[index] = code
       }
@@ -180,23 +179,6 @@ simd fn Merger.changes(edit self, own: [Record]) -> List<Change> {
   }
 
   changes
-}
-
-// Fills `row` with a record's codes.
-inline fn Merger.expand(edit self, record: Record) {
-  claim @codec == old @codec and @kept == old @kept and @replaced == old @replaced
-  claim every question in 0..@questions.size {
-    @row[question] == stored_in(@codec, record, question)
-  }
-
-  index = @codec.edition_index(records.read_header(record).edition)
-    else panic("an archive's records are sound")
-  @padded.clear()
-  @padded.extend(record)
-  @padded.grow_by(records.slack, 0)
-  proof padding_changes_no_code(record, @padded, @codec.items(index).size)
-  _ = @codec.spread(index, @padded, edit @edition_row)
-  @codec.align(index, @edition_row, edit @row)
 }
 
 // `codes` are the answers that the question allows.
@@ -219,12 +201,6 @@ inline fn allows(codes: [Span], code: Code) -> Bool {
 
 spec fn records_of(all: [Record], key: Int) -> [Record] {
   all.filter(record => person_key(record) == key)
-}
-
-spec fn stored_in(codec: Codec, record: Record, question: Int) -> Int {
-  items = codec.items(codec.edition_of(record))
-  place = items.find_where(item => item.question == question) else return blank
-  code_in(record, items.size, place)
 }
 
 spec fn is_valid(codec: Codec, question: Int, code: Int) -> Bool {
@@ -337,13 +313,5 @@ proof fn replaced_code_is_found(
   spec stored = stored_in(codec, own[index], question)
   claim if is_valid(codec, question, stored) and stored != best(codec, own, own.size, question) {
     first_replaced(codec, own, count, question) != blank
-  }
-}
-
-proof fn padding_changes_no_code(record: [u8], padded: [u8], count: Size) {
-  require every at: Int { byte_at(padded, at) == byte_at(record, at) }
-
-  claim every place in 0..count {
-    code_in(padded, count, place) == code_in(record, count, place)
   }
 }

@@ -2,12 +2,11 @@
 import masks { Lane64 }
 import ./answers { blank }
 import ./archives { Record }
-import ./batches { Batch, Plan, Reader }
-import ./marks { batch_size, includes }
-import ./pieces { Place }
-import ./records
+import ./batches { Batch, Plan }
+import ./marks { includes }
 import ./report { counted }
 import ./requests
+import ./rereading { for_each_marked }
 
 const chunk_bytes = 1 << 16
 
@@ -45,21 +44,6 @@ fn add_up_debts(plan: Plan, owing: [Record]) -> Map<u32, Int> {
   })
 
   debts
-}
-
-// Marks the records a batch at a time, and visits each in order.
-fn for_each_marked<E>(plan: Plan, all: [Record], visit: fn(Batch, Lane64) fails E) {
-  var reader = Reader(plan), bytes = List<u8>()
-  for few in all.chunks(batch_size) {
-    bytes.clear()
-    for record in few { bytes.extend(record) }
-    place = Place { offset: 0, size: bytes.size, is_last: true }
-    bytes.grow_by(records.slack, 0)
-
-    _ = reader.start(bytes, place)
-    _ = reader.next_batch(bytes) catch _ { panic("an archive's records are sound") }
-    for person in 0..few.size { visit(reader.batch, person) }
-  }
 }
 
 // `open` is scratch space.
