@@ -8,7 +8,7 @@ import ./failures { Failure, unreadable }
 import ./forms { Expander }
 import ./inputs { Source, refuse_output_among }
 import ./merger
-import ./notices
+import ./notices { print_notices }
 import ./numberings { Numbering }
 import ./pieces { Fault }
 import ./pipeline { print }
@@ -116,11 +116,12 @@ fn list_visits(plan: Plan, inputs: Inputs) -> u8 {
 
 fn merge(plan: Plan, inputs: Inputs) -> u8 {
   archive = load_records(plan, inputs, :every_record)
-  to_tell = merger.print_merged(plan, archive.records(), print)
+  notices = merger.print_merged(plan, archive.records(), print)
+  if notices.is_empty() { return 0 }
 
   // If standard error fails, only the exit code is left to tell.
-  notices.print_all(to_tell, plan.survey.questions, lines => { _ = Stderr.write(lines) })
-  if to_tell.is_empty() { 0 } else { 1 }
+  print_notices(notices, plan.survey.questions, lines => { _ = Stderr.write(lines) })
+  1
 }
 
 fn load_records(plan: Plan, inputs: Inputs, selection: Selection) -> Archive {

@@ -2,7 +2,7 @@
 import ./answers { Code, Span, blank, refusal }
 import ./archives { Record, person_key }
 import ./batches { Plan }
-import ./notices { Change, Notice, Outcome }
+import ./notices { Change, Notice, Reason }
 import ./outputs { Output }
 import ./questionnaire { Question }
 import ./records { Codec, Header, is_record_of }
@@ -28,10 +28,12 @@ pub fn print_merged<E>(plan: Plan, all: [Record], print: fn([u8]) fails E) -> Li
 
   // Nobody who needs a notice goes without one.
   claim if succeeds {
-    every Merger.write_person(_, own, _) returned outcome { is_told(result, own, outcome) }
+    every Merger.write_person(_, own, _) returned outcome {
+      has_needed_notice(result, own, outcome)
+    }
   }
 
-  var merger = Merger(plan), output = Output(), to_tell = List<Notice>()
+  var merger = Merger(plan), output = Output(), notices = List<Notice>()
   by_person = all.group_by(person_key)
   prove every record in all {
     by_person.get(person_key(record)) is some(own) and own == records_of(all, person_key(record))
@@ -48,8 +50,8 @@ pub fn print_merged<E>(plan: Plan, all: [Record], print: fn([u8]) fails E) -> Li
     }
 
     outcome = merger.write_person(own, edit output)
-    if outcome.needs_notice() {
-      to_tell.push(Notice { header: records.read_header(own[0]), outcome })
+    if outcome.reason_for_notice() is some(reason) {
+      notices.push(Notice { header: records.read_header(own[0]), reason })
     }
 
     if output.size >= chunk_bytes {
@@ -59,29 +61,40 @@ pub fn print_merged<E>(plan: Plan, all: [Record], print: fn([u8]) fails E) -> Li
   }
 
   print(output.bytes())
-  to_tell
+  notices
 }
 
-// Its lists are scratch space.
+// What became of one person's records. They're left apart if none of their editions fits.
+type Outcome = alone | merged(List<Change>) | left_apart
+
+fn Outcome.reason_for_notice(take self) -> Reason? {
+  match take self {
+    :alone | :merged([]) => none
+    :merged(changes) => :changed(changes)
+    :left_apart => :left_apart
+  }
+}
+
+// Has the rows that `write_person` hands from step to step, so that no person needs new ones.
 type Merger {
   codec: read Codec,
   questions: [Question],
-  kept: List<Code>,
-  replaced: List<Code>,
   reader: RowReader,
-  edition_row: List<Code>,
+  kept: List<Code>,         // the best of the person's codes for each question
+  replaced: List<Code>,     // scratch space for finding the changes
+  edition_row: List<Code>,  // scratch space for writing the record
 }
-  claim @questions == @codec.survey.questions and @questions.size <= @kept.size
-  claim @questions.size <= @replaced.size and @reader.codec == @codec
+  claim @questions == @codec.survey.questions and @reader.codec == @codec
+  claim @questions.size <= @kept.size and @questions.size <= @replaced.size
 
 fn Merger.new(plan: Plan) -> Merger {
   row = shuffles.blank_rows(1, plan.codec.row_size)
   Merger {
     codec: plan.codec,
     questions: plan.survey.questions,
+    reader: RowReader(plan.codec),
     kept: row,
     replaced: row,
-    reader: RowReader(plan.codec),
     edition_row: row,
   }
 }
@@ -89,10 +102,8 @@ fn Merger.new(plan: Plan) -> Merger {
 // Appends all that's written for one person.
 fn Merger.write_person(edit self, own: [Record], edit output: Output) -> Outcome {
   claim @codec == old @codec and (old output).bytes().is_prefix_of(output.bytes())
-  claim if own.size == 1 {
-    result is :merged([]) and output.bytes() == (old output).bytes() + own[0]
-  }
-
+  claim (result is :alone) == (own.size == 1)
+  claim if result is :alone { output.bytes() == (old output).bytes() + own[0] }
   claim if own.size > 1 {
     has_best(@codec, own, own.size, @kept)
       and (result is :merged(_)) == (any record in own { can_hold(@codec, record, @kept) })
@@ -100,82 +111,118 @@ fn Merger.write_person(edit self, own: [Record], edit output: Output) -> Outcome
         or is_merged(@codec, own, @kept, output.bytes()[old output.size..]))
   }
 
-  claim if own.size > 1 and result is :merged(changes) { are_changes(@codec, own, changes) }
+  claim if result is :merged(changes) { are_changes(@codec, own, changes) }
   claim if result is :left_apart {
     output.bytes() == (old output).bytes() + own.flat_map(record => record)
   }
 
-  if own.size > 1 and @merge(own, edit output) { return :merged(@changes(own)) }
-  for record in own { output.add(record) }
-  if own.size == 1 { :merged([]) } else { :left_apart }
+  if own is [only] {
+    output.add(only)
+    return :alone
+  }
+
+  choose_codes(@questions, own, edit @reader, edit @kept)
+  write_merged(@codec, own, @kept, edit @edition_row, edit output) catch NoEditionFits(_) {
+    for record in own { output.add(record) }
+    return :left_apart
+  }
+
+  :merged(find_changes(@questions, own, @kept, edit @reader, edit @replaced))
 }
 
-// Appends the merged record of one person. Returns false if none of their editions can hold it.
-simd fn Merger.merge(edit self, own: [Record], edit output: Output) -> Bool {
-  claim @codec == old @codec and has_best(@codec, own, own.size, @kept)
+// Fills `kept` with the best code that a person's records have for each question.
+simd fn choose_codes(
+  questions: [Question],
+  own: [Record],
+  edit reader: RowReader,
+  edit kept: [Code],
+) {
+  proved require questions == reader.codec.survey.questions and questions.size <= kept.size
+  claim reader.codec == old reader.codec and has_best(reader.codec, own, own.size, kept)
+
+  kept.fill(blank)
+  for done, record in own {
+    // `kept` has the best of the records that are done, and takes in the next a question at a time.
+    invariant reader.codec == old reader.codec and has_best(reader.codec, own, done, kept)
+
+    reader.expand(record)
+    for index, question in questions {
+      invariant every other in 0..questions.size {
+        kept[other] == best(reader.codec, own, done + Int(other < index), other)
+      }
+
+      kept[index] = better(question.codes, kept[index], reader.row[index])
+    }
+  }
+}
+
+type NoEditionFits {}
+
+// Appends a record of the `kept` codes, on the earliest of a person's editions that can hold them.
+simd fn write_merged(
+  codec: Codec,
+  own: [Record],
+  kept: [Code],
+  edit edition_row: [Code],
+  edit output: Output,
+) {
   claim (old output).bytes().is_prefix_of(output.bytes())
-  claim result == any record in own { can_hold(@codec, record, @kept) }
-  claim if result {
-    is_merged(@codec, own, @kept, output.bytes()[old output.size..])
+  claim succeeds == any record in own { can_hold(codec, record, kept) }
+  claim if succeeds {
+    is_merged(codec, own, kept, output.bytes()[old output.size..])
   } else {
     output.size == old output.size
   }
 
-  @kept.fill(blank)
-  for done, record in own {
-    // `kept` has the best of the records that are done, and takes in the next a question at a time.
-    invariant @codec == old @codec and has_best(@codec, own, done, @kept)
-
-    @reader.expand(record)
-    for index, question in @questions {
-      invariant every other in 0..@questions.size {
-        @kept[other] == best(@codec, own, done + Int(other < index), other)
-      }
-
-      @kept[index] = better(question.codes, @kept[index], @reader.row[index])
-    }
-  }
-
   for index, record in own {
     invariant output.bytes() == (old output).bytes()
-    invariant every earlier in 0..index { not can_hold(@codec, own[earlier], @kept) }
+    invariant every earlier in 0..index { not can_hold(codec, own[earlier], kept) }
 
     // Squeezing only fails if the edition has no place for something that was kept.
-    @codec.squeeze(records.read_header(record), @kept, edit @edition_row, edit output) catch _ {
+    codec.squeeze(records.read_header(record), kept, edit edition_row, edit output) catch _ {
       continue
     }
 
-    return true
+    return
   }
 
-  false
+  fail NoEditionFits {}
 }
 
 // Compares a person's records with what was `kept` of them.
-simd fn Merger.changes(edit self, own: [Record]) -> List<Change> {
-  proved require has_best(@codec, own, own.size, @kept)
-  claim @codec == old @codec and @kept == old @kept and are_changes(@codec, own, result)
+simd fn find_changes(
+  questions: [Question],
+  own: [Record],
+  kept: [Code],
+  edit reader: RowReader,
+  edit replaced: [Code],
+) -> List<Change> {
+  proved require questions == reader.codec.survey.questions and questions.size <= replaced.size
+  proved require has_best(reader.codec, own, own.size, kept)
+  claim reader.codec == old reader.codec and are_changes(reader.codec, own, result)
 
-  @replaced.fill(blank)
+  replaced.fill(blank)
   for done, record in own {
+    invariant reader.codec == old reader.codec
+
     // Once a question has a replaced code, no later record's takes its place.
-    invariant every other in 0..@questions.size {
-      @replaced[other] == first_replaced(@codec, own, done, other)
+    invariant every other in 0..questions.size {
+      replaced[other] == first_replaced(reader.codec, own, done, other)
     }
 
-    @reader.expand(record)
-    for index, question in @questions {
-      code = @reader.row[index]
-      if code != @kept[index] and @replaced[index] == blank and allows(question.codes, code) {
-        @replaced[index] = code
+    reader.expand(record)
+    for index, question in questions {
+      code = reader.row[index]
+      if code != kept[index] and replaced[index] == blank and allows(question.codes, code) {
+        replaced[index] = code
       }
     }
   }
 
   var changes = List<Change>()
-  for question in 0..@questions.size {
-    from = @replaced[question]
-    if from != blank { changes.push(Change { question, from, to: @kept[question] }) }
+  for question in 0..questions.size {
+    from = replaced[question]
+    if from != blank { changes.push(Change { question, from, to: kept[question] }) }
   }
 
   changes
@@ -266,9 +313,15 @@ spec fn are_changes(codec: Codec, own: [Record], changes: [Change]) -> Bool {
     }
 }
 
-spec fn is_told(to_tell: [Notice], own: [Record], outcome: Outcome) -> Bool {
+spec fn has_needed_notice(notices: [Notice], own: [Record], outcome: Outcome) -> Bool {
   first = own.first() else return false
-  outcome is :merged([]) or to_tell.has(Notice { header: records.read_header(first), outcome })
+  header = records.read_header(first)
+  match outcome {
+    :alone => true
+    :merged(changes) =>
+      changes.is_empty() or notices.has(Notice { header, reason: :changed(changes) })
+    :left_apart => notices.has(Notice { header, reason: :left_apart })
+  }
 }
 
 // The harms that must never happen.

@@ -6,21 +6,14 @@ import ./records { Header }
 // `to` is the code that was kept, and `from` is the earliest valid code that differs from it.
 pub data Change { question: Size, from: Code, to: Code }
 
-pub type Outcome = merged(List<Change>) | left_apart
-
-pub fn Outcome.needs_notice(self) -> Bool {
-  match self {
-    :merged(changes) => not changes.is_empty()
-    :left_apart => true
-  }
-}
+pub type Reason = changed(List<Change>) | left_apart
 
 // The header is that of the person's first record.
-pub data Notice { header: Header, outcome: Outcome }
+pub data Notice { header: Header, reason: Reason }
 
 const chunk_bytes = 1 << 16
 
-pub fn print_all(notices: [Notice], questions: [Question], print: fn([u8])) {
+pub fn print_notices(notices: [Notice], questions: [Question], print: fn([u8])) {
   var text = ""
   for notice in notices {
     notice.write(questions, edit text)
@@ -36,9 +29,9 @@ pub fn print_all(notices: [Notice], questions: [Question], print: fn([u8])) {
 
 fn Notice.write(self, questions: [Question], edit text: Text) {
   text.add("skips: household {@header.household}, person {@header.person}: ")
-  match @outcome {
+  match @reason {
     :left_apart => text.add("none of their editions has a place for every answer")
-    :merged(changes) => for index, change in changes {
+    :changed(changes) => for index, change in changes {
       text.add(if index == 0 { "changed " } else { ", " })
       text.add("{questions[change.question].name} from {change.from} to {change.to}")
     }
