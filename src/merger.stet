@@ -9,8 +9,6 @@ import ./records { Codec, Header, is_record_of }
 import ./rereading { RowReader, stored_in }
 import ./shuffles
 
-const chunk_bytes = 1 << 16
-
 // Prints the people in the order that they first appear. Returns a notice for each one whose
 // answers were changed, or whose records had to be left as they were.
 pub fn print_merged<E>(plan: Plan, all: [Record], print: fn([u8]) fails E) -> List<Notice> {
@@ -54,13 +52,10 @@ pub fn print_merged<E>(plan: Plan, all: [Record], print: fn([u8]) fails E) -> Li
       notices.push(Notice { header: records.read_header(own[0]), reason })
     }
 
-    if output.size >= chunk_bytes {
-      print(output.bytes())
-      output.clear()
-    }
+    output.flush_if_full(print)
   }
 
-  print(output.bytes())
+  output.flush(print)
   notices
 }
 

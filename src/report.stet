@@ -255,7 +255,6 @@ inline fn Name.write(self, edit text: [u8], at: Size) -> Size {
 
 const revisit = Phrase("revisit: household ")
 const owed_endings = [Phrase(" answer owed\n"), Phrase(" answers owed\n")]
-const ending_chunk_bytes = 1 << 16
 
 // Prints the households to revisit, in order, and then the totals.
 pub simd fn Report.print_ending<E>(self, print: fn([u8]) fails E) {
@@ -263,16 +262,13 @@ pub simd fn Report.print_ending<E>(self, print: fn([u8]) fails E) {
   households.for_each(@ledgers, (household, owed) => {
     revisits += 1
     write_revisit(household, owed, edit output)
-    if output.size >= ending_chunk_bytes {
-      print(output.bytes())
-      output.clear()
-    }
+    output.flush_if_full(print)
   })
 
   output.add("total: {counted(@people, "person", "people")}, ")
   for kind, mark in listed_marks { output.add("{@findings[kind]} {mark.name}, ") }
   output.add("{counted(revisits, "household", "households")} to revisit\n")
-  print(output.bytes())
+  output.flush(print)
 }
 
 inline fn write_revisit(household: u32, owed: Size, edit output: Output) {

@@ -4,11 +4,10 @@ import ./answers { blank }
 import ./archives { Record }
 import ./batches { Batch, Plan }
 import ./marks { includes }
+import ./outputs { Output }
 import ./report { counted }
 import ./requests
 import ./rereading { for_each_marked }
-
-const chunk_bytes = 1 << 16
 
 // `owing` has the records that owe an answer, in the order of the input. The plan's questionnaire
 // needs its rules' texts.
@@ -17,23 +16,21 @@ pub fn print_list<E>(plan: Plan, take owing: List<Record>, print: fn([u8]) fails
   debts = add_up_debts(plan, owing)
   owing.sort_by_int(archives.person_key)
 
-  var text = "", latest: u32? = none, open = List.filled(plan.survey.questions.size, false)
+  var output = Output(), latest: u32? = none, open = List.filled(plan.survey.questions.size, false)
   for_each_marked(plan, owing, (batch, person) => {
     household = batch.headers[person].household
     if latest != household {
       owed = debts.get(household) else panic("every record's debt was added")
-      text.add("household {household}: {counted(owed, "answer", "answers")} owed\n")
+      output.add_number("household ", household)
+      output.add_all([": ", counted(owed, "answer", "answers"), " owed\n"])
       latest = household
     }
 
-    list_person(plan, batch, person, edit open, edit text)
-    if text.size >= chunk_bytes {
-      print(text)
-      text.clear()
-    }
+    list_person(plan, batch, person, edit open, edit output)
+    output.flush_if_full(print)
   })
 
-  print(text)
+  output.flush(print)
 }
 
 fn add_up_debts(plan: Plan, owing: [Record]) -> Map<u32, Int> {
@@ -47,13 +44,15 @@ fn add_up_debts(plan: Plan, owing: [Record]) -> Map<u32, Int> {
 }
 
 // `open` is scratch space.
-fn list_person(plan: Plan, batch: Batch, person: Lane64, edit open: [Bool], edit text: Text) {
+fn list_person(plan: Plan, batch: Batch, person: Lane64, edit open: [Bool], edit output: Output) {
   require open.size == plan.survey.questions.size
 
   header = batch.headers[person]
   index = plan.codec.edition_index(header.edition) else panic("the record was marked")
   edition = plan.survey.editions[index]
-  text.add("  person {header.person}, edition {header.edition}\n")
+  output.add_number("  person ", header.person)
+  output.add_number(", edition ", header.edition)
+  output.add("\n")
 
   requests.find_open(edition.items, batch.marks, person, edit open)
   for place, item in edition.items {
@@ -62,9 +61,13 @@ fn list_person(plan: Plan, batch: Batch, person: Lane64, edit open: [Bool], edit
     own = batch.marks[item.question]
     request = requests.request(own, person, open[item.question], question.codes, code) else continue
     match request {
-      :ask if code == blank => text.add("    ask {question.name}\n")
-      :ask => text.add("    ask {question.name}, was {code}\n")
-      :maybe => text.add("    maybe {question.name} if {edition.rule_texts[place]}\n")
+      :ask => {
+        output.add_all(["    ask ", question.name])
+        if code != blank { output.add_number(", was ", code) }
+      }
+      :maybe => output.add_all(["    maybe ", question.name, " if ", edition.rule_texts[place]])
     }
+
+    output.add("\n")
   }
 }
