@@ -1,5 +1,5 @@
 // Merges each person's records into one, which has the best that they stored for each question.
-import ./answers { Code, Span, blank, refusal }
+import ./answers { Code, blank, refusal }
 import ./archives { Record, person_key }
 import ./batches { Plan }
 import ./notices { Change, Notice, Reason }
@@ -146,7 +146,7 @@ simd fn choose_codes(
         kept[other] == best(reader.codec, own, done + Int(other < index), other)
       }
 
-      kept[index] = better(question.codes, kept[index], reader.row[index])
+      kept[index] = better(question, kept[index], reader.row[index])
     }
   }
 }
@@ -208,7 +208,7 @@ simd fn find_changes(
     reader.expand(record)
     for index, question in questions {
       code = reader.row[index]
-      if code != kept[index] and replaced[index] == blank and allows(question.codes, code) {
+      if code != kept[index] and replaced[index] == blank and question.allows(code) {
         replaced[index] = code
       }
     }
@@ -223,20 +223,14 @@ simd fn find_changes(
   changes
 }
 
-// `codes` are the answers that the question allows.
-pub inline fn better(codes: [Span], earlier: Code, later: Code) -> Code {
-  if worth(codes, later) >= worth(codes, earlier) { later } else { earlier }
+pub inline fn better(question: Question, earlier: Code, later: Code) -> Code {
+  if worth(question, later) >= worth(question, earlier) { later } else { earlier }
 }
 
-inline fn worth(codes: [Span], code: Code) -> Int {
+inline fn worth(question: Question, code: Code) -> Int {
   if code == blank { return 0 }
   if code == refusal { return 2 }
-  if allows(codes, code) { 3 } else { 1 }
-}
-
-// A second visit leaves most questions blank, and a list of codes can be long.
-inline fn allows(codes: [Span], code: Code) -> Bool {
-  code != blank and codes.any(span => span.has(code))
+  if question.allows(code) { 3 } else { 1 }
 }
 
 // The rest of this file says what's kept, for the claims above.

@@ -141,7 +141,7 @@ fn check_against_answers(entry: Entry, survey: Questionnaire) {
   for edition in survey.editions {
     for item in edition.items {
       question = survey.questions[item.question]
-      if question.codes.any(span => span.low <= entry.number <= span.high) {
+      if Code.of(entry.number) is some(code) and question.allows(code) {
         fail entry.looks_like("one of the codes of {question.name}")
       }
     }

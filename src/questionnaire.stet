@@ -1,7 +1,15 @@
 // The questions, and the editions of the form that ask them. README.md has the file's syntax.
-import ./answers { Answer, Span, max_answer }
+import ./answers { Answer, Code, Span, blank, max_answer }
 
 pub data Question { name: Text, codes: List<Span> }
+
+// Whether it's one of its codes. A blank or a refusal never is.
+pub inline fn Question.allows(self, code: Code) -> Bool {
+  claim result == any span in @codes { span.low <= code <= span.high }
+
+  // A second visit leaves most questions blank, and a list of codes can be long.
+  code != blank and @codes.any(span => span.has(code))
+}
 
 // Passes if the deciding question was properly answered, with a code that's in one of the spans, or
 // if it's negated, in none of them.
@@ -220,7 +228,7 @@ fn Parser.comparison(self, edit tokens: Tokens) -> Test {
 // A rule that names an impossible code is almost surely a slip, and would misjudge a whole
 // district.
 fn Question.check_code(self, answer: Answer) {
-  if not @codes.any(span => span.has(answer)) {
+  if not @allows(answer) {
     fail Problem { message: "{answer} isn't one of the codes of {@name}" }
   }
 }

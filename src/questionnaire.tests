@@ -23,6 +23,12 @@ test "each edition has its own questions and order" {
   expect parsed.editions[1].items.map(item => item.question) == [0]
 }
 
+test "a question allows just its codes" {
+  job = parse("{two_questions}edition 1").questions[1]
+  codes: List<Code> = [0, 1, 9, 10, 98, 99, 100, blank, answers.refusal]
+  expect codes.filter(code => job.allows(code)) == [1, 9, 99]
+}
+
 test "a question with no rule has one alternative, which tests nothing" {
   expect rule_of_job("") == [[]]
 }

@@ -1,26 +1,32 @@
 // Decides what a second visit has to ask one person, from the marks on their form.
 import masks { Lane64 }
-import ./answers { Code, Span, refusal }
+import ./answers { Code, refusal }
 import ./marks { Marks, includes, is_missing }
-import ./questionnaire { Item, Rule, is_askable }
+import ./questionnaire { Item, Question, Rule, is_askable }
 
 pub type Request =
   | ask    // It's owed.
   | maybe  // It may turn out to apply, and would then be owed.
 
-// `codes` are the answers that the question allows, and `code` is what it holds.
-pub fn request(marks: Marks, person: Lane64, is_open: Bool, codes: [Span], code: Code) -> Request? {
+// `marks` are the question's own, and `code` is what it holds.
+pub fn request(
+  marks: Marks,
+  person: Lane64,
+  is_open: Bool,
+  question: Question,
+  code: Code,
+) -> Request? {
   claim (result is some(:ask))
     == (is_open and (includes(marks.missed, person) or includes(marks.invalid, person)))
   claim (result is some(:maybe))
     == (is_open
       and result is not some(:ask)
       and code != refusal
-      and every span in codes { code < span.low or code > span.high })
+      and every span in question.codes { code < span.low or code > span.high })
 
   if not is_open { return none }
   if includes(marks.owed(), person) { return :ask }
-  if code == refusal or codes.any(span => span.has(code)) { none } else { :maybe }
+  if code == refusal or question.allows(code) { none } else { :maybe }
 }
 
 // Says which of the questions on a person's form are open, so that a visit could change their

@@ -42,23 +42,24 @@ spec fn Round.is_worked_out(self) -> Bool {
 }
 
 spec fn Round.is_merged(self, question: Size) -> Bool {
-  codes = @survey.questions.get(question)?.codes else return false
+  declared = @survey.questions.get(question) else return false
   given = @second.get(question) else return false
-  @merged.code(question) == merger.better(codes, @first.code(question), given)
+  @merged.code(question) == merger.better(declared, @first.code(question), given)
 }
 
 // Whether the visit stored a valid code or a refusal if the question was listed and turned out to
 // apply, and otherwise nothing.
 spec fn Round.follows_list(self, question: Size) -> Bool {
-  codes = @survey.questions.get(question)?.codes else return false
+  declared = @survey.questions.get(question) else return false
   given = @second.get(question) else return false
   own = @first.marks.get(question) else return false
-  request = requests.request(own, @first.person, @is_open(question), codes, @first.code(question))
+  request =
+    requests.request(own, @first.person, @is_open(question), declared, @first.code(question))
   if request is none or @merged.mark(question) is :skipped | :unexpected | :undecidable {
     return given == blank
   }
 
-  given == refusal or any span in codes { span.low <= given <= span.high }
+  given == refusal or any span in declared.codes { span.low <= given <= span.high }
 }
 
 spec fn Round.is_open(self, question: Int) -> Bool { @open.get(question) == true }

@@ -59,7 +59,7 @@ fn list_person(plan: Plan, batch: Batch, person: Lane64, edit open: [Bool], edit
     question = plan.survey.questions[item.question]
     code = batch.code(person, item.question)
     own = batch.marks[item.question]
-    request = requests.request(own, person, open[item.question], question.codes, code) else continue
+    request = requests.request(own, person, open[item.question], question, code) else continue
     match request {
       :ask => {
         output.add_all(["    ask ", question.name])
