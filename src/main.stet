@@ -59,9 +59,7 @@ fn run(command: Command) -> u8 {
     :check(file, inputs) => check(Plan(load_questionnaire(file)), inputs)
     :expand(file, inputs, options) => expand(Plan(load_questionnaire(file)), inputs, options)
     :squeeze(file, inputs, options) => squeeze(load_questionnaire(file), inputs, options)
-    :visits(file, inputs) => {
-      list_visits(Plan(load_questionnaire(file, keeps_rule_texts: true)), inputs)
-    }
+    :visits(file, inputs) => list_visits(Plan(load_questionnaire(file)), inputs)
     :merge(file, inputs) => merge(Plan(load_questionnaire(file)), inputs)
   }
 }
@@ -147,9 +145,9 @@ fn damaged_record(fault: Fault) -> Text {
 
 fn bad_line(fault: Fault) -> Text { "line {fault.item_number}: {fault.message}" }
 
-fn load_questionnaire(file: cli.File, keeps_rule_texts: Bool = false) -> Questionnaire {
+fn load_questionnaire(file: cli.File) -> Questionnaire {
   text = io.read_text(file.path()) catch e { fail unreadable(e) }
-  questionnaire.parse(text, keeps_rule_texts) catch Mistake(mistake) {
+  questionnaire.parse(text) catch Mistake(mistake) {
     fail Failure.bad_input("{file.text()}: line {mistake.line_number}: {mistake.message}")
   }
 }

@@ -19,10 +19,11 @@ pub data Test { decider: Size, spans: List<Span>, is_negated: Bool = false }
 pub data Rule { alternatives: List<List<Test>> }
 
 // A question's place on a form. Its rule only tests questions that are earlier on that form.
-pub data Item { question: Size, rule: Rule }
+// `rule_text` is what's written after its `if`. It's kept out of the Rule, so that editions can
+// share a rule however they spell it.
+pub data Item { question: Size, rule: Rule, rule_text: Text }
 
-// `rule_texts` has each item's rule as it's written, if `parse` was told to keep them.
-pub data Edition { number: u16, items: List<Item>, rule_texts: List<Text> = [] }
+pub data Edition { number: u16, items: List<Item> }
 
 // A `question` or a `decider` is an index into `questions`, whose order is that of a full form.
 pub type Questionnaire {
@@ -71,10 +72,8 @@ const reserved_names: List<Text> = [
   "question", "edition", "if", "and", "or", "in", "household", "person",
 ]
 
-// The rules' texts add a fifth to a large questionnaire's memory, and most commands don't print
-// them.
-pub fn parse(text: Str, keeps_rule_texts: Bool = false) -> Questionnaire {
-  var parser = Parser { keeps_rule_texts }
+pub fn parse(text: Str) -> Questionnaire {
+  var parser = Parser {}
   lines = text.trim_prefix("\u{feff}").lines()
   for index, line in lines {
     parser.add_line(line) catch Problem(problem) {
@@ -90,7 +89,6 @@ pub fn parse(text: Str, keeps_rule_texts: Bool = false) -> Questionnaire {
 }
 
 type Parser {
-  keeps_rule_texts: Bool,
   questions: List<Question> = [],
   editions: List<Edition> = [],
   indexes: Map<Text, Size> = Map(),
@@ -117,7 +115,7 @@ fn Parser.add_line(edit self, with_comment: Str) {
     }
   }
 
-  var tokens = Tokens { rest: line.trim() }
+  var tokens = Tokens(line.trim())
   if tokens.rest.is_empty() { return }
   if tokens.accept("question") {
     @add_question(edit tokens)
@@ -172,9 +170,7 @@ fn Parser.add_item(edit self, edit tokens: Tokens) {
   rule_text = tokens.rest
   rule = if has_rule { @rule(edit tokens) } else { Rule { alternatives: [[]] } }
   @on_current_form.add(question)
-  edit edition = @editions[@editions.size - 1]
-  edition.items.push(Item { question, rule })
-  if @keeps_rule_texts { edition.rule_texts.push(rule_text) }
+  @editions[@editions.size - 1].items.push(Item { question, rule, rule_text })
 }
 
 fn Parser.question(self, edit tokens: Tokens) -> Size {
@@ -217,7 +213,7 @@ fn Parser.comparison(self, edit tokens: Tokens) -> Test {
     return Test { decider, spans }
   }
 
-  operator = Operator.all.first_where(operator => operator.symbol == tokens.peek())
+  operator = Operator.all.first_where(operator => operator.symbol == tokens.next)
     else fail tokens.expected("=, !=, <, <=, >, >= or 'in'")
   tokens.advance()
   answer = tokens.answer()
@@ -250,37 +246,39 @@ fn Operator.span(self, answer: Answer) -> Span {
   }
 }
 
-// What's left of a line, with no space at its start.
-type Tokens { rest: Str }
+// What's left of a line, with no space at its start, and the token that it starts with. That's
+// empty at the end of the line.
+type Tokens { rest: Str, next: Str }
+
+fn Tokens.new(rest: Str) -> Tokens { Tokens { rest, next: first_token(rest) } }
 
 const word_characters = ascii_set_where(c => c is 'a'..='z' | 'A'..='Z' | '0'..='9' | '_')
 const operator_characters = ascii_set("<>=!")
 
-// Returns the next token, which is empty at the end of the line.
-fn Tokens.peek(self) -> Str {
+fn first_token(text: Str) -> Str {
   for set in [word_characters, operator_characters, ascii_set(".")] {
-    end = @rest.skip(0, set)
-    if end > 0 { return @rest[..end] }
+    end = text.skip(0, set)
+    if end > 0 { return text[..end] }
   }
 
-  if @rest.starts_with(",") { @rest[..1] } else { @rest }
+  if text.starts_with(",") { text[..1] } else { text }
 }
 
-fn Tokens.advance(edit self) { @rest = @rest[@peek().size..].trim_start() }
+fn Tokens.advance(edit self) { self = Tokens(@rest[@next.size..].trim_start()) }
 
 fn Tokens.accept(edit self, token: Str) -> Bool {
-  if @peek() != token { return false }
+  if @next != token { return false }
   @advance()
   true
 }
 
 fn Tokens.expected(self, wanted: Str) -> Problem {
-  found = if @rest.is_empty() { "the end of the line" } else { "'{@peek()}'" }
+  found = if @rest.is_empty() { "the end of the line" } else { "'{@next}'" }
   Problem { message: "expected {wanted}, but found {found}" }
 }
 
-fn Tokens.name(edit self) -> Text {
-  name: Text = @peek()
+fn Tokens.name(edit self) -> Str {
+  name = @next
   if name.is_empty() or not name[0].is_letter() or reserved_names.has(name) {
     fail @expected("a question's name")
   }
@@ -291,7 +289,7 @@ fn Tokens.name(edit self) -> Text {
 
 fn Tokens.number(edit self, largest: Int) -> Int {
   number =
-    @peek().bytes.parse_digits_max(10, largest) else fail @expected("a number from 0 to {largest}")
+    @next.bytes.parse_digits_max(10, largest) else fail @expected("a number from 0 to {largest}")
   @advance()
   number
 }

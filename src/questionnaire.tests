@@ -47,9 +47,8 @@ test "a rule's text is kept as its edition has it, without a comment or the spac
   text = two_questions
     + "edition 1\nage # if known\njob \tif \t age>=015  or\tage in 1,2 \t# if = ?\r\n"
     + "edition 2\njob\nage if job = 1 \r\n"
-  expect parse(text, keeps_rule_texts: true).editions.map(edition => edition.rule_texts)
+  expect parse(text).editions.map(edition => edition.items.map(item => item.rule_text))
     == [["", "age>=015  or\tage in 1,2"], ["", "job = 1"]]
-  expect parse(text).editions.all(edition => edition.rule_texts.is_empty())
 }
 
 test "each operator passes the answers that it should" {
@@ -173,7 +172,7 @@ test "wherever CRs are put, they're refused or they change nothing" (places: Lis
   if plain.find('\r') is some(at) {
     expect mistake_in(text) == "{1 + plain[..at].count("\n")}: {lone_cr}"
   } else {
-    expect parse(text, keeps_rule_texts: true) == parse(sound, keeps_rule_texts: true)
+    expect parse(text) == parse(sound)
   }
 }
 

@@ -9,8 +9,7 @@ import ./report { counted }
 import ./requests
 import ./rereading { for_each_marked }
 
-// `owing` has the records that owe an answer, in the order of the input. The plan's questionnaire
-// needs its rules' texts.
+// `owing` has the records that owe an answer, in the order of the input.
 pub fn print_list<E>(plan: Plan, take owing: List<Record>, print: fn([u8]) fails E) {
   // The debts are added up beforehand, so that no household's lines have to be held.
   debts = add_up_debts(plan, owing)
@@ -55,7 +54,7 @@ fn list_person(plan: Plan, batch: Batch, person: Lane64, edit open: [Bool], edit
   output.add("\n")
 
   requests.find_open(edition.items, batch.marks, person, edit open)
-  for place, item in edition.items {
+  for item in edition.items {
     question = plan.survey.questions[item.question]
     code = batch.code(person, item.question)
     own = batch.marks[item.question]
@@ -65,7 +64,7 @@ fn list_person(plan: Plan, batch: Batch, person: Lane64, edit open: [Bool], edit
         output.add_all(["    ask ", question.name])
         if code != blank { output.add_number(", was ", code) }
       }
-      :maybe => output.add_all(["    maybe ", question.name, " if ", edition.rule_texts[place]])
+      :maybe => output.add_all(["    maybe ", question.name, " if ", item.rule_text])
     }
 
     output.add("\n")
