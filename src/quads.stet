@@ -12,24 +12,29 @@ import ./wording { word_text }
 pub const quad_size = 4
 const quads_in_strip = strip_size / quad_size
 
-// The shapes 0 to 3 are answers of one to four digits, whose values are added to the zeros.
+// The first shapes are answers of one to four digits. The others are words, or a list's numbers.
+const most_digits = 4
+const skipped_shape = most_digits
+const refused_shape = skipped_shape + 1
+const absent_shape = refused_shape + 1
+const shape_count = absent_shape + 1
+
+// An answer's digits are added to its shape's zeros.
 fn shape_letters(numbering: Numbering, shape: Size) -> List<u8> {
   claim result == shape_text(numbering, shape)
 
-  letters: Str = match shape {
-    0..=3 => "0000"[..shape + 1]
-    4 => numbering.text_of(:skipped)
-    5 => numbering.text_of(:refused)
+  if shape < most_digits { return concat([",", "0000"[..shape + 1]]) }
+  letters = match shape {
+    quads.skipped_shape => numbering.text_of(:skipped)
+    quads.refused_shape => numbering.text_of(:refused)
     else => numbering.text_of(:absent)
   }
 
   concat([",", letters])
 }
 
-const shape_count = 7
-
-// A quad's key has a digit in base 7 for each shape, unless it has a cell with none of them.
-const key_count = 7 * 7 * 7 * 7
+// A quad's key has a digit in base `shape_count` for each cell, unless one of them has no shape.
+const key_count = shape_count * shape_count * shape_count * shape_count
 const weights = lane_weights()
 
 fn lane_weights() -> Strip {
@@ -57,7 +62,7 @@ pub type Tables {
     has_shapes(@openings.numbering, pattern, key, quad_size)
       and @text_sizes[key] == cell_start(@openings.numbering, key, quad_size)
   }
-  claim @skipped_size == shape_text(@openings.numbering, 4).size
+  claim @skipped_size == shape_text(@openings.numbering, skipped_shape).size
 
 pub spec fn Tables.numbering(self) -> Numbering { @openings.numbering }
 
@@ -75,7 +80,7 @@ pub fn Tables.new(numbering: Numbering) -> Tables {
   Tables {
     patterns,
     text_sizes,
-    skipped_size: TextSize(shapes.letters[4].size),
+    skipped_size: TextSize(shapes.letters[skipped_shape].size),
     openings: Openings(numbering),
   }
 }
@@ -98,7 +103,7 @@ fn Shapes.pattern_for(self, key: Size) -> (Pattern, TextSize) {
     letters = @letters[shape]
     pattern.letters[end..end + letters.size].copy_from(letters)
     end += letters.size
-    if shape >= 4 { continue }
+    if shape >= most_digits { continue }
     spec before = pattern.picks
     for place in 0..shape + 1 {
       invariant every at in 0..text_bytes {
@@ -292,9 +297,12 @@ inline fn key_shares(codes: Strip, notes: [Note; strip_size]) -> Strip {
     (code, note) = (codes[lane], u16(notes[lane]))
     digit_shape = u16(code >= 10) + u16(code >= 100) + u16(code >= 1000)
 
-    // A refusal is odd and a blank is even, and only a blank can be absent.
-    shape = if code >= blank { 4 + (code & 1) + note + note } else { digit_shape }
-    has_no_shape = (note > absent_note) | ((code >= 10_000) & (code < blank))
+    // Only a blank can be absent.
+    blank_shape: u16 = if note == absent_note { absent_shape } else { skipped_shape }
+    word_shape = if code == refusal { refused_shape } else { blank_shape }
+    shape = if code >= blank { word_shape } else { digit_shape }
+    is_listed = note >= cells.listed_note(0)
+    has_no_shape = is_listed | ((code >= 10_000) & (code < blank))
     shares[lane] = if has_no_shape { key_count } else { shape *% weights[lane] }
   }
 

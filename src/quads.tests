@@ -48,7 +48,7 @@ test "so is every mix of shapes" {
   shapes =
     List.filled_by(quad_size * key_count, at => at / 4 / shape_count.pow(at % 4) % shape_count)
   codes = shapes.map(shape => samples[shape])
-  notes = shapes.map(shape => if shape == 6 { absent_note } else { cells.no_note })
+  notes = shapes.map(shape => if shape == absent_shape { absent_note } else { cells.no_note })
   tables = tables_for(each(lists))
   expect written(tables, codes, notes) == written_singly(tables, codes, notes)
 }

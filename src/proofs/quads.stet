@@ -3,10 +3,10 @@ part of quads
 
 // The shape of a cell that has one.
 spec fn shape_of(note: Note, code: Code) -> Int? {
-  if note == absent_note { return 6 }
+  if note == absent_note { return absent_shape }
   if note != no_note or 10_000 <= code < blank { return none }
-  if code == blank { return 4 }
-  if code == refusal { return 5 }
+  if code == blank { return skipped_shape }
+  if code == refusal { return refused_shape }
   if code < 10 { 0 } else if code < 100 { 1 } else if code < 1000 { 2 } else { 3 }
 }
 
@@ -40,8 +40,8 @@ spec fn shape_text(numbering: Numbering, shape: Int) -> [u8] {
     1 => ",00"
     2 => ",000"
     3 => ",0000"
-    4 => "," + word_text(numbering, :skipped)
-    5 => "," + word_text(numbering, :refused)
+    quads.skipped_shape => "," + word_text(numbering, :skipped)
+    quads.refused_shape => "," + word_text(numbering, :refused)
     else => "," + word_text(numbering, :absent)
   }
 }
@@ -75,7 +75,11 @@ spec fn has_shape(
     and every at in start..start + shape_text(numbering, shape).size {
       pattern.letters[at] == shape_text(numbering, shape)[at - start]
         and pattern.picks[at]
-          == if shape < 4 and at > start { 4 * cell + 2 - shape + at - start } else { no_pick }
+          == if shape < most_digits and at > start {
+            4 * cell + 2 - shape + at - start
+          } else {
+            no_pick
+          }
     }
 }
 
@@ -117,7 +121,7 @@ proof fn cell_is_right(
 
   claim text[start..start + shape_text(numbering, shape).size] == noted_text(numbering, note, code)
 
-  if shape < 4 {
+  if shape < most_digits {
     number_is_spelled(code)
     prove noted_text(numbering, note, code) == "," + decimal(code)
   }
@@ -292,7 +296,7 @@ proof fn padding_is_skipped(
   claim if is_padded_row(row, notes, count, padded_size) {
     cells_text(numbering, row, notes, 0, padded_size).size
         == cells_text(numbering, row, notes, 0, count).size
-          + shape_text(numbering, 4).size * (padded_size - count)
+          + shape_text(numbering, skipped_shape).size * (padded_size - count)
       and cells_text(numbering, row, notes, 0, count)
         .is_prefix_of(cells_text(numbering, row, notes, 0, padded_size))
   }
