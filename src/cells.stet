@@ -51,7 +51,9 @@ fn read_stored(text: [u8]) -> Code? {
 }
 
 // Nearly every cell is an answer, `refused` or `skipped`. With a comma, each of those fits in a
-// 64-bit word, so the rest of this file handles them with no branch on which it is.
+// 64-bit word. So these ordinary cells are written from a table and read by `read_ordinary`, with
+// no branch on which it is. Any other cell, or a word that has a number, is written with an
+// `Opening`.
 
 const code_count = 1 << 16
 

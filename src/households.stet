@@ -1,5 +1,5 @@
-// How many answers each household owes. This is the one thing that grows with the input, so it's
-// kept in about two bytes for each household, whatever order they come in.
+// How many answers each household owes. In `check`, this is the one thing that grows with the
+// input, so it's kept in about two bytes for each household, whatever order they come in.
 part proofs/households
 
 import leb128

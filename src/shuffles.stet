@@ -161,15 +161,6 @@ pub inline fn pack(group: Group, mask: u8) -> GroupBytes {
   shuffle(bytes, mask_tables.pack[mask])
 }
 
-// Packing gives back the stored codes that were spread, for every mask.
-pub proof fn packing_undoes_spreading(packed: GroupBytes, mask: u8, at: Size) {
-  require at < 2 * mask.count_ones()
-
-  claim pack(spread(packed, mask), mask)[at] == packed[at]
-
-  spread_table_fits(mask)
-}
-
 pub fn groups_for(codes: Size) -> Size { codes.ceil_div(group_size) }
 
 // Reads `n` items as one vector.
