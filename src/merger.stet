@@ -198,8 +198,6 @@ simd fn find_changes(
 
   replaced.fill(blank)
   for done, record in own {
-    invariant reader.codec == old reader.codec
-
     // Once a question has a replaced code, no later record's takes its place.
     invariant every other in 0..questions.size {
       replaced[other] == first_replaced(reader.codec, own, done, other)

@@ -24,11 +24,12 @@ pub inline fn Output.add(edit self, bytes: [u8]) {
   })
 }
 
-// Unlike an interpolation that's passed to `add`, these two don't make a Text on the way.
+// Passing an interpolation to `add` makes a Text on the way, which slows a long list.
 pub inline fn Output.add_all(edit self, parts: [Str]) {
   for part in parts { @add(part) }
 }
 
+// Adds the label, and then the number in decimal.
 pub inline fn Output.add_number(edit self, label: Str, number: u32) {
   @add(label)
   @write(digits.room, (edit room) => digits.write(number, edit room, 0))
