@@ -2,6 +2,7 @@
 import ./answers { Code, blank, refusal }
 import ./archives { Record, person_key }
 import ./batches { Plan }
+import ./chunks
 import ./notices { Change, Notice, Reason }
 import ./outputs { Output }
 import ./questionnaire { Question }
@@ -52,10 +53,10 @@ pub fn print_merged<E>(plan: Plan, all: [Record], print: fn([u8]) fails E) -> Li
       notices.push(Notice { header: records.read_header(own[0]), reason })
     }
 
-    output.flush_if_full(print)
+    chunks.flush_if_full(edit output, print)
   }
 
-  output.flush(print)
+  chunks.flush(edit output, print)
   notices
 }
 

@@ -1,6 +1,6 @@
 // What `merge` says of the people whose answers it changed, or whose records it left apart.
 import ./answers { Code }
-import ./outputs { Output }
+import ./chunks
 import ./questionnaire { Question }
 import ./records { Header }
 
@@ -13,29 +13,23 @@ pub type Reason = changed(List<Change>) | left_apart
 pub data Notice { header: Header, reason: Reason }
 
 pub fn print_notices(notices: [Notice], questions: [Question], print: fn([u8])) {
-  var output = Output()
+  var text = ""
   for notice in notices {
-    notice.write(questions, edit output)
-    output.flush_if_full(print)
+    notice.write(questions, edit text)
+    text.push('\n')
+    chunks.flush_if_full(edit text, print)
   }
 
-  output.flush(print)
+  chunks.flush(edit text, print)
 }
 
-fn Notice.write(self, questions: [Question], edit output: Output) {
-  output.add_number("skips: household ", @header.household)
-  output.add_number(", person ", @header.person)
+fn Notice.write(self, questions: [Question], edit text: Text) {
+  text.add("skips: household {@header.household}, person {@header.person}: ")
   match @reason {
-    :left_apart => output.add(": none of their editions has a place for every answer")
+    :left_apart => text.add("none of their editions has a place for every answer")
     :changed(changes) => for index, change in changes {
-      output.add_all([
-        if index == 0 { ": changed " } else { ", " },
-        questions[change.question].name,
-      ])
-      output.add_number(" from ", change.from)
-      output.add_number(" to ", change.to)
+      text.add(if index == 0 { "changed " } else { ", " })
+      text.add("{questions[change.question].name} from {change.from} to {change.to}")
     }
   }
-
-  output.add("\n")
 }

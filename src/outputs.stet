@@ -1,6 +1,5 @@
 // A buffer for what a command prints. Writers store whole words and vectors in the room past its
 // end, and then keep only as many bytes as they meant.
-import ./digits
 
 pub type Output { storage: List<u8> = [], pub readonly size: Size = 0 } where size <= storage.size
 
@@ -17,35 +16,11 @@ pub inline fn Output.write(edit self, room: Size, write: fn(edit [u8]) -> Size) 
   @size += written
 }
 
-pub inline fn Output.add(edit self, bytes: [u8]) {
+pub fn Output.add(edit self, bytes: [u8]) {
   @write(bytes.size, (edit room) => {
     room.copy_from(bytes)
     bytes.size
   })
-}
-
-// Passing an interpolation to `add` makes a Text on the way, which slows a long list.
-pub inline fn Output.add_all(edit self, parts: [Str]) {
-  for part in parts { @add(part) }
-}
-
-// Adds the label, and then the number in decimal.
-pub inline fn Output.add_number(edit self, label: Str, number: u32) {
-  @add(label)
-  @write(digits.room, (edit room) => digits.write(number, edit room, 0))
-}
-
-// Prints all that it holds, and is then empty.
-pub inline fn Output.flush<E>(edit self, print: fn([u8]) fails E) {
-  print(@bytes())
-  @clear()
-}
-
-const chunk_bytes = 1 << 16
-
-// Calling this after each item prints a long list in chunks. The last of it needs a `flush`.
-pub inline fn Output.flush_if_full<E>(edit self, print: fn([u8]) fails E) {
-  if @size >= chunk_bytes { @flush(print) }
 }
 
 // Space that's only reserved takes no memory, whereas the smaller lists that growing leaves do.

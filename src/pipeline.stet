@@ -6,6 +6,7 @@
 import cores
 import io
 import tasks
+import ./chunks
 import ./failures { Failure, unreadable, unwritable }
 import ./inputs { Fresh, Input, Source, Stream }
 import ./outputs { Output }
@@ -152,7 +153,7 @@ fn wait_for_turn(index: Int) { wait_until(turn_ended, () => Turns.is_turn_of(ind
 
 fn print_in_turn(index: Int, edit output: Output) {
   wait_for_turn(index)
-  output.flush(print)
+  chunks.flush(edit output, print)
 }
 
 // A core whose turn hasn't come parks its output and goes on. Whichever core ends the turn before
@@ -161,7 +162,7 @@ fn finish(core: Size, index: Int, items: Int, edit output: Output) {
   wait_until(turn_ended, () => Turns.is_turn_of(index) or Turns.can_park(core))
   if Turns.park(core, index, items, edit output) { return }
 
-  output.flush(print)
+  chunks.flush(edit output, print)
   var next = Turns.end_turn(items, none)
   loop {
     turn_ended.wake_all()

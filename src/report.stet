@@ -7,6 +7,7 @@ import ./answers { Code }
 import ./batches { Batch, Plan, Reader }
 import ./bits { SetBits }
 import ./cells
+import ./chunks
 import ./digits
 import ./findings { is_listed }
 import ./households { Ledger, owed_in }
@@ -262,13 +263,13 @@ pub simd fn Report.print_ending<E>(self, print: fn([u8]) fails E) {
   households.for_each(@ledgers, (household, owed) => {
     revisits += 1
     write_revisit(household, owed, edit output)
-    output.flush_if_full(print)
+    chunks.flush_if_full(edit output, print)
   })
 
   output.add("total: {counted(@people, "person", "people")}, ")
   for kind, mark in listed_marks { output.add("{@findings[kind]} {mark.name}, ") }
   output.add("{counted(revisits, "household", "households")} to revisit\n")
-  output.flush(print)
+  chunks.flush(edit output, print)
 }
 
 inline fn write_revisit(household: u32, owed: Size, edit output: Output) {

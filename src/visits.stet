@@ -3,8 +3,8 @@ import masks { Lane64 }
 import ./answers { blank }
 import ./archives { Record }
 import ./batches { Batch, Plan }
+import ./chunks
 import ./marks { includes }
-import ./outputs { Output }
 import ./report { counted }
 import ./requests
 import ./rereading { for_each_marked }
@@ -15,21 +15,20 @@ pub fn print_list<E>(plan: Plan, take owing: List<Record>, print: fn([u8]) fails
   debts = add_up_debts(plan, owing)
   owing.sort_by_int(archives.person_key)
 
-  var output = Output(), latest: u32? = none, open = List.filled(plan.survey.questions.size, false)
+  var text = "", latest: u32? = none, open = List.filled(plan.survey.questions.size, false)
   for_each_marked(plan, owing, (batch, person) => {
     household = batch.headers[person].household
     if latest != household {
       owed = debts.get(household) else panic("every record's debt was added")
-      output.add_number("household ", household)
-      output.add_all([": ", counted(owed, "answer", "answers"), " owed\n"])
+      text.add("household {household}: {counted(owed, "answer", "answers")} owed\n")
       latest = household
     }
 
-    list_person(plan, batch, person, edit open, edit output)
-    output.flush_if_full(print)
+    list_person(plan, batch, person, edit open, edit text)
+    chunks.flush_if_full(edit text, print)
   })
 
-  output.flush(print)
+  chunks.flush(edit text, print)
 }
 
 fn add_up_debts(plan: Plan, owing: [Record]) -> Map<u32, Int> {
@@ -43,15 +42,13 @@ fn add_up_debts(plan: Plan, owing: [Record]) -> Map<u32, Int> {
 }
 
 // `open` is scratch space.
-fn list_person(plan: Plan, batch: Batch, person: Lane64, edit open: [Bool], edit output: Output) {
+fn list_person(plan: Plan, batch: Batch, person: Lane64, edit open: [Bool], edit text: Text) {
   require open.size == plan.survey.questions.size
 
   header = batch.headers[person]
   index = plan.codec.edition_index(header.edition) else panic("the record was marked")
   edition = plan.survey.editions[index]
-  output.add_number("  person ", header.person)
-  output.add_number(", edition ", header.edition)
-  output.add("\n")
+  text.add("  person {header.person}, edition {header.edition}\n")
 
   requests.find_open(edition.items, batch.marks, person, edit open)
   for item in edition.items {
@@ -60,13 +57,9 @@ fn list_person(plan: Plan, batch: Batch, person: Lane64, edit open: [Bool], edit
     own = batch.marks[item.question]
     request = requests.request(own, person, open[item.question], question, code) else continue
     match request {
-      :ask => {
-        output.add_all(["    ask ", question.name])
-        if code != blank { output.add_number(", was ", code) }
-      }
-      :maybe => output.add_all(["    maybe ", question.name, " if ", item.rule_text])
+      :ask if code == blank => text.add("    ask {question.name}\n")
+      :ask => text.add("    ask {question.name}, was {code}\n")
+      :maybe => text.add("    maybe {question.name} if {item.rule_text}\n")
     }
-
-    output.add("\n")
   }
 }
